@@ -1,0 +1,3 @@
+# Otzar
+
+A catalog for a study library, as a web page written in Stet. SPEC.md has the brief.
