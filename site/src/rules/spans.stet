@@ -1,0 +1,65 @@
+// Unbroken runs of chapters, pages or volumes.
+import json { Json }
+import ./numerals { Number, Script }
+
+// Both ends are included.
+pub data Span { first: Number, last: Number } where first <= last
+pub Span is Json
+
+pub fn Span.single(number: Number) -> Span { Span { first: number, last: number } }
+
+pub fn Span.count(self) -> Int { @last - @first + 1 }
+
+pub fn Span.has(self, number: Int) -> Bool { @first <= number <= @last }
+
+pub fn Span.includes(self, other: Span) -> Bool { @first <= other.first and other.last <= @last }
+
+pub fn Span.overlaps(self, other: Span) -> Bool { @first <= other.last and other.first <= @last }
+
+pub fn Span.shared_with(self, other: Span) -> Span? {
+  if not @overlaps(other) { return none }
+  Span { first: max(@first, other.first), last: min(@last, other.last) }
+}
+
+// Gathers the numbers that pass a test into the fewest spans, in rising order.
+pub fn Span.runs_where(self, passes: pure fn(Int) -> Bool) -> List<Span> {
+  claim every number: Int {
+    result.any(run => run.has(number)) == (@has(number) and passes(number))
+  }
+
+  claim every i in 1..result.size { result[i - 1].last + 1 < result[i].first }
+
+  var runs = List<Span>()
+  for number in @first..=@last {
+    if not passes(number) { continue }
+    if runs.last() is some(run) and run.last + 1 == number {
+      runs[runs.size - 1] = Span { first: run.first, last: number }
+    } else {
+      runs.push(Span.single(number))
+    }
+  }
+
+  runs
+}
+
+pub fn Span.write(self, script: Script = :english) -> Text {
+  first = numerals.write(@first, script)
+  if @first == @last { first } else { "{first}–{numerals.write(@last, script)}" }
+}
+
+pub fn write_all(spans: [Span], script: Script = :english) -> Text {
+  spans.map(span => span.write(script)).join(", ")
+}
+
+// Reads "12", "12-15" or "יב–טו".
+pub fn read(text: Str) -> Span? {
+  dashed = with_plain_dashes(text)
+  (start, end) = dashed.cut('-')
+  first = try numerals.read(start)
+  last = try numerals.read(end else start)
+  if first <= last { Span { first, last } } else { none }
+}
+
+pub fn with_plain_dashes(text: Str) -> Text {
+  text.replace("–", "-").replace("—", "-").replace("־", "-")
+}
