@@ -1,0 +1,138 @@
+// Physical volumes, and the one rule for what a volume holds.
+import json { Json }
+import ./numerals { Number }
+import ./spans { Span }
+import ./works { Source, WorkId }
+
+pub type VolumeId = distinct Int
+pub type EditionId = distinct Int
+
+// Some chapters of a book, and the works that are printed for them. The book's own text is there
+// only if it's named too. `main` is none if these margins surround some unrelated work.
+pub data Contents { book: WorkId, chapters: Span, main: WorkId?, margins: List<WorkId> = [] }
+
+pub data Section { contents: Contents, pages: Span }
+
+// The chapter that a book has reached on some page.
+pub data Landmark { book: WorkId, chapter: Number }
+
+// A run of missing pages. Nobody can see what was on them, so the librarian notes the chapters on
+// the pages just before and just after.
+pub data Lacuna {
+  key id: Int,
+  pages: Span,
+  note: Text = "",
+  before: List<Landmark> = [],
+  after: List<Landmark> = [],
+}
+
+pub table Condition | label: Str {
+  good              | "Good"
+  worn              | "Worn"
+}
+
+pub data Volume {
+  key id: VolumeId,
+  shelf_mark: Text,
+  edition: EditionId,
+  // Its place in its set. There's more than one number if several were bound together.
+  numbers: Span,
+  condition: Condition = :good,
+  sections: List<Section>,
+  missing: List<Lacuna> = [],
+  is_withdrawn: Bool = false,
+}
+
+pub Contents is Json
+pub Volume is Json
+
+pub fn Contents.prints(self, source: Source) -> Bool {
+  @book == source.book and (@main == source.work or @margins.has(source.work))
+}
+
+pub fn Contents.sources(self) -> List<Source> {
+  claim every source: Source { result.has(source) == @prints(source) }
+
+  var sources = @margins.map(work => Source { work, book: @book })
+  if @main is some(work) { sources.insert(0, Source { work, book: @book }) }
+  sources
+}
+
+// The chapters of a section that may have had any words on these pages. Wherever the landmarks are
+// absent or make no sense, it assumes the worst.
+pub fn Lacuna.chapters_lost(self, section: Section) -> Span? {
+  claim (result is none) == not @pages.overlaps(section.pages)
+  claim if result is some(lost) { section.contents.chapters.includes(lost) }
+  claim if @pages.includes(section.pages) { result == section.contents.chapters }
+
+  if not @pages.overlaps(section.pages) { return none }
+  all = section.contents.chapters
+  before = if section.pages.first < @pages.first { chapter_at(@before, section) } else { none }
+  after = if @pages.last < section.pages.last { chapter_at(@after, section) } else { none }
+  (first, last) = (before else all.first, after else all.last)
+  if first <= last { Span { first, last } } else { all }
+}
+
+fn chapter_at(landmarks: [Landmark], section: Section) -> Number? {
+  found = try landmarks.first_where(landmark => landmark.book == section.contents.book)
+  if section.contents.chapters.has(found.chapter) { found.chapter } else { none }
+}
+
+pub fn Lacuna.damages(self, section: Section, chapter: Int) -> Bool {
+  @chapters_lost(section) is some(lost) and lost.has(chapter)
+}
+
+pub fn Section.prints(self, source: Source, chapter: Int) -> Bool {
+  @contents.prints(source) and @contents.chapters.has(chapter)
+}
+
+// Whether the volume was printed with this chapter, whatever has happened to it since.
+pub fn Volume.prints(self, source: Source, chapter: Int) -> Bool {
+  @sections.any(section => section.prints(source, chapter))
+}
+
+// The section in which a reader can find the whole of a chapter.
+pub fn Volume.section_with(self, source: Source, chapter: Int) -> read Section? {
+  if @is_withdrawn { return none }
+  @sections.first_where(section => {
+    section.prints(source, chapter) and not @missing.any(lacuna => lacuna.damages(section, chapter))
+  })
+}
+
+// Every answer that the page gives about what the library has comes from here.
+pub fn Volume.holds(self, source: Source, chapter: Int) -> Bool {
+  claim if @is_withdrawn { not result }
+
+  // A work is held only where it's named itself, so a base text never stands in for a commentary.
+  claim if result {
+    any section in @sections {
+      section.contents.book == source.book
+        and section.contents.chapters.first <= chapter <= section.contents.chapters.last
+        and (section.contents.main == source.work or section.contents.margins.has(source.work))
+    }
+  }
+
+  // An undamaged section does count, whether the work is its main text or is in its margins.
+  claim every section in @sections {
+    spec is_whole = every lacuna in @missing { not lacuna.pages.overlaps(section.pages) }
+    if is_whole and section.prints(source, chapter) and not @is_withdrawn { result }
+  }
+
+  @section_with(source, chapter) is not none
+}
+
+// Suppose that some of a chapter was really on `page`. Then what the librarian sees before that
+// page can't be a later chapter, and what she sees after it can't be an earlier one.
+spec fn is_true_of(lacuna: Lacuna, book: WorkId, chapter: Int) -> Bool {
+  (every seen in lacuna.before { seen.book != book or seen.chapter <= chapter })
+    and (every seen in lacuna.after { seen.book != book or chapter <= seen.chapter })
+}
+
+// No reader is sent to a section for a chapter that had any words on a page that's missing.
+pub proof fn missing_pages_never_count(volume: Volume, source: Source, chapter: Int, page: Int) {
+  claim if volume.section_with(source, chapter) is some(section) and section.pages.has(page) {
+    every lacuna in volume.missing {
+      not (lacuna.pages.has(page) and is_true_of(lacuna, source.book, chapter))
+    }
+  }
+}

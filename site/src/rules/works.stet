@@ -1,0 +1,72 @@
+// Works, and the ways to point at a part of one.
+import json { Json }
+import ./numerals { Script }
+import ./spans { Span }
+
+pub type WorkId = distinct Int
+
+// What a book is divided into. The code calls each of these a chapter.
+pub table Unit | one: Str  | many: Str {
+  chapter      | "chapter" | "chapters"
+  daf          | "daf"     | "dapim"
+  siman        | "siman"   | "simanim"
+}
+
+// A commentary has no numbering of its own, and follows that of each book that it comments on.
+pub type Kind = book(unit: Unit, chapters: Span) | commentary(books: List<WorkId>)
+
+pub data Work {
+  key id: WorkId,
+  english: Text,
+  hebrew: Text,
+  other_titles: List<Text> = [],
+  author: Text = "",
+  kind: Kind,
+}
+
+pub Work is Json
+
+// One work's words on one book, such as Rashi on Genesis. For Genesis itself, both are Genesis.
+pub data Source { work: WorkId, book: WorkId }
+
+pub data Passage { source: Source, chapters: Span }
+
+pub fn Source.text_of(book: WorkId) -> Source { Source { work: book, book } }
+
+pub fn Source.is_commentary(self) -> Bool { @work != @book }
+
+pub fn Passage.has(self, source: Source, chapter: Int) -> Bool {
+  @source == source and @chapters.has(chapter)
+}
+
+// A work that has a title in only one language goes by that in both.
+pub fn Work.title(self, script: Script) -> Text {
+  wants_hebrew = script == :hebrew and not @hebrew.is_empty()
+  if wants_hebrew or @english.is_empty() { @hebrew } else { @english }
+}
+
+pub fn Work.titles(self) -> List<Text> {
+  var all: List<Text> = [@english, @hebrew]
+  all.extend(@other_titles)
+  all.filter(title => not title.is_empty())
+}
+
+pub fn Work.is_book(self) -> Bool { @kind is :book(_, _) }
+
+pub fn Work.chapters(self) -> Span? {
+  if @kind is :book(_, chapters) { chapters } else { none }
+}
+
+pub fn Work.unit(self) -> Unit {
+  if @kind is :book(unit, _) { unit } else { :chapter }
+}
+
+// Whether this work is the book, or a commentary on it.
+pub fn Work.follows(self, book: WorkId) -> Bool {
+  match @kind {
+    :book(_, _) => @id == book
+    :commentary(books) => books.has(book)
+  }
+}
+
+pub fn Unit.counted(self, count: Int) -> Text { count.with_noun(@one, @many) }
