@@ -38,3 +38,44 @@ pub fn lacuna(pages: Span, before: Number? = none, after: Number? = none) -> Lac
 fn landmarks(seen: Number?) -> List<Landmark> {
   if seen is some(chapter) { [Landmark { book: genesis, chapter }] } else { [] }
 }
+
+// Generated libraries have few chapters, so that their volumes often overlap.
+type Chapter = Int where 1 <= it <= 8
+type Printing = text_alone | rashi_alone | both
+
+pub data Sketch {
+  sections: [(Chapter, Chapter, Printing); 2],
+  torn_chapter: Chapter?,
+  is_withdrawn: Bool,
+}
+
+pub fn sketched_volumes(sketches: [Sketch]) -> List<Volume> {
+  List.filled_by(sketches.size, i => sketches[i].build(i + 1))
+}
+
+fn Sketch.build(self, id: Int) -> Volume {
+  sections = @sections.map(((from, to, printing)) => {
+    chapters = span(min(from, to), max(from, to))
+    match printing {
+      :text_alone => section(chapters)
+      :rashi_alone => section(chapters, main: rashi)
+      :both => section(chapters, margins: [rashi])
+    }
+  })
+
+  var book = Volume { ..volume(id, sections), is_withdrawn: @is_withdrawn }
+  if @torn_chapter is some(torn) {
+    book.missing.push(lacuna(Span.single(torn * 10 - 5), before: torn, after: torn))
+  }
+
+  book
+}
+
+// A plain model of what the sketched volume holds, which knows nothing of pages.
+pub fn Sketch.has(self, source: Source, chapter: Int) -> Bool {
+  if @is_withdrawn or @torn_chapter == chapter { return false }
+  without: Printing = if source == genesis_text { :rashi_alone } else { :text_alone }
+  @sections.any(((from, to, printing)) => {
+    printing != without and min(from, to) <= chapter <= max(from, to)
+  })
+}
