@@ -21,6 +21,11 @@ pub fn Span.shared_with(self, other: Span) -> Span? {
   Span { first: max(@first, other.first), last: min(@last, other.last) }
 }
 
+// The shortest span that includes both.
+pub fn Span.joined_to(self, other: Span) -> Span {
+  Span { first: min(@first, other.first), last: max(@last, other.last) }
+}
+
 // Gathers the numbers that pass a test into the fewest spans, in rising order.
 pub fn Span.runs_where(self, passes: pure fn(Int) -> Bool) -> List<Span> {
   claim every number: Int {

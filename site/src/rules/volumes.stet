@@ -1,5 +1,6 @@
 // Physical volumes, and the one rule for what a volume holds.
 import json { Json }
+import ./lists
 import ./numerals { Number }
 import ./spans { Span }
 import ./works { Source, WorkId }
@@ -89,6 +90,35 @@ pub fn Section.prints(self, source: Source, chapter: Int) -> Bool {
 // Whether the volume was printed with this chapter, whatever has happened to it since.
 pub fn Volume.prints(self, source: Source, chapter: Int) -> Bool {
   @sections.any(section => section.prints(source, chapter))
+}
+
+// Whether the volume was printed with any part of a source.
+pub fn Volume.carries(self, source: Source) -> Bool {
+  @sections.any(section => section.contents.prints(source))
+}
+
+// Each source that the volume carries, once.
+pub fn Volume.sources(self) -> List<Source> {
+  claim every source: Source { result.has(source) == @carries(source) }
+
+  lists.without_repeats(@sections.flat_map(section => section.contents.sources()))
+}
+
+// From the lowest chapter of a source that the volume was printed with to the highest.
+pub fn Volume.extent(self, source: Source) -> Span? {
+  claim every chapter: Int {
+    if @prints(source, chapter) { result is some(extent) and extent.has(chapter) }
+  }
+
+  var extent: Span? = none
+  for section in @sections {
+    if section.contents.prints(source) {
+      chapters = section.contents.chapters
+      extent = chapters.joined_to(extent else chapters)
+    }
+  }
+
+  extent
 }
 
 // The section in which a reader can find the whole of a chapter.
