@@ -1,0 +1,52 @@
+// Editions, and the gaps in the library's set of each.
+import json { Json }
+import ./numerals { Number }
+import ./spans { Span }
+import ./volumes { Contents, EditionId, Volume }
+import ./works { Passage }
+
+pub data Edition {
+  key id: EditionId,
+  title: Text,
+  hebrew_title: Text = "",
+  imprint: Text = "",
+  volume_count: Number,
+  // What a complete set has in it.
+  contents: List<Contents> = [],
+}
+
+pub Edition is Json
+
+// The edition's volumes that haven't been withdrawn.
+pub fn Edition.shelved(self, volumes: [Volume]) -> List<Volume> {
+  volumes.filter(volume => volume.edition == @id and not volume.is_withdrawn)
+}
+
+pub fn Edition.numbers(self) -> Span { Span { first: 1, last: @volume_count } }
+
+pub fn Edition.absent_numbers(self, volumes: [Volume]) -> List<Span> {
+  claim every number: Int {
+    spec is_there = any volume in volumes {
+      volume.edition == @id and not volume.is_withdrawn and volume.numbers.has(number)
+    }
+
+    result.any(run => run.has(number)) == (1 <= number <= @volume_count and not is_there)
+  }
+
+  set = @shelved(volumes)
+  @numbers().runs_where(number => not set.any(volume => volume.numbers.has(number)))
+}
+
+// What a complete set has, and the library's doesn't. Other editions don't fill these gaps.
+pub fn Edition.absent_passages(self, volumes: [Volume]) -> List<Passage> {
+  set = @shelved(volumes)
+  var absent = List<Passage>()
+  for part in @contents {
+    for source in part.sources() {
+      runs = part.chapters.runs_where(chapter => not set.any(it => it.holds(source, chapter)))
+      absent.extend(runs.map(chapters => Passage { source, chapters }))
+    }
+  }
+
+  absent
+}
