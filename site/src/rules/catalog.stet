@@ -1,9 +1,11 @@
 // The whole catalog. Its fields can only be changed by the methods here, which keep its records
-// consistent.
+// consistent, and give up an only copy just when the librarian has agreed to that.
 import json { Json }
+import text_search
 import ./editions { Edition }
-import ./volumes { Contents, EditionId, Volume, VolumeId }
-import ./works { Work, WorkId }
+import ./losses
+import ./volumes { Contents, EditionId, Lacuna, Volume, VolumeId }
+import ./works { Passage, Source, Work, WorkId }
 
 // A record that has this id is a new one, and is given its own as it's saved.
 pub const new_id = 0
@@ -27,10 +29,30 @@ pub type Catalog {
   claim every _, volume in @volumes { volume_fits(volume, @works) }
   claim every _, volume in @volumes { has_place(volume, @editions) }
 
+  // The library stops holding a passage in just three ways. Two have to be agreed to, and missing
+  // pages are a fact that can't be refused.
+  claim every method except [withdraw, save_volume, record_missing, change_volume, put_volume] {
+    loses_only(old self, self, [])
+  }
+
 pub Catalog is Json
 
 pub fn Catalog.new() -> Catalog {
   Catalog { works: Map(), editions: Map(), volumes: Map(), last_id: 0 }
+}
+
+pub fn Catalog.holds(self, source: Source, chapter: Int) -> Bool {
+  @volumes.any((_, volume) => volume.holds(source, chapter))
+}
+
+spec fn loses_only(before: Catalog, after: Catalog, agreed: [Passage]) -> Bool {
+  every source: Source {
+    every chapter: Int {
+      if before.holds(source, chapter) and not after.holds(source, chapter) {
+        agreed.any(passage => passage.has(source, chapter))
+      }
+    }
+  }
 }
 
 fn contents_fit(contents: Contents, works: Map<WorkId, Work>) -> Bool {
@@ -135,4 +157,101 @@ pub fn Catalog.delete_edition(edit self, id: EditionId) {
   }
 
   @editions.retain((other, _) => other != id)
+}
+
+// Saves a volume's description. One that's already here keeps its missing pages and stays withdrawn
+// or not, so that a form that was opened earlier can't undo those.
+pub fn Catalog.save_volume(edit self, take volume: Volume, agreed: [Passage] = []) -> VolumeId {
+  claim loses_only(old self, self, agreed)
+  claim if fails { identical(self, old self) }
+
+  if Int(volume.id) == new_id {
+    id = VolumeId(@last_id + 1)
+    @put_volume(Volume { ..volume, id })
+    return id
+  }
+
+  @change_volume(@as_described(volume), agreed)
+  volume.id
+}
+
+// What `save_volume` would have to have agreed to.
+pub fn Catalog.lost_by_saving(self, volume: Volume) -> List<Passage> {
+  if Int(volume.id) == new_id { return [] }
+  @lost_by(@as_described(volume))
+}
+
+fn Catalog.as_described(self, volume: Volume) -> Volume {
+  stored = @stored(volume.id)
+  Volume { ..volume, missing: stored.missing, is_withdrawn: stored.is_withdrawn }
+}
+
+// `agreed` is the list that the librarian was shown. If it's out of date, nothing is withdrawn.
+pub fn Catalog.withdraw(edit self, id: VolumeId, agreed: [Passage]) {
+  claim loses_only(old self, self, agreed)
+  claim if fails { identical(self, old self) } else { @volumes.get(id)?.is_withdrawn == true }
+  claim if (old @volumes).get(id) is some(volume) {
+    if agreed == losses.only_copies(volume, (old @volumes).values()) { succeeds }
+  }
+
+  @change_volume(Volume { ..@stored(id), is_withdrawn: true }, agreed)
+}
+
+pub fn Catalog.reinstate(edit self, id: VolumeId) {
+  @put_volume(Volume { ..@stored(id), is_withdrawn: false })
+}
+
+pub fn Catalog.delete_volume(edit self, id: VolumeId) {
+  if not @stored(id).is_withdrawn { fail Refusal { reason: "It has to be withdrawn first." } }
+  @volumes.retain((other, _) => other != id)
+}
+
+pub fn Catalog.record_missing(edit self, id: VolumeId, lacuna: Lacuna) {
+  claim if succeeds {
+    @volumes.get(id) is some(volume) and volume.missing.has(lacuna)
+  }
+
+  @put_volume(@stored(id).with_lacuna(lacuna))
+}
+
+// For pages that have been found or replaced.
+pub fn Catalog.forget_missing(edit self, id: VolumeId, lacuna_id: Int) {
+  @put_volume(@stored(id).without_lacuna(lacuna_id))
+}
+
+fn Catalog.stored(self, id: VolumeId) -> read Volume {
+  @volumes.get(id) else fail Refusal { reason: gone }
+}
+
+// The passages that nothing would hold if this took the place of the volume that has its id.
+pub fn Catalog.lost_by(self, after: Volume) -> List<Passage> {
+  losses.by_change(@stored(after.id), after, @volumes.values())
+}
+
+fn Catalog.change_volume(edit self, take after: Volume, agreed: [Passage]) {
+  if not @lost_by(after).all(passage => agreed.has(passage)) {
+    fail Refusal { reason: "The catalog has changed, and more would be lost than was listed." }
+  }
+
+  @put_volume(after)
+}
+
+fn Catalog.put_volume(edit self, take volume: Volume) {
+  if not volume_fits(volume, @works) { fail Refusal { reason: misfit } }
+  if not has_place(volume, @editions) {
+    fail Refusal { reason: "That edition has no volume {volume.numbers.last}." }
+  }
+
+  if @volumes.any((id, other) => id != volume.id and share_a_shelf_mark(volume, other)) {
+    fail Refusal { reason: "Another volume on the shelf is marked {volume.shelf_mark}." }
+  }
+
+  @last_id = max(@last_id, Int(volume.id))
+  @volumes[volume.id] = volume
+}
+
+// A replacement may take the mark of a volume that has been withdrawn.
+fn share_a_shelf_mark(one: Volume, other: Volume) -> Bool {
+  are_shelved = not one.is_withdrawn and not other.is_withdrawn
+  are_shelved and text_search.equals_no_case(one.shelf_mark, other.shelf_mark)
 }

@@ -1,4 +1,4 @@
-import ./fixtures { exodus, genesis, rashi, section, span }
+import ./fixtures { exodus, genesis, genesis_text, lacuna, rashi, rashi_on_genesis, section, span }
 
 fn book(english: Str, chapters: Int) -> Work {
   Work { id: WorkId(new_id), english, hebrew: "", kind: :book(:chapter, span(1, chapters)) }
@@ -54,4 +54,90 @@ test "an edition can't list chapters that its book doesn't have" {
   var catalog = small_catalog()
   too_long = Edition { ..catalog.editions[set], contents: [section(span(1, 51)).contents] }
   expect catalog.save_edition(too_long) fails Refusal { .. }
+}
+
+fn new_volume(shelf_mark: Str, margins: List<WorkId> = []) -> Volume {
+  sections = [section(span(1, 50), margins: margins)]
+  Volume { ..fixtures.volume(new_id, sections), shelf_mark, edition: set }
+}
+
+const all_of_rashi = Passage { source: rashi_on_genesis, chapters: span(1, 50) }
+
+test "an only copy is withdrawn only once its loss is agreed to" {
+  var catalog = small_catalog()
+  annotated = catalog.save_volume(new_volume("A", margins: [rashi]))
+  _ = catalog.save_volume(new_volume("B"))
+
+  expect catalog.withdraw(annotated, []) fails Refusal { .. }
+  catalog.withdraw(annotated, [all_of_rashi])
+  expect catalog.holds(genesis_text, 1) and not catalog.holds(rashi_on_genesis, 1)
+
+  catalog.reinstate(annotated)
+  expect catalog.holds(rashi_on_genesis, 1)
+}
+
+test "two people can't each withdraw the spare copy" {
+  var catalog = small_catalog()
+  (one, other) = (catalog.save_volume(new_volume("A")), catalog.save_volume(new_volume("B")))
+  catalog.withdraw(one, [])
+  expect catalog.withdraw(other, []) fails Refusal { .. }
+}
+
+test "an only copy can't be lost by deleting it or by editing it" {
+  var catalog = small_catalog()
+  id = catalog.save_volume(new_volume("A", margins: [rashi]))
+  expect catalog.delete_volume(id) fails Refusal { reason: "It has to be withdrawn first." }
+
+  plain = Volume { ..new_volume("A"), id }
+  expect catalog.lost_by_saving(plain) == [all_of_rashi]
+  expect catalog.save_volume(plain) fails Refusal { .. }
+  expect catalog.save_volume(plain, agreed: [all_of_rashi]) == id
+}
+
+test "an earlier description doesn't bring back missing pages or a withdrawn volume" {
+  var catalog = small_catalog()
+  earlier = Volume { ..new_volume("A"), id: catalog.save_volume(new_volume("A")) }
+  catalog.record_missing(earlier.id, lacuna(span(5, 6), before: 1, after: 1))
+  _ = catalog.save_volume(earlier)
+  expect not catalog.holds(genesis_text, 1) and catalog.holds(genesis_text, 2)
+
+  catalog.forget_missing(earlier.id, 5)
+  expect catalog.holds(genesis_text, 1)
+
+  catalog.withdraw(earlier.id, [Passage { source: genesis_text, chapters: span(1, 50) }])
+  _ = catalog.save_volume(earlier)
+  expect not catalog.holds(genesis_text, 1)
+}
+
+test "two volumes on the shelf can't share a mark" {
+  var catalog = small_catalog()
+  (worn, _) = (catalog.save_volume(new_volume("A")), catalog.save_volume(new_volume("B")))
+  expect catalog.save_volume(new_volume("a")) fails Refusal { .. }
+
+  catalog.withdraw(worn, [])
+  _ = catalog.save_volume(new_volume("A"))
+  expect catalog.reinstate(worn) fails Refusal {
+    reason: "Another volume on the shelf is marked A.",
+  }
+}
+
+test "a volume keeps its place in its set" {
+  var catalog = small_catalog()
+  expect catalog.save_volume(Volume { ..new_volume("A"), numbers: span(2, 3) }) fails Refusal { .. }
+
+  _ = catalog.save_volume(Volume { ..new_volume("A"), numbers: span(1, 2) })
+  expect catalog.save_edition(Edition { ..catalog.editions[set], volume_count: 1 }) fails Refusal {
+    ..,
+  }
+
+  expect catalog.delete_edition(set) fails Refusal { reason: "Volume A belongs to it." }
+}
+
+test "a saved catalog reads back, unless its records disagree" {
+  var catalog = small_catalog()
+  _ = catalog.save_volume(new_volume("A", margins: [rashi]))
+  saved = json.encode(catalog)
+  expect json.try_decode<Catalog>(saved) == catalog
+  expect json.try_decode<Catalog>(saved.replace(`"margins":[3]`, `"margins":[2]`)) is none
+  expect json.try_decode<Catalog>(saved.replace(`"last_id":5`, `"last_id":4`)) is none
 }

@@ -87,6 +87,23 @@ pub fn Section.prints(self, source: Source, chapter: Int) -> Bool {
   @contents.prints(source) and @contents.chapters.has(chapter)
 }
 
+// Adds a run of missing pages, in place of any that has its id.
+pub fn Volume.with_lacuna(self, lacuna: Lacuna) -> Volume {
+  var missing = @without_lacuna(lacuna.id).missing
+  missing.push(lacuna)
+  Volume { ..self, missing: missing.sorted_by(it => it.pages.first) }
+}
+
+pub fn Volume.without_lacuna(self, id: Int) -> Volume {
+  claim every source: Source {
+    every chapter: Int {
+      if @holds(source, chapter) { result.holds(source, chapter) }
+    }
+  }
+
+  Volume { ..self, missing: @missing.filter(lacuna => lacuna.id != id) }
+}
+
 // Whether the volume was printed with this chapter, whatever has happened to it since.
 pub fn Volume.prints(self, source: Source, chapter: Int) -> Bool {
   @sections.any(section => section.prints(source, chapter))
