@@ -1,0 +1,38 @@
+// Naming passages, in English with digits or in Hebrew with letters.
+import ./catalog { Catalog }
+import ./lists
+import ./numerals { Script }
+import ./spans { Span }
+import ./works { Passage, Source }
+
+// All of one source's ranges in some list of passages.
+pub data Group { key source: Source, runs: List<Span> }
+
+// Puts books in the catalog's order, each before its commentaries, and chapters in order of value.
+pub fn grouped(passages: [Passage]) -> List<Group> {
+  sources = lists.without_repeats(passages.map(passage => passage.source))
+  sources.sorted_by(order_of).map(source => {
+    runs = passages.filter(it => it.source == source).map(it => it.chapters)
+    Group { source, runs: runs.sorted_by(run => run.first) }
+  })
+}
+
+pub fn order_of(source: Source) -> (Int, Bool, Int) {
+  (Int(source.book), source.is_commentary(), Int(source.work))
+}
+
+pub fn name(library: Catalog, source: Source, script: Script) -> Text {
+  book = library.works[source.book].title(script)
+  if not source.is_commentary() { return book }
+  on = if script == :hebrew { "על" } else { "on" }
+  "{library.works[source.work].title(script)} {on} {book}"
+}
+
+pub fn cite(library: Catalog, source: Source, runs: [Span], script: Script) -> Text {
+  "{name(library, source, script)} {spans.write_all(runs, script: script)}"
+}
+
+// A line for each source.
+pub fn cite_all(library: Catalog, passages: [Passage], script: Script) -> List<Text> {
+  grouped(passages).map(group => cite(library, group.source, group.runs, script))
+}
