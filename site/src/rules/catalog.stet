@@ -45,6 +45,16 @@ pub fn Catalog.holds(self, source: Source, chapter: Int) -> Bool {
   @volumes.any((_, volume) => volume.holds(source, chapter))
 }
 
+pub fn Catalog.books(self) -> List<Work> { @works.values().filter(work => work.is_book()) }
+
+// A book's own text, and then each commentary on it.
+pub fn Catalog.sources_on(self, book: WorkId) -> List<Source> {
+  following = @works.values().filter(work => work.follows(book))
+  following.map(work => Source { work: work.id, book }).sorted_by(source => source.is_commentary())
+}
+
+pub fn Catalog.sources(self) -> List<Source> { @books().flat_map(book => @sources_on(book.id)) }
+
 spec fn loses_only(before: Catalog, after: Catalog, agreed: [Passage]) -> Bool {
   every source: Source {
     every chapter: Int {
