@@ -22,6 +22,10 @@ pub fn Edition.shelved(self, volumes: [Volume]) -> List<Volume> {
   volumes.filter(volume => volume.edition == @id and not volume.is_withdrawn)
 }
 
+pub fn Edition.prints_any(self, passage: Passage) -> Bool {
+  @contents.any(part => part.prints_any(passage))
+}
+
 pub fn Edition.numbers(self) -> Span { Span { first: 1, last: @volume_count } }
 
 pub fn Edition.absent_numbers(self, volumes: [Volume]) -> List<Span> {

@@ -1,7 +1,8 @@
 // Finding the volumes that together cover a request.
+import ./lists
 import ./numerals { Number }
 import ./spans { Span }
-import ./volumes { Volume }
+import ./volumes { Section, Volume }
 import ./works { Passage, Source }
 
 // Some chapters to read in one volume. With no volume, it's a gap.
@@ -68,4 +69,23 @@ fn opening_run(span: Span, passes: pure fn(Int) -> Bool) -> Span {
   var last: Number = span.first
   while last < span.last and passes(last + 1) { last += 1 }
   Span { first: span.first, last }
+}
+
+pub fn chapters_held(legs: [Leg]) -> Int {
+  legs.sum(leg => if leg.volume is none { 0 } else { leg.chapters.count() })
+}
+
+pub fn volume_count(legs: [Leg]) -> Int {
+  lists.without_repeats(legs.filter_map(leg => leg.volume?.id)).size
+}
+
+// The sections that a reader will turn to in the course of a leg.
+pub fn sections_for(volume: Volume, source: Source, chapters: Span) -> List<Section> {
+  var sections = List<Section>()
+  for chapter in chapters.first..=chapters.last {
+    section = volume.section_with(source, chapter) else continue
+    if not sections.has(section) { sections.push(section) }
+  }
+
+  sections
 }

@@ -85,7 +85,7 @@ fn Sample.add_psalms_and_talmud(edit self) {
   all = @annotated("Psalms", ["Rashi", "Ibn Ezra", "Radak"])
   psalms = @edition("Psalms with Commentaries", "תהלים עם מפרשים", "Lublin, 1911", 3, [all])
   for i, chapters in [span(1, 41), span(42, 89), span(90, 150)] {
-    @shelve("E {i + 1}", psalms, Span.single(i + 1), [Contents { ..all, chapters }])
+    @shelve("E {i + 1}", psalms, Span.single(i + 1), [Contents { ..copy all, chapters }])
   }
 
   tractates = talmud.map(book => @annotated(book, ["Rashi", "Tosafot"]))
@@ -102,7 +102,7 @@ fn Sample.add_mishnah_berurah(edit self) {
   parts = [(1, 1, 127), (2, 128, 241), (3, 242, 344), (5, 429, 529), (6, 530, 697)]
   for (number, first, last) in parts {
     @shelve("M {number}", set, Span.single(number), [
-      Contents { ..all, chapters: span(first, last) },
+      Contents { ..copy all, chapters: span(first, last) },
     ])
   }
 }

@@ -64,7 +64,13 @@ fn matches(library: Catalog, typed: Str) -> List<Match> {
 
 fn is_named(words: Words, source: Source, of_work: [Words], of_book: [Words]) -> Bool {
   if not source.is_commentary() { return of_book.has(words) }
-  of_work.any(work => of_book.any(book => words == work + book or words == book + work))
+  of_work.any(work => of_book.any(book => is_pair(words, work, book) or is_pair(words, book, work)))
+}
+
+fn is_pair(words: [Text], first: [Text], second: [Text]) -> Bool {
+  words.size == first.size + second.size
+    and words[..first.size] == first
+    and words[first.size..] == second
 }
 
 fn begins_a_word(typed: Str, titles: [Words]) -> Bool {

@@ -3,7 +3,7 @@ import json { Json }
 import ./lists
 import ./numerals { Number }
 import ./spans { Span }
-import ./works { Source, WorkId }
+import ./works { Passage, Source, WorkId }
 
 pub type VolumeId = distinct Int
 pub type EditionId = distinct Int
@@ -49,6 +49,10 @@ pub Volume is Json
 
 pub fn Contents.prints(self, source: Source) -> Bool {
   @book == source.book and (@main == source.work or @margins.has(source.work))
+}
+
+pub fn Contents.prints_any(self, passage: Passage) -> Bool {
+  @prints(passage.source) and @chapters.overlaps(passage.chapters)
 }
 
 pub fn Contents.sources(self) -> List<Source> {
@@ -107,6 +111,10 @@ pub fn Volume.without_lacuna(self, id: Int) -> Volume {
 // Whether the volume was printed with this chapter, whatever has happened to it since.
 pub fn Volume.prints(self, source: Source, chapter: Int) -> Bool {
   @sections.any(section => section.prints(source, chapter))
+}
+
+pub fn Volume.prints_any(self, passage: Passage) -> Bool {
+  @sections.any(section => section.contents.prints_any(passage))
 }
 
 // Whether the volume was printed with any part of a source.

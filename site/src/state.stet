@@ -1,0 +1,21 @@
+// The catalog and the reader's choice of script, which are saved in the browser.
+import json { Json }
+import storage
+import ./rules/catalog { Catalog }
+import ./rules/numerals { Script }
+import ./rules/sample
+
+data Preferences { script: Script = :english }
+Preferences is Json
+
+const sample_library = sample.library()
+
+// The area `:unsent` is the one that outlasts a crash of the browser.
+live saved = storage.slot("catalog", sample_library, area: :unsent)
+live preferences = storage.slot("preferences", Preferences {})
+
+pub live library = @saved.value
+pub live volumes = @library.volumes.values()
+pub live script = @preferences.value.script
+
+pub fn choose_script(chosen: Script) { @preferences.set(Preferences { script: chosen }) }

@@ -1,0 +1,14 @@
+// Steps that the page tests share.
+import test_tabs { BrowserTab, css }
+
+pub fn look_up(tab: BrowserTab, request: Str) {
+  tab.visit("/")
+  tab.type("Passage", request)
+  tab.click("Look up")
+}
+
+// Each leg of the answer, as its range and its shelf mark.
+pub fn legs(tab: BrowserTab) -> List<Text> {
+  (ranges, headings) = (tab.texts(css(".leg .range")), tab.texts(css(".leg h2 > a, .leg.gap h2")))
+  List.filled_by(ranges.size, i => "{ranges[i]}: {headings[i]}")
+}
