@@ -46,3 +46,17 @@ main.flow { max-width: 68rem }
 }
 
 .shelf-mark:hover { background: color-mix(in srgb, var(--gold) 20%, var(--card)) }
+
+/* A list of the lanes in parts/lanes.stet, whose labels share a column. */
+.lanes {
+  display: grid;
+  grid-template-columns: fit-content(40%) 1fr;
+  gap: 0.45rem 1rem;
+  margin: 0;
+  padding: 0;
+  list-style: none;
+}
+
+/* A stack or a grid does its own spacing. */
+.stack > *, .tight > * { margin-block: 0 }
+.tight { display: grid; gap: 0.25rem }

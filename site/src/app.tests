@@ -1,5 +1,5 @@
 import test_tabs { css, open_tab, role }
-import ./steps { legs, look_up }
+import ./steps { bar, legs, look_up }
 
 with test_tabs
 
@@ -59,4 +59,25 @@ test "a bad link gets a sentence" {
     each("/?work=99&book=1&range=1", "/?work=17&book=1&range=1", "/?work=1&book=1&range=51")
   )
   expect tab.is_visible("That link is to a passage that isn't in this catalog.")
+}
+
+test "the bars show each copy, and the other works on the same chapters" {
+  tab = open_tab("/")
+  look_up(tab, "Ramban on Genesis")
+  expect tab.texts(css(".copies .shelf-mark")) == ["A 1", "C 1"]
+  expect bar(tab, ".copies", 1)
+    == "Several copies: 1–11; Pages missing: 12–14; Several copies: 15–39; Only copy: 40–50"
+  expect tab.texts(css(".neighbors a"))
+    == ["Genesis", "Onkelos", "Rashi", "Ibn Ezra", "Ramban", "Sforno", "Radak"]
+  expect bar(tab, ".neighbors", 3)
+    == "Several copies: 1–11; Only copy: 12–14; Several copies: 15–50"
+  expect bar(tab, ".neighbors", 7) == "Not there: 1–50"
+
+  // Chapters 40 to 50 are eleven fiftieths of the bar.
+  whole = tab.bounding_box(css(".copies li:nth-child(1) .bar")).width
+  part = tab.bounding_box(css(".copies li:nth-child(1) .standing-only")).width
+  expect (part - whole * 0.22).abs() < 1.0
+
+  tab.click("Radak")
+  expect legs(tab) == ["1–50: Not held"]
 }

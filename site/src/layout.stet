@@ -1,6 +1,7 @@
 // The frame around every screen.
 import icons { Icon }
 import router
+import widgets/tooltips
 import ./state
 
 pub view Layout(children: view()) {
@@ -17,6 +18,7 @@ pub view Layout(children: view()) {
       <div class="row"><ScriptChoice/></div>
     </header>
     <main class="flow">children()</main>
+    <tooltips.Tooltips/>
   </div>
 }
 

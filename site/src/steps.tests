@@ -12,3 +12,8 @@ pub fn legs(tab: BrowserTab) -> List<Text> {
   (ranges, headings) = (tab.texts(css(".leg .range")), tab.texts(css(".leg h2 > a, .leg.gap h2")))
   List.filled_by(ranges.size, i => "{ranges[i]}: {headings[i]}")
 }
+
+// What the bar in one row of a list shows.
+pub fn bar(tab: BrowserTab, list: Str, row: Int) -> Text {
+  tab.attribute(css("{list} li:nth-child({row}) .bar"), "aria-label") else ""
+}

@@ -1,3 +1,4 @@
+.answer { margin-top: 2rem }
 header { display: flex; flex-wrap: wrap; align-items: baseline; justify-content: space-between; gap: 0 2rem }
 .verdict { font-size: 1.05rem }
 
@@ -19,10 +20,12 @@ header { display: flex; flex-wrap: wrap; align-items: baseline; justify-content:
 .gap h2, .gap .range { color: var(--loss) }
 
 .range { font: 600 1.45rem var(--font-heading); text-align: center }
-.where { display: grid; gap: 0.25rem }
 .where h2 { display: flex; flex-wrap: wrap; align-items: center; gap: 0.3rem 0.6rem; font-size: 1.15rem }
 .where p { color: var(--muted-foreground) }
 .badge { font-family: var(--font-sans) }
+
+.columns { --column-width: 22rem; --gap: 2.5rem; margin-top: 2rem }
+a[aria-current] { color: var(--foreground); font-weight: 600; text-decoration: none }
 
 .page-picture { width: 2.9rem }
 .paper { fill: var(--background); stroke: var(--input) }

@@ -1,6 +1,8 @@
 // The answer to a request: which volumes to fetch, and what can't be had.
 import icons { Icon }
+import ../parts/lanes { Lane, Legend }
 import ../parts/names { Chapters, Citation, PlaceInSet, ShelfMark }
+import ../rules/coverage
 import ../rules/numerals { Script }
 import ../rules/routes { Leg }
 import ../rules/spans { Span }
@@ -30,6 +32,11 @@ pub view Answer(request: Passage) {
       }
     </ol>
   </div>
+  <div class="columns">
+    <Copies request={request}/>
+    <Neighbors request={request}/>
+  </div>
+  <Legend/>
 }
 
 view Verdict(request: Passage, legs: [Leg]) {
@@ -51,7 +58,7 @@ view Verdict(request: Passage, legs: [Leg]) {
 view Stop(volume: Volume, source: Source, chapters: Span) {
   <li class="leg">
     <div class="range"><Chapters runs={[chapters]}/></div>
-    <div class="where">
+    <div class="where tight">
       <h2>
         <ShelfMark volume={volume}/>
         <span><PlaceInSet volume={volume}/></span>
@@ -97,7 +104,7 @@ view PagePicture(is_in_margins: Bool) {
 view Gap(gap: Passage) {
   <li class="leg gap">
     <div class="range"><Chapters runs={[gap.chapters]}/></div>
-    <div class="where">
+    <div class="where tight">
       <h2><Icon name={icons.book_dashed}/>"Not held"</h2>
       for volume in state.volumes if volume.prints_any(gap) {
         <p>
@@ -110,4 +117,39 @@ view Gap(gap: Passage) {
       }
     </div>
   </li>
+}
+
+view Copies(request: Passage) {
+  live copies =
+    state.volumes.filter(volume => not volume.is_withdrawn and volume.prints_any(request))
+
+  <section class="copies stack">
+    <h2>"Every copy"</h2>
+    if @copies.is_empty() { <p class="muted">"No volume on the shelf has any of it."</p> }
+    <ul class="lanes">
+      for volume in @copies {
+        <Lane bands={coverage.of_volume(volume, request, state.volumes)}>
+          <ShelfMark volume={volume}/>
+          <bdi class="muted">{state.library.editions.get(volume.edition)?.title else ""}</bdi>
+        </Lane>
+      }
+    </ul>
+  </section>
+}
+
+// The text and each commentary on the same chapters, as the library holds them.
+view Neighbors(request: Passage) {
+  <section class="neighbors stack">
+    <h2>"On the same passage"</h2>
+    <ul class="lanes">
+      for source in state.library.sources_on(request.source.book) key source.work {
+        passage = Passage { source, chapters: request.chapters }
+        <Lane bands={coverage.of_library(passage, state.volumes)}>
+          <a href={names.address_of(passage)} aria-current={if source == request.source { "page" }}>
+            <bdi>{state.library.works[source.work].title(state.script)}</bdi>
+          </a>
+        </Lane>
+      }
+    </ul>
+  </section>
 }
