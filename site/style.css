@@ -60,3 +60,6 @@ main.flow { max-width: 68rem }
 /* A stack or a grid does its own spacing. */
 .stack > *, .tight > * { margin-block: 0 }
 .tight { display: grid; gap: 0.25rem }
+
+.passages { display: grid; gap: 0.3rem; margin: 0; padding-inline-start: 1.1rem }
+.passages li { margin: 0 }

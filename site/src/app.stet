@@ -1,6 +1,8 @@
 import calls { CallError }
 import ./layout { Layout }
 import ./screens/find
+import ./screens/volume_page
+import ./screens/volume_table
 
 view NotFound(error: CallError) at else in Layout {
   <title>"Not found · Otzar"</title>

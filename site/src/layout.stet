@@ -5,21 +5,26 @@ import widgets/tooltips
 import ./state
 
 pub view Layout(children: view()) {
-  live section = router.segments().first() else ""
-
   <div class="shell">
     <header>
       <a class="brand" href="/"><span class="mark" lang="he">"אוצר"</span>"Otzar"</a>
       <nav>
-        <a href="/" aria-current={if @section == "" { "page" }}>
-          <Icon name={icons.search}/>"Find"
-        </a>
+        <NavLink to="/" section="" icon={icons.search}>"Find"</NavLink>
+        <NavLink to="/volumes" section="volumes" icon={icons.book}>"Volumes"</NavLink>
       </nav>
       <div class="row"><ScriptChoice/></div>
     </header>
     <main class="flow">children()</main>
     <tooltips.Tooltips/>
   </div>
+}
+
+view NavLink(to: Href, section: Str, icon: icons.Drawing, children: view()) {
+  is_current = (router.segments().first() else "") == section
+
+  <a href={to} aria-current={if is_current { "page" }}>
+    <Icon name={icon}/>children()
+  </a>
 }
 
 view ScriptChoice() {

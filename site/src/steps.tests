@@ -17,3 +17,8 @@ pub fn legs(tab: BrowserTab) -> List<Text> {
 pub fn bar(tab: BrowserTab, list: Str, row: Int) -> Text {
   tab.attribute(css("{list} li:nth-child({row}) .bar"), "aria-label") else ""
 }
+
+pub fn open_volume(tab: BrowserTab, shelf_mark: Str) {
+  tab.visit("/volumes")
+  tab.click(shelf_mark)
+}

@@ -3,8 +3,8 @@
 import ../rules/citations
 import ../rules/numerals { Script }
 import ../rules/spans { Span }
-import ../rules/volumes { Volume }
-import ../rules/works { Passage, Source }
+import ../rules/volumes { Contents, Volume }
+import ../rules/works { Passage, Source, WorkId }
 import ../state
 
 pub fn address_of(passage: Passage) -> Href {
@@ -37,4 +37,41 @@ pub view PlaceInSet(volume: Volume) {
 
 pub view ShelfMark(volume: Volume) {
   <a class="shelf-mark" href="/volumes/{Int(volume.id)}"><bdi>{volume.shelf_mark}</bdi></a>
+}
+
+// A book's chapters, under the name of their main text.
+pub view ContentsName(contents: Contents) {
+  work = contents.main else contents.margins.first() else contents.book
+
+  <Citation source={Source { work, book: contents.book }} runs={[contents.chapters]}/>
+}
+
+pub view WorkNames(ids: [WorkId]) {
+  titles = ids.filter_map(id => state.library.works.get(id)?.title(state.script))
+
+  <bdi>{titles.join(", ")}</bdi>
+}
+
+// A line for each source, which leads to where else it can be found.
+pub view PassageList(passages: [Passage], ...ul) {
+  <ul class="passages" ...>
+    for group in citations.grouped(passages) {
+      all = group.runs[0].joined_to(group.runs[group.runs.size - 1])
+      <li>
+        <a href={address_of(Passage { source: group.source, chapters: all })}>
+          <Citation source={group.source} runs={group.runs}/>
+        </a>
+      </li>
+    }
+  </ul>
+}
+
+pub view Badges(volume: Volume) {
+  if volume.is_withdrawn {
+    <span class="badge">"Withdrawn"</span>
+  } else {
+    <span class="badge" class.warning={volume.condition == :worn}>{volume.condition.label}</span>
+  }
+
+  if not volume.missing.is_empty() { <span class="badge danger">"Pages missing"</span> }
 }

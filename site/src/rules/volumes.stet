@@ -91,6 +91,11 @@ pub fn Section.prints(self, source: Source, chapter: Int) -> Bool {
   @contents.prints(source) and @contents.chapters.has(chapter)
 }
 
+// By book and then by the value of the first chapter, whatever order they're bound in.
+pub fn Volume.sections_by_chapter(self) -> List<Section> {
+  @sections.sorted_by(section => (Int(section.contents.book), section.contents.chapters.first))
+}
+
 // Adds a run of missing pages, in place of any that has its id.
 pub fn Volume.with_lacuna(self, lacuna: Lacuna) -> Volume {
   var missing = @without_lacuna(lacuna.id).missing

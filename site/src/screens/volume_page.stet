@@ -1,0 +1,84 @@
+// One volume: what's in it, and what depends on it.
+import ../layout { Layout }
+import ../parts/lanes { Lane, Legend }
+import ../parts/names { Badges, ContentsName, PassageList, PlaceInSet, WorkNames }
+import ../parts/no_record { NoRecord }
+import ../rules/coverage
+import ../rules/losses
+import ../rules/volumes { Section, Volume, VolumeId }
+import ../rules/works { Passage }
+import ../state
+
+view VolumePage(id: Int) at "/volumes/{id}" in Layout {
+  if state.library.volumes.get(VolumeId(id)) is some(volume) {
+    <title>"{volume.shelf_mark} · Otzar"</title>
+    <Heading volume={volume}/>
+    <div class="columns">
+      <section class="wide stack">
+        <h2>"Contents"</h2>
+        for i, section in volume.sections_by_chapter() key i {
+          <SectionCard volume={volume} section={section}/>
+        }
+        if not volume.is_withdrawn { <Legend/> }
+      </section>
+      <div class="stack side">
+        if not volume.is_withdrawn { <OnlyCopies volume={volume}/> }
+      </div>
+    </div>
+  } else {
+    <NoRecord kind="volume" list="/volumes"/>
+  }
+}
+
+view Heading(volume: Volume) {
+  edition = state.library.editions.get(volume.edition) else return
+
+  <header>
+    <hgroup>
+      <h1><PlaceInSet volume={volume}/></h1>
+      <p class="row">
+        <bdi class="shelf-mark">{volume.shelf_mark}</bdi>
+        <Badges volume={volume}/>
+        <bdi>{edition.imprint}</bdi>
+      </p>
+    </hgroup>
+  </header>
+}
+
+view SectionCard(volume: Volume, section: Section) {
+  contents = section.contents
+
+  <article class="card stack">
+    <div class="row">
+      <h3><ContentsName contents={contents}/></h3>
+      <span class="muted end">"pp. {section.pages.write()}"</span>
+    </div>
+    if volume.is_withdrawn {
+      <p class="muted"><WorkNames ids={contents.sources().map(source => source.work)}/></p>
+    } else {
+      <ul class="lanes">
+        for source in contents.sources() key source.work {
+          passage = Passage { source, chapters: contents.chapters }
+          <Lane bands={coverage.of_volume(volume, passage, state.volumes)}>
+            <a href={names.address_of(passage)}><WorkNames ids={[source.work]}/></a>
+            if contents.main != source.work { <small class="muted">"margins"</small> }
+          </Lane>
+        }
+      </ul>
+    }
+  </article>
+}
+
+view OnlyCopies(volume: Volume) {
+  live passages = losses.only_copies(volume, state.volumes)
+
+  <section class="only-copies stack">
+    <h2>"Only here"</h2>
+    if @passages.is_empty() {
+      <p class="status success">"Everything that it holds is also in another volume."</p>
+    } else {
+      <p class="muted">"The library has no other copy of these."</p>
+      <PassageList passages={@passages}/>
+    }
+  </section>
+}

@@ -1,0 +1,87 @@
+// The shelf list.
+import fields
+import extra/data_table { DataTable, FilterOption }
+import ../layout { Layout }
+import ../parts/names { ContentsName, PlaceInSet, ShelfMark }
+import ../rules/losses
+import ../rules/volumes { Volume, VolumeId }
+import ../state
+
+data Row {
+  id: Int,
+  shelf_mark: Text,
+  place: Text,
+  // The table sorts by what's in a field, so this has the first chapter's value, padded with zeros.
+  order: Text,
+  // Every title of everything in the volume, for the search to find.
+  titles: Text,
+  status: Text,
+  only_copies: Int,
+}
+
+Row is fields.Fields
+
+fn row_for(volume: Volume) -> Row {
+  edition = state.library.editions[volume.edition]
+  works = volume.sources().flat_map(source => [source.work, source.book])
+  titles = works.flat_map(id => state.library.works[id].titles())
+  Row {
+    id: Int(volume.id),
+    shelf_mark: volume.shelf_mark,
+    place: "{edition.title} {volume.numbers.first.zero_pad(4)}",
+    order: order_of(volume),
+    titles: "{edition.title} {edition.hebrew_title} {titles.join(" ")}",
+    status: if volume.is_withdrawn { "Withdrawn" } else { volume.condition.label },
+    only_copies: losses.chapter_count(losses.only_copies(volume, state.volumes)),
+  }
+}
+
+fn order_of(volume: Volume) -> Text {
+  sections = volume.sections_by_chapter()
+  opening = sections.first() else return ""
+  "{Int(opening.contents.book).zero_pad(9)} {opening.contents.chapters.first.zero_pad(4)}"
+}
+
+view VolumeTable() at "/volumes" in Layout {
+  live rows = state.volumes.map(volume => row_for(volume))
+  live columns = [
+    data_table.column("shelf_mark", "Shelf mark", also_shows: ["titles"]),
+    data_table.column("place", "Edition", cell_class: "wrap", searchable: false),
+    data_table.column("order", "Contents", cell_class: "wrap", searchable: false),
+    data_table.column("status", "Condition", filter: true),
+    data_table.column("only_copies", "Chapters only here", searchable: false),
+  ]
+
+  live table = data_table.table(@rows, row => "{row.id}", @columns, default_sort: "shelf_mark")
+
+  <title>"Volumes · Otzar"</title>
+  <header>
+    <hgroup>
+      <h1>"Volumes"</h1><p>"Each book on the shelves, and how much depends on it."</p>
+    </hgroup>
+  </header>
+  <DataTable table={@table} label="Volumes" empty="There are no volumes yet.">
+    view cell(row, field) { <Cell row={row} field={field}/> }
+  </DataTable>
+}
+
+view Cell(row: Row, field: Str) {
+  volume = state.library.volumes.get(VolumeId(row.id)) else return
+
+  match field {
+    "shelf_mark" => <ShelfMark volume={volume}/>
+    "place" => <span><PlaceInSet volume={volume}/></span>
+    "order" => <span class="contents">
+      for i, section in volume.sections_by_chapter() key i {
+        if i > 0 { " · " }
+        <ContentsName contents={section.contents}/>
+      }
+    </span>
+    "status" => <span class="row"><names.Badges volume={volume}/></span>
+    else => if row.only_copies == 0 {
+      <span class="muted">"None"</span>
+    } else {
+      {row.only_copies.with_commas()}
+    }
+  }
+}

@@ -1,0 +1,38 @@
+import test_tabs { css, open_tab, wait }
+import ../steps { bar, open_volume }
+
+with test_tabs
+
+test "the shelf list counts the chapters that are only in each volume" {
+  tab = open_tab("/volumes")
+  expect tab.count(css("tbody .shelf-mark")) == 21
+
+  // A 1 alone has Ibn Ezra and Sforno on 47 chapters each, and Ramban on 11.
+  expect tab.texts(css("tbody td:last-child"))[..2] == ["105", "80"]
+}
+
+test "the shelf list is searched by any title, and sorts chapters by value" {
+  tab = open_tab("/volumes")
+  tab.click("Cite in Hebrew")
+  tab.type(css("input[type=search]"), "ברורה")
+  wait(1s)
+  tab.click("Contents")
+  expect tab.texts(css("tbody .contents")).map(text => Text(text.cut_last(' ').1 else ""))
+    == ["א–קכז", "קכח–רמא", "רמב–שמד", "תכט–תקכט", "תקל–תרצז"]
+}
+
+test "a volume's page shows what's in it, and what's nowhere else" {
+  tab = open_tab("/")
+  open_volume(tab, "C 1")
+  expect tab.texts(css("h1")) == ["Ramban on the Torah, vol. 1 of 2"]
+  expect tab.texts(css("h3")) == ["Ramban on Genesis 1–50", "Ramban on Exodus 1–40"]
+  expect bar(tab, "article:first-of-type", 1)
+    == "Several copies: 1–11; Only copy: 12–14; Several copies: 15–39; Pages missing: 40–50"
+  expect tab.texts(css(".only-copies li")) == ["Ramban on Genesis 12–14"]
+
+  open_volume(tab, "D 1")
+  expect tab.is_visible("Everything that it holds is also in another volume.")
+
+  tab.visit("/volumes/999")
+  expect tab.is_visible("There's no such volume")
+}
