@@ -1,6 +1,8 @@
 // The frame around every screen.
 import icons { Icon }
 import router
+import widgets/dialog
+import widgets/toasts
 import widgets/tooltips
 import ./state
 
@@ -15,6 +17,8 @@ pub view Layout(children: view()) {
       <div class="row"><ScriptChoice/></div>
     </header>
     <main class="flow">children()</main>
+    <dialog.ConfirmDialog/>
+    <toasts.ToastList/>
     <tooltips.Tooltips/>
   </div>
 }

@@ -1,7 +1,7 @@
 // The catalog and the reader's choice of script, which are saved in the browser.
 import json { Json }
 import storage
-import ./rules/catalog { Catalog }
+import ./rules/catalog { Catalog, Refusal }
 import ./rules/numerals { Script }
 import ./rules/sample
 
@@ -19,3 +19,8 @@ pub live volumes = @library.volumes.values()
 pub live script = @preferences.value.script
 
 pub fn choose_script(chosen: Script) { @preferences.set(Preferences { script: chosen }) }
+
+// Makes a change to the newest catalog that any tab has saved.
+pub fn change<R: Owned>(make_change: pure fn(edit Catalog) -> R fails Refusal) -> R fails Refusal {
+  @saved.change((edit newest) => make_change(edit newest))
+}

@@ -22,3 +22,10 @@ pub fn open_volume(tab: BrowserTab, shelf_mark: Str) {
   tab.visit("/volumes")
   tab.click(shelf_mark)
 }
+
+// For a volume that has no only copies.
+pub fn withdraw_spare(tab: BrowserTab, shelf_mark: Str) {
+  open_volume(tab, shelf_mark)
+  tab.click("Withdraw…")
+  tab.click("Withdraw")
+}

@@ -8,11 +8,13 @@ import ../rules/losses
 import ../rules/volumes { Section, Volume, VolumeId }
 import ../rules/works { Passage }
 import ../state
+import ./withdrawal { WithdrawButton, WithdrawnNotice }
 
 view VolumePage(id: Int) at "/volumes/{id}" in Layout {
   if state.library.volumes.get(VolumeId(id)) is some(volume) {
     <title>"{volume.shelf_mark} · Otzar"</title>
     <Heading volume={volume}/>
+    if volume.is_withdrawn { <WithdrawnNotice id={volume.id}/> }
     <div class="columns">
       <section class="wide stack">
         <h2>"Contents"</h2>
@@ -42,6 +44,9 @@ view Heading(volume: Volume) {
         <bdi>{edition.imprint}</bdi>
       </p>
     </hgroup>
+    <div class="row">
+      if not volume.is_withdrawn { <WithdrawButton volume={volume}/> }
+    </div>
   </header>
 }
 

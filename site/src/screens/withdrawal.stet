@@ -1,0 +1,103 @@
+// Taking a volume out of the library, and putting it back.
+import icons { Icon }
+import router
+import widgets/dialog
+import widgets/toasts
+import ../parts/names { PassageList }
+import ../rules/losses
+import ../rules/volumes { Volume, VolumeId }
+import ../rules/works { Passage }
+import ../state
+
+pub view WithdrawButton(volume: Volume) {
+  var is_asking = false
+
+  <button on.click={@is_asking = true}><Icon name={icons.archive}/>"Withdraw…"</button>
+  if @is_asking {
+    <Question volume={volume} on.close={@is_asking = false}/>
+  }
+}
+
+view Question(volume: Volume, on.close) {
+  live lost = losses.only_copies(volume, state.volumes)
+  var problem = ""
+
+  // The tick is for one list. If another tab changes what would be lost, it has to be given again.
+  var agreed = List<Passage>()
+
+  fn withdraw() {
+    (id, shelf_mark, listed) = (volume.id, copy volume.shelf_mark, copy @agreed)
+    state.change(library => library.withdraw(id, listed)) catch refusal {
+      @problem = refusal.reason
+      return
+    }
+
+    toasts.show("{shelf_mark} has been withdrawn.")
+    on.close()
+  }
+
+  <dialog.AlertDialog aria-label="Withdraw this volume?" on.close={on.close()}>
+    <form on.submit={withdraw()}>
+      <h2>"Withdraw " <bdi>{volume.shelf_mark}</bdi> "?"</h2>
+      if @lost.is_empty() {
+        <p class="status success">
+          "Nothing would be lost. All that it holds is in other volumes."
+        </p>
+      } else {
+        <p>"This is the only copy of these passages. The library would no longer hold:"</p>
+        <PassageList passages={@lost}/>
+        <label>
+          <input
+            type="checkbox"
+            checked={@agreed == @lost}
+            on.change={@agreed = if checked { @lost } else { [] }}
+          />
+          "I accept the loss of these passages"
+        </label>
+      }
+
+      if not @problem.is_empty() { <p class="alert danger" role="alert">{@problem}</p> }
+      <footer>
+        <button type="button" autofocus on.click={on.close()}>"Keep it"</button>
+        <button class="danger" disabled={not @lost.is_empty() and @agreed != @lost}>
+          "Withdraw"
+        </button>
+      </footer>
+    </form>
+  </dialog.AlertDialog>
+}
+
+pub view WithdrawnNotice(id: VolumeId) {
+  <div class="alert warning">
+    <div class="row">
+      <span>"This volume has been withdrawn, so nothing in it counts as held."</span>
+      <button class="end" on.click={reinstate(id)}>"Put it back"</button>
+      <button class="ghost" on.click={delete(id)}>"Delete its record"</button>
+    </div>
+  </div>
+}
+
+fn reinstate(id: VolumeId) {
+  state.change(library => library.reinstate(id)) catch refusal {
+    toasts.show(refusal.reason, kind: :error)
+  }
+}
+
+action delete(id: VolumeId) {
+  skip if running
+
+  if not await dialog.confirm(
+    "Delete this volume's record?",
+    detail: "This can't be undone.",
+    accept: "Delete",
+    is_destructive: true,
+  ) {
+    return
+  }
+
+  state.change(library => library.delete_volume(id)) catch refusal {
+    return toasts.show(refusal.reason, kind: :error)
+  }
+
+  router.replace("/volumes")
+}

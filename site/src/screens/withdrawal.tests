@@ -1,0 +1,76 @@
+import test_tabs { css, open_tab }
+import ../steps { legs, look_up, open_volume, withdraw_spare }
+
+with test_tabs
+
+const tick = "I accept the loss of these passages"
+
+test "withdrawing first lists what would be lost, and that is just what goes" {
+  tab = open_tab("/")
+  open_volume(tab, "A 1")
+  tab.click("Withdraw…")
+  expect tab.texts(css("dialog li")) == [
+    "Ibn Ezra on Genesis 1–11, 15–50",
+    "Ramban on Genesis 40–50",
+    "Sforno on Genesis 1–11, 15–50",
+  ]
+
+  expect tab.is_disabled("Withdraw")
+  tab.click(tick)
+  tab.click("Withdraw")
+  expect tab.is_visible("A 1 has been withdrawn.")
+
+  look_up(tab, "Ramban on Genesis")
+  expect legs(tab) == ["1–39: C 1", "40–50: Not held"]
+  expect tab.texts(css(".gap p"))[..2] == ["A 1 has been withdrawn.", "C 1 has pages missing here."]
+  look_up(tab, "Rashi on Genesis")
+  expect legs(tab) == ["1–50: B 1"]
+}
+
+test "backing out changes nothing, and forgets the tick" {
+  tab = open_tab("/")
+  open_volume(tab, "A 1")
+  tab.click("Withdraw…")
+  tab.click(tick)
+  if each(true, false) { tab.click("Keep it") } else { tab.press("escape") }
+
+  tab.click("Withdraw…")
+  expect not tab.is_checked(tick) and tab.is_disabled("Withdraw")
+}
+
+test "a withdrawn volume can be put back, or deleted" {
+  tab = open_tab("/")
+  withdraw_spare(tab, "T 1b")
+  tab.click("Put it back")
+  look_up(tab, "Berakhot 2")
+  expect legs(tab) == ["2: T 1b"]
+
+  withdraw_spare(tab, "T 1b")
+  tab.click("Delete its record")
+  tab.click("Delete")
+  expect tab.count(css("tbody .shelf-mark")) == 20
+}
+
+test "when another tab withdraws the twin, an open question lists the new losses" {
+  (first, second) = (open_tab("/"), open_tab("/"))
+  open_volume(first, "T 1")
+  first.click("Withdraw…")
+  expect first.is_visible("Nothing would be lost. All that it holds is in other volumes.")
+
+  withdraw_spare(second, "T 1b")
+  expect first.texts(css("dialog li"))
+    == ["Berakhot 2–64", "Rashi on Berakhot 2–64", "Tosafot on Berakhot 2–64"]
+  expect first.is_disabled("Withdraw")
+}
+
+test "a tick doesn't carry over to a longer list" {
+  (first, second) = (open_tab("/"), open_tab("/"))
+  open_volume(first, "B 2")
+  first.click("Withdraw…")
+  first.click(tick)
+  expect first.is_checked(tick)
+
+  withdraw_spare(second, "D 1")
+  expect first.texts(css("dialog li")).has("Numbers 1–36")
+  expect not first.is_checked(tick) and first.is_disabled("Withdraw")
+}
