@@ -63,3 +63,15 @@ main.flow { max-width: 68rem }
 
 .passages { display: grid; gap: 0.3rem; margin: 0; padding-inline-start: 1.1rem }
 .passages li { margin: 0 }
+.passages a:not([href]) { color: inherit; text-decoration: none }
+.unbroken { white-space: nowrap }
+dialog form > :is(p, h2) { margin-block: 0 }
+
+/* A record's page, with its notes beside it. */
+.with-side { display: grid; gap: 2rem 2.5rem; align-items: start; margin-top: 2rem }
+.with-side > aside { display: grid; gap: 2rem }
+.with-side section { --gap: 0.8rem; padding-top: 0.9rem; border-top: 2px solid var(--foreground) }
+
+@media (min-width: 56rem) {
+  .with-side { grid-template-columns: minmax(0, 1fr) 21rem }
+}

@@ -13,7 +13,15 @@ pub fn address_of(passage: Passage) -> Href {
 }
 
 pub view Citation(source: Source, runs: [Span], script: Script? = none) {
-  <bdi>{citations.cite(state.library, source, runs, script else state.script)}</bdi>
+  chosen = script else state.script
+
+  <bdi>
+    "{citations.name(state.library, source, chosen)} "
+    for i, run in runs key i {
+      if i > 0 { ", " }
+      <span class="unbroken">{run.write(script: chosen)}</span>
+    }
+  </bdi>
 }
 
 pub view SourceName(source: Source) {
@@ -52,13 +60,13 @@ pub view WorkNames(ids: [WorkId]) {
   <bdi>{titles.join(", ")}</bdi>
 }
 
-// A line for each source, which leads to where else it can be found.
-pub view PassageList(passages: [Passage], ...ul) {
-  <ul class="passages" ...>
+// A line for each source. Leave the links off in a form, where a click would lose what's typed.
+pub view PassageList(passages: [Passage], is_linked: Bool = true) {
+  <ul class="passages">
     for group in citations.grouped(passages) {
       all = group.runs[0].joined_to(group.runs[group.runs.size - 1])
       <li>
-        <a href={address_of(Passage { source: group.source, chapters: all })}>
+        <a href={if is_linked { address_of(Passage { source: group.source, chapters: all }) }}>
           <Citation source={group.source} runs={group.runs}/>
         </a>
       </li>
@@ -69,7 +77,7 @@ pub view PassageList(passages: [Passage], ...ul) {
 pub view Badges(volume: Volume) {
   if volume.is_withdrawn {
     <span class="badge">"Withdrawn"</span>
-  } else {
+  } else if volume.condition == :worn or volume.missing.is_empty() {
     <span class="badge" class.warning={volume.condition == :worn}>{volume.condition.label}</span>
   }
 

@@ -8,6 +8,7 @@ import ../rules/losses
 import ../rules/volumes { Section, Volume, VolumeId }
 import ../rules/works { Passage }
 import ../state
+import ./missing_pages { MissingPages }
 import ./withdrawal { WithdrawButton, WithdrawnNotice }
 
 view VolumePage(id: Int) at "/volumes/{id}" in Layout {
@@ -15,17 +16,18 @@ view VolumePage(id: Int) at "/volumes/{id}" in Layout {
     <title>"{volume.shelf_mark} · Otzar"</title>
     <Heading volume={volume}/>
     if volume.is_withdrawn { <WithdrawnNotice id={volume.id}/> }
-    <div class="columns">
-      <section class="wide stack">
+    <div class="with-side">
+      <section class="stack">
         <h2>"Contents"</h2>
         for i, section in volume.sections_by_chapter() key i {
           <SectionCard volume={volume} section={section}/>
         }
         if not volume.is_withdrawn { <Legend/> }
       </section>
-      <div class="stack side">
+      <aside>
         if not volume.is_withdrawn { <OnlyCopies volume={volume}/> }
-      </div>
+        <MissingPages volume={volume}/>
+      </aside>
     </div>
   } else {
     <NoRecord kind="volume" list="/volumes"/>

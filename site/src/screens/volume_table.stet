@@ -46,7 +46,7 @@ view VolumeTable() at "/volumes" in Layout {
   live rows = state.volumes.map(volume => row_for(volume))
   live columns = [
     data_table.column("shelf_mark", "Shelf mark", also_shows: ["titles"]),
-    data_table.column("place", "Edition", cell_class: "wrap", searchable: false),
+    data_table.column("place", "Edition", searchable: false),
     data_table.column("order", "Contents", cell_class: "wrap", searchable: false),
     data_table.column("status", "Condition", filter: true),
     data_table.column("only_copies", "Chapters only here", searchable: false),

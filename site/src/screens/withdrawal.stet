@@ -45,7 +45,7 @@ view Question(volume: Volume, on.close) {
         </p>
       } else {
         <p>"This is the only copy of these passages. The library would no longer hold:"</p>
-        <PassageList passages={@lost}/>
+        <PassageList passages={@lost} is_linked={false}/>
         <label>
           <input
             type="checkbox"

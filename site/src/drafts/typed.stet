@@ -1,0 +1,10 @@
+// Reading what's typed in a form's fields.
+import ../rules/catalog { Refusal }
+import ../rules/spans { Span }
+
+// `what` names the field, as in "the pages".
+pub fn span(text: Str, what: Str) -> Span {
+  spans.read(text) else fail Refusal {
+    reason: "Give {what} as a number, or as a range from low to high, such as 12-15.",
+  }
+}
