@@ -75,3 +75,11 @@ dialog form > :is(p, h2) { margin-block: 0 }
 @media (min-width: 56rem) {
   .with-side { grid-template-columns: minmax(0, 1fr) 21rem }
 }
+
+/* The form for a work, an edition or a volume. */
+form.record { display: grid; gap: 1.25rem; width: 100%; max-width: 54rem; margin-inline: auto }
+form.record > * { max-width: none; margin-block: 0 }
+.fields { display: grid; grid-template-columns: repeat(auto-fit, minmax(11rem, 1fr)); gap: 1rem; align-items: start }
+.fields > * { min-width: 0; margin: 0 }
+.field { display: grid; gap: 0.375rem }
+.loss { padding: 1rem; border: 1px solid var(--loss); border-radius: var(--radius) }

@@ -29,3 +29,9 @@ pub fn withdraw_spare(tab: BrowserTab, shelf_mark: Str) {
   tab.click("Withdraw…")
   tab.click("Withdraw")
 }
+
+// Chooses one more work in a field that takes several.
+pub fn pick(tab: BrowserTab, field: Str, title: Str) {
+  tab.type(field, title)
+  tab.press_in(field, "enter")
+}

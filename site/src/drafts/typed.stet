@@ -1,4 +1,5 @@
 // Reading what's typed in a form's fields.
+import unicode
 import ../rules/catalog { Refusal }
 import ../rules/spans { Span }
 
@@ -7,4 +8,10 @@ pub fn span(text: Str, what: Str) -> Span {
   spans.read(text) else fail Refusal {
     reason: "Give {what} as a number, or as a range from low to high, such as 12-15.",
   }
+}
+
+pub fn required(text: Str, what: Str) -> Text {
+  trimmed = unicode.trim(text)
+  if trimmed.is_empty() { fail Refusal { reason: "Give {what}." } }
+  trimmed
 }

@@ -17,6 +17,11 @@ pub data Edition {
 
 pub Edition is Json
 
+// Two printings may share a title, so the imprint tells them apart.
+pub fn Edition.full_name(self) -> Text {
+  if @imprint.is_empty() { @title } else { "{@title} ({@imprint})" }
+}
+
 // The edition's volumes that haven't been withdrawn.
 pub fn Edition.shelved(self, volumes: [Volume]) -> List<Volume> {
   volumes.filter(volume => volume.edition == @id and not volume.is_withdrawn)

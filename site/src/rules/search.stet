@@ -30,10 +30,7 @@ pub fn passages(library: Catalog, typed: Str) -> List<Passage> {
 // Says why there are no passages.
 pub fn complaint(library: Catalog, typed: Str) -> Text {
   if matches(library, typed).first() is some(found) {
-    book = library.works[found.source.book]
-    if book.chapters() is some(whole) {
-      return "{book.title(:english)} has only {book.unit().many} {whole.write()}."
-    }
+    return library.works[found.source.book].limits()
   }
 
   "Nothing in the catalog matches that. Give a title, and then a range from low to high."

@@ -6,10 +6,10 @@ import ./spans { Span }
 pub type WorkId = distinct Int
 
 // What a book is divided into. The code calls each of these a chapter.
-pub table Unit | one: Str  | many: Str {
-  chapter      | "chapter" | "chapters"
-  daf          | "daf"     | "dapim"
-  siman        | "siman"   | "simanim"
+pub table Unit | one: Str  | many: Str  | heading: Str {
+  chapter      | "chapter" | "chapters" | "Chapters"
+  daf          | "daf"     | "dapim"    | "Dapim"
+  siman        | "siman"   | "simanim"  | "Simanim"
 }
 
 // A commentary has no numbering of its own, and follows that of each book that it comments on.
@@ -59,6 +59,11 @@ pub fn Work.chapters(self) -> Span? {
 
 pub fn Work.unit(self) -> Unit {
   if @kind is :book(unit, _) { unit } else { :chapter }
+}
+
+// What to tell someone who has asked for a chapter that isn't in this book.
+pub fn Work.limits(self) -> Text {
+  "{@title(:english)} has only {@unit().many} {@chapters()?.write() else "of other books"}."
 }
 
 // Whether this work is the book, or a commentary on it.

@@ -3,6 +3,7 @@ import icons { Icon }
 import widgets/dialog
 import widgets/toasts
 import ../drafts/lacuna_draft { LacunaDraft, Question }
+import ../parts/forms { Problem }
 import ../parts/names { ContentsName, PassageList }
 import ../rules/losses
 import ../rules/volumes { Contents, Lacuna, Volume, VolumeId }
@@ -110,7 +111,7 @@ view LacunaForm(volume: Volume, initial: LacunaDraft, on.close) {
       <Landmarks volume={volume} draft={edit @draft}/>
       <label>"Note" <input dir="auto" value={edit @draft.note}/></label>
       if @preview is some(lacuna) { <Preview volume={volume} lacuna={lacuna}/> }
-      if not @problem.is_empty() { <p class="alert danger" role="alert">{@problem}</p> }
+      <Problem reason={@problem}/>
       <footer>
         <button type="button" on.click={on.close()}>"Cancel"</button>
         <button class="primary">"Save"</button>
@@ -124,7 +125,7 @@ view Landmarks(volume: Volume, edit draft: LacunaDraft) {
 
   if @questions.is_empty() { return }
   <div class="stack">
-    <div class="landmarks">
+    <div class="fields">
       for question in @questions key "{Int(question.book)} {question.page}" {
         book = state.library.works.get(question.book) else continue
         <label>

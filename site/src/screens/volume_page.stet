@@ -1,4 +1,5 @@
 // One volume: what's in it, and what depends on it.
+import icons { Icon }
 import ../layout { Layout }
 import ../parts/lanes { Lane, Legend }
 import ../parts/names { Badges, ContentsName, PassageList, PlaceInSet, WorkNames }
@@ -47,6 +48,10 @@ view Heading(volume: Volume) {
       </p>
     </hgroup>
     <div class="row">
+      <a class="button" href="/volumes/{Int(volume.id)}/edit"><Icon name={icons.pencil}/>"Edit"</a>
+      <a class="button" href="/volumes/new?like={Int(volume.id)}">
+        <Icon name={icons.copy_plus}/>"Add another copy"
+      </a>
       if not volume.is_withdrawn { <WithdrawButton volume={volume}/> }
     </div>
   </header>

@@ -1,5 +1,6 @@
 // The shelf list.
 import fields
+import icons { Icon }
 import extra/data_table { DataTable, FilterOption }
 import ../layout { Layout }
 import ../parts/names { ContentsName, PlaceInSet, ShelfMark }
@@ -59,6 +60,7 @@ view VolumeTable() at "/volumes" in Layout {
     <hgroup>
       <h1>"Volumes"</h1><p>"Each book on the shelves, and how much depends on it."</p>
     </hgroup>
+    <a class="button primary" href="/volumes/new"><Icon name={icons.plus}/>"Add a volume"</a>
   </header>
   <DataTable table={@table} label="Volumes" empty="There are no volumes yet.">
     view cell(row, field) { <Cell row={row} field={field}/> }

@@ -3,7 +3,7 @@ import icons { Icon }
 import router
 import widgets/dialog
 import widgets/toasts
-import ../parts/names { PassageList }
+import ../parts/forms { Agreement, Problem }
 import ../rules/losses
 import ../rules/volumes { Volume, VolumeId }
 import ../rules/works { Passage }
@@ -21,8 +21,6 @@ pub view WithdrawButton(volume: Volume) {
 view Question(volume: Volume, on.close) {
   live lost = losses.only_copies(volume, state.volumes)
   var problem = ""
-
-  // The tick is for one list. If another tab changes what would be lost, it has to be given again.
   var agreed = List<Passage>()
 
   fn withdraw() {
@@ -45,18 +43,10 @@ view Question(volume: Volume, on.close) {
         </p>
       } else {
         <p>"This is the only copy of these passages. The library would no longer hold:"</p>
-        <PassageList passages={@lost} is_linked={false}/>
-        <label>
-          <input
-            type="checkbox"
-            checked={@agreed == @lost}
-            on.change={@agreed = if checked { @lost } else { [] }}
-          />
-          "I accept the loss of these passages"
-        </label>
+        <Agreement lost={@lost} agreed={edit @agreed}/>
       }
 
-      if not @problem.is_empty() { <p class="alert danger" role="alert">{@problem}</p> }
+      <Problem reason={@problem}/>
       <footer>
         <button type="button" autofocus on.click={on.close()}>"Keep it"</button>
         <button class="danger" disabled={not @lost.is_empty() and @agreed != @lost}>

@@ -1,0 +1,100 @@
+// Adding a volume, and correcting one.
+import router
+import ../drafts/volume_draft { VolumeDraft }
+import ../layout { Layout }
+import ../parts/contents_fields { ContentsFields }
+import ../parts/forms { Agreement, LeavingGuard, Problem }
+import ../parts/no_record { NoRecord }
+import ../rules/volumes { Condition, VolumeId }
+import ../rules/works { Passage }
+import ../state
+
+// `like` is a volume that this is another copy of.
+view NewVolume(like: Int = 0, edition: Int? = none, number: Int = 1) at "/volumes/new" in Layout {
+  initial = if state.library.volumes.get(VolumeId(like)) is some(original) {
+    VolumeDraft.copy_of(original)
+  } else {
+    VolumeDraft { edition, numbers: "{number}" }
+  }
+
+  <VolumeForm key={router.url} heading="Add a volume" initial={initial} back="/volumes"/>
+}
+
+view EditVolume(id: Int) at "/volumes/{id}/edit" in Layout {
+  if state.library.volumes.get(VolumeId(id)) is some(volume) {
+    <VolumeForm heading="Edit this volume" initial={VolumeDraft.from(volume)} back="/volumes/{id}"/>
+  } else {
+    <NoRecord kind="volume" list="/volumes"/>
+  }
+}
+
+view VolumeForm(heading: Str, initial: VolumeDraft, back: Href) {
+  var draft = initial
+  var agreed = List<Passage>()
+  var problem = ""
+  live lost = state.library.lost_by_saving(@draft.finish(state.library)) catch _ { [] }
+
+  fn save() {
+    {
+      (volume, listed) = (@draft.finish(state.library), copy @agreed)
+      id = state.change(library => library.save_volume(volume, agreed: listed))
+      router.replace("/volumes/{Int(id)}")
+    } catch refusal {
+      @problem = refusal.reason
+    }
+  }
+
+  <title>"{heading} · Otzar"</title>
+  <LeavingGuard has_changes={@draft != initial}/>
+  <form class="record" on.submit={save()} on.input={@problem = ""}>
+    <h1>{heading}</h1>
+    <Description draft={edit @draft}/>
+    <hgroup>
+      <h2>"Contents"</h2>
+      <p>
+        "Name each work that's printed. A commentary counts only where it's named, and so does the text."
+      </p>
+    </hgroup>
+    <ContentsFields rows={edit @draft.rows} has_pages={true}/>
+    if not @lost.is_empty() {
+      <div class="loss stack">
+        <strong>"After this change, the library would no longer hold:"</strong>
+        <Agreement lost={@lost} agreed={edit @agreed}/>
+      </div>
+    }
+
+    <Problem reason={@problem}/>
+    <footer>
+      <button type="button" on.click={router.return_to(back)}>"Cancel"</button>
+      <button class="primary" disabled={not @lost.is_empty() and @agreed != @lost}>"Save"</button>
+    </footer>
+  </form>
+}
+
+view Description(edit draft: VolumeDraft) {
+  <div class="fields">
+    <label>"Shelf mark" <input dir="auto" autofocus value={edit @draft.shelf_mark}/></label>
+    <label>
+      "Edition"
+      <select value={edit @draft.edition}>
+        <option value="">"Choose…"</option>
+        for edition in state.library.editions.values() {
+          <option value={Int(edition.id)}>{edition.full_name()}</option>
+        }
+      </select>
+    </label>
+    <label>
+      "Number in the set"
+      <input aria-label="Number in the set" dir="auto" value={edit @draft.numbers}/>
+      <small>"Or 2-3, if they're bound as one"</small>
+    </label>
+    <label>
+      "Condition"
+      <select value={edit @draft.condition}>
+        for condition in Condition.all {
+          <option value={condition.name}>{condition.label}</option>
+        }
+      </select>
+    </label>
+  </div>
+}

@@ -1,0 +1,102 @@
+import test_tabs { BrowserTab, css, in_row, open_tab, role }
+import ../steps { legs, look_up, open_volume, pick }
+
+with test_tabs
+
+fn begin_numbers() -> BrowserTab {
+  tab = open_tab("/volumes/new")
+  tab.type("Shelf mark", "A 10")
+  tab.type("Edition", "Mikraot Gedolot (Warsaw, 1902)")
+  tab.type("Number in the set", "ד")
+  tab.type("Book", "Numbers")
+  tab.type("Pages", "1-200")
+  tab
+}
+
+test "a new volume holds just the works and ranges that were named" {
+  tab = begin_numbers()
+  tab.type("Chapters", "טו-לו")
+  pick(tab, "In the margins", "ספורנו")
+  tab.click("Add a section")
+  tab.type(in_row("Section 2", "Book"), "Numbers")
+  tab.type(in_row("Section 2", "Chapters"), "9-14")
+  tab.type(in_row("Section 2", "Pages"), "201-260")
+  tab.type(in_row("Section 2", "Main text"), "Ibn Ezra")
+  tab.click("Save")
+  expect tab.texts(css("h1")) == ["Mikraot Gedolot, vol. 4 of 5"]
+  expect tab.texts(css("h3")) == ["Ibn Ezra on Numbers 9–14", "Numbers 15–36"]
+
+  look_up(tab, "Sforno on Numbers")
+  expect legs(tab) == ["1–14: Not held", "15–36: A 10"]
+  look_up(tab, "Ibn Ezra on Numbers")
+  expect legs(tab) == ["1–8: Not held", "9–14: A 10", "15–36: Not held"]
+
+  tab.visit("/volumes")
+  expect tab.texts(css("tbody .shelf-mark"))[3..6] == ["A 5", "A 10", "B 1"]
+}
+
+test "a commentary can be in the margins of an unrelated work" {
+  tab = begin_numbers()
+  tab.type("Main text", "An unrelated work")
+  tab.click("Save")
+  expect tab.texts(role(:alert)) == ["Say what's in the margins of section 1."]
+
+  pick(tab, "In the margins", "Sforno")
+  tab.click("Save")
+  look_up(tab, "Sforno on Numbers 1")
+  expect tab.texts(css(".leg p")) == ["In the margins of another work, within pp. 1–200"]
+  look_up(tab, "Numbers 1")
+  expect tab.texts(css(".copies .shelf-mark")) == ["B 2", "D 1"]
+}
+
+test "each mistake is explained, and the form keeps what was typed" {
+  (field, text, reason) = each(
+    ("Shelf mark", " ", "Give a shelf mark."),
+    ("Shelf mark", "a 2", "Another volume on the shelf is marked a 2."),
+    ("Number in the set", "6", "That edition has no volume 6."),
+    ("Chapters", "30-37", "Numbers has only chapters 1–36."),
+    ("Book", "Choose…", "Choose a book for section 1."),
+  )
+
+  tab = begin_numbers()
+  tab.type(field, text)
+  tab.click("Save")
+  expect tab.texts(role(:alert)) == [reason] and tab.value("Pages") == "1-200"
+}
+
+test "another copy starts with the same contents and no damage, and makes the first a spare" {
+  tab = open_tab("/")
+  open_volume(tab, "A 1")
+  tab.click("Add another copy")
+  tab.type("Shelf mark", "A 1b")
+  tab.click("Save")
+  expect tab.texts(css(".only-copies li"))
+    == ["Ibn Ezra on Genesis 12–14", "Sforno on Genesis 12–14"]
+
+  open_volume(tab, "A 1")
+  expect tab.is_visible("Everything that it holds is also in another volume.")
+}
+
+test "an edit that would lose an only copy has to be agreed to" {
+  tab = open_tab("/")
+  open_volume(tab, "E 2")
+  tab.click("Edit")
+  tab.type("Chapters", "42-80")
+  expect tab.texts(css(".loss li"))
+    == ["Rashi on Psalms 81–89", "Ibn Ezra on Psalms 81–89", "Radak on Psalms 81–89"]
+  expect tab.is_disabled("Save")
+
+  tab.click("I accept the loss of these passages")
+  tab.click("Save")
+  expect tab.texts(css("h3")) == ["Psalms 42–80"]
+}
+
+test "removing a section leaves the others as they were typed" {
+  tab = open_tab("/")
+  open_volume(tab, "D 1")
+  tab.click("Edit")
+  tab.type(in_row("Section 3", "Chapters"), "1-9")
+  tab.click("Remove section 2")
+  tab.click("Save")
+  expect tab.texts(css("h3"))[..3] == ["Genesis 1–50", "Leviticus 1–9", "Numbers 1–36"]
+}
