@@ -83,3 +83,4 @@ form.record > * { max-width: none; margin-block: 0 }
 .fields > * { min-width: 0; margin: 0 }
 .field { display: grid; gap: 0.375rem }
 .loss { padding: 1rem; border: 1px solid var(--loss); border-radius: var(--radius) }
+.status { white-space: normal }

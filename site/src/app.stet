@@ -1,6 +1,7 @@
 import calls { CallError }
 import ./layout { Layout }
 import ./screens/find
+import ./screens/sets
 import ./screens/volume_form
 import ./screens/volume_page
 import ./screens/volume_table

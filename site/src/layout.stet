@@ -12,6 +12,7 @@ pub view Layout(children: view()) {
       <a class="brand" href="/"><span class="mark" lang="he">"אוצר"</span>"Otzar"</a>
       <nav>
         <NavLink to="/" section="" icon={icons.search}>"Find"</NavLink>
+        <NavLink to="/sets" section="sets" icon={icons.library_big}>"Sets"</NavLink>
         <NavLink to="/volumes" section="volumes" icon={icons.book}>"Volumes"</NavLink>
       </nav>
       <div class="row"><ScriptChoice/></div>

@@ -24,22 +24,22 @@ pub view Citation(source: Source, runs: [Span], script: Script? = none) {
   </bdi>
 }
 
-pub view SourceName(source: Source) {
-  <bdi>{citations.name(state.library, source, state.script)}</bdi>
-}
-
 pub view Chapters(runs: [Span]) {
   <bdi>{spans.write_all(runs, script: state.script)}</bdi>
+}
+
+pub fn volume_numbers(runs: [Span]) -> Text {
+  noun = if runs.sum(run => run.count()) == 1 { "vol." } else { "vols." }
+  "{noun} {spans.write_all(runs)}"
 }
 
 // Such as "Mikraot Gedolot, vol. 2 of 5".
 pub view PlaceInSet(volume: Volume) {
   edition = state.library.editions.get(volume.edition) else return
-  noun = if volume.numbers.count() == 1 { "vol." } else { "vols." }
 
   <bdi>{edition.title}</bdi>
   if edition.volume_count > 1 {
-    ", {noun} {volume.numbers.write()} of {edition.volume_count}"
+    ", {volume_numbers([volume.numbers])} of {edition.volume_count}"
   }
 }
 

@@ -3,7 +3,7 @@ import ./catalog { Catalog }
 import ./lists
 import ./numerals { Script }
 import ./spans { Span }
-import ./works { Passage, Source }
+import ./works { Passage, Source, WorkId }
 
 // All of one source's ranges in some list of passages.
 pub data Group { key source: Source, runs: List<Span> }
@@ -15,6 +15,23 @@ pub fn grouped(passages: [Passage]) -> List<Group> {
     runs = passages.filter(it => it.source == source).map(it => it.chapters)
     Group { source, runs: runs.sorted_by(run => run.first) }
   })
+}
+
+// Works that have the very same ranges of one book, as those on the same pages do.
+pub data Bundle { book: WorkId, runs: List<Span>, works: List<WorkId> }
+
+pub fn bundled(passages: [Passage]) -> List<Bundle> {
+  var bundles = List<Bundle>()
+  for group in take grouped(passages) {
+    Source { work, book } = group.source
+    if bundles.find_where(it => it.book == book and it.runs == group.runs) is some(at) {
+      bundles[at].works.push(work)
+    } else {
+      bundles.push(Bundle { book, runs: group.runs, works: [work] })
+    }
+  }
+
+  bundles
 }
 
 pub fn order_of(source: Source) -> (Int, Bool, Int) {

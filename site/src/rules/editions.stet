@@ -59,3 +59,20 @@ pub fn Edition.absent_passages(self, volumes: [Volume]) -> List<Passage> {
 
   absent
 }
+
+pub fn Edition.has_gaps(self, volumes: [Volume]) -> Bool {
+  is_damaged = @shelved(volumes).any(volume => not volume.missing.is_empty())
+  if not @absent_numbers(volumes).is_empty() { return true }
+
+  // If nobody has said what the set should have, any missing page may be a gap.
+  if @contents.is_empty() { is_damaged } else { not @absent_passages(volumes).is_empty() }
+}
+
+// A place on a set's shelf. With no volume, it's a gap.
+pub data Place { numbers: Span, volume: Volume? }
+
+pub fn Edition.shelf(self, volumes: [Volume]) -> List<Place> {
+  present = @shelved(volumes).map(volume => Place { numbers: volume.numbers, volume })
+  absent = @absent_numbers(volumes).map(numbers => Place { numbers, volume: none })
+  (present + absent).sorted_by(place => place.numbers.first)
+}

@@ -1,0 +1,46 @@
+import test_tabs { css, in_row, open_tab }
+import ../steps { withdraw_spare }
+
+with test_tabs
+
+test "each set shows its volumes in order, with its gaps and what was in them" {
+  tab = open_tab("/sets")
+  expect tab.is_visible("7 editions, 3 with gaps.")
+  expect tab.texts(in_row("Mikraot Gedolot", css(".numeral"))) == ["1", "2", "3", "4", "5"]
+  expect tab.texts(css(".space")) == ["4", "4"]
+  expect tab.texts(in_row("Chumash with Rashi", css(".numeral"))) == ["1–2", "3–5"]
+
+  tab.click("Only those with gaps")
+  expect tab.texts(css("h2")) == ["Mikraot Gedolot", "Ramban on the Torah", "Mishnah Berurah"]
+  expect tab.texts(css("article .status"))
+    == ["Lacks vol. 4", "Has every volume, but lacks pages", "Lacks vol. 4"]
+  expect tab.texts(css("article li")) == [
+    "Genesis 12–14 (Genesis, Onkelos, Rashi, Ibn Ezra, Ramban, Sforno)",
+    "Numbers 1–36 (Numbers, Onkelos, Rashi, Ibn Ezra, Ramban, Sforno)",
+    "Ramban on Genesis 40–50",
+    "Orach Chayim 345–428 (Orach Chayim, Mishnah Berurah)",
+  ]
+}
+
+test "a withdrawal leaves a gap, unless the set has another copy" {
+  tab = open_tab("/")
+  withdraw_spare(tab, "T 1")
+  withdraw_spare(tab, "D 1")
+  tab.click("Sets")
+  expect tab.texts(in_row("Vilna Talmud", css(".status"))) == ["Complete"]
+  expect tab.texts(in_row("Torah and Psalms", css(".status"))) == ["Lacks vol. 1"]
+}
+
+test "a gap leads to the form that fills it" {
+  tab = open_tab("/sets")
+  tab.click("Add vol. 4 of Mishnah Berurah")
+  tab.type("Shelf mark", "M 4")
+  tab.type("Book", "Orach Chayim")
+  tab.type("Simanim", "שמה-תכח")
+  tab.type("Pages", "1-180")
+  tab.click("Save")
+
+  // The commentary wasn't named, so the set still lacks it.
+  tab.click("Sets")
+  expect tab.texts(css("article:last-child li")) == ["Mishnah Berurah on Orach Chayim 345–428"]
+}
