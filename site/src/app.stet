@@ -1,5 +1,6 @@
 import calls { CallError }
 import ./layout { Layout }
+import ./screens/edition_form
 import ./screens/find
 import ./screens/sets
 import ./screens/volume_form

@@ -1,5 +1,6 @@
 // Pieces that several forms share.
 import router
+import widgets/dialog
 import ../rules/works { Passage }
 import ./names { PassageList }
 
@@ -27,4 +28,13 @@ pub view LeavingGuard(has_changes: Bool) {
 
     await router.ask_before_leaving("Leave without saving?")
   }
+}
+
+pub fn confirm_deleting(what: Str) -> Bool {
+  await dialog.confirm(
+    "Delete {what}?",
+    detail: "This can't be undone.",
+    accept: "Delete",
+    is_destructive: true,
+  )
 }

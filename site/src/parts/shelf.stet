@@ -9,6 +9,7 @@ const binding_colors = 6
 
 pub view Shelf(edition: Edition) {
   position = state.library.editions.keys().find(edition.id) else 0
+
   <div class="set binding-{position % binding_colors}">
     for i, place in edition.shelf(state.volumes) key i {
       if place.volume is some(volume) {

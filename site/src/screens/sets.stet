@@ -1,4 +1,5 @@
 // Each edition's set, and its gaps.
+import icons { Icon }
 import ../layout { Layout }
 import ../parts/names { Citation, WorkNames }
 import ../parts/shelf { Shelf }
@@ -22,6 +23,7 @@ view Sets(edit gaps_only: Bool = false) at "/sets" in Layout {
       <label>
         <input type="checkbox" role="switch" checked={edit @gaps_only}/>"Only those with gaps"
       </label>
+      <a class="button primary" href="/sets/new"><Icon name={icons.plus}/>"Add an edition"</a>
     </div>
   </header>
   if @shown.is_empty() {
@@ -44,6 +46,14 @@ view SetCard(edition: Edition) {
         {Int(edition.volume_count).with_noun("volume", "volumes")}
       </p>
     </div>
+    <a
+      class="button ghost icon edit"
+      href="/sets/{Int(edition.id)}/edit"
+      aria-label="Edit {edition.title}"
+      data-tip="Edit"
+    >
+      <Icon name={icons.pencil}/>
+    </a>
     <Shelf edition={edition}/>
     <Gaps edition={edition}/>
   </article>

@@ -76,15 +76,7 @@ fn reinstate(id: VolumeId) {
 action delete(id: VolumeId) {
   skip if running
 
-  if not await dialog.confirm(
-    "Delete this volume's record?",
-    detail: "This can't be undone.",
-    accept: "Delete",
-    is_destructive: true,
-  ) {
-    return
-  }
-
+  if not await forms.confirm_deleting("this volume's record") { return }
   state.change(library => library.delete_volume(id)) catch refusal {
     return toasts.show(refusal.reason, kind: :error)
   }
