@@ -6,6 +6,8 @@ import ./screens/sets
 import ./screens/volume_form
 import ./screens/volume_page
 import ./screens/volume_table
+import ./screens/work_page
+import ./screens/work_table
 
 view NotFound(error: CallError) at else in Layout {
   <title>"Not found · Otzar"</title>

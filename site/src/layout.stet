@@ -14,6 +14,7 @@ pub view Layout(children: view()) {
         <NavLink to="/" section="" icon={icons.search}>"Find"</NavLink>
         <NavLink to="/sets" section="sets" icon={icons.library_big}>"Sets"</NavLink>
         <NavLink to="/volumes" section="volumes" icon={icons.book}>"Volumes"</NavLink>
+        <NavLink to="/works" section="works" icon={icons.scroll_text}>"Works"</NavLink>
       </nav>
       <div class="row"><ScriptChoice/></div>
     </header>

@@ -55,6 +55,12 @@ pub fn Catalog.sources_on(self, book: WorkId) -> List<Source> {
 
 pub fn Catalog.sources(self) -> List<Source> { @books().flat_map(book => @sources_on(book.id)) }
 
+// The whole of each source.
+pub fn Catalog.whole_passages(self) -> List<Passage> {
+  @sources()
+    .filter_map(source => Passage { source, chapters: try @works.get(source.book)?.chapters() })
+}
+
 spec fn loses_only(before: Catalog, after: Catalog, agreed: [Passage]) -> Bool {
   every source: Source {
     every chapter: Int {

@@ -1,0 +1,77 @@
+// One work: its titles, and how much of it the library holds.
+import ../layout { Layout }
+import ../parts/lanes { Lane, Legend }
+import ../parts/names { PlaceInSet, ShelfMark, WorkNames }
+import ../parts/no_record { NoRecord }
+import ../rules/coverage
+import ../rules/works { Work, WorkId }
+import ../state
+
+view WorkPage(id: Int) at "/works/{id}" in Layout {
+  if state.library.works.get(WorkId(id)) is some(work) {
+    <title>"{work.title(:english)} · Otzar"</title>
+    <Heading work={work}/>
+    <div class="with-side">
+      <Holdings work={work}/>
+      <aside><Volumes work={work}/></aside>
+    </div>
+  } else {
+    <NoRecord kind="work" list="/works"/>
+  }
+}
+
+view Heading(work: Work) {
+  <header>
+    <hgroup>
+      <h1>
+        <bdi>{work.title(:english)}</bdi>
+        if not work.english.is_empty() { " " <bdi class="twin" lang="he">{work.hebrew}</bdi> }
+      </h1>
+      <p>
+        if work.chapters() is some(all) {
+          "A book of {work.unit().counted(all.count())}"
+        } else {
+          "A commentary"
+        }
+        if not work.author.is_empty() { " by " <bdi>{work.author}</bdi> }
+        for i, title in work.other_titles key i {
+          if i == 0 { ", also known as " } else { " or " }
+          <bdi>{title}</bdi>
+        }
+      </p>
+    </hgroup>
+  </header>
+}
+
+// A book is shown with each of its commentaries, and a commentary on each of its books.
+view Holdings(work: Work) {
+  live passages = state.library.whole_passages()
+    .filter(it => it.source.work == work.id or it.source.book == work.id)
+
+  <section class="holdings stack">
+    <h2>"What the library holds"</h2>
+    <ul class="lanes">
+      for i, passage in @passages key i {
+        other = if work.is_book() { passage.source.work } else { passage.source.book }
+        <Lane bands={coverage.of_library(passage, state.volumes)}>
+          <a href={names.address_of(passage)}><WorkNames ids={[other]}/></a>
+        </Lane>
+      }
+    </ul>
+    <Legend/>
+  </section>
+}
+
+view Volumes(work: Work) {
+  live carriers = state.volumes.filter(volume => {
+    not volume.is_withdrawn and volume.sources().any(source => source.work == work.id)
+  })
+
+  <section class="carriers stack">
+    <h2>"Printed in"</h2>
+    if @carriers.is_empty() { <p class="muted">"No volume on the shelf has it."</p> }
+    for volume in @carriers {
+      <p><ShelfMark volume={volume}/>" "<PlaceInSet volume={volume}/></p>
+    }
+  </section>
+}

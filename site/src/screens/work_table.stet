@@ -1,0 +1,62 @@
+// The list of works.
+import fields
+import extra/data_table { DataTable }
+import ../layout { Layout }
+import ../rules/coverage
+import ../rules/works { Passage, Work }
+import ../state
+
+data Row {
+  id: Int,
+  english: Text,
+  hebrew: Text,
+  other_titles: Text,
+  kind: Text,
+  held: Int,
+  total: Int,
+}
+
+Row is fields.Fields
+
+fn row_for(work: Work, everything: [Passage]) -> Row {
+  passages = everything.filter(passage => passage.source.work == work.id)
+  Row {
+    id: Int(work.id),
+    english: work.title(:english),
+    hebrew: work.hebrew,
+    other_titles: work.other_titles.join(" · "),
+    kind: if work.is_book() { "Book" } else { "Commentary" },
+    held: passages.sum(it => coverage.chapters_held(coverage.of_library(it, state.volumes))),
+    total: passages.sum(it => it.chapters.count()),
+  }
+}
+
+view WorkTable() at "/works" in Layout {
+  live everything = state.library.whole_passages()
+  live rows = state.library.works.values().map(work => row_for(work, @everything))
+  live columns = [
+    data_table.column("english", "Title"),
+    data_table.column("hebrew", "Hebrew title"),
+    data_table.column("other_titles", "Also known as", sortable: false, cell_class: "wrap"),
+    data_table.column("kind", "Kind", filter: true),
+    data_table.column("held", "Chapters held", searchable: false),
+  ]
+
+  live table = data_table.table(@rows, row => "{row.id}", @columns)
+
+  <title>"Works · Otzar"</title>
+  <header>
+    <hgroup>
+      <h1>"Works"</h1><p>"Books and commentaries, under every name that a reader may use."</p>
+    </hgroup>
+  </header>
+  <DataTable table={@table} label="Works" empty="There are no works yet. Begin with a book.">
+    view cell(row, field) {
+      match field {
+        "english" => <a class="row-link" href="/works/{row.id}"><bdi>{row.english}</bdi></a>
+        "held" => <span class.danger={row.held < row.total}>"{row.held} of {row.total}"</span>
+        else => <bdi>{@table.cell_text(row, field)}</bdi>
+      }
+    }
+  </DataTable>
+}
