@@ -6,6 +6,7 @@ import ./screens/sets
 import ./screens/volume_form
 import ./screens/volume_page
 import ./screens/volume_table
+import ./screens/work_form
 import ./screens/work_page
 import ./screens/work_table
 

@@ -1,4 +1,5 @@
 // One work: its titles, and how much of it the library holds.
+import icons { Icon }
 import ../layout { Layout }
 import ../parts/lanes { Lane, Legend }
 import ../parts/names { PlaceInSet, ShelfMark, WorkNames }
@@ -40,6 +41,7 @@ view Heading(work: Work) {
         }
       </p>
     </hgroup>
+    <a class="button" href="/works/{Int(work.id)}/edit"><Icon name={icons.pencil}/>"Edit"</a>
   </header>
 }
 

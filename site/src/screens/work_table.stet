@@ -1,5 +1,6 @@
 // The list of works.
 import fields
+import icons { Icon }
 import extra/data_table { DataTable }
 import ../layout { Layout }
 import ../rules/coverage
@@ -49,6 +50,7 @@ view WorkTable() at "/works" in Layout {
     <hgroup>
       <h1>"Works"</h1><p>"Books and commentaries, under every name that a reader may use."</p>
     </hgroup>
+    <a class="button primary" href="/works/new"><Icon name={icons.plus}/>"Add a work"</a>
   </header>
   <DataTable table={@table} label="Works" empty="There are no works yet. Begin with a book.">
     view cell(row, field) {

@@ -1,0 +1,75 @@
+// A work, as it's being typed.
+import text_search
+import unicode
+import ../rules/catalog { Catalog, Refusal, new_id }
+import ../rules/numerals
+import ../rules/works { Kind, Unit, Work, WorkId }
+import ./typed
+
+pub data WorkDraft {
+  id: WorkId = WorkId(new_id),
+  english: Text = "",
+  hebrew: Text = "",
+  other_titles: List<Text> = [],
+  author: Text = "",
+  is_commentary: Bool = false,
+  unit: Unit = :chapter,
+  chapters: Text = "",
+  books: List<WorkId> = [],
+}
+
+pub fn WorkDraft.from(work: Work) -> WorkDraft {
+  Work { id, english, hebrew, other_titles, author, kind } = work
+  named = WorkDraft { id, english, hebrew, other_titles, author }
+  match kind {
+    :book(unit, chapters) => WorkDraft {
+      ..named,
+      unit,
+      chapters: "{chapters.first}-{chapters.last}",
+    }
+    :commentary(books) => WorkDraft { ..named, is_commentary: true, books }
+  }
+}
+
+pub fn WorkDraft.finish(self, library: Catalog) -> Work {
+  (english, hebrew) = (unicode.trim(@english), unicode.trim(@hebrew))
+  if english.is_empty() and hebrew.is_empty() {
+    fail Refusal { reason: "Give a title in English or in Hebrew." }
+  }
+
+  // A second record of one work would hide its copies from each other.
+  for _, other in library.works {
+    if other.id != @id and (is_same(english, other.english) or is_same(hebrew, other.hebrew)) {
+      fail Refusal { reason: "{other.title(:english)} already has that title." }
+    }
+  }
+
+  Work {
+    id: @id,
+    english,
+    hebrew,
+    other_titles: @other_titles,
+    author: @author.trim(),
+    kind: @kind(),
+  }
+}
+
+fn is_same(title: Str, other: Str) -> Bool {
+  not title.is_empty() and plainly(title) == plainly(other)
+}
+
+fn plainly(title: Str) -> Text { numerals.bare_letters(text_search.fold(title)) }
+
+fn WorkDraft.kind(self) -> Kind {
+  if @is_commentary {
+    if @books.is_empty() {
+      fail Refusal { reason: "Choose the books that it comments on." }
+    }
+
+    return :commentary(@books)
+  }
+
+  // Someone who types "50" means that there are fifty, and not that there's only the fiftieth.
+  is_count = numerals.read(@chapters) is not none
+  :book(@unit, typed.span(if is_count { "1-{@chapters}" } else { @chapters }, "its {@unit.many}"))
+}

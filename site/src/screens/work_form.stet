@@ -1,0 +1,119 @@
+// Adding, correcting and deleting a work.
+import router
+import widgets/combobox { Option }
+import ../drafts/work_draft { WorkDraft }
+import ../layout { Layout }
+import ../parts/forms { LeavingGuard, Problem }
+import ../parts/no_record { NoRecord }
+import ../parts/work_picker { WorkPicker }
+import ../rules/catalog { new_id }
+import ../rules/works { Unit, WorkId }
+import ../state
+
+view NewWork() at "/works/new" in Layout {
+  <WorkForm heading="Add a work" initial={WorkDraft {}} back="/works"/>
+}
+
+view EditWork(id: Int) at "/works/{id}/edit" in Layout {
+  if state.library.works.get(WorkId(id)) is some(work) {
+    <WorkForm heading="Edit this work" initial={WorkDraft.from(work)} back="/works/{id}"/>
+  } else {
+    <NoRecord kind="work" list="/works"/>
+  }
+}
+
+view WorkForm(heading: Str, initial: WorkDraft, back: Href) {
+  var draft = initial
+  var problem = ""
+  live is_new = Int(initial.id) == new_id
+
+  fn save() {
+    {
+      work = @draft.finish(state.library)
+      id = state.change(library => library.save_work(work))
+      router.replace("/works/{Int(id)}")
+    } catch refusal {
+      @problem = refusal.reason
+    }
+  }
+
+  action delete() {
+    skip if running
+
+    id = initial.id
+    if not await forms.confirm_deleting("this work") { return }
+    {
+      state.change(library => library.delete_work(id))
+      router.replace("/works")
+    } catch refusal {
+      @problem = "It can't be deleted. {refusal.reason}"
+    }
+  }
+
+  <title>"{heading} · Otzar"</title>
+  <LeavingGuard has_changes={@draft != initial}/>
+  <form class="record" on.submit={save()} on.input={@problem = ""}>
+    <h1>{heading}</h1>
+    <Titles draft={edit @draft}/>
+    if @is_new {
+      <label>
+        <input type="checkbox" role="switch" checked={edit @draft.is_commentary}/>
+        "It's a commentary or a translation"
+      </label>
+    }
+
+    if @draft.is_commentary {
+      <WorkPicker
+        label="Books that it comments on"
+        offered={state.library.books()}
+        chosen={edit @draft.books}
+      />
+    } else {
+      <Numbering draft={edit @draft}/>
+    }
+
+    <Problem reason={@problem}/>
+    <footer>
+      if not @is_new {
+        <button type="button" class="ghost delete" on.click={delete()}>"Delete this work"</button>
+      }
+      <button type="button" on.click={router.return_to(back)}>"Cancel"</button>
+      <button class="primary">"Save"</button>
+    </footer>
+  </form>
+}
+
+view Titles(edit draft: WorkDraft) {
+  <div class="fields">
+    <label>"English title" <input dir="auto" autofocus value={edit @draft.english}/></label>
+    <label>"Hebrew title" <input dir="rtl" lang="he" value={edit @draft.hebrew}/></label>
+    <label>"Author" <input dir="auto" value={edit @draft.author}/></label>
+  </div>
+  <div class="field">
+    <span aria-hidden="true">"Other titles"</span>
+    <combobox.MultiSelect
+      aria-label="Other titles"
+      allows_custom={true}
+      options={[]}
+      chosen={@draft.other_titles.map(title => Option { value: title, label: title })}
+      on.change={@draft.other_titles = value.map(option => option.value)}
+    />
+    <small class="muted">
+      "Spellings and abbreviations that a reader may type, in either language. Press Enter after each."
+    </small>
+  </div>
+}
+
+view Numbering(edit draft: WorkDraft) {
+  <div class="fields">
+    <label>
+      "Divided into"
+      <select value={edit @draft.unit}>
+        for unit in Unit.all { <option value={unit.name}>{unit.heading}</option> }
+      </select>
+    </label>
+    <label>
+      "Numbered" <input dir="auto" placeholder="1-50 or א-נ" value={edit @draft.chapters}/>
+    </label>
+  </div>
+}
