@@ -45,7 +45,8 @@ main.flow { max-width: 68rem }
   white-space: nowrap;
 }
 
-.shelf-mark:hover { background: color-mix(in srgb, var(--gold) 20%, var(--card)) }
+h3 > .shelf-mark, .carriers .shelf-mark { margin-inline-end: 0.3rem }
+a.shelf-mark:hover { background: color-mix(in srgb, var(--gold) 20%, var(--card)) }
 
 /* A list of the lanes in parts/lanes.stet, whose labels share a column. */
 .lanes {

@@ -81,3 +81,14 @@ test "the bars show each copy, and the other works on the same chapters" {
   tab.click("Radak")
   expect legs(tab) == ["1–50: Not held"]
 }
+
+test "the first screen warns of worn volumes, but not of one that has a twin" {
+  tab = open_tab("/")
+  expect tab.texts(css(".at-risk .shelf-mark")) == ["A 1", "T 2"]
+  expect tab.texts(css(".at-risk article:last-child li"))
+    == ["Shabbat 2–157", "Rashi on Shabbat 2–157", "Tosafot on Shabbat 2–157"]
+
+  expect tab.count(css(".examples a")) == 4
+  tab.click("תוספות שבת לא")
+  expect legs(tab) == ["31: T 2"]
+}

@@ -23,7 +23,7 @@
   flex-direction: column;
   align-items: center;
   gap: 0.2rem;
-  width: 2.5rem;
+  width: var(--spine-width, 2.5rem);
   height: 10.75rem;
   margin-block: 0.75rem 0.5rem;
   padding-block: 0.85rem 0.45rem;
@@ -39,7 +39,7 @@
 }
 
 .spine:not(.space):is(:hover, :focus-visible) { translate: 0 -0.4rem }
-.thick { width: 3.9rem }
+.thick { width: calc(var(--spine-width, 2.5rem) * 1.5) }
 .worn { background-color: color-mix(in srgb, var(--leather) 72%, #cdb892) }
 
 /* A red slip of paper marks a volume that has pages missing. */

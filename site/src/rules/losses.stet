@@ -7,6 +7,12 @@ pub fn only_copies(volume: Volume, volumes: [Volume]) -> List<Passage> {
   by_change(volume, Volume { ..volume, is_withdrawn: true }, volumes)
 }
 
+// Each worn volume that's the only copy of something, with those passages.
+pub fn worn_only_copies(volumes: [Volume]) -> List<(Volume, List<Passage>)> {
+  worn = volumes.filter(volume => volume.condition == :worn)
+  worn.map(volume => (volume, only_copies(volume, volumes))).filter(it => not it.1.is_empty())
+}
+
 // The passages that nothing would hold if `before` became `after`.
 pub fn by_change(before: Volume, after: Volume, volumes: [Volume]) -> List<Passage> {
   claim every source: Source {

@@ -5,6 +5,7 @@ import ../rules/spans
 import ../rules/works { Passage, Source, WorkId }
 import ../state
 import ./answer { Answer }
+import ./overview { Overview }
 
 view Find(work: Int = 0, book: Int = 0, range: Text = "") at "/" in Layout {
   live request = requested(Source { work: WorkId(work), book: WorkId(book) }, range)
@@ -24,6 +25,8 @@ view Find(work: Int = 0, book: Int = 0, range: Text = "") at "/" in Layout {
     <Answer request={passage}/>
   } else if work != 0 {
     <p class="alert warning">"That link is to a passage that isn't in this catalog."</p>
+  } else {
+    <Overview/>
   }
 }
 
