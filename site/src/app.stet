@@ -1,5 +1,7 @@
 import calls { CallError }
+import widgets/dialog
 import ./layout { Layout }
+import ./screens/backup
 import ./screens/edition_form
 import ./screens/find
 import ./screens/sets
@@ -9,6 +11,9 @@ import ./screens/volume_table
 import ./screens/work_form
 import ./screens/work_page
 import ./screens/work_table
+import ./state
+
+claim before state.replace_all(_) { dialog.confirm returned true }
 
 view NotFound(error: CallError) at else in Layout {
   <title>"Not found · Otzar"</title>

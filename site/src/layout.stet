@@ -15,10 +15,19 @@ pub view Layout(children: view()) {
         <NavLink to="/sets" section="sets" icon={icons.library_big}>"Sets"</NavLink>
         <NavLink to="/volumes" section="volumes" icon={icons.book}>"Volumes"</NavLink>
         <NavLink to="/works" section="works" icon={icons.scroll_text}>"Works"</NavLink>
+        <NavLink to="/backup" section="backup" icon={icons.save}>"Backup"</NavLink>
       </nav>
       <div class="row"><ScriptChoice/></div>
     </header>
-    <main class="flow">children()</main>
+    <main class="flow">
+      if state.is_unreadable {
+        <p class="alert danger" role="alert">
+          "The saved catalog couldn't be read, so this is the sample. If you have a backup, restore it."
+        </p>
+      }
+
+      children()
+    </main>
     <dialog.ConfirmDialog/>
     <toasts.ToastList/>
     <tooltips.Tooltips/>

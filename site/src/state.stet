@@ -8,7 +8,7 @@ import ./rules/sample
 data Preferences { script: Script = :english }
 Preferences is Json
 
-const sample_library = sample.library()
+pub const sample_library = sample.library()
 
 // The area `:unsent` is the one that outlasts a crash of the browser.
 live saved = storage.slot("catalog", sample_library, area: :unsent)
@@ -16,6 +16,8 @@ live preferences = storage.slot("preferences", Preferences {})
 
 pub live library = @saved.value
 pub live volumes = @library.volumes.values()
+pub live is_sample = @library == sample_library
+pub live is_unreadable = @saved.is_unreadable
 pub live script = @preferences.value.script
 
 pub fn choose_script(chosen: Script) { @preferences.set(Preferences { script: chosen }) }
@@ -24,3 +26,5 @@ pub fn choose_script(chosen: Script) { @preferences.set(Preferences { script: ch
 pub fn change<R: Owned>(make_change: pure fn(edit Catalog) -> R fails Refusal) -> R fails Refusal {
   @saved.change((edit newest) => make_change(edit newest))
 }
+
+pub fn replace_all(replacement: Catalog) { @saved.set(replacement) }

@@ -8,3 +8,4 @@
 .card { --gap: 0.7rem; align-content: start; margin: 0 }
 h3 { font-size: 1.1rem }
 .first-steps { max-width: 44rem; margin: 2rem auto 0 }
+.sample { max-width: none; margin-top: 0.75rem; text-align: center }

@@ -5,7 +5,13 @@ import ../rules/losses
 import ../rules/search
 import ../state
 
-const examples = ["Ramban on Genesis", "Sforno on Genesis 10–16", "תוספות שבת לא", "רד\u{05f4}ק תהלים ל–ק"]
+const examples = [
+  "Ramban on Genesis",
+  "Sforno on Genesis 10–16",
+  "תוספות שבת לא",
+  "רד\u{05f4}ק תהלים ל–ק",
+]
+
 const most_shelves = 12
 
 pub view Overview() {
@@ -14,6 +20,13 @@ pub view Overview() {
   } else {
     <Examples/>
     <Shelves/>
+    if state.is_sample {
+      <p class="sample muted">
+        "This is a sample library. Change it as you like, or "
+        <a href="/backup">"start your own"</a> "."
+      </p>
+    }
+
     <AtRisk/>
   }
 }

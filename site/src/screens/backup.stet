@@ -1,0 +1,88 @@
+// Keeping a copy of the catalog in a file, and starting over.
+import browser
+import icons { Icon }
+import json
+import locale
+import uploads
+import widgets/dialog
+import widgets/toasts
+import ../layout { Layout }
+import ../parts/forms { Problem }
+import ../rules/catalog { Catalog }
+import ../state
+
+view Backup() at "/backup" in Layout {
+  var problem = ""
+
+  action restore(file: File) {
+    skip if running
+
+    @problem = ""
+    text = await Files.read_text(file) else ""
+    if json.try_decode<Catalog>(text) is some(restored) {
+      await offer_to_replace("Restore this backup?", restored)
+    } else {
+      @problem = "That file isn't a backup of a catalog, or it's damaged. Nothing was changed."
+    }
+  }
+
+  <title>"Backup · Otzar"</title>
+  <header>
+    <hgroup>
+      <h1>"Backup"</h1>
+      <p class="size">"The catalog has {size_of(state.library)}."</p>
+    </hgroup>
+  </header>
+  <div class="columns">
+    <section class="stack">
+      <h2>"Keep a copy"</h2>
+      <p>"The catalog is kept only in this browser, and clearing the browser's data erases it."</p>
+      <div class="row">
+        <button class="primary" on.click={download()}>
+          <Icon name={icons.download}/>"Download a backup"
+        </button>
+        <uploads.FileButton
+          accept=".json"
+          multiple={false}
+          on.files={for file in value { restore(file) }}
+        >
+          <Icon name={icons.upload}/>"Restore one"
+        </uploads.FileButton>
+      </div>
+      <Problem reason={@problem}/>
+    </section>
+    <section class="stack">
+      <h2>"Start over"</h2>
+      <p>
+        "Either of these replaces the whole catalog, so download a backup of your own work first."
+      </p>
+      <div class="row">
+        <button on.click={await offer_to_replace("Start an empty catalog?", Catalog())}>
+          "Start an empty catalog"
+        </button>
+        <button on.click={await offer_to_replace("Load the sample?", state.sample_library)}>
+          "Load the sample"
+        </button>
+      </div>
+    </section>
+  </div>
+}
+
+fn download() {
+  day = locale.local_date(Clock.now()).map(date => "-{date}") else ""
+  Files.download(File([json.encode(state.library)], "otzar{day}.json"))
+}
+
+fn offer_to_replace(question: Str, take replacement: Catalog) {
+  detail = "The present {size_of(state.library)} will be replaced by {size_of(replacement)}."
+  if await dialog.confirm(question, detail: detail, accept: "Replace", is_destructive: true) {
+    state.replace_all(replacement)
+    toasts.show("The catalog has been replaced.")
+  }
+}
+
+fn size_of(library: Catalog) -> Text {
+  works = library.works.size.with_noun("work", "works")
+  editions = library.editions.size.with_noun("edition", "editions")
+  "{works}, {editions} and {library.volumes.size.with_noun("volume", "volumes")}"
+}

@@ -1,0 +1,81 @@
+import test_tabs { BrowserTab, css, open_tab, role }
+import ../steps { legs, look_up, withdraw_spare }
+
+with test_tabs
+
+fn start_empty(tab: BrowserTab) {
+  tab.click("Backup")
+  tab.click("Start an empty catalog")
+  tab.click("Replace")
+}
+
+fn choose_file(tab: BrowserTab, bytes: [u8]) {
+  tab.add_file("backup.json", "application/json", bytes)
+  tab.type(css("input[type=file]"), "backup.json")
+}
+
+test "a backup brings back the catalog, with its damage and its withdrawals" {
+  tab = open_tab("/")
+  withdraw_spare(tab, "T 1b")
+  tab.click("Backup")
+  tab.click("Download a backup")
+  files = tab.downloads()
+  expect files[0].name == "otzar-2027-03-01.json"
+
+  start_empty(tab)
+  choose_file(tab, files[0].body)
+  expect tab.is_visible(
+    "The present 0 works, 0 editions and 0 volumes will be replaced by 18 works, 7 editions and 21 volumes."
+  )
+
+  tab.click("Replace")
+  look_up(tab, "Berakhot")
+  expect legs(tab) == ["2–64: T 1"]
+  look_up(tab, "Sforno on Genesis 13")
+  expect legs(tab) == ["13: Not held"]
+}
+
+test "a wrong file, or a change of mind, leaves the catalog alone" {
+  tab = open_tab("/backup")
+  choose_file(tab, each("", "\{}", "[1, 2]").bytes)
+  expect tab.is_visible(
+    "That file isn't a backup of a catalog, or it's damaged. Nothing was changed."
+  )
+
+  tab.click("Start an empty catalog")
+  tab.click("Cancel")
+  expect tab.texts(css(".size")) == ["The catalog has 18 works, 7 editions and 21 volumes."]
+}
+
+test "every screen of an empty catalog says so, and a first volume can be entered and found" {
+  tab = open_tab("/")
+  start_empty(tab)
+  tab.click("Sets")
+  expect tab.is_visible("There are no editions yet.")
+  tab.click("Volumes")
+  expect tab.is_visible("There are no volumes yet.")
+  tab.click("Works")
+  expect tab.is_visible("There are no works yet. Begin with a book.")
+
+  enter(tab, "Add a work", [("English title", "Ruth"), ("Numbered", "4")])
+  enter(tab, "Add an edition", [("Title", "Megillot")])
+  enter(tab, "Add a volume", [
+    ("Shelf mark", "1"), ("Edition", "Megillot"), ("Book", "Ruth"), ("Pages", "1-9"),
+  ])
+  look_up(tab, "Ruth 2")
+  expect legs(tab) == ["2: 1"]
+}
+
+fn enter(tab: BrowserTab, link: Str, entries: [(Str, Str)]) {
+  tab.click("Find")
+  tab.click(link)
+  for (field, text) in entries { tab.type(field, text) }
+  tab.click("Save")
+}
+
+test "a saved catalog that can't be read is reported" {
+  tab = open_tab("/")
+  tab.store(:unsent, "catalog", "not a catalog")
+  tab.reload()
+  expect tab.texts(role(:alert))[0].starts_with("The saved catalog couldn't be read")
+}
