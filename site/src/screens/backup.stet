@@ -13,17 +13,22 @@ import ../state
 
 view Backup() at "/backup" in Layout {
   var problem = ""
+  var chosen: File? = none
 
-  action restore(file: File) {
-    skip if running
+  // A question asked by the file button's own handler is withdrawn once the button has replaced its
+  // field, which happens while the file is being read. So it's asked from here.
+  task restore {
+    run while @chosen is not none
 
     @problem = ""
-    text = await Files.read_text(file) else ""
+    text = await Files.read_text(@chosen else return) else ""
     if json.try_decode<Catalog>(text) is some(restored) {
       await offer_to_replace("Restore this backup?", restored)
     } else {
       @problem = "That file isn't a backup of a catalog, or it's damaged. Nothing was changed."
     }
+
+    @chosen = none
   }
 
   <title>"Backup · Otzar"</title>
@@ -41,11 +46,7 @@ view Backup() at "/backup" in Layout {
         <button class="primary" on.click={download()}>
           <Icon name={icons.download}/>"Download a backup"
         </button>
-        <uploads.FileButton
-          accept=".json"
-          multiple={false}
-          on.files={for file in value { restore(file) }}
-        >
+        <uploads.FileButton accept=".json" multiple={false} on.files={@chosen = value.first()}>
           <Icon name={icons.upload}/>"Restore one"
         </uploads.FileButton>
       </div>
