@@ -12,8 +12,8 @@ pub data Group { key source: Source, runs: List<Span> }
 pub fn grouped(passages: [Passage]) -> List<Group> {
   sources = lists.without_repeats(passages.map(passage => passage.source))
   sources.sorted_by(order_of).map(source => {
-    runs = passages.filter(it => it.source == source).map(it => it.chapters)
-    Group { source, runs: runs.sorted_by(run => run.first) }
+    runs = spans.merged(passages.filter(it => it.source == source).map(it => it.chapters))
+    Group { source, runs }
   })
 }
 

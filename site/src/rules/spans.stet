@@ -16,11 +16,6 @@ pub fn Span.includes(self, other: Span) -> Bool { @first <= other.first and othe
 
 pub fn Span.overlaps(self, other: Span) -> Bool { @first <= other.last and other.first <= @last }
 
-pub fn Span.shared_with(self, other: Span) -> Span? {
-  if not @overlaps(other) { return none }
-  Span { first: max(@first, other.first), last: min(@last, other.last) }
-}
-
 // The shortest span that includes both.
 pub fn Span.joined_to(self, other: Span) -> Span {
   Span { first: min(@first, other.first), last: max(@last, other.last) }
@@ -45,6 +40,19 @@ pub fn Span.runs_where(self, passes: pure fn(Int) -> Bool) -> List<Span> {
   }
 
   runs
+}
+
+// The same numbers in the fewest spans, in rising order.
+pub fn merged(spans: [Span]) -> List<Span> {
+  claim every number: Int {
+    result.any(run => run.has(number)) == spans.any(span => span.has(number))
+  }
+
+  claim every i in 1..result.size { result[i - 1].last + 1 < result[i].first }
+
+  first = spans.map(span => span.first).min() else return []
+  last = spans.map(span => span.last).max() else return []
+  Span { first, last }.runs_where(number => spans.any(span => span.has(number)))
 }
 
 pub fn Span.write(self, script: Script = :english) -> Text {

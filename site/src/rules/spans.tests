@@ -21,3 +21,8 @@ test "runs are joined and in order" {
   expect write_all(runs) == "2–3, 5, 9–12"
   expect write_all(runs, :hebrew) == "ב–ג, ה, ט–יב"
 }
+
+test "spans that overlap or touch are merged" {
+  typed = ["ק-קי", "9-12", "יג", "ב", "10-11"]
+  expect write_all(merged(typed.filter_map(text => read(text)))) == "2, 9–13, 100–110"
+}

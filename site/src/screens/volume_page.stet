@@ -69,7 +69,7 @@ view SectionCard(volume: Volume, section: Section) {
       <p class="muted"><WorkNames ids={contents.sources().map(source => source.work)}/></p>
     } else {
       <ul class="lanes">
-        for source in contents.sources() key source.work {
+        for i, source in contents.sources() key i {
           passage = Passage { source, chapters: contents.chapters }
           <Lane bands={coverage.of_volume(volume, passage, state.volumes)}>
             <a href={names.address_of(passage)}><WorkNames ids={[source.work]}/></a>
