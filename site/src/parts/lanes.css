@@ -1,7 +1,7 @@
 .lane { display: grid; grid-column: 1 / -1; grid-template-columns: subgrid; align-items: center; margin: 0 }
 .label { display: flex; align-items: center; gap: 0.5rem; min-width: 0 }
 
-.bar { display: flex; height: var(--bar-height, 1.6rem); overflow: hidden; border-radius: 3px }
+.bar { display: flex; height: 1.6rem; overflow: hidden; border-radius: 3px }
 
 /* A band is a container, so that its range can be hidden when it wouldn't fit. */
 .band {
@@ -9,14 +9,14 @@
   flex-basis: 0;
   place-items: center;
   min-width: 3px;
-  container-type: size;
+  container-type: inline-size;
   font-size: 0.75rem;
   font-weight: 600;
   white-space: nowrap;
 }
 
 @container (max-width: 3rem) { .long { display: none } }
-@container (max-width: 1.4rem) or (max-height: 1rem) { bdi { display: none } }
+@container (max-width: 1.4rem) { bdi { display: none } }
 
 .standing-several { background: var(--ink); color: var(--background) }
 .standing-only { background: light-dark(#e6bd62, #d9ae5b); color: #33240a }
@@ -29,6 +29,7 @@
   color: var(--loss);
 }
 
+.standing-damaged bdi { padding-inline: 0.15rem; border-radius: 2px; background: var(--card); line-height: 1.2 }
 .band, .swatch { print-color-adjust: exact }
 
 .legend {

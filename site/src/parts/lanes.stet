@@ -10,7 +10,7 @@ pub view Lane(bands: [Band], children: view()) {
   </li>
 }
 
-pub view Bar(bands: [Band]) {
+view Bar(bands: [Band]) {
   <div class="bar" role="img" aria-label={bands.map(band => describe(band)).join("; ")}>
     for band in bands key band.chapters.first {
       written = band.chapters.write(script: state.script)

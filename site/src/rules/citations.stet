@@ -44,12 +44,3 @@ pub fn name(library: Catalog, source: Source, script: Script) -> Text {
   on = if script == :hebrew { "על" } else { "on" }
   "{library.works[source.work].title(script)} {on} {book}"
 }
-
-pub fn cite(library: Catalog, source: Source, runs: [Span], script: Script) -> Text {
-  "{name(library, source, script)} {spans.write_all(runs, script: script)}"
-}
-
-// A line for each source.
-pub fn cite_all(library: Catalog, passages: [Passage], script: Script) -> List<Text> {
-  grouped(passages).map(group => cite(library, group.source, group.runs, script))
-}

@@ -2,6 +2,14 @@ import ./fixtures { span }
 import ./sample
 import ./works { WorkId }
 
+pub fn cite(library: Catalog, source: Source, runs: [Span], script: Script) -> Text {
+  "{name(library, source, script)} {spans.write_all(runs, script: script)}"
+}
+
+fn cite_all(library: Catalog, passages: [Passage], script: Script) -> List<Text> {
+  grouped(passages).map(group => cite(library, group.source, group.runs, script))
+}
+
 test "passages are cited by book, and then by the value of their chapters" {
   (genesis, psalms, radak) = (WorkId(1), WorkId(6), WorkId(16))
   on_psalms = Source { work: radak, book: psalms }

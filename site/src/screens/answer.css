@@ -35,5 +35,7 @@ a[aria-current] { color: var(--foreground); font-weight: 600; text-decoration: n
 
 @media (max-width: 40rem) {
   .leg { grid-template-columns: 1fr auto; gap: 0.3rem 0.8rem }
+  .where h2 { display: block; line-height: 1.6 }
+  .where h2 > :global(*) { margin-inline-end: 0.4rem; vertical-align: middle }
   .range { grid-column: 1 / -1; text-align: start }
 }

@@ -65,7 +65,10 @@ view Stop(volume: Volume, source: Source, chapters: Span) {
         if volume.condition == :worn { <span class="badge warning">"Worn"</span> }
       </h2>
       for i, section in routes.sections_for(volume, source, chapters) key i {
-        <p><Placement section={section} source={source}/>", within pp. {section.pages.write()}"</p>
+        <p>
+          <Placement section={section} source={source}/>
+          ", within " <span class="unbroken">"pp. {section.pages.write()}"</span>
+        </p>
       }
     </div>
     if volume.section_with(source, chapters.first) is some(section) {

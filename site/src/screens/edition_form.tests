@@ -43,3 +43,11 @@ test "an edition can grow, but can't shrink or go from under its volumes" {
   tab.click("Save")
   expect tab.texts(in_row("Vilna Talmud", css(".status"))) == ["Lacks vols. 4–20"]
 }
+
+test "a double click on Save adds one edition" {
+  tab = open_tab("/sets/new")
+  tab.type("Title", "Torat Chaim")
+  tab.double_click("Save")
+  tab.visit("/sets")
+  expect tab.is_visible("8 editions, 4 with gaps.")
+}

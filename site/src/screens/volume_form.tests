@@ -100,3 +100,20 @@ test "removing a section leaves the others as they were typed" {
   tab.click("Save")
   expect tab.texts(css("h3"))[..3] == ["Genesis 1–50", "Leviticus 1–9", "Numbers 1–36"]
 }
+
+test "a form that was opened earlier doesn't undo pages that another tab recorded as missing" {
+  (first, second) = (open_tab("/"), open_tab("/"))
+  open_volume(first, "E 1")
+  first.click("Edit")
+  first.type("Condition", "Worn")
+
+  open_volume(second, "E 1")
+  second.click("Record missing pages")
+  second.type("Pages", "1-10")
+  second.type("Psalms: chapter on p. 11", "2")
+  second.click("Save")
+
+  first.click("Save")
+  look_up(first, "Radak on Psalms 1-5")
+  expect legs(first) == ["1–2: Not held", "3–5: E 1"] and first.is_visible("Worn")
+}
