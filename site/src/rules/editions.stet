@@ -3,7 +3,7 @@ import json { Json }
 import ./numerals { Number }
 import ./spans { Span }
 import ./volumes { Contents, EditionId, Volume }
-import ./works { Passage }
+import ./works { Passage, Source }
 
 pub data Edition {
   key id: EditionId,
@@ -48,16 +48,30 @@ pub fn Edition.absent_numbers(self, volumes: [Volume]) -> List<Span> {
 
 // What a complete set has, and the library's doesn't. Other editions don't fill these gaps.
 pub fn Edition.absent_passages(self, volumes: [Volume]) -> List<Passage> {
-  set = @shelved(volumes)
-  var absent = List<Passage>()
-  for part in @contents {
-    for source in part.sources() {
-      runs = part.chapters.runs_where(chapter => not set.any(it => it.holds(source, chapter)))
-      absent.extend(runs.map(chapters => Passage { source, chapters }))
+  claim every source: Source {
+    every chapter: Int {
+      spec belongs = any part in @contents { part.prints(source) and part.chapters.has(chapter) }
+      spec is_there = any volume in volumes {
+        volume.edition == @id and volume.holds(source, chapter)
+      }
+
+      result.any(it => it.has(source, chapter)) == (belongs and not is_there)
     }
   }
 
-  absent
+  set = @shelved(volumes)
+  @contents.flat_map(part => part.sources().flat_map(source => lacking(set, source, part.chapters)))
+}
+
+fn lacking(set: [Volume], source: Source, wanted: Span) -> List<Passage> {
+  claim every passage in result { passage.source == source }
+  claim every chapter: Int {
+    spec is_there = any volume in set { volume.holds(source, chapter) }
+    result.any(it => it.has(source, chapter)) == (wanted.has(chapter) and not is_there)
+  }
+
+  runs = wanted.runs_where(chapter => not set.any(volume => volume.holds(source, chapter)))
+  runs.map(chapters => Passage { source, chapters })
 }
 
 pub fn Edition.has_gaps(self, volumes: [Volume]) -> Bool {

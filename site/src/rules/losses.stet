@@ -4,6 +4,16 @@ import ./works { Passage, Source }
 
 // The passages of which this volume is the only copy. `volumes` may include the volume itself.
 pub fn only_copies(volume: Volume, volumes: [Volume]) -> List<Passage> {
+  claim every source: Source {
+    every chapter: Int {
+      spec is_alone = every other in volumes {
+        other.id == volume.id or not other.holds(source, chapter)
+      }
+
+      result.any(it => it.has(source, chapter)) == (volume.holds(source, chapter) and is_alone)
+    }
+  }
+
   by_change(volume, Volume { ..volume, is_withdrawn: true }, volumes)
 }
 

@@ -181,18 +181,27 @@ pub fn Volume.holds(self, source: Source, chapter: Int) -> Bool {
   @section_with(source, chapter) is not none
 }
 
-// Suppose that some of a chapter was really on `page`. Then what the librarian sees before that
-// page can't be a later chapter, and what she sees after it can't be an earlier one.
-spec fn is_true_of(lacuna: Lacuna, book: WorkId, chapter: Int) -> Bool {
+// Suppose that some of a chapter was really on these pages. Then what the librarian sees before
+// them can't be a later chapter, and what she sees after them can't be an earlier one.
+spec fn could_have_had(lacuna: Lacuna, book: WorkId, chapter: Int) -> Bool {
   (every seen in lacuna.before { seen.book != book or seen.chapter <= chapter })
     and (every seen in lacuna.after { seen.book != book or chapter <= seen.chapter })
 }
 
-// No reader is sent to a section for a chapter that had any words on a page that's missing.
-pub proof fn missing_pages_never_count(volume: Volume, source: Source, chapter: Int, page: Int) {
-  claim if volume.section_with(source, chapter) is some(section) and section.pages.has(page) {
+// A chapter is held only in a section where none of the missing pages could have had any of it.
+pub proof fn missing_pages_never_count(volume: Volume, source: Source, chapter: Int) {
+  claim if volume.holds(source, chapter) {
+    volume.section_with(source, chapter) is some(section)
+      and volume.sections.has(section)
+      and section.prints(source, chapter)
+  }
+
+  claim if volume.section_with(source, chapter) is some(section) {
     every lacuna in volume.missing {
-      not (lacuna.pages.has(page) and is_true_of(lacuna, source.book, chapter))
+      every page in section.pages.first..=section.pages.last {
+        not (lacuna.pages.first <= page <= lacuna.pages.last
+          and could_have_had(lacuna, source.book, chapter))
+      }
     }
   }
 }
