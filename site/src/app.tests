@@ -11,6 +11,8 @@ test "two damaged volumes together cover a commentary" {
   expect legs(tab) == ["1–39: C 1", "40–50: A 1"]
   expect tab.texts(css(".leg p"))
     == ["The main text, within pp. 1–500", "In the margins of Genesis, within pp. 1–500"]
+  expect tab.count(css(".leg:first-child .body.lit, .leg:last-child .margins.lit")) == 2
+  expect tab.count(css(".lit")) == 2
 }
 
 test "missing pages leave a gap, though other volumes have the base text" {

@@ -39,3 +39,10 @@ test "a set that has every volume may still lack pages" {
   expect edition.absent_numbers([torn]).is_empty()
   expect edition.absent_passages([torn]).map(it => it.chapters) == [span(2, 2), span(2, 2)]
 }
+
+test "if a set's contents aren't known, any missing page is a gap" {
+  unlisted = Edition { ..edition, contents: [] }
+  whole = part(1, span(1, 5))
+  expect not unlisted.has_gaps([whole])
+  expect unlisted.has_gaps([Volume { ..whole, missing: [lacuna(span(15, 16))] }])
+}

@@ -39,6 +39,7 @@ test "a gap leads to the form that fills it" {
   tab.type("Simanim", "שמה-תכח")
   tab.type("Pages", "1-180")
   tab.click("Save")
+  expect tab.texts(css("h1")) == ["Mishnah Berurah, vol. 4 of 6"]
 
   // The commentary wasn't named, so the set still lacks it.
   tab.click("Sets")

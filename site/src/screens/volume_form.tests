@@ -117,3 +117,14 @@ test "a form that was opened earlier doesn't undo pages that another tab recorde
   look_up(first, "Radak on Psalms 1-5")
   expect legs(first) == ["1–2: Not held", "3–5: E 1"] and first.is_visible("Worn")
 }
+
+test "a work that becomes the main text leaves the margins, and another book clears them" {
+  tab = begin_numbers()
+  pick(tab, "In the margins", "Sforno")
+  pick(tab, "In the margins", "Rashi")
+  tab.type("Main text", "Sforno")
+  expect tab.count(css(".chip")) == 1 and tab.has_text(css(".chip"), "Rashi")
+
+  tab.type("Book", "Psalms")
+  expect tab.count(css(".chip")) == 0 and tab.value("Chapters") == "1–150"
+}

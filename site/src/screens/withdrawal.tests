@@ -24,7 +24,11 @@ test "withdrawing first lists what would be lost, and that is just what goes" {
   expect legs(tab) == ["1–39: C 1", "40–50: Not held"]
   expect tab.texts(css(".gap p"))[..2] == ["A 1 has been withdrawn.", "C 1 has pages missing here."]
   look_up(tab, "Rashi on Genesis")
-  expect legs(tab) == ["1–50: B 1"]
+  expect legs(tab) == ["1–50: B 1"] and tab.texts(css(".copies .shelf-mark")) == ["B 1"]
+
+  tab.click("Works")
+  tab.click("Sforno")
+  expect tab.texts(css(".carriers a")) == ["A 2", "A 3", "A 5"]
 }
 
 test "backing out changes nothing, and forgets the tick" {
