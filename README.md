@@ -1,3 +1,85 @@
 # Otzar
 
-A catalog for a study library, as a web page written in Stet. SPEC.md has the brief.
+A catalog for a study library. It links books, commentaries, editions and bound volumes, finds the
+volumes that together cover a passage, and protects the only copy of any part. It's a web page with
+no server, written in Stet. Stet's pages are experimental, and this one was only tried in Chromium.
+
+    stet run --watch    # serves it at http://127.0.0.1:8080
+    stet test           # runs the tests, which need Node 22.15 or later and Chromium
+    stet prove          # proves the claims
+    stet release        # writes the site to site/dist
+
+A host has to serve index.html for the page's other addresses, such as /volumes/20.
+
+## Using it
+
+- **Find.** Type a request in either language, such as `Rashi on Genesis 12-15` or
+  `רשי בראשית יב-טו`. The answer says which volumes to take down, whether to look in the margins,
+  and why any part can't be had. The switch at the top cites passages in English or in Hebrew.
+- **Sets** shows each edition on its shelf, with the volumes and passages that it lacks.
+- **Volumes** is the shelf list. A volume's page shows what's only there, and is where you record
+  missing pages, add another copy, or withdraw it. A withdrawn volume can be put back.
+- **Works** has the books and commentaries, with their Hebrew, English and other titles.
+- **Backup** downloads and restores the catalog, which is otherwise kept only in this browser. The
+  first visit shows a sample library with made-up holdings. Start an empty one here.
+
+## The rules, and how each is checked
+
+These are proved for every input. The claims are in site/src/rules.
+
+- **A commentary is never held because its base text is.** A volume holds a chapter of a work only
+  if one of its sections names that work and has that chapter. An undamaged section that names it
+  does count, as its main text or in its margins. A withdrawn volume holds nothing.
+- **Missing pages never count as held.** A chapter is held only in a section where none of the
+  missing pages could have had any of it. That relies on the chapters that the librarian read from
+  the pages on either side. Missing pages inside a section always cost it at least one chapter.
+- **An answer is complete and true.** It accounts for each chapter of the request once, in order.
+  Each volume that's offered holds its whole range, and no volume holds any chapter of a gap.
+- **The list before a withdrawal is exact.** It has every chapter that only this volume holds, and
+  no other.
+- **An only copy isn't lost unawares.** A withdrawal or an edit to a volume loses nothing but what
+  was agreed to, and agreeing to the exact list is enough for a withdrawal. No other change to the
+  catalog loses a passage, except for recording missing pages. Restoring a backup or starting over
+  replaces the whole catalog, and comes only after a yes to a question.
+- **A set's gaps are exact,** both its absent volumes and its absent passages.
+- **The records agree.** Every range is within its book, every work that's listed for it is that
+  book or a commentary on it, and every volume has a place in an edition. A backup or a saved
+  catalog is checked for this as it's read.
+
+These are only tested.
+
+- **Chapters sort by value.** Only the value is kept, and the ranges in an answer or a citation are
+  proved to rise. Reading digits and Hebrew letters is tested, for every number from 1 to 9,999, and
+  so is the order of the shelf list and of a volume's sections.
+- Understanding a typed request, and reading the forms.
+- That an answer has the fewest changes of volume, and that damage costs no more chapters than it
+  has to. Both are compared with plain models on generated inputs.
+- All that the page draws, including the bars, and that it passes on the list that was ticked.
+- Two tabs at work at once. If both save within a few milliseconds, one change may be lost.
+
+With 2,000 volumes, the slowest screen took about half a second to draw, measured by hand.
+
+## What was decided where the brief is silent
+
+- Holdings go by whole chapters, dapim or simanim. A request for a verse is one for its chapter, and
+  a chapter that has lost one page isn't held in that volume.
+- Missing pages take everything that's printed on them, margins included. If the chapters on either
+  side aren't given, the whole section stops counting. In a volume whose parts each start again at
+  page 1, a missing page counts against every part that has a page of that number.
+- The only copy can be withdrawn, once the librarian has ticked the list of what will be lost.
+- Where two volumes go equally far, the answer keeps to one that it already uses, and then spares a
+  worn one.
+- A commentary follows the numbering of its books. File a commentary on a commentary under those
+  books too.
+- A shelf mark is unique among the volumes on the shelf, so a replacement can take a withdrawn one's.
+
+## The code
+
+In site/src, rules/ has the catalog and its rules, and drafts/ reads what's typed in the forms.
+Neither has any state or views. state.stet keeps the catalog in the browser, screens/ has the
+screens, and parts/ has the views that they share.
+
+It uses Stet's look, data table, combobox, dialogs, toasts, tooltips, file button and icons. It
+leaves out extra/undo, since an Undo could take away an only copy without listing it, and
+extra/tree_view, since a commentary belongs under many books. It leaves out the range slider, since
+ranges are typed, often in Hebrew letters.
