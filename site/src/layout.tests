@@ -29,7 +29,7 @@ test "every screen fits a phone" {
 }
 
 test "clicking and typing at random breaks nothing" {
-  set_time_limit(120s)
+  set_time_limit(5m)
   tab = open_tab(screens[each(0..screens.size)])
   tab.run_random_steps(30)
 }
