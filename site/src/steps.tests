@@ -35,3 +35,11 @@ pub fn pick(tab: BrowserTab, field: Str, title: Str) {
   tab.type(field, title)
   tab.press_in(field, "enter")
 }
+
+// Leaves the chapters on either side blank.
+pub fn record_missing(tab: BrowserTab, shelf_mark: Str, pages: Str) {
+  open_volume(tab, shelf_mark)
+  tab.click("Record missing pages")
+  tab.type("Pages", pages)
+  tab.click("Save")
+}

@@ -1,5 +1,5 @@
 import test_tabs { css, open_tab }
-import ../steps { legs, look_up, open_volume, withdraw_spare }
+import ../steps { legs, look_up, open_volume, record_missing, withdraw_spare }
 
 with test_tabs
 
@@ -77,4 +77,18 @@ test "a tick doesn't carry over to a longer list" {
   withdraw_spare(second, "D 1")
   expect first.texts(css("dialog li")).has("Numbers 1–36")
   expect not first.is_checked(tick) and first.is_disabled("Withdraw")
+}
+
+const shabbat: List<Text> = ["Shabbat 2–157", "Rashi on Shabbat 2–157", "Tosafot on Shabbat 2–157"]
+
+test "an only copy that has lost a leaf is listed as damaged, and waits for the tick" {
+  tab = open_tab("/")
+  record_missing(tab, "T 2", "101-102")
+  tab.click("Withdraw…")
+  expect tab.is_disabled("Withdraw")
+  expect tab.texts(css("dialog li")) == shabbat and tab.texts(css("dialog .damaged li")) == shabbat
+
+  tab.click(tick)
+  tab.click("Withdraw")
+  expect tab.is_visible("T 2 has been withdrawn.")
 }
