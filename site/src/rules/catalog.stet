@@ -4,7 +4,7 @@ import json { Json }
 import text_search
 import ./editions { Edition }
 import ./losses
-import ./volumes { Contents, EditionId, Lacuna, Volume, VolumeId }
+import ./volumes { Contents, EditionId, Lacuna, Volume, VolumeId, may_have_pages }
 import ./works { Passage, Source, Work, WorkId }
 
 // A record that has this id is a new one, and is given its own as it's saved.
@@ -32,7 +32,7 @@ pub type Catalog {
   // The library stops holding a passage in just three ways. Two have to be agreed to, and missing
   // pages are a fact that can't be refused.
   claim every method except [withdraw, save_volume, record_missing, change_volume, put_volume] {
-    loses_only(old self, self, [])
+    loses_only(old self, self, []) and keeps_last_pages(old self, self, [])
   }
 
 pub Catalog is Json
@@ -66,6 +66,22 @@ spec fn loses_only(before: Catalog, after: Catalog, agreed: [Passage]) -> Bool {
     every chapter: Int {
       if before.holds(source, chapter) and not after.holds(source, chapter) {
         agreed.any(passage => passage.has(source, chapter))
+      }
+    }
+  }
+}
+
+// A volume gives up what it may have of a chapter only if a whole copy remains, or that was agreed
+// to. Another damaged copy is no excuse, since it may lack the very same pages.
+spec fn keeps_last_pages(before: Catalog, after: Catalog, agreed: [Passage]) -> Bool {
+  every id, volume in before.volumes {
+    every source: Source {
+      every chapter: Int {
+        if may_have_pages(volume, source, chapter) {
+          (after.volumes.get(id) is some(kept) and may_have_pages(kept, source, chapter))
+            or after.holds(source, chapter)
+            or agreed.any(passage => passage.has(source, chapter))
+        }
       }
     }
   }
@@ -179,6 +195,7 @@ pub fn Catalog.delete_edition(edit self, id: EditionId) {
 // or not, so that a form that was opened earlier can't undo those.
 pub fn Catalog.save_volume(edit self, take volume: Volume, agreed: [Passage] = []) -> VolumeId {
   claim loses_only(old self, self, agreed)
+  claim keeps_last_pages(old self, self, agreed)
   claim if fails { identical(self, old self) }
 
   if Int(volume.id) == new_id {
@@ -205,6 +222,7 @@ fn Catalog.as_described(self, volume: Volume) -> Volume {
 // `agreed` is the list that the librarian was shown. If it's out of date, nothing is withdrawn.
 pub fn Catalog.withdraw(edit self, id: VolumeId, agreed: [Passage]) {
   claim loses_only(old self, self, agreed)
+  claim keeps_last_pages(old self, self, agreed)
   claim if fails { identical(self, old self) } else { @volumes.get(id)?.is_withdrawn == true }
   claim if (old @volumes).get(id) is some(volume) {
     if agreed == losses.only_copies(volume, (old @volumes).values()) { succeeds }

@@ -181,6 +181,18 @@ pub fn Volume.holds(self, source: Source, chapter: Int) -> Bool {
   @section_with(source, chapter) is not none
 }
 
+// Whether any of a chapter may still be on the shelf in this volume. It goes page by page, and
+// leaves out the landmarks, which can't show that nothing of a chapter is left.
+pub spec fn may_have_pages(volume: Volume, source: Source, chapter: Int) -> Bool {
+  not volume.is_withdrawn
+    and (any section in volume.sections {
+      section.prints(source, chapter)
+        and (any page in section.pages.first..=section.pages.last {
+          every lacuna in volume.missing { not lacuna.pages.has(page) }
+        })
+    })
+}
+
 // Suppose that some of a chapter was really on these pages. Then what the librarian sees before
 // them can't be a later chapter, and what she sees after them can't be an earlier one.
 spec fn could_have_had(lacuna: Lacuna, book: WorkId, chapter: Int) -> Bool {
