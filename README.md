@@ -35,12 +35,14 @@ These are proved for every input. The claims are in site/src/rules.
   the pages on either side. Missing pages inside a section always cost it at least one chapter.
 - **An answer is complete and true.** It accounts for each chapter of the request once, in order.
   Each volume that's offered holds its whole range, and no volume holds any chapter of a gap.
-- **The list before a withdrawal is exact.** It has every chapter that only this volume holds, and
-  no other.
-- **An only copy isn't lost unawares.** A withdrawal or an edit to a volume loses nothing but what
-  was agreed to, and agreeing to the exact list is enough for a withdrawal. No other change to the
-  catalog loses a passage, except for recording missing pages. Restoring a backup or starting over
-  replaces the whole catalog, and comes only after a yes to a question.
+- **The lists before a withdrawal are exact.** One has every chapter that only this volume holds,
+  and the other every chapter of which it's a damaged only copy, as defined below. They have no others.
+- **An only copy isn't lost unawares, whole or damaged.** A withdrawal or an edit leaves a volume
+  with nothing of a chapter only if a whole copy remains, or that was agreed to. Nor does the library
+  stop holding a chapter unless that was agreed to. Agreeing to the exact lists is enough for a
+  withdrawal. No other change to the catalog loses a passage, except for recording missing pages.
+  Restoring a backup or starting over replaces the whole catalog, and comes only after a yes to a
+  question.
 - **A set's gaps are exact,** both its absent volumes and its absent passages.
 - **The records agree.** Every range is within its book, every work that's listed for it is that
   book or a commentary on it, and every volume has a place in an edition. A backup or a saved
@@ -54,7 +56,7 @@ These are only tested.
 - Understanding a typed request, and reading the forms.
 - That an answer has the fewest changes of volume, and that damage costs no more chapters than it
   has to. Both are compared with plain models on generated inputs.
-- All that the page draws, including the bars, and that it passes on the list that was ticked.
+- All that the page draws, including the bars, and that it passes on the lists that were ticked.
 - Two tabs at work at once. If both save within a few milliseconds, one change may be lost.
 
 With 2,000 volumes, the slowest screen took about half a second to draw, measured by hand.
@@ -66,7 +68,14 @@ With 2,000 volumes, the slowest screen took about half a second to draw, measure
 - Missing pages take everything that's printed on them, margins included. If the chapters on either
   side aren't given, the whole section stops counting. In a volume whose parts each start again at
   page 1, a missing page counts against every part that has a page of that number.
-- The only copy can be withdrawn, once the librarian has ticked the list of what will be lost.
+- A volume on the shelf is a *damaged only copy* of a chapter if no volume holds that chapter, and one
+  of its sections names the work, has the chapter, and has a page that isn't recorded as missing. Two
+  damaged copies are both only copies. **The records can't say how much of such a chapter survives,**
+  so it's listed even if none of it does. It's marked as damaged in "Only here" and "Handle with
+  care", and counts in "Chapters only here", but it's still not held.
+- The only copy can be withdrawn or edited away, once the librarian has ticked what will be lost. One
+  tick covers the whole passages and the damaged ones, and has to be given again if either list
+  changes.
 - Where two volumes go equally far, the answer keeps to one that it already uses, and then spares a
   worn one.
 - A commentary follows the numbering of its books. File a commentary on a commentary under those

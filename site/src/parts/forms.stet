@@ -1,17 +1,33 @@
 // Pieces that several forms share.
 import router
 import widgets/dialog
-import ../rules/works { Passage }
-import ./names { PassageList }
+import ../rules/losses { Losses }
+import ./names { DamagedPassages, PassageList }
 
-// The tick is for one list. If what would be lost changes, it has to be given again.
-pub view Agreement(lost: [Passage], edit agreed: List<Passage>) {
-  <PassageList passages={lost} is_linked={false}/>
+// One tick covers both lists, and has to be given again if either changes. `children` introduces
+// the whole passages.
+pub view Agreement(lost: Losses, edit agreed: Losses, children: view()) {
+  task forget_tick {
+    restart on lost
+
+    @agreed = Losses {}
+  }
+
+  if not lost.whole.is_empty() {
+    children()
+    <PassageList passages={lost.whole} is_linked={false}/>
+  }
+
+  if not lost.damaged.is_empty() {
+    <DamagedPassages passages={lost.damaged} is_linked={false}/>
+    <p>"Whatever this volume has left of them would be lost."</p>
+  }
+
   <label>
     <input
       type="checkbox"
       checked={@agreed == lost}
-      on.change={@agreed = if checked { lost } else { [] }}
+      on.change={@agreed = if checked { lost } else { Losses {} }}
     />
     "I accept the loss of these passages"
   </label>

@@ -74,6 +74,17 @@ pub view PassageList(passages: [Passage], is_linked: Bool = true) {
   </ul>
 }
 
+pub view DamagedPassages(passages: [Passage], is_linked: Bool = true) {
+  if passages.is_empty() { return }
+  <div class="damaged">
+    <p>
+      <strong class="danger">"These are damaged."</strong>
+      " Parts of them may survive here, and the library has no whole copy."
+    </p>
+    <PassageList passages={passages} is_linked={is_linked}/>
+  </div>
+}
+
 pub view Badges(volume: Volume) {
   if volume.is_withdrawn {
     <span class="badge">"Withdrawn"</span>

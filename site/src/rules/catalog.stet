@@ -3,7 +3,7 @@
 import json { Json }
 import text_search
 import ./editions { Edition }
-import ./losses
+import ./losses { Losses }
 import ./volumes { Contents, EditionId, Lacuna, Volume, VolumeId, may_have_pages }
 import ./works { Passage, Source, Work, WorkId }
 
@@ -32,7 +32,7 @@ pub type Catalog {
   // The library stops holding a passage in just three ways. Two have to be agreed to, and missing
   // pages are a fact that can't be refused.
   claim every method except [withdraw, save_volume, record_missing, change_volume, put_volume] {
-    loses_only(old self, self, []) and keeps_last_pages(old self, self, [])
+    loses_only(old self, self, []) and keeps_last_pages(old self, self, Losses {})
   }
 
 pub Catalog is Json
@@ -73,14 +73,15 @@ spec fn loses_only(before: Catalog, after: Catalog, agreed: [Passage]) -> Bool {
 
 // A volume gives up what it may have of a chapter only if a whole copy remains, or that was agreed
 // to. Another damaged copy is no excuse, since it may lack the very same pages.
-spec fn keeps_last_pages(before: Catalog, after: Catalog, agreed: [Passage]) -> Bool {
+spec fn keeps_last_pages(before: Catalog, after: Catalog, agreed: Losses) -> Bool {
   every id, volume in before.volumes {
     every source: Source {
       every chapter: Int {
         if may_have_pages(volume, source, chapter) {
           (after.volumes.get(id) is some(kept) and may_have_pages(kept, source, chapter))
             or after.holds(source, chapter)
-            or agreed.any(passage => passage.has(source, chapter))
+            or agreed.whole.any(passage => passage.has(source, chapter))
+            or agreed.damaged.any(passage => passage.has(source, chapter))
         }
       }
     }
@@ -193,8 +194,8 @@ pub fn Catalog.delete_edition(edit self, id: EditionId) {
 
 // Saves a volume's description. One that's already here keeps its missing pages and stays withdrawn
 // or not, so that a form that was opened earlier can't undo those.
-pub fn Catalog.save_volume(edit self, take volume: Volume, agreed: [Passage] = []) -> VolumeId {
-  claim loses_only(old self, self, agreed)
+pub fn Catalog.save_volume(edit self, take volume: Volume, agreed: Losses = Losses {}) -> VolumeId {
+  claim loses_only(old self, self, agreed.whole)
   claim keeps_last_pages(old self, self, agreed)
   claim if fails { identical(self, old self) }
 
@@ -209,8 +210,8 @@ pub fn Catalog.save_volume(edit self, take volume: Volume, agreed: [Passage] = [
 }
 
 // What `save_volume` would have to have agreed to.
-pub fn Catalog.lost_by_saving(self, volume: Volume) -> List<Passage> {
-  if Int(volume.id) == new_id { return [] }
+pub fn Catalog.lost_by_saving(self, volume: Volume) -> Losses {
+  if Int(volume.id) == new_id { return Losses {} }
   @lost_by(@as_described(volume))
 }
 
@@ -219,9 +220,9 @@ fn Catalog.as_described(self, volume: Volume) -> Volume {
   Volume { ..volume, missing: stored.missing, is_withdrawn: stored.is_withdrawn }
 }
 
-// `agreed` is the list that the librarian was shown. If it's out of date, nothing is withdrawn.
-pub fn Catalog.withdraw(edit self, id: VolumeId, agreed: [Passage]) {
-  claim loses_only(old self, self, agreed)
+// `agreed` is what the librarian was shown. If it's out of date, nothing is withdrawn.
+pub fn Catalog.withdraw(edit self, id: VolumeId, agreed: Losses) {
+  claim loses_only(old self, self, agreed.whole)
   claim keeps_last_pages(old self, self, agreed)
   claim if fails { identical(self, old self) } else { @volumes.get(id)?.is_withdrawn == true }
   claim if (old @volumes).get(id) is some(volume) {
@@ -257,13 +258,13 @@ fn Catalog.stored(self, id: VolumeId) -> read Volume {
   @volumes.get(id) else fail Refusal { reason: gone }
 }
 
-// The passages that nothing would hold if this took the place of the volume that has its id.
-pub fn Catalog.lost_by(self, after: Volume) -> List<Passage> {
+// What would be lost if this took the place of the volume that has its id.
+pub fn Catalog.lost_by(self, after: Volume) -> Losses {
   losses.by_change(@stored(after.id), after, @volumes.values())
 }
 
-fn Catalog.change_volume(edit self, take after: Volume, agreed: [Passage]) {
-  if not @lost_by(after).all(passage => agreed.has(passage)) {
+fn Catalog.change_volume(edit self, take after: Volume, agreed: Losses) {
+  if not agreed.includes(@lost_by(after)) {
     fail Refusal { reason: "The catalog has changed, and more would be lost than was listed." }
   }
 

@@ -61,15 +61,15 @@ fn new_volume(shelf_mark: Str, margins: List<WorkId> = []) -> Volume {
   Volume { ..fixtures.volume(new_id, sections), shelf_mark, edition: set }
 }
 
-const all_of_rashi = Passage { source: rashi_on_genesis, chapters: span(1, 50) }
+const all_of_rashi = Losses { whole: [Passage { source: rashi_on_genesis, chapters: span(1, 50) }] }
 
 test "an only copy is withdrawn only once its loss is agreed to" {
   var catalog = small_catalog()
   annotated = catalog.save_volume(new_volume("A", margins: [rashi]))
   _ = catalog.save_volume(new_volume("B"))
 
-  expect catalog.withdraw(annotated, []) fails Refusal { .. }
-  catalog.withdraw(annotated, [all_of_rashi])
+  expect catalog.withdraw(annotated, Losses {}) fails Refusal { .. }
+  catalog.withdraw(annotated, all_of_rashi)
   expect catalog.holds(genesis_text, 1) and not catalog.holds(rashi_on_genesis, 1)
 
   catalog.reinstate(annotated)
@@ -79,8 +79,8 @@ test "an only copy is withdrawn only once its loss is agreed to" {
 test "two people can't each withdraw the spare copy" {
   var catalog = small_catalog()
   (one, other) = (catalog.save_volume(new_volume("A")), catalog.save_volume(new_volume("B")))
-  catalog.withdraw(one, [])
-  expect catalog.withdraw(other, []) fails Refusal { .. }
+  catalog.withdraw(one, Losses {})
+  expect catalog.withdraw(other, Losses {}) fails Refusal { .. }
 }
 
 test "an only copy can't be lost by deleting it or by editing it" {
@@ -89,9 +89,9 @@ test "an only copy can't be lost by deleting it or by editing it" {
   expect catalog.delete_volume(id) fails Refusal { reason: "It has to be withdrawn first." }
 
   plain = Volume { ..new_volume("A"), id }
-  expect catalog.lost_by_saving(plain) == [all_of_rashi]
+  expect catalog.lost_by_saving(plain) == all_of_rashi
   expect catalog.save_volume(plain) fails Refusal { .. }
-  expect catalog.save_volume(plain, agreed: [all_of_rashi]) == id
+  expect catalog.save_volume(plain, agreed: all_of_rashi) == id
 }
 
 test "an earlier description doesn't bring back missing pages or a withdrawn volume" {
@@ -104,7 +104,8 @@ test "an earlier description doesn't bring back missing pages or a withdrawn vol
   catalog.forget_missing(earlier.id, 5)
   expect catalog.holds(genesis_text, 1)
 
-  catalog.withdraw(earlier.id, [Passage { source: genesis_text, chapters: span(1, 50) }])
+  text = Passage { source: genesis_text, chapters: span(1, 50) }
+  catalog.withdraw(earlier.id, Losses { whole: [text] })
   _ = catalog.save_volume(earlier)
   expect not catalog.holds(genesis_text, 1)
 }
@@ -114,7 +115,7 @@ test "two volumes on the shelf can't share a mark" {
   (worn, _) = (catalog.save_volume(new_volume("A")), catalog.save_volume(new_volume("B")))
   expect catalog.save_volume(new_volume("a")) fails Refusal { .. }
 
-  catalog.withdraw(worn, [])
+  catalog.withdraw(worn, Losses {})
   _ = catalog.save_volume(new_volume("A"))
   expect catalog.reinstate(worn) fails Refusal {
     reason: "Another volume on the shelf is marked A.",
@@ -140,4 +141,15 @@ test "a saved catalog reads back, unless its records disagree" {
   expect json.try_decode<Catalog>(saved) == catalog
   expect json.try_decode<Catalog>(saved.replace(`"margins":[3]`, `"margins":[2]`)) is none
   expect json.try_decode<Catalog>(saved.replace(`"last_id":5`, `"last_id":4`)) is none
+}
+
+test "agreeing to a passage as whole isn't agreeing to it as damaged" {
+  var catalog = small_catalog()
+  id = catalog.save_volume(new_volume("A", margins: [rashi]))
+  _ = catalog.save_volume(new_volume("B"))
+  catalog.record_missing(id, lacuna(span(5, 6)))
+
+  expect catalog.withdraw(id, all_of_rashi) fails Refusal { .. }
+  expect catalog.save_volume(Volume { ..new_volume("A"), id }) fails Refusal { .. }
+  expect catalog.withdraw(id, Losses { damaged: all_of_rashi.whole }) succeeds
 }

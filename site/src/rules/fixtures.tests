@@ -73,7 +73,12 @@ fn Sketch.build(self, id: Int) -> Volume {
 
 // A plain model of what the sketched volume holds, which knows nothing of pages.
 pub fn Sketch.has(self, source: Source, chapter: Int) -> Bool {
-  if @is_withdrawn or @torn_chapter == chapter { return false }
+  @has_part(source, chapter) and @torn_chapter != chapter
+}
+
+// A torn chapter has lost only one of its ten pages.
+pub fn Sketch.has_part(self, source: Source, chapter: Int) -> Bool {
+  if @is_withdrawn { return false }
   without: Printing = if source == genesis_text { :rashi_alone } else { :text_alone }
   @sections.any(((from, to, printing)) => {
     printing != without and min(from, to) <= chapter <= max(from, to)

@@ -1,9 +1,12 @@
 import ./fixtures { Sketch, genesis_text, lacuna, rashi, rashi_on_genesis, section, span, volume }
+import ./volumes { Section }
 
-fn described(passages: [Passage]) -> Text {
-  passages
-    .map(it => "{if it.source.is_commentary() { "Rashi" } else { "text" }} {it.chapters.write()}")
-    .join(", ")
+fn described(lost: Losses) -> Text {
+  (lost.whole.map(cited) + lost.damaged.map(it => "damaged {cited(it)}")).join(", ")
+}
+
+fn cited(passage: Passage) -> Text {
+  "{if passage.source.is_commentary() { "Rashi" } else { "text" }} {passage.chapters.write()}"
 }
 
 const annotated = volume(1, [section(span(1, 50), margins: [rashi])])
@@ -32,14 +35,54 @@ test "a correction loses only what it takes away" {
   expect described(by_change(annotated, corrected, [annotated])) == "Rashi 46–50"
 }
 
-test "each chapter that has one copy is listed once" (sketches: [Sketch; 3]) {
+const torn = volume(1, annotated.sections, missing: [lacuna(span(101, 102))])
+
+test "a whole copy excuses a damaged one, and another damaged copy doesn't" {
+  plain = volume(2, [section(span(1, 40))])
+  twin = Volume { ..torn, id: volume(3, []).id }
+  expect described(only_copies(each(torn, twin), [torn, plain, twin]))
+    == "damaged text 41–50, damaged Rashi 1–50"
+}
+
+test "one page is enough to keep a section, however the missing ones were recorded" {
+  (runs, expected) = each(
+    ([(1, 500)], ""),
+    ([(201, 500), (1, 200)], ""),
+    ([(1, 300), (50, 60), (250, 9999)], ""),
+    ([(2, 500)], "damaged text 1–50"),
+    ([(1, 499)], "damaged text 1–50"),
+    ([(1, 199), (201, 500)], "damaged text 1–50"),
+  )
+
+  missing = runs.map(((first, last)) => lacuna(span(first, last)))
+  remnant = volume(1, [section(span(1, 50))], missing: missing)
+  expect described(only_copies(remnant, [remnant])) == expected
+}
+
+test "a correction loses a damaged chapter only by leaving nothing of it" {
+  all = annotated.sections[0]
+  (corrected, expected) = each(
+    (section(span(1, 50)), "damaged Rashi 1–50"),
+    (section(span(1, 45), margins: [rashi]), "damaged text 46–50, damaged Rashi 46–50"),
+    (Section { ..all, pages: span(101, 102) }, "damaged text 1–50, damaged Rashi 1–50"),
+    (Section { ..all, pages: span(101, 103) }, ""),
+    (Section { ..all, pages: span(103, 500) }, ""),
+  )
+
+  expect described(by_change(torn, Volume { ..torn, sections: [corrected] }, [torn])) == expected
+}
+
+test "each only copy of a chapter is listed once, as whole or as damaged" (sketches: [Sketch; 3]) {
   volumes = fixtures.sketched_volumes(sketches)
   listed = only_copies(volumes[0], volumes)
   for source in [genesis_text, rashi_on_genesis] {
     for chapter in 1..=9 {
       copies = sketches.count(it => it.has(source, chapter))
       expected = if copies == 1 and sketches[0].has(source, chapter) { 1 } else { 0 }
-      expect listed.count(passage => passage.has(source, chapter)) == expected
+      expect listed.whole.count(passage => passage.has(source, chapter)) == expected
+
+      damaged = if copies == 0 and sketches[0].has_part(source, chapter) { 1 } else { 0 }
+      expect listed.damaged.count(passage => passage.has(source, chapter)) == damaged
     }
   }
 }

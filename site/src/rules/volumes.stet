@@ -181,6 +181,29 @@ pub fn Volume.holds(self, source: Source, chapter: Int) -> Bool {
   @section_with(source, chapter) is not none
 }
 
+// Whether the volume may have any of a chapter, whole or damaged.
+pub fn Volume.may_have(self, source: Source, chapter: Int) -> Bool {
+  claim result == may_have_pages(self, source, chapter)
+
+  if @is_withdrawn { return false }
+  @sections.any(section => section.prints(source, chapter) and @has_any_page(section.pages))
+}
+
+// It may take several runs of missing pages to account for them all.
+fn Volume.has_any_page(self, pages: Span) -> Bool {
+  claim result == (any page in pages.first..=pages.last {
+    every lacuna in @missing { not lacuna.pages.has(page) }
+  })
+
+  var next: Int = pages.first
+  while next <= pages.last {
+    lacuna = @missing.first_where(it => it.pages.has(next)) else return true
+    next = lacuna.pages.last + 1
+  }
+
+  false
+}
+
 // Whether any of a chapter may still be on the shelf in this volume. It goes page by page, and
 // leaves out the landmarks, which can't show that nothing of a chapter is left.
 pub spec fn may_have_pages(volume: Volume, source: Source, chapter: Int) -> Bool {

@@ -146,7 +146,7 @@ view Landmarks(volume: Volume, edit draft: LacunaDraft) {
 }
 
 view Preview(volume: Volume, lacuna: Lacuna) {
-  live lost = losses.by_change(volume, volume.with_lacuna(lacuna), state.volumes)
+  live lost = losses.by_change(volume, volume.with_lacuna(lacuna), state.volumes).whole
 
   <div class="preview tight">
     <strong>"This volume won't count for"</strong>

@@ -1,5 +1,5 @@
 // What the first screen shows before anything has been asked for.
-import ../parts/names { PassageList, PlaceInSet, ShelfMark }
+import ../parts/names { DamagedPassages, PassageList, PlaceInSet, ShelfMark }
 import ../parts/shelf { Shelf }
 import ../rules/losses
 import ../rules/search
@@ -60,10 +60,11 @@ view AtRisk() {
       <p>"These volumes are worn, and each is the only copy of something."</p>
     </hgroup>
     <div class="cards">
-      for (volume, passages) in @at_risk key volume.id {
+      for (volume, only) in @at_risk key volume.id {
         <article class="card stack">
           <h3><ShelfMark volume={volume}/>" "<PlaceInSet volume={volume}/></h3>
-          <PassageList passages={passages}/>
+          if not only.whole.is_empty() { <PassageList passages={only.whole}/> }
+          <DamagedPassages passages={only.damaged}/>
         </article>
       }
     </div>

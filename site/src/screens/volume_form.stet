@@ -5,8 +5,8 @@ import ../layout { Layout }
 import ../parts/contents_fields { ContentsFields }
 import ../parts/forms { Agreement, LeavingGuard, Problem }
 import ../parts/no_record { NoRecord }
+import ../rules/losses { Losses }
 import ../rules/volumes { Condition, VolumeId }
-import ../rules/works { Passage }
 import ../state
 
 // `like` is a volume that this is another copy of.
@@ -30,9 +30,9 @@ view EditVolume(id: Int) at "/volumes/{id}/edit" in Layout {
 
 view VolumeForm(heading: Str, initial: VolumeDraft, back: Href) {
   var draft = initial
-  var agreed = List<Passage>()
+  var agreed = Losses {}
   var problem = ""
-  live lost = state.library.lost_by_saving(@draft.finish(state.library)) catch _ { [] }
+  live lost = state.library.lost_by_saving(@draft.finish(state.library)) catch _ { Losses {} }
 
   fn save() {
     {
@@ -58,8 +58,9 @@ view VolumeForm(heading: Str, initial: VolumeDraft, back: Href) {
     <ContentsFields rows={edit @draft.rows} has_pages={true}/>
     if not @lost.is_empty() {
       <div class="loss stack">
-        <strong>"After this change, the library would no longer hold:"</strong>
-        <Agreement lost={@lost} agreed={edit @agreed}/>
+        <Agreement lost={@lost} agreed={edit @agreed}>
+          <strong>"After this change, the library would no longer hold:"</strong>
+        </Agreement>
       </div>
     }
 

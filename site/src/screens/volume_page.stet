@@ -2,7 +2,7 @@
 import icons { Icon }
 import ../layout { Layout }
 import ../parts/lanes { Lane, Legend }
-import ../parts/names { Badges, ContentsName, PassageList, PlaceInSet, WorkNames }
+import ../parts/names { Badges, ContentsName, DamagedPassages, PassageList, PlaceInSet, WorkNames }
 import ../parts/no_record { NoRecord }
 import ../rules/coverage
 import ../rules/losses
@@ -82,15 +82,17 @@ view SectionCard(volume: Volume, section: Section) {
 }
 
 view OnlyCopies(volume: Volume) {
-  live passages = losses.only_copies(volume, state.volumes)
+  live only = losses.only_copies(volume, state.volumes)
 
   <section class="only-copies stack">
     <h2>"Only here"</h2>
-    if @passages.is_empty() {
+    if @only.is_empty() {
       <p class="status success">"Everything that it holds is also in another volume."</p>
-    } else {
+    } else if not @only.whole.is_empty() {
       <p class="muted">"The library has no other copy of these."</p>
-      <PassageList passages={@passages}/>
+      <PassageList passages={@only.whole}/>
     }
+
+    <DamagedPassages passages={@only.damaged}/>
   </section>
 }

@@ -33,7 +33,7 @@ fn row_for(volume: Volume) -> Row {
     order: order_of(volume),
     titles: "{edition.title} {edition.hebrew_title} {titles.join(" ")}",
     status: if volume.is_withdrawn { "Withdrawn" } else { volume.condition.label },
-    only_copies: losses.chapter_count(losses.only_copies(volume, state.volumes)),
+    only_copies: losses.only_copies(volume, state.volumes).chapter_count(),
   }
 }
 

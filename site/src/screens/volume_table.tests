@@ -7,8 +7,9 @@ test "the shelf list counts the chapters that are only in each volume" {
   tab = open_tab("/volumes")
   expect tab.count(css("tbody .shelf-mark")) == 21
 
-  // A 1 alone has Ibn Ezra and Sforno on 47 chapters each, and Ramban on 11.
-  expect tab.texts(css("tbody td:last-child"))[..2] == ["105", "80"]
+  // A 1 alone has Ibn Ezra and Sforno on 47 whole chapters and 3 damaged ones each, and Ramban
+  // on 11.
+  expect tab.texts(css("tbody td:last-child"))[..2] == ["111", "80"]
 }
 
 test "the shelf list is searched by any title, and sorts chapters by value" {

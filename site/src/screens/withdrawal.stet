@@ -4,9 +4,8 @@ import router
 import widgets/dialog
 import widgets/toasts
 import ../parts/forms { Agreement, Problem }
-import ../rules/losses
+import ../rules/losses { Losses }
 import ../rules/volumes { Volume, VolumeId }
-import ../rules/works { Passage }
 import ../state
 
 pub view WithdrawButton(volume: Volume) {
@@ -21,7 +20,7 @@ pub view WithdrawButton(volume: Volume) {
 view Question(volume: Volume, on.close) {
   live lost = losses.only_copies(volume, state.volumes)
   var problem = ""
-  var agreed = List<Passage>()
+  var agreed = Losses {}
 
   fn withdraw() {
     (id, shelf_mark, listed) = (volume.id, copy volume.shelf_mark, copy @agreed)
@@ -42,8 +41,9 @@ view Question(volume: Volume, on.close) {
           "Nothing would be lost. All that it holds is in other volumes."
         </p>
       } else {
-        <p>"This is the only copy of these passages. The library would no longer hold:"</p>
-        <Agreement lost={@lost} agreed={edit @agreed}/>
+        <Agreement lost={@lost} agreed={edit @agreed}>
+          <p>"This is the only copy of these passages. The library would no longer hold:"</p>
+        </Agreement>
       }
 
       <Problem reason={@problem}/>

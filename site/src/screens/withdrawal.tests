@@ -13,8 +13,12 @@ test "withdrawing first lists what would be lost, and that is just what goes" {
     "Ibn Ezra on Genesis 1–11, 15–50",
     "Ramban on Genesis 40–50",
     "Sforno on Genesis 1–11, 15–50",
+    "Ibn Ezra on Genesis 12–14",
+    "Sforno on Genesis 12–14",
   ]
 
+  expect tab.texts(css("dialog .damaged li"))
+    == ["Ibn Ezra on Genesis 12–14", "Sforno on Genesis 12–14"]
   expect tab.is_disabled("Withdraw")
   tab.click(tick)
   tab.click("Withdraw")
