@@ -1,5 +1,5 @@
 import test_tabs { BrowserTab, css, in_row, open_tab, role }
-import ../steps { legs, look_up, open_volume, pick }
+import ../steps { legs, look_up, open_volume, pick, record_missing }
 
 with test_tabs
 
@@ -89,6 +89,44 @@ test "an edit that would lose an only copy has to be agreed to" {
   tab.click("I accept the loss of these passages")
   tab.click("Save")
   expect tab.texts(css("h3")) == ["Psalms 42–80"]
+}
+
+fn begin_torn_shabbat() -> BrowserTab {
+  tab = open_tab("/")
+  record_missing(tab, "T 2", "101-102")
+  tab.click("Edit")
+  tab
+}
+
+test "a damaged only copy takes a new shelf mark without a question" {
+  tab = begin_torn_shabbat()
+  tab.type("Shelf mark", "T 22")
+  expect tab.count(css(".loss")) == 0
+
+  tab.click("Save")
+  expect tab.texts(css("header .shelf-mark")) == ["T 22"]
+}
+
+test "an edit that would leave nothing of a damaged only copy has to be agreed to" {
+  tab = begin_torn_shabbat()
+  tab.click("Remove: Tosafot")
+  expect tab.texts(css(".loss .damaged li")) == ["Tosafot on Shabbat 2–157"]
+  expect tab.count(css(".loss li")) == 1 and tab.is_disabled("Save")
+
+  tab.click("I accept the loss of these passages")
+  tab.click("Save")
+  expect tab.texts(css(".only-copies li")) == ["Shabbat 2–157", "Rashi on Shabbat 2–157"]
+}
+
+test "a tick is given again after the list has changed, even if it has changed back" {
+  tab = begin_torn_shabbat()
+  tab.type("Dapim", "2-100")
+  tab.click("I accept the loss of these passages")
+  expect not tab.is_disabled("Save")
+
+  tab.type("Dapim", each("2-90", "2-157"))
+  tab.type("Dapim", "2-100")
+  expect not tab.is_checked("I accept the loss of these passages") and tab.is_disabled("Save")
 }
 
 test "removing a section leaves the others as they were typed" {

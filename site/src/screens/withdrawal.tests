@@ -96,3 +96,88 @@ test "an only copy that has lost a leaf is listed as damaged, and waits for the 
   tab.click("Withdraw")
   expect tab.is_visible("T 2 has been withdrawn.")
 }
+
+test "a damaged passage is listed only once no volume has it whole" {
+  tab = open_tab("/")
+  open_volume(tab, "C 1")
+  tab.click("Withdraw…")
+  expect tab.texts(css("dialog li")) == ["Ramban on Genesis 12–14"]
+  expect tab.count(css("dialog .damaged")) == 0
+
+  open_volume(tab, "A 1")
+  tab.click("Withdraw…")
+  tab.click(tick)
+  tab.click("Withdraw")
+  open_volume(tab, "C 1")
+  tab.click("Withdraw…")
+  expect tab.texts(css("dialog li")) == ["Ramban on Genesis 1–39", "Ramban on Genesis 40–50"]
+  expect tab.texts(css("dialog .damaged li")) == ["Ramban on Genesis 40–50"]
+}
+
+test "when another tab finds the twin damaged too, both are damaged only copies" {
+  (first, second) = (open_tab("/"), open_tab("/"))
+  record_missing(first, "T 1", "11-12")
+  first.click("Withdraw…")
+  expect first.is_visible("Nothing would be lost. All that it holds is in other volumes.")
+
+  record_missing(second, "T 1b", "21-22")
+  second.click("Withdraw…")
+  for tab in [first, second] {
+    expect tab.texts(css("dialog .damaged li"))
+      == ["Berakhot 2–64", "Rashi on Berakhot 2–64", "Tosafot on Berakhot 2–64"]
+    expect tab.count(css("dialog li")) == 3 and tab.is_disabled("Withdraw")
+  }
+}
+
+test "a tick for whole passages doesn't carry over when they turn out to be damaged" {
+  (first, second) = (open_tab("/"), open_tab("/"))
+  open_volume(first, "T 2")
+  first.click("Withdraw…")
+  first.click(tick)
+
+  record_missing(second, "T 2", "101-102")
+  expect first.texts(css("dialog .damaged li")) == shabbat
+  expect not first.is_checked(tick) and first.is_disabled("Withdraw")
+}
+
+test "a tick outlasts a change that leaves both lists as they were" {
+  (first, second) = (open_tab("/"), open_tab("/"))
+  open_volume(first, "A 1")
+  first.click("Withdraw…")
+  first.click(tick)
+
+  withdraw_spare(second, "T 1b")
+  expect first.is_checked(tick) and not first.is_disabled("Withdraw")
+}
+
+test "a volume that has no pages left is withdrawn without a tick" {
+  tab = open_tab("/")
+  record_missing(tab, "T 3", "1-100")
+  record_missing(tab, "T 3", "101-208")
+  tab.click("Withdraw…")
+  expect tab.count(css("dialog li")) == 0 and not tab.is_visible(tick)
+
+  tab.click("Withdraw")
+  expect tab.is_visible("T 3 has been withdrawn.")
+}
+
+test "a damaged only copy is marked wherever only copies are shown, and still isn't held" {
+  tab = open_tab("/")
+  record_missing(tab, "T 2", "101-102")
+  expect tab.texts(css(".only-copies p"))
+    == ["These are damaged. Parts of them may survive here, and the library has no whole copy."]
+  expect tab.texts(css(".only-copies .damaged li")) == shabbat
+  expect tab.count(css(".only-copies li")) == 3
+
+  tab.visit("/")
+  expect tab.texts(css(".at-risk .shelf-mark")) == ["A 1", "T 2"]
+  expect tab.texts(css(".at-risk article:last-child .damaged li")) == shabbat
+  expect tab.count(css(".at-risk article:last-child li")) == 3
+
+  tab.visit("/volumes")
+  row = tab.texts(css("tbody .shelf-mark")).find("T 2") else panic("T 2 isn't listed")
+  expect tab.texts(css("tbody td:last-child"))[row] == "468"
+
+  look_up(tab, "Tosafot on Shabbat 150")
+  expect legs(tab) == ["150: Not held"]
+}
