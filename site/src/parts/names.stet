@@ -78,7 +78,7 @@ pub view DamagedPassages(passages: [Passage], is_linked: Bool = true) {
   if passages.is_empty() { return }
   <div class="damaged">
     <p>
-      <strong class="danger">"These are damaged."</strong>
+      <strong class="danger">"The following are damaged."</strong>
       " Parts of them may survive here, and the library has no whole copy."
     </p>
     <PassageList passages={passages} is_linked={is_linked}/>

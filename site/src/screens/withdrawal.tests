@@ -164,8 +164,9 @@ test "a volume that has no pages left is withdrawn without a tick" {
 test "a damaged only copy is marked wherever only copies are shown, and still isn't held" {
   tab = open_tab("/")
   record_missing(tab, "T 2", "101-102")
-  expect tab.texts(css(".only-copies p"))
-    == ["These are damaged. Parts of them may survive here, and the library has no whole copy."]
+  expect tab.texts(css(".only-copies p")) == [
+    "The following are damaged. Parts of them may survive here, and the library has no whole copy.",
+  ]
   expect tab.texts(css(".only-copies .damaged li")) == shabbat
   expect tab.count(css(".only-copies li")) == 3
 
