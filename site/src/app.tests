@@ -56,6 +56,19 @@ test "a request that can't be understood says why" {
   expect tab.value("Passage") == "Genesis 51"
 }
 
+test "a chapter isn't looked up as a daf, nor a daf as a chapter" {
+  (request, reason) = each(
+    ("Rashi on Berakhot chapter 9", "Berakhot goes by dapim, 2–64."),
+    ("שבת פרק ז", "Shabbat goes by dapim, 2–157."),
+    ("Genesis daf 12", "Genesis goes by chapters, 1–50."),
+  )
+
+  tab = open_tab("/")
+  look_up(tab, request)
+  expect legs(tab).is_empty()
+  expect tab.texts(role(:alert)) == [reason]
+}
+
 test "a bad link gets a sentence" {
   tab = open_tab(
     each("/?work=99&book=1&range=1", "/?work=17&book=1&range=1", "/?work=1&book=1&range=51")
