@@ -1,3 +1,4 @@
+import sim
 import ./fixtures { span }
 import ./sample
 import ./works { WorkId }
@@ -67,6 +68,41 @@ test "a title may end in a numeral" {
   expect best("שמואל ב", within: prophets) == "Samuel 2 1–24"
   expect best("שמואל ב ג", within: prophets) == "Samuel 2 3"
   expect best("samuel 1 2", within: prophets) == "Samuel 1 2"
+}
+
+const words_for_dapim: List<Text> = ["daf", "Dapim", "דף", "דַּף", "דפים"]
+
+const words_for_chapters: List<Text> = [
+  "chapter", "Chapters", "siman", "simanim", "פרק", "פרקים", "סימן", "סימנים",
+]
+
+// Some source by any of its titles, which may be cut short.
+fn drawn_title() -> Text {
+  source = sim.one_of(library.sources())
+  ids = sim.one_of<List<WorkId>>([[source.work], [source.work, source.book], [source.book]])
+  titles = ids.map(id => sim.one_of(library.works[id].titles()))
+  titles.map(title => title.first_bytes(sim.one_of([4, 99]))).join(" ")
+}
+
+// A Hebrew numeral can also be taken for the beginning of a title.
+const ranges: List<Text> = ["9", "2-5", "3 to 4", "12:3", "2b", "100", "ב", "ר", "ת", "ב-ה", "ז."]
+
+test "a word for the numbers leaves just the books that are numbered that way" (_: Int) {
+  (title, range) = (drawn_title(), sim.one_of(ranges))
+  for word in words_for_dapim + words_for_chapters {
+    suited = passages(library, "{title} {range}").filter(it => {
+      (library.works[it.source.book].unit() == :daf) == words_for_dapim.has(word)
+    })
+
+    expect passages(library, "{title} {word} {range}") == suited
+
+    // However oddly it's put, nothing else is offered.
+    for typed in ["{word} {title} {range}", "{title} {range} {word}", "{title}-{word}. {range}"] {
+      expect passages(library, typed).all(it => {
+        (library.works[it.source.book].unit() == :daf) == words_for_dapim.has(word)
+      })
+    }
+  }
 }
 
 test "every citation finds its own passage" {
