@@ -53,7 +53,8 @@ These are only tested.
 - **Chapters sort by value.** Only the value is kept, and the ranges in an answer or a citation are
   proved to rise. Reading digits and Hebrew letters is tested, for every number from 1 to 9,999, and
   so is the order of the shelf list and of a volume's sections.
-- Understanding a typed request, and reading the forms.
+- **A chapter is never answered as a daf, nor a daf as a chapter.** That's tried on generated
+  requests in both languages. The rest of understanding a request, and reading the forms, is tested too.
 - That an answer has the fewest changes of volume, and that damage costs no more chapters than it
   has to. Both are compared with plain models on generated inputs.
 - All that the page draws, including the bars, and that it passes on the lists that were ticked.
@@ -65,6 +66,12 @@ With 2,000 volumes, the slowest screen took about half a second to draw, measure
 
 - Holdings go by whole chapters, dapim or simanim. A request for a verse is one for its chapter, and
   a chapter that has lost one page isn't held in that volume.
+- **The catalog doesn't know where a tractate's chapters begin.** A request that calls its numbers
+  chapters or simanim (פרק, סימן) never matches a book that goes by dapim, and one that calls them
+  dapim (דף) matches no other. If that leaves nothing, the page says how the book is numbered. Chapter
+  and siman stand for each other. Only those words and their plurals count, so `Berakhot 9` and
+  `Berakhot 9:5` are both daf 9. A word in the work's own title doesn't count, though just before
+  the number it's taken for the title's only if the whole title is given.
 - Missing pages take everything that's printed on them, margins included. If the chapters on either
   side aren't given, the whole section stops counting. In a volume whose parts each start again at
   page 1, a missing page counts against every part that has a page of that number.

@@ -6,19 +6,21 @@ import ./citations
 import ./lists
 import ./numerals
 import ./spans { Span }
-import ./works { Passage, Source, Work }
+import ./works { Passage, Source, Unit, Work }
 
 type Words = List<Text>
 
 // One way to divide a request into a title and a range.
 data Split { title: Words, chapters: Span? }
 
-data Match { source: Source, chapters: Span?, is_exact: Bool }
+// It's misnumbered if the request calls its numbers something that the book doesn't go by.
+data Match { source: Source, chapters: Span?, is_exact: Bool, is_misnumbered: Bool }
 
 // The passages that a request may mean, with the likeliest first. Every word has to be accounted
 // for, so a request for an unknown commentary never turns into one for its base text.
 pub fn passages(library: Catalog, typed: Str) -> List<Passage> {
   found = matches(library, typed).filter_map(it => {
+    if it.is_misnumbered { return none }
     whole = try library.works[it.source.book].chapters()
     chapters = it.chapters else whole
     if whole.includes(chapters) { Passage { source: it.source, chapters } } else { none }
@@ -29,29 +31,37 @@ pub fn passages(library: Catalog, typed: Str) -> List<Passage> {
 
 // Says why there are no passages.
 pub fn complaint(library: Catalog, typed: Str) -> Text {
-  if matches(library, typed).first() is some(found) {
-    return library.works[found.source.book].limits()
+  found = matches(library, typed)
+  if found.first_where(it => not it.is_misnumbered) is some(out_of_range) {
+    return library.works[out_of_range.source.book].limits()
+  }
+
+  if found.first() is some(misnumbered) {
+    return library.works[misnumbered.source.book].numbering()
   }
 
   "Nothing in the catalog matches that. Give a title, and then a range from low to high."
 }
 
 fn matches(library: Catalog, typed: Str) -> List<Match> {
-  ways = splits(words_of(typed))
+  words = words_of(typed)
+  (ways, plain_words) = (splits(words), as_title(words))
   titles = Map.of(library.works.values(), work => (work.id, titles_of(work)))
   var found = List<Match>()
   for source in library.sources() {
     (of_work, of_book) = (titles[source.work], titles[source.book])
+    (of_either, unit) = (of_work + of_book, library.works[source.book].unit())
+    is_misnumbered = units_called(plain_words, of_either).any(it => not it.stands_for(unit))
 
     // A whole title may end in a numeral, as the books of Samuel do. Otherwise that's a chapter.
     if ways.last_where(way => is_named(way.title, source, of_work, of_book)) is some(way) {
-      found.push(Match { source, chapters: way.chapters, is_exact: true })
+      found.push(Match { source, chapters: way.chapters, is_exact: true, is_misnumbered })
       continue
     }
 
     for way in ways {
-      if way.title.all(word => begins_a_word(word, of_work) or begins_a_word(word, of_book)) {
-        found.push(Match { source, chapters: way.chapters, is_exact: false })
+      if is_abbreviated(way.title, of_either) {
+        found.push(Match { source, chapters: way.chapters, is_exact: false, is_misnumbered })
       }
     }
   }
@@ -70,16 +80,61 @@ fn is_pair(words: [Text], first: [Text], second: [Text]) -> Bool {
     and words[first.size..] == second
 }
 
+fn is_abbreviated(words: Words, titles: [Words]) -> Bool {
+  words.any(word => begins_a_word(word, titles))
+    and words.all(word => begins_a_word(word, titles) or unit_named(word) is not none)
+}
+
 fn begins_a_word(typed: Str, titles: [Words]) -> Bool {
   titles.any(title => title.any(word => word.starts_with(typed)))
 }
+
+// These are spelled as `words_of` leaves them, with no final letters.
+table unit_named(word: Str) -> Unit? {
+  "chapter" or "chapters" or "פרק" or "פרקימ" => :chapter
+  "daf" or "dapim" or "דפ" or "דפימ"          => :daf
+  "siman" or "simanim" or "סימנ" or "סימנימ"  => :siman
+  else                                        => none
+}
+
+// What a request for a work with these titles calls its numbers.
+fn units_called(words: Words, titles: [Words]) -> List<Unit> {
+  var units = List<Unit>()
+  for at, word in words {
+    unit = unit_named(word) else continue
+    if words.any(is_number) and not belongs_to_a_title(words, at, titles) { units.push(unit) }
+  }
+
+  units
+}
+
+// Just before a number, or at the very end, a word is a title's only if that title is given in
+// full.
+fn belongs_to_a_title(words: Words, at: Int, titles: [Words]) -> Bool {
+  is_before_a_word = words.get(at + 1) is some(next) and not is_number(next)
+  (is_before_a_word and begins_a_word(words[at], titles))
+    or titles.any(
+      title => start_of(title, words) is some(start) and start <= at < start + title.size
+    )
+}
+
+fn start_of(title: Words, words: Words) -> Int? {
+  for at in 0..=words.size - title.size {
+    if words[at..at + title.size] == title { return at }
+  }
+
+  none
+}
+
+fn is_number(word: Str) -> Bool { read_place(word) is not none }
 
 // The shortest title comes first.
 fn splits(words: Words) -> List<Split> {
   var found = List<Split>()
   for size in 1..=words.size {
-    chapters = read_chapters(words[size..].join(" "))
-    if chapters is not none or size == words.size {
+    range = words[size..].filter(word => unit_named(word) is none)
+    chapters = read_chapters(range.join(" "))
+    if chapters is not none or range.is_empty() {
       found.push(Split { title: as_title(words[..size]), chapters })
     }
   }
@@ -91,7 +146,7 @@ fn titles_of(work: Work) -> List<Words> {
   work.titles().map(title => as_title(words_of(title))).filter(words => not words.is_empty())
 }
 
-const fillers = "on al the of commentary chapter chapters daf siman על פירוש פרק פרקים דף סימן"
+const fillers = "on al the of commentary על פירוש"
 
 fn words_of(text: Str) -> Words {
   plain = numerals.bare_letters(text_search.fold(spans.with_plain_dashes(text))).replace(",", " ")

@@ -1,7 +1,7 @@
 import sim
 import ./fixtures { span }
 import ./sample
-import ./works { WorkId }
+import ./works { Kind, WorkId }
 
 const library = sample.library()
 
@@ -68,6 +68,69 @@ test "a title may end in a numeral" {
   expect best("שמואל ב", within: prophets) == "Samuel 2 1–24"
   expect best("שמואל ב ג", within: prophets) == "Samuel 2 3"
   expect best("samuel 1 2", within: prophets) == "Samuel 1 2"
+}
+
+test "a word that suits the book changes nothing, and chapter and siman stand for each other" {
+  expect best("Berakhot 9") == "Berakhot 9" and best("Berakhot daf 9") == "Berakhot 9"
+  expect best("Berakhot dapim 54-64") == "Berakhot 54–64"
+  expect best("בראשית פרק יב") == "Genesis 12" and best("Genesis siman 12") == "Genesis 12"
+  expect best("Orach Chayim chapter 42") == "Orach Chayim 42"
+  expect best("chapters of Genesis 3-4") == "Genesis 3–4"
+  expect offered("Rashi chapter 9")
+    == ["Genesis", "Exodus", "Leviticus", "Numbers", "Deuteronomy", "Psalms"].map(
+      book => "Rashi on {book} 9"
+    )
+}
+
+test "without a number, such a word says nothing" {
+  expect best("Berakhot chapter") == "Berakhot 2–64"
+  expect offered("chapter").is_empty() and offered("daf 9").is_empty()
+}
+
+test "a word that doesn't suit the book is refused, with how the book is numbered" {
+  (typed, reason) = each(
+    ("Berakhot chapter 1", "Berakhot goes by dapim, 2–64."),
+    ("Berakhot simanim 2-3", "Berakhot goes by dapim, 2–64."),
+    ("Berakhot daf 2 to chapter 5", "Berakhot goes by dapim, 2–64."),
+    ("ברכות פרק ב", "Berakhot goes by dapim, 2–64."),
+    ("Mishnah Berurah daf 3", "Orach Chayim goes by simanim, 1–697."),
+    // Rashi is on some tractates, so here it's the range that's wrong.
+    ("Rashi daf 200", "Berakhot has only dapim 2–64."),
+  )
+
+  expect offered(typed).is_empty() and complaint(library, typed) == reason
+}
+
+test "a word in a work's own title doesn't say how it's numbered" {
+  var shelf = library
+  (genesis, berakhot) = (WorkId(1), WorkId(7))
+  for (english, hebrew, kind) in [
+    ("The Last Chapter", "פרק חלק", Kind.book(:daf, span(2, 113))),
+    ("Daf Notes", "", Kind.commentary([genesis])),
+    ("Simanim", "", Kind.commentary([berakhot])),
+  ] {
+    _ = shelf.save_work(Work { id: WorkId(0), english, hebrew, kind })
+  }
+
+  (typed, expected) = each(
+    ("Last Chapter 90", "The Last Chapter 90"),
+    ("Last Chapter daf 90", "The Last Chapter 90"),
+    ("פרק חלק צ", "The Last Chapter 90"),
+    ("פרק חל צ", "The Last Chapter 90"),
+    ("חלק צ", "The Last Chapter 90"),
+    ("Daf Notes on Genesis 12", "Daf Notes on Genesis 12"),
+    ("daf no gen chapter 12", "Daf Notes on Genesis 12"),
+    ("Simanim on Berakhot 9", "Simanim on Berakhot 9"),
+    ("Last Chapter chapter 9", "nothing"),
+    ("פרק חלק פרק ח", "nothing"),
+    ("חלק פרק ח", "nothing"),
+    ("Daf Notes on Genesis daf 12", "nothing"),
+    ("Simanim on Berakhot simanim 9", "nothing"),
+    ("Genesis daf 12", "nothing"),
+    ("שבת פרק ז", "nothing"),
+  )
+
+  expect best(typed, within: shelf) == expected
 }
 
 const words_for_dapim: List<Text> = ["daf", "Dapim", "דף", "דַּף", "דפים"]

@@ -66,6 +66,11 @@ pub fn Work.limits(self) -> Text {
   "{@title(:english)} has only {@unit().many} {@chapters()?.write() else "of other books"}."
 }
 
+// What to tell someone who has asked for a chapter of a tractate, or for a daf of another book.
+pub fn Work.numbering(self) -> Text {
+  "{@title(:english)} goes by {@unit().many}, {@chapters()?.write() else "those of other books"}."
+}
+
 // Whether this work is the book, or a commentary on it.
 pub fn Work.follows(self, book: WorkId) -> Bool {
   match @kind {
@@ -75,3 +80,6 @@ pub fn Work.follows(self, book: WorkId) -> Bool {
 }
 
 pub fn Unit.counted(self, count: Int) -> Text { count.with_noun(@one, @many) }
+
+// A chapter and a siman are much the same, but nothing here says on which daf a chapter begins.
+pub fn Unit.stands_for(self, other: Unit) -> Bool { (self == :daf) == (other == :daf) }
