@@ -47,6 +47,11 @@ test "missing pages may cross sections, or miss them all" {
   expect held_without(lacuna(span(501, 510))) == "1–50"
 }
 
+test "a section with no pages left holds nothing, even if its landmarks disagree" {
+  halves = [lacuna(span(1, 250), after: 12), lacuna(span(251, 500), before: 25)]
+  expect held(volume(1, [section(span(1, 50))], missing: halves)) == ""
+}
+
 test "a withdrawn volume holds nothing" {
   expect held(Volume { ..volume(1, [section(span(1, 50))]), is_withdrawn: true }) == ""
 }
