@@ -163,6 +163,9 @@ pub fn Volume.section_with(self, source: Source, chapter: Int) -> read Section? 
 pub fn Volume.holds(self, source: Source, chapter: Int) -> Bool {
   claim if @is_withdrawn { not result }
 
+  // Whatever the landmarks say, nothing is held without a page to hold it.
+  claim if result { may_have_pages(self, source, chapter) }
+
   // A work is held only where it's named itself, so a base text never stands in for a commentary.
   claim if result {
     any section in @sections {
