@@ -32,7 +32,8 @@ These are proved for every input. The claims are in site/src/rules.
   does count, as its main text or in its margins. A withdrawn volume holds nothing.
 - **Missing pages never count as held.** A chapter is held only in a section where none of the
   missing pages could have had any of it. That relies on the chapters that the librarian read from
-  the pages on either side. Missing pages inside a section always cost it at least one chapter.
+  the pages on either side. Missing pages inside a section always cost it at least one chapter, and
+  a section with no pages left holds nothing, whatever she read.
 - **An answer is complete and true.** It accounts for each chapter of the request once, in order.
   Each volume that's offered holds its whole range, and no volume holds any chapter of a gap.
 - **The lists before a withdrawal are exact.** One has every chapter that only this volume holds,

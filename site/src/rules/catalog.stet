@@ -264,6 +264,9 @@ pub fn Catalog.lost_by(self, after: Volume) -> Losses {
 }
 
 fn Catalog.change_volume(edit self, take after: Volume, agreed: Losses) {
+  claim loses_only(old self, self, agreed.whole)
+  claim keeps_last_pages(old self, self, agreed)
+
   if not agreed.includes(@lost_by(after)) {
     fail Refusal { reason: "The catalog has changed, and more would be lost than was listed." }
   }

@@ -110,7 +110,12 @@ pub fn Volume.without_lacuna(self, id: Int) -> Volume {
     }
   }
 
-  Volume { ..self, missing: @missing.filter(lacuna => lacuna.id != id) }
+  mended = Volume { ..self, missing: @missing.filter(lacuna => lacuna.id != id) }
+  prove every section in @sections {
+    if @has_any_page(section.pages) { mended.has_any_page(section.pages) }
+  }
+
+  mended
 }
 
 // Whether the volume was printed with this chapter, whatever has happened to it since.
@@ -155,7 +160,9 @@ pub fn Volume.extent(self, source: Source) -> Span? {
 pub fn Volume.section_with(self, source: Source, chapter: Int) -> read Section? {
   if @is_withdrawn { return none }
   @sections.first_where(section => {
-    section.prints(source, chapter) and not @missing.any(lacuna => lacuna.damages(section, chapter))
+    section.prints(source, chapter)
+      and not @missing.any(lacuna => lacuna.damages(section, chapter))
+      and @has_any_page(section.pages)
   })
 }
 
