@@ -41,73 +41,53 @@ pub fn worn_only_copies(volumes: [Volume]) -> List<(Volume, Losses)> {
 
 // What would be lost if `before` became `after`.
 pub fn by_change(before: Volume, after: Volume, volumes: [Volume]) -> Losses {
-  claim every source: Source {
-    every chapter: Int {
-      result.whole.any(it => it.has(source, chapter))
-        == is_lost(:whole, source, chapter, before, after, volumes)
-    }
-  }
+  claim every source: Source { is_exact(result, source, before, after, volumes) }
 
-  claim every source: Source {
-    every chapter: Int {
-      result.damaged.any(it => it.has(source, chapter))
-        == is_lost(:damaged, source, chapter, before, after, volumes)
-    }
-  }
-
-  sources = before.sources()
-  whole = sources.flat_map(source => lost_from(:whole, source, before, after, volumes))
-  if before.missing.is_empty() { return Losses { whole } }
-  damaged = sources.flat_map(source => lost_from(:damaged, source, before, after, volumes))
-  Losses { whole, damaged }
+  found = before.sources().map(source => lost_from(source, before, after, volumes))
+  Losses { whole: found.flat_map(it => it.whole), damaged: found.flat_map(it => it.damaged) }
 }
 
-type State = whole | damaged
-
-spec fn is_lost(
-  state: State,
+// Whether both lists have just the chapters of one source that they should.
+spec fn is_exact(
+  lost: Losses,
   source: Source,
-  chapter: Int,
   before: Volume,
   after: Volume,
   volumes: [Volume],
 ) -> Bool {
-  is_dropped = match state {
-    :whole => before.holds(source, chapter) and not after.holds(source, chapter)
-    :damaged => may_have_pages(before, source, chapter)
-      and not before.holds(source, chapter)
-      and not may_have_pages(after, source, chapter)
-  }
+  every chapter: Int {
+    was_whole = before.holds(source, chapter)
+    was_damaged = may_have_pages(before, source, chapter) and not was_whole
+    is_alone = every other in volumes { other.id == before.id or not other.holds(source, chapter) }
 
-  is_dropped
-    and (every other in volumes { other.id == before.id or not other.holds(source, chapter) })
+    lost.whole.any(it => it.has(source, chapter))
+        == (was_whole and is_alone and not after.holds(source, chapter))
+      and lost.damaged.any(it => it.has(source, chapter))
+        == (was_damaged and is_alone and not may_have_pages(after, source, chapter))
+  }
 }
 
-fn lost_from(
-  state: State,
-  source: Source,
-  before: Volume,
-  after: Volume,
-  volumes: [Volume],
-) -> List<Passage> {
-  claim every passage in result { passage.source == source }
-  claim every chapter: Int {
-    result.any(it => it.has(source, chapter))
-      == is_lost(state, source, chapter, before, after, volumes)
-  }
+fn lost_from(source: Source, before: Volume, after: Volume, volumes: [Volume]) -> Losses {
+  claim every passage in result.whole { passage.source == source }
+  claim every passage in result.damaged { passage.source == source }
+  claim is_exact(result, source, before, after, volumes)
 
-  extent = before.extent(source) else return []
+  extent = before.extent(source) else return Losses {}
   others = volumes.filter(other => other.id != before.id and other.carries(source))
-  runs = extent.runs_where(chapter => {
-    is_dropped = match state {
-      :whole => before.holds(source, chapter) and not after.holds(source, chapter)
-      :damaged => not before.holds(source, chapter)
-        and before.may_have(source, chapter)
-        and not after.may_have(source, chapter)
-    }
-
+  whole = extent.runs_where(chapter => {
+    is_dropped = before.holds(source, chapter) and not after.holds(source, chapter)
     is_dropped and not others.any(other => other.holds(source, chapter))
   })
 
-  runs.map(chapters => Passage { source, chapters })
+  damaged = extent.runs_where(chapter => {
+    if before.missing.is_empty() { return false }
+    is_damaged = not before.holds(source, chapter) and before.may_have(source, chapter)
+    is_dropped = is_damaged and not after.may_have(source, chapter)
+    is_dropped and not others.any(other => other.holds(source, chapter))
+  })
+
+  Losses {
+    whole: whole.map(chapters => Passage { source, chapters }),
+    damaged: damaged.map(chapters => Passage { source, chapters }),
+  }
 }

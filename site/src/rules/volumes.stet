@@ -205,6 +205,7 @@ fn Volume.has_any_page(self, pages: Span) -> Bool {
     every lacuna in @missing { not lacuna.pages.has(page) }
   })
 
+  if @missing.is_empty() { return true }
   var next: Int = pages.first
   while next <= pages.last {
     lacuna = @missing.first_where(it => it.pages.has(next)) else return true
