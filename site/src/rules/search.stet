@@ -46,12 +46,14 @@ pub fn complaint(library: Catalog, typed: Str) -> Text {
 fn matches(library: Catalog, typed: Str) -> List<Match> {
   words = words_of(typed)
   (ways, plain_words) = (splits(words), as_title(words))
+  has_numbers = plain_words.any(is_number)
   titles = Map.of(library.works.values(), work => (work.id, titles_of(work)))
   var found = List<Match>()
   for source in library.sources() {
     (of_work, of_book) = (titles[source.work], titles[source.book])
     (of_either, unit) = (of_work + of_book, library.works[source.book].unit())
-    is_misnumbered = units_called(plain_words, of_either).any(it => not it.stands_for(unit))
+    is_misnumbered =
+      has_numbers and units_called(plain_words, of_either).any(it => not it.stands_for(unit))
 
     // A whole title may end in a numeral, as the books of Samuel do. Otherwise that's a chapter.
     if ways.last_where(way => is_named(way.title, source, of_work, of_book)) is some(way) {
@@ -81,8 +83,8 @@ fn is_pair(words: [Text], first: [Text], second: [Text]) -> Bool {
 }
 
 fn is_abbreviated(words: Words, titles: [Words]) -> Bool {
-  words.any(word => begins_a_word(word, titles))
-    and words.all(word => begins_a_word(word, titles) or unit_named(word) is not none)
+  words.all(word => begins_a_word(word, titles) or unit_named(word) is not none)
+    and words.any(word => begins_a_word(word, titles))
 }
 
 fn begins_a_word(typed: Str, titles: [Words]) -> Bool {
@@ -102,7 +104,7 @@ fn units_called(words: Words, titles: [Words]) -> List<Unit> {
   var units = List<Unit>()
   for at, word in words {
     unit = unit_named(word) else continue
-    if words.any(is_number) and not belongs_to_a_title(words, at, titles) { units.push(unit) }
+    if not belongs_to_a_title(words, at, titles) { units.push(unit) }
   }
 
   units
