@@ -37,13 +37,14 @@ These are proved for every input. The claims are in site/src/rules.
 - **An answer is complete and true.** It accounts for each chapter of the request once, in order.
   Each volume that's offered holds its whole range, and no volume holds any chapter of a gap.
 - **The lists before a withdrawal are exact.** One has every chapter that only this volume holds,
-  and the other every chapter of which it's a damaged only copy, as defined below. They have no others.
+  and the other every chapter of which it's a damaged only copy, as defined below. They have no
+  others.
 - **An only copy isn't lost unawares, whole or damaged.** A withdrawal or an edit leaves a volume
-  with nothing of a chapter only if a whole copy remains, or that was agreed to. Nor does the library
-  stop holding a chapter unless that was agreed to. Agreeing to the exact lists is enough for a
-  withdrawal. No other change to the catalog loses a passage, except for recording missing pages.
-  Restoring a backup or starting over replaces the whole catalog, and comes only after a yes to a
-  question.
+  with nothing of a chapter only if a whole copy remains, or that was agreed to. Nor does the
+  library stop holding a chapter unless that was agreed to. Agreeing to the exact lists is enough
+  for a withdrawal. No other change to the catalog loses a passage, except for recording missing
+  pages. Restoring a backup or starting over replaces the whole catalog, and comes only after a yes
+  to a question.
 - **A set's gaps are exact,** both its absent volumes and its absent passages.
 - **The records agree.** Every range is within its book, every work that's listed for it is that
   book or a commentary on it, and every volume has a place in an edition. A backup or a saved
@@ -55,13 +56,15 @@ These are only tested.
   proved to rise. Reading digits and Hebrew letters is tested, for every number from 1 to 9,999, and
   so is the order of the shelf list and of a volume's sections.
 - **A chapter is never answered as a daf, nor a daf as a chapter.** That's tried on generated
-  requests in both languages. The rest of understanding a request, and reading the forms, is tested too.
+  requests in both languages. The rest of understanding a request, and reading the forms, is tested
+  too.
 - That an answer has the fewest changes of volume, and that damage costs no more chapters than it
   has to. Both are compared with plain models on generated inputs.
 - All that the page draws, including the bars, and that it passes on the lists that were ticked.
 - Two tabs at work at once. If both save within a few milliseconds, one change may be lost.
 
-With 2,000 volumes, the slowest screen took about half a second to draw, measured by hand.
+With 2,000 volumes, a tenth of them damaged, the slowest screen took about a second to draw,
+measured by hand. It took five seconds when every one of some 95 copies of each book was damaged.
 
 ## What was decided where the brief is silent
 
@@ -69,26 +72,27 @@ With 2,000 volumes, the slowest screen took about half a second to draw, measure
   a chapter that has lost one page isn't held in that volume.
 - **The catalog doesn't know where a tractate's chapters begin.** A request that calls its numbers
   chapters or simanim (פרק, סימן) never matches a book that goes by dapim, and one that calls them
-  dapim (דף) matches no other. If that leaves nothing, the page says how the book is numbered. Chapter
-  and siman stand for each other. Only those words and their plurals count, so `Berakhot 9` and
-  `Berakhot 9:5` are both daf 9. A word in the work's own title doesn't count, though just before
-  the number it's taken for the title's only if the whole title is given.
+  dapim (דף) matches no other. If that leaves nothing, the page says how the book is numbered.
+  Chapter and siman stand for each other. Only those words and their plurals count, so `Berakhot 9`
+  and `Berakhot 9:5` are both daf 9. A word in the work's own title doesn't count, though just
+  before the number it's taken for the title's only if the whole title is given.
 - Missing pages take everything that's printed on them, margins included. If the chapters on either
   side aren't given, the whole section stops counting. In a volume whose parts each start again at
   page 1, a missing page counts against every part that has a page of that number.
-- A volume on the shelf is a *damaged only copy* of a chapter if no volume holds that chapter, and one
-  of its sections names the work, has the chapter, and has a page that isn't recorded as missing. Two
-  damaged copies are both only copies. **The records can't say how much of such a chapter survives,**
-  so it's listed even if none of it does. It's marked as damaged in "Only here" and "Handle with
-  care", and counts in "Chapters only here", but it's still not held.
-- The only copy can be withdrawn or edited away, once the librarian has ticked what will be lost. One
-  tick covers the whole passages and the damaged ones, and has to be given again if either list
+- A volume on the shelf is a *damaged only copy* of a chapter if no volume holds that chapter, and
+  one of its sections names the work, has the chapter, and has a page that isn't recorded as
+  missing. Two damaged copies are both only copies. **The records can't say how much of such a
+  chapter survives,** so it's listed even if none of it does. It's marked as damaged in "Only here"
+  and "Handle with care", and counts in "Chapters only here", but it's still not held.
+- The only copy can be withdrawn or edited away, once the librarian has ticked what will be lost.
+  One tick covers the whole passages and the damaged ones, and has to be given again if either list
   changes.
 - Where two volumes go equally far, the answer keeps to one that it already uses, and then spares a
   worn one.
 - A commentary follows the numbering of its books. File a commentary on a commentary under those
   books too.
-- A shelf mark is unique among the volumes on the shelf, so a replacement can take a withdrawn one's.
+- A shelf mark is unique among the volumes on the shelf, so a replacement can take a withdrawn
+  one's.
 
 ## The code
 
