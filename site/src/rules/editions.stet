@@ -60,7 +60,19 @@ pub fn Edition.absent_passages(self, volumes: [Volume]) -> List<Passage> {
   }
 
   set = @shelved(volumes)
-  @contents.flat_map(part => part.sources().flat_map(source => lacking(set, source, part.chapters)))
+  @contents.flat_map(part => lacking_from(set, part))
+}
+
+fn lacking_from(set: [Volume], part: Contents) -> List<Passage> {
+  claim every source: Source {
+    every chapter: Int {
+      spec belongs = part.prints(source) and part.chapters.has(chapter)
+      spec is_there = any volume in set { volume.holds(source, chapter) }
+      result.any(it => it.has(source, chapter)) == (belongs and not is_there)
+    }
+  }
+
+  part.sources().flat_map(source => lacking(set, source, part.chapters))
 }
 
 fn lacking(set: [Volume], source: Source, wanted: Span) -> List<Passage> {
