@@ -1,0 +1,82 @@
+import test_tabs { BrowserTab, open_tab }
+
+with test_tabs
+
+const question = "Leave without saving?"
+
+// Each form, with a field of it and the screen that leads to it.
+data Form { list: Str, link: Str, address: Str, field: Str }
+
+const forms = [
+  Form { list: "/works", link: "Add a work", address: "/works/new", field: "English title" },
+  Form { list: "/works/12", link: "Edit", address: "/works/12/edit", field: "Author" },
+  Form { list: "/sets", link: "Add an edition", address: "/sets/new", field: "Title" },
+  Form { list: "/sets", link: "Edit Mikraot Gedolot", address: "/sets/19/edit", field: "Title" },
+  Form { list: "/volumes", link: "Add a volume", address: "/volumes/new", field: "Pages" },
+  Form { list: "/volumes/20", link: "Edit", address: "/volumes/20/edit", field: "Shelf mark" },
+]
+
+fn Form.open(self) -> BrowserTab {
+  tab = open_tab(@list)
+  tab.click(@link)
+  tab
+}
+
+test "a link or Back asks before what was typed is lost, and no keeps it" {
+  set_time_limit(120s)
+  form = forms[each(0..forms.size)]
+  tab = form.open()
+  tab.type(form.field, "7")
+  tab.click("Backup")
+  tab.back()
+  expect tab.browser_messages() == [question, question]
+  expect tab.address() == form.address and tab.value(form.field) == "7"
+
+  tab.set_allowed(:dialogs, true)
+  tab.click("Backup")
+  expect tab.address() == "/backup"
+
+  // Nothing was saved.
+  tab.click("Find")
+  expect tab.is_visible("start your own")
+}
+
+test "the browser asks before a changed form is reloaded" {
+  set_time_limit(120s)
+  form = forms[each(0..forms.size)]
+  tab = form.open()
+  tab.type(form.field, "7")
+  tab.reload()
+  expect tab.browser_messages() == ["Leave site?"]
+}
+
+test "a form that's as it was is left without a question" {
+  set_time_limit(120s)
+  form = forms[each(0..forms.size)]
+  tab = form.open()
+  first_value = tab.value(form.field)
+  tab.type(form.field, "7")
+  tab.type(form.field, first_value)
+  tab.click("Backup")
+  expect tab.address() == "/backup" and tab.browser_messages().is_empty()
+}
+
+test "Save and Cancel don't ask, and nor does the screen that they lead to" {
+  set_time_limit(120s)
+  form = forms[each(1, 3, 5)]
+  tab = form.open()
+  tab.type(form.field, "7")
+  tab.click(each("Save", "Cancel"))
+  expect tab.address() == form.list
+
+  tab.click("Backup")
+  expect tab.address() == "/backup" and tab.browser_messages().is_empty()
+}
+
+test "a form whose Save was refused still asks" {
+  tab = open_tab("/volumes/20/edit")
+  tab.type("Shelf mark", "A 2")
+  tab.click("Save")
+  tab.click("Backup")
+  expect tab.browser_messages() == [question] and tab.value("Shelf mark") == "A 2"
+}
