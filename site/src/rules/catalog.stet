@@ -1,7 +1,7 @@
 // The whole catalog. Its fields can only be changed by the methods here, which keep its records
 // consistent, and give up an only copy just when the librarian has agreed to that.
 import json { Json }
-import text_search
+import unicode
 import ./editions { Edition }
 import ./losses { Losses }
 import ./volumes { Contents, EditionId, Lacuna, Volume, VolumeId, may_have_pages }
@@ -18,9 +18,9 @@ pub type Catalog {
   pub readonly volumes: Map<VolumeId, Volume>,
   last_id: Size,
 }
-  claim every id, work in @works { work.id == id and Int(id) <= @last_id }
-  claim every id, edition in @editions { edition.id == id and Int(id) <= @last_id }
-  claim every id, volume in @volumes { volume.id == id and Int(id) <= @last_id }
+  claim every id, work in @works { work.id == id and new_id < Int(id) <= @last_id }
+  claim every id, edition in @editions { edition.id == id and new_id < Int(id) <= @last_id }
+  claim every id, volume in @volumes { volume.id == id and new_id < Int(id) <= @last_id }
 
   // Whatever is listed is a real range of a book, in that book or a commentary on it.
   // allow(slow-guard): An edition lists only a few ranges.
@@ -28,6 +28,16 @@ pub type Catalog {
   // allow(slow-guard): A volume lists only a few ranges.
   claim every _, volume in @volumes { volume_fits(volume, @works) }
   claim every _, volume in @volumes { has_place(volume, @editions) }
+
+  // No two volumes on the shelf have the same mark.
+  // allow(slow-guard): It takes under half a second for 2,000 volumes.
+  claim every id, one in @volumes {
+    every other_id, other in @volumes { id == other_id or not share_a_shelf_mark(one, other) }
+  }
+
+  // Otherwise, finding one run of missing pages would make another count as held too.
+  // allow(slow-guard): A volume has only a few runs.
+  claim every _, volume in @volumes { volume.has_distinct_lacunae() }
 
   // The library stops holding a passage in just three ways. Two have to be agreed to, and missing
   // pages are a fact that can't be refused.
@@ -138,7 +148,7 @@ pub fn Catalog.delete_work(edit self, id: WorkId) {
 
 fn Catalog.replace_works(edit self, take works: Map<WorkId, Work>, last_id: Size) {
   proved require last_id >= @last_id
-  proved require every id, work in works { work.id == id and Int(id) <= last_id }
+  proved require every id, work in works { work.id == id and new_id < Int(id) <= last_id }
 
   for _, volume in @volumes {
     if not volume_fits(volume, works) {
@@ -195,6 +205,7 @@ pub fn Catalog.delete_edition(edit self, id: EditionId) {
 // Saves a volume's description. One that's already here keeps its missing pages and stays withdrawn
 // or not, so that a form that was opened earlier can't undo those.
 pub fn Catalog.save_volume(edit self, take volume: Volume, agreed: Losses = Losses {}) -> VolumeId {
+  require volume.has_distinct_lacunae()
   claim loses_only(old self, self, agreed.whole)
   claim keeps_last_pages(old self, self, agreed)
   claim if fails { identical(self, old self) }
@@ -264,6 +275,7 @@ pub fn Catalog.lost_by(self, after: Volume) -> Losses {
 }
 
 fn Catalog.change_volume(edit self, take after: Volume, agreed: Losses) {
+  proved require new_id < Int(after.id) and after.has_distinct_lacunae()
   claim loses_only(old self, self, agreed.whole)
   claim keeps_last_pages(old self, self, agreed)
 
@@ -275,6 +287,8 @@ fn Catalog.change_volume(edit self, take after: Volume, agreed: Losses) {
 }
 
 fn Catalog.put_volume(edit self, take volume: Volume) {
+  proved require new_id < Int(volume.id) and volume.has_distinct_lacunae()
+
   if not volume_fits(volume, @works) { fail Refusal { reason: misfit } }
   if not has_place(volume, @editions) {
     fail Refusal { reason: "That edition has no volume {volume.numbers.last}." }
@@ -291,5 +305,5 @@ fn Catalog.put_volume(edit self, take volume: Volume) {
 // A replacement may take the mark of a volume that has been withdrawn.
 fn share_a_shelf_mark(one: Volume, other: Volume) -> Bool {
   are_shelved = not one.is_withdrawn and not other.is_withdrawn
-  are_shelved and text_search.equals_no_case(one.shelf_mark, other.shelf_mark)
+  are_shelved and unicode.fold_simple(one.shelf_mark) == unicode.fold_simple(other.shelf_mark)
 }

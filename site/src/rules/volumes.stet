@@ -96,14 +96,27 @@ pub fn Volume.sections_by_chapter(self) -> List<Section> {
   @sections.sorted_by(section => (Int(section.contents.book), section.contents.chapters.first))
 }
 
+pub fn Volume.has_distinct_lacunae(self) -> Bool {
+  claim result == @missing.all_distinct(it => it.id)
+
+  for at, lacuna in @missing {
+    if @missing[..at].any(earlier => earlier.id == lacuna.id) { return false }
+  }
+
+  true
+}
+
 // Adds a run of missing pages, in place of any that has its id.
 pub fn Volume.with_lacuna(self, lacuna: Lacuna) -> Volume {
+  claim if @missing.all_distinct(it => it.id) { result.missing.all_distinct(it => it.id) }
+
   var missing = @without_lacuna(lacuna.id).missing
   missing.push(lacuna)
   Volume { ..self, missing: missing.sorted_by(it => it.pages.first) }
 }
 
 pub fn Volume.without_lacuna(self, id: Int) -> Volume {
+  claim if @missing.all_distinct(it => it.id) { result.missing.all_distinct(it => it.id) }
   claim every source: Source {
     every chapter: Int {
       if @holds(source, chapter) { result.holds(source, chapter) }
