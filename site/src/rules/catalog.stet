@@ -23,20 +23,14 @@ pub type Catalog {
   claim every id, volume in @volumes { volume.id == id and new_id < Int(id) <= @last_id }
 
   // Whatever is listed is a real range of a book, in that book or a commentary on it.
-  // allow(slow-guard): An edition lists only a few ranges.
   claim every _, edition in @editions { edition_fits(edition, @works) }
-  // allow(slow-guard): A volume lists only a few ranges.
   claim every _, volume in @volumes { volume_fits(volume, @works) }
   claim every _, volume in @volumes { has_place(volume, @editions) }
 
   // No two volumes on the shelf have the same mark.
-  // allow(slow-guard): It takes under half a second for 2,000 volumes.
-  claim every id, one in @volumes {
-    every other_id, other in @volumes { id == other_id or not share_a_shelf_mark(one, other) }
-  }
+  claim has_unique_marks(@volumes)
 
   // Otherwise, finding one run of missing pages would make another count as held too.
-  // allow(slow-guard): A volume has only a few runs.
   claim every _, volume in @volumes { volume.has_distinct_lacunae() }
 
   // The library stops holding a passage in just three ways. Two have to be agreed to, and missing
@@ -45,7 +39,40 @@ pub type Catalog {
     loses_only(old self, self, []) and keeps_last_pages(old self, self, Losses {})
   }
 
+// A catalog as it's saved, which someone may have edited by hand.
+data Records {
+  works: Map<WorkId, Work>,
+  editions: Map<EditionId, Edition>,
+  volumes: Map<VolumeId, Volume>,
+  last_id: Size,
+}
+
 pub Catalog is Json
+
+// Without this, the reader would compare every pair of shelf marks.
+pub Catalog is StandIn {
+  fn stand_in(self) -> Records {
+    Records { works: @works, editions: @editions, volumes: @volumes, last_id: @last_id }
+  }
+
+  fn from_stand_in(take records: Records) -> Catalog? {
+    Records { works, editions, volumes, last_id } = take records
+    is_sound = works.all((id, work) => work.id == id and new_id < Int(id) <= last_id)
+      and editions.all((id, edition) => edition.id == id and new_id < Int(id) <= last_id)
+      and volumes.all((id, volume) => volume.id == id and new_id < Int(id) <= last_id)
+      and editions.all((_, edition) => edition_fits(edition, works))
+      and volumes.all((_, volume) => volume_fits(volume, works) and has_place(volume, editions))
+      and volumes.all((_, volume) => volume.has_distinct_lacunae())
+      and not repeats_a_mark(volumes)
+
+    if is_sound { Catalog { works, editions, volumes, last_id } } else { none }
+  }
+}
+
+// The checks never lock the librarian out of a catalog that the page has saved.
+pub proof fn passes_its_own_checks(catalog: Catalog) {
+  claim Catalog.from_stand_in(catalog.stand_in()) == catalog
+}
 
 pub fn Catalog.new() -> Catalog {
   Catalog { works: Map(), editions: Map(), volumes: Map(), last_id: 0 }
@@ -116,6 +143,43 @@ fn volume_fits(volume: Volume, works: Map<WorkId, Work>) -> Bool {
 
 fn has_place(volume: Volume, editions: Map<EditionId, Edition>) -> Bool {
   editions.get(volume.edition) is some(edition) and volume.numbers.last <= edition.volume_count
+}
+
+spec fn has_unique_marks(volumes: Map<VolumeId, Volume>) -> Bool {
+  every id, one in volumes {
+    every other_id, other in volumes { id == other_id or are_told_apart(one, other) }
+  }
+}
+
+spec fn are_told_apart(one: Volume, other: Volume) -> Bool {
+  one.is_withdrawn
+    or other.is_withdrawn
+    or unicode.folded(one.shelf_mark) != unicode.folded(other.shelf_mark)
+}
+
+fn repeats_a_mark(volumes: Map<VolumeId, Volume>) -> Bool {
+  claim result == not has_unique_marks(volumes)
+
+  var marks = Set<Text>()
+  for _, volume in volumes {
+    invariant every mark: Text {
+      marks.has(mark) == (any id, one in volumes {
+        not _rest.has(id) and not one.is_withdrawn and mark == unicode.folded(one.shelf_mark)
+      })
+    }
+
+    invariant every id, one in volumes {
+      every other_id, other in volumes {
+        _rest.has(id) or _rest.has(other_id) or id == other_id or are_told_apart(one, other)
+      }
+    }
+
+    if not volume.is_withdrawn and not marks.add(unicode.fold_simple(volume.shelf_mark)) {
+      return true
+    }
+  }
+
+  false
 }
 
 const gone = "That record has been deleted."
