@@ -1,4 +1,5 @@
 // The frame around every screen.
+import browser
 import icons { Icon }
 import router
 import widgets/dialog
@@ -20,17 +21,29 @@ pub view Layout(children: view()) {
       <div class="row"><ScriptChoice/></div>
     </header>
     <main class="flow">
-      if state.is_unreadable {
-        <p class="alert danger" role="alert">
-          "The saved catalog couldn't be read, so this is the sample. If you have a backup, restore it."
-        </p>
-      }
-
+      if state.is_unreadable { <UnreadableNotice/> }
       children()
     </main>
     <dialog.ConfirmDialog/>
     <toasts.ToastList/>
     <tooltips.Tooltips/>
+  </div>
+}
+
+// It may be the only record of the librarian's work, and need only a small repair.
+view UnreadableNotice() {
+  <div class="alert danger">
+    <div class="row">
+      <span role="alert">
+        "The saved catalog couldn't be read, so this is the sample. If you have a backup, restore it."
+      </span>
+      <button
+        class="end"
+        on.click={Files.download(File([state.saved_text()], "otzar-unread.json"))}
+      >
+        "Download what was saved"
+      </button>
+    </div>
   </div>
 }
 

@@ -20,6 +20,9 @@ pub live is_sample = @library == sample_library
 pub live is_unreadable = @saved.is_unreadable
 pub live script = @preferences.value.script
 
+// What's saved, even if it can't be read.
+pub fn saved_text() -> Text { Storage.get(:unsent, "catalog") else "" }
+
 pub fn choose_script(chosen: Script) { @preferences.set(Preferences { script: chosen }) }
 
 // Makes a change to the newest catalog that any tab has saved.

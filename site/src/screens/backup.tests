@@ -79,3 +79,22 @@ test "a saved catalog that can't be read is reported" {
   tab.reload()
   expect tab.texts(role(:alert))[0].starts_with("The saved catalog couldn't be read")
 }
+
+test "a catalog with a repeated shelf mark isn't used, but can be downloaded, mended and restored" {
+  tab = open_tab("/")
+  withdraw_spare(tab, "T 1b")
+  sound = tab.stored(:unsent, "catalog") else panic("nothing was saved")
+  repeated = sound.replace(`"A 2"`, `"a 1"`)
+  tab.click("Backup")
+  choose_file(tab, repeated.bytes)
+  expect tab.has_text(role(:alert), "Nothing was changed.")
+
+  tab.store(:unsent, "catalog", repeated)
+  tab.reload()
+  tab.click("Download what was saved")
+  expect tab.downloads()[0].text() == repeated
+
+  choose_file(tab, repeated.replace(`"a 1"`, `"A 2"`).bytes)
+  tab.click("Replace")
+  expect tab.count(role(:alert)) == 0 and tab.stored(:unsent, "catalog") == sound
+}
