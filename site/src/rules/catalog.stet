@@ -39,6 +39,13 @@ pub type Catalog {
     loses_only(old self, self, []) and keeps_last_pages(old self, self, Losses {})
   }
 
+  // Pages stay recorded as missing until the librarian corrects that, or says that they're back.
+  claim every method except [record_missing, forget_missing, change_volume, put_volume] {
+    every id, before in (old self).volumes {
+      if @volumes.get(id) is some(after) { after.missing == before.missing }
+    }
+  }
+
 // A catalog as it's saved, which someone may have edited by hand.
 data Records {
   works: Map<WorkId, Work>,
@@ -123,6 +130,23 @@ spec fn keeps_last_pages(before: Catalog, after: Catalog, agreed: Losses) -> Boo
       }
     }
   }
+}
+
+// Whether all but one volume is as it was.
+spec fn differ_only_in(id: VolumeId, before: Catalog, after: Catalog) -> Bool {
+  identical(after.works, before.works)
+    and identical(after.editions, before.editions)
+    and (every other: VolumeId {
+      other == id or after.volumes.get(other) == before.volumes.get(other)
+    })
+}
+
+// Whether a volume differs only in the run of missing pages that has this id.
+spec fn differ_only_in_lacuna(id: Int, before: Volume, after: Volume) -> Bool {
+  after == Volume { ..before, missing: after.missing }
+    and (every lacuna: Lacuna {
+      lacuna.id == id or after.missing.has(lacuna) == before.missing.has(lacuna)
+    })
 }
 
 fn contents_fit(contents: Contents, works: Map<WorkId, Work>) -> Bool {
@@ -316,9 +340,27 @@ pub fn Catalog.delete_volume(edit self, id: VolumeId) {
   @volumes.retain((other, _) => other != id)
 }
 
+// It takes the place of any run that has its id.
 pub fn Catalog.record_missing(edit self, id: VolumeId, lacuna: Lacuna) {
-  claim if succeeds {
-    @volumes.get(id) is some(volume) and volume.missing.has(lacuna)
+  claim succeeds == (old @volumes).has(id)
+  claim if fails { identical(self, old self) }
+  claim differ_only_in(id, old self, self)
+  claim if (old @volumes).get(id) is some(before) {
+    @volumes.get(id) is some(after)
+      and after.missing.has(lacuna)
+      and differ_only_in_lacuna(lacuna.id, before, after)
+  }
+
+  // The library loses nothing outside the sections that those pages were in.
+  claim every source: Source {
+    every chapter: Int {
+      if (old self).holds(source, chapter) and not @holds(source, chapter) {
+        @volumes.get(id) is some(volume)
+          and (any section in volume.sections {
+            section.prints(source, chapter) and lacuna.pages.overlaps(section.pages)
+          })
+      }
+    }
   }
 
   @put_volume(@stored(id).with_lacuna(lacuna))
@@ -326,6 +368,15 @@ pub fn Catalog.record_missing(edit self, id: VolumeId, lacuna: Lacuna) {
 
 // For pages that have been found or replaced.
 pub fn Catalog.forget_missing(edit self, id: VolumeId, lacuna_id: Int) {
+  claim succeeds == (old @volumes).has(id)
+  claim if fails { identical(self, old self) }
+  claim differ_only_in(id, old self, self)
+  claim if (old @volumes).get(id) is some(before) {
+    @volumes.get(id) is some(after)
+      and (every lacuna in after.missing { lacuna.id != lacuna_id })
+      and differ_only_in_lacuna(lacuna_id, before, after)
+  }
+
   @put_volume(@stored(id).without_lacuna(lacuna_id))
 }
 

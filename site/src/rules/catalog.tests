@@ -195,3 +195,19 @@ test "a saved catalog is refused if an id would be taken for another record's" {
 
   expect json.try_decode<Catalog>(saved_text.replace(part, edited)) is none
 }
+
+test "a run of missing pages is corrected or found without touching another, or a twin" {
+  var catalog = small_catalog()
+  (id, twin) = (catalog.save_volume(new_volume("A")), catalog.save_volume(new_volume("B")))
+  (early, late) = (lacuna(span(5, 6)), lacuna(span(95, 96)))
+  catalog.record_missing(id, late)
+  catalog.record_missing(id, early)
+  catalog.record_missing(twin, early)
+
+  corrected = Lacuna { ..early, pages: span(105, 106) }
+  catalog.record_missing(id, corrected)
+  expect catalog.volumes[id] == Volume { ..new_volume("A"), id, missing: [late, corrected] }
+
+  catalog.forget_missing(id, early.id)
+  expect catalog.volumes[id].missing == [late] and catalog.volumes[twin].missing == [early]
+}

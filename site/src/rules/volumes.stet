@@ -109,10 +109,27 @@ pub fn Volume.has_distinct_lacunae(self) -> Bool {
 // Adds a run of missing pages, in place of any that has its id.
 pub fn Volume.with_lacuna(self, lacuna: Lacuna) -> Volume {
   claim if @missing.all_distinct(it => it.id) { result.missing.all_distinct(it => it.id) }
+  claim every source: Source {
+    every chapter: Int {
+      if @holds(source, chapter) and not result.holds(source, chapter) {
+        any section in @sections {
+          section.prints(source, chapter) and lacuna.pages.overlaps(section.pages)
+        }
+      }
+    }
+  }
 
   var missing = @without_lacuna(lacuna.id).missing
   missing.push(lacuna)
-  Volume { ..self, missing: missing.sorted_by(it => it.pages.first) }
+  torn = Volume { ..self, missing: missing.sorted_by(it => it.pages.first) }
+  prove every other in torn.missing { other == lacuna or @missing.has(other) }
+  prove every section in @sections {
+    if @has_any_page(section.pages) and not lacuna.pages.overlaps(section.pages) {
+      torn.has_any_page(section.pages)
+    }
+  }
+
+  torn
 }
 
 pub fn Volume.without_lacuna(self, id: Int) -> Volume {
