@@ -46,6 +46,13 @@ pub type Catalog {
     }
   }
 
+  // A withdrawn volume comes back only by being put back.
+  claim every method except [reinstate, change_volume, put_volume] {
+    every id, before in (old self).volumes {
+      if before.is_withdrawn and @volumes.get(id) is some(after) { after.is_withdrawn }
+    }
+  }
+
 // A catalog as it's saved, which someone may have edited by hand.
 data Records {
   works: Map<WorkId, Work>,
@@ -206,6 +213,20 @@ fn repeats_a_mark(volumes: Map<VolumeId, Volume>) -> Bool {
   false
 }
 
+// What the claims on a catalog come to, without the helpers that its methods also use.
+pub proof fn records_agree(catalog: Catalog, contents: Contents, work: WorkId) {
+  require (any _, edition in catalog.editions { edition.contents.has(contents) })
+    or (any _, volume in catalog.volumes { volume.sections.any(it => it.contents == contents) })
+
+  claim catalog.works.get(contents.book)?.kind is some(:book(_, all))
+    and all.first <= contents.chapters.first
+    and contents.chapters.last <= all.last
+  claim if contents.main == work or contents.margins.has(work) {
+    work == contents.book
+      or (catalog.works.get(work)?.kind is some(:commentary(books)) and books.has(contents.book))
+  }
+}
+
 const gone = "That record has been deleted."
 const misfit = "Those contents no longer agree with the list of works."
 
@@ -296,7 +317,25 @@ pub fn Catalog.save_volume(edit self, take volume: Volume, agreed: Losses = Loss
   require volume.has_distinct_lacunae()
   claim loses_only(old self, self, agreed.whole)
   claim keeps_last_pages(old self, self, agreed)
-  claim if fails { identical(self, old self) }
+  claim if fails { identical(self, old self) } else { differ_only_in(result, old self, self) }
+  claim if succeeds { Int(volume.id) == new_id or (old @volumes).has(volume.id) }
+
+  // A sound description of a new volume is saved as it's given, and takes no other's place.
+  claim if Int(volume.id) == new_id {
+    succeeds == (old self).has_room_for(volume)
+      and (if succeeds {
+        not (old @volumes).has(result) and @volumes.get(result) == Volume { ..volume, id: result }
+      })
+  }
+
+  // So is a sound edit, once the exact lists have been agreed to.
+  claim if (old @volumes).get(volume.id) is some(before) {
+    after = Volume { ..volume, missing: before.missing, is_withdrawn: before.is_withdrawn }
+    (if succeeds { result == volume.id and @volumes.get(result) == after })
+      and (if (old self).has_room_for(after) and agreed == (old self).lost_by_saving(volume) {
+        succeeds
+      })
+  }
 
   if Int(volume.id) == new_id {
     id = VolumeId(@last_id + 1)
@@ -308,8 +347,23 @@ pub fn Catalog.save_volume(edit self, take volume: Volume, agreed: Losses = Loss
   volume.id
 }
 
+// Whether a volume agrees with its works and its edition, and has a shelf mark of its own.
+spec fn Catalog.has_room_for(self, volume: Volume) -> Bool {
+  volume_fits(volume, @works)
+    and has_place(volume, @editions)
+    and (every id, other in @volumes { id == volume.id or are_told_apart(volume, other) })
+}
+
 // What `save_volume` would have to have agreed to.
 pub fn Catalog.lost_by_saving(self, volume: Volume) -> Losses {
+  claim if @volumes.get(volume.id) is some(before) {
+    after = Volume { ..before, sections: volume.sections }
+    succeeds
+      and (every source: Source {
+        losses.is_exact(result, source, before, after, @volumes.values())
+      })
+  }
+
   if Int(volume.id) == new_id { return Losses {} }
   @lost_by(@as_described(volume))
 }
@@ -324,6 +378,11 @@ pub fn Catalog.withdraw(edit self, id: VolumeId, agreed: Losses) {
   claim loses_only(old self, self, agreed.whole)
   claim keeps_last_pages(old self, self, agreed)
   claim if fails { identical(self, old self) } else { @volumes.get(id)?.is_withdrawn == true }
+  claim differ_only_in(id, old self, self)
+  claim if succeeds {
+    @volumes[id] == Volume { ..(old @volumes)[id], is_withdrawn: true }
+  }
+
   claim if (old @volumes).get(id) is some(volume) {
     if agreed == losses.only_copies(volume, (old @volumes).values()) { succeeds }
   }
@@ -332,6 +391,12 @@ pub fn Catalog.withdraw(edit self, id: VolumeId, agreed: Losses) {
 }
 
 pub fn Catalog.reinstate(edit self, id: VolumeId) {
+  claim differ_only_in(id, old self, self)
+  claim if (old @volumes).get(id) is some(before) {
+    after = Volume { ..before, is_withdrawn: false }
+    succeeds == (old self).has_room_for(after) and (if succeeds { @volumes.get(id) == after })
+  }
+
   @put_volume(Volume { ..@stored(id), is_withdrawn: false })
 }
 

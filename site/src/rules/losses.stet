@@ -48,7 +48,7 @@ pub fn by_change(before: Volume, after: Volume, volumes: [Volume]) -> Losses {
 }
 
 // Whether both lists have just the chapters of one source that they should.
-spec fn is_exact(
+pub spec fn is_exact(
   lost: Losses,
   source: Source,
   before: Volume,
