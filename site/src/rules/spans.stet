@@ -76,3 +76,32 @@ pub fn read(text: Str) -> Span? {
 pub fn with_plain_dashes(text: Str) -> Text {
   text.replace("–", "-").replace("—", "-").replace("־", "-")
 }
+
+pub proof fn reads_back(span: Span, script: Script) {
+  claim read(span.write(script: script)) == span
+
+  numerals.reads_back(span.first, script)
+  numerals.reads_back(span.last, script)
+  dashes_between(numerals.write(span.first, script), numerals.write(span.last, script))
+}
+
+proof fn dashes_between(first: Str, last: Str) {
+  require numerals.has_numeral_bytes(first) and numerals.has_numeral_bytes(last)
+  claim with_plain_dashes(first) == first and first.cut('-') == (first, none)
+  claim every text: Str {
+    if text == "{first}–{last}" { with_plain_dashes(text) == "{first}-{last}" }
+  }
+
+  claim "{first}-{last}".cut('-') == (first, some(last))
+
+  prove first.bytes.find_bytes("–") is none
+  prove first.bytes.find_bytes("—") is none
+  prove first.bytes.find_bytes("־") is none
+  prove last.bytes.find_bytes("–") is none
+  prove appears_at("{first}–{last}", "–", first.size)
+  prove every at in 0..first.size { not appears_at("{first}–{last}", "–", at) }
+  prove "{first}–{last}".bytes.find_bytes("–") == first.size
+  prove "{first}–{last}".replace("–", "-") == "{first}-{last}"
+  prove "{first}-{last}".bytes.find_bytes("—") is none
+  prove "{first}-{last}".bytes.find_bytes("־") is none
+}
