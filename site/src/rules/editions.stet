@@ -87,6 +87,24 @@ fn lacking(set: [Volume], source: Source, wanted: Span) -> List<Passage> {
 }
 
 pub fn Edition.has_gaps(self, volumes: [Volume]) -> Bool {
+  // A set that's called complete has every volume, and holds all that it should.
+  claim if not result {
+    every number in 1..=@volume_count {
+      any volume in volumes {
+        volume.edition == @id and not volume.is_withdrawn and volume.numbers.has(number)
+      }
+    }
+  }
+
+  claim every source: Source {
+    every chapter: Int {
+      if not result
+          and (any part in @contents { part.prints(source) and part.chapters.has(chapter) }) {
+        any volume in volumes { volume.edition == @id and volume.holds(source, chapter) }
+      }
+    }
+  }
+
   is_damaged = @shelved(volumes).any(volume => not volume.missing.is_empty())
   if not @absent_numbers(volumes).is_empty() { return true }
 
@@ -98,6 +116,16 @@ pub fn Edition.has_gaps(self, volumes: [Volume]) -> Bool {
 pub data Place { numbers: Span, volume: Volume? }
 
 pub fn Edition.shelf(self, volumes: [Volume]) -> List<Place> {
+  claim every i in 1..result.size { result[i - 1].numbers.first <= result[i].numbers.first }
+  claim every place: Place {
+    result.has(place)
+      == (if place.volume is some(volume) {
+        @shelved(volumes).has(volume) and place.numbers == volume.numbers
+      } else {
+        @absent_numbers(volumes).has(place.numbers)
+      })
+  }
+
   present = @shelved(volumes).map(volume => Place { numbers: volume.numbers, volume })
   absent = @absent_numbers(volumes).map(numbers => Place { numbers, volume: none })
   (present + absent).sorted_by(place => place.numbers.first)

@@ -93,6 +93,14 @@ pub fn Section.prints(self, source: Source, chapter: Int) -> Bool {
 
 // By book and then by the value of the first chapter, whatever order they're bound in.
 pub fn Volume.sections_by_chapter(self) -> List<Section> {
+  claim is_permutation(result, @sections)
+  claim every later in 0..result.size {
+    every earlier in 0..later {
+      (one, other) = (result[earlier].contents, result[later].contents)
+      one.book != other.book or one.chapters.first <= other.chapters.first
+    }
+  }
+
   @sections.sorted_by(section => (Int(section.contents.book), section.contents.chapters.first))
 }
 
