@@ -1,5 +1,18 @@
 // Steps that the page tests share.
-import test_tabs { BrowserTab, css }
+import json
+import test_tabs { BrowserTab, css, open_tab }
+import ./rules/catalog { Catalog }
+
+pub fn open_with(library: Catalog, address: Str) -> BrowserTab {
+  tab = open_tab("/backup")
+  tab.store(:unsent, "catalog", json.encode(library))
+  tab.visit(address)
+  tab
+}
+
+pub fn saved_catalog(tab: BrowserTab) -> Catalog {
+  json.decode<Catalog>(tab.stored(:unsent, "catalog") else "")
+}
 
 pub fn look_up(tab: BrowserTab, request: Str) {
   tab.visit("/")

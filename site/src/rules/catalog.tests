@@ -1,19 +1,6 @@
-import ./fixtures { exodus, genesis, genesis_text, lacuna, rashi, rashi_on_genesis, section, span }
-
-fn book(english: Str, chapters: Int) -> Work {
-  Work { id: WorkId(new_id), english, hebrew: "", kind: :book(:chapter, span(1, chapters)) }
-}
-
-const set = EditionId(4)
-
-// Its works have the ids that the fixtures use.
-fn small_catalog() -> Catalog {
-  var catalog = Catalog()
-  _ = catalog.save_work(book("Genesis", 50))
-  _ = catalog.save_work(book("Exodus", 40))
-  _ = catalog.save_work(Work { ..book("Rashi", 1), kind: :commentary([genesis]) })
-  _ = catalog.save_edition(Edition { id: EditionId(new_id), title: "Chumash", volume_count: 2 })
-  catalog
+import ./fixtures {
+  book, exodus, genesis, genesis_text, lacuna, rashi, rashi_on_genesis, section, set, small_catalog,
+  span,
 }
 
 test "saving a work again replaces it, unless it has been deleted" {

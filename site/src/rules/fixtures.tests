@@ -1,8 +1,10 @@
-// Small volumes for the tests of the rules.
+// Small volumes and catalogs for the tests.
+import ./catalog { Catalog, new_id }
+import ./editions { Edition }
 import ./numerals { Number }
 import ./spans { Span }
 import ./volumes { Contents, EditionId, Lacuna, Landmark, Section, Volume, VolumeId }
-import ./works { Source, WorkId }
+import ./works { Source, Work, WorkId }
 
 pub const genesis = WorkId(1)
 pub const exodus = WorkId(2)
@@ -37,6 +39,29 @@ pub fn lacuna(pages: Span, before: Number? = none, after: Number? = none) -> Lac
 
 fn landmarks(seen: Number?) -> List<Landmark> {
   if seen is some(chapter) { [Landmark { book: genesis, chapter }] } else { [] }
+}
+
+pub fn book(english: Str, chapters: Int) -> Work {
+  Work { id: WorkId(new_id), english, hebrew: "", kind: :book(:chapter, span(1, chapters)) }
+}
+
+pub const set = EditionId(4)
+
+// Its works have the ids that are given above.
+pub fn small_catalog() -> Catalog {
+  var catalog = Catalog()
+  _ = catalog.save_work(book("Genesis", 50))
+  _ = catalog.save_work(book("Exodus", 40))
+  _ = catalog.save_work(Work { ..book("Rashi", 1), kind: :commentary([genesis]) })
+  _ = catalog.save_edition(Edition { id: EditionId(new_id), title: "Chumash", volume_count: 2 })
+  catalog
+}
+
+// The volumes are given new ids, in their order.
+pub fn catalog_of(volumes: [Volume]) -> Catalog {
+  var catalog = small_catalog()
+  for it in volumes { _ = catalog.save_volume(Volume { ..it, id: VolumeId(new_id), edition: set }) }
+  catalog
 }
 
 // Generated libraries have few chapters, so that their volumes often overlap.

@@ -1,5 +1,6 @@
 import test_tabs { css, open_tab, wait }
-import ../steps { bar, open_volume }
+import ../rules/fixtures { catalog_of, section, span, volume }
+import ../steps { bar, open_volume, open_with }
 
 with test_tabs
 
@@ -20,6 +21,22 @@ test "the shelf list is searched by any title, and sorts chapters by value" {
   tab.click("Contents")
   expect tab.texts(css("tbody .contents")).map(text => Text(text.cut_last(' ').1 else ""))
     == ["א–קכז", "קכח–רמא", "רמב–שמד", "תכט–תקכט", "תקל–תרצז"]
+}
+
+// These are in no order by their marks, their digits or their letters.
+test "the shelf list sorts a volume by the value of its lowest chapter, in either script" {
+  (script, expected) = each(
+    ("Cite in English", ["2", "9 · Genesis 40", "10", "14", "15", "20"]),
+    ("Cite in Hebrew", ["ב", "ט · Genesis מ", "י", "יד", "טו", "כ"]),
+  )
+
+  bindings: List<List<Int>> = [[15], [10], [40, 9], [20], [2], [14]]
+  volumes =
+    List.filled_by(bindings.size, i => volume(i, bindings[i].map(at => section(span(at, at)))))
+  tab = open_with(catalog_of(volumes), "/volumes")
+  tab.click(script)
+  tab.click("Contents")
+  expect tab.texts(css("tbody .contents")) == expected.map(it => "Genesis {it}")
 }
 
 test "a volume's page shows what's in it, and what's nowhere else" {

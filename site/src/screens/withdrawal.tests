@@ -1,5 +1,12 @@
+import json
 import test_tabs { css, open_tab }
-import ../steps { legs, look_up, open_volume, record_missing, withdraw_spare }
+import ../rules/fixtures {
+  Sketch, catalog_of, genesis_text, rashi_on_genesis, section, span, volume,
+}
+import ../rules/works { Source }
+import ../steps {
+  legs, look_up, open_volume, open_with, record_missing, saved_catalog, withdraw_spare,
+}
 
 with test_tabs
 
@@ -181,4 +188,79 @@ test "a damaged only copy is marked wherever only copies are shown, and still is
 
   look_up(tab, "Tosafot on Shabbat 150")
   expect legs(tab) == ["150: Not held"]
+}
+
+// The lines that a plain model expects, worked out a chapter at a time.
+fn lines_for(is_hebrew: Bool, is_lost: fn(Source, Int) -> Bool) -> List<Text> {
+  numerals = (if is_hebrew { "- א ב ג ד ה ו ז ח" } else { "- 1 2 3 4 5 6 7 8" }).words().list()
+  on = if is_hebrew { "על" } else { "on" }
+  var lines = List<Text>()
+  for (source, name) in [(genesis_text, "Genesis"), (rashi_on_genesis, "Rashi {on} Genesis")] {
+    var written = ""
+    for chapter in 1..=8 {
+      if not is_lost(source, chapter) { continue }
+      if not is_lost(source, chapter - 1) {
+        written.add("{if written.is_empty() { name } else { "," }} {numerals[chapter]}")
+      } else if not is_lost(source, chapter + 1) {
+        written.add("–{numerals[chapter]}")
+      }
+    }
+
+    if not written.is_empty() { lines.push(written) }
+  }
+
+  lines
+}
+
+test "in any library, the lines before a withdrawal or an edit are just what then goes" (
+  sketch: Sketch,
+  other: Sketch,
+  is_edit: Bool,
+  is_hebrew: Bool,
+) {
+  set_time_limit(5m)
+  first = Sketch { ..sketch, is_withdrawn: false }
+  before = catalog_of(fixtures.sketched_volumes([first, other]))
+  id = before.volumes.keys()[0]
+
+  // The edit removes the second section.
+  kept = Sketch { ..first, sections: [first.sections[0]; 2], is_withdrawn: not is_edit }
+  whole = lines_for(is_hebrew, (source, at) => {
+    first.has(source, at) and not kept.has(source, at) and not other.has(source, at)
+  })
+
+  damaged = lines_for(is_hebrew, (source, at) => {
+    is_damaged = first.has_part(source, at) and not first.has(source, at)
+    is_damaged and not kept.has_part(source, at) and not other.has(source, at)
+  })
+
+  tab = open_with(before, "/volumes/{Int(id)}{if is_edit { "/edit" } else { "" }}")
+  if is_hebrew { tab.click("Cite in Hebrew") }
+  tab.click(if is_edit { "Remove section 2" } else { "Withdraw…" })
+  expect tab.texts(css("form .passages li")) == whole + damaged
+  expect tab.texts(css("form .damaged li")) == damaged
+
+  button = if is_edit { "Save" } else { "Withdraw" }
+  needs_tick = not (whole + damaged).is_empty()
+  expect tab.is_disabled(button) == needs_tick
+  if needs_tick { tab.click(tick) }
+  tab.click(button)
+
+  var expected = before.volumes
+  if is_edit { expected[id].sections.truncate(1) } else { expected[id].is_withdrawn = true }
+  expect saved_catalog(tab).volumes == expected
+}
+
+test "a tab that missed the twin's withdrawal is refused, and is then shown what would be lost" {
+  twins = catalog_of([1, 2].map(id => volume(id, [section(span(1, 50))])))
+  var alone = copy twins
+  alone.withdraw(twins.volumes.keys()[1], Losses {})
+
+  tab = open_with(twins, "/volumes")
+  tab.click("V 1")
+  tab.click("Withdraw…")
+  tab.store(:unsent, "catalog", json.encode(alone), is_heard: false)
+  tab.click("Withdraw")
+  expect saved_catalog(tab) == alone
+  expect tab.texts(css("dialog li")) == ["Genesis 1–50"] and tab.is_disabled("Withdraw")
 }
