@@ -33,6 +33,11 @@ fn LacunaDraft.answer(edit self, landmarks: [Landmark], page: Int) {
 
 // One for each book that's printed right up to the missing pages, or right after them.
 pub fn LacunaDraft.questions(self, volume: Volume) -> List<Question> {
+  claim every question in result {
+    spans.read(@pages) is some(pages)
+      and (question.page == pages.first - 1 or question.page == pages.last + 1)
+  }
+
   pages = spans.read(@pages) else return []
   var asked = List<Question>()
   for page in [pages.first - 1, pages.last + 1] {
@@ -46,7 +51,20 @@ pub fn LacunaDraft.questions(self, volume: Volume) -> List<Question> {
   lists.without_repeats(asked)
 }
 
+// Whether the librarian gave this chapter for this very page.
+spec fn LacunaDraft.says(self, seen: Landmark, page: Int) -> Bool {
+  @answers.get(Question { book: seen.book, page }) is some(answer)
+    and numerals.read(answer) == seen.chapter
+}
+
 pub fn LacunaDraft.finish(self, volume: Volume) -> Lacuna {
+  claim if succeeds {
+    result.id == @id
+      and spans.read(@pages) == result.pages
+      and (every seen in result.before { @says(seen, result.pages.first - 1) })
+      and (every seen in result.after { @says(seen, result.pages.last + 1) })
+  }
+
   pages = typed.span(@pages, "the pages")
   var lacuna = Lacuna { id: @id, pages, note: @note.trim() }
   for question in @questions(volume) {

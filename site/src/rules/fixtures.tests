@@ -60,7 +60,10 @@ pub fn small_catalog() -> Catalog {
 // The volumes are given new ids, in their order.
 pub fn catalog_of(volumes: [Volume]) -> Catalog {
   var catalog = small_catalog()
-  for it in volumes { _ = catalog.save_volume(Volume { ..it, id: VolumeId(new_id), edition: set }) }
+  for it in volumes {
+    _ = catalog.save_volume(Volume { ..it, id: VolumeId(new_id), edition: set })
+  }
+
   catalog
 }
 

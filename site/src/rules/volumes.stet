@@ -266,10 +266,14 @@ pub spec fn may_have_pages(volume: Volume, source: Source, chapter: Int) -> Bool
 }
 
 // Suppose that some of a chapter was really on these pages. Then what the librarian sees before
-// them can't be a later chapter, and what she sees after them can't be an earlier one.
-spec fn could_have_had(lacuna: Lacuna, book: WorkId, chapter: Int) -> Bool {
-  (every seen in lacuna.before { seen.book != book or seen.chapter <= chapter })
-    and (every seen in lacuna.after { seen.book != book or chapter <= seen.chapter })
+// them can't be a later chapter, and what she sees after them can't be an earlier one. A page
+// outside the section shows nothing, since a commentary that's bound after its text starts over.
+spec fn could_have_had(lacuna: Lacuna, section: Section, chapter: Int) -> Bool {
+  book = section.contents.book
+  (lacuna.pages.first - 1 < section.pages.first
+      or (every seen in lacuna.before { seen.book != book or seen.chapter <= chapter }))
+    and (lacuna.pages.last + 1 > section.pages.last
+      or (every seen in lacuna.after { seen.book != book or chapter <= seen.chapter }))
 }
 
 // A chapter is held only in a section where none of the missing pages could have had any of it.
@@ -284,7 +288,7 @@ pub proof fn missing_pages_never_count(volume: Volume, source: Source, chapter: 
     every lacuna in volume.missing {
       every page in section.pages.first..=section.pages.last {
         not (lacuna.pages.first <= page <= lacuna.pages.last
-          and could_have_had(lacuna, source.book, chapter))
+          and could_have_had(lacuna, section, chapter))
       }
     }
   }

@@ -47,6 +47,13 @@ test "missing pages may cross sections, or miss them all" {
   expect held_without(lacuna(span(501, 510))) == "1–50"
 }
 
+test "pages that cross from a text to its commentary take the end of one and the start of the other" {
+  commentary = Section { ..section(span(1, 50), main: rashi), pages: span(501, 1000) }
+  torn = lacuna(span(115, 634), before: 12, after: 14)
+  book = volume(1, [section(span(1, 50)), commentary], missing: [torn])
+  expect held(book) == "1–11" and held(book, source: rashi_on_genesis) == "15–50"
+}
+
 test "a section with no pages left holds nothing, even if its landmarks disagree" {
   halves = [lacuna(span(1, 250), after: 12), lacuna(span(251, 500), before: 25)]
   expect held(volume(1, [section(span(1, 50))], missing: halves)) == ""
