@@ -17,6 +17,9 @@ pub fn route(volumes: [Volume], request: Passage) -> List<Leg> {
   claim result[result.size - 1].chapters.last == request.chapters.last
   claim every leg in result { is_truthful(leg, volumes, request.source) }
 
+  // The page says that the library has all of a request, or none of it, by this count.
+  claim result.sum(leg => leg.chapters.count()) == request.chapters.count()
+
   var legs = List<Leg>(), next: Int = request.chapters.first
   while next <= request.chapters.last {
     rest = Span { first: next, last: request.chapters.last }
@@ -72,6 +75,9 @@ fn opening_run(span: Span, passes: pure fn(Int) -> Bool) -> Span {
 }
 
 pub fn chapters_held(legs: [Leg]) -> Int {
+  claim (result == 0) == legs.all(leg => leg.volume is none)
+  claim (result == legs.sum(leg => leg.chapters.count())) == legs.all(leg => leg.volume is not none)
+
   legs.sum(leg => if leg.volume is none { 0 } else { leg.chapters.count() })
 }
 
@@ -81,6 +87,12 @@ pub fn volume_count(legs: [Leg]) -> Int {
 
 // The sections that a reader will turn to in the course of a leg.
 pub fn sections_for(volume: Volume, source: Source, chapters: Span) -> List<Section> {
+  claim every section: Section {
+    result.has(section) == (any chapter in chapters.first..=chapters.last {
+      volume.section_with(source, chapter) == section
+    })
+  }
+
   var sections = List<Section>()
   for chapter in chapters.first..=chapters.last {
     section = volume.section_with(source, chapter) else continue
