@@ -1,6 +1,7 @@
 import calls { CallError }
 import widgets/dialog
 import ./layout { Layout }
+import ./rules/catalog { Catalog }
 import ./screens/backup
 import ./screens/edition_form
 import ./screens/find
@@ -13,7 +14,15 @@ import ./screens/work_page
 import ./screens/work_table
 import ./state
 
+// What can't be undone, or makes missing pages count again, comes only after a yes to a question.
 claim before state.replace_all(_) { dialog.confirm returned true }
+claim before Catalog.forget_missing(_, _, _) { dialog.confirm returned true }
+claim before Catalog.delete_volume(_, _) { dialog.confirm returned true }
+claim before Catalog.delete_edition(_, _) { dialog.confirm returned true }
+claim before Catalog.delete_work(_, _) { dialog.confirm returned true }
+
+// No screen saves anything behind the catalog's back.
+claim never uses Storage.set except [state.change, state.replace_all, state.choose_script]
 
 view NotFound(error: CallError) at else in Layout {
   <title>"Not found · Otzar"</title>
