@@ -1,5 +1,6 @@
 // One row of a volume's or an edition's contents, as it's being typed.
 import ../rules/catalog { Catalog, Refusal }
+import ../rules/spans
 import ../rules/volumes { Contents, Section }
 import ../rules/works { WorkId }
 import ./typed
@@ -33,8 +34,18 @@ pub fn RowDraft.choose_main(edit self, main: WorkId?) {
   @margins.retain(work => work != main)
 }
 
+// Whether these are just the works that were chosen and the range that was typed.
+pub spec fn RowDraft.describes(self, contents: Contents) -> Bool {
+  @book == contents.book
+    and @main == contents.main
+    and @margins == contents.margins
+    and spans.read(@chapters) == contents.chapters
+}
+
 // `name` says which row this is, as in "section 2".
 pub fn RowDraft.contents(self, name: Str, library: Catalog) -> Contents {
+  claim if succeeds { @describes(result) }
+
   no_book = Refusal { reason: "Choose a book for {name}." }
   book = library.works.get(@book else fail no_book) else fail no_book
   whole = book.chapters() else fail no_book

@@ -1,5 +1,6 @@
 // A volume's description, as it's being typed.
 import ../rules/catalog { Catalog, Refusal, new_id }
+import ../rules/spans
 import ../rules/volumes { Condition, EditionId, Section, Volume, VolumeId }
 import ./row_draft { RowDraft }
 import ./typed
@@ -33,6 +34,14 @@ pub fn VolumeDraft.copy_of(volume: Volume) -> VolumeDraft {
 }
 
 pub fn VolumeDraft.finish(self, library: Catalog) -> Volume {
+  claim if succeeds { result.id == @id and result.sections.size == @rows.size }
+  claim if succeeds {
+    every i, row in @rows {
+      row.describes(result.sections[i].contents)
+        and spans.read(row.pages) == result.sections[i].pages
+    }
+  }
+
   shelf_mark = typed.required(@shelf_mark, "a shelf mark")
   edition = EditionId(@edition else fail Refusal { reason: "Choose an edition." })
   numbers = typed.span(@numbers, "its place in the set")
