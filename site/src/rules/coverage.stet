@@ -83,10 +83,6 @@ fn bands(chapters: Span, standing_of: pure fn(Int) -> Standing) -> List<Band> {
   for chapter in chapters.first..chapters.last + 1 {
     invariant found.is_empty() == (chapter == chapters.first)
     invariant found.is_empty() or divides(found, chapters.first, chapter - 1)
-    invariant every band in found { chapters.includes(band.chapters) }
-    invariant every band in found {
-      every done in band.chapters.first..=band.chapters.last { band.standing == standing_of(done) }
-    }
 
     standing = standing_of(chapter)
     if found.last()?.standing == standing {

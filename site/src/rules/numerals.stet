@@ -147,8 +147,6 @@ spec fn spells(text: [u8], number: Int) -> Bool {
 proof fn worths_add(start: Str, end: Str) {
   claim total_worth(start + end) == total_worth(start) + total_worth(end)
   claim if is_all_bare(start) and is_all_bare(end) { is_all_bare(start + end) }
-
-  utf8_chars_join(start, end)
 }
 
 proof fn tavs_add_up(count: Int) {
@@ -182,9 +180,5 @@ proof fn bare_has_numeral_bytes(text: Str) {
   claim if is_all_bare(text) { has_numeral_bytes(text) }
   decreases text.size
 
-  if is_all_bare(text) and text.size > 0 {
-    utf8_rest(text)
-    prove is_bare(utf8_point(text, 0))
-    bare_has_numeral_bytes(text[2..])
-  }
+  if is_all_bare(text) and text.size > 0 { bare_has_numeral_bytes(text[2..]) }
 }

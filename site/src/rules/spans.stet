@@ -94,14 +94,8 @@ proof fn dashes_between(first: Str, last: Str) {
 
   claim "{first}-{last}".cut('-') == (first, some(last))
 
-  prove first.bytes.find_bytes("–") is none
-  prove first.bytes.find_bytes("—") is none
-  prove first.bytes.find_bytes("־") is none
   prove last.bytes.find_bytes("–") is none
   prove appears_at("{first}–{last}", "–", first.size)
-  prove every at in 0..first.size { not appears_at("{first}–{last}", "–", at) }
   prove "{first}–{last}".bytes.find_bytes("–") == first.size
-  prove "{first}–{last}".replace("–", "-") == "{first}-{last}"
-  prove "{first}-{last}".bytes.find_bytes("—") is none
   prove "{first}-{last}".bytes.find_bytes("־") is none
 }
