@@ -83,7 +83,7 @@ pub Catalog is StandIn {
   }
 }
 
-// The checks never lock the librarian out of a catalog that the page has saved.
+// Those checks refuse no catalog that the methods can make.
 pub proof fn passes_its_own_checks(catalog: Catalog) {
   claim Catalog.from_stand_in(catalog.stand_in()) == catalog
 }
@@ -401,6 +401,10 @@ pub fn Catalog.reinstate(edit self, id: VolumeId) {
 }
 
 pub fn Catalog.delete_volume(edit self, id: VolumeId) {
+  claim differ_only_in(id, old self, self)
+  claim succeeds == ((old @volumes).get(id)?.is_withdrawn == true)
+  claim if fails { identical(self, old self) } else { not @volumes.has(id) }
+
   if not @stored(id).is_withdrawn { fail Refusal { reason: "It has to be withdrawn first." } }
   @volumes.retain((other, _) => other != id)
 }
