@@ -4,10 +4,11 @@ A catalog for a study library. It links books, commentaries, editions and bound 
 volumes that together cover a passage, and protects the only copy of any part. It's a web page with
 no server, written in Stet. Stet's pages are experimental, and this one was only tried in Chromium.
 
-    stet run --watch    # serves it at http://127.0.0.1:8080
-    stet test           # runs the tests, which need Node 22.15 or later and Chromium
-    stet prove          # proves the claims
-    stet release        # writes the site to site/dist
+    stet run --watch     # serves it at http://127.0.0.1:8080
+    stet test            # runs the tests, which need Node 22.15 or later and Chromium
+    stet test --scripts  # also drives the built site, with the scripts in test/
+    stet prove           # proves the claims
+    stet release         # writes the site to site/dist
 
 A host has to serve index.html for the page's other addresses, such as /volumes/20.
 
@@ -23,44 +24,75 @@ A host has to serve index.html for the page's other addresses, such as /volumes/
 - **Backup** downloads and restores the catalog, which is otherwise kept only in this browser. The
   first visit shows a sample library with made-up holdings. Start an empty one here.
 
+A link, Back or a reload asks before it leaves a changed form for a work, an edition or a volume.
+Cancel doesn't ask, and nor does the dialog for missing pages.
+
 ## The rules, and how each is checked
 
-These are proved for every input. The claims are in site/src/rules.
+These are proved for every input, of calls that return. The claims are in site/src/rules, and a few
+in site/src/drafts. No proof says what a screen draws, or which values it passes to a rule.
 
 - **A commentary is never held because its base text is.** A volume holds a chapter of a work only
   if one of its sections names that work and has that chapter. An undamaged section that names it
-  does count, as its main text or in its margins. A withdrawn volume holds nothing.
+  does count, as its main text or in its margins. A withdrawn volume holds nothing, and stays
+  withdrawn until it's put back. The volume form gives just the works and ranges that were entered.
 - **Missing pages never count as held.** A chapter is held only in a section where none of the
   missing pages could have had any of it. That relies on the chapters that the librarian read from
-  the pages on either side. Missing pages inside a section always cost it at least one chapter, and
-  a section with no pages left holds nothing, whatever she read.
+  the pages on either side, where those are in the same section. Missing pages inside a section
+  always cost it at least one chapter, and a section with no pages left holds nothing, whatever she
+  read.
+- **Recording missing pages changes just that run of pages,** and so does saying that they're back.
+  Every other volume, and this one's sections and other runs, stay as they were. Neither is refused
+  for a volume that's in the catalog. The library loses nothing outside the sections that the pages
+  were in. No other change alters a volume's missing pages, short of deleting its record.
 - **An answer is complete and true.** It accounts for each chapter of the request once, in order.
-  Each volume that's offered holds its whole range, and no volume holds any chapter of a gap.
-- **The lists before a withdrawal are exact.** One has every chapter that only this volume holds,
-  and the other every chapter of which it's a damaged only copy, as defined below. They have no
-  others.
+  Each volume that's offered holds its whole range, and no volume holds any chapter of a gap. The
+  count behind "all of this" is full just when there's no gap. The bars have each chapter once, and
+  mark it as an only copy or as one of several just when it is.
+- **The lists before a withdrawal or an edit are exact.** One has every chapter that the library
+  would no longer hold, and the other every chapter of which a damaged only copy would go, as
+  defined below. They have no others. Gathering a list into lines, one for each work on each book,
+  neither drops a chapter nor adds one.
 - **An only copy isn't lost unawares, whole or damaged.** A withdrawal or an edit leaves a volume
   with nothing of a chapter only if a whole copy remains, or that was agreed to. Nor does the
-  library stop holding a chapter unless that was agreed to. Agreeing to the exact lists is enough
-  for a withdrawal. No other change to the catalog loses a passage, except for recording missing
-  pages. Restoring a backup or starting over replaces the whole catalog, and comes only after a yes
-  to a question.
-- **A set's gaps are exact,** both its absent volumes and its absent passages.
+  library stop holding a chapter unless that was agreed to. No other change to the catalog loses a
+  passage, except for recording missing pages, restoring a backup and starting over.
+- **Agreeing to the exact lists is enough,** for a withdrawal, and for an edit that fits its works
+  and its edition and has a free shelf mark. An edit saves just what was described, and keeps the
+  volume's missing pages. Neither touches another record, nor changes anything if it's refused.
+- **Chapters sort by value.** A numeral that's accepted is worth what its digits say, or what its
+  Hebrew letters add up to. Every number and range reads back as it's written, in either script.
+  Only the value is kept, and by it rise the ranges of an answer, a bar or a line, the sections of
+  each book in a volume, and the volumes of a set.
+- **A set's gaps are exact,** both its absent volumes and its absent passages, and so are the lines
+  that they're gathered into. A set that's called complete lacks neither.
 - **The records agree.** Every range is within its book, every work that's listed for it is that
-  book or a commentary on it, and every volume has a place in an edition. A backup or a saved
-  catalog is checked for this as it's read.
+  book or a commentary on it, and every volume has a place in an edition. No two volumes on the
+  shelf have the same mark, in upper or lower case. A backup or a saved catalog is checked for all
+  this as it's read, and those checks pass any catalog that the page can make.
+
+Two more, in site/src/app.stet, cover every screen. They rely on Stet's experimental model of a
+page.
+
+- Restoring a backup, starting over, deleting a record and saying that pages are back each come only
+  after a yes to a question. That it's the right question is only tested.
+- The catalog is saved only by the two functions in state.stet that change it and replace it.
 
 These are only tested.
 
-- **Chapters sort by value.** Only the value is kept, and the ranges in an answer or a citation are
-  proved to rise. Reading digits and Hebrew letters is tested, for every number from 1 to 9,999, and
-  so is the order of the shelf list and of a volume's sections.
+- **The last step to the lines that the librarian ticks:** that the page draws each line, waits for
+  the tick, and passes on the lists that were ticked. For withdrawals and edits in generated
+  libraries, the text on the page and what's then saved are compared with a plain model.
 - **A chapter is never answered as a daf, nor a daf as a chapter.** That's tried on generated
-  requests in both languages. The rest of understanding a request, and reading the forms, is tested
-  too.
+  requests in both languages. The rest of understanding a request, and of reading the forms, is
+  tested too, as is which spellings count as numerals.
 - That an answer has the fewest changes of volume, and that damage costs no more chapters than it
   has to. Both are compared with plain models on generated inputs.
-- All that the page draws, including the bars, and that it passes on the lists that were ticked.
+- The order of the shelf list, which volumes are under "Handle with care", whether a bar calls a
+  chapter damaged or absent, and all else that the page draws.
+- Writing a catalog as text and reading it back, including one in the first release's format.
+- Downloading and restoring a backup of 2,000 volumes, and the question on leaving a form. Scripts
+  try both in the built site, in Chromium.
 - Two tabs at work at once. If both save within a few milliseconds, one change may be lost.
 
 With 2,000 volumes, a tenth of them damaged, the slowest screen took about a second to draw,
@@ -93,6 +125,10 @@ measured by hand. It took five seconds when every one of some 95 copies of each 
   books too.
 - A shelf mark is unique among the volumes on the shelf, so a replacement can take a withdrawn
   one's.
+- A backup or a saved catalog that breaks a rule is refused whole, and isn't mended by guesswork.
+  That includes one that was edited by hand to repeat a shelf mark or an id. If it's the saved one,
+  the page says so and shows the sample. Until the next change, it offers the saved text as a
+  download, to be mended and restored.
 
 ## The code
 
