@@ -76,7 +76,8 @@ page.
 
 - Restoring a backup, starting over, deleting a record and saying that pages are back each come only
   after a yes to a question. That it's the right question is only tested.
-- The catalog is saved only by the two functions in state.stet that change it and replace it.
+- Nothing is saved except by the three functions in state.stet that change the catalog, replace it
+  and choose the script.
 
 These are only tested.
 
