@@ -2,7 +2,7 @@
 // Downloads and restores backups in the built site, through the browser's real file chooser. The
 // question about a restore once vanished there while every page test passed.
 import assert from "node:assert/strict";
-import { readFileSync, readdirSync, rmSync, writeFileSync } from "node:fs";
+import { writeFileSync } from "node:fs";
 import { join } from "node:path";
 import { setTimeout as sleep } from "node:timers/promises";
 import { inBrowser, until } from "./support/browser.mjs";
@@ -25,14 +25,7 @@ function enlarged(sample, size) {
 }
 
 await inBrowser(async (tab, folder) => {
-  async function download() {
-    const downloads = join(folder, "downloads");
-    await tab.click("Download a backup");
-    const name = await until("a file", () => readdirSync(downloads).find((it) => it.endsWith(".json")));
-    const catalog = JSON.parse(readFileSync(join(downloads, name), "utf8"));
-    rmSync(join(downloads, name));
-    return catalog;
-  }
+  const download = async () => JSON.parse(await tab.download("Download a backup"));
 
   async function choose(text) {
     const file = join(folder, "backup.json");

@@ -81,15 +81,20 @@ class Tab {
   errors = [];
   #loads = 0;
   #chooser;
+  #downloaded;
 
-  constructor(send, origin) {
-    Object.assign(this, { send, origin });
+  constructor(send, origin, downloadPath) {
+    Object.assign(this, { send, origin, downloadPath });
   }
 
   hear(method, params) {
     if (method === "Page.loadEventFired") this.#loads += 1;
     if (method === "Page.fileChooserOpened") this.#chooser = params.backendNodeId;
     if (method === "Runtime.exceptionThrown") this.errors.push(params.exceptionDetails);
+    if (method === "Browser.downloadProgress" && params.state === "completed") {
+      this.#downloaded = params.guid;
+    }
+
     if (method === "Page.javascriptDialogOpening") {
       this.send("Page.handleJavaScriptDialog", { accept: this.agrees })
         .then(() => this.questions.push(params.message || params.type));
@@ -140,6 +145,14 @@ class Tab {
     }
   }
 
+  // A file appears before it's been written, so this waits for the browser's word.
+  async download(label) {
+    this.#downloaded = undefined;
+    await this.click(label);
+    const name = await until("the download", () => this.#downloaded);
+    return readFileSync(join(this.downloadPath, name), "utf8");
+  }
+
   async chooseFile(label, file) {
     this.#chooser = undefined;
     await this.click(label);
@@ -148,7 +161,7 @@ class Tab {
   }
 }
 
-// Gives `steps` a tab in a new profile, and a folder that has downloads/ in it.
+// Gives `steps` a tab in a new profile, and a folder for its own files.
 export async function inBrowser(steps) {
   const folder = mkdtempSync(join(tmpdir(), "otzar-"));
   const downloadPath = join(folder, "downloads");
@@ -156,11 +169,12 @@ export async function inBrowser(steps) {
   const server = await serve(process.env.SITE);
   const browser = new Chromium(join(folder, "profile"));
   try {
-    await browser.send("Browser.setDownloadBehavior", { behavior: "allow", downloadPath });
+    const downloads = { behavior: "allowAndName", downloadPath, eventsEnabled: true };
+    await browser.send("Browser.setDownloadBehavior", downloads);
     const { targetId } = await browser.send("Target.createTarget", { url: "about:blank" });
     const { sessionId } = await browser.send("Target.attachToTarget", { targetId, flatten: true });
     const send = (method, params) => browser.send(method, params, sessionId);
-    const tab = new Tab(send, `http://127.0.0.1:${server.address().port}`);
+    const tab = new Tab(send, `http://127.0.0.1:${server.address().port}`, downloadPath);
     browser.onEvent = (method, params) => tab.hear(method, params);
     await send("Page.enable");
     await send("Runtime.enable");
