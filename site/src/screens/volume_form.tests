@@ -166,3 +166,24 @@ test "a work that becomes the main text leaves the margins, and another book cle
   tab.type("Book", "Psalms")
   expect tab.count(css(".chip")) == 0 and tab.value("Chapters") == "1–150"
 }
+
+const mending = "Count these as held again"
+
+// C 1's Genesis has lost its last pages, so it's easy to take it for one that ends on p. 394.
+test "an edit that would make damaged chapters count as held has to be agreed to" {
+  tab = open_tab("/")
+  open_volume(tab, "C 1")
+  tab.click("Edit")
+  tab.type(in_row("Section 1", "Pages"), "1-394")
+  expect tab.is_disabled("Save")
+  expect tab.texts(css(".mended li")) == ["Ramban on Genesis 40–50"]
+
+  tab.click(mending)
+  tab.type(in_row("Section 1", "Chapters"), "1-45")
+  expect not tab.is_checked(mending) and tab.is_disabled("Save")
+
+  tab.click(mending)
+  tab.click("Save")
+  look_up(tab, "Ramban on Genesis 40-45")
+  expect legs(tab) == ["40–45: C 1"]
+}
