@@ -4,7 +4,7 @@ import json { Json }
 import unicode
 import ./editions { Edition }
 import ./losses { Losses }
-import ./volumes { Contents, EditionId, Lacuna, Volume, VolumeId, may_have_pages }
+import ./volumes { Contents, EditionId, Lacuna, Volume, VolumeId, is_mended, may_have_pages }
 import ./works { Passage, Source, Work, WorkId }
 
 // A record that has this id is a new one, and is given its own as it's saved.
@@ -45,6 +45,15 @@ pub type Catalog {
       if @volumes.get(id) is some(after) { after.missing == before.missing }
     }
   }
+
+  // What missing pages have taken from a volume counts again only on the librarian's word.
+  claim every method except [
+    save_volume,
+    record_missing,
+    forget_missing,
+    change_volume,
+    put_volume,
+  ] { mends_only(old self, self, []) }
 
   // A withdrawn volume comes back only by being put back.
   claim every method except [reinstate, change_volume, put_volume] {
@@ -133,6 +142,20 @@ spec fn keeps_last_pages(before: Catalog, after: Catalog, agreed: Losses) -> Boo
             or after.holds(source, chapter)
             or agreed.whole.any(passage => passage.has(source, chapter))
             or agreed.damaged.any(passage => passage.has(source, chapter))
+        }
+      }
+    }
+  }
+}
+
+// A chapter that a volume had lost pages of is whole there again only if that was agreed to. That
+// goes for a withdrawn volume too, since it may be put back.
+spec fn mends_only(before: Catalog, after: Catalog, agreed: [Passage]) -> Bool {
+  every id, volume in before.volumes {
+    every source: Source {
+      every chapter: Int {
+        if after.volumes.get(id) is some(kept) and is_mended(volume, kept, source, chapter) {
+          agreed.any(passage => passage.has(source, chapter))
         }
       }
     }
@@ -317,6 +340,7 @@ pub fn Catalog.save_volume(edit self, take volume: Volume, agreed: Losses = Loss
   require volume.has_distinct_lacunae()
   claim loses_only(old self, self, agreed.whole)
   claim keeps_last_pages(old self, self, agreed)
+  claim mends_only(old self, self, [])
   claim if fails { identical(self, old self) } else { differ_only_in(result, old self, self) }
   claim if succeeds { Int(volume.id) == new_id or (old @volumes).has(volume.id) }
 

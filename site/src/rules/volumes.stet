@@ -265,6 +265,13 @@ pub spec fn may_have_pages(volume: Volume, source: Source, chapter: Int) -> Bool
     })
 }
 
+// Whether a chapter that missing pages had spoiled would be held, with the volume on the shelf.
+pub spec fn is_mended(before: Volume, after: Volume, source: Source, chapter: Int) -> Bool {
+  before.prints(source, chapter)
+    and not Volume { ..before, is_withdrawn: false }.holds(source, chapter)
+    and Volume { ..after, is_withdrawn: false }.holds(source, chapter)
+}
+
 // Suppose that some of a chapter was really on these pages. Then what the librarian sees before
 // them can't be a later chapter, and what she sees after them can't be an earlier one. A page
 // outside the section shows nothing, since a commentary that's bound after its text starts over.
