@@ -14,7 +14,7 @@ import ./screens/work_page
 import ./screens/work_table
 import ./state
 
-// What can't be undone, or makes missing pages count again, comes only after a yes to a question.
+// What can't be undone, or says that missing pages are back, comes only after a yes to a question.
 claim before state.replace_all(_) { dialog.confirm returned true }
 claim before Catalog.forget_missing(_, _, _) { dialog.confirm returned true }
 claim before Catalog.delete_volume(_, _) { dialog.confirm returned true }

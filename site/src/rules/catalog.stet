@@ -335,12 +335,18 @@ pub fn Catalog.delete_edition(edit self, id: EditionId) {
 }
 
 // Saves a volume's description. One that's already here keeps its missing pages and stays withdrawn
-// or not, so that a form that was opened earlier can't undo those.
-pub fn Catalog.save_volume(edit self, take volume: Volume, agreed: Losses = Losses {}) -> VolumeId {
+// or not, so that a form that was opened earlier can't undo those. `mended` has the damaged
+// passages that the librarian has agreed to count as whole.
+pub fn Catalog.save_volume(
+  edit self,
+  take volume: Volume,
+  agreed: Losses = Losses {},
+  mended: [Passage] = [],
+) -> VolumeId {
   require volume.has_distinct_lacunae()
   claim loses_only(old self, self, agreed.whole)
   claim keeps_last_pages(old self, self, agreed)
-  claim mends_only(old self, self, [])
+  claim mends_only(old self, self, mended)
   claim if fails { identical(self, old self) } else { differ_only_in(result, old self, self) }
   claim if succeeds { Int(volume.id) == new_id or (old @volumes).has(volume.id) }
 
@@ -355,16 +361,21 @@ pub fn Catalog.save_volume(edit self, take volume: Volume, agreed: Losses = Loss
   // So is a sound edit, once the exact lists have been agreed to.
   claim if (old @volumes).get(volume.id) is some(before) {
     after = Volume { ..volume, missing: before.missing, is_withdrawn: before.is_withdrawn }
+    is_agreed =
+      agreed == (old self).lost_by_saving(volume) and mended == (old self).mended_by_saving(volume)
+
     (if succeeds { result == volume.id and @volumes.get(result) == after })
-      and (if (old self).has_room_for(after) and agreed == (old self).lost_by_saving(volume) {
-        succeeds
-      })
+      and (if (old self).has_room_for(after) and is_agreed { succeeds })
   }
 
   if Int(volume.id) == new_id {
     id = VolumeId(@last_id + 1)
     @put_volume(Volume { ..volume, id })
     return id
+  }
+
+  if not @mended_by_saving(volume).all(passage => mended.has(passage)) {
+    fail Refusal { reason: "More damaged passages would count as held than were listed." }
   }
 
   @change_volume(@as_described(volume), agreed)
@@ -390,6 +401,21 @@ pub fn Catalog.lost_by_saving(self, volume: Volume) -> Losses {
 
   if Int(volume.id) == new_id { return Losses {} }
   @lost_by(@as_described(volume))
+}
+
+// The damaged passages that a new description would put outside the volume's missing pages.
+pub fn Catalog.mended_by_saving(self, volume: Volume) -> List<Passage> {
+  claim if @volumes.get(volume.id) is some(before) {
+    after = Volume { ..before, sections: volume.sections }
+    every source: Source {
+      every chapter: Int {
+        result.any(it => it.has(source, chapter)) == is_mended(before, after, source, chapter)
+      }
+    }
+  }
+
+  stored = @volumes.get(volume.id) else return []
+  stored.mended_in(Volume { ..stored, sections: volume.sections })
 }
 
 fn Catalog.as_described(self, volume: Volume) -> Volume {

@@ -198,3 +198,17 @@ test "a run of missing pages is corrected or found without touching another, or 
   catalog.forget_missing(id, early.id)
   expect catalog.volumes[id].missing == [late] and catalog.volumes[twin].missing == [early]
 }
+
+test "an edit makes a damaged chapter whole only by agreement, even in a withdrawn volume" {
+  var catalog = small_catalog()
+  (id, _) = (catalog.save_volume(new_volume("A")), catalog.save_volume(new_volume("B")))
+  catalog.record_missing(id, lacuna(span(5, 6)))
+  if each(false, true) { catalog.withdraw(id, Losses {}) }
+
+  // Dividing the section confines the damage to its first half.
+  halves = Volume { ..new_volume("A"), id, sections: [section(span(1, 25)), section(span(26, 50))] }
+  second_half = [Passage { source: genesis_text, chapters: span(26, 50) }]
+  expect catalog.mended_by_saving(halves) == second_half
+  expect catalog.save_volume(halves) fails Refusal { .. }
+  expect catalog.save_volume(halves, mended: second_half) == id
+}

@@ -265,6 +265,34 @@ pub spec fn may_have_pages(volume: Volume, source: Source, chapter: Int) -> Bool
     })
 }
 
+// The passages that are damaged in this volume, and whole in another description of it.
+pub fn Volume.mended_in(self, other: Volume) -> List<Passage> {
+  claim every source: Source {
+    every chapter: Int {
+      result.any(it => it.has(source, chapter)) == is_mended(self, other, source, chapter)
+    }
+  }
+
+  (before, after) = (Volume { ..self, is_withdrawn: false }, Volume { ..other, is_withdrawn: false })
+  before.sources().flat_map(source => mended_from(source, before, after))
+}
+
+fn mended_from(source: Source, before: Volume, after: Volume) -> List<Passage> {
+  claim every passage in result { passage.source == source }
+  claim every chapter: Int {
+    spec is_damaged = before.prints(source, chapter) and not before.holds(source, chapter)
+    result.any(it => it.has(source, chapter)) == (is_damaged and after.holds(source, chapter))
+  }
+
+  extent = before.extent(source) else return []
+  runs = extent.runs_where(chapter => {
+    is_damaged = before.prints(source, chapter) and not before.holds(source, chapter)
+    is_damaged and after.holds(source, chapter)
+  })
+
+  runs.map(chapters => Passage { source, chapters })
+}
+
 // Whether a chapter that missing pages had spoiled would be held, with the volume on the shelf.
 pub spec fn is_mended(before: Volume, after: Volume, source: Source, chapter: Int) -> Bool {
   before.prints(source, chapter)

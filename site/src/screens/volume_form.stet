@@ -4,9 +4,11 @@ import ../drafts/volume_draft { VolumeDraft }
 import ../layout { Layout }
 import ../parts/contents_fields { ContentsFields }
 import ../parts/forms { Agreement, LeavingGuard, Problem }
+import ../parts/names { PassageList }
 import ../parts/no_record { NoRecord }
 import ../rules/losses { Losses }
 import ../rules/volumes { Condition, VolumeId }
+import ../rules/works { Passage }
 import ../state
 
 // `like` is a volume that this is another copy of.
@@ -31,13 +33,17 @@ view EditVolume(id: Int) at "/volumes/{id}/edit" in Layout {
 view VolumeForm(heading: Str, initial: VolumeDraft, back: Href) {
   var draft = initial
   var agreed = Losses {}
+  var agreed_whole: List<Passage> = []
   var problem = ""
   live lost = state.library.lost_by_saving(@draft.finish(state.library)) catch _ { Losses {} }
+  live mended = state.library.mended_by_saving(@draft.finish(state.library)) catch _ { [] }
+  live awaits_a_tick = (not @lost.is_empty() and @agreed != @lost)
+    or (not @mended.is_empty() and @agreed_whole != @mended)
 
   fn save() {
     {
-      (volume, listed) = (@draft.finish(state.library), copy @agreed)
-      id = state.change(library => library.save_volume(volume, agreed: listed))
+      (volume, listed, whole) = (@draft.finish(state.library), copy @agreed, copy @agreed_whole)
+      id = state.change(library => library.save_volume(volume, agreed: listed, mended: whole))
       router.replace("/volumes/{Int(id)}")
     } catch refusal {
       @problem = refusal.reason
@@ -64,12 +70,29 @@ view VolumeForm(heading: Str, initial: VolumeDraft, back: Href) {
       </div>
     }
 
+    if not @mended.is_empty() { <Mending mended={@mended} agreed={edit @agreed_whole}/> }
     <Problem reason={@problem}/>
     <footer>
       <button type="button" on.click={router.return_to(back)}>"Cancel"</button>
-      <button class="primary" disabled={not @lost.is_empty() and @agreed != @lost}>"Save"</button>
+      <button class="primary" disabled={@awaits_a_tick}>"Save"</button>
     </footer>
   </form>
+}
+
+view Mending(mended: List<Passage>, edit agreed: List<Passage>) {
+  <div class="mended stack">
+    <strong>"These have pages missing, but after this change they would count as held:"</strong>
+    <PassageList passages={mended} is_linked={false}/>
+    <p>"A section's pages have to include those that are missing from it."</p>
+    <label>
+      <input
+        type="checkbox"
+        checked={@agreed == mended}
+        on.change={@agreed = if checked { mended } else { [] }}
+      />
+      "Count these as held again"
+    </label>
+  </div>
 }
 
 view Description(edit draft: VolumeDraft) {
