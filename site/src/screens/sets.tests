@@ -1,5 +1,5 @@
 import test_tabs { css, in_row, open_tab }
-import ../steps { withdraw_spare }
+import ../steps { record_missing, withdraw_spare }
 
 with test_tabs
 
@@ -44,4 +44,15 @@ test "a gap leads to the form that fills it" {
   // The commentary wasn't named, so the set still lacks it.
   tab.click("Sets")
   expect tab.texts(css("article:last-child li")) == ["Mishnah Berurah on Orach Chayim 345–428"]
+}
+
+test "a set isn't complete while pages are missing from a part that its edition doesn't list" {
+  tab = open_tab("/sets")
+  tab.click("Edit Vilna Talmud")
+  tab.click("Remove section 2")
+  tab.click("Save")
+  record_missing(tab, "T 2", "101-102")
+  tab.click("Sets")
+  expect tab.texts(in_row("Vilna Talmud", css(".status"))) == ["Has every volume, but lacks pages"]
+  expect tab.texts(in_row("Vilna Talmud", css("li"))) == ["Shabbat 2–157 (Shabbat, Rashi, Tosafot)"]
 }
