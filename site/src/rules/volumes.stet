@@ -273,7 +273,8 @@ pub fn Volume.mended_in(self, other: Volume) -> List<Passage> {
     }
   }
 
-  (before, after) = (Volume { ..self, is_withdrawn: false }, Volume { ..other, is_withdrawn: false })
+  (before, after) =
+    (Volume { ..self, is_withdrawn: false }, Volume { ..other, is_withdrawn: false })
   before.sources().flat_map(source => mended_from(source, before, after))
 }
 
