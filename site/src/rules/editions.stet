@@ -105,6 +105,15 @@ pub fn Edition.has_gaps(self, volumes: [Volume]) -> Bool {
     }
   }
 
+  // However little the edition lists, missing pages are a gap unless the set has another copy.
+  claim every source: Source {
+    every chapter: Int {
+      if not result and (any volume in @shelved(volumes) { volume.prints(source, chapter) }) {
+        any volume in volumes { volume.edition == @id and volume.holds(source, chapter) }
+      }
+    }
+  }
+
   is_damaged = @shelved(volumes).any(volume => not volume.missing.is_empty())
   if not @absent_numbers(volumes).is_empty() { return true }
 
