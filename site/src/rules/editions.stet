@@ -1,5 +1,6 @@
 // Editions, and the gaps in the library's set of each.
 import json { Json }
+import ./lists
 import ./numerals { Number }
 import ./spans { Span }
 import ./volumes { Contents, EditionId, Volume }
@@ -46,21 +47,42 @@ pub fn Edition.absent_numbers(self, volumes: [Volume]) -> List<Span> {
   @numbers().runs_where(number => not set.any(volume => volume.numbers.has(number)))
 }
 
-// What a complete set has, and the library's doesn't. Other editions don't fill these gaps.
+// What a complete set has, and the library's doesn't. Other editions don't fill these gaps. The
+// edition's list may be partial, so what its volumes were printed with belongs in the set too.
 pub fn Edition.absent_passages(self, volumes: [Volume]) -> List<Passage> {
   claim every source: Source {
     every chapter: Int {
-      spec belongs = any part in @contents { part.prints(source) and part.chapters.has(chapter) }
+      spec is_listed = any part in @contents { part.prints(source) and part.chapters.has(chapter) }
+      spec is_printed = any volume in @shelved(volumes) { volume.prints(source, chapter) }
       spec is_there = any volume in volumes {
         volume.edition == @id and volume.holds(source, chapter)
       }
 
-      result.any(it => it.has(source, chapter)) == (belongs and not is_there)
+      result.any(it => it.has(source, chapter)) == ((is_listed or is_printed) and not is_there)
     }
   }
 
   set = @shelved(volumes)
-  @contents.flat_map(part => lacking_from(set, part))
+  @parts_to_check(set).flat_map(part => lacking_from(set, part))
+}
+
+// A volume that has all its pages holds what it was printed with, so only the others are added.
+fn Edition.parts_to_check(self, set: [Volume]) -> List<Contents> {
+  claim every source: Source {
+    every chapter: Int {
+      spec is_listed = any part in @contents { part.prints(source) and part.chapters.has(chapter) }
+      spec is_in_torn = any volume in set {
+        not volume.missing.is_empty() and volume.prints(source, chapter)
+      }
+
+      (any part in result { part.prints(source) and part.chapters.has(chapter) })
+        == (is_listed or is_in_torn)
+    }
+  }
+
+  torn = set.filter(volume => not volume.missing.is_empty())
+  printed = torn.flat_map(volume => volume.sections).map(section => section.contents)
+  lists.without_repeats(@contents + printed)
 }
 
 fn lacking_from(set: [Volume], part: Contents) -> List<Passage> {
@@ -118,7 +140,7 @@ pub fn Edition.has_gaps(self, volumes: [Volume]) -> Bool {
   if not @absent_numbers(volumes).is_empty() { return true }
 
   // If nobody has said what the set should have, any missing page may be a gap.
-  if @contents.is_empty() { is_damaged } else { not @absent_passages(volumes).is_empty() }
+  (@contents.is_empty() and is_damaged) or not @absent_passages(volumes).is_empty()
 }
 
 // A place on a set's shelf. With no volume, it's a gap.
