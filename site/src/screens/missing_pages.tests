@@ -73,3 +73,14 @@ test "mistakes are explained, and nothing is saved" {
   tab.click("Cancel")
   expect tab.is_visible("None are recorded.")
 }
+
+test "saying that pages are back doesn't bring back others that were added to their run meanwhile" {
+  (first, second) = (open_tab("/volumes/20"), open_tab("/volumes/20"))
+  first.click("Found pp. 115–136")
+  second.click("Edit pp. 115–136")
+  second.type("Pages", "115-300")
+  second.click("Save")
+
+  first.click("They're back")
+  expect first.texts(css(".missing li strong")) == ["pp. 115–300"]
+}

@@ -187,3 +187,20 @@ test "an edit that would make damaged chapters count as held has to be agreed to
   look_up(tab, "Ramban on Genesis 40-45")
   expect legs(tab) == ["40–45: C 1"]
 }
+
+test "a form that was opened earlier doesn't undo a correction from another tab" {
+  (first, second) = (open_tab("/"), open_tab("/"))
+  for tab in [first, second] {
+    open_volume(tab, "E 1")
+    tab.click("Edit")
+  }
+
+  second.click("Remove: Radak")
+  second.click("I accept the loss of these passages")
+  second.click("Save")
+
+  first.type("Condition", "Worn")
+  first.click("Save")
+  look_up(second, "Radak on Psalms 1")
+  expect legs(second) == ["1: Not held"]
+}
