@@ -1,4 +1,5 @@
-import test_tabs { BrowserTab, open_tab }
+import test_tabs { BrowserTab, open_tab, role }
+import ../steps { saved_catalog }
 
 with test_tabs
 
@@ -79,4 +80,47 @@ test "a form whose Save was refused still asks" {
   tab.click("Save")
   tab.click("Backup")
   expect tab.browser_messages() == [question] and tab.value("Shelf mark") == "A 2"
+}
+
+// Each way to correct a record, with two of its fields and something to type in each.
+data Editor { address: Str, opener: Str, entries: [(Str, Str); 2] }
+
+const editors = [
+  Editor {
+    address: "/works/12",
+    opener: "Edit",
+    entries: [("Author", "S"), ("English title", "R")],
+  },
+  Editor {
+    address: "/sets",
+    opener: "Edit Mikraot Gedolot",
+    entries: [("Title", "G"), ("Place and year", "Vilna")],
+  },
+  Editor {
+    address: "/volumes/20",
+    opener: "Edit",
+    entries: [("Shelf mark", "A 9"), ("Number in the set", "4")],
+  },
+  Editor {
+    address: "/volumes/20",
+    opener: "Edit pp. 115–136",
+    entries: [("Note", "Torn"), ("Pages", "115-300")],
+  },
+]
+
+test "of two tabs that correct one record, the later is told, and keeps what it typed" {
+  set_time_limit(5m)
+  editor = editors[each(0..editors.size)]
+  (later, sooner) = (open_tab(editor.address), open_tab(editor.address))
+  for (tab, (field, text)) in [(later, editor.entries[0]), (sooner, editor.entries[1])] {
+    tab.click(editor.opener)
+    tab.type(field, text)
+  }
+
+  sooner.click("Save")
+  corrected = saved_catalog(sooner)
+  later.click("Save")
+  expect saved_catalog(later) == corrected
+  expect later.has_text(role(:alert), "has been changed in another tab")
+  expect later.value(editor.entries[0].0) == editor.entries[0].1
 }
