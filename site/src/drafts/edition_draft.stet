@@ -4,6 +4,7 @@ import ../rules/editions { Edition }
 import ../rules/numerals
 import ../rules/volumes { Contents, EditionId }
 import ./row_draft { RowDraft }
+import ./stale
 import ./typed
 
 pub data EditionDraft {
@@ -19,6 +20,10 @@ pub fn EditionDraft.from(edition: Edition) -> EditionDraft {
   Edition { id, title, hebrew_title, imprint, volume_count, contents } = edition
   rows = List.filled_by(contents.size, i => RowDraft.from(i, contents[i]))
   EditionDraft { id, title, hebrew_title, imprint, volume_count: "{volume_count}", rows }
+}
+
+pub fn EditionDraft.check_current(self, library: Catalog) {
+  if library.editions.get(@id) is some(edition) { stale.check(self, EditionDraft.from(edition)) }
 }
 
 pub fn EditionDraft.finish(self, library: Catalog) -> Edition {

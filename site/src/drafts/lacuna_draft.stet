@@ -1,10 +1,11 @@
 // A run of missing pages, as it's being typed.
-import ../rules/catalog { Refusal }
+import ../rules/catalog { Catalog, Refusal }
 import ../rules/lists
 import ../rules/numerals
 import ../rules/spans { Span }
-import ../rules/volumes { Lacuna, Landmark, Section, Volume }
+import ../rules/volumes { Lacuna, Landmark, Section, Volume, VolumeId }
 import ../rules/works { WorkId }
+import ./stale
 import ./typed
 
 // Which chapter has this book reached on this page?
@@ -23,6 +24,16 @@ pub fn LacunaDraft.from(lacuna: Lacuna) -> LacunaDraft {
   draft.answer(lacuna.before, lacuna.pages.first - 1)
   draft.answer(lacuna.after, lacuna.pages.last + 1)
   draft
+}
+
+// A run that isn't in the volume is either a new one, or has been found meanwhile.
+pub fn LacunaDraft.check_current(self, library: Catalog, id: VolumeId) {
+  volume = library.volumes.get(id) else return
+  if volume.missing.first_where(lacuna => lacuna.id == @id) is some(recorded) {
+    stale.check(self, LacunaDraft.from(recorded))
+  } else {
+    stale.check(self, LacunaDraft { id: @id })
+  }
 }
 
 fn LacunaDraft.answer(edit self, landmarks: [Landmark], page: Int) {

@@ -3,6 +3,7 @@ import ../rules/catalog { Catalog, Refusal, new_id }
 import ../rules/spans
 import ../rules/volumes { Condition, EditionId, Section, Volume, VolumeId }
 import ./row_draft { RowDraft }
+import ./stale
 import ./typed
 
 pub data VolumeDraft {
@@ -31,6 +32,10 @@ pub fn VolumeDraft.from(volume: Volume) -> VolumeDraft {
 // Another copy has the same contents, and none of the first one's wear.
 pub fn VolumeDraft.copy_of(volume: Volume) -> VolumeDraft {
   VolumeDraft { ..VolumeDraft.from(volume), id: VolumeId(new_id), shelf_mark: "", condition: :good }
+}
+
+pub fn VolumeDraft.check_current(self, library: Catalog) {
+  if library.volumes.get(@id) is some(volume) { stale.check(self, VolumeDraft.from(volume)) }
 }
 
 pub fn VolumeDraft.finish(self, library: Catalog) -> Volume {

@@ -4,6 +4,7 @@ import unicode
 import ../rules/catalog { Catalog, Refusal, new_id }
 import ../rules/numerals
 import ../rules/works { Kind, Unit, Work, WorkId }
+import ./stale
 import ./typed
 
 pub data WorkDraft {
@@ -29,6 +30,10 @@ pub fn WorkDraft.from(work: Work) -> WorkDraft {
     }
     :commentary(books) => WorkDraft { ..named, is_commentary: true, books }
   }
+}
+
+pub fn WorkDraft.check_current(self, library: Catalog) {
+  if library.works.get(@id) is some(work) { stale.check(self, WorkDraft.from(work)) }
 }
 
 pub fn WorkDraft.finish(self, library: Catalog) -> Work {

@@ -485,18 +485,22 @@ pub fn Catalog.record_missing(edit self, id: VolumeId, lacuna: Lacuna) {
   @put_volume(@stored(id).with_lacuna(lacuna))
 }
 
-// For pages that have been found or replaced.
-pub fn Catalog.forget_missing(edit self, id: VolumeId, lacuna_id: Int) {
-  claim succeeds == (old @volumes).has(id)
+// For pages that have been found or replaced. `found` is the run as the librarian was shown it.
+pub fn Catalog.forget_missing(edit self, id: VolumeId, found: Lacuna) {
+  claim succeeds == ((old @volumes).get(id) is some(before) and before.missing.has(found))
   claim if fails { identical(self, old self) }
   claim differ_only_in(id, old self, self)
-  claim if (old @volumes).get(id) is some(before) {
+  claim if succeeds and (old @volumes).get(id) is some(before) {
     @volumes.get(id) is some(after)
-      and (every lacuna in after.missing { lacuna.id != lacuna_id })
-      and differ_only_in_lacuna(lacuna_id, before, after)
+      and (every lacuna in after.missing { lacuna.id != found.id })
+      and differ_only_in_lacuna(found.id, before, after)
   }
 
-  @put_volume(@stored(id).without_lacuna(lacuna_id))
+  if not @stored(id).missing.has(found) {
+    fail Refusal { reason: "That run of pages has been changed in another tab." }
+  }
+
+  @put_volume(@stored(id).without_lacuna(found.id))
 }
 
 fn Catalog.stored(self, id: VolumeId) -> read Volume {

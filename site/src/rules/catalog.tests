@@ -88,7 +88,7 @@ test "an earlier description doesn't bring back missing pages or a withdrawn vol
   _ = catalog.save_volume(earlier)
   expect not catalog.holds(genesis_text, 1) and catalog.holds(genesis_text, 2)
 
-  catalog.forget_missing(earlier.id, 5)
+  catalog.forget_missing(earlier.id, lacuna(span(5, 6), before: 1, after: 1))
   expect catalog.holds(genesis_text, 1)
 
   text = Passage { source: genesis_text, chapters: span(1, 50) }
@@ -195,7 +195,8 @@ test "a run of missing pages is corrected or found without touching another, or 
   catalog.record_missing(id, corrected)
   expect catalog.volumes[id] == Volume { ..new_volume("A"), id, missing: [late, corrected] }
 
-  catalog.forget_missing(id, early.id)
+  expect catalog.forget_missing(id, early) fails Refusal { .. }
+  catalog.forget_missing(id, corrected)
   expect catalog.volumes[id].missing == [late] and catalog.volumes[twin].missing == [early]
 }
 

@@ -22,13 +22,18 @@ view EditEdition(id: Int) at "/sets/{id}/edit" in Layout {
 }
 
 view EditionForm(heading: Str, initial: EditionDraft) {
+  var opened = initial
   var draft = initial
   var problem = ""
 
   fn save() {
     {
-      edition = @draft.finish(state.library)
-      _ = state.change(library => library.save_edition(edition))
+      (edition, seen) = (@draft.finish(state.library), copy @opened)
+      _ = state.change(library => {
+        seen.check_current(library)
+        library.save_edition(edition)
+      })
+
       router.replace("/sets")
     } catch refusal {
       @problem = refusal.reason
@@ -49,7 +54,7 @@ view EditionForm(heading: Str, initial: EditionDraft) {
   }
 
   <title>"{heading} · Otzar"</title>
-  <LeavingGuard has_changes={@draft != initial}/>
+  <LeavingGuard has_changes={@draft != @opened}/>
   <form class="record" on.submit={save()} on.input={@problem = ""}>
     <h1>{heading}</h1>
     <div class="fields">

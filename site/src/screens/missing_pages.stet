@@ -83,8 +83,7 @@ action mark_found(id: VolumeId, lacuna: Lacuna) {
     return
   }
 
-  lacuna_id = lacuna.id
-  state.change(library => library.forget_missing(id, lacuna_id)) catch refusal {
+  state.change(library => library.forget_missing(id, lacuna)) catch refusal {
     toasts.show(refusal.reason, kind: :error)
   }
 }
@@ -96,8 +95,12 @@ view LacunaForm(volume: Volume, initial: LacunaDraft, on.close) {
 
   fn save() {
     {
-      (id, lacuna) = (volume.id, @draft.finish(volume))
-      state.change(library => library.record_missing(id, lacuna))
+      (id, lacuna, seen) = (volume.id, @draft.finish(volume), copy initial)
+      state.change(library => {
+        seen.check_current(library, id)
+        library.record_missing(id, lacuna)
+      })
+
       on.close()
     } catch refusal {
       @problem = refusal.reason

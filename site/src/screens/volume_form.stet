@@ -31,6 +31,7 @@ view EditVolume(id: Int) at "/volumes/{id}/edit" in Layout {
 }
 
 view VolumeForm(heading: Str, initial: VolumeDraft, back: Href) {
+  var opened = initial
   var draft = initial
   var agreed = Losses {}
   var agreed_whole: List<Passage> = []
@@ -43,7 +44,12 @@ view VolumeForm(heading: Str, initial: VolumeDraft, back: Href) {
   fn save() {
     {
       (volume, listed, whole) = (@draft.finish(state.library), copy @agreed, copy @agreed_whole)
-      id = state.change(library => library.save_volume(volume, agreed: listed, mended: whole))
+      seen = copy @opened
+      id = state.change(library => {
+        seen.check_current(library)
+        library.save_volume(volume, agreed: listed, mended: whole)
+      })
+
       router.replace("/volumes/{Int(id)}")
     } catch refusal {
       @problem = refusal.reason
@@ -51,7 +57,7 @@ view VolumeForm(heading: Str, initial: VolumeDraft, back: Href) {
   }
 
   <title>"{heading} · Otzar"</title>
-  <LeavingGuard has_changes={@draft != initial}/>
+  <LeavingGuard has_changes={@draft != @opened}/>
   <form class="record" on.submit={save()} on.input={@problem = ""}>
     <h1>{heading}</h1>
     <Description draft={edit @draft}/>

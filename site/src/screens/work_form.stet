@@ -23,14 +23,19 @@ view EditWork(id: Int) at "/works/{id}/edit" in Layout {
 }
 
 view WorkForm(heading: Str, initial: WorkDraft, back: Href) {
+  var opened = initial
   var draft = initial
   var problem = ""
   live is_new = Int(initial.id) == new_id
 
   fn save() {
     {
-      work = @draft.finish(state.library)
-      id = state.change(library => library.save_work(work))
+      (work, seen) = (@draft.finish(state.library), copy @opened)
+      id = state.change(library => {
+        seen.check_current(library)
+        library.save_work(work)
+      })
+
       router.replace("/works/{Int(id)}")
     } catch refusal {
       @problem = refusal.reason
@@ -51,7 +56,7 @@ view WorkForm(heading: Str, initial: WorkDraft, back: Href) {
   }
 
   <title>"{heading} · Otzar"</title>
-  <LeavingGuard has_changes={@draft != initial}/>
+  <LeavingGuard has_changes={@draft != @opened}/>
   <form class="record" on.submit={save()} on.input={@problem = ""}>
     <h1>{heading}</h1>
     <Titles draft={edit @draft}/>
