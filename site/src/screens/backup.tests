@@ -98,3 +98,19 @@ test "a catalog with a repeated shelf mark isn't used, but can be downloaded, me
   tab.click("Replace")
   expect tab.count(role(:alert)) == 0 and tab.stored(:unsent, "catalog") == sound
 }
+
+fn open_unreadable(address: Str) -> BrowserTab {
+  tab = open_tab("/")
+  tab.store(:unsent, "catalog", "years of work")
+  tab.visit(address)
+  tab
+}
+
+test "a change to the sample doesn't take the place of a catalog that can't be read" {
+  tab = open_unreadable("/")
+  withdraw_spare(tab, "T 1b")
+  tab.reload()
+  expect tab.is_visible("Download what was saved")
+  tab.click("Download what was saved")
+  expect tab.downloads()[0].text() == "years of work"
+}
