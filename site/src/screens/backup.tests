@@ -114,3 +114,43 @@ test "a change to the sample doesn't take the place of a catalog that can't be r
   tab.click("Download what was saved")
   expect tab.downloads()[0].text() == "years of work"
 }
+
+// Each thing that the sample's screens can save, as what to type and then what to press.
+data Change { address: Str, entries: List<(Text, Text)> = [], buttons: List<Text> = ["Save"] }
+
+const changes = [
+  Change { address: "/works/new", entries: [("English title", "Ruth"), ("Numbered", "4")] },
+  Change { address: "/works/12/edit", entries: [("Author", "S")] },
+  Change { address: "/sets/new", entries: [("Title", "Megillot")] },
+  Change { address: "/sets/19/edit", entries: [("Title", "G")] },
+  Change { address: "/volumes/new?like=20", entries: [("Shelf mark", "A 9")] },
+  Change { address: "/volumes/20/edit", entries: [("Shelf mark", "A 9")] },
+  Change { address: "/volumes/20", buttons: ["Edit pp. 115–136", "Save"] },
+  Change { address: "/volumes/20", buttons: ["Found pp. 115–136", "They're back"] },
+  Change { address: "/volumes/38", buttons: ["Withdraw…", "Withdraw"] },
+]
+
+test "while the saved catalog can't be read, every change is refused with the reason" {
+  set_time_limit(5m)
+  change = changes[each(0..changes.size)]
+  tab = open_unreadable(change.address)
+  for (field, text) in change.entries { tab.type(field, text) }
+  for button in change.buttons { tab.click(button) }
+  expect tab.stored(:unsent, "catalog") == "years of work"
+  expect tab.has_text(css("body"), "Nothing can be changed until")
+}
+
+test "a catalog that can't be read goes only by a question that names it" {
+  tab = open_unreadable("/")
+  expect not tab.is_visible("start your own")
+  tab.click("Backup")
+  expect tab.is_disabled("Download a backup")
+
+  tab.click("Start an empty catalog")
+  expect tab.is_visible(
+    "The saved catalog that couldn't be read will be replaced by 0 works, 0 editions and 0 volumes."
+  )
+
+  tab.click("Replace")
+  expect tab.count(role(:alert)) == 0 and not tab.is_disabled("Download a backup")
+}
