@@ -25,8 +25,15 @@ pub fn saved_text() -> Text { Storage.get(:unsent, "catalog") else "" }
 
 pub fn choose_script(chosen: Script) { @preferences.set(Preferences { script: chosen }) }
 
-// Makes a change to the newest catalog that any tab has saved.
+// Makes a change to the newest catalog that any tab has saved. If that can't be read, the change
+// would be to the sample, which would then be saved in its place.
 pub fn change<R: Owned>(make_change: pure fn(edit Catalog) -> R fails Refusal) -> R fails Refusal {
+  if @is_unreadable {
+    fail Refusal {
+      reason: "The saved catalog couldn't be read. Nothing can be changed until you restore a backup or start over.",
+    }
+  }
+
   @saved.change((edit newest) => make_change(edit newest))
 }
 

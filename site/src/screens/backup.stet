@@ -43,7 +43,7 @@ view Backup() at "/backup" in Layout {
       <h2>"Keep a copy"</h2>
       <p>"The catalog is kept only in this browser, and clearing the browser's data erases it."</p>
       <div class="row">
-        <button class="primary" on.click={download()}>
+        <button class="primary" disabled={state.is_unreadable} on.click={download()}>
           <Icon name={icons.download}/>"Download a backup"
         </button>
         <uploads.FileButton accept=".json" multiple={false} on.files={@chosen = value.first()}>
@@ -75,7 +75,13 @@ fn download() {
 }
 
 fn offer_to_replace(question: Str, take replacement: Catalog) {
-  detail = "The present {size_of(state.library)} will be replaced by {size_of(replacement)}."
+  present = if state.is_unreadable {
+    "saved catalog that couldn't be read"
+  } else {
+    "present {size_of(state.library)}"
+  }
+
+  detail = "The {present} will be replaced by {size_of(replacement)}."
   if await dialog.confirm(question, detail: detail, accept: "Replace", is_destructive: true) {
     state.replace_all(replacement)
     toasts.show("The catalog has been replaced.")

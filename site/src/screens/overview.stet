@@ -20,7 +20,7 @@ pub view Overview() {
   } else {
     <Examples/>
     <Shelves/>
-    if state.is_sample {
+    if state.is_sample and not state.is_unreadable {
       <p class="sample muted">
         "This is a sample library. Change it as you like, or "
         <a href="/backup">"start your own"</a> "."
