@@ -154,3 +154,13 @@ test "a catalog that can't be read goes only by a question that names it" {
   tab.click("Replace")
   expect tab.count(role(:alert)) == 0 and not tab.is_disabled("Download a backup")
 }
+
+test "a backup with a misspelled field is refused, and isn't read as if it had no such field" {
+  (field, misspelled) = each((`"missing"`, `"mising"`), (`"margins"`, `"margin"`))
+  tab = open_tab("/backup")
+  tab.click("Download a backup")
+  choose_file(tab, tab.downloads()[0].text().replace(field, misspelled).bytes)
+  expect tab.is_visible(
+    "That file isn't a backup of a catalog, or it's damaged. Nothing was changed."
+  )
+}
