@@ -22,7 +22,7 @@ view Backup() at "/backup" in Layout {
 
     @problem = ""
     text = await Files.read_text(@chosen else return) else ""
-    if json.try_decode<Catalog>(text) is some(restored) {
+    if read_backup(text) is some(restored) {
       await offer_to_replace("Restore this backup?", restored)
     } else {
       @problem = "That file isn't a backup of a catalog, or it's damaged. Nothing was changed."
@@ -67,6 +67,11 @@ view Backup() at "/backup" in Layout {
       </div>
     </section>
   </div>
+}
+
+// A name that's skipped could be a volume's missing pages, misspelled in a repair by hand.
+fn read_backup(text: Str) -> Catalog? {
+  some(json.decode_strict<Catalog>(text)) catch _ { none }
 }
 
 fn download() {

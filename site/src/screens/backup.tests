@@ -1,4 +1,5 @@
 import test_tabs { BrowserTab, css, open_tab, role }
+import ../rules/fixtures { catalog_of, rashi, section, span, volume }
 import ../steps { legs, look_up, withdraw_spare }
 
 with test_tabs
@@ -163,4 +164,9 @@ test "a backup with a misspelled field is refused, and isn't read as if it had n
   expect tab.is_visible(
     "That file isn't a backup of a catalog, or it's damaged. Nothing was changed."
   )
+}
+
+test "a backup is read though a section has no main text, or an editor has added a byte-order mark" {
+  library = catalog_of([volume(1, [section(span(1, 50), main: none, margins: [rashi])])])
+  expect read_backup(each("", "\u{feff}") + json.encode(library)) == library
 }
