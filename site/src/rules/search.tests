@@ -181,3 +181,21 @@ test "nothing that's typed causes a panic" (typed: Text) {
   _ = passages(library, "Genesis {typed}")
   _ = complaint(library, typed)
 }
+
+test "a verse isn't taken for the chapter, nor a range of chapters for verses" {
+  typed = each(
+    // Each of these chapters is also the first letter of a title.
+    "בראשית ב, ג",
+    "רשי בראשית ב, ד",
+    "דברים ד ט",
+    "בראשית א, ב",
+    "בראשית ב-א",
+    // Verse 14 can't come after verse 30.
+    "Genesis 12:30-14",
+    // A daf has no verses, so this is the fifth mishnah of the ninth chapter.
+    "Berakhot 9:5",
+  )
+
+  expect best(typed) == "nothing"
+  expect best("Genesis 12:3 to chapter 15") == "Genesis 12–15"
+}
