@@ -199,3 +199,32 @@ test "a verse isn't taken for the chapter, nor a range of chapters for verses" {
   expect best(typed) == "nothing"
   expect best("Genesis 12:3 to chapter 15") == "Genesis 12–15"
 }
+
+// Low numbers are single letters, which begin titles. None of these is a whole title, as 42 is.
+fn drawn_number(from: Int = 1) -> numerals.Number { from + sim.one_of([0, 1, 2, 3, 4, 5, 11, 19]) }
+
+test "however a verse is cited, its chapters are offered or nothing is" (_: Int) {
+  (source, script) = (sim.one_of(library.sources()), sim.one_of(numerals.Script.all))
+  (chapter, verse) = (drawn_number(), drawn_number())
+  title = citations.name(library, source, script)
+  (later_chapter, later_verse) = (drawn_number(from: chapter), drawn_number(from: verse))
+  [at, from, to_chapter, to_verse] = [chapter, verse, later_chapter, later_verse].map(
+    number => numerals.write(number, script)
+  ) else panic("there are four")
+
+  for separator in [":", ".", ", ", " "] {
+    for (place, last) in [
+      ("{at}{separator}{from}", chapter),
+      ("{at}{separator}{from}-{to_verse}", chapter),
+      ("{at}{separator}{from}-{to_chapter}{separator}{to_verse}", later_chapter),
+      ("{at}{separator}{from} to chapter {to_chapter}", later_chapter),
+    ] {
+      book = library.works[source.book]
+      cited = Passage { source, chapters: span(chapter, last) }
+      is_answerable = book.unit() != :daf and book.chapters()?.has(last) == true
+      found = passages(library, "{title} {place}")
+      expect found.all(it => is_answerable and it.chapters == cited.chapters)
+      if is_answerable and separator == ":" { expect found.first() == cited }
+    }
+  }
+}
