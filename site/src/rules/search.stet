@@ -4,14 +4,17 @@ import unicode
 import ./catalog { Catalog }
 import ./citations
 import ./lists
-import ./numerals
+import ./numerals { Number }
 import ./spans { Span }
 import ./works { Passage, Source, Unit, Work }
 
 type Words = List<Text>
 
 // One way to divide a request into a title and a range.
-data Split { title: Words, chapters: Span? }
+data Split { title: Words, chapters: Span?, has_verse: Bool = false }
+
+// One end of a range, such as "12", "12:3" or "2b".
+data Place { chapter: Number, verse: Number?, has_side: Bool }
 
 // It's misnumbered if the request calls its numbers something that the book doesn't go by.
 data Match { source: Source, chapters: Span?, is_exact: Bool, is_misnumbered: Bool }
@@ -40,7 +43,7 @@ pub fn complaint(library: Catalog, typed: Str) -> Text {
     return library.works[misnumbered.source.book].numbering()
   }
 
-  "Nothing in the catalog matches that. Give a title, and then a range from low to high."
+  "Nothing in the catalog matches that. Give a title, and then a range from low to high. Put a colon before a verse."
 }
 
 fn matches(library: Catalog, typed: Str) -> List<Match> {
@@ -51,24 +54,31 @@ fn matches(library: Catalog, typed: Str) -> List<Match> {
   var found = List<Match>()
   for source in library.sources() {
     (of_work, of_book) = (titles[source.work], titles[source.book])
-    (of_either, unit) = (of_work + of_book, library.works[source.book].unit())
+    (of_either, book) = (of_work + of_book, library.works[source.book])
     is_misnumbered =
-      has_numbers and units_called(plain_words, of_either).any(it => not it.stands_for(unit))
+      has_numbers and units_called(plain_words, of_either).any(it => not it.stands_for(book.unit()))
 
     // A whole title may end in a numeral, as the books of Samuel do. Otherwise that's a chapter.
     if ways.last_where(way => is_named(way.title, source, of_work, of_book)) is some(way) {
-      found.push(Match { source, chapters: way.chapters, is_exact: true, is_misnumbered })
+      found.push(way.match_in(source, book, is_exact: true, is_misnumbered: is_misnumbered))
       continue
     }
 
     for way in ways {
-      if is_abbreviated(way.title, of_either) {
-        found.push(Match { source, chapters: way.chapters, is_exact: false, is_misnumbered })
+      if is_abbreviated(way.title, of_either)
+          and not takes_a_chapter(way.title, plain_words, book, of_either) {
+        found.push(way.match_in(source, book, is_exact: false, is_misnumbered: is_misnumbered))
       }
     }
   }
 
   found.sorted_by(it => (not it.is_exact, it.source.is_commentary(), citations.order_of(it.source)))
+}
+
+// A daf has no verses, so "Berakhot 9:5" is a chapter and its mishnah.
+fn Split.match_in(self, source: Source, book: Work, is_exact: Bool, is_misnumbered: Bool) -> Match {
+  cites_a_mishnah = @has_verse and book.unit() == :daf
+  Match { source, chapters: @chapters, is_exact, is_misnumbered: is_misnumbered or cites_a_mishnah }
 }
 
 fn is_named(words: Words, source: Source, of_work: [Words], of_book: [Words]) -> Bool {
@@ -85,6 +95,21 @@ fn is_pair(words: [Text], first: [Text], second: [Text]) -> Bool {
 fn is_abbreviated(words: Words, titles: [Words]) -> Bool {
   words.all(word => begins_a_word(word, titles) or unit_named(word) is not none)
     and words.any(word => begins_a_word(word, titles))
+}
+
+// Whether a title that's cut short has taken in a chapter. In "בראשית ב, ג", the ב is one, though
+// it could also begin the title. `words` is the whole request.
+fn takes_a_chapter(title: Words, words: Words, book: Work, titles: [Words]) -> Bool {
+  for at in 1..min(title.size, words.size - 1) {
+    word = title[at]
+    chapter = numerals.read(word) else continue
+    is_titles_own = titles.any(it => it.has(word)) and not title[..at].has(word)
+    if book.chapters()?.has(chapter) == true and is_number(words[at + 1]) and not is_titles_own {
+      return true
+    }
+  }
+
+  false
 }
 
 fn begins_a_word(typed: Str, titles: [Words]) -> Bool {
@@ -134,10 +159,11 @@ fn is_number(word: Str) -> Bool { read_place(word) is not none }
 fn splits(words: Words) -> List<Split> {
   var found = List<Split>()
   for size in 1..=words.size {
-    range = words[size..].filter(word => unit_named(word) is none)
-    chapters = read_chapters(range.join(" "))
-    if chapters is not none or range.is_empty() {
-      found.push(Split { title: as_title(words[..size]), chapters })
+    (title, range) = (words[..size], words[size..])
+    if read_chapters(range.join(" ")) is some((chapters, has_verse)) {
+      found.push(Split { title: as_title(title), chapters, has_verse })
+    } else if range.all(word => unit_named(word) is not none) {
+      found.push(Split { title: as_title(title), chapters: none })
     }
   }
 
@@ -161,21 +187,32 @@ fn as_title(words: [Text]) -> Words {
   unicode.words(spaced).map(word => Text(word))
 }
 
-// Holdings go by whole chapters, so "12:3-9" is chapter 12, and "2b-5a" is dapim 2 to 5.
-fn read_chapters(text: Str) -> Span? {
+// Holdings go by whole chapters, so "12:3-9" is chapter 12, and "2b-5a" is dapim 2 to 5. It also
+// says whether a verse was cited, as a line on one side of a daf isn't.
+fn read_chapters(text: Str) -> (Span, Bool)? {
   dashed = text.replace(" to ", "-").replace(".", ":")
   (start, end) = dashed.cut('-')
-  (first, has_verse) = try read_place(start)
-  (last, ends_at_verse) = try read_place(end else start)
-  if has_verse and not ends_at_verse { return Span.single(first) }
-  if first <= last { Span { first, last } } else { none }
+  (first, last) =
+    (try read_place(without_units(start)), try read_place(without_units(end else start)))
+  has_verse = [first, last].any(it => it.verse is not none and not it.has_side)
+  names_its_end = (end else "").words().list().any(word => unit_named(word) is not none)
+  if first.verse is some(verse) and last.verse is none and not last.has_side and not names_its_end {
+    return if verse <= last.chapter { (Span.single(first.chapter), has_verse) } else { none }
+  }
+
+  if first.chapter > last.chapter { return none }
+  (Span { first: first.chapter, last: last.chapter }, has_verse)
 }
 
-// Gives the chapter, and whether a verse follows it.
-fn read_place(text: Str) -> (numerals.Number, Bool)? {
+fn without_units(text: Str) -> Text {
+  text.words().list().filter(word => unit_named(word) is none).join(" ")
+}
+
+fn read_place(text: Str) -> Place? {
   (chapter, after_colon) = text.trim().cut(':')
-  verse = after_colon else ""
-  if not verse.is_empty() and numerals.read(verse) is none { return none }
+  written_verse = after_colon else ""
+  verse = numerals.read(written_verse)
+  if verse is none and not written_verse.is_empty() { return none }
   daf = chapter.strip_suffix("a") else chapter.strip_suffix("b") else chapter
-  (try numerals.read(daf), not verse.is_empty())
+  Place { chapter: try numerals.read(daf), verse, has_side: daf != chapter }
 }

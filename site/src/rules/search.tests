@@ -228,3 +228,21 @@ test "however a verse is cited, its chapters are offered or nothing is" (_: Int)
     }
   }
 }
+
+test "a title that's cut short may still look like a numeral, or have one of its own" {
+  expect best("רשי שמ ג") == "Rashi on Exodus 3" and best("תה כג") == "Psalms 23"
+  expect best("ברא ב") == "Genesis 2" and best(`או"ח מ"ב ה`) == "Mishnah Berurah on Orach Chayim 5"
+
+  var prophets = Catalog()
+  for (english, hebrew) in [("Samuel 1", "שמואל א"), ("Samuel 2", "שמואל ב")] {
+    _ = prophets.save_work(Work { ..fixtures.book(english, 24), hebrew })
+  }
+
+  expect best(each("sam 2 3", "שמו ב ג"), within: prophets) == "Samuel 2 3"
+  expect best("שמואל ב ב, ג", within: prophets) == "nothing"
+}
+
+test "a line on one side of a daf is that daf, and a mishnah is refused with the reason" {
+  expect best("Berakhot 9a:5-7") == "Berakhot 9" and best("Berakhot 9a:5-11b") == "Berakhot 9–11"
+  expect complaint(library, "Rashi on Berakhot 9:5") == "Berakhot goes by dapim, 2–64."
+}
