@@ -246,3 +246,11 @@ test "a line on one side of a daf is that daf, and a mishnah is refused with the
   expect best("Berakhot 9a:5-7") == "Berakhot 9" and best("Berakhot 9a:5-11b") == "Berakhot 9–11"
   expect complaint(library, "Rashi on Berakhot 9:5") == "Berakhot goes by dapim, 2–64."
 }
+
+test "a request for a commentary isn't answered with the base text" {
+  expect best("commentary on Genesis 12") == "Onkelos on Genesis 12"
+  expect best("פירוש על בראשית יב") == "Onkelos on Genesis 12"
+
+  // Bereshit Rabbah isn't in the catalog, and its initials begin the book's own title.
+  expect best(`ב"ר על בראשית יב`) != "Genesis 12"
+}
