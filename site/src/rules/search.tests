@@ -254,3 +254,19 @@ test "a request for a commentary isn't answered with the base text" {
   // Bereshit Rabbah isn't in the catalog, and its initials begin the book's own title.
   expect best(`ב"ר על בראשית יב`) != "Genesis 12"
 }
+
+test "whatever is said to be on a book, or a commentary, is never a book's own text" (_: Int) {
+  (name, title, range) = (drawn_title(), drawn_title(), sim.one_of(ranges))
+  for word in ["on", "al", "על", "Commentary on", "commentary", "פירוש", "פֵּרוּשׁ", "פירוש על"] {
+    for typed in ["{word} {title} {range}", "{name} {word} {title} {range}", "{title} {word}"] {
+      expect passages(library, typed).all(it => it.source.is_commentary())
+    }
+  }
+}
+
+test "a book whose own title has such a word is still found by it" {
+  var shelf = library
+  _ = shelf.save_work(Work { ..fixtures.book("Commentary on the Mishnah", 63), hebrew: "על המשנה" })
+  typed = each("Commentary on the Mishnah 3", "על המשנה ג", "mishnah commentary 3")
+  expect offered(typed, within: shelf).has("Commentary on the Mishnah 3")
+}
