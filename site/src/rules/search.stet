@@ -51,10 +51,15 @@ fn matches(library: Catalog, typed: Str) -> List<Match> {
   (ways, plain_words) = (splits(words), as_title(words))
   has_numbers = plain_words.any(is_number)
   titles = Map.of(library.works.values(), work => (work.id, titles_of(work)))
+  commentary_words = commentary_words_in(typed)
   var found = List<Match>()
   for source in library.sources() {
     (of_work, of_book) = (titles[source.work], titles[source.book])
     (of_either, book) = (of_work + of_book, library.works[source.book])
+    if not source.is_commentary() and not commentary_words.all(word => book_uses(book, word)) {
+      continue
+    }
+
     is_misnumbered =
       has_numbers and units_called(plain_words, of_either).any(it => not it.stands_for(book.unit()))
 
@@ -174,12 +179,24 @@ fn titles_of(work: Work) -> List<Words> {
   work.titles().map(title => as_title(words_of(title))).filter(words => not words.is_empty())
 }
 
-const fillers = "on al the of commentary על פירוש"
+// These words name no work, but say that a commentary is wanted.
+fn marks_a_commentary(word: Str) -> Bool { word is "on" | "al" | "commentary" | "על" | "פירוש" }
+
+fn commentary_words_in(text: Str) -> Words {
+  all_words_of(text).filter(it => marks_a_commentary(it))
+}
+
+fn book_uses(book: Work, word: Str) -> Bool {
+  book.titles().any(title => all_words_of(title).has(word))
+}
 
 fn words_of(text: Str) -> Words {
+  all_words_of(text).filter(word => not marks_a_commentary(word) and word is not "the" | "of")
+}
+
+fn all_words_of(text: Str) -> Words {
   plain = numerals.bare_letters(text_search.fold(spans.with_plain_dashes(text))).replace(",", " ")
-  skipped = numerals.bare_letters(fillers)
-  unicode.words(plain).filter(word => not skipped.words().list().has(word)).map(word => Text(word))
+  unicode.words(plain).map(word => Text(word))
 }
 
 fn as_title(words: [Text]) -> Words {
