@@ -204,3 +204,18 @@ test "a form that was opened earlier doesn't undo a correction from another tab"
   look_up(second, "Radak on Psalms 1")
   expect legs(second) == ["1: Not held"]
 }
+
+test "a commentary that was typed but not picked isn't dropped from the volume" {
+  tab = begin_numbers()
+  tab.type("In the margins", "Sforno")
+  tab.click("Shelf mark")
+  tab.click("Save")
+  expect tab.address() == "/volumes/new"
+  expect tab.texts(role(:alert))
+    == ["Pick “Sforno” from the list for the margins of section 1, or clear it."]
+
+  pick(tab, "In the margins", "Sforno")
+  tab.click("Save")
+  look_up(tab, "Sforno on Numbers 1")
+  expect legs(tab) == ["1: A 10"]
+}
