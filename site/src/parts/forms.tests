@@ -124,3 +124,28 @@ test "of two tabs that correct one record, the later is told, and keeps what it 
   expect later.has_text(role(:alert), "has been changed in another tab")
   expect later.value(editor.entries[0].0) == editor.entries[0].1
 }
+
+// Each form's field for picking works.
+const pickers: List<(Text, Text)> = [
+  ("/volumes/20/edit", "In the margins"),
+  ("/sets/32/edit", "In the margins"),
+  ("/works/14/edit", "Books that it comments on"),
+]
+
+test "a name that's left in a picker counts as typing, and holds up Save until it's cleared" {
+  set_time_limit(5m)
+  (address, field) = pickers[each(0..pickers.size)]
+  tab = open_tab(address)
+  tab.type(field, each("Ra", "Malbim"))
+  tab.press_in(field, "tab")
+  tab.click("Backup")
+  expect tab.browser_messages() == [question]
+
+  tab.click("Save")
+  expect tab.address() == address and tab.has_text(role(:alert), "or clear it.")
+
+  tab.type(field, "")
+  tab.press_in(field, "tab")
+  tab.click("Save")
+  expect tab.address() != address
+}
