@@ -12,6 +12,7 @@ pub data RowDraft {
   pages: Text = "",
   main: WorkId? = none,
   margins: List<WorkId> = [],
+  unpicked: Text = "",
 }
 
 pub fn RowDraft.from(id: Int, contents: Contents, pages: Str = "") -> RowDraft {
@@ -39,6 +40,7 @@ pub spec fn RowDraft.describes(self, contents: Contents) -> Bool {
   @book == contents.book
     and @main == contents.main
     and @margins == contents.margins
+    and @unpicked.is_blank()
     and spans.read(@chapters) == contents.chapters
 }
 
@@ -51,6 +53,7 @@ pub fn RowDraft.contents(self, name: Str, library: Catalog) -> Contents {
   whole = book.chapters() else fail no_book
   chapters = typed.span(@chapters, "the {book.unit().many} of {name}")
   if not whole.includes(chapters) { fail Refusal { reason: book.limits() } }
+  typed.nothing_unpicked(@unpicked, "the margins of {name}")
   if @main is none and @margins.is_empty() {
     fail Refusal { reason: "Say what's in the margins of {name}." }
   }

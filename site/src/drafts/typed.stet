@@ -10,6 +10,13 @@ pub fn span(text: Str, what: Str) -> Span {
   }
 }
 
+// A name that's left in a picker looks as if it would be saved.
+pub fn nothing_unpicked(text: Str, what: Str) {
+  if not text.is_blank() {
+    fail Refusal { reason: "Pick “{text.trim()}” from the list for {what}, or clear it." }
+  }
+}
+
 pub fn required(text: Str, what: Str) -> Text {
   trimmed = unicode.trim(text)
   if trimmed.is_empty() { fail Refusal { reason: "Give {what}." } }

@@ -17,6 +17,7 @@ pub data WorkDraft {
   unit: Unit = :chapter,
   chapters: Text = "",
   books: List<WorkId> = [],
+  unpicked: Text = "",
 }
 
 pub fn WorkDraft.from(work: Work) -> WorkDraft {
@@ -67,6 +68,7 @@ fn plainly(title: Str) -> Text { numerals.bare_letters(text_search.fold(title)) 
 
 fn WorkDraft.kind(self) -> Kind {
   if @is_commentary {
+    typed.nothing_unpicked(@unpicked, "the books that it comments on")
     if @books.is_empty() {
       fail Refusal { reason: "Choose the books that it comments on." }
     }

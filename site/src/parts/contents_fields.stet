@@ -64,9 +64,11 @@ view RowFields(edit row: RowDraft, has_pages: Bool) {
         </select>
       </label>
       <WorkPicker
+        key={number_of(@row.book) else 0}
         label="In the margins"
         offered={@printable.filter(work => work.id != @row.main)}
         chosen={edit @row.margins}
+        typed={edit @row.unpicked}
       />
     </div>
   }

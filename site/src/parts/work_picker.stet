@@ -4,10 +4,13 @@ import widgets/combobox { Option }
 import ../rules/works { Work, WorkId }
 import ../state
 
-pub view WorkPicker(label: Str, offered: [Work], edit chosen: List<WorkId>) {
-  var typed = ""
+// `typed` is what's in the field and hasn't been picked, which a form mustn't save without.
+pub view WorkPicker(label: Str, offered: [Work], edit chosen: List<WorkId>, edit typed: Text) {
   live matching = offered.filter(work => work.titles().any(it => text_search.contains(it, @typed)))
   live picked = @chosen.filter_map(id => state.library.works.get(id).map(work => option_for(work)))
+
+  // The field is empty whenever it appears.
+  task start_empty { @typed = "" }
 
   <div class="field">
     <span aria-hidden="true">{label}</span>

@@ -219,3 +219,13 @@ test "a commentary that was typed but not picked isn't dropped from the volume" 
   look_up(tab, "Sforno on Numbers 1")
   expect legs(tab) == ["1: A 10"]
 }
+
+test "a name that has left the picker doesn't hold up Save" {
+  tab = begin_numbers()
+  tab.type("In the margins", "Sfo")
+  if each(true, false) { tab.type("Book", "Psalms") } else { tab.click("Sforno") }
+  expect tab.value("In the margins") == ""
+
+  tab.click("Save")
+  expect tab.texts(css("h1")) == ["Mikraot Gedolot, vol. 4 of 5"]
+}

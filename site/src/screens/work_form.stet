@@ -72,6 +72,7 @@ view WorkForm(heading: Str, initial: WorkDraft, back: Href) {
         label="Books that it comments on"
         offered={state.library.books()}
         chosen={edit @draft.books}
+        typed={edit @draft.unpicked}
       />
     } else {
       <Numbering draft={edit @draft}/>
