@@ -84,3 +84,13 @@ test "saying that pages are back doesn't bring back others that were added to th
   first.click("They're back")
   expect first.texts(css(".missing li strong")) == ["pp. 115–300"]
 }
+
+test "Back asks before what was typed about missing pages is lost" {
+  tab = begin("E 1", "221-235")
+  tab.back()
+  expect tab.browser_messages() == ["Leave without saving?"] and tab.value("Pages") == "221-235"
+
+  tab.click("Save")
+  tab.back()
+  expect tab.address() == "/volumes" and tab.browser_messages().size == 1
+}
