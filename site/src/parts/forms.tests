@@ -149,3 +149,13 @@ test "a name that's left in a picker counts as typing, and holds up Save until i
   tab.click("Save")
   expect tab.address() != address
 }
+
+test "whatever corrects a record, form or dialog, asks before a reload only once it's changed" {
+  set_time_limit(120s)
+  (editor, is_changed) = (editors[each(0..editors.size)], each(true, false))
+  tab = open_tab(editor.address)
+  tab.click(editor.opener)
+  if is_changed { tab.type(editor.entries[0].0, editor.entries[0].1) }
+  tab.reload()
+  expect tab.browser_messages() == (if is_changed { ["Leave site?"] } else { [] })
+}
