@@ -3,7 +3,7 @@ import icons { Icon }
 import widgets/dialog
 import widgets/toasts
 import ../drafts/lacuna_draft { LacunaDraft, Question }
-import ../parts/forms { Problem }
+import ../parts/forms { LeavingGuard, Problem }
 import ../parts/names { ContentsName, PassageList }
 import ../rules/losses
 import ../rules/volumes { Contents, Lacuna, Volume, VolumeId }
@@ -107,6 +107,7 @@ view LacunaForm(volume: Volume, initial: LacunaDraft, on.close) {
     }
   }
 
+  <LeavingGuard has_changes={@draft != initial}/>
   <dialog.AlertDialog aria-label="Missing pages" on.close={on.close()}>
     <form on.submit={save()} on.input={@problem = ""}>
       <h2>"Pages missing from " <bdi>{volume.shelf_mark}</bdi></h2>
