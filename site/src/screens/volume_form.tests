@@ -229,3 +229,10 @@ test "a name that has left the picker doesn't hold up Save" {
   tab.click("Save")
   expect tab.texts(css("h1")) == ["Mikraot Gedolot, vol. 4 of 5"]
 }
+
+test "a shelf mark that looks just like another's is refused" {
+  tab = begin_numbers()
+  tab.type("Shelf mark", "A  2")
+  tab.click("Save")
+  expect tab.texts(role(:alert)) == ["Another volume on the shelf is marked A 2."]
+}

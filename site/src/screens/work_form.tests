@@ -66,3 +66,12 @@ test "a work can't shrink or go from under the volumes that have it" {
   tab.click("Delete")
   expect tab.texts(role(:alert)) == ["It can't be deleted. Onkelos is a commentary on it."]
 }
+
+test "a work can't be entered again with other spacing, or with its title in the other field" {
+  (title, work) = each(("Ibn-Ezra", "Ibn Ezra"), ("בראשית", "Genesis"))
+  tab = open_tab("/works/new")
+  tab.type("English title", title)
+  tab.type("Numbered", "50")
+  tab.click("Save")
+  expect tab.texts(role(:alert)) == ["{work} already has that title."]
+}
