@@ -47,7 +47,7 @@ pub fn VolumeDraft.finish(self, library: Catalog) -> Volume {
     }
   }
 
-  shelf_mark = typed.required(@shelf_mark, "a shelf mark")
+  shelf_mark = typed.required(typed.as_seen(@shelf_mark), "a shelf mark")
   edition = EditionId(@edition else fail Refusal { reason: "Choose an edition." })
   numbers = typed.span(@numbers, "its place in the set")
   var sections = List<Section>()

@@ -3,6 +3,7 @@ import text_search
 import unicode
 import ../rules/catalog { Catalog, Refusal, new_id }
 import ../rules/numerals
+import ../rules/spans
 import ../rules/works { Kind, Unit, Work, WorkId }
 import ./stale
 import ./typed
@@ -44,8 +45,10 @@ pub fn WorkDraft.finish(self, library: Catalog) -> Work {
   }
 
   // A second record of one work would hide its copies from each other.
+  titles = [english, hebrew].map(title => plainly(title)).filter(title => not title.is_empty())
   for _, other in library.works {
-    if other.id != @id and (is_same(english, other.english) or is_same(hebrew, other.hebrew)) {
+    if other.id != @id
+        and (titles.has(plainly(other.english)) or titles.has(plainly(other.hebrew))) {
       fail Refusal { reason: "{other.title(:english)} already has that title." }
     }
   }
@@ -60,11 +63,10 @@ pub fn WorkDraft.finish(self, library: Catalog) -> Work {
   }
 }
 
-fn is_same(title: Str, other: Str) -> Bool {
-  not title.is_empty() and plainly(title) == plainly(other)
+fn plainly(title: Str) -> Text {
+  spaced = spans.with_plain_dashes(title).replace("-", " ")
+  typed.as_seen(numerals.bare_letters(text_search.fold(spaced)))
 }
-
-fn plainly(title: Str) -> Text { numerals.bare_letters(text_search.fold(title)) }
 
 fn WorkDraft.kind(self) -> Kind {
   if @is_commentary {
