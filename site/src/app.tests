@@ -1,5 +1,7 @@
 import test_tabs { css, open_tab, role }
-import ./steps { bar, legs, look_up }
+import ./rules/fixtures { genesis }
+import ./rules/works { Work }
+import ./steps { bar, legs, look_up, open_with }
 
 with test_tabs
 
@@ -106,4 +108,12 @@ test "the first screen warns of worn volumes, but not of one that has a twin" {
   expect tab.count(css(".examples a")) == 4
   tab.click("תוספות שבת לא")
   expect legs(tab) == ["31: T 2"]
+}
+
+test "in English, a range ends its citation even if the book has only a Hebrew title" {
+  var library = fixtures.small_catalog()
+  _ = library.save_work(Work { ..library.works[genesis], english: "", hebrew: "בראשית" })
+  tab = open_with(library, "/?work=3&book=1&range=12-34")
+  (whole, range) = (tab.bounding_box(css("h1 > bdi")), tab.bounding_box(css("h1 .unbroken")))
+  expect (whole.x + whole.width - range.x - range.width).abs() < 1.0
 }
