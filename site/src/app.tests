@@ -110,10 +110,14 @@ test "the first screen warns of worn volumes, but not of one that has a twin" {
   expect legs(tab) == ["31: T 2"]
 }
 
-test "in English, a range ends its citation even if the book has only a Hebrew title" {
+test "a range ends its citation, even if a title is only in the other script" {
   var library = fixtures.small_catalog()
   _ = library.save_work(Work { ..library.works[genesis], english: "", hebrew: "בראשית" })
   tab = open_with(library, "/?work=3&book=1&range=12-34")
   (whole, range) = (tab.bounding_box(css("h1 > bdi")), tab.bounding_box(css("h1 .unbroken")))
   expect (whole.x + whole.width - range.x - range.width).abs() < 1.0
+
+  // In Hebrew it ends on the left, though this Rashi has only an English title.
+  tab.click("Cite in Hebrew")
+  expect (tab.bounding_box(css("h1 > bdi")).x - tab.bounding_box(css("h1 .unbroken")).x).abs() < 1.0
 }

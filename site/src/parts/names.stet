@@ -15,11 +15,12 @@ pub fn address_of(passage: Passage) -> Href {
 pub view Citation(source: Source, runs: [Span], script: Script? = none) {
   chosen = script else state.script
 
-  <bdi>
+  // A title may be in the other script, so neither the order nor the ranges can be left to it.
+  <bdi dir={if chosen == :hebrew { "rtl" } else { "ltr" }}>
     "{citations.name(state.library, source, chosen)} "
     for i, run in runs key i {
       if i > 0 { ", " }
-      <span class="unbroken">{run.write(script: chosen)}</span>
+      <bdi class="unbroken">{run.write(script: chosen)}</bdi>
     }
   </bdi>
 }
