@@ -12,6 +12,21 @@ no server, written in Stet. Stet's pages are experimental, and this one was only
 
 A host has to serve index.html for the page's other addresses, such as /volumes/20.
 
+## Questions for the owner
+
+- **Should `בראשית יב, ג` be read as a chapter and a verse?** It's refused, with a hint to use a
+  colon. Reading it would suit Hebrew citations, but `Genesis 12, 15` would then be chapter 12
+  alone.
+- **May a new work take a title that's another's alternate title?** It may, since one abbreviation
+  can name two works. So "Bereshit" can be entered beside Genesis, and then neither record finds the
+  other's volumes. The alternative is to refuse it, or to ask.
+- **Should Cancel ask before it drops what was typed?** It doesn't, and nor does Escape in the
+  dialog for missing pages.
+- **Will two people save at the same moment, or the catalog pass about 10,000 volumes?** It's one
+  value in the browser's storage, which has no lock and holds about 5 MB. Of two saves within a few
+  milliseconds, one may be lost. When the storage is full the page says so, and a reload loses what
+  wasn't saved. The alternative is to save each record by itself, which changes the saved format.
+
 ## Using it
 
 - **Find.** Type a request in either language, such as `Rashi on Genesis 12-15` or
@@ -24,8 +39,9 @@ A host has to serve index.html for the page's other addresses, such as /volumes/
 - **Backup** downloads and restores the catalog, which is otherwise kept only in this browser. The
   first visit shows a sample library with made-up holdings. Start an empty one here.
 
-A link, Back or a reload asks before it leaves a changed form for a work, an edition or a volume.
-Cancel doesn't ask, and nor does the dialog for missing pages.
+A link, Back or a reload asks before it leaves a changed form, or the dialog for missing pages. Save
+is refused if another tab has changed that record since the form opened, or if a work's name has
+been typed in a list's field but not picked.
 
 ## The rules, and how each is checked
 
@@ -42,9 +58,14 @@ in site/src/drafts. No proof says what a screen draws, or which values it passes
   always cost it at least one chapter, and a section with no pages left holds nothing, whatever she
   read.
 - **Recording missing pages changes just that run of pages,** and so does saying that they're back.
-  Every other volume, and this one's sections and other runs, stay as they were. Neither is refused
-  for a volume that's in the catalog. The library loses nothing outside the sections that the pages
+  Every other volume, and this one's sections and other runs, stay as they were. Recording is never
+  refused by the catalog for a volume that's in it, and saying that they're back succeeds just when
+  the volume still has that very run. The library loses nothing outside the sections that the pages
   were in. No other change alters a volume's missing pages, short of deleting its record.
+- **No other change makes a volume's damaged chapter whole, unless that was agreed to.** An edit can
+  do so, by moving a section's pages off the missing ones, and its list has just those chapters.
+  That goes for a withdrawn volume too. Each change is judged by itself, so a section that's removed
+  in one edit and entered with other pages in the next is taken as new.
 - **An answer is complete and true.** It accounts for each chapter of the request once, in order.
   Each volume that's offered holds its whole range, and no volume holds any chapter of a gap. The
   count behind "all of this" is full just when there's no gap. The bars have each chapter once, and
@@ -65,7 +86,8 @@ in site/src/drafts. No proof says what a screen draws, or which values it passes
   Only the value is kept, and by it rise the ranges of an answer, a bar or a line, the sections of
   each book in a volume, and the volumes of a set.
 - **A set's gaps are exact,** both its absent volumes and its absent passages, and so are the lines
-  that they're gathered into. A set that's called complete lacks neither.
+  that they're gathered into. A set should have what its edition lists, and whatever its volumes on
+  the shelf were printed with. One that's called complete lacks none of that.
 - **The records agree.** Every range is within its book, every work that's listed for it is that
   book or a commentary on it, and every volume has a place in an edition. No two volumes on the
   shelf have the same mark, in upper or lower case. A backup or a saved catalog is checked for all
@@ -82,11 +104,13 @@ page.
 These are only tested.
 
 - **The last step to the lines that the librarian ticks:** that the page draws each line, waits for
-  the tick, and passes on the lists that were ticked. For withdrawals and edits in generated
-  libraries, the text on the page and what's then saved are compared with a plain model.
-- **A chapter is never answered as a daf, nor a daf as a chapter.** That's tried on generated
+  the tick, and passes on the lists that were ticked. For what's lost by withdrawals and edits in
+  generated libraries, the text on the page and what's then saved are compared with a plain model.
+- **A chapter is never answered as a daf, nor a daf as a chapter,** nor a verse as a chapter, nor a
+  request that says "commentary" or "on" with the book's own text. Those are tried on generated
   requests in both languages. The rest of understanding a request, and of reading the forms, is
   tested too, as is which spellings count as numerals.
+- That a set with no gaps is called complete.
 - That an answer has the fewest changes of volume, and that damage costs no more chapters than it
   has to. Both are compared with plain models on generated inputs.
 - The order of the shelf list, which volumes are under "Handle with care", whether a bar calls a
@@ -94,21 +118,26 @@ These are only tested.
 - Writing a catalog as text and reading it back, including one in the first release's format.
 - Downloading and restoring a backup of 2,000 volumes, and the question on leaving a form. Scripts
   try both in the built site, in Chromium.
-- Two tabs at work at once. If both save within a few milliseconds, one change may be lost.
+- Two tabs at work at once, and that neither's form undoes the other's correction.
+- That no change is saved over a catalog that can't be read.
 
 With 2,000 volumes, a tenth of them damaged, the slowest screen took about a second to draw,
 measured by hand. It took five seconds when every one of some 95 copies of each book was damaged.
 
 ## What was decided where the brief is silent
 
-- Holdings go by whole chapters, dapim or simanim. A request for a verse is one for its chapter, and
-  a chapter that has lost one page isn't held in that volume.
+- Holdings go by whole chapters, dapim or simanim. A request for a verse, written after a colon or a
+  dot, is one for its chapter. A chapter that has lost one page isn't held in that volume.
+- A request with the word "commentary", "on", "al", פירוש or על gets only commentaries, unless the
+  book's own title has that word. Otherwise the beginnings of a title's words are enough, so a work
+  that isn't in the catalog may be taken for one that is. The answer's heading says which was meant.
 - **The catalog doesn't know where a tractate's chapters begin.** A request that calls its numbers
   chapters or simanim (פרק, סימן) never matches a book that goes by dapim, and one that calls them
   dapim (דף) matches no other. If that leaves nothing, the page says how the book is numbered.
-  Chapter and siman stand for each other. Only those words and their plurals count, so `Berakhot 9`
-  and `Berakhot 9:5` are both daf 9. A word in the work's own title doesn't count, though just
-  before the number it's taken for the title's only if the whole title is given.
+  Chapter and siman stand for each other. Only those words and their plurals count, so
+  `Berakhot 9` is daf 9. A word in the work's own title doesn't count, though just before the number
+  it's taken for the title's only if the whole title is given. A daf has no verses, so
+  `Berakhot 9:5` is refused as a chapter and its mishnah, while `Berakhot 9a:5` is daf 9.
 - Missing pages take everything that's printed on them, margins included. If the chapters on either
   side aren't given, the whole section stops counting. In a volume whose parts each start again at
   page 1, a missing page counts against every part that has a page of that number.
@@ -125,11 +154,13 @@ measured by hand. It took five seconds when every one of some 95 copies of each 
 - A commentary follows the numbering of its books. File a commentary on a commentary under those
   books too.
 - A shelf mark is unique among the volumes on the shelf, so a replacement can take a withdrawn
-  one's.
+  one's. The form saves it with single spaces, and without characters that can't be seen.
+- A work's English or Hebrew title can't be another's, whatever its case, vowels, hyphens or spaces.
 - A backup or a saved catalog that breaks a rule is refused whole, and isn't mended by guesswork.
-  That includes one that was edited by hand to repeat a shelf mark or an id. If it's the saved one,
-  the page says so and shows the sample. Until the next change, it offers the saved text as a
-  download, to be mended and restored.
+  That includes one that was edited by hand to repeat a shelf mark or an id, and a backup with a
+  misspelled field. If it's the saved one, the page says so and shows the sample. It offers the
+  saved text as a download, to be mended and restored, and refuses every change until the librarian
+  restores a backup or starts over.
 
 ## The code
 
