@@ -53,19 +53,20 @@ in site/src/drafts. No proof says what a screen draws, or which values it passes
   does count, as its main text or in its margins. A withdrawn volume holds nothing, and stays
   withdrawn until it's put back. The volume form gives just the works and ranges that were entered.
 - **Missing pages never count as held.** A chapter is held only in a section where none of the
-  missing pages could have had any of it. That relies on the chapters that the librarian read from
-  the pages on either side, where those are in the same section. Missing pages inside a section
-  always cost it at least one chapter, and a section with no pages left holds nothing, whatever she
-  read.
+  missing pages could have had any of it. That relies on each section's pages including those that
+  are missing from it, and on the chapters that the librarian read from the pages on either side,
+  where those are in the same section. Missing pages inside a section always cost it at least one
+  chapter, and a section with no pages left holds nothing, whatever she read.
 - **Recording missing pages changes just that run of pages,** and so does saying that they're back.
   Every other volume, and this one's sections and other runs, stay as they were. Recording is never
   refused by the catalog for a volume that's in it, and saying that they're back succeeds just when
   the volume still has that very run. The library loses nothing outside the sections that the pages
   were in. No other change alters a volume's missing pages, short of deleting its record.
-- **No other change makes a volume's damaged chapter whole, unless that was agreed to.** An edit can
-  do so, by moving a section's pages off the missing ones, and its list has just those chapters.
-  That goes for a withdrawn volume too. Each change is judged by itself, so a section that's removed
-  in one edit and entered with other pages in the next is taken as new.
+- **A volume's damaged chapter isn't made whole unawares.** Apart from correcting or finding a run
+  of missing pages, and replacing the whole catalog, only an edit can do that, by moving a section's
+  pages off the missing ones. It has to be agreed to, and its list has just those chapters. That
+  goes for a withdrawn volume too. Each change is judged by itself, so a section that's removed in
+  one edit and entered with other pages in the next is taken as new.
 - **An answer is complete and true.** It accounts for each chapter of the request once, in order.
   Each volume that's offered holds its whole range, and no volume holds any chapter of a gap. The
   count behind "all of this" is full just when there's no gap. The bars have each chapter once, and

@@ -22,7 +22,7 @@ view EditEdition(id: Int) at "/sets/{id}/edit" in Layout {
 }
 
 view EditionForm(heading: Str, initial: EditionDraft) {
-  var opened = initial
+  var opened = initial  // Unlike `initial`, this doesn't follow another tab's changes.
   var draft = initial
   var problem = ""
 

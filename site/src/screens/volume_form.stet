@@ -31,7 +31,7 @@ view EditVolume(id: Int) at "/volumes/{id}/edit" in Layout {
 }
 
 view VolumeForm(heading: Str, initial: VolumeDraft, back: Href) {
-  var opened = initial
+  var opened = initial  // Unlike `initial`, this doesn't follow another tab's changes.
   var draft = initial
   var agreed = Losses {}
   var agreed_whole: List<Passage> = []

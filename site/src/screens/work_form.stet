@@ -23,7 +23,7 @@ view EditWork(id: Int) at "/works/{id}/edit" in Layout {
 }
 
 view WorkForm(heading: Str, initial: WorkDraft, back: Href) {
-  var opened = initial
+  var opened = initial  // Unlike `initial`, this doesn't follow another tab's changes.
   var draft = initial
   var problem = ""
   live is_new = Int(initial.id) == new_id
