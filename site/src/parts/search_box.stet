@@ -21,7 +21,7 @@ pub view SearchBox() {
   }
 
   fn submit() {
-    if @found.first() is some(best) { return open(copy best) }
+    if search.named_passage(state.library, @typed) is some(named) { return open(named) }
     if not @typed.is_blank() { @complaint = search.complaint(state.library, @typed) }
   }
 

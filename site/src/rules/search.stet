@@ -32,6 +32,9 @@ pub fn passages(library: Catalog, typed: Str) -> List<Passage> {
   lists.without_repeats(found)
 }
 
+// The passage to open without asking the reader which was meant.
+pub fn named_passage(library: Catalog, typed: Str) -> Passage? { passages(library, typed).first() }
+
 // Says why there are no passages.
 pub fn complaint(library: Catalog, typed: Str) -> Text {
   found = matches(library, typed)

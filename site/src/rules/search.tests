@@ -270,3 +270,62 @@ test "a book whose own title has such a word is still found by it" {
   typed = each("Commentary on the Mishnah 3", "על המשנה ג", "mishnah commentary 3")
   expect offered(typed, within: shelf).has("Commentary on the Mishnah 3")
 }
+
+// The sample, with titles that begin others, are inside others, or belong to two works.
+fn with_lookalikes() -> Catalog {
+  var shelf = library
+  (genesis, psalms) = (WorkId(1), WorkId(6))
+  for work in [
+    fixtures.book("Genesis Rabbah", 100),
+    Work { ..fixtures.book("First Book", 5), other_titles: ["Bereshit"] },
+    Work { ..fixtures.book("Ezra", 1), kind: :commentary([psalms]) },
+    Work {
+      ..fixtures.book("Rash", 1),
+      other_titles: ["Kimhi"],
+      kind: :commentary([genesis, psalms]),
+    },
+  ] {
+    _ = shelf.save_work(work)
+  }
+
+  shelf
+}
+
+const lookalikes = with_lookalikes()
+
+// A plain model: every way to write a source's name in whole titles.
+fn whole_names(shelf: Catalog, source: Source) -> List<Text> {
+  (work, book) = (shelf.works[source.work], shelf.works[source.book])
+  if work == book { return book.titles() }
+  var names: List<Text> = if work.kind == :commentary([book.id]) { work.titles() } else { [] }
+  for one in work.titles() {
+    for other in book.titles() { names.extend(["{one} {other}", "{other} {one}"]) }
+  }
+
+  names
+}
+
+// A title as it stands, or one of its words, or its beginning.
+fn drawn_part_of(work: Work) -> Text {
+  title = sim.one_of(work.titles())
+  word = Text(sim.one_of(title.words().list()))
+  sim.one_of([title, title, word, Text(title.first_bytes(4).trim())])
+}
+
+test "a request opens just when its whole titles name one passage, and opens that" (_: Int) {
+  for _ in 0..10 {
+    source = sim.one_of(lookalikes.sources())
+    (work, book, other) = (source.work, source.book, sim.one_of(lookalikes.works.keys()))
+    ids = sim.one_of<List<WorkId>>([[work], [work, book], [book, work], [work, other]])
+    name = ids.map(id => drawn_part_of(lookalikes.works[id])).join(" ")
+    chapters = span(3, sim.one_of([3, 30, 60]))
+    named = lookalikes.sources().filter(it => {
+      whole_names(lookalikes, it).has(name)
+        and lookalikes.works[it.book].chapters()?.includes(chapters) == true
+    })
+
+    expected: Passage? = if named is [only] { Passage { source: only, chapters } } else { none }
+    typed = "{name} {chapters.write()}"
+    expect (typed, named_passage(lookalikes, typed)) == (typed, expected)
+  }
+}

@@ -35,8 +35,7 @@ view Examples() {
   <p class="examples">
     for example in examples {
       // A library of one's own may not have the example's works.
-      passages = search.passages(state.library, example)
-      passage = passages.first() else continue
+      passage = search.named_passage(state.library, example) else continue
       <a class="button" href={names.address_of(passage)}><bdi>{example}</bdi></a>
     }
   </p>
