@@ -31,7 +31,8 @@ A host has to serve index.html for the page's other addresses, such as /volumes/
 
 - **Find.** Type a request in either language, such as `Rashi on Genesis 12-15` or
   `רשי בראשית יב-טו`. The answer says which volumes to take down, whether to look in the margins,
-  and why any part can't be had. The switch at the top cites passages in English or in Hebrew.
+  and why any part can't be had. A request that doesn't name one passage by whole titles gets up to
+  eight guesses to choose from. The switch at the top cites passages in English or in Hebrew.
 - **Sets** shows each edition on its shelf, with the volumes and passages that it lacks.
 - **Volumes** is the shelf list. A volume's page shows what's only there, and is where you record
   missing pages, add another copy, or withdraw it. A withdrawn volume can be put back.
@@ -107,6 +108,8 @@ These are only tested.
 - **The last step to the lines that the librarian ticks:** that the page draws each line, waits for
   the tick, and passes on the lists that were ticked. For what's lost by withdrawals and edits in
   generated libraries, the text on the page and what's then saved are compared with a plain model.
+- **A guess is never opened unless it's chosen.** What opens is compared with a plain list of whole
+  names, on generated requests in a library whose titles begin, contain and repeat each other.
 - **A chapter is never answered as a daf, nor a daf as a chapter,** nor a verse as a chapter, nor a
   request that says "commentary" or "on" with the book's own text. Those are tried on generated
   requests in both languages. The rest of understanding a request, and of reading the forms, is
@@ -129,9 +132,13 @@ measured by hand. It took five seconds when every one of some 95 copies of each 
 
 - Holdings go by whole chapters, dapim or simanim. A request for a verse, written after a colon or a
   dot, is one for its chapter. A chapter that has lost one page isn't held in that volume.
+- **A request opens at once only if it gives whole titles,** main or other, that name just one
+  passage. A commentary needs its book's title too, unless it has only one book. "The" and "of" may
+  be left out. Where two works share a title, a range that only one of them has settles it.
+- Any other match, such as the beginnings of a title's words, is a guess, and opens only when it's
+  chosen. If whole titles have a range that isn't in the book, its limits come above the guesses.
 - A request with the word "commentary", "on", "al", פירוש or על gets only commentaries, unless the
-  book's own title has that word. Otherwise the beginnings of a title's words are enough, so a work
-  that isn't in the catalog may be taken for one that is. The answer's heading says which was meant.
+  book's own title has that word.
 - **The catalog doesn't know where a tractate's chapters begin.** A request that calls its numbers
   chapters or simanim (פרק, סימן) never matches a book that goes by dapim, and one that calls them
   dapim (דף) matches no other. If that leaves nothing, the page says how the book is numbered.

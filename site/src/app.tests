@@ -29,9 +29,10 @@ test "missing pages leave a gap, though other volumes have the base text" {
   expect tab.is_visible("The library has none of this.")
 }
 
-test "Enter takes the first suggestion, and Back returns to the last answer" {
+test "Enter takes the suggestion that was moved to, and Back returns to the last answer" {
   tab = open_tab("/")
   tab.type("Passage", "rad ps 41-42")
+  tab.press_in("Passage", "down")
   tab.press_in("Passage", "enter")
   expect legs(tab) == ["41: E 1", "42: E 2"]
 

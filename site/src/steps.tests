@@ -20,6 +20,8 @@ pub fn look_up(tab: BrowserTab, request: Str) {
   tab.click("Look up")
 }
 
+pub fn guesses(tab: BrowserTab) -> List<Text> { tab.texts(css(".guesses a")) }
+
 // Each leg of the answer, as its range and its shelf mark.
 pub fn legs(tab: BrowserTab) -> List<Text> {
   (ranges, headings) = (tab.texts(css(".leg .range")), tab.texts(css(".leg h2 > a, .leg.gap h2")))

@@ -11,18 +11,20 @@ const most_suggestions = 8
 
 pub view SearchBox() {
   var typed = ""
-  var complaint = ""
+  var is_asked = false
   live found = search.passages(state.library, @typed)
   live suggestions = @found[..min(@found.size, most_suggestions)].map(it => it)
 
+  fn clear() { (@typed, @is_asked) = ("", false) }
+
   fn open(passage: Passage) {
-    (@typed, @complaint) = ("", "")
+    clear()
     router.push(names.address_of(passage))
   }
 
   fn submit() {
     if search.named_passage(state.library, @typed) is some(named) { return open(named) }
-    if not @typed.is_blank() { @complaint = search.complaint(state.library, @typed) }
+    @is_asked = not @typed.is_blank()
   }
 
   <form class="search" role="search" on.submit={submit()}>
@@ -32,11 +34,10 @@ pub view SearchBox() {
         aria-label="Passage"
         placeholder="Rashi on Genesis 12–15, or רש\u{05f4}י בראשית יב"
         dir="auto"
-        mode={:auto_highlight}
         no_options=""
         text={@typed}
         options={@suggestions}
-        on.input={(@typed, @complaint) = (value, "")}
+        on.input={(@typed, @is_asked) = (value, false)}
         on.pick={open(value)}
       >
         view row(passage) {
@@ -48,6 +49,27 @@ pub view SearchBox() {
       </combobox.Combobox>
       <button class="primary">"Look up"</button>
     </div>
-    if not @complaint.is_empty() { <p class="danger" role="alert">{@complaint}</p> }
+    if @is_asked {
+      if search.complaint(state.library, @typed) is some(complaint) {
+        <p class="danger" role="alert">{complaint}</p>
+      }
+
+      if not @suggestions.is_empty() { <Guesses guesses={@suggestions} on.choose={clear()}/> }
+    }
   </form>
+}
+
+view Guesses(guesses: [Passage], on.choose) {
+  <div class="guesses tight">
+    <p role="alert">"That request doesn't name one passage exactly. Did you mean:"</p>
+    <ul class="passages">
+      for i, guess in guesses key i {
+        <li>
+          <a href={names.address_of(guess)} on.click={on.choose()}>
+            <Citation source={guess.source} runs={[guess.chapters]}/>
+          </a>
+        </li>
+      }
+    </ul>
+  </div>
 }

@@ -1,4 +1,7 @@
-import test_tabs { BrowserTab, css, open_tab, role }
+import test_tabs { BrowserTab, css, open_tab, role, wait }
+import ../rules/fixtures
+import ../rules/works { Work }
+import ../steps { guesses, legs, look_up, open_with }
 
 with test_tabs
 
@@ -7,8 +10,77 @@ fn ask(tab: BrowserTab, request: Str, by_enter: Bool) {
   if by_enter { tab.press_in("Passage", "enter") } else { tab.click("Look up") }
 }
 
-test "a request that only resembles a title opens nothing" {
+const is_unclear = "That request doesn't name one passage exactly. Did you mean:"
+const torah: List<Text> = ["Genesis", "Exodus", "Leviticus", "Numbers", "Deuteronomy"]
+
+test "a request that only resembles a title opens nothing, and offers up to eight guesses" {
+  set_time_limit(120s)
+  ibn_ezra = (torah + ["Psalms"]).map(book => "Ibn Ezra on {book} 3")
+  (request, offered) = each<(Text, List<Text>)>(
+    ("Ezra 3", ibn_ezra),
+    ("Ibn Ezra on Ezra 3", ibn_ezra),
+    ("רשי נח", ["Psalms", "Berakhot", "Shabbat", "Eruvin"].map(book => "Rashi on {book} 58")),
+    // Rashi is on a ninth book too.
+    ("Rashi 3", (torah + ["Psalms", "Berakhot", "Shabbat"]).map(book => "Rashi on {book} 3")),
+  )
+
   tab = open_tab("/")
-  ask(tab, each("Ezra 3", "Ibn Ezra on Ezra 3", "בראשית ס", "רשי נח"), by_enter: each(false, true))
+  ask(tab, request, by_enter: each(false, true))
+  expect guesses(tab) == offered and tab.texts(role(:alert)) == [is_unclear]
   expect tab.address() == "/" and tab.count(css(".answer")) == 0
+}
+
+test "even a lone guess has to be chosen, by its link or from the suggestions" {
+  tab = open_tab("/")
+  if each(true, false) {
+    ask(tab, "Rashi Gen 12", by_enter: true)
+    expect guesses(tab) == ["Rashi on Genesis 12"] and legs(tab).is_empty()
+    tab.click("Rashi on Genesis 12")
+  } else {
+    tab.type("Passage", "Rashi Gen 12")
+    tab.click(role(:option))
+  }
+
+  expect legs(tab) == ["12: B 1"]
+  expect tab.value("Passage") == "" and guesses(tab).is_empty()
+}
+
+test "a pointer that rests where the suggestions appear hasn't chosen one" {
+  tab = open_tab("/")
+  tab.hover("Sforno on Genesis 10–16")
+  tab.paste("Passage", "Ezra 3")
+  wait(1s)
+  expect tab.count(role(:option)) == 6
+  tab.press("enter")
+  expect tab.address() == "/" and guesses(tab).size == 6
+}
+
+test "whole titles open at once, and a commentary on one book needs only its own" {
+  (request, heading, leg) = each(
+    ("Nachmanides שמות כ", "Ramban on Exodus 20", "20: A 2"),
+    ("Mishnah Berurah 344", "Mishnah Berurah on Orach Chayim 344", "344: M 3"),
+    ("Shabbat 2b-5a", "Shabbat 2–5", "2–5: T 2"),
+  )
+
+  tab = open_tab("/")
+  ask(tab, request, by_enter: each(false, true))
+  expect tab.texts(css("h1")) == [heading] and legs(tab) == [leg]
+}
+
+test "a book's limits come above the guesses, and both go when the request is changed" {
+  tab = open_tab("/")
+  look_up(tab, "בראשית ס")
+  expect tab.texts(css(".search p, .search a"))
+    == ["Genesis has only chapters 1–50.", is_unclear, "Sforno on Genesis 1–50"]
+  expect tab.address() == "/"
+
+  tab.type("Passage", "בראשית נ")
+  expect tab.count(role(:alert)) == 0 and guesses(tab).is_empty()
+}
+
+test "an example on the first screen never leads to a work that only resembles it" {
+  var library = fixtures.catalog_of([fixtures.volume(1, [])])
+  (title, examples) = each(("Ramban", 1), ("Notes to Ramban", 0))
+  _ = library.save_work(Work { ..fixtures.book(title, 1), kind: :commentary([fixtures.genesis]) })
+  expect open_with(library, "/").count(css(".examples a")) == examples
 }

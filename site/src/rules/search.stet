@@ -6,7 +6,7 @@ import ./citations
 import ./lists
 import ./numerals { Number }
 import ./spans { Span }
-import ./works { Passage, Source, Unit, Work }
+import ./works { Passage, Source, Unit, Work, WorkId }
 
 type Words = List<Text>
 
@@ -16,49 +16,62 @@ data Split { title: Words, chapters: Span?, has_verse: Bool = false }
 // One end of a range, such as "12", "12:3" or "2b".
 data Place { chapter: Number, verse: Number?, has_side: Bool }
 
-// It's misnumbered if the request calls its numbers something that the book doesn't go by.
+// A work's titles, and those of them that a request may have given whole.
+data Titles { all: List<Words> = [], whole: List<Words> = [] }
+
+// It's exact if the request gives whole titles, and misnumbered if the request calls its numbers
+// something that the book doesn't go by.
 data Match { source: Source, chapters: Span?, is_exact: Bool, is_misnumbered: Bool }
 
 // The passages that a request may mean, with the likeliest first. Every word has to be accounted
-// for, so a request for an unknown commentary never turns into one for its base text.
+// for, so a request for an unknown commentary never turns into one for its base text. Any of them
+// may be a guess, so they're for the reader to choose from.
 pub fn passages(library: Catalog, typed: Str) -> List<Passage> {
-  found = matches(library, typed).filter_map(it => {
-    if it.is_misnumbered { return none }
-    whole = try library.works[it.source.book].chapters()
-    chapters = it.chapters else whole
-    if whole.includes(chapters) { Passage { source: it.source, chapters } } else { none }
-  })
-
-  lists.without_repeats(found)
+  lists.without_repeats(matches(library, typed).filter_map(it => it.passage(library)))
 }
 
-// The passage to open without asking the reader which was meant.
-pub fn named_passage(library: Catalog, typed: Str) -> Passage? { passages(library, typed).first() }
+// The passage to open without asking, if whole titles name just one.
+pub fn named_passage(library: Catalog, typed: Str) -> Passage? {
+  named = matches(library, typed).filter(it => it.is_exact).filter_map(it => it.passage(library))
+  if named is [only] { only } else { none }
+}
 
-// Says why there are no passages.
-pub fn complaint(library: Catalog, typed: Str) -> Text {
+// Says why the whole titles in a request give no passage, or else why there isn't even a guess.
+pub fn complaint(library: Catalog, typed: Str) -> Text? {
   found = matches(library, typed)
-  if found.first_where(it => not it.is_misnumbered) is some(out_of_range) {
+  refused = found.filter(it => it.passage(library) is none)
+  if why_refused(library, refused.filter(it => it.is_exact)) is some(reason) { return reason }
+  if refused.size < found.size { return none }
+
+  why_refused(library, refused)
+    else "Nothing in the catalog matches that. Give a title, and then a range from low to high. Put a colon before a verse."
+}
+
+fn why_refused(library: Catalog, refused: [Match]) -> Text? {
+  if refused.first_where(it => not it.is_misnumbered) is some(out_of_range) {
     return library.works[out_of_range.source.book].limits()
   }
 
-  if found.first() is some(misnumbered) {
-    return library.works[misnumbered.source.book].numbering()
-  }
+  refused.first().map(misnumbered => library.works[misnumbered.source.book].numbering())
+}
 
-  "Nothing in the catalog matches that. Give a title, and then a range from low to high. Put a colon before a verse."
+fn Match.passage(self, library: Catalog) -> Passage? {
+  if @is_misnumbered { return none }
+  whole = try library.works[@source.book].chapters()
+  chapters = @chapters else whole
+  if whole.includes(chapters) { Passage { source: @source, chapters } } else { none }
 }
 
 fn matches(library: Catalog, typed: Str) -> List<Match> {
-  words = words_of(typed)
+  words = without_fillers(all_words_of(typed))
   (ways, plain_words) = (splits(words), as_title(words))
   has_numbers = plain_words.any(is_number)
-  titles = Map.of(library.works.values(), work => (work.id, titles_of(work)))
   commentary_words = commentary_words_in(typed)
+  titles = Map.of(library.works.values(), work => (work.id, titles_of(work, commentary_words)))
   var found = List<Match>()
   for source in library.sources() {
-    (of_work, of_book) = (titles[source.work], titles[source.book])
-    (of_either, book) = (of_work + of_book, library.works[source.book])
+    (of_either, book) =
+      (titles[source.work].all + titles[source.book].all, library.works[source.book])
     if not source.is_commentary() and not commentary_words.all(word => book_uses(book, word)) {
       continue
     }
@@ -67,7 +80,7 @@ fn matches(library: Catalog, typed: Str) -> List<Match> {
       has_numbers and units_called(plain_words, of_either).any(it => not it.stands_for(book.unit()))
 
     // A whole title may end in a numeral, as the books of Samuel do. Otherwise that's a chapter.
-    if ways.last_where(way => is_named(way.title, source, of_work, of_book)) is some(way) {
+    if ways.last_where(way => is_named(way.title, source, library, titles)) is some(way) {
       found.push(way.match_in(source, book, is_exact: true, is_misnumbered: is_misnumbered))
       continue
     }
@@ -89,8 +102,10 @@ fn Split.match_in(self, source: Source, book: Work, is_exact: Bool, is_misnumber
   Match { source, chapters: @chapters, is_exact, is_misnumbered: is_misnumbered or cites_a_mishnah }
 }
 
-fn is_named(words: Words, source: Source, of_work: [Words], of_book: [Words]) -> Bool {
+fn is_named(words: Words, source: Source, library: Catalog, titles: Map<WorkId, Titles>) -> Bool {
+  (of_work, of_book) = (titles[source.work].whole, titles[source.book].whole)
   if not source.is_commentary() { return of_book.has(words) }
+  if of_work.has(words) and library.works[source.work].kind is :commentary([_]) { return true }
   of_work.any(work => of_book.any(book => is_pair(words, work, book) or is_pair(words, book, work)))
 }
 
@@ -124,7 +139,7 @@ fn begins_a_word(typed: Str, titles: [Words]) -> Bool {
   titles.any(title => title.any(word => word.starts_with(typed)))
 }
 
-// These are spelled as `words_of` leaves them, with no final letters.
+// These are spelled as `all_words_of` leaves them, with no final letters.
 table unit_named(word: Str) -> Unit? {
   "chapter" or "chapters" or "פרק" or "פרקימ" => :chapter
   "daf" or "dapim" or "דפ" or "דפימ"          => :daf
@@ -178,8 +193,20 @@ fn splits(words: Words) -> List<Split> {
   found.filter(split => not split.title.is_empty())
 }
 
-fn titles_of(work: Work) -> List<Words> {
-  work.titles().map(title => as_title(words_of(title))).filter(words => not words.is_empty())
+// "Genesis" isn't the whole of "Commentary on Genesis", though they come to the same words.
+fn titles_of(work: Work, commentary_words: Words) -> Titles {
+  var titles = Titles {}
+  for title in work.titles() {
+    all_words = all_words_of(title)
+    words = as_title(without_fillers(all_words))
+    if words.is_empty() { continue }
+    titles.all.push(words)
+    if all_words.all(word => not marks_a_commentary(word) or commentary_words.has(word)) {
+      titles.whole.push(words)
+    }
+  }
+
+  titles
 }
 
 // These words name no work, but say that a commentary is wanted.
@@ -193,8 +220,8 @@ fn book_uses(book: Work, word: Str) -> Bool {
   book.titles().any(title => all_words_of(title).has(word))
 }
 
-fn words_of(text: Str) -> Words {
-  all_words_of(text).filter(word => not marks_a_commentary(word) and word is not "the" | "of")
+fn without_fillers(words: Words) -> Words {
+  words.filter(word => not marks_a_commentary(word) and word is not "the" | "of")
 }
 
 fn all_words_of(text: Str) -> Words {

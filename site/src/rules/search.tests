@@ -1,7 +1,7 @@
 import sim
 import ./fixtures { span }
 import ./sample
-import ./works { Kind, WorkId }
+import ./works { Kind }
 
 const library = sample.library()
 
@@ -328,4 +328,37 @@ test "a request opens just when its whole titles name one passage, and opens tha
     typed = "{name} {chapters.write()}"
     expect (typed, named_passage(lookalikes, typed)) == (typed, expected)
   }
+}
+
+// What a request opens at once.
+fn opened(typed: Str, within: Catalog = library) -> Text {
+  passage = named_passage(within, typed) else return "nothing"
+  citations.cite(within, passage.source, [passage.chapters], :english)
+}
+
+test "whole titles that name two passages open neither" {
+  // The same two letters are siman 42 and the Mishnah Berurah.
+  expect opened("אורח חיים מב") == "nothing"
+  expect offered("אורח חיים מב") == ["Orach Chayim 42", "Mishnah Berurah on Orach Chayim 1–697"]
+
+  expect opened("Bereshit 3", within: lookalikes) == "nothing"
+  expect opened("Bereshit 30", within: lookalikes) == "Genesis 30"
+}
+
+test "a title isn't whole without its word for a commentary" {
+  var shelf = library
+  _ = shelf.save_work(fixtures.book("Commentary on the Mishnah", 63))
+  _ = shelf.save_work(Work {
+    ..fixtures.book("Commentary on Exodus", 1),
+    kind: :commentary([WorkId(2)]),
+  })
+
+  expect opened("Mishnah 3", within: shelf) == "nothing"
+  expect opened("Commentary on Mishnah 3", within: shelf) == "Commentary on the Mishnah 3"
+  expect opened("Exodus 3", within: shelf) == "Exodus 3"
+  expect opened("Commentary on Exodus 3", within: shelf) == "Commentary on Exodus on Exodus 3"
+}
+
+test "a guess's limits aren't given above other guesses" {
+  expect offered("Rashi 58").size == 4 and complaint(library, "Rashi 58") is none
 }
