@@ -64,6 +64,7 @@ test "a chapter isn't looked up as a daf, nor a daf as a chapter" {
     ("Rashi on Berakhot chapter 9", "Berakhot goes by dapim, 2–64."),
     ("שבת פרק ז", "Shabbat goes by dapim, 2–157."),
     ("Genesis daf 12", "Genesis goes by chapters, 1–50."),
+    ("Genesis 2b", "Genesis goes by chapters, 1–50."),
   )
 
   tab = open_tab("/")
