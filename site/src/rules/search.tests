@@ -168,6 +168,21 @@ test "a word for the numbers leaves just the books that are numbered that way" (
   }
 }
 
+test "a side at either end of a range does just what the word daf does" (_: Int) {
+  (title, side) = (drawn_title(), sim.one_of(["a", "b"]))
+  for range in ["2{side}", "60{side}", "2{side}-5", "2-5{side}", "3{side} to 4b", "200{side}"] {
+    (by_side, by_word) =
+      ("{title} {range}", "{title} daf {range.replace("a", "").replace("b", "")}")
+    expect passages(library, by_side) == passages(library, by_word)
+    expect complaint(library, by_side) == complaint(library, by_word)
+  }
+
+  for range in ["9{side}:5", "9{side}:5-7", "2:3-5{side}"] {
+    found = passages(library, "{title} {range}")
+    expect found.all(it => library.works[it.source.book].unit() == :daf)
+  }
+}
+
 test "every citation finds its own passage" {
   script = each(numerals.Script.english, :hebrew)
   for source in library.sources() {
