@@ -141,11 +141,12 @@ measured by hand. It took five seconds when every one of some 95 copies of each 
   book's own title has that word.
 - **The catalog doesn't know where a tractate's chapters begin.** A request that calls its numbers
   chapters or simanim (פרק, סימן) never matches a book that goes by dapim, and one that calls them
-  dapim (דף) matches no other. If that leaves nothing, the page says how the book is numbered.
-  Chapter and siman stand for each other. Only those words and their plurals count, so
-  `Berakhot 9` is daf 9. A word in the work's own title doesn't count, though just before the number
-  it's taken for the title's only if the whole title is given. A daf has no verses, so
-  `Berakhot 9:5` is refused as a chapter and its mishnah, while `Berakhot 9a:5` is daf 9.
+  dapim (דף) or gives a side, as in `2b`, matches no other. If that leaves nothing, the page says
+  how the book is numbered. Chapter and siman stand for each other. Only those words and their
+  plurals count, so `Berakhot 9` is daf 9, and a dot or a colon after a number says nothing. A word
+  in the work's own title doesn't count, though just before the number it's taken for the title's
+  only if the whole title is given. A daf has no verses, so `Berakhot 9:5` is refused as a chapter
+  and its mishnah, while `Berakhot 9a:5` is daf 9.
 - Missing pages take everything that's printed on them, margins included. If the chapters on either
   side aren't given, the whole section stops counting. In a volume whose parts each start again at
   page 1, a missing page counts against every part that has a page of that number.

@@ -11,7 +11,7 @@ import ./works { Passage, Source, Unit, Work, WorkId }
 type Words = List<Text>
 
 // One way to divide a request into a title and a range.
-data Split { title: Words, chapters: Span?, has_verse: Bool = false }
+data Split { title: Words, chapters: Span?, has_verse: Bool = false, has_side: Bool = false }
 
 // One end of a range, such as "12", "12:3" or "2b".
 data Place { chapter: Number, verse: Number?, has_side: Bool }
@@ -96,10 +96,10 @@ fn matches(library: Catalog, typed: Str) -> List<Match> {
   found.sorted_by(it => (not it.is_exact, it.source.is_commentary(), citations.order_of(it.source)))
 }
 
-// A daf has no verses, so "Berakhot 9:5" is a chapter and its mishnah.
+// Only a daf has sides, and it has no verses, so "Berakhot 9:5" is a chapter and its mishnah.
 fn Split.match_in(self, source: Source, book: Work, is_exact: Bool, is_misnumbered: Bool) -> Match {
-  cites_a_mishnah = @has_verse and book.unit() == :daf
-  Match { source, chapters: @chapters, is_exact, is_misnumbered: is_misnumbered or cites_a_mishnah }
+  is_foreign = if book.unit() == :daf { @has_verse } else { @has_side }
+  Match { source, chapters: @chapters, is_exact, is_misnumbered: is_misnumbered or is_foreign }
 }
 
 fn is_named(words: Words, source: Source, library: Catalog, titles: Map<WorkId, Titles>) -> Bool {
@@ -183,8 +183,11 @@ fn splits(words: Words) -> List<Split> {
   var found = List<Split>()
   for size in 1..=words.size {
     (title, range) = (words[..size], words[size..])
-    if read_chapters(range.join(" ")) is some((chapters, has_verse)) {
-      found.push(Split { title: as_title(title), chapters, has_verse })
+    if read_chapters(range.join(" ")) is some((chapters, ends)) {
+      // A line on one side of a daf isn't a verse.
+      has_verse = ends.any(it => it.verse is not none and not it.has_side)
+      has_side = ends.any(it => it.has_side)
+      found.push(Split { title: as_title(title), chapters, has_verse, has_side })
     } else if range.all(word => unit_named(word) is not none) {
       found.push(Split { title: as_title(title), chapters: none })
     }
@@ -235,20 +238,19 @@ fn as_title(words: [Text]) -> Words {
 }
 
 // Holdings go by whole chapters, so "12:3-9" is chapter 12, and "2b-5a" is dapim 2 to 5. It also
-// says whether a verse was cited, as a line on one side of a daf isn't.
-fn read_chapters(text: Str) -> (Span, Bool)? {
+// gives the two ends as they were cited.
+fn read_chapters(text: Str) -> (Span, [Place; 2])? {
   dashed = text.replace(" to ", "-").replace(".", ":")
   (start, end) = dashed.cut('-')
   (first, last) =
     (try read_place(without_units(start)), try read_place(without_units(end else start)))
-  has_verse = [first, last].any(it => it.verse is not none and not it.has_side)
   names_its_end = (end else "").words().list().any(word => unit_named(word) is not none)
   if first.verse is some(verse) and last.verse is none and not last.has_side and not names_its_end {
-    return if verse <= last.chapter { (Span.single(first.chapter), has_verse) } else { none }
+    return if verse <= last.chapter { (Span.single(first.chapter), [first, last]) } else { none }
   }
 
   if first.chapter > last.chapter { return none }
-  (Span { first: first.chapter, last: last.chapter }, has_verse)
+  (Span { first: first.chapter, last: last.chapter }, [first, last])
 }
 
 fn without_units(text: Str) -> Text {
