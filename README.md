@@ -14,9 +14,6 @@ A host has to serve index.html for the page's other addresses, such as /volumes/
 
 ## Questions for the owner
 
-- **Should `בראשית יב, ג` be read as a chapter and a verse?** It's refused, with a hint to use a
-  colon. Reading it would suit Hebrew citations, but `Genesis 12, 15` would then be chapter 12
-  alone.
 - **May a new work take a title that's another's alternate title?** It may, since one abbreviation
   can name two works. So "Bereshit" can be entered beside Genesis, and then neither record finds the
   other's volumes. The alternative is to refuse it, or to ask.
@@ -132,6 +129,10 @@ measured by hand. It took five seconds when every one of some 95 copies of each 
 
 - Holdings go by whole chapters, dapim or simanim. A request for a verse, written after a colon or a
   dot, is one for its chapter. A chapter that has lost one page isn't held in that volume.
+- A comma between two numerals in Hebrew letters is read as a colon, unless the first ends a whole
+  title, as in `שמואל ב, ג`. `Genesis 12, 15`, in digits, is refused. A title that's only a numeral
+  has to fit the words before it. So `תהלים מב, ג` is Psalms 42, but `אורח חיים מב, ג` is the
+  Mishnah Berurah on siman 3, and siman 42 there needs a colon or the word סימן.
 - **A request opens at once only if it gives whole titles,** main or other, that name just one
   passage. A commentary needs its book's title too, unless it has only one book. "The" and "of" may
   be left out. Where two works share a title, a range that only one of them has settles it.

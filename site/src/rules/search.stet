@@ -63,11 +63,11 @@ fn Match.passage(self, library: Catalog) -> Passage? {
 }
 
 fn matches(library: Catalog, typed: Str) -> List<Match> {
-  words = without_fillers(all_words_of(typed))
-  (ways, plain_words) = (splits(words), as_title(words))
-  has_numbers = plain_words.any(is_number)
   commentary_words = commentary_words_in(typed)
   titles = Map.of(library.works.values(), work => (work.id, titles_of(work, commentary_words)))
+  words = words_of(with_verse_colons(typed, library, titles))
+  (ways, plain_words) = (splits(words), as_title(words))
+  has_numbers = plain_words.any(is_number)
   var found = List<Match>()
   for source in library.sources() {
     (of_either, book) =
@@ -96,6 +96,34 @@ fn matches(library: Catalog, typed: Str) -> List<Match> {
   found.sorted_by(it => (not it.is_exact, it.source.is_commentary(), citations.order_of(it.source)))
 }
 
+// A comma between two numerals in Hebrew letters is the colon before a verse, as in "בראשית יב, ג",
+// unless the first of them ends a title.
+fn with_verse_colons(typed: Str, library: Catalog, titles: Map<WorkId, Titles>) -> Text {
+  pieces = typed.split(',').list()
+  var text = Text(pieces[0])
+  for at in 1..pieces.size {
+    is_colon = is_hebrew_numeral(as_title(all_words_of(pieces[at - 1])).last() else "")
+      and is_hebrew_numeral(as_title(all_words_of(pieces[at])).first() else "")
+      and not ends_a_title(as_title(words_of(text)), library, titles)
+
+    text.add("{if is_colon { ":" } else { "," }} {pieces[at]}")
+  }
+
+  text
+}
+
+fn is_hebrew_numeral(word: Str) -> Bool {
+  numerals.read(word) is not none and word.to_int() is none
+}
+
+// A title of one word may be no more than a numeral, so it has to fit what comes before it. In
+// "תהלים מב", that's a psalm, and not the Mishnah Berurah.
+fn ends_a_title(words: Words, library: Catalog, titles: Map<WorkId, Titles>) -> Bool {
+  titles.any(
+    (_, it) => it.whole.any(title => words == title or (title.size > 1 and words.ends_with(title)))
+  ) or library.sources().any(source => is_named(words, source, library, titles))
+}
+
 // Only a daf has sides, and it has no verses, so "Berakhot 9:5" is a chapter and its mishnah.
 fn Split.match_in(self, source: Source, book: Work, is_exact: Bool, is_misnumbered: Bool) -> Match {
   is_foreign = if book.unit() == :daf { @has_verse } else { @has_side }
@@ -120,7 +148,7 @@ fn is_abbreviated(words: Words, titles: [Words]) -> Bool {
     and words.any(word => begins_a_word(word, titles))
 }
 
-// Whether a title that's cut short has taken in a chapter. In "בראשית ב, ג", the ב is one, though
+// Whether a title that's cut short has taken in a chapter. In "בראשית ב ג", the ב is one, though
 // it could also begin the title. `words` is the whole request.
 fn takes_a_chapter(title: Words, words: Words, book: Work, titles: [Words]) -> Bool {
   for at in 1..min(title.size, words.size - 1) {
@@ -199,7 +227,10 @@ fn splits(words: Words) -> List<Split> {
 // "Genesis" isn't the whole of "Commentary on Genesis", though they come to the same words.
 fn titles_of(work: Work, commentary_words: Words) -> Titles {
   var titles = Titles {}
-  for title in work.titles() {
+
+  // A request's commas may be read as colons, even where it's quoting a title.
+  with_colons = work.titles().filter(it => it.has(',')).map(it => it.replace(",", ": "))
+  for title in work.titles() + with_colons {
     all_words = all_words_of(title)
     words = as_title(without_fillers(all_words))
     if words.is_empty() { continue }
@@ -222,6 +253,8 @@ fn commentary_words_in(text: Str) -> Words {
 fn book_uses(book: Work, word: Str) -> Bool {
   book.titles().any(title => all_words_of(title).has(word))
 }
+
+fn words_of(text: Str) -> Words { without_fillers(all_words_of(text)) }
 
 fn without_fillers(words: Words) -> Words {
   words.filter(word => not marks_a_commentary(word) and word is not "the" | "of")

@@ -200,11 +200,14 @@ test "nothing that's typed causes a panic" (typed: Text) {
 test "a verse isn't taken for the chapter, nor a range of chapters for verses" {
   typed = each(
     // Each of these chapters is also the first letter of a title.
-    "בראשית ב, ג",
-    "רשי בראשית ב, ד",
+    "בראשית ב ג",
+    "רשי בראשית ב ד",
     "דברים ד ט",
-    "בראשית א, ב",
+    "בראשית א ב",
     "בראשית ב-א",
+    // In digits, a comma may part two chapters.
+    "Genesis 12, 15",
+    "בראשית יב, 15",
     // Verse 14 can't come after verse 30.
     "Genesis 12:30-14",
     // A daf has no verses, so this is the fifth mishnah of the ninth chapter.
@@ -239,7 +242,10 @@ test "however a verse is cited, its chapters are offered or nothing is" (_: Int)
       is_answerable = book.unit() != :daf and book.chapters()?.has(last) == true
       found = passages(library, "{title} {place}")
       expect found.all(it => is_answerable and it.chapters == cited.chapters)
-      if is_answerable and separator == ":" { expect found.first() == cited }
+      marks_a_verse = separator == ":" or (separator == ", " and script == :hebrew)
+      if is_answerable and marks_a_verse {
+        expect named_passage(library, "{title} {place}") == cited
+      }
     }
   }
 }
@@ -254,7 +260,7 @@ test "a title that's cut short may still look like a numeral, or have one of its
   }
 
   expect best(each("sam 2 3", "שמו ב ג"), within: prophets) == "Samuel 2 3"
-  expect best("שמואל ב ב, ג", within: prophets) == "nothing"
+  expect best("שמואל ב ב ג", within: prophets) == "nothing"
 }
 
 test "a line on one side of a daf is that daf, and a mishnah is refused with the reason" {
@@ -376,4 +382,55 @@ test "a title isn't whole without its word for a commentary" {
 
 test "a guess's limits aren't given above other guesses" {
   expect offered("Rashi 58").size == 4 and complaint(library, "Rashi 58") is none
+}
+
+test "a comma between Hebrew numerals comes before a verse" {
+  (typed, expected) = each(
+    ("בראשית יב, ג", "Genesis 12"),
+    ("בראשית, יב", "Genesis 12"),
+    ("בראשית ב,ג", "Genesis 2"),
+    ("רשי בראשית ב, ג-ד", "Rashi on Genesis 2"),
+    (`בראשית, פרק י"ב , ג׳ – י"ד, ב`, "Genesis 12–14"),
+    ("אורח חיים רמב, א", "Orach Chayim 242"),
+    // 42 is spelled like a title of the Mishnah Berurah.
+    ("תהלים מב, ג", "Psalms 42"),
+    ("משנה ברורה מב, ג", "Mishnah Berurah on Orach Chayim 42"),
+    ("אורח חיים סימן מב, ג", "Orach Chayim 42"),
+    ("ברכות ט, ה", "nothing"),
+  )
+
+  expect opened(typed) == expected
+  expect complaint(library, "ברכות ט, ה") == "Berakhot goes by dapim, 2–64."
+}
+
+test "a comma after a whole title, or inside one, doesn't" {
+  var shelf = library
+  for hebrew in ["שמואל", "שמואל ב", "מלכים א, ב"] {
+    _ = shelf.save_work(Work { ..fixtures.book("", 24), hebrew })
+  }
+
+  (typed, expected) = each(
+    ("שמואל ב, ג", "שמואל ב 3"),
+    ("שמואל ב ב, ג", "שמואל ב 2"),
+    ("שמואל ב, ב, ג", "שמואל ב 2"),
+    ("שמואל ד, ג", "שמואל 4"),
+    ("מלכים א, ב ה, ג", "מלכים א, ב 5"),
+    (`מ"ב, ג`, "Mishnah Berurah on Orach Chayim 3"),
+    ("אורח חיים מב, ג", "Mishnah Berurah on Orach Chayim 3"),
+  )
+
+  expect opened(typed, within: shelf) == expected
+}
+
+test "after any title, such a comma does just what a colon does" (_: Int) {
+  title = drawn_title()
+  [chapter, verse, last] = [drawn_number(), drawn_number(), drawn_number(from: 50)].map(
+    number => numerals.write(number, :hebrew)
+  ) else panic("there are three")
+
+  for place in ["{chapter}:{verse}", "{last}:{verse}", "{chapter}:{verse}-{last}:{verse}"] {
+    (by_colon, by_comma) = ("{title} {place}", "{title} {place.replace(":", ", ")}")
+    expect passages(library, by_comma) == passages(library, by_colon)
+    expect complaint(library, by_comma) == complaint(library, by_colon)
+  }
 }
