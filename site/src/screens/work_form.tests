@@ -75,3 +75,12 @@ test "a work can't be entered again with other spacing, or with its title in the
   tab.click("Save")
   expect tab.texts(role(:alert)) == ["{work} already has that title."]
 }
+
+test "a work isn't saved under another's other title unasked" {
+  tab = open_tab("/works/new")
+  tab.type("English title", "Seforno")
+  tab.click("It's a commentary or a translation")
+  pick(tab, "Books that it comments on", "Numbers")
+  tab.press_in("English title", "enter")
+  expect tab.address() == "/works/new" and tab.stored(:unsent, "catalog") is none
+}
