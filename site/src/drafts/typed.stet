@@ -17,17 +17,6 @@ pub fn nothing_unpicked(text: Str, what: Str) {
   }
 }
 
-// The text as a page draws it, with single spaces, and without the direction marks that come with
-// pasted Hebrew.
-pub fn as_seen(text: Str) -> Text {
-  var visible = ""
-  for letter in text.chars {
-    if not unicode.is_default_ignorable(letter) { visible.push_char(letter) }
-  }
-
-  unicode.words(visible).join(" ")
-}
-
 pub fn required(text: Str, what: Str) -> Text {
   trimmed = unicode.trim(text)
   if trimmed.is_empty() { fail Refusal { reason: "Give {what}." } }

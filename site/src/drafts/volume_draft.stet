@@ -1,6 +1,7 @@
 // A volume's description, as it's being typed.
 import ../rules/catalog { Catalog, Refusal, new_id }
 import ../rules/spans
+import ../rules/spelling
 import ../rules/volumes { Condition, EditionId, Section, Volume, VolumeId }
 import ./row_draft { RowDraft }
 import ./stale
@@ -47,7 +48,7 @@ pub fn VolumeDraft.finish(self, library: Catalog) -> Volume {
     }
   }
 
-  shelf_mark = typed.required(typed.as_seen(@shelf_mark), "a shelf mark")
+  shelf_mark = typed.required(spelling.as_seen(@shelf_mark), "a shelf mark")
   edition = EditionId(@edition else fail Refusal { reason: "Choose an edition." })
   numbers = typed.span(@numbers, "its place in the set")
   var sections = List<Section>()

@@ -1,9 +1,8 @@
 // A work, as it's being typed.
-import text_search
 import unicode
 import ../rules/catalog { Catalog, Refusal, new_id }
 import ../rules/numerals
-import ../rules/spans
+import ../rules/spelling { plainly }
 import ../rules/works { Kind, Unit, Work, WorkId }
 import ./stale
 import ./typed
@@ -61,11 +60,6 @@ pub fn WorkDraft.finish(self, library: Catalog) -> Work {
     author: @author.trim(),
     kind: @kind(),
   }
-}
-
-fn plainly(title: Str) -> Text {
-  spaced = spans.with_plain_dashes(title).replace("-", " ")
-  typed.as_seen(numerals.bare_letters(text_search.fold(spaced)))
 }
 
 fn WorkDraft.kind(self) -> Kind {

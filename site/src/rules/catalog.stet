@@ -4,6 +4,7 @@ import json { Json }
 import unicode
 import ./editions { Edition }
 import ./losses { Losses }
+import ./spelling
 import ./volumes { Contents, EditionId, Lacuna, Volume, VolumeId, is_mended, may_have_pages }
 import ./works { Passage, Source, Work, WorkId }
 
@@ -61,6 +62,9 @@ pub type Catalog {
       if before.is_withdrawn and @volumes.get(id) is some(after) { after.is_withdrawn }
     }
   }
+
+  // A second record of one work would hide its copies from each other.
+  claim every method { shares_titles_only(old self, self, []) }
 
 // A catalog as it's saved, which someone may have edited by hand.
 data Records {
@@ -160,6 +164,27 @@ spec fn mends_only(before: Catalog, after: Catalog, agreed: [Passage]) -> Bool {
       }
     }
   }
+}
+
+// A work gains a title that another has only if it was agreed that the other is a different work.
+spec fn shares_titles_only(before: Catalog, after: Catalog, agreed: [WorkId]) -> Bool {
+  every id, one in after.works {
+    every other_id, other in after.works {
+      every title: Text {
+        if id != other_id and is_called(one, title) and is_called(other, title) {
+          (before.works.get(id) is some(earlier) and is_called(earlier, title))
+            or agreed.has(other_id)
+        }
+      }
+    }
+  }
+}
+
+spec fn is_called(work: Work, title: Text) -> Bool {
+  title != ""
+    and (title == spelling.plainly(work.english)
+      or title == spelling.plainly(work.hebrew)
+      or work.other_titles.any(other => title == spelling.plainly(other)))
 }
 
 // Whether all but one volume is as it was.
