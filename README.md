@@ -14,9 +14,6 @@ A host has to serve index.html for the page's other addresses, such as /volumes/
 
 ## Questions for the owner
 
-- **May a new work take a title that's another's alternate title?** It may, since one abbreviation
-  can name two works. So "Bereshit" can be entered beside Genesis, and then neither record finds the
-  other's volumes. The alternative is to refuse it, or to ask.
 - **Should Cancel ask before it drops what was typed?** It doesn't, and nor does Escape in the
   dialog for missing pages.
 - **Will two people save at the same moment, or the catalog pass about 10,000 volumes?** It's one
@@ -80,6 +77,9 @@ in site/src/drafts. No proof says what a screen draws, or which values it passes
 - **Agreeing to the exact lists is enough,** for a withdrawal, and for an edit that fits its works
   and its edition and has a free shelf mark. An edit saves just what was described, and keeps the
   volume's missing pages. Neither touches another record, nor changes anything if it's refused.
+- **No work takes another's title unawares.** Short of replacing the whole catalog, a work gains a
+  title that another has, main or other, only if it was agreed that they're different works. The
+  list for that has just those works. Which spellings count as one title is only tested.
 - **Chapters sort by value.** A numeral that's accepted is worth what its digits say, or what its
   Hebrew letters add up to. Every number and range reads back as it's written, in either script.
   Only the value is kept, and by it rise the ranges of an answer, a bar or a line, the sections of
@@ -166,6 +166,9 @@ measured by hand. It took five seconds when every one of some 95 copies of each 
 - A shelf mark is unique among the volumes on the shelf, so a replacement can take a withdrawn
   one's. The form saves it with single spaces, and without characters that can't be seen.
 - A work's English or Hebrew title can't be another's, whatever its case, vowels, hyphens or spaces.
+  Any other title may be shared, since one abbreviation can name two works. The form then names each
+  such work, and waits for a tick that this is a different one, which has to be given again if the
+  list changes. A title that the work already had asks nothing, and nor does restoring a backup.
 - A backup or a saved catalog that breaks a rule is refused whole, and isn't mended by guesswork.
   That includes one that was edited by hand to repeat a shelf mark or an id, and a backup with a
   misspelled field. If it's the saved one, the page says so and shows the sample. It offers the

@@ -86,5 +86,5 @@ form.record > * { max-width: none; margin-block: 0 }
 .fields > * { min-width: 0; margin: 0 }
 .field { display: grid; gap: 0.375rem }
 footer .delete { margin-inline-end: auto; color: var(--loss) }
-:is(.loss, .mended) { padding: 1rem; border: 1px solid var(--loss); border-radius: var(--radius) }
+:is(.loss, .mended, .namesakes) { padding: 1rem; border: 1px solid var(--loss); border-radius: var(--radius) }
 .status { white-space: normal }

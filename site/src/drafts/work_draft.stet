@@ -43,13 +43,8 @@ pub fn WorkDraft.finish(self, library: Catalog) -> Work {
     fail Refusal { reason: "Give a title in English or in Hebrew." }
   }
 
-  // A second record of one work would hide its copies from each other.
-  titles = [english, hebrew].map(title => plainly(title)).filter(title => not title.is_empty())
-  for _, other in library.works {
-    if other.id != @id
-        and (titles.has(plainly(other.english)) or titles.has(plainly(other.hebrew))) {
-      fail Refusal { reason: "{other.title(:english)} already has that title." }
-    }
+  if @with_same_main_title(library) is some(other) {
+    fail Refusal { reason: "{other.title(:english)} already has that title." }
   }
 
   Work {
@@ -60,6 +55,21 @@ pub fn WorkDraft.finish(self, library: Catalog) -> Work {
     author: @author.trim(),
     kind: @kind(),
   }
+}
+
+// The works that the librarian has to say this is different from. No tick allows two equal main
+// titles, so none is asked for then.
+pub fn WorkDraft.namesakes(self, library: Catalog) -> List<WorkId> {
+  if @with_same_main_title(library) is not none { return [] }
+  library.namesakes(@id, [@english, @hebrew] + @other_titles)
+}
+
+// A second record of one work would hide its copies from each other.
+fn WorkDraft.with_same_main_title(self, library: Catalog) -> Work? {
+  titles = [@english, @hebrew].map(title => plainly(title)).filter(title => not title.is_empty())
+  library.works.values().first_where(other => {
+    other.id != @id and (titles.has(plainly(other.english)) or titles.has(plainly(other.hebrew)))
+  })
 }
 
 fn WorkDraft.kind(self) -> Kind {

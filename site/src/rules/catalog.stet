@@ -64,7 +64,7 @@ pub type Catalog {
   }
 
   // A second record of one work would hide its copies from each other.
-  claim every method { shares_titles_only(old self, self, []) }
+  claim every method except [save_work, replace_works] { shares_titles_only(old self, self, []) }
 
 // A catalog as it's saved, which someone may have edited by hand.
 data Records {
@@ -278,8 +278,67 @@ pub proof fn records_agree(catalog: Catalog, contents: Contents, work: WorkId) {
 const gone = "That record has been deleted."
 const misfit = "Those contents no longer agree with the list of works."
 
-pub fn Catalog.save_work(edit self, take work: Work) -> WorkId {
-  claim if fails { identical(self, old self) }
+// The other works that have a title which the work with this id would gain by having these.
+pub fn Catalog.namesakes(self, id: WorkId, titles: [Text]) -> List<WorkId> {
+  claim every other_id: WorkId {
+    result.has(other_id)
+      == (other_id != id
+        and @works.get(other_id) is some(other)
+        and @titles_gained(id, titles).any(title => is_called(other, title)))
+  }
+
+  gained = @titles_gained(id, titles)
+  if gained.is_empty() { return [] }
+  @works.keys().filter(other => other != id and has_any_of(@works[other], gained))
+}
+
+fn Catalog.titles_gained(self, id: WorkId, titles: [Text]) -> List<Text> {
+  claim every title: Text {
+    result.has(title)
+      == (plain_titles(titles).has(title)
+        and not (@works.get(id) is some(before) and is_called(before, title)))
+  }
+
+  had = if @works.get(id) is some(before) { names_of(before) } else { [] }
+  plain_titles(titles).filter(title => not had.has(title))
+}
+
+fn has_any_of(work: Work, titles: [Text]) -> Bool {
+  claim result == titles.any(title => is_called(work, title))
+
+  names = names_of(work)
+  titles.any(title => names.has(title))
+}
+
+fn names_of(work: Work) -> List<Text> {
+  claim every title: Text { result.has(title) == is_called(work, title) }
+
+  plain_titles([work.english, work.hebrew] + work.other_titles)
+}
+
+fn plain_titles(titles: [Text]) -> List<Text> {
+  claim every title: Text {
+    result.has(title) == (title != "" and titles.any(it => title == spelling.plainly(it)))
+  }
+
+  titles.map(title => spelling.plainly(title)).filter(title => not title.is_empty())
+}
+
+// `different` has the namesakes that the librarian has said are other works than this.
+pub fn Catalog.save_work(edit self, take work: Work, different: [WorkId] = []) -> WorkId {
+  claim shares_titles_only(old self, self, different)
+  claim if fails {
+    identical(self, old self)
+  } else {
+    @works.get(result) == Work { ..work, id: result }
+  }
+
+  titles = [work.english, work.hebrew] + work.other_titles
+  if @namesakes(work.id, titles).first_where(id => not different.has(id)) is some(id) {
+    fail Refusal {
+      reason: "{@works[id].title(:english)} has one of these titles too. Tick that this is a different work.",
+    }
+  }
 
   var works = @works, saved = work
   if Int(saved.id) == new_id {

@@ -306,7 +306,7 @@ fn with_lookalikes() -> Catalog {
       kind: :commentary([genesis, psalms]),
     },
   ] {
-    _ = shelf.save_work(work)
+    _ = shelf.save_work(work, different: library.works.keys())
   }
 
   shelf

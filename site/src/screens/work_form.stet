@@ -4,6 +4,7 @@ import widgets/combobox { Option }
 import ../drafts/work_draft { WorkDraft }
 import ../layout { Layout }
 import ../parts/forms { LeavingGuard, Problem }
+import ../parts/names { WorkNames }
 import ../parts/no_record { NoRecord }
 import ../parts/work_picker { WorkPicker }
 import ../rules/catalog { new_id }
@@ -25,15 +26,18 @@ view EditWork(id: Int) at "/works/{id}/edit" in Layout {
 view WorkForm(heading: Str, initial: WorkDraft, back: Href) {
   var opened = initial  // Unlike `initial`, this doesn't follow another tab's changes.
   var draft = initial
+  var different: List<WorkId> = []
   var problem = ""
+  live namesakes = @draft.namesakes(state.library)
+  live awaits_a_tick = not @namesakes.is_empty() and @different != @namesakes
   live is_new = Int(initial.id) == new_id
 
   fn save() {
     {
-      (work, seen) = (@draft.finish(state.library), copy @opened)
+      (work, seen, ticked) = (@draft.finish(state.library), copy @opened, copy @different)
       id = state.change(library => {
         seen.check_current(library)
-        library.save_work(work)
+        library.save_work(work, different: ticked)
       })
 
       router.replace("/works/{Int(id)}")
@@ -78,15 +82,43 @@ view WorkForm(heading: Str, initial: WorkDraft, back: Href) {
       <Numbering draft={edit @draft}/>
     }
 
+    <Namesakes namesakes={@namesakes} different={edit @different}/>
     <Problem reason={@problem}/>
     <footer>
       if not @is_new {
         <button type="button" class="ghost delete" on.click={delete()}>"Delete this work"</button>
       }
       <button type="button" on.click={router.return_to(back)}>"Cancel"</button>
-      <button class="primary">"Save"</button>
+      <button class="primary" disabled={@awaits_a_tick}>"Save"</button>
     </footer>
   </form>
+}
+
+view Namesakes(namesakes: List<WorkId>, edit different: List<WorkId>) {
+  task forget_tick {
+    restart on namesakes
+
+    @different = []
+  }
+
+  if namesakes.is_empty() { return }
+  <div class="namesakes stack">
+    <strong>"This work would share a title with:"</strong>
+    <ul class="passages">
+      for id in namesakes { <li><WorkNames ids={[id]}/></li> }
+    </ul>
+    <p>
+      "If it's the same work, use the record that's there, or each will miss the other's volumes."
+    </p>
+    <label>
+      <input
+        type="checkbox"
+        checked={@different == namesakes}
+        on.change={@different = if checked { namesakes } else { [] }}
+      />
+      "This is a different work"
+    </label>
+  </div>
 }
 
 view Titles(edit draft: WorkDraft) {

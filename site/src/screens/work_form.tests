@@ -1,5 +1,5 @@
 import test_tabs { BrowserTab, css, open_tab, role }
-import ../steps { legs, look_up, pick }
+import ../steps { guesses, legs, look_up, pick, saved_catalog }
 
 with test_tabs
 
@@ -76,6 +76,10 @@ test "a work can't be entered again with other spacing, or with its title in the
   expect tab.texts(role(:alert)) == ["{work} already has that title."]
 }
 
+const tick = "This is a different work"
+
+fn namesakes(tab: BrowserTab) -> List<Text> { tab.texts(css(".namesakes li")) }
+
 test "a work isn't saved under another's other title unasked" {
   tab = open_tab("/works/new")
   tab.type("English title", "Seforno")
@@ -83,4 +87,68 @@ test "a work isn't saved under another's other title unasked" {
   pick(tab, "Books that it comments on", "Numbers")
   tab.press_in("English title", "enter")
   expect tab.address() == "/works/new" and tab.stored(:unsent, "catalog") is none
+  expect namesakes(tab) == ["Sforno"] and tab.is_disabled("Save")
+
+  tab.click(tick)
+  tab.click("Save")
+  expect saved_catalog(tab).works.values().last()?.english == "Seforno"
+}
+
+test "an other title is asked about too, even one that's still being typed" {
+  tab = open_tab("/works/new")
+  tab.type("English title", "First Book")
+  tab.type("Numbered", "50")
+  tab.type("Other titles", "bereshit")
+  tab.press_in("Other titles", each("enter", "tab"))
+  expect namesakes(tab) == ["Genesis"] and tab.is_disabled("Save")
+}
+
+test "the tick is given again whenever the list changes, and never allows an equal main title" {
+  tab = open_tab("/works/new")
+  tab.type("Numbered", "50")
+  tab.type("English title", "Seforno")
+  tab.click(tick)
+  tab.type("Author", "Another")
+  expect not tab.is_disabled("Save")
+
+  tab.type("Hebrew title", "תהילים")
+  expect namesakes(tab) == ["Psalms", "Sforno"] and tab.is_disabled("Save")
+  tab.type("Hebrew title", "")
+  expect namesakes(tab) == ["Sforno"] and not tab.is_checked(tick) and tab.is_disabled("Save")
+
+  tab.click(tick)
+  tab.type("English title", "Sforno")
+  tab.click("Save")
+  expect tab.texts(role(:alert)) == ["Sforno already has that title."]
+}
+
+test "a shared title is asked about once, and then a reader is asked which work is meant" {
+  set_time_limit(120s)
+  tab = begin_editing("Ibn Ezra")
+  pick(tab, "Other titles", "Kimhi")
+  expect namesakes(tab) == ["Radak"]
+  tab.click(tick)
+  tab.click("Save")
+
+  for id in [13, 16] {
+    tab.visit("/works/{id}/edit")
+    tab.type("Author", "Someone")
+    expect namesakes(tab).is_empty()
+    tab.click("Save")
+    expect saved_catalog(tab).works[WorkId(id)].author == "Someone"
+  }
+
+  look_up(tab, "Kimhi Psalms 1")
+  expect legs(tab).is_empty() and guesses(tab) == ["Ibn Ezra on Psalms 1", "Radak on Psalms 1"]
+}
+
+test "a tick doesn't cover a work that another tab has given the title since" {
+  (tab, other) = (begin_editing("Ibn Ezra"), begin_editing("Ramban"))
+  for it in [tab, other] {
+    pick(it, "Other titles", "Kimhi")
+    it.click(tick)
+  }
+
+  other.click("Save")
+  expect namesakes(tab) == ["Ramban", "Radak"] and tab.is_disabled("Save")
 }
