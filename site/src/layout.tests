@@ -1,5 +1,5 @@
 import test_tabs { css, open_tab }
-import ./steps { legs, look_up, withdraw_spare }
+import ./steps { record_missing, withdraw_spare }
 
 with test_tabs
 
@@ -39,4 +39,29 @@ test "a change that the browser can't keep is reported" {
   tab.set_storage_full(true)
   withdraw_spare(tab, "T 1b")
   expect tab.texts(css("#notices")) == ["Your changes couldn't be saved on this device. Dismiss"]
+}
+
+const nav: [Str] = ["Find", "Sets", "Volumes", "Works", "Backup"]
+
+test "missing pages that weren't stored are flagged on every screen, until a later change stores them" {
+  set_time_limit(120s)
+  tab = open_tab("/")
+  tab.set_storage_full(true)
+  record_missing(tab, "T 2", "101-102")
+  for link in nav {
+    tab.click(link)
+    expect tab.count(css(".unstored")) == 1
+  }
+
+  expect tab.browser_messages().is_empty()
+}
+
+test "a restore that wasn't stored isn't called done, and a reload asks first" {
+  tab = open_tab("/backup")
+  tab.set_storage_full(true)
+  tab.click("Start an empty catalog")
+  tab.click("Replace")
+  is_called_done = tab.is_visible("The catalog has been replaced.")
+  tab.reload()
+  expect (is_called_done, tab.browser_messages()) == (false, ["Leave site?"])
 }
