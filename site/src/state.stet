@@ -20,6 +20,9 @@ pub live is_sample = @library == sample_library
 pub live is_unreadable = @saved.is_unreadable
 pub live script = @preferences.value.script
 
+// Whether the catalog that the page shows is in the browser's storage.
+pub fn is_stored() -> Bool { not @saved.has_failed }
+
 // What's saved, even if it can't be read.
 pub fn saved_text() -> Text { Storage.get(:unsent, "catalog") else "" }
 

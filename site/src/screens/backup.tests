@@ -141,6 +141,37 @@ test "while the saved catalog can't be read, every change is refused with the re
   expect tab.has_text(css("body"), "Nothing can be changed until")
 }
 
+// Changes that can't be tried while the saved catalog is unreadable, or that are allowed then.
+const removals = [
+  Change {
+    address: "/volumes/38",
+    buttons: ["Withdraw…", "Withdraw", "Delete its record", "Delete"],
+  },
+  Change { address: "/backup", buttons: ["Start an empty catalog", "Replace"] },
+]
+
+fn Change.make(self, is_full: Bool) -> BrowserTab {
+  tab = open_tab(@address, browser: if is_full { "full" } else { "roomy" })
+  tab.set_storage_full(is_full)
+  for (field, text) in @entries { tab.type(field, text) }
+  for button in @buttons { tab.click(button) }
+  tab
+}
+
+test "any change is either stored, or else flagged, offered as a backup and asked about" {
+  set_time_limit(5m)
+  all = changes[..] + removals
+  change = all[each(0..all.size)]
+  (roomy, full) = (change.make(is_full: false), change.make(is_full: true))
+  expect roomy.count(css(".unstored")) == 0 and full.count(css(".unstored")) == 1
+
+  full.click(css(".unstored button"))
+  expect full.downloads()[0].text() == roomy.stored(:unsent, "catalog")
+
+  for tab in [roomy, full] { tab.reload() }
+  expect roomy.browser_messages().is_empty() and full.browser_messages() == ["Leave site?"]
+}
+
 test "a catalog that can't be read goes only by a question that names it" {
   tab = open_unreadable("/")
   expect not tab.is_visible("start your own")
