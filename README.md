@@ -12,14 +12,13 @@ no server, written in Stet. Stet's pages are experimental, and this one was only
 
 A host has to serve index.html for the page's other addresses, such as /volumes/20.
 
-## Questions for the owner
+## Limits
 
-- **Should Cancel ask before it drops what was typed?** It doesn't, and nor does Escape in the
-  dialog for missing pages.
-- **Will two people save at the same moment, or the catalog pass about 10,000 volumes?** It's one
-  value in the browser's storage, which has no lock and holds about 5 MB. Of two saves within a few
-  milliseconds, one may be lost. When the storage is full the page says so, and a reload loses what
-  wasn't saved. The alternative is to save each record by itself, which changes the saved format.
+- One person saves at a time. The browser's storage has no lock, so of two saves within a few
+  milliseconds, one may be lost.
+- It's for under 10,000 volumes. The catalog is one value in that storage, which holds about 5 MB.
+- The page ranges that the librarian enters are believed, and each edit is judged by itself.
+- Cancel, and Escape in the dialog for missing pages, drop what was typed without asking.
 
 ## Using it
 
@@ -37,6 +36,11 @@ A host has to serve index.html for the page's other addresses, such as /volumes/
 A link, Back or a reload asks before it leaves a changed form, or the dialog for missing pages. Save
 is refused if another tab has changed that record since the form opened, or if a work's name has
 been typed in a list's field but not picked.
+
+While the page has a change that the browser hasn't stored, every screen says so and offers a backup
+that includes it, and the browser asks before a reload or closing. That ends with the next save that
+succeeds, which stores the earlier changes too. If another tab has saved meanwhile, this one can't
+save over that, so its notice stays until its backup is restored or it's reloaded.
 
 ## The rules, and how each is checked
 
@@ -92,13 +96,15 @@ in site/src/drafts. No proof says what a screen draws, or which values it passes
   shelf have the same mark, in upper or lower case. A backup or a saved catalog is checked for all
   this as it's read, and those checks pass any catalog that the page can make.
 
-Two more, in site/src/app.stet, cover every screen. They rely on Stet's experimental model of a
+Three more, in site/src/app.stet, cover every screen. They rely on Stet's experimental model of a
 page.
 
 - Restoring a backup, starting over, deleting a record and saying that pages are back each come only
   after a yes to a question. That it's the right question is only tested.
 - Nothing is saved except by the three functions in state.stet that change the catalog, replace it
   and choose the script.
+- A passing message is a warning or an error, unless the page has found the catalog to be stored.
+  That it looks after the change, and not before, is only tested.
 
 These are only tested.
 
@@ -117,9 +123,11 @@ These are only tested.
 - The order of the shelf list, which volumes are under "Handle with care", whether a bar calls a
   chapter damaged or absent, and all else that the page draws.
 - Writing a catalog as text and reading it back, including one in the first release's format.
-- Downloading and restoring a backup of 2,000 volumes, and the question on leaving a form. Scripts
-  try both in the built site, in Chromium.
+- Downloading and restoring a backup of 2,000 volumes, the question on leaving a form, and a storage
+  that's really full. Scripts try them in the built site, in Chromium.
 - Two tabs at work at once, and that neither's form undoes the other's correction.
+- **A change that isn't stored never passes for stored:** the notice, its backup and the question on
+  a reload, for changes to each kind of record.
 - That no change is saved over a catalog that can't be read.
 
 With 2,000 volumes, a tenth of them damaged, the slowest screen took about a second to draw,

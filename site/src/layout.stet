@@ -5,6 +5,7 @@ import router
 import widgets/dialog
 import widgets/toasts
 import widgets/tooltips
+import ./parts/storing { UnstoredNotice }
 import ./state
 
 pub view Layout(children: view()) {
@@ -22,6 +23,7 @@ pub view Layout(children: view()) {
     </header>
     <main class="flow">
       if state.is_unreadable { <UnreadableNotice/> }
+      if not state.is_stored() { <UnstoredNotice/> }
       children()
     </main>
     <dialog.ConfirmDialog/>

@@ -1,5 +1,9 @@
-import test_tabs { css, open_tab }
-import ./steps { record_missing, withdraw_spare }
+import json
+import test_tabs { css, open_tab, wait }
+import ./rules/catalog { Catalog }
+import ./rules/fixtures { span }
+import ./rules/volumes { Volume }
+import ./steps { legs, look_up, record_missing, saved_catalog, withdraw_spare }
 
 with test_tabs
 
@@ -34,11 +38,24 @@ test "clicking and typing at random breaks nothing" {
   tab.run_random_steps(30)
 }
 
-test "a change that the browser can't keep is reported" {
+test "a change that the browser can't keep is reported, in sight and with no way to dismiss it" {
   tab = open_tab("/")
+  tab.resize(each(360, 1280), 600)
   tab.set_storage_full(true)
   withdraw_spare(tab, "T 1b")
-  expect tab.texts(css("#notices")) == ["Your changes couldn't be saved on this device. Dismiss"]
+  expect tab.is_visible("That change shows here, but it hasn't been stored.")
+  expect not tab.is_visible("T 1b has been withdrawn.")
+
+  wait(1m)
+  tab.click("Volumes")
+  tab.hover("M 6")
+  notice = tab.bounding_box(css(".unstored"))
+  expect 0.0 <= notice.y < 100.0 and not tab.overflows_horizontally(css("html"))
+  expect tab.texts(css(".unstored button")) == ["Back up these changes"]
+}
+
+fn marked(library: Catalog, shelf_mark: Str) -> Volume {
+  library.volumes.values().first_where(it => it.shelf_mark == shelf_mark) else panic("no such mark")
 }
 
 const nav: [Str] = ["Find", "Sets", "Volumes", "Works", "Backup"]
@@ -53,7 +70,20 @@ test "missing pages that weren't stored are flagged on every screen, until a lat
     expect tab.count(css(".unstored")) == 1
   }
 
-  expect tab.browser_messages().is_empty()
+  tab.click("Back up these changes")
+  backup = json.decode<Catalog>(tab.downloads()[0].body)
+  expect marked(backup, "T 2").missing.map(it => it.pages) == [span(101, 102)]
+
+  tab.set_storage_full(false)
+  for step in ["Volumes", "E 1", "Edit"] { tab.click(step) }
+  tab.type("Condition", "Worn")
+  tab.click("Save")
+  expect tab.count(css(".unstored")) == 0
+
+  tab.reload()
+  expect tab.browser_messages().is_empty() and marked(saved_catalog(tab), "E 1").condition == :worn
+  look_up(tab, "Shabbat 50")
+  expect legs(tab) == ["50: Not held"]
 }
 
 test "a restore that wasn't stored isn't called done, and a reload asks first" {
@@ -64,4 +94,32 @@ test "a restore that wasn't stored isn't called done, and a reload asks first" {
   is_called_done = tab.is_visible("The catalog has been replaced.")
   tab.reload()
   expect (is_called_done, tab.browser_messages()) == (false, ["Leave site?"])
+}
+
+test "neither a refused change, a stored preference nor another tab's save ends the notice" {
+  set_time_limit(120s)
+  (tab, other) = (open_tab("/"), open_tab("/"))
+  tab.set_storage_full(true)
+  withdraw_spare(tab, "T 1b")
+  tab.set_storage_full(false)
+  tab.click("Cite in Hebrew")
+  for step in ["Sets", "Edit Mikraot Gedolot", "Delete this edition", "Delete"] { tab.click(step) }
+  expect tab.is_visible("It can't be deleted. Volume A 1 belongs to it.")
+  expect tab.count(css(".unstored")) == 1
+
+  // Each tab keeps its own change, and this one's next doesn't undo the other's.
+  record_missing(other, "T 3", "5-6")
+  theirs = saved_catalog(other)
+  tab.back()
+  tab.back()
+  tab.click("Delete its record")
+  tab.click("Delete")
+  expect tab.count(css(".unstored")) == 1 and saved_catalog(tab) == theirs
+  expect other.count(css(".unstored")) == 0
+
+  tab.click("Back up these changes")
+  expect json.decode<Catalog>(tab.downloads()[0].body).volumes.size == 20
+
+  for step in ["Backup", "Load the sample", "Replace"] { tab.click(step) }
+  expect tab.count(css(".unstored")) == 0 and tab.is_visible("The catalog has been replaced.")
 }

@@ -11,16 +11,18 @@ Preferences is Json
 pub const sample_library = sample.library()
 
 // The area `:unsent` is the one that outlasts a crash of the browser.
-live saved = storage.slot("catalog", sample_library, area: :unsent)
+live saved = storage.slot("catalog", sample_library, area: :unsent, shows_notice: false)
 live preferences = storage.slot("preferences", Preferences {})
 
 pub live library = @saved.value
 pub live volumes = @library.volumes.values()
 pub live is_sample = @library == sample_library
-pub live is_unreadable = @saved.is_unreadable
 pub live script = @preferences.value.script
 
-// Whether the catalog that the page shows is in the browser's storage.
+// Once the librarian has replaced it, the page shows the replacement, even if that isn't stored.
+pub live is_unreadable = @saved.is_unreadable and is_stored()
+
+// False while the page shows a change that the browser hasn't stored.
 pub fn is_stored() -> Bool { not @saved.has_failed }
 
 // What's saved, even if it can't be read.

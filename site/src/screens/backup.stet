@@ -2,12 +2,11 @@
 import browser
 import icons { Icon }
 import json
-import locale
 import uploads
 import widgets/dialog
-import widgets/toasts
 import ../layout { Layout }
 import ../parts/forms { Problem }
+import ../parts/storing
 import ../rules/catalog { Catalog }
 import ../state
 
@@ -43,7 +42,7 @@ view Backup() at "/backup" in Layout {
       <h2>"Keep a copy"</h2>
       <p>"The catalog is kept only in this browser, and clearing the browser's data erases it."</p>
       <div class="row">
-        <button class="primary" disabled={state.is_unreadable} on.click={download()}>
+        <button class="primary" disabled={state.is_unreadable} on.click={storing.download_backup()}>
           <Icon name={icons.download}/>"Download a backup"
         </button>
         <uploads.FileButton accept=".json" multiple={false} on.files={@chosen = value.first()}>
@@ -74,11 +73,6 @@ fn read_backup(text: Str) -> Catalog? {
   some(json.decode_strict<Catalog>(text)) catch _ { none }
 }
 
-fn download() {
-  day = locale.local_date(Clock.now()).map(date => "-{date}") else ""
-  Files.download(File([json.encode(state.library)], "otzar{day}.json"))
-}
-
 fn offer_to_replace(question: Str, take replacement: Catalog) {
   present = if state.is_unreadable {
     "saved catalog that couldn't be read"
@@ -89,7 +83,7 @@ fn offer_to_replace(question: Str, take replacement: Catalog) {
   detail = "The {present} will be replaced by {size_of(replacement)}."
   if await dialog.confirm(question, detail: detail, accept: "Replace", is_destructive: true) {
     state.replace_all(replacement)
-    toasts.show("The catalog has been replaced.")
+    storing.report("The catalog has been replaced.")
   }
 }
 

@@ -201,3 +201,15 @@ test "a backup is read though a section has no main text, or an editor has added
   library = catalog_of([volume(1, [section(span(1, 50), main: none, margins: [rashi])])])
   expect read_backup(each("", "\u{feff}") + json.encode(library)) == library
 }
+
+test "an unstored replacement for a catalog that can't be read isn't called the sample" {
+  tab = open_unreadable("/backup")
+  tab.set_storage_full(true)
+  start_empty(tab)
+  expect tab.count(role(:alert)) == 1 and tab.count(css(".unstored")) == 1
+  expect tab.stored(:unsent, "catalog") == "years of work"
+
+  tab.set_storage_full(false)
+  enter(tab, "Add a work", [("English title", "Ruth"), ("Numbered", "4")])
+  expect tab.count(role(:alert)) == 0 and steps.saved_catalog(tab).works.size == 1
+}

@@ -4,6 +4,7 @@ import router
 import widgets/dialog
 import widgets/toasts
 import ../parts/forms { Agreement, Problem }
+import ../parts/storing
 import ../rules/losses { Losses }
 import ../rules/volumes { Volume, VolumeId }
 import ../state
@@ -29,7 +30,7 @@ view Question(volume: Volume, on.close) {
       return
     }
 
-    toasts.show("{shelf_mark} has been withdrawn.")
+    storing.report("{shelf_mark} has been withdrawn.")
     on.close()
   }
 
