@@ -213,3 +213,15 @@ test "an unstored replacement for a catalog that can't be read isn't called the 
   enter(tab, "Add a work", [("English title", "Ruth"), ("Numbered", "4")])
   expect tab.count(role(:alert)) == 0 and steps.saved_catalog(tab).works.size == 1
 }
+
+test "a refused backup says which mark is repeated, and so does the same text when it's saved" {
+  repeated = json.encode(state.sample_library).replace(`"A 2"`, `"a 1"`)
+  reason = "Two volumes on the shelf have the mark “a 1”."
+  tab = open_tab("/backup")
+  choose_file(tab, repeated.bytes)
+  expect tab.has_text(role(:alert), reason) and tab.stored(:unsent, "catalog") is none
+
+  tab.store(:unsent, "catalog", repeated)
+  tab.reload()
+  expect tab.has_text(role(:alert), reason) and tab.stored(:unsent, "catalog") == repeated
+}
