@@ -94,7 +94,8 @@ in site/src/drafts. No proof says what a screen draws, or which values it passes
 - **The records agree.** Every range is within its book, every work that's listed for it is that
   book or a commentary on it, and every volume has a place in an edition. No two volumes on the
   shelf have the same mark, in upper or lower case. A backup or a saved catalog is checked for all
-  this as it's read, and those checks pass any catalog that the page can make.
+  this as it's read, and those checks pass any catalog that the page can make. Records that fail
+  them get a reason, and no others do. That it's the right reason is only tested.
 
 Three more, in site/src/app.stet, cover every screen. They rely on Stet's experimental model of a
 page.
@@ -179,9 +180,10 @@ measured by hand. It took five seconds when every one of some 95 copies of each 
   list changes. A title that the work already had asks nothing, and nor does restoring a backup.
 - A backup or a saved catalog that breaks a rule is refused whole, and isn't mended by guesswork.
   That includes one that was edited by hand to repeat a shelf mark or an id, and a backup with a
-  misspelled field. If it's the saved one, the page says so and shows the sample. It offers the
-  saved text as a download, to be mended and restored, and refuses every change until the librarian
-  restores a backup or starts over.
+  misspelled field. The page gives the first fault that it finds: the rule, with the record's shelf
+  mark, title or id, or else the field. If it's the saved one, the page shows the sample. It offers
+  the saved text as a download, to be mended and restored, and refuses every change until the
+  librarian restores a backup or starts over.
 
 ## The code
 

@@ -26,7 +26,9 @@ claim before Catalog.delete_work(_, _) { dialog.confirm returned true }
 claim never uses Storage.set except [state.change, state.replace_all, state.choose_script]
 
 // A passing message is a warning or an error, unless the catalog was found to be stored.
-claim before toasts.show(_, kind, _) { kind is :warning | :error or state.is_stored() returned true }
+claim before toasts.show(_, kind, _) {
+  kind is :warning | :error or state.is_stored() returned true
+}
 
 view NotFound(error: CallError) at else in Layout {
   <title>"Not found · Otzar"</title>

@@ -2,10 +2,12 @@
 import browser
 import icons { Icon }
 import router
+import storage
 import widgets/dialog
 import widgets/toasts
 import widgets/tooltips
 import ./parts/storing { UnstoredNotice }
+import ./rules/faults
 import ./state
 
 pub view Layout(children: view()) {
@@ -34,10 +36,16 @@ pub view Layout(children: view()) {
 
 // It may be the only record of the librarian's work, and need only a small repair.
 view UnreadableNotice() {
+  var text = state.saved_text()
+  live other_tabs = storage.watch("catalog", on.outside_change: @text = state.saved_text())
+  live fault = faults.first_in(@text)
+
   <div class="alert danger">
     <div class="row">
       <span role="alert">
-        "The saved catalog couldn't be read, so this is the sample. If you have a backup, restore it."
+        "The saved catalog couldn't be read, so this is the sample. "
+        if @fault is some(fault) { "{fault} " }
+        "If you have a backup, restore it."
       </span>
       <button
         class="end"

@@ -21,7 +21,9 @@ pub view UnstoredNotice() {
   <div class="unstored alert danger" on.mount={ask_before_unloading()}>
     <div class="row">
       <span role="alert">
-        <strong>"Your changes haven't been stored, and will be lost if you reload or close this page."</strong>
+        <strong>
+          "Your changes haven't been stored, and will be lost if you reload or close this page."
+        </strong>
         " If the browser's storage is full, free some and save again. If that doesn't help, keep a backup to restore."
       </span>
       <button class="end" on.click={download_backup()}>"Back up these changes"</button>

@@ -67,7 +67,7 @@ pub type Catalog {
   claim every method except [save_work, replace_works] { shares_titles_only(old self, self, []) }
 
 // A catalog as it's saved, which someone may have edited by hand.
-data Records {
+pub data Records {
   works: Map<WorkId, Work>,
   editions: Map<EditionId, Edition>,
   volumes: Map<VolumeId, Volume>,
@@ -75,6 +75,7 @@ data Records {
 }
 
 pub Catalog is Json
+pub Records is Json
 
 // Without this, the reader would compare every pair of shelf marks.
 pub Catalog is StandIn {
@@ -204,7 +205,7 @@ spec fn differ_only_in_lacuna(id: Int, before: Volume, after: Volume) -> Bool {
     })
 }
 
-fn contents_fit(contents: Contents, works: Map<WorkId, Work>) -> Bool {
+pub fn contents_fit(contents: Contents, works: Map<WorkId, Work>) -> Bool {
   book = works.get(contents.book) else return false
   chapters = book.chapters() else return false
   chapters.includes(contents.chapters) and contents.sources().all(source => {
@@ -212,15 +213,15 @@ fn contents_fit(contents: Contents, works: Map<WorkId, Work>) -> Bool {
   })
 }
 
-fn edition_fits(edition: Edition, works: Map<WorkId, Work>) -> Bool {
+pub fn edition_fits(edition: Edition, works: Map<WorkId, Work>) -> Bool {
   edition.contents.all(contents => contents_fit(contents, works))
 }
 
-fn volume_fits(volume: Volume, works: Map<WorkId, Work>) -> Bool {
+pub fn volume_fits(volume: Volume, works: Map<WorkId, Work>) -> Bool {
   volume.sections.all(section => contents_fit(section.contents, works))
 }
 
-fn has_place(volume: Volume, editions: Map<EditionId, Edition>) -> Bool {
+pub fn has_place(volume: Volume, editions: Map<EditionId, Edition>) -> Bool {
   editions.get(volume.edition) is some(edition) and volume.numbers.last <= edition.volume_count
 }
 
@@ -236,7 +237,7 @@ spec fn are_told_apart(one: Volume, other: Volume) -> Bool {
     or unicode.folded(one.shelf_mark) != unicode.folded(other.shelf_mark)
 }
 
-fn repeats_a_mark(volumes: Map<VolumeId, Volume>) -> Bool {
+pub fn repeats_a_mark(volumes: Map<VolumeId, Volume>) -> Bool {
   claim result == not has_unique_marks(volumes)
 
   var marks = Set<Text>()

@@ -68,3 +68,35 @@ test "whatever digit is changed, there's a reason just when the catalog is refus
   text = "{sound[..at]}{sim.one_of(["", "0", "3", "47", "-1", "x"])}{sound[at + 1..]}"
   expect (first_in(text) is none) == (json.try_decode<Catalog>(text) is not none)
 }
+
+test "a fault that isn't inside one record is given too, and so is a record that has no name" {
+  (right, wrong, fault) = each(
+    (`"A 2"`, `"a 1"`, "Two volumes on the shelf have the mark “a 1”."),
+    (`[21,{"id":21`, `[20,{"id":20`, "The volume “A 2” has the same id as an earlier one."),
+    (
+      `"last_id":46`,
+      `"last_id":45`,
+      "The volume “M 6” has the id 46, but ids run from 1 to last_id, which is 45.",
+    ),
+    (`"last_id"`, `"lastid"`, "“lastid” isn't a field that a catalog has."),
+    (`,"last_id":46`, "", "“last_id” is needed."),
+    (`"shelf_mark":"A 2",`, "", "In the volume with the id 21, “shelf_mark” is needed."),
+    (`[21,{`, `[{`, "The volume at position 2 isn't written as an id and then its record."),
+    (
+      `{"works":[`,
+      "\{\n  \"works\" [",
+      "It's cut short, or its punctuation is wrong, at line 2, column 11.",
+    ),
+  )
+
+  expect first_in(each("", "\u{feff}") + sound.replace(right, wrong)) == fault
+}
+
+test "a sound catalog has no fault, and nor has text that's no catalog" {
+  expect first_in(each(sound, "", "\{}", "[1, 2]", `["works"]`, "years of work")) is none
+}
+
+test "wherever a catalog is cut short, that's the reason" (cut: u16) {
+  fault = first_in(sound.first_bytes(8 + Int(cut) % (sound.size - 8))) else "no reason"
+  expect fault.starts_with("It's cut short")
+}

@@ -8,6 +8,7 @@ import ../layout { Layout }
 import ../parts/forms { Problem }
 import ../parts/storing
 import ../rules/catalog { Catalog }
+import ../rules/faults
 import ../state
 
 view Backup() at "/backup" in Layout {
@@ -24,7 +25,10 @@ view Backup() at "/backup" in Layout {
     if read_backup(text) is some(restored) {
       await offer_to_replace("Restore this backup?", restored)
     } else {
-      @problem = "That file isn't a backup of a catalog, or it's damaged. Nothing was changed."
+      reason = faults.first_in(text).map(fault => "That backup can't be restored. {fault}")
+        else "That file isn't a backup of a catalog, or it's damaged."
+
+      @problem = "{reason} Nothing was changed."
     }
 
     @chosen = none

@@ -188,13 +188,19 @@ test "a catalog that can't be read goes only by a question that names it" {
 }
 
 test "a backup with a misspelled field is refused, and isn't read as if it had no such field" {
-  (field, misspelled) = each((`"missing"`, `"mising"`), (`"margins"`, `"margin"`))
+  (field, misspelled, place) = each(
+    (`"missing"`, `"mising"`, "In the volume “A 1”, “mising”"),
+    (`"margins"`, `"margin"`, "In the edition “Mikraot Gedolot”, “contents[0].margin”"),
+  )
+
   tab = open_tab("/backup")
   tab.click("Download a backup")
   choose_file(tab, tab.downloads()[0].text().replace(field, misspelled).bytes)
   expect tab.is_visible(
-    "That file isn't a backup of a catalog, or it's damaged. Nothing was changed."
+    "That backup can't be restored. {place} isn't a field that a catalog has. Nothing was changed."
   )
+
+  expect tab.stored(:unsent, "catalog") is none
 }
 
 test "a backup is read though a section has no main text, or an editor has added a byte-order mark" {
@@ -224,4 +230,7 @@ test "a refused backup says which mark is repeated, and so does the same text wh
   tab.store(:unsent, "catalog", repeated)
   tab.reload()
   expect tab.has_text(role(:alert), reason) and tab.stored(:unsent, "catalog") == repeated
+
+  tab.store(:unsent, "catalog", repeated.replace(`"A 1"`, `"A 3"`))
+  expect tab.has_text(role(:alert), "Two volumes on the shelf have the mark “A 3”.")
 }
