@@ -152,3 +152,25 @@ test "a tick doesn't cover a work that another tab has given the title since" {
   other.click("Save")
   expect namesakes(tab) == ["Ramban", "Radak"] and tab.is_disabled("Save")
 }
+
+fn add_ruth(last_id: Str) -> BrowserTab {
+  tab = open_tab("/")
+  tab.store(:unsent, "catalog", `{"works":[],"editions":[],"volumes":[],"last_id":` + "{last_id}}")
+  tab.visit("/works/new")
+  tab.type("English title", "Ruth")
+  tab.type("Numbered", "4")
+  tab.click("Save")
+  tab
+}
+
+test "with no id left, a new work is refused with the reason, and the form keeps what was typed" {
+  tab = add_ruth("72057594037927936")
+  expect tab.texts(role(:alert)) == ["The catalog has no id left for another record."]
+  expect tab.value("English title") == "Ruth" and tab.value("Numbered") == "4"
+}
+
+test "the very last id can be used" {
+  tab = add_ruth("72057594037927935")
+  tab.reload()
+  expect tab.address() == "/works/72057594037927936" and tab.texts(css("h1")) == ["Ruth"]
+}
