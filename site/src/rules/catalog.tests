@@ -213,3 +213,35 @@ test "an edit makes a damaged chapter whole only by agreement, even in a withdra
   expect catalog.save_volume(halves) fails Refusal { .. }
   expect catalog.save_volume(halves, mended: second_half) == id
 }
+
+type Addition = work | edition | volume
+
+test "any record is added just while there's an id left, and old ones can still be saved" (
+  additions: [Addition; 4],
+) {
+  ids_left = each(0, 1, 3)
+  saved = json.encode(small_catalog())
+  var catalog =
+    json.decode<Catalog>(saved.replace(`"last_id":4`, "\"last_id\":{(1 << 56) - ids_left}"))
+  for done, addition in additions {
+    before = copy catalog
+    is_added = {
+      match addition {
+        :work => _ = catalog.save_work(book("Book {done}", 4))
+        :edition =>
+          _ = catalog.save_edition(Edition { ..catalog.editions[set], id: EditionId(new_id) })
+        :volume => _ = catalog.save_volume(new_volume("A {done}"))
+      }
+
+      true
+    } catch _ {
+      false
+    }
+
+    expect is_added == (done < ids_left) and is_added == (catalog != before)
+  }
+
+  expect catalog.save_work(copy catalog.works[genesis]) succeeds
+  expect catalog.save_edition(copy catalog.editions[set]) succeeds
+  for volume in catalog.volumes.values() { expect catalog.save_volume(volume) succeeds }
+}
