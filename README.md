@@ -17,6 +17,7 @@ A host has to serve index.html for the page's other addresses, such as /volumes/
 - One person saves at a time. The browser's storage has no lock, so of two saves within a few
   milliseconds, one may be lost.
 - It's for under 10,000 volumes. The catalog is one value in that storage, which holds about 5 MB.
+- A deleted record's id isn't used again. With no id left, adding a record is refused.
 - The page ranges that the librarian enters are believed, and each edit is judged by itself.
 - Cancel, and Escape in the dialog for missing pages, drop what was typed without asking.
 
@@ -83,7 +84,8 @@ in site/src/drafts. No proof says what a screen draws, or which values it passes
   volume's missing pages. Neither touches another record, nor changes anything if it's refused.
 - **No work takes another's title unawares.** Short of replacing the whole catalog, a work gains a
   title that another has, main or other, only if it was agreed that they're different works. The
-  list for that has just those works. Which spellings count as one title is only tested.
+  list for that has just those works, and agreeing to it is enough for a new work while there's an
+  id left. Which spellings count as one title is only tested.
 - **Chapters sort by value.** A numeral that's accepted is worth what its digits say, or what its
   Hebrew letters add up to. Every number and range reads back as it's written, in either script.
   Only the value is kept, and by it rise the ranges of an answer, a bar or a line, the sections of

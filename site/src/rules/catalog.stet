@@ -279,6 +279,13 @@ pub proof fn records_agree(catalog: Catalog, contents: Contents, work: WorkId) {
 const gone = "That record has been deleted."
 const misfit = "Those contents no longer agree with the list of works."
 
+fn Catalog.next_id(self) -> Size {
+  Size.of(@last_id + 1)
+    else fail Refusal { reason: "The catalog has no id left for another record." }
+}
+
+spec fn Catalog.has_an_id_left(self) -> Bool { @last_id < 1 << 56 }
+
 // The other works that have a title which the work with this id would gain by having these.
 pub fn Catalog.namesakes(self, id: WorkId, titles: [Text]) -> List<WorkId> {
   claim every other_id: WorkId {
@@ -334,6 +341,12 @@ pub fn Catalog.save_work(edit self, take work: Work, different: [WorkId] = []) -
     @works.get(result) == Work { ..work, id: result }
   }
 
+  // Agreeing to the exact list is enough for a new work.
+  claim if Int(work.id) == new_id and (old self).has_an_id_left() {
+    listed = (old self).namesakes(work.id, [work.english, work.hebrew] + work.other_titles)
+    if listed.all(id => different.has(id)) { succeeds }
+  }
+
   titles = [work.english, work.hebrew] + work.other_titles
   if @namesakes(work.id, titles).first_where(id => not different.has(id)) is some(id) {
     fail Refusal {
@@ -343,7 +356,7 @@ pub fn Catalog.save_work(edit self, take work: Work, different: [WorkId] = []) -
 
   var works = @works, saved = work
   if Int(saved.id) == new_id {
-    saved.id = WorkId(@last_id + 1)
+    saved.id = WorkId(@next_id())
   } else if not @works.has(saved.id) {
     fail Refusal { reason: gone }
   }
@@ -366,6 +379,7 @@ pub fn Catalog.delete_work(edit self, id: WorkId) {
 fn Catalog.replace_works(edit self, take works: Map<WorkId, Work>, last_id: Size) {
   proved require last_id >= @last_id
   proved require every id, work in works { work.id == id and new_id < Int(id) <= last_id }
+  claim if (every id, work in old @works { works.get(id) == work }) { succeeds }
 
   for _, volume in @volumes {
     if not volume_fits(volume, works) {
@@ -392,7 +406,7 @@ pub fn Catalog.save_edition(edit self, take edition: Edition) -> EditionId {
 
   var saved = edition
   if Int(saved.id) == new_id {
-    saved.id = EditionId(@last_id + 1)
+    saved.id = EditionId(@next_id())
   } else if not @editions.has(saved.id) {
     fail Refusal { reason: gone }
   }
@@ -435,9 +449,10 @@ pub fn Catalog.save_volume(
   claim if fails { identical(self, old self) } else { differ_only_in(result, old self, self) }
   claim if succeeds { Int(volume.id) == new_id or (old @volumes).has(volume.id) }
 
-  // A sound description of a new volume is saved as it's given, and takes no other's place.
+  // A sound description of a new volume is saved as it's given while there's an id for it, and
+  // takes no other's place.
   claim if Int(volume.id) == new_id {
-    succeeds == (old self).has_room_for(volume)
+    succeeds == ((old self).has_room_for(volume) and (old self).has_an_id_left())
       and (if succeeds {
         not (old @volumes).has(result) and @volumes.get(result) == Volume { ..volume, id: result }
       })
@@ -454,7 +469,7 @@ pub fn Catalog.save_volume(
   }
 
   if Int(volume.id) == new_id {
-    id = VolumeId(@last_id + 1)
+    id = VolumeId(@next_id())
     @put_volume(Volume { ..volume, id })
     return id
   }
