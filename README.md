@@ -41,7 +41,7 @@ been typed in a list's field but not picked.
 While the page has a change that the browser hasn't stored, every screen says so and offers a backup
 that includes it, and the browser asks before a reload or closing. That ends with the next save that
 succeeds, which stores the earlier changes too. If another tab has saved meanwhile, this one can't
-save over that, so its notice stays until its backup is restored or it's reloaded.
+save over that, so its notice stays until it restores a backup or is reloaded.
 
 ## The rules, and how each is checked
 
@@ -97,7 +97,8 @@ in site/src/drafts. No proof says what a screen draws, or which values it passes
   book or a commentary on it, and every volume has a place in an edition. No two volumes on the
   shelf have the same mark, in upper or lower case. A backup or a saved catalog is checked for all
   this as it's read, and those checks pass any catalog that the page can make. Records that fail
-  them get a reason, and no others do. That it's the right reason is only tested.
+  them get a reason, and no others do. That it's the right reason is only tested, as are the reasons
+  for a file whose fields can't be read.
 
 Three more, in site/src/app.stet, cover every screen. They rely on Stet's experimental model of a
 page.
@@ -130,11 +131,12 @@ These are only tested.
   that's really full. Scripts try them in the built site, in Chromium.
 - Two tabs at work at once, and that neither's form undoes the other's correction.
 - **A change that isn't stored never passes for stored:** the notice, its backup and the question on
-  a reload, for changes to each kind of record.
+  a reload, for changes to each kind of record and for replacing the catalog.
 - That no change is saved over a catalog that can't be read.
 
 With 2,000 volumes, a tenth of them damaged, the slowest screen took about a second to draw,
 measured by hand. It took five seconds when every one of some 95 copies of each book was damaged.
+With 9,999 volumes and 468 works, Find took three seconds, and a refused backup half a second.
 
 ## What was decided where the brief is silent
 
