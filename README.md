@@ -20,17 +20,23 @@ A host has to serve index.html for the page's other addresses, such as /volumes/
 - A deleted record's id isn't used again. With no id left, adding a record is refused.
 - The page ranges that the librarian enters are believed, and each edit is judged by itself.
 - Cancel, and Escape in the dialog for missing pages, drop what was typed without asking.
+- In a tractate, פ״ז is daf 87, and never chapter 7. Ask for that as `פרק ז`.
+- Only a backup is checked for misspelled fields. In a saved catalog that's been edited by hand in
+  the browser's storage, a misspelled optional field is skipped, even a volume's missing pages.
 
 ## Using it
 
 - **Find.** Type a request in either language, such as `Rashi on Genesis 12-15` or
-  `רשי בראשית יב-טו`. The answer says which volumes to take down, whether to look in the margins,
-  and why any part can't be had. A request that doesn't name one passage by whole titles gets up to
-  eight guesses to choose from. The switch at the top cites passages in English or in Hebrew.
+  `רשי בראשית יב-טו`. A named part can take the range's place, as in `Rashi on Lech Lecha`,
+  `רשי נח-וירא`, `Tosafot, Berakhot chapter 9` or `משנה ברורה הלכות שבת`. The answer says which
+  volumes to take down, whether to look in the margins, and why any of it can't be had. A request
+  that doesn't name one passage by whole titles and names gets up to eight guesses to choose from.
+  The switch at the top cites passages in English or in Hebrew.
 - **Sets** shows each edition on its shelf, with the volumes and passages that it lacks.
 - **Volumes** is the shelf list. A volume's page shows what's only there, and is where you record
   missing pages, add another copy, or withdraw it. A withdrawn volume can be put back.
-- **Works** has the books and commentaries, with their Hebrew, English and other titles.
+- **Works** has the books and commentaries, with their Hebrew, English and other titles. A book's
+  parts, such as its parashot, chapters or headings, are entered on its form and listed on its page.
 - **Backup** downloads and restores the catalog, which is otherwise kept only in this browser. The
   first visit shows a sample library with made-up holdings. Start an empty one here.
 
@@ -143,9 +149,9 @@ With 9,999 volumes and 468 works, Find took three seconds, and a refused backup 
 - Holdings go by whole chapters, dapim or simanim. A request for a verse, written after a colon or a
   dot, is one for its chapter. A chapter that has lost one page isn't held in that volume.
 - A comma between two numerals in Hebrew letters is read as a colon, unless the first ends a whole
-  title, as in `שמואל ב, ג`. `Genesis 12, 15`, in digits, is refused. A title that's only a numeral
-  has to fit the words before it. So `תהלים מב, ג` is Psalms 42, but `אורח חיים מב, ג` is the
-  Mishnah Berurah on siman 3, and siman 42 there needs a colon or the word סימן.
+  title, as in `שמואל ב, ג`. `Genesis 12, 15`, in digits, is refused. Where a word is both a numeral
+  and a title, and each reading gives a passage, both are offered. So `תהלים מב, ג` is Psalms 42,
+  but `אורח חיים מב, ג` offers siman 42, and the Mishnah Berurah on siman 3.
 - **A request opens at once only if it gives whole titles,** main or other, that name just one
   passage. A commentary needs its book's title too, unless it has only one book. "The" and "of" may
   be left out. Where two works share a title, a range that only one of them has settles it.
@@ -153,14 +159,17 @@ With 9,999 volumes and 468 works, Find took three seconds, and a refused backup 
   chosen. If whole titles have a range that isn't in the book, its limits come above the guesses.
 - A request with the word "commentary", "on", "al", פירוש or על gets only commentaries, unless the
   book's own title has that word.
-- **The catalog doesn't know where a tractate's chapters begin.** A request that calls its numbers
-  chapters or simanim (פרק, סימן) never matches a book that goes by dapim, and one that calls them
-  dapim (דף) or gives a side, as in `2b`, matches no other. If that leaves nothing, the page says
-  how the book is numbered. Chapter and siman stand for each other. Only those words and their
-  plurals count, so `Berakhot 9` is daf 9, and a dot or a colon after a number says nothing. A word
-  in the work's own title doesn't count, though just before the number it's taken for the title's
-  only if the whole title is given. A daf has no verses, so `Berakhot 9:5` is refused as a chapter
-  and its mishnah, while `Berakhot 9a:5` is daf 9.
+- **A chapter is never taken for a daf.** In a tractate, numbers that are called chapters (perek,
+  פרק), or that have a mishnah as in `9:5`, mean its numbered parts. If either end isn't recorded,
+  the page says so. Numbers that are called simanim (סימן) never match a tractate, and those that
+  are called dapim (דף) or have a side match no other book. If that leaves nothing, the page says
+  how the book is numbered. Outside a tractate, chapter and siman stand for each other. Only those
+  words and their plurals count, so `Berakhot 9` is daf 9, and so is `Berakhot 9a:5`. A dot or a
+  colon after a number says nothing. A word in the work's own title doesn't count, though just
+  before the number it's taken for the title's only if the whole title is given.
+- After a number, a, b, ע״א, ע״ב, עמוד א and עמוד ב are sides, and `לא ע״א-ע״ב` is both sides of one
+  daf. In a tractate, א or ב after a comma or a colon may be a side or a mishnah, so it never opens
+  at once. The daf is offered and then the chapter, or just the one that דף or פרק calls for.
 - Missing pages take everything that's printed on them, margins included. If the chapters on either
   side aren't given, the whole section stops counting. In a volume whose parts each start again at
   page 1, a missing page counts against every part that has a page of that number.
@@ -188,6 +197,32 @@ With 9,999 volumes and 468 works, Find took three seconds, and a refused backup 
   mark, title or id, or else the field. If it's the saved one, the page shows the sample. It offers
   the saved text as a download, to be mended and restored, and refuses every change until the
   librarian restores a backup or starts over.
+
+## Named parts
+
+- A part has an English or a Hebrew name, any other spellings, and a range of whole chapters or
+  dapim within its book. Parts may overlap. A commentary has none, and follows its books' parts.
+- A tractate's part may have a chapter number. A chapter begins no earlier than the daf on which any
+  lower one ends.
+- No two parts of one book share a number, or a name or spelling, compared as titles are. Any other
+  name may be shared, without a tick. An edit, a backup or a saved catalog that breaks one of these
+  rules is refused, naming the part. Older ones open with no parts.
+- A part's name follows the titles, where the range would be, and the book's title may be left out.
+  "Parashat", "parshat", "perek", "chapter", פרשת or פרק may come before it.
+- **Words that name a passage without any part keep that meaning,** so `Bereshit` is all of Genesis,
+  and `Parashat Bereshit` is the part. Otherwise whole names that give just one passage open it.
+- Several such passages, or shortened names, are guesses, with whole names first. A shortened name
+  is the beginnings of some of its words, in order, and more than a numeral. A commentary is guessed
+  for a part only if the request begins its title, or asks for a commentary.
+- Two parts of one book, joined by a dash or "to", ask for both and all between. They have to be in
+  the order of the book's page, which goes by where they begin, and then by where they end.
+- Numbers after a name narrow that part, and are refused with its limits if they go outside it. The
+  answer then says "in Lech Lecha", so that it isn't taken for the whole part.
+- A link to a whole part has its name, and so follows a correction of its range. If no part has that
+  name any longer, the page says that the passage isn't in the catalog.
+- Before a withdrawal or an edit, each line of whole passages also names the parts for which the
+  library holds all of that work now, and then wouldn't. The tick is for the passages, so it stands
+  if only those names change.
 
 ## The code
 
