@@ -21,7 +21,7 @@ pub data WorkDraft {
 }
 
 pub fn WorkDraft.from(work: Work) -> WorkDraft {
-  Work { id, english, hebrew, other_titles, author, kind } = work
+  Work { id, english, hebrew, other_titles, author, kind, .. } = work
   named = WorkDraft { id, english, hebrew, other_titles, author }
   match kind {
     :book(unit, chapters) => WorkDraft {

@@ -4,6 +4,7 @@ import json { Json }
 import unicode
 import ./editions { Edition }
 import ./losses { Losses }
+import ./named_parts
 import ./spelling
 import ./volumes { Contents, EditionId, Lacuna, Volume, VolumeId, is_mended, may_have_pages }
 import ./works { Passage, Source, Work, WorkId }
@@ -27,6 +28,9 @@ pub type Catalog {
   claim every _, edition in @editions { edition_fits(edition, @works) }
   claim every _, volume in @volumes { volume_fits(volume, @works) }
   claim every _, volume in @volumes { has_place(volume, @editions) }
+
+  // Every part lies within its book, under names and a number of its own.
+  claim every _, work in @works { named_parts.are_sound(work) }
 
   // No two volumes on the shelf have the same mark.
   claim has_unique_marks(@volumes)
@@ -88,6 +92,7 @@ pub Catalog is StandIn {
     is_sound = works.all((id, work) => work.id == id and new_id < Int(id) <= last_id)
       and editions.all((id, edition) => edition.id == id and new_id < Int(id) <= last_id)
       and volumes.all((id, volume) => volume.id == id and new_id < Int(id) <= last_id)
+      and works.all((_, work) => named_parts.fault_in(work) is none)
       and editions.all((_, edition) => edition_fits(edition, works))
       and volumes.all((_, volume) => volume_fits(volume, works) and has_place(volume, editions))
       and volumes.all((_, volume) => volume.has_distinct_lacunae())
@@ -276,6 +281,17 @@ pub proof fn records_agree(catalog: Catalog, contents: Contents, work: WorkId) {
   }
 }
 
+// The same for parts. Nothing that's edited or restored leaves one outside its book.
+pub proof fn parts_lie_within_their_books(catalog: Catalog, id: WorkId) {
+  require catalog.works.has(id)
+
+  claim every part in catalog.works[id].parts {
+    catalog.works[id].kind is :book(_, all)
+      and all.first <= part.chapters.first
+      and part.chapters.last <= all.last
+  }
+}
+
 const gone = "That record has been deleted."
 const misfit = "Those contents no longer agree with the list of works."
 
@@ -341,12 +357,13 @@ pub fn Catalog.save_work(edit self, take work: Work, different: [WorkId] = []) -
     @works.get(result) == Work { ..work, id: result }
   }
 
-  // Agreeing to the exact list is enough for a new work.
-  claim if Int(work.id) == new_id and (old self).has_an_id_left() {
+  // Agreeing to the exact list is enough for a new work whose parts are sound.
+  claim if Int(work.id) == new_id and (old self).has_an_id_left() and named_parts.are_sound(work) {
     listed = (old self).namesakes(work.id, [work.english, work.hebrew] + work.other_titles)
     if listed.all(id => different.has(id)) { succeeds }
   }
 
+  if named_parts.fault_in(work) is some(reason) { fail Refusal { reason } }
   titles = [work.english, work.hebrew] + work.other_titles
   if @namesakes(work.id, titles).first_where(id => not different.has(id)) is some(id) {
     fail Refusal {
@@ -379,6 +396,7 @@ pub fn Catalog.delete_work(edit self, id: WorkId) {
 fn Catalog.replace_works(edit self, take works: Map<WorkId, Work>, last_id: Size) {
   proved require last_id >= @last_id
   proved require every id, work in works { work.id == id and new_id < Int(id) <= last_id }
+  proved require every _, work in works { named_parts.are_sound(work) }
   claim if (every id, work in old @works { works.get(id) == work }) { succeeds }
 
   for _, volume in @volumes {

@@ -158,9 +158,9 @@ const saved_text = `{"works":[`
   + `[5,{"id":5,"shelf_mark":"É 1","edition":2,"numbers":{"first":1,"last":1},`
   + `"condition":"good","sections":[],"missing":[],"is_withdrawn":true}]],"last_id":5}`
 
-test "a catalog from the first release is read, and is written as it was" {
+test "a catalog from the first release is read, and is written as it was, with no parts" {
   catalog = json.decode<Catalog>(saved_text)
-  expect json.encode(catalog) == saved_text
+  expect json.encode(catalog) == saved_text.replace(`4}]}}]]`, `4}]},"parts":[]}]]`)
 
   ruth = Source.text_of(WorkId(1))
   expect [1, 2, 3, 4].filter(chapter => catalog.holds(ruth, chapter)) == [3, 4]

@@ -4,6 +4,7 @@ import scan
 import unicode
 import ./catalog { Catalog, Records, contents_fit, edition_fits, has_place, new_id, volume_fits }
 import ./editions { Edition }
+import ./named_parts
 import ./volumes { Contents, EditionId, Volume, VolumeId }
 import ./works { Work, WorkId }
 
@@ -19,11 +20,16 @@ fn first_broken_rule(records: Records) -> Text? {
 
   for id, work in records.works {
     invariant every key, it in records.works {
-      _rest.has(key) or (it.id == key and new_id < Int(key) <= records.last_id)
+      _rest.has(key)
+        or (it.id == key and new_id < Int(key) <= records.last_id and named_parts.are_sound(it))
     }
 
     if id_fault(Int(work.id), Int(id), records) is some(fault) {
       return "The work “{work.title(:english)}” {fault}"
+    }
+
+    if named_parts.fault_in(work) is some(fault) {
+      return "The work “{work.title(:english)}” has a faulty part. {fault}"
     }
   }
 
@@ -137,17 +143,31 @@ fn misreading(text: Str, error: json.Error) -> Text? {
 
   entry = doc.at(list).item(index)
   record = "{list.strip_suffix("s") else list} {name_of(entry) else "at position {index + 1}"}"
-  if rest.cut('.').1 is some(field) { return "In the {record}, “{field}” {rule}." }
+  if rest.cut('.').1 is some(field) {
+    part = part_at(field, entry.item(1)).map(name => "the part {name} of ") else ""
+    return "In {part}the {record}, “{field}” {rule}."
+  }
+
   if error.cause == :duplicate_name { return "The {record} has the same id as an earlier one." }
   "The {record} isn't written as an id and then its record."
 }
 
 fn name_of(entry: json.Node) -> Text? {
+  name_in(entry.item(1)) else entry.item(0).as_int().map(id => "with the id {id}")
+}
+
+// The name of the part that a field such as "parts[2].chapters" is in.
+fn part_at(field: Str, work: json.Node) -> Text? {
+  index = try (try field.strip_prefix("parts[")).cut(']').0.to_int()
+  name_in(work.at("parts").item(index))
+}
+
+fn name_in(record: json.Node) -> Text? {
   for field in ["shelf_mark", "title", "english", "hebrew"] {
-    if entry.item(1).at(field).as_text() is some(name) and not name.is_empty() { return "“{name}”" }
+    if record.at(field).as_text() is some(name) and not name.is_empty() { return "“{name}”" }
   }
 
-  entry.item(0).as_int().map(id => "with the id {id}")
+  none
 }
 
 // The reader's own phrases are plain enough, such as "must be good or worn", but for these.

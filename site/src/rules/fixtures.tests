@@ -1,6 +1,7 @@
 // Small volumes and catalogs for the tests.
 import ./catalog { Catalog, new_id }
 import ./editions { Edition }
+import ./named_parts { Part }
 import ./numerals { Number }
 import ./spans { Span }
 import ./volumes { Contents, EditionId, Lacuna, Landmark, Section, Volume, VolumeId }
@@ -43,6 +44,10 @@ fn landmarks(seen: Number?) -> List<Landmark> {
 
 pub fn book(english: Str, chapters: Int) -> Work {
   Work { id: WorkId(new_id), english, hebrew: "", kind: :book(:chapter, span(1, chapters)) }
+}
+
+pub fn part(english: Str, first: Number, last: Number, number: Number? = none) -> Part {
+  Part { english, chapters: span(first, last), number }
 }
 
 pub const set = EditionId(4)

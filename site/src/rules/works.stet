@@ -1,5 +1,6 @@
 // Works, and the ways to point at a part of one.
 import json { Json }
+import ./named_parts { Part }
 import ./numerals { Script }
 import ./spans { Span }
 
@@ -22,6 +23,7 @@ pub data Work {
   other_titles: List<Text> = [],
   author: Text = "",
   kind: Kind,
+  parts: List<Part> = [],
 }
 
 pub Work is Json
