@@ -85,6 +85,9 @@ form.record > * { max-width: none; margin-block: 0 }
 .fields { display: grid; grid-template-columns: repeat(auto-fit, minmax(11rem, 1fr)); gap: 1rem; align-items: start }
 .fields > * { min-width: 0; margin: 0 }
 .field { display: grid; gap: 0.375rem }
+.form-row { position: relative; display: grid; gap: 0.9rem; min-width: 0 }
+.form-row > legend { float: left; margin: 0; font: 600 1.05rem var(--font-heading) }
+.form-row > .remove { position: absolute; inset: 0.6rem 0.6rem auto auto }
 footer .delete { margin-inline-end: auto; color: var(--loss) }
 :is(.loss, .mended, .namesakes) { padding: 1rem; border: 1px solid var(--loss); border-radius: var(--radius) }
 .status { white-space: normal }

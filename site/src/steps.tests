@@ -1,6 +1,6 @@
 // Steps that the page tests share.
 import json
-import test_tabs { BrowserTab, css, open_tab }
+import test_tabs { BrowserTab, css, in_row, open_tab }
 import ./rules/catalog { Catalog }
 
 pub fn open_with(library: Catalog, address: Str) -> BrowserTab {
@@ -57,4 +57,10 @@ pub fn record_missing(tab: BrowserTab, shelf_mark: Str, pages: Str) {
   tab.click("Record missing pages")
   tab.type("Pages", pages)
   tab.click("Save")
+}
+
+// Adds a row to a book's form. `place` is the place that it will have there.
+pub fn add_part(tab: BrowserTab, place: Int, entries: [(Str, Str)]) {
+  tab.click("Add a part")
+  for (field, text) in entries { tab.type(in_row("Part {place}", field), text) }
 }

@@ -1,9 +1,11 @@
 // A work, as it's being typed.
 import unicode
 import ../rules/catalog { Catalog, Refusal, new_id }
+import ../rules/named_parts { Part }
 import ../rules/numerals
 import ../rules/spelling { plainly }
 import ../rules/works { Kind, Unit, Work, WorkId }
+import ./part_draft { PartDraft }
 import ./stale
 import ./typed
 
@@ -16,18 +18,20 @@ pub data WorkDraft {
   is_commentary: Bool = false,
   unit: Unit = :chapter,
   chapters: Text = "",
+  parts: List<PartDraft> = [],
   books: List<WorkId> = [],
   unpicked: Text = "",
 }
 
 pub fn WorkDraft.from(work: Work) -> WorkDraft {
-  Work { id, english, hebrew, other_titles, author, kind, .. } = work
+  Work { id, english, hebrew, other_titles, author, kind, parts } = work
   named = WorkDraft { id, english, hebrew, other_titles, author }
   match kind {
     :book(unit, chapters) => WorkDraft {
       ..named,
       unit,
       chapters: "{chapters.first}-{chapters.last}",
+      parts: List.filled_by(parts.size, i => PartDraft.from(i + 1, parts[i])),
     }
     :commentary(books) => WorkDraft { ..named, is_commentary: true, books }
   }
@@ -54,6 +58,7 @@ pub fn WorkDraft.finish(self, library: Catalog) -> Work {
     other_titles: @other_titles,
     author: @author.trim(),
     kind: @kind(),
+    parts: @finished_parts(),
   }
 }
 
@@ -85,4 +90,9 @@ fn WorkDraft.kind(self) -> Kind {
   // Someone who types "50" means that there are fifty, and not that there's only the fiftieth.
   is_count = numerals.read(@chapters) is not none
   :book(@unit, typed.span(if is_count { "1-{@chapters}" } else { @chapters }, "its {@unit.many}"))
+}
+
+fn WorkDraft.finished_parts(self) -> List<Part> {
+  if @is_commentary { return [] }
+  List.filled_by(@parts.size, i => @parts[i].finish(i + 1, @unit))
 }

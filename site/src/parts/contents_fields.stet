@@ -8,7 +8,7 @@ import ./work_picker { WorkPicker }
 // A volume's rows have pages, and it has at least one. An edition's don't, and it needn't.
 pub view ContentsFields(edit rows: List<RowDraft>, has_pages: Bool) {
   for i, row in @rows {
-    <fieldset class="card">
+    <fieldset class="card form-row">
       <legend>"Section {i + 1}"</legend>
       <RowFields row={edit @rows[i]} has_pages={has_pages}/>
       if @rows.size > 1 or not has_pages {

@@ -1,5 +1,6 @@
 // Pieces that several forms share.
 import router
+import widgets/combobox { Option }
 import widgets/dialog
 import ../rules/losses { Losses }
 import ./names { DamagedPassages, PassageList }
@@ -31,6 +32,22 @@ pub view Agreement(lost: Losses, edit agreed: Losses, children: view()) {
     />
     "I accept the loss of these passages"
   </label>
+}
+
+pub view Spellings(label: Str, edit spellings: List<Text>) {
+  <div class="field">
+    <span aria-hidden="true">{label}</span>
+    <combobox.MultiSelect
+      aria-label={label}
+      allows_custom={true}
+      options={[]}
+      chosen={@spellings.map(spelling => Option { value: spelling, label: spelling })}
+      on.change={@spellings = value.map(option => option.value)}
+    />
+    <small class="muted">
+      "Spellings and abbreviations that a reader may type, in either language. Press Enter after each."
+    </small>
+  </div>
 }
 
 pub view Problem(reason: Str) {

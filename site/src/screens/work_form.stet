@@ -1,11 +1,11 @@
 // Adding, correcting and deleting a work.
 import router
-import widgets/combobox { Option }
 import ../drafts/work_draft { WorkDraft }
 import ../layout { Layout }
-import ../parts/forms { LeavingGuard, Problem }
+import ../parts/forms { LeavingGuard, Problem, Spellings }
 import ../parts/names { WorkNames }
 import ../parts/no_record { NoRecord }
+import ../parts/part_fields { PartFields }
 import ../parts/work_picker { WorkPicker }
 import ../rules/catalog { new_id }
 import ../rules/works { Unit, WorkId }
@@ -80,6 +80,7 @@ view WorkForm(heading: Str, initial: WorkDraft, back: Href) {
       />
     } else {
       <Numbering draft={edit @draft}/>
+      <PartFields rows={edit @draft.parts} unit={@draft.unit}/>
     }
 
     <Namesakes namesakes={@namesakes} different={edit @different}/>
@@ -127,19 +128,7 @@ view Titles(edit draft: WorkDraft) {
     <label>"Hebrew title" <input dir="rtl" lang="he" value={edit @draft.hebrew}/></label>
     <label>"Author" <input dir="auto" value={edit @draft.author}/></label>
   </div>
-  <div class="field">
-    <span aria-hidden="true">"Other titles"</span>
-    <combobox.MultiSelect
-      aria-label="Other titles"
-      allows_custom={true}
-      options={[]}
-      chosen={@draft.other_titles.map(title => Option { value: title, label: title })}
-      on.change={@draft.other_titles = value.map(option => option.value)}
-    />
-    <small class="muted">
-      "Spellings and abbreviations that a reader may type, in either language. Press Enter after each."
-    </small>
-  </div>
+  <Spellings label="Other titles" spellings={edit @draft.other_titles}/>
 }
 
 view Numbering(edit draft: WorkDraft) {

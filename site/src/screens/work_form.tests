@@ -1,5 +1,7 @@
-import test_tabs { BrowserTab, css, open_tab, role }
-import ../steps { guesses, legs, look_up, pick, saved_catalog }
+import test_tabs { BrowserTab, css, in_row, open_tab, role }
+import ../rules/fixtures { part }
+import ../rules/named_parts { Part }
+import ../steps { add_part, guesses, legs, look_up, pick, saved_catalog }
 
 with test_tabs
 
@@ -173,4 +175,85 @@ test "the very last id can be used" {
   tab = add_ruth("72057594037927935")
   tab.reload()
   expect tab.address() == "/works/72057594037927936" and tab.texts(css("h1")) == ["Ruth"]
+}
+
+const shabbat = WorkId(8)
+
+fn with_klal_gadol() -> BrowserTab {
+  tab = open_tab("/works/8/edit")
+  add_part(tab, 1, [("English name", "Klal Gadol"), ("Dapim", "סז-עו"), ("Chapter number", "7")])
+  tab.click("Save")
+  tab.click("Edit")
+  tab
+}
+
+test "a part is saved with its names, its range and its number, and can be removed" {
+  tab = with_klal_gadol()
+  add_part(tab, 2, [
+    ("English name", "HaMotzi Yayin"), ("Hebrew name", " המוציא יין "), ("Dapim", "76-82"),
+    ("Chapter number", "ח"), ("Other spellings", "Hamotzi"),
+  ])
+  tab.click("Save")
+  eighth = Part {
+    ..part("HaMotzi Yayin", 76, 82, number: 8),
+    hebrew: "המוציא יין",
+    other_names: ["Hamotzi"],
+  }
+
+  expect saved_catalog(tab).works[shabbat].parts == [part("Klal Gadol", 67, 76, number: 7), eighth]
+
+  for step in ["Edit", "Remove part 1", "Save"] { tab.click(step) }
+  expect saved_catalog(tab).works[shabbat].parts == [eighth]
+}
+
+test "a part that breaks a rule is refused by name, and the form keeps what was typed" {
+  set_time_limit(120s)
+  (name, dapim, number, reason) = each(
+    ("Next", "76-82", "7", "The part “Next” is chapter 7, and so is “Klal Gadol”."),
+    ("klal-gadol", "76-82", "", "The part “klal-gadol” shares a name with “Klal Gadol”."),
+    ("Next", "150-160", "", "The part “Next” is on 150–160, but Shabbat has only dapim 2–157."),
+    (
+      "Next",
+      "20-36",
+      "8",
+      "The part “Next” is chapter 8, on 20–36, which is out of order with “Klal Gadol”, on 67–76.",
+    ),
+    (
+      "Next",
+      "82-76",
+      "",
+      "Give the dapim of “Next” as a number, or as a range from low to high, such as 12-15.",
+    ),
+    ("Next", "76-82", "8-9", "Give the chapter number of “Next” as one number, or leave it blank."),
+    ("", "76-82", "", "Part 2 needs a name in English or in Hebrew."),
+  )
+
+  tab = with_klal_gadol()
+  before = saved_catalog(tab)
+  entries: List<(Str, Str)> = [("English name", name), ("Dapim", dapim), ("Chapter number", number)]
+  add_part(tab, 2, entries)
+  tab.click("Save")
+  expect tab.texts(role(:alert)) == [reason] and saved_catalog(tab) == before
+  for (field, text) in entries { expect tab.value(in_row("Part 2", field)) == text }
+}
+
+test "a chapter number isn't dropped unseen when a book stops going by dapim" {
+  tab = with_klal_gadol()
+  tab.type("Divided into", "Simanim")
+  tab.click("Save")
+  expect tab.texts(role(:alert))
+    == ["The part “Klal Gadol” has a chapter number, but Shabbat goes by simanim, 2–157."]
+
+  tab.type("Chapter number", "")
+  tab.click("Save")
+  expect saved_catalog(tab).works[shabbat].parts == [part("Klal Gadol", 67, 76)]
+}
+
+test "a form that was opened before another tab added a part doesn't take it away" {
+  tab = open_tab("/works/8/edit")
+  other = with_klal_gadol()
+  tab.type("Numbered", "2-157 ")
+  tab.click("Save")
+  expect tab.has_text(role(:alert), "changed in another tab")
+  expect saved_catalog(other).works[shabbat].parts.size == 1
 }
