@@ -67,6 +67,7 @@ a.shelf-mark:hover { background: color-mix(in srgb, var(--gold) 20%, var(--card)
 .passages a:not([href]) { color: inherit; text-decoration: none }
 .damaged { display: grid; gap: 0.6rem }
 .damaged > p { margin: 0 }
+.part-names { color: var(--muted-foreground); font-weight: 400 }
 .unbroken { white-space: nowrap }
 dialog form > :is(p, h2) { margin-block: 0 }
 

@@ -16,6 +16,8 @@ const screens: [Str] = [
   "/volumes/20",
   "/volumes/20/edit",
   "/works",
+  "/works/7",
+  "/works/7/edit",
   "/works/12",
   "/works/12/edit",
   "/backup",

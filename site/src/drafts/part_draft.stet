@@ -28,7 +28,8 @@ pub fn add_to(edit rows: List<PartDraft>) {
 // `place` is its place in the form, which names it until it has a name.
 pub fn PartDraft.finish(self, place: Int, unit: Unit) -> Part {
   (english, hebrew) = (unicode.trim(@english), unicode.trim(@hebrew))
-  name = [english, hebrew].first_where(it => not it.is_empty()).map(it => "“{it}”") else "part {place}"
+  name =
+    [english, hebrew].first_where(it => not it.is_empty()).map(it => "“{it}”") else "part {place}"
   Part {
     english,
     hebrew,

@@ -2,17 +2,25 @@
 // can't reorder the words around it.
 import ../rules/citations
 import ../rules/numerals { Script }
+import ../rules/requests { Link, Request }
 import ../rules/spans { Span }
 import ../rules/volumes { Contents, Volume }
 import ../rules/works { Passage, Source, WorkId }
 import ../state
 
-pub fn address_of(passage: Passage) -> Href {
-  Passage { source, chapters } = passage
-  "/?work={Int(source.work)}&book={Int(source.book)}&range={chapters.first}-{chapters.last}"
+pub fn address_of(passage: Passage) -> Href { address_for(Request { passage }) }
+
+pub fn address_for(request: Request) -> Href {
+  Link { source, range, from, to } = request.link()
+  (work, book) = (Int(source.work), Int(source.book))
+  match (range, from, to) {
+    (_, "", _) => "/?work={work}&book={book}&range={range}"
+    ("", _, "") => "/?work={work}&book={book}&part={from}"
+    else => "/?work={work}&book={book}&range={range}&part={from}&to={to}"
+  }
 }
 
-pub view Citation(source: Source, runs: [Span], script: Script? = none) {
+pub view Citation(source: Source, runs: [Span], script: Script? = none, part_names: Text? = none) {
   chosen = script else state.script
 
   // A title may be in the other script, so neither the order nor the ranges can be left to it.
@@ -22,7 +30,22 @@ pub view Citation(source: Source, runs: [Span], script: Script? = none) {
       if i > 0 { ", " }
       <bdi class="unbroken">{run.write(script: chosen)}</bdi>
     }
+    if part_names is some(named) {
+      " " <span class="part-names">"(" <bdi>{named}</bdi> ")"</span>
+    }
   </bdi>
+}
+
+// Its parts are named only in the script that the reader has chosen.
+pub view RequestName(request: Request, script: Script? = none) {
+  chosen = script else state.script
+
+  <Citation
+    source={request.passage.source}
+    runs={[request.passage.chapters]}
+    script={chosen}
+    part_names={if chosen == state.script { request.part_names(chosen) } else { none }}
+  />
 }
 
 pub view Chapters(runs: [Span]) {

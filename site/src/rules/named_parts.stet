@@ -39,6 +39,37 @@ pub spec fn Part.is_called(self, name: Text) -> Bool {
       or @other_names.any(other => name == plainly(other)))
 }
 
+// What a link calls it. No other part of its book has the same.
+pub fn Part.key(self) -> Text { @plain_names().first() else "" }
+
+// A book's parts are in this order. Two of a tractate's chapters may be on the very same daf.
+pub fn Part.position(self) -> (Int, Int, Int) { (@chapters.first, @chapters.last, @number else 0) }
+
+pub fn in_order(parts: [Part]) -> List<Part> { parts.sorted_by(part => part.position()) }
+
+// Two parts of a book and all that's between them. They may be the same one.
+pub data Stretch { first: Part, last: Part }
+
+pub fn Stretch.single(part: Part) -> Stretch { Stretch { first: part, last: part } }
+
+// It's none if they're in the wrong order.
+pub fn Stretch.between(first: Part, last: Part) -> Stretch? {
+  if first.position() <= last.position() { Stretch { first, last } } else { none }
+}
+
+pub fn Stretch.chapters(self) -> Span { @first.chapters.joined_to(@last.chapters) }
+
+pub fn Stretch.name(self, script: Script) -> Text {
+  if @first == @last { @first.name(script) } else { "{@first.name(script)} – {@last.name(script)}" }
+}
+
+pub fn find(parts: [Part], first_key: Text, last_key: Text) -> Stretch? {
+  if first_key.is_empty() { return none }
+  first = try parts.first_where(part => part.plain_names().has(first_key))
+  last = try parts.first_where(part => part.plain_names().has(last_key))
+  Stretch.between(first, last)
+}
+
 pub spec fn are_sound(work: Work) -> Bool {
   (every part in work.parts { belongs_in(part, work) })
     and have_own_names(work.parts)

@@ -1,6 +1,7 @@
 // The library that a first visit shows. The works are real, and the holdings are made up.
 import ./catalog { Catalog, new_id }
 import ./editions { Edition }
+import ./named_parts { Part }
 import ./numerals { Number }
 import ./spans { Span }
 import ./volumes { Condition, Contents, EditionId, Lacuna, Landmark, Section, Volume, VolumeId }
@@ -26,14 +27,47 @@ type Sample { catalog: Catalog }
 const torah: List<Text> = ["Genesis", "Exodus", "Leviticus", "Numbers", "Deuteronomy"]
 const talmud: List<Text> = ["Berakhot", "Shabbat", "Eruvin"]
 
+const parashot: List<Part> = [
+  part("Bereshit", "בראשית", 1, 6),
+  part("Noach", "נח", 6, 11),
+  part("Lech Lecha", "לך לך", 12, 17),
+  part("Vayera", "וירא", 18, 22),
+  part("Chayei Sarah", "חיי שרה", 23, 25),
+  Part { ..part("Toledot", "תולדות", 25, 28), other_names: ["Toldot"] },
+  part("Vayetze", "ויצא", 28, 32),
+  part("Vayishlach", "וישלח", 32, 36),
+  part("Vayeshev", "וישב", 37, 40),
+  part("Miketz", "מקץ", 41, 44),
+  part("Vayigash", "ויגש", 44, 47),
+  part("Vayechi", "ויחי", 47, 50),
+]
+
+const chapters_of_berakhot: List<Part> = [
+  part("Me'eimatai", "מאימתי", 2, 13, number: 1),
+  part("Hayah Korei", "היה קורא", 13, 17, number: 2),
+  part("Mi Shemeto", "מי שמתו", 17, 26, number: 3),
+  part("Tefillat HaShachar", "תפלת השחר", 26, 30, number: 4),
+  part("Ein Omdin", "אין עומדין", 30, 34, number: 5),
+  part("Keitzad Mevarkhin", "כיצד מברכין", 35, 45, number: 6),
+  part("Sheloshah She'akhlu", "שלשה שאכלו", 45, 51, number: 7),
+  part("Elu Devarim", "אלו דברים", 51, 53, number: 8),
+  part("HaRoeh", "הרואה", 54, 64, number: 9),
+]
+
+const headings: List<Part> = [
+  part("Hilchot Shabbat", "הלכות שבת", 242, 344),
+  part("Hilchot Rosh Chodesh", "הלכות ראש חודש", 417, 428),
+  part("Hilchot Pesach", "הלכות פסח", 429, 494),
+]
+
 fn Sample.add_books(edit self) {
-  @book("Genesis", "בראשית", ["Bereshit", "Bereishis"], 50)
+  @book("Genesis", "בראשית", ["Bereshit", "Bereishis"], 50, parts: parashot)
   @book("Exodus", "שמות", ["Shemot", "Shemos"], 40)
   @book("Leviticus", "ויקרא", ["Vayikra"], 27)
   @book("Numbers", "במדבר", ["Bamidbar", "Bemidbar"], 36)
   @book("Deuteronomy", "דברים", ["Devarim"], 34)
   @book("Psalms", "תהלים", ["Tehillim", "תהילים"], 150)
-  @book("Berakhot", "ברכות", ["Berachos", "Brachot"], 64, unit: :daf)
+  @book("Berakhot", "ברכות", ["Berachos", "Brachot"], 64, unit: :daf, parts: chapters_of_berakhot)
   @book("Shabbat", "שבת", ["Shabbos"], 157, unit: :daf)
   @book("Eruvin", "עירובין", ["Eiruvin"], 105, unit: :daf)
   @book(
@@ -42,6 +76,7 @@ fn Sample.add_books(edit self) {
     ["Shulchan Arukh Orach Chayim", "OC", `או"ח`],
     697,
     unit: :siman,
+    parts: headings,
   )
 }
 
@@ -109,6 +144,10 @@ fn Sample.add_mishnah_berurah(edit self) {
 
 fn span(first: Number, last: Number) -> Span { Span { first, last } }
 
+fn part(english: Str, hebrew: Str, first: Number, last: Number, number: Number? = none) -> Part {
+  Part { english, hebrew, chapters: span(first, last), number }
+}
+
 // A quotation mark is easier to read in the source than the Hebrew mark that it stands for.
 fn marked(title: Str) -> Text { title.replace(`"`, "\u{05f4}") }
 
@@ -124,8 +163,10 @@ fn Sample.book(
   others: [Str],
   last: Number,
   unit: Unit = :chapter,
+  parts: [Part] = [],
 ) {
-  @work(english, hebrew, others, "", :book(unit, span(if unit == :daf { 2 } else { 1 }, last)))
+  chapters = span(if unit == :daf { 2 } else { 1 }, last)
+  @work(english, hebrew, others, "", :book(unit, chapters), parts: parts)
 }
 
 fn Sample.commentary(
@@ -139,9 +180,25 @@ fn Sample.commentary(
   @work(english, hebrew, others, author, :commentary(books.map(book => @id_of(book))))
 }
 
-fn Sample.work(edit self, english: Str, hebrew: Str, others: [Str], author: Str, kind: Kind) {
+fn Sample.work(
+  edit self,
+  english: Str,
+  hebrew: Str,
+  others: [Str],
+  author: Str,
+  kind: Kind,
+  parts: [Part] = [],
+) {
   (id, other_titles) = (WorkId(new_id), others.map(marked))
-  _ = @catalog.save_work(Work { id, english, hebrew: marked(hebrew), other_titles, author, kind })
+  _ = @catalog.save_work(Work {
+    id,
+    english,
+    hebrew: marked(hebrew),
+    other_titles,
+    author,
+    kind,
+    parts,
+  })
 }
 
 // The whole of a book, with these commentaries in its margins.

@@ -1,39 +1,39 @@
 // The answer to a request: which volumes to fetch, and what can't be had.
 import icons { Icon }
 import ../parts/lanes { Lane, Legend }
-import ../parts/names { Chapters, Citation, PlaceInSet, ShelfMark }
+import ../parts/names { Chapters, PlaceInSet, RequestName, ShelfMark }
 import ../rules/coverage
 import ../rules/numerals { Script }
+import ../rules/requests { Request }
 import ../rules/routes { Leg }
 import ../rules/spans { Span }
 import ../rules/volumes { Section, Volume }
 import ../rules/works { Passage, Source }
 import ../state
 
-pub view Answer(request: Passage) {
-  live legs = routes.route(state.volumes, request)
+pub view Answer(request: Request) {
+  live passage = request.passage
+  live legs = routes.route(state.volumes, @passage)
   live other_script: Script = if state.script == :english { :hebrew } else { :english }
 
   <div class="answer stack">
     <header>
-      <h1><Citation source={request.source} runs={[request.chapters]}/></h1>
-      <p class="twin">
-        <Citation source={request.source} runs={[request.chapters]} script={@other_script}/>
-      </p>
+      <h1><RequestName request={request}/></h1>
+      <p class="twin"><RequestName request={request} script={@other_script}/></p>
     </header>
-    <Verdict request={request} legs={@legs}/>
+    <Verdict request={@passage} legs={@legs}/>
     <ol class="legs" aria-label="Where to read it">
       for leg in @legs key leg.chapters.first {
         if leg.volume is some(volume) {
-          <Stop volume={volume} source={request.source} chapters={leg.chapters}/>
+          <Stop volume={volume} source={@passage.source} chapters={leg.chapters}/>
         } else {
-          <Gap gap={Passage { source: request.source, chapters: leg.chapters }}/>
+          <Gap gap={Passage { source: @passage.source, chapters: leg.chapters }}/>
         }
       }
     </ol>
   </div>
   <div class="columns">
-    <Copies request={request}/>
+    <Copies request={@passage}/>
     <Neighbors request={request}/>
   </div>
   <Legend/>
@@ -141,14 +141,19 @@ view Copies(request: Passage) {
 }
 
 // The text and each commentary on the same chapters, as the library holds them.
-view Neighbors(request: Passage) {
+view Neighbors(request: Request) {
+  asked = request.passage
+
   <section class="neighbors stack">
     <h2>"On the same passage"</h2>
     <ul class="lanes">
-      for source in state.library.sources_on(request.source.book) key source.work {
-        passage = Passage { source, chapters: request.chapters }
+      for source in state.library.sources_on(asked.source.book) key source.work {
+        passage = Passage { source, chapters: asked.chapters }
         <Lane bands={coverage.of_library(passage, state.volumes)}>
-          <a href={names.address_of(passage)} aria-current={if source == request.source { "page" }}>
+          <a
+            href={names.address_for(Request { ..request, passage })}
+            aria-current={if source == asked.source { "page" }}
+          >
             <bdi>{state.library.works[source.work].title(state.script)}</bdi>
           </a>
         </Lane>

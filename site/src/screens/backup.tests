@@ -1,6 +1,6 @@
 import test_tabs { BrowserTab, css, open_tab, role }
 import ../rules/fixtures { catalog_of, rashi, section, span, volume }
-import ../steps { legs, look_up, withdraw_spare }
+import ../steps { legs, look_up, saved_catalog, withdraw_spare }
 
 with test_tabs
 
@@ -233,4 +233,23 @@ test "a refused backup says which mark is repeated, and so does the same text wh
 
   tab.store(:unsent, "catalog", repeated.replace(`"A 1"`, `"A 3"`))
   expect tab.has_text(role(:alert), "Two volumes on the shelf have the mark “A 3”.")
+}
+
+test "a backup brings back every part, and is refused whole if one is outside its book" {
+  tab = open_tab("/backup")
+  tab.click("Download a backup")
+  backup = tab.downloads()[0].text()
+  start_empty(tab)
+  choose_file(tab, backup.replace(`"first":47,"last":50`, `"first":47,"last":51`).bytes)
+  expect tab.has_text(
+    role(:alert),
+    "The part “Vayechi” is on 47–51, but Genesis has only chapters 1–50.",
+  )
+  expect saved_catalog(tab) == Catalog()
+
+  choose_file(tab, backup.bytes)
+  tab.click("Replace")
+  expect saved_catalog(tab) == state.sample_library
+  parts = saved_catalog(tab).works.values().flat_map(work => work.parts)
+  expect parts.size == 24 and parts[5].other_names == ["Toldot"] and parts[20].number == 9
 }

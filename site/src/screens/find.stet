@@ -1,14 +1,21 @@
 // The reader's screen.
 import ../layout { Layout }
 import ../parts/search_box { SearchBox }
-import ../rules/spans
-import ../rules/works { Passage, Source, WorkId }
+import ../rules/requests { Link }
+import ../rules/works { Source, WorkId }
 import ../state
 import ./answer { Answer }
 import ./overview { Overview }
 
-view Find(work: Int = 0, book: Int = 0, range: Text = "") at "/" in Layout {
-  live request = requested(Source { work: WorkId(work), book: WorkId(book) }, range)
+view Find(
+  work: Int = 0,
+  book: Int = 0,
+  range: Text = "",
+  part: Text = "",
+  to: Text = "",
+) at "/" in Layout {
+  live source = Source { work: WorkId(work), book: WorkId(book) }
+  live request = Link { source: @source, range, from: part, to }.request(state.library)
 
   <title>"Find a passage · Otzar"</title>
   if @request is none {
@@ -21,19 +28,11 @@ view Find(work: Int = 0, book: Int = 0, range: Text = "") at "/" in Layout {
   }
 
   <SearchBox/>
-  if @request is some(passage) {
-    <Answer request={passage}/>
+  if @request is some(request) {
+    <Answer request={request}/>
   } else if work != 0 {
     <p class="alert warning">"That link is to a passage that isn't in this catalog."</p>
   } else {
     <Overview/>
   }
-}
-
-// The address may be old, or may have been typed by hand.
-fn requested(source: Source, range: Str) -> Passage? {
-  chapters = try spans.read(range)
-  whole = try state.library.works.get(source.book)?.chapters()
-  follows = state.library.works.get(source.work)?.follows(source.book) else false
-  if follows and whole.includes(chapters) { Passage { source, chapters } } else { none }
 }

@@ -59,10 +59,15 @@ test "a work can't be entered twice" {
 }
 
 test "a work can't shrink or go from under the volumes that have it" {
-  tab = begin_editing("Genesis")
-  tab.type("Numbered", "1-49")
+  (title, numbered, reason) = each(
+    ("Exodus", "1-39", "Volume A 2 lists passages that would no longer exist."),
+    ("Genesis", "1-49", "The part “Vayechi” is on 47–50, but Genesis has only chapters 1–49."),
+  )
+
+  tab = begin_editing(title)
+  tab.type("Numbered", numbered)
   tab.click("Save")
-  expect tab.texts(role(:alert)) == ["Volume A 1 lists passages that would no longer exist."]
+  expect tab.texts(role(:alert)) == [reason]
 
   tab.click("Delete this work")
   tab.click("Delete")

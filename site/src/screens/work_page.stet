@@ -2,10 +2,13 @@
 import icons { Icon }
 import ../layout { Layout }
 import ../parts/lanes { Lane, Legend }
-import ../parts/names { PlaceInSet, ShelfMark, WorkNames }
+import ../parts/names { Chapters, PlaceInSet, ShelfMark, WorkNames }
 import ../parts/no_record { NoRecord }
 import ../rules/coverage
-import ../rules/works { Work, WorkId }
+import ../rules/named_parts { Stretch }
+import ../rules/requests { Request }
+import ../rules/spans { Span }
+import ../rules/works { Passage, Source, Work, WorkId }
 import ../state
 
 view WorkPage(id: Int) at "/works/{id}" in Layout {
@@ -14,7 +17,7 @@ view WorkPage(id: Int) at "/works/{id}" in Layout {
     <Heading work={work}/>
     <div class="with-side">
       <Holdings work={work}/>
-      <aside><Volumes work={work}/></aside>
+      <aside><Parts book={work}/><Volumes work={work}/></aside>
     </div>
   } else {
     <NoRecord kind="work" list="/works"/>
@@ -61,6 +64,28 @@ view Holdings(work: Work) {
       }
     </ul>
     <Legend/>
+  </section>
+}
+
+view Parts(book: Work) {
+  if book.parts.is_empty() { return }
+  <section class="parts stack">
+    <h2>"Parts"</h2>
+    <ul class="passages">
+      for i, part in named_parts.in_order(book.parts) key i {
+        passage = Passage { source: Source.text_of(book.id), chapters: part.chapters }
+        <li>
+          <a href={names.address_for(Request { passage, parts: Stretch.single(part) })}>
+            <bdi>{part.name(state.script)}</bdi>
+          </a>
+          " "
+          <span class="muted">
+            <Chapters runs={[part.chapters]}/>
+            if part.number is some(number) { ", chapter " <Chapters runs={[Span.single(number)]}/> }
+          </span>
+        </li>
+      }
+    </ul>
   </section>
 }
 

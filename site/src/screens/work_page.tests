@@ -1,5 +1,5 @@
-import test_tabs { css, in_row, open_tab }
-import ../steps { bar }
+import test_tabs { css, in_row, open_tab, role }
+import ../steps { add_part, bar, legs }
 
 with test_tabs
 
@@ -27,4 +27,52 @@ test "a book's page has a bar for its text and for each commentary" {
   tab.click("Orach Chayim")
   expect tab.texts(css(".holdings a")) == ["Orach Chayim", "Mishnah Berurah"]
   expect bar(tab, ".holdings", 2) == "Only copy: 1–344; Not there: 345–428; Only copy: 429–697"
+}
+
+test "a book's parts are listed by their ranges, and it can't shrink from under one" {
+  tab = open_tab("/works/new")
+  tab.type("English title", "Ruth")
+  tab.type("Numbered", "1-4")
+  add_part(tab, 1, [("English name", "Boaz"), ("Chapters", "3-4")])
+  add_part(tab, 2, [("English name", "Naomi"), ("Chapters", "1-2")])
+  tab.click("Save")
+  expect tab.texts(css(".parts li")) == ["Naomi 1–2", "Boaz 3–4"]
+
+  tab.click("Edit")
+  tab.type("Numbered", "1-3")
+  tab.click("Save")
+  expect tab.texts(role(:alert)) == ["The part “Boaz” is on 3–4, but Ruth has only chapters 1–3."]
+}
+
+test "a part's link gives its range under its name, for the book and then for a commentary" {
+  tab = open_tab("/works/7")
+  expect tab.texts(css(".parts li"))[8] == "HaRoeh 54–64, chapter 9"
+  tab.click("HaRoeh")
+  expect tab.texts(css("h1")) == ["Berakhot 54–64 (HaRoeh)"]
+
+  tab.click("Tosafot")
+  tab.reload()
+  expect tab.texts(css("h1")) == ["Tosafot on Berakhot 54–64 (HaRoeh)"]
+  expect legs(tab) == ["54–64: T 1b"]
+
+  tab.click("Cite in Hebrew")
+  expect tab.texts(css("h1, .twin"))
+    == ["תוספות על ברכות נד–סד (הרואה)", "Tosafot on Berakhot 54–64"]
+}
+
+test "an open answer follows its part when another tab corrects it, whatever is in its name" {
+  (librarian, name) = (open_tab("/works/2/edit"), "Q&A #1 = 50% + more?")
+  add_part(librarian, 1, [("English name", name), ("Chapters", "1-2")])
+  librarian.click("Save")
+  reader = open_tab("/works/2")
+  reader.click(name)
+  expect reader.texts(css("h1")) == ["Exodus 1–2 ({name})"]
+
+  librarian.click("Edit")
+  librarian.type("Chapters", "1-5")
+  librarian.click("Save")
+  expect reader.texts(css("h1")) == ["Exodus 1–5 ({name})"]
+
+  for step in ["Edit", "Remove part 1", "Save"] { librarian.click(step) }
+  expect reader.is_visible("That link is to a passage that isn't in this catalog.")
 }
