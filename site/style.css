@@ -65,6 +65,7 @@ a.shelf-mark:hover { background: color-mix(in srgb, var(--gold) 20%, var(--card)
 .passages { display: grid; gap: 0.3rem; margin: 0; padding-inline-start: 1.1rem }
 .passages li { margin: 0 }
 .passages a:not([href]) { color: inherit; text-decoration: none }
+.broken-parts { display: block; color: var(--muted-foreground) }
 .damaged { display: grid; gap: 0.6rem }
 .damaged > p { margin: 0 }
 .part-names { color: var(--muted-foreground); font-weight: 400 }

@@ -2,8 +2,11 @@
 import router
 import widgets/combobox { Option }
 import widgets/dialog
+import ../rules/citations
 import ../rules/losses { Losses }
-import ./names { DamagedPassages, PassageList }
+import ../rules/works { Passage }
+import ../state
+import ./names { Citation, DamagedPassages }
 
 // One tick covers both lists, and has to be given again if either changes. `children` introduces
 // the whole passages.
@@ -16,7 +19,7 @@ pub view Agreement(lost: Losses, edit agreed: Losses, children: view()) {
 
   if not lost.whole.is_empty() {
     children()
-    <PassageList passages={lost.whole} is_linked={false}/>
+    <WholeLosses passages={lost.whole}/>
   }
 
   if not lost.damaged.is_empty() {
@@ -32,6 +35,24 @@ pub view Agreement(lost: Losses, edit agreed: Losses, children: view()) {
     />
     "I accept the loss of these passages"
   </label>
+}
+
+view WholeLosses(passages: [Passage]) {
+  <ul class="passages">
+    for group in citations.grouped(passages) {
+      parts = state.library.works[group.source.book].parts
+      broken = losses.broken_parts(parts, group.source, passages, state.volumes)
+      <li>
+        <Citation source={group.source} runs={group.runs}/>
+        if not broken.is_empty() {
+          " "
+          <small class="broken-parts">
+            "No longer whole: " <bdi>{broken.map(part => part.name(state.script)).join(", ")}</bdi>
+          </small>
+        }
+      </li>
+    }
+  </ul>
 }
 
 pub view Spellings(label: Str, edit spellings: List<Text>) {

@@ -1,4 +1,5 @@
 // What the library would lose if a volume were withdrawn, damaged or corrected.
+import ./named_parts { Part }
 import ./volumes { Volume, may_have_pages }
 import ./works { Passage, Source }
 
@@ -45,6 +46,29 @@ pub fn by_change(before: Volume, after: Volume, volumes: [Volume]) -> Losses {
 
   found = before.sources().map(source => lost_from(source, before, after, volumes))
   Losses { whole: found.flat_map(it => it.whole), damaged: found.flat_map(it => it.damaged) }
+}
+
+// The parts for which the library holds all of a source now, and wouldn't without these passages.
+pub fn broken_parts(
+  parts: [Part],
+  source: Source,
+  lost: [Passage],
+  volumes: [Volume],
+) -> List<Part> {
+  touched = parts.filter(part => {
+    lost.any(it => it.source == source and it.chapters.overlaps(part.chapters))
+  })
+
+  carriers = volumes.filter(volume => volume.carries(source))
+  named_parts.in_order(touched.filter(part => is_held(part, source, carriers)))
+}
+
+fn is_held(part: Part, source: Source, volumes: [Volume]) -> Bool {
+  for chapter in part.chapters.first..=part.chapters.last {
+    if not volumes.any(volume => volume.holds(source, chapter)) { return false }
+  }
+
+  true
 }
 
 // Whether both lists have just the chapters of one source that they should.

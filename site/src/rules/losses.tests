@@ -86,3 +86,25 @@ test "each only copy of a chapter is listed once, as whole or as damaged" (sketc
     }
   }
 }
+
+test "the parts that are named are those that were whole before a withdrawal, and aren't after it" (
+  sketches: [Sketch; 3],
+) {
+  var parts = List<Part>()
+  for first in 1..=8 {
+    for last in first..=8 { parts.push(fixtures.part("{first}-{last}", first, last)) }
+  }
+
+  volumes = fixtures.sketched_volumes(sketches)
+  lost = only_copies(volumes[0], volumes).whole
+  for source in [genesis_text, rashi_on_genesis] {
+    expect broken_parts(parts.reversed(), source, lost, volumes) == parts.filter(
+      it => is_whole_in(sketches, source, it) and not is_whole_in(sketches[1..], source, it)
+    )
+  }
+}
+
+fn is_whole_in(sketches: [Sketch], source: Source, part: Part) -> Bool {
+  chapters = List.filled_by(part.chapters.count(), i => part.chapters.first + i)
+  chapters.all(chapter => sketches.any(it => it.has(source, chapter)))
+}

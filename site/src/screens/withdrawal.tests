@@ -12,14 +12,20 @@ with test_tabs
 
 const tick = "I accept the loss of these passages"
 
+const up_to_noach = "No longer whole: Bereshit, Noach"
+const up_to_vayishlach = "Vayera, Chayei Sarah, Toledot, Vayetze, Vayishlach"
+const from_vayeshev = "Vayeshev, Miketz, Vayigash, Vayechi"
+
 test "withdrawing first lists what would be lost, and that is just what goes" {
   tab = open_tab("/")
   open_volume(tab, "A 1")
   tab.click("Withdraw…")
+
+  // Ibn Ezra and Sforno on Lech Lecha aren't whole now.
   expect tab.texts(css("dialog li")) == [
-    "Ibn Ezra on Genesis 1–11, 15–50",
-    "Ramban on Genesis 40–50",
-    "Sforno on Genesis 1–11, 15–50",
+    "Ibn Ezra on Genesis 1–11, 15–50 {up_to_noach}, {up_to_vayishlach}, {from_vayeshev}",
+    "Ramban on Genesis 40–50 No longer whole: {from_vayeshev}",
+    "Sforno on Genesis 1–11, 15–50 {up_to_noach}, {up_to_vayishlach}, {from_vayeshev}",
     "Ibn Ezra on Genesis 12–14",
     "Sforno on Genesis 12–14",
   ]
@@ -73,8 +79,9 @@ test "when another tab withdraws the twin, an open question lists the new losses
   expect first.is_visible("Nothing would be lost. All that it holds is in other volumes.")
 
   withdraw_spare(second, "T 1b")
-  expect first.texts(css("dialog li"))
+  expect first.texts(css("dialog li > bdi"))
     == ["Berakhot 2–64", "Rashi on Berakhot 2–64", "Tosafot on Berakhot 2–64"]
+  expect first.count(css("dialog .broken-parts")) == 3
   expect first.is_disabled("Withdraw")
 }
 
@@ -108,7 +115,7 @@ test "a damaged passage is listed only once no volume has it whole" {
   tab = open_tab("/")
   open_volume(tab, "C 1")
   tab.click("Withdraw…")
-  expect tab.texts(css("dialog li")) == ["Ramban on Genesis 12–14"]
+  expect tab.texts(css("dialog li")) == ["Ramban on Genesis 12–14 No longer whole: Lech Lecha"]
   expect tab.count(css("dialog .damaged")) == 0
 
   open_volume(tab, "A 1")
@@ -117,7 +124,10 @@ test "a damaged passage is listed only once no volume has it whole" {
   tab.click("Withdraw")
   open_volume(tab, "C 1")
   tab.click("Withdraw…")
-  expect tab.texts(css("dialog li")) == ["Ramban on Genesis 1–39", "Ramban on Genesis 40–50"]
+  expect tab.texts(css("dialog li")) == [
+    "Ramban on Genesis 1–39 {up_to_noach}, Lech Lecha, {up_to_vayishlach}",
+    "Ramban on Genesis 40–50",
+  ]
   expect tab.texts(css("dialog .damaged li")) == ["Ramban on Genesis 40–50"]
 }
 
@@ -263,4 +273,25 @@ test "a tab that missed the twin's withdrawal is refused, and is then shown what
   tab.click("Withdraw")
   expect saved_catalog(tab) == alone
   expect tab.texts(css("dialog li")) == ["Genesis 1–50"] and tab.is_disabled("Withdraw")
+}
+
+test "an edit names just the parts that it would break, in the chosen script" {
+  tab = open_tab("/")
+  open_volume(tab, "M 5")
+  tab.click("Edit")
+  tab.type("Simanim", "429-500")
+  expect tab.texts(css(".loss li"))
+    == ["Orach Chayim 501–529", "Mishnah Berurah on Orach Chayim 501–529"]
+
+  tab.type("Simanim", "429-490")
+  expect tab.texts(css(".loss li")) == [
+    "Orach Chayim 491–529 No longer whole: Hilchot Pesach",
+    "Mishnah Berurah on Orach Chayim 491–529 No longer whole: Hilchot Pesach",
+  ]
+
+  expect tab.is_disabled("Save")
+  tab.click(tick)
+  tab.click("Cite in Hebrew")
+  expect tab.texts(css(".broken-parts bdi")) == ["הלכות פסח", "הלכות פסח"]
+  expect not tab.is_disabled("Save")
 }
