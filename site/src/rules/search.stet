@@ -1,20 +1,15 @@
 // Understanding a request such as "Rashi on Genesis 12-15", in either language.
-import text_search
-import unicode
 import ./catalog { Catalog }
 import ./citations
 import ./lists
-import ./numerals { Number }
+import ./numerals
+import ./ranges { Split, is_number, splits }
 import ./spans { Span }
+import ./wording {
+  Words, all_words_of, as_title, begins_a_word, commentary_words_in, marks_a_commentary, unit_named,
+  without_fillers, words_of,
+}
 import ./works { Passage, Source, Unit, Work, WorkId }
-
-type Words = List<Text>
-
-// One way to divide a request into a title and a range.
-data Split { title: Words, chapters: Span?, has_verse: Bool = false, has_side: Bool = false }
-
-// One end of a range, such as "12", "12:3" or "2b".
-data Place { chapter: Number, verse: Number?, has_side: Bool }
 
 // A work's titles, and those of them that a request may have given whole.
 data Titles { all: List<Words> = [], whole: List<Words> = [] }
@@ -81,14 +76,14 @@ fn matches(library: Catalog, typed: Str) -> List<Match> {
 
     // A whole title may end in a numeral, as the books of Samuel do. Otherwise that's a chapter.
     if ways.last_where(way => is_named(way.title, source, library, titles)) is some(way) {
-      found.push(way.match_in(source, book, is_exact: true, is_misnumbered: is_misnumbered))
+      found.push(match_in(way, source, book, is_exact: true, is_misnumbered: is_misnumbered))
       continue
     }
 
     for way in ways {
       if is_abbreviated(way.title, of_either)
           and not takes_a_chapter(way.title, plain_words, book, of_either) {
-        found.push(way.match_in(source, book, is_exact: false, is_misnumbered: is_misnumbered))
+        found.push(match_in(way, source, book, is_exact: false, is_misnumbered: is_misnumbered))
       }
     }
   }
@@ -125,9 +120,9 @@ fn ends_a_title(words: Words, library: Catalog, titles: Map<WorkId, Titles>) -> 
 }
 
 // Only a daf has sides, and it has no verses, so "Berakhot 9:5" is a chapter and its mishnah.
-fn Split.match_in(self, source: Source, book: Work, is_exact: Bool, is_misnumbered: Bool) -> Match {
-  is_foreign = if book.unit() == :daf { @has_verse } else { @has_side }
-  Match { source, chapters: @chapters, is_exact, is_misnumbered: is_misnumbered or is_foreign }
+fn match_in(way: Split, source: Source, book: Work, is_exact: Bool, is_misnumbered: Bool) -> Match {
+  is_foreign = if book.unit() == :daf { way.has_verse } else { way.has_side }
+  Match { source, chapters: way.chapters, is_exact, is_misnumbered: is_misnumbered or is_foreign }
 }
 
 fn is_named(words: Words, source: Source, library: Catalog, titles: Map<WorkId, Titles>) -> Bool {
@@ -163,18 +158,6 @@ fn takes_a_chapter(title: Words, words: Words, book: Work, titles: [Words]) -> B
   false
 }
 
-fn begins_a_word(typed: Str, titles: [Words]) -> Bool {
-  titles.any(title => title.any(word => word.starts_with(typed)))
-}
-
-// These are spelled as `all_words_of` leaves them, with no final letters.
-table unit_named(word: Str) -> Unit? {
-  "chapter" or "chapters" or "פרק" or "פרקימ" => :chapter
-  "daf" or "dapim" or "דפ" or "דפימ"          => :daf
-  "siman" or "simanim" or "סימנ" or "סימנימ"  => :siman
-  else                                        => none
-}
-
 // What a request for a work with these titles calls its numbers.
 fn units_called(words: Words, titles: [Words]) -> List<Unit> {
   var units = List<Unit>()
@@ -204,26 +187,6 @@ fn start_of(title: Words, words: Words) -> Int? {
   none
 }
 
-fn is_number(word: Str) -> Bool { read_place(word) is not none }
-
-// The shortest title comes first.
-fn splits(words: Words) -> List<Split> {
-  var found = List<Split>()
-  for size in 1..=words.size {
-    (title, range) = (words[..size], words[size..])
-    if read_chapters(range.join(" ")) is some((chapters, ends)) {
-      // A line on one side of a daf isn't a verse.
-      has_verse = ends.any(it => it.verse is not none and not it.has_side)
-      has_side = ends.any(it => it.has_side)
-      found.push(Split { title: as_title(title), chapters, has_verse, has_side })
-    } else if range.all(word => unit_named(word) is not none) {
-      found.push(Split { title: as_title(title), chapters: none })
-    }
-  }
-
-  found.filter(split => not split.title.is_empty())
-}
-
 // "Genesis" isn't the whole of "Commentary on Genesis", though they come to the same words.
 fn titles_of(work: Work, commentary_words: Words) -> Titles {
   var titles = Titles {}
@@ -243,58 +206,6 @@ fn titles_of(work: Work, commentary_words: Words) -> Titles {
   titles
 }
 
-// These words name no work, but say that a commentary is wanted.
-fn marks_a_commentary(word: Str) -> Bool { word is "on" | "al" | "commentary" | "על" | "פירוש" }
-
-fn commentary_words_in(text: Str) -> Words {
-  all_words_of(text).filter(it => marks_a_commentary(it))
-}
-
 fn book_uses(book: Work, word: Str) -> Bool {
   book.titles().any(title => all_words_of(title).has(word))
-}
-
-fn words_of(text: Str) -> Words { without_fillers(all_words_of(text)) }
-
-fn without_fillers(words: Words) -> Words {
-  words.filter(word => not marks_a_commentary(word) and word is not "the" | "of")
-}
-
-fn all_words_of(text: Str) -> Words {
-  plain = numerals.bare_letters(text_search.fold(spans.with_plain_dashes(text))).replace(",", " ")
-  unicode.words(plain).map(word => Text(word))
-}
-
-fn as_title(words: [Text]) -> Words {
-  spaced = words.join(" ").replace("-", " ").replace(".", " ")
-  unicode.words(spaced).map(word => Text(word))
-}
-
-// Holdings go by whole chapters, so "12:3-9" is chapter 12, and "2b-5a" is dapim 2 to 5. It also
-// gives the two ends as they were cited.
-fn read_chapters(text: Str) -> (Span, [Place; 2])? {
-  dashed = text.replace(" to ", "-").replace(".", ":")
-  (start, end) = dashed.cut('-')
-  (first, last) =
-    (try read_place(without_units(start)), try read_place(without_units(end else start)))
-  names_its_end = (end else "").words().list().any(word => unit_named(word) is not none)
-  if first.verse is some(verse) and last.verse is none and not last.has_side and not names_its_end {
-    return if verse <= last.chapter { (Span.single(first.chapter), [first, last]) } else { none }
-  }
-
-  if first.chapter > last.chapter { return none }
-  (Span { first: first.chapter, last: last.chapter }, [first, last])
-}
-
-fn without_units(text: Str) -> Text {
-  text.words().list().filter(word => unit_named(word) is none).join(" ")
-}
-
-fn read_place(text: Str) -> Place? {
-  (chapter, after_colon) = text.trim().cut(':')
-  written_verse = after_colon else ""
-  verse = numerals.read(written_verse)
-  if verse is none and not written_verse.is_empty() { return none }
-  daf = chapter.strip_suffix("a") else chapter.strip_suffix("b") else chapter
-  Place { chapter: try numerals.read(daf), verse, has_side: daf != chapter }
 }

@@ -148,10 +148,12 @@ fn drawn_title() -> Text {
 }
 
 // A Hebrew numeral can also be taken for the beginning of a title.
-const ranges: List<Text> = ["9", "2-5", "3 to 4", "12:3", "2b", "100", "ב", "ר", "ת", "ב-ה", "ז."]
+const some_ranges: List<Text> = [
+  "9", "2-5", "3 to 4", "12:3", "2b", "100", "ב", "ר", "ת", "ב-ה", "ז.",
+]
 
 test "a word for the numbers leaves just the books that are numbered that way" (_: Int) {
-  (title, range) = (drawn_title(), sim.one_of(ranges))
+  (title, range) = (drawn_title(), sim.one_of(some_ranges))
   for word in words_for_dapim + words_for_chapters {
     suited = passages(library, "{title} {range}").filter(it => {
       (library.works[it.source.book].unit() == :daf) == words_for_dapim.has(word)
@@ -277,7 +279,7 @@ test "a request for a commentary isn't answered with the base text" {
 }
 
 test "whatever is said to be on a book, or a commentary, is never a book's own text" (_: Int) {
-  (name, title, range) = (drawn_title(), drawn_title(), sim.one_of(ranges))
+  (name, title, range) = (drawn_title(), drawn_title(), sim.one_of(some_ranges))
   for word in ["on", "al", "על", "Commentary on", "commentary", "פירוש", "פֵּרוּשׁ", "פירוש על"] {
     for typed in ["{word} {title} {range}", "{name} {word} {title} {range}", "{title} {word}"] {
       expect passages(library, typed).all(it => it.source.is_commentary())

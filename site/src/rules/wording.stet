@@ -1,0 +1,43 @@
+// The words of a request or a title, as they're compared.
+import text_search
+import unicode
+import ./numerals
+import ./spans
+import ./works { Unit }
+
+pub type Words = List<Text>
+
+pub fn words_of(text: Str) -> Words { without_fillers(all_words_of(text)) }
+
+pub fn without_fillers(words: Words) -> Words {
+  words.filter(word => not marks_a_commentary(word) and word is not "the" | "of")
+}
+
+pub fn all_words_of(text: Str) -> Words {
+  plain = numerals.bare_letters(text_search.fold(spans.with_plain_dashes(text))).replace(",", " ")
+  unicode.words(plain).map(word => Text(word))
+}
+
+pub fn as_title(words: [Text]) -> Words {
+  spaced = words.join(" ").replace("-", " ").replace(".", " ")
+  unicode.words(spaced).map(word => Text(word))
+}
+
+pub fn begins_a_word(typed: Str, titles: [Words]) -> Bool {
+  titles.any(title => title.any(word => word.starts_with(typed)))
+}
+
+// These words name no work, but say that a commentary is wanted.
+pub fn marks_a_commentary(word: Str) -> Bool { word is "on" | "al" | "commentary" | "על" | "פירוש" }
+
+pub fn commentary_words_in(text: Str) -> Words {
+  all_words_of(text).filter(it => marks_a_commentary(it))
+}
+
+// These are spelled as `all_words_of` leaves them, with no final letters.
+pub table unit_named(word: Str) -> Unit? {
+  "chapter" or "chapters" or "פרק" or "פרקימ" => :chapter
+  "daf" or "dapim" or "דפ" or "דפימ"          => :daf
+  "siman" or "simanim" or "סימנ" or "סימנימ"  => :siman
+  else                                        => none
+}
