@@ -61,8 +61,8 @@ test "a request that can't be understood says why" {
 
 test "a chapter isn't looked up as a daf, nor a daf as a chapter" {
   (request, reason) = each(
-    ("Rashi on Berakhot chapter 9", "Berakhot goes by dapim, 2–64."),
-    ("שבת פרק ז", "Shabbat goes by dapim, 2–157."),
+    ("Rashi on Berakhot chapter 10", "Chapter 10 isn't recorded. Berakhot goes by dapim, 2–64."),
+    ("שבת פרק ז", "Chapter 7 isn't recorded. Shabbat goes by dapim, 2–157."),
     ("Genesis daf 12", "Genesis goes by chapters, 1–50."),
     ("Genesis 2b", "Genesis goes by chapters, 1–50."),
   )

@@ -2,28 +2,30 @@
 import icons { Icon }
 import router
 import widgets/combobox
-import ../rules/search
-import ../rules/works { Passage }
+import ../rules/requests { Request }
+import ../rules/search { Finder }
 import ../state
-import ./names { Citation }
+import ./names { RequestName }
 
 const most_suggestions = 8
+
+pub live finder = Finder(state.library)
 
 pub view SearchBox() {
   var typed = ""
   var is_asked = false
-  live found = search.passages(state.library, @typed)
+  live found = @finder.offers(@typed)
   live suggestions = @found[..min(@found.size, most_suggestions)].map(it => it)
 
   fn clear() { (@typed, @is_asked) = ("", false) }
 
-  fn open(passage: Passage) {
+  fn open(request: Request) {
     clear()
-    router.push(names.address_of(passage))
+    router.push(names.address_for(request))
   }
 
   fn submit() {
-    if search.named_passage(state.library, @typed) is some(named) { return open(named) }
+    if @finder.opens(@typed) is some(named) { return open(named) }
     @is_asked = not @typed.is_blank()
   }
 
@@ -40,17 +42,17 @@ pub view SearchBox() {
         on.input={(@typed, @is_asked) = (value, false)}
         on.pick={open(value)}
       >
-        view row(passage) {
+        view row(request) {
           <span class="suggestion">
-            <Citation source={passage.source} runs={[passage.chapters]} script={:english}/>
-            <Citation source={passage.source} runs={[passage.chapters]} script={:hebrew}/>
+            <RequestName request={request} script={:english}/>
+            <RequestName request={request} script={:hebrew}/>
           </span>
         }
       </combobox.Combobox>
       <button class="primary">"Look up"</button>
     </div>
     if @is_asked {
-      if search.complaint(state.library, @typed) is some(complaint) {
+      if @finder.complaint(@typed) is some(complaint) {
         <p class="danger" role="alert">{complaint}</p>
       }
 
@@ -59,14 +61,14 @@ pub view SearchBox() {
   </form>
 }
 
-view Guesses(guesses: [Passage], on.choose) {
+view Guesses(guesses: [Request], on.choose) {
   <div class="guesses tight">
     <p role="alert">"That request doesn't name one passage exactly. Did you mean:"</p>
     <ul class="passages">
       for i, guess in guesses key i {
         <li>
-          <a href={names.address_of(guess)} on.click={on.choose()}>
-            <Citation source={guess.source} runs={[guess.chapters]}/>
+          <a href={names.address_for(guess)} on.click={on.choose()}>
+            <RequestName request={guess}/>
           </a>
         </li>
       }

@@ -59,6 +59,7 @@ test "whole titles open at once, and a commentary on one book needs only its own
   (request, heading, leg) = each(
     ("Nachmanides שמות כ", "Ramban on Exodus 20", "20: A 2"),
     ("Mishnah Berurah 344", "Mishnah Berurah on Orach Chayim 344", "344: M 3"),
+    ("תוספות ברכות פרק ט", "Tosafot on Berakhot 54–64 (HaRoeh)", "54–64: T 1b"),
     ("Shabbat 2b-5a", "Shabbat 2–5", "2–5: T 2"),
   )
 

@@ -1,10 +1,10 @@
 // Understanding a request such as "Rashi on Genesis 12-15", in either language.
 import ./catalog { Catalog }
 import ./citations
-import ./lists
+import ./named_parts { Part }
 import ./numerals
-import ./ranges { Split, is_number, splits }
-import ./spans { Span }
+import ./ranges { Reading, Split, is_number, splits }
+import ./requests { Request }
 import ./wording {
   Words, all_words_of, as_title, begins_a_word, commentary_words_in, marks_a_commentary, unit_named,
   without_fillers, words_of,
@@ -14,76 +14,113 @@ import ./works { Passage, Source, Unit, Work, WorkId }
 // A work's titles, and those of them that a request may have given whole.
 data Titles { all: List<Words> = [], whole: List<Words> = [] }
 
-// It's exact if the request gives whole titles, and misnumbered if the request calls its numbers
-// something that the book doesn't go by.
-data Match { source: Source, chapters: Span?, is_exact: Bool, is_misnumbered: Bool }
+// It's exact if the request gives whole titles.
+data Match { source: Source, reading: Reading, is_exact: Bool }
+
+// A catalog's works, with no parts.
+data Index { works: Map<WorkId, Work>, sources: List<Source> }
+
+// What requests are looked up in. It's made once for a catalog, and not for each key that's typed.
+pub type Finder { index: Index, parts: Map<WorkId, List<Part>> }
+
+pub fn Finder.new(library: Catalog) -> Finder {
+  works = library.works.values()
+  divided = works.filter(work => not work.parts.is_empty())
+  Finder {
+    index: Index.of(works.map(work => work.without_parts())),
+    parts: Map.of(divided, book => (book.id, book.parts)),
+  }
+}
+
+fn Index.of(works: [Work]) -> Index {
+  sources = works.filter(work => work.is_book()).flat_map(book => {
+    works.filter(work => work.follows(book.id)).map(work => Source { work: work.id, book: book.id })
+  })
+
+  Index { works: Map.of(works, work => (work.id, work)), sources }
+}
 
 // The passages that a request may mean, with the likeliest first. Every word has to be accounted
 // for, so a request for an unknown commentary never turns into one for its base text. Any of them
 // may be a guess, so they're for the reader to choose from.
-pub fn passages(library: Catalog, typed: Str) -> List<Passage> {
-  lists.without_repeats(matches(library, typed).filter_map(it => it.passage(library)))
+pub fn Finder.offers(self, typed: Str) -> List<Request> {
+  requests_in(matches(@index, @parts, typed))
 }
 
-// The passage to open without asking, if whole titles name just one.
-pub fn named_passage(library: Catalog, typed: Str) -> Passage? {
-  named = matches(library, typed).filter(it => it.is_exact).filter_map(it => it.passage(library))
-  if named is [only] { only } else { none }
+// The passage to open without asking, if whole titles name just one. Words that name a passage
+// without any part keep that meaning.
+pub fn Finder.opens(self, typed: Str) -> Request? {
+  without_parts = naming(matches(@index, Map(), typed))
+  named = if without_parts.is_empty() {
+    naming(matches(@index, @parts, typed))
+  } else {
+    without_parts
+  }
+
+  if requests_in(named) is [only] { only } else { none }
 }
 
 // Says why the whole titles in a request give no passage, or else why there isn't even a guess.
-pub fn complaint(library: Catalog, typed: Str) -> Text? {
-  found = matches(library, typed)
-  refused = found.filter(it => it.passage(library) is none)
-  if why_refused(library, refused.filter(it => it.is_exact)) is some(reason) { return reason }
+pub fn Finder.complaint(self, typed: Str) -> Text? {
+  found = matches(@index, @parts, typed)
+  refused = found.filter(it => it.reading.is_refusal())
+  if why_refused(refused.filter(it => it.is_exact)) is some(reason) { return reason }
   if refused.size < found.size { return none }
 
-  why_refused(library, refused)
+  why_refused(refused)
     else "Nothing in the catalog matches that. Give a title, and then a range from low to high. Put a colon before a verse."
 }
 
-fn why_refused(library: Catalog, refused: [Match]) -> Text? {
-  if refused.first_where(it => not it.is_misnumbered) is some(out_of_range) {
-    return library.works[out_of_range.source.book].limits()
+fn naming(found: [Match]) -> List<Match> {
+  found.filter(it => it.is_exact and not it.reading.is_refusal())
+}
+
+// Each passage is given once.
+fn requests_in(found: [Match]) -> List<Request> {
+  var seen = Set<Passage>(), asked = List<Request>()
+  for it in found {
+    :range(range) = it.reading else continue
+    passage = Passage { source: it.source, chapters: range.chapters }
+    if seen.add(passage) { asked.push(Request { passage, parts: range.parts }) }
   }
 
-  refused.first().map(misnumbered => library.works[misnumbered.source.book].numbering())
+  asked
 }
 
-fn Match.passage(self, library: Catalog) -> Passage? {
-  if @is_misnumbered { return none }
-  whole = try library.works[@source.book].chapters()
-  chapters = @chapters else whole
-  if whole.includes(chapters) { Passage { source: @source, chapters } } else { none }
+fn why_refused(refused: [Match]) -> Text? {
+  first = refused.first_where(it => it.reading is :outside(_)) else try refused.first()
+  first.reading.reason()
 }
 
-fn matches(library: Catalog, typed: Str) -> List<Match> {
+fn matches(index: Index, parts: Map<WorkId, List<Part>>, typed: Str) -> List<Match> {
   commentary_words = commentary_words_in(typed)
-  titles = Map.of(library.works.values(), work => (work.id, titles_of(work, commentary_words)))
-  words = words_of(with_verse_colons(typed, library, titles))
+  titles = Map.of(index.works.values(), work => (work.id, titles_of(work, commentary_words)))
+  words = words_of(with_verse_colons(typed, index, titles))
   (ways, plain_words) = (splits(words), as_title(words))
   has_numbers = plain_words.any(is_number)
   var found = List<Match>()
-  for source in library.sources() {
+  for source in index.sources {
     (of_either, book) =
-      (titles[source.work].all + titles[source.book].all, library.works[source.book])
+      (titles[source.work].all + titles[source.book].all, index.works[source.book])
     if not source.is_commentary() and not commentary_words.all(word => book_uses(book, word)) {
       continue
     }
 
-    is_misnumbered =
-      has_numbers and units_called(plain_words, of_either).any(it => not it.stands_for(book.unit()))
-
     // A whole title may end in a numeral, as the books of Samuel do. Otherwise that's a chapter.
-    if ways.last_where(way => is_named(way.title, source, library, titles)) is some(way) {
-      found.push(match_in(way, source, book, is_exact: true, is_misnumbered: is_misnumbered))
-      continue
+    named: read Split? = ways.last_where(way => is_named(way.title, source, index, titles))
+    fitting: List<Split> = if named is some(way) {
+      [way]
+    } else {
+      ways.filter(way => {
+        is_abbreviated(way.title, of_either)
+          and not takes_a_chapter(way.title, plain_words, book, of_either)
+      })
     }
 
-    for way in ways {
-      if is_abbreviated(way.title, of_either)
-          and not takes_a_chapter(way.title, plain_words, book, of_either) {
-        found.push(match_in(way, source, book, is_exact: false, is_misnumbered: is_misnumbered))
+    for way in fitting {
+      called = if has_numbers { units_called(plain_words, of_either) } else { [] }
+      for reading in ranges.readings(way.numbers, called, book, parts.get(book.id) else []) {
+        found.push(Match { source, reading, is_exact: named is not none })
       }
     }
   }
@@ -93,13 +130,13 @@ fn matches(library: Catalog, typed: Str) -> List<Match> {
 
 // A comma between two numerals in Hebrew letters is the colon before a verse, as in "בראשית יב, ג",
 // unless the first of them ends a title.
-fn with_verse_colons(typed: Str, library: Catalog, titles: Map<WorkId, Titles>) -> Text {
+fn with_verse_colons(typed: Str, index: Index, titles: Map<WorkId, Titles>) -> Text {
   pieces = typed.split(',').list()
   var text = Text(pieces[0])
   for at in 1..pieces.size {
     is_colon = is_hebrew_numeral(as_title(all_words_of(pieces[at - 1])).last() else "")
       and is_hebrew_numeral(as_title(all_words_of(pieces[at])).first() else "")
-      and not ends_a_title(as_title(words_of(text)), library, titles)
+      and not ends_a_title(as_title(words_of(text)), index, titles)
 
     text.add("{if is_colon { ":" } else { "," }} {pieces[at]}")
   }
@@ -113,22 +150,16 @@ fn is_hebrew_numeral(word: Str) -> Bool {
 
 // A title of one word may be no more than a numeral, so it has to fit what comes before it. In
 // "תהלים מב", that's a psalm, and not the Mishnah Berurah.
-fn ends_a_title(words: Words, library: Catalog, titles: Map<WorkId, Titles>) -> Bool {
+fn ends_a_title(words: Words, index: Index, titles: Map<WorkId, Titles>) -> Bool {
   titles.any(
     (_, it) => it.whole.any(title => words == title or (title.size > 1 and words.ends_with(title)))
-  ) or library.sources().any(source => is_named(words, source, library, titles))
+  ) or index.sources.any(source => is_named(words, source, index, titles))
 }
 
-// Only a daf has sides, and it has no verses, so "Berakhot 9:5" is a chapter and its mishnah.
-fn match_in(way: Split, source: Source, book: Work, is_exact: Bool, is_misnumbered: Bool) -> Match {
-  is_foreign = if book.unit() == :daf { way.has_verse } else { way.has_side }
-  Match { source, chapters: way.chapters, is_exact, is_misnumbered: is_misnumbered or is_foreign }
-}
-
-fn is_named(words: Words, source: Source, library: Catalog, titles: Map<WorkId, Titles>) -> Bool {
+fn is_named(words: Words, source: Source, index: Index, titles: Map<WorkId, Titles>) -> Bool {
   (of_work, of_book) = (titles[source.work].whole, titles[source.book].whole)
   if not source.is_commentary() { return of_book.has(words) }
-  if of_work.has(words) and library.works[source.work].kind is :commentary([_]) { return true }
+  if of_work.has(words) and index.works[source.work].kind is :commentary([_]) { return true }
   of_work.any(work => of_book.any(book => is_pair(words, work, book) or is_pair(words, book, work)))
 }
 

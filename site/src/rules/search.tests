@@ -1,12 +1,38 @@
 import sim
-import ./fixtures { span }
+import ./fixtures { part, span }
 import ./sample
 import ./works { Kind }
 
 const library = sample.library()
 
-fn offered(typed: Str, within: Catalog = library) -> List<Text> {
-  passages(within, typed).map(it => citations.cite(within, it.source, [it.chapters], :english))
+pub fn without_parts(shelf: Catalog) -> Catalog {
+  var bare = shelf
+  for _, work in shelf.works { _ = bare.save_work(Work { ..work, parts: [] }) }
+  bare
+}
+
+const undivided = without_parts(library)
+
+fn passages(shelf: Catalog, typed: Str) -> List<Passage> {
+  Finder(shelf).offers(typed).map(it => it.passage)
+}
+
+fn named_passage(shelf: Catalog, typed: Str) -> Passage? { Finder(shelf).opens(typed)?.passage }
+
+fn complaint(shelf: Catalog, typed: Str) -> Text? { Finder(shelf).complaint(typed) }
+
+fn described(request: Request, shelf: Catalog) -> Text {
+  cited = citations.cite(shelf, request.passage.source, [request.passage.chapters], :english)
+  if request.part_names(:english) is some(names) { "{cited} ({names})" } else { cited }
+}
+
+pub fn offered(typed: Str, within: Catalog = library) -> List<Text> {
+  Finder(within).offers(typed).map(it => described(it, within))
+}
+
+// What a request opens at once.
+pub fn opened(typed: Str, within: Catalog = library) -> Text {
+  described(Finder(within).opens(typed) else return "nothing", within)
 }
 
 fn best(typed: Str, within: Catalog = library) -> Text {
@@ -79,7 +105,7 @@ test "a word that suits the book changes nothing, and chapter and siman stand fo
   expect offered("Rashi chapter 9")
     == ["Genesis", "Exodus", "Leviticus", "Numbers", "Deuteronomy", "Psalms"].map(
       book => "Rashi on {book} 9"
-    )
+    ) + ["Rashi on Berakhot 54–64 (HaRoeh)"]
 }
 
 test "without a number, such a word says nothing" {
@@ -89,10 +115,13 @@ test "without a number, such a word says nothing" {
 
 test "a word that doesn't suit the book is refused, with how the book is numbered" {
   (typed, reason) = each(
-    ("Berakhot chapter 1", "Berakhot goes by dapim, 2–64."),
+    ("Berakhot chapter 10", "Chapter 10 isn't recorded. Berakhot goes by dapim, 2–64."),
+    ("Berakhot chapters 9-10", "Chapter 10 isn't recorded. Berakhot goes by dapim, 2–64."),
+    ("Berakhot chapter 9a", "Berakhot goes by dapim, 2–64."),
+    ("Berakhot daf 9:5", "Berakhot goes by dapim, 2–64."),
     ("Berakhot simanim 2-3", "Berakhot goes by dapim, 2–64."),
     ("Berakhot daf 2 to chapter 5", "Berakhot goes by dapim, 2–64."),
-    ("ברכות פרק ב", "Berakhot goes by dapim, 2–64."),
+    ("עירובין פרק ב", "Chapter 2 isn't recorded. Eruvin goes by dapim, 2–105."),
     ("Mishnah Berurah daf 3", "Orach Chayim goes by simanim, 1–697."),
     // Rashi is on some tractates, so here it's the range that's wrong.
     ("Rashi daf 200", "Berakhot has only dapim 2–64."),
@@ -152,20 +181,41 @@ const some_ranges: List<Text> = [
   "9", "2-5", "3 to 4", "12:3", "2b", "100", "ב", "ר", "ת", "ב-ה", "ז.",
 ]
 
-test "a word for the numbers leaves just the books that are numbered that way" (_: Int) {
+test "with no parts, a word for the numbers leaves just the books that are numbered that way" (
+  _: Int,
+) {
   (title, range) = (drawn_title(), sim.one_of(some_ranges))
   for word in words_for_dapim + words_for_chapters {
-    suited = passages(library, "{title} {range}").filter(it => {
+    suited = passages(undivided, "{title} {range}").filter(it => {
       (library.works[it.source.book].unit() == :daf) == words_for_dapim.has(word)
     })
 
-    expect passages(library, "{title} {word} {range}") == suited
+    expect passages(undivided, "{title} {word} {range}") == suited
 
     // However oddly it's put, nothing else is offered.
     for typed in ["{word} {title} {range}", "{title} {range} {word}", "{title}-{word}. {range}"] {
-      expect passages(library, typed).all(it => {
+      expect passages(undivided, typed).all(it => {
         (library.works[it.source.book].unit() == :daf) == words_for_dapim.has(word)
       })
+    }
+  }
+}
+
+test "in a tractate, a chapter is only ever answered with the dapim of the part that has its number" (
+  _: Int,
+) {
+  (title, first, last) = (drawn_title(), drawn_number(), drawn_number())
+  berakhot = library.works[WorkId(7)]
+  for word in words_for_chapters + ["perek"] {
+    for typed in ["{title} {word} {first}-{last}", "{word} {title} {first}:3-{last}:4"] {
+      for it in passages(library, typed) {
+        if library.works[it.source.book].unit() != :daf { continue }
+        expect it.source.book == berakhot.id
+          and not word.starts_with("siman")
+          and not word.starts_with("סימ")
+        expect it.chapters
+          == span(berakhot.parts[first - 1].chapters.first, berakhot.parts[last - 1].chapters.last)
+      }
     }
   }
 }
@@ -213,7 +263,7 @@ test "a verse isn't taken for the chapter, nor a range of chapters for verses" {
     // Verse 14 can't come after verse 30.
     "Genesis 12:30-14",
     // A daf has no verses, so this is the fifth mishnah of the ninth chapter.
-    "Berakhot 9:5",
+    "Shabbat 9:5",
   )
 
   expect best(typed) == "nothing"
@@ -243,7 +293,13 @@ test "however a verse is cited, its chapters are offered or nothing is" (_: Int)
       cited = Passage { source, chapters: span(chapter, last) }
       is_answerable = book.unit() != :daf and book.chapters()?.has(last) == true
       found = passages(library, "{title} {place}")
-      expect found.all(it => is_answerable and it.chapters == cited.chapters)
+      if book.english == "Berakhot" and last <= 9 {
+        dapim = span(book.parts[chapter - 1].chapters.first, book.parts[last - 1].chapters.last)
+        expect found.all(it => it.chapters == dapim)
+      } else {
+        expect found.all(it => is_answerable and it.chapters == cited.chapters)
+      }
+
       marks_a_verse = separator == ":" or (separator == ", " and script == :hebrew)
       if is_answerable and marks_a_verse {
         expect named_passage(library, "{title} {place}") == cited
@@ -265,9 +321,11 @@ test "a title that's cut short may still look like a numeral, or have one of its
   expect best("שמואל ב ב ג", within: prophets) == "nothing"
 }
 
-test "a line on one side of a daf is that daf, and a mishnah is refused with the reason" {
+test "a line on one side of a daf is that daf, and a mishnah is its chapter" {
   expect best("Berakhot 9a:5-7") == "Berakhot 9" and best("Berakhot 9a:5-11b") == "Berakhot 9–11"
-  expect complaint(library, "Rashi on Berakhot 9:5") == "Berakhot goes by dapim, 2–64."
+  expect opened("Rashi on Berakhot 9:5") == "Rashi on Berakhot 54–64 (HaRoeh)"
+  expect complaint(library, "Rashi on Shabbat 9:5")
+    == "Chapter 9 isn't recorded. Shabbat goes by dapim, 2–157."
 }
 
 test "a request for a commentary isn't answered with the base text" {
@@ -353,12 +411,6 @@ test "a request opens just when its whole titles name one passage, and opens tha
   }
 }
 
-// What a request opens at once.
-fn opened(typed: Str, within: Catalog = library) -> Text {
-  passage = named_passage(within, typed) else return "nothing"
-  citations.cite(within, passage.source, [passage.chapters], :english)
-}
-
 test "whole titles that name two passages open neither" {
   // The same two letters are siman 42 and the Mishnah Berurah.
   expect opened("אורח חיים מב") == "nothing"
@@ -398,11 +450,10 @@ test "a comma between Hebrew numerals comes before a verse" {
     ("תהלים מב, ג", "Psalms 42"),
     ("משנה ברורה מב, ג", "Mishnah Berurah on Orach Chayim 42"),
     ("אורח חיים סימן מב, ג", "Orach Chayim 42"),
-    ("ברכות ט, ה", "nothing"),
+    ("ברכות ט, ה", "Berakhot 54–64 (HaRoeh)"),
   )
 
   expect opened(typed) == expected
-  expect complaint(library, "ברכות ט, ה") == "Berakhot goes by dapim, 2–64."
 }
 
 test "a comma after a whole title, or inside one, doesn't" {
@@ -435,4 +486,41 @@ test "after any title, such a comma does just what a colon does" (_: Int) {
     expect passages(library, by_comma) == passages(library, by_colon)
     expect complaint(library, by_comma) == complaint(library, by_colon)
   }
+}
+
+test "a tractate's chapters are its numbered parts, and a bare number is still a daf" {
+  haroeh = "Tosafot on Berakhot 54–64 (HaRoeh)"
+  (typed, expected) = each(
+    ("Tosafot Berakhot chapter 9", haroeh),
+    ("Tosafot, Berakhot perek 9", haroeh),
+    ("תוספות ברכות פרק ט", haroeh),
+    ("תוספות ברכות ט, ה", haroeh),
+    ("Berakhot chapters 4-5", "Berakhot 26–34 (Tefillat HaShachar – Ein Omdin)"),
+    ("Berakhot 1:5-3:4", "Berakhot 2–26 (Me'eimatai – Mi Shemeto)"),
+    ("Berakhot 2:1", "Berakhot 13–17 (Hayah Korei)"),
+    ("Berakhot 9", "Berakhot 9"),
+    ("Berakhot chapters 5-4", "nothing"),
+    ("Tosafot chapter 9", "nothing"),
+  )
+
+  expect opened(typed) == expected
+}
+
+// The sample, with other parts in one of its books.
+pub fn with_parts(title: Str, parts: List<Part>, shelf: Catalog = library) -> Catalog {
+  var changed = shelf
+  book = shelf.works.values().first_where(it => it.english == title) else panic("no such book")
+  _ = changed.save_work(Work { ..book, parts })
+  changed
+}
+
+test "both ends of a range of chapters have to be recorded, but not those between" {
+  shelf =
+    with_parts("Shabbat", [part("Amar", 82, 90, number: 9), part("Klal Gadol", 67, 76, number: 7)])
+  expect opened("Shabbat chapter 7", within: shelf) == "Shabbat 67–76 (Klal Gadol)"
+  expect opened("Shabbat chapters 7-9", within: shelf) == "Shabbat 67–90 (Klal Gadol – Amar)"
+  expect opened("שבת פ\u{05f4}ז", within: shelf) == "Shabbat 87"
+  expect offered("Shabbat chapters 6-7", within: shelf).is_empty()
+  expect complaint(shelf, "Shabbat chapters 6-7")
+    == "Chapter 6 isn't recorded. Shabbat goes by dapim, 2–157."
 }

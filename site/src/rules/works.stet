@@ -53,6 +53,8 @@ pub fn Work.titles(self) -> List<Text> {
   all.filter(title => not title.is_empty())
 }
 
+pub fn Work.without_parts(self) -> Work { Work { ..self, parts: [] } }
+
 pub fn Work.is_book(self) -> Bool { @kind is :book(_, _) }
 
 pub fn Work.chapters(self) -> Span? {
@@ -68,7 +70,7 @@ pub fn Work.limits(self) -> Text {
   "{@title(:english)} has only {@unit().many} {@chapters()?.write() else "of other books"}."
 }
 
-// What to tell someone who has asked for a chapter of a tractate, or for a daf of another book.
+// What to tell someone who has asked for a siman of a tractate, or for a daf of another book.
 pub fn Work.numbering(self) -> Text {
   "{@title(:english)} goes by {@unit().many}, {@chapters()?.write() else "those of other books"}."
 }
@@ -82,6 +84,3 @@ pub fn Work.follows(self, book: WorkId) -> Bool {
 }
 
 pub fn Unit.counted(self, count: Int) -> Text { count.with_noun(@one, @many) }
-
-// A chapter and a siman are much the same, but nothing here says on which daf a chapter begins.
-pub fn Unit.stands_for(self, other: Unit) -> Bool { (self == :daf) == (other == :daf) }

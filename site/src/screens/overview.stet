@@ -1,8 +1,8 @@
 // What the first screen shows before anything has been asked for.
 import ../parts/names { DamagedPassages, PassageList, PlaceInSet, ShelfMark }
+import ../parts/search_box
 import ../parts/shelf { Shelf }
 import ../rules/losses
-import ../rules/search
 import ../state
 
 const examples = [
@@ -35,8 +35,8 @@ view Examples() {
   <p class="examples">
     for example in examples {
       // A library of one's own may not have the example's works.
-      passage = search.named_passage(state.library, example) else continue
-      <a class="button" href={names.address_of(passage)}><bdi>{example}</bdi></a>
+      request = search_box.finder.opens(example) else continue
+      <a class="button" href={names.address_for(request)}><bdi>{example}</bdi></a>
     }
   </p>
 }
