@@ -9,10 +9,14 @@ import ./works { Unit, Work }
 pub data Split { title: Words, numbers: Numbers? }
 
 // A range as it was written, before it's known what its numbers count.
-pub data Numbers { span: Span, has_verse: Bool, has_side: Bool }
+pub data Written { span: Span, has_verse: Bool = false, has_side: Bool = false }
 
-// Some of a book, and the parts that it was asked for by.
-pub data Range { chapters: Span, parts: Stretch? = none }
+// After a colon, ע"א is a verse in most books, and a side in a tractate. There א may be a side or a
+// mishnah, so it's read both ways.
+pub data Numbers { elsewhere: Written?, by_side: Written?, by_mishnah: Written? }
+
+// Some of a book, and the parts that it was asked for by. A doubtful one is offered, and never opened.
+pub data Range { chapters: Span, parts: Stretch? = none, is_doubtful: Bool = false }
 
 // A range is misnumbered if the request calls its numbers something that the book doesn't have.
 pub type Reading = range(Range) | outside(reason: Text) | misnumbered(reason: Text)
@@ -24,23 +28,45 @@ pub fn Reading.reason(self) -> Text? {
 }
 
 // One end of a range, such as "12", "12:3" or "2b".
-data Place { chapter: Number, verse: Number?, has_side: Bool }
+data Place { chapter: Number, verse: Number? = none, side: Text? = none }
+
+// These are spelled as `all_words_of` leaves them, with no marks.
+const plain_sides: List<Text> = ["עא", "עב", "עמוד א", "עמוד ב"]
+const doubtful_sides: List<Text> = ["א", "ב"]
 
 // What some numbers may mean in a book that has these parts. With none, they mean all of it.
 // `called` is what the request calls them.
 pub fn readings(numbers: Numbers?, called: [Unit], book: Work, parts: [Part]) -> List<Reading> {
   all = book.chapters() else return []
-  written = numbers else Numbers { span: all, has_verse: false, has_side: false }
+  Numbers { elsewhere, by_side, by_mishnah } = numbers else {
+    suits = called.all(unit => unit.stands_for(book.unit()))
+    return [if suits { :range(Range { chapters: all }) } else { :misnumbered(book.numbering()) }]
+  }
+
+  if book.unit() != :daf { return [elsewhere].filter_map(it => reading(try it, called, book, parts)) }
+  both = [by_side, by_mishnah].filter_map(it => reading(try it, called, book, parts))
+  if by_side == by_mishnah { return [both[0]] }
+
+  existing = both.filter_map(it => it.doubted())
+  if existing.is_empty() { both.reversed() } else { existing }
+}
+
+fn Reading.doubted(self) -> Reading? {
+  if self is :range(range) { :range(Range { ..range, is_doubtful: true }) } else { none }
+}
+
+fn reading(written: Written, called: [Unit], book: Work, parts: [Part]) -> Reading {
   says_daf = written.has_side or called.has(:daf)
+  if book.unit() != :daf and says_daf { return :misnumbered(book.numbering()) }
 
   // A daf has no verses, so "Berakhot 9:5" is a chapter and its mishnah.
   if book.unit() == :daf and (written.has_verse or called.any(unit => unit != :daf)) {
-    is_chapter = numbers is not none and not says_daf and not called.has(:siman)
-    return [if is_chapter { numbered(written.span, book, parts) } else { :misnumbered(book.numbering()) }]
+    if says_daf or called.has(:siman) { return :misnumbered(book.numbering()) }
+    return numbered(written.span, book, parts)
   }
 
-  if book.unit() != :daf and says_daf { return [:misnumbered(book.numbering())] }
-  [if all.includes(written.span) { :range(Range { chapters: written.span }) } else { :outside(book.limits()) }]
+  if book.chapters()?.includes(written.span) != true { return :outside(book.limits()) }
+  :range(Range { chapters: written.span })
 }
 
 // The dapim of a tractate's chapters.
@@ -55,18 +81,15 @@ fn unrecorded(chapter: Number, book: Work) -> Reading {
   :misnumbered("Chapter {chapter} isn't recorded. {book.numbering()}")
 }
 
-pub fn is_number(word: Str) -> Bool { read_place(word) is not none }
+pub fn is_number(word: Str) -> Bool { read_place(word, []) is not none }
 
 // The shortest title comes first.
 pub fn splits(words: Words) -> List<Split> {
   var found = List<Split>()
   for size in 1..=words.size {
     (title, range) = (words[..size], words[size..])
-    if read_chapters(range.join(" ")) is some((chapters, ends)) {
-      // A line on one side of a daf isn't a verse.
-      has_verse = ends.any(it => it.verse is not none and not it.has_side)
-      has_side = ends.any(it => it.has_side)
-      found.push(Split { title: as_title(title), numbers: Numbers { span: chapters, has_verse, has_side } })
+    if read_numbers(range) is some(numbers) {
+      found.push(Split { title: as_title(title), numbers })
     } else if range.all(word => unit_named(word) is not none) {
       found.push(Split { title: as_title(title), numbers: none })
     }
@@ -75,31 +98,73 @@ pub fn splits(words: Words) -> List<Split> {
   found.filter(split => not split.title.is_empty())
 }
 
-// Holdings go by whole chapters, so "12:3-9" is chapter 12, and "2b-5a" is dapim 2 to 5. It also
-// gives the two ends as they were cited.
-fn read_chapters(text: Str) -> (Span, [Place; 2])? {
-  dashed = text.replace(" to ", "-").replace(".", ":")
-  (start, end) = dashed.cut('-')
-  (first, last) =
-    (try read_place(without_units(start)), try read_place(without_units(end else start)))
-  names_its_end = (end else "").words().list().any(word => unit_named(word) is not none)
-  if first.verse is some(verse) and last.verse is none and not last.has_side and not names_its_end {
-    return if verse <= last.chapter { (Span.single(first.chapter), [first, last]) } else { none }
+fn read_numbers(words: [Text]) -> Numbers? {
+  text = words.join(" ")
+  in_a_tractate = with_side_colons(words)
+  numbers = Numbers {
+    elsewhere: read_range(text, []),
+    by_side: read_range(in_a_tractate, plain_sides + doubtful_sides),
+    by_mishnah: read_range(in_a_tractate, plain_sides),
   }
 
-  if first.chapter > last.chapter { return none }
-  (Span { first: first.chapter, last: last.chapter }, [first, last])
+  if numbers.by_side is none and numbers.by_mishnah is none and numbers.elsewhere is none { none } else { numbers }
+}
+
+// A comma after digits isn't read as a colon, but in "Berakhot 2, א" it can only be one.
+fn with_side_colons(words: [Text]) -> Text {
+  var text = ""
+  for word in words {
+    is_side = doubtful_sides.has(word.cut('-').0) and text.bytes.last()?.is_digit() == true
+    text.add("{if is_side { ":" } else { " " }}{word}")
+  }
+
+  text
+}
+
+// Holdings go by whole chapters, so "12:3-9" is chapter 12, and "2b-5a" is dapim 2 to 5. `sides`
+// has what's taken for a side after a colon.
+fn read_range(text: Str, sides: [Text]) -> Written? {
+  dashed = text.replace(" to ", "-").replace(".", ":")
+  (start, end) = dashed.cut('-')
+  first = try read_place(without_units(start), sides)
+
+  // `לא ע"א-ע"ב` is both sides of one daf, and doesn't run on to daf 72.
+  is_both_sides = first.side?.ends_with("א") == true and end?.trim() is some("ב" | "עב" | "עמוד ב")
+  last = if is_both_sides { copy first } else { try read_place(without_units(end else start), sides) }
+  names_its_end = (end else "").words().list().any(word => unit_named(word) is not none)
+  var last_chapter = last.chapter
+  if first.verse is some(verse) and last.verse is none and last.side is none and not names_its_end {
+    if verse > last.chapter { return none }
+    last_chapter = first.chapter
+  }
+
+  if first.chapter > last_chapter { return none }
+  Written {
+    span: Span { first: first.chapter, last: last_chapter },
+    // A line on one side of a daf isn't a verse.
+    has_verse: [first, last].any(it => it.verse is not none and it.side is none),
+    has_side: first.side is not none or last.side is not none,
+  }
 }
 
 fn without_units(text: Str) -> Text {
   text.words().list().filter(word => unit_named(word) is none).join(" ")
 }
 
-fn read_place(text: Str) -> Place? {
-  (chapter, after_colon) = text.trim().cut(':')
-  written_verse = after_colon else ""
-  verse = numerals.read(written_verse)
-  if verse is none and not written_verse.is_empty() { return none }
-  daf = chapter.strip_suffix("a") else chapter.strip_suffix("b") else chapter
-  Place { chapter: try numerals.read(daf), verse, has_side: daf != chapter }
+fn read_place(text: Str, sides: [Text]) -> Place? {
+  (before_colon, after_colon) = text.trim().cut(':')
+  (number, side) = without_side(before_colon)
+  (chapter, written_verse) = (try numerals.read(number), (after_colon else "").trim())
+  if written_verse.is_empty() { return Place { chapter, side } }
+  if side is none and sides.has(written_verse) { return Place { chapter, side: written_verse } }
+  Place { chapter, verse: try numerals.read(written_verse), side }
+}
+
+fn without_side(text: Str) -> (Str, Text?) {
+  if text.cut(' ') is (number, some(side)) and plain_sides.has(side) { return (number, side) }
+  for side in ["a", "b"] {
+    if text.strip_suffix(side) is some(number) { return (number, side) }
+  }
+
+  (text, none)
 }

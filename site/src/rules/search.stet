@@ -57,6 +57,7 @@ pub fn Finder.opens(self, typed: Str) -> Request? {
     without_parts
   }
 
+  if named.any(it => it.reading is :range(range) and range.is_doubtful) { return none }
   if requests_in(named) is [only] { only } else { none }
 }
 

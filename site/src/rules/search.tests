@@ -293,7 +293,10 @@ test "however a verse is cited, its chapters are offered or nothing is" (_: Int)
       cited = Passage { source, chapters: span(chapter, last) }
       is_answerable = book.unit() != :daf and book.chapters()?.has(last) == true
       found = passages(library, "{title} {place}")
-      if book.english == "Berakhot" and last <= 9 {
+      if book.unit() == :daf and script == :hebrew and verse <= 2 and separator != " " {
+        // It may be a side, which the tests below try.
+        expect named_passage(library, "{title} {place}") is none
+      } else if book.english == "Berakhot" and last <= 9 {
         dapim = span(book.parts[chapter - 1].chapters.first, book.parts[last - 1].chapters.last)
         expect found.all(it => it.chapters == dapim)
       } else {
@@ -523,4 +526,62 @@ test "both ends of a range of chapters have to be recorded, but not those betwee
   expect offered("Shabbat chapters 6-7", within: shelf).is_empty()
   expect complaint(shelf, "Shabbat chapters 6-7")
     == "Chapter 6 isn't recorded. Shabbat goes by dapim, 2–157."
+}
+
+test "in a tractate, א or ב opens nothing, and offers the daf and then the chapter, whichever exist" {
+  (second, second_and_third) =
+    ("Berakhot 13–17 (Hayah Korei)", "Berakhot 13–26 (Hayah Korei – Mi Shemeto)")
+  (typed, expected) = each<(Text, List<Text>)>(
+    ("ברכות ב, א", ["Berakhot 2", second]),
+    ("ברכות ב:ב", ["Berakhot 2", second]),
+    ("Berakhot 2, א׳", ["Berakhot 2", second]),
+    ("ברכות ב, א-ב", ["Berakhot 2", second]),
+    ("ברכות ב, א - ג, ב", ["Berakhot 2–3", second_and_third]),
+    ("ברכות ב, א-ה", ["Berakhot 2–5", second]),
+    ("ברכות ב, ה - ג, א", [second_and_third]),
+    ("ברכות א, א", ["Berakhot 2–13 (Me'eimatai)"]),
+    ("ברכות דף ב, א", ["Berakhot 2"]),
+    ("ברכות פרק ב, א", [second]),
+    ("שבת לא, א", ["Shabbat 31"]),
+  )
+
+  expect opened(typed) == "nothing" and complaint(library, typed) is none
+  expect offered(typed)[..expected.size] == expected
+  expect offered(typed)[expected.size..].all(it => it.contains(" on "))
+}
+
+test "if neither the daf nor the chapter exists, the reason is given" {
+  expect complaint(library, "שבת ר, א") == "Shabbat has only dapim 2–157."
+  expect complaint(library, "שבת פרק ז, א")
+    == "Chapter 7 isn't recorded. Shabbat goes by dapim, 2–157."
+}
+
+test "a side in Hebrew is one after a number, and nowhere else" {
+  (typed, expected) = each(
+    ("שבת לא ע\u{05f4}ב", "Shabbat 31"),
+    ("שבת דף לא עמוד ב", "Shabbat 31"),
+    (`שבת לא, ע"א`, "Shabbat 31"),
+    ("Shabbat 31, עמוד א׳", "Shabbat 31"),
+    (`שבת לא ע"א-ע"ב`, "Shabbat 31"),
+    (`שבת לא, ע"ב - לג, ע"א`, "Shabbat 31–33"),
+    (`שבת ע"ב ע"ב`, "Shabbat 72"),
+    ("שבת ע\u{05f4}ב", "Shabbat 72"),
+    (`שבת דף ע"ב`, "Shabbat 72"),
+    (`שבת לא-ע"ב`, "Shabbat 31–72"),
+    (`תהלים קיט, ע"ב`, "Psalms 119"),
+    ("בראשית ב, א", "Genesis 2"),
+    (`בראשית יב ע"ב`, "nothing"),
+    ("בראשית 12, א", "nothing"),
+  )
+
+  expect opened(typed) == expected
+}
+
+test "a side in Hebrew does just what one in English does" (_: Int) {
+  (title, (hebrew, english)) = (drawn_title(), sim.one_of([(`ע"א`, "a"), ("עמוד ב", "b")]))
+  for range in ["2_", "60_", "2_-5", "2-5_", "3_ to 4_", "200_"] {
+    (one, other) =
+      ("{title} {range.replace("_", " {hebrew}")}", "{title} {range.replace("_", english)}")
+    expect offered(one) == offered(other) and opened(one) == opened(other)
+  }
 }

@@ -84,3 +84,6 @@ pub fn Work.follows(self, book: WorkId) -> Bool {
 }
 
 pub fn Unit.counted(self, count: Int) -> Text { count.with_noun(@one, @many) }
+
+// A chapter and a siman are much the same, but neither is a daf.
+pub fn Unit.stands_for(self, other: Unit) -> Bool { (self == :daf) == (other == :daf) }
