@@ -7,15 +7,13 @@ import ../rules/search { Finder }
 import ../state
 import ./names { RequestName }
 
-const most_suggestions = 8
-
 pub live finder = Finder(state.library)
 
 pub view SearchBox() {
   var typed = ""
   var is_asked = false
   live found = @finder.offers(@typed)
-  live suggestions = @found[..min(@found.size, most_suggestions)].map(it => it)
+  live suggestions = @found[..min(@found.size, search.most_offers)].map(it => it)
 
   fn clear() { (@typed, @is_asked) = ("", false) }
 

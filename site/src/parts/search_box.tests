@@ -1,7 +1,7 @@
 import test_tabs { BrowserTab, css, open_tab, role, wait }
 import ../rules/fixtures
 import ../rules/works { Work }
-import ../steps { guesses, legs, look_up, open_with }
+import ../steps { add_part, guesses, legs, look_up, open_with }
 
 with test_tabs
 
@@ -19,7 +19,8 @@ test "a request that only resembles a title opens nothing, and offers up to eigh
   (request, offered) = each<(Text, List<Text>)>(
     ("Ezra 3", ibn_ezra),
     ("Ibn Ezra on Ezra 3", ibn_ezra),
-    ("רשי נח", ["Psalms", "Berakhot", "Shabbat", "Eruvin"].map(book => "Rashi on {book} 58")),
+    ("רשי נט", ["Psalms", "Berakhot", "Shabbat", "Eruvin"].map(book => "Rashi on {book} 59")),
+    ("Rashi Lech", ["Rashi on Genesis 12–17 (Lech Lecha)"]),
     // Rashi is on a ninth book too.
     ("Rashi 3", (torah + ["Psalms", "Berakhot", "Shabbat"]).map(book => "Rashi on {book} 3")),
   )
@@ -84,4 +85,49 @@ test "an example on the first screen never leads to a work that only resembles i
   (title, examples) = each(("Ramban", 1), ("Notes to Ramban", 0))
   _ = library.save_work(Work { ..fixtures.book(title, 1), kind: :commentary([fixtures.genesis]) })
   expect open_with(library, "/").count(css(".examples a")) == examples
+}
+
+test "a part is answered just as its range is" {
+  set_time_limit(120s)
+  (request, by_range, expected) = each<(Text, Text, List<Text>)>(
+    ("Rashi Lech Lecha", "Rashi Genesis 12-17", ["12–17: B 1"]),
+    ("Ibn Ezra Lech Lecha", "Ibn Ezra Genesis 12-17", ["12–14: Not held", "15–17: A 1"]),
+    ("Radak Noach", "Radak Genesis 6-11", ["6–11: Not held"]),
+    ("משנה ברורה הלכות שבת", "Mishnah Berurah 242-344", ["242–344: M 3"]),
+    ("Mishnah Berurah Hilchot Rosh Chodesh", "Mishnah Berurah 417-428", ["417–428: Not held"]),
+  )
+
+  tab = open_tab("/")
+  below_heading = css(".verdict, .legs, .columns")
+  look_up(tab, request)
+  shown = tab.texts(below_heading)
+  expect legs(tab) == expected
+
+  look_up(tab, by_range)
+  expect tab.texts(below_heading) == shown and tab.count(css(".part-names")) == 0
+}
+
+test "a suggestion and its answer name the part in the chosen script, also after a reload" {
+  tab = open_tab("/")
+  tab.type("Passage", "Rashi Lech")
+  expect tab.texts(css(".suggestion .part-names")) == ["(Lech Lecha)"]
+  tab.click(role(:option))
+  tab.reload()
+  expect tab.texts(css("h1")) == ["Rashi on Genesis 12–17 (Lech Lecha)"]
+
+  tab.click("Cite in Hebrew")
+  tab.type("Passage", "Rashi Lech Lecha 14")
+  expect tab.texts(css("h1 .part-names")) == ["(לך לך)"]
+  expect tab.texts(css(".suggestion .part-names")) == ["(מתוך לך לך)"]
+}
+
+test "a name that another book's part has is saved without a tick, and the reader chooses" {
+  (tab, librarian) = (open_tab("/"), open_tab("/works/2/edit"))
+  add_part(librarian, 1, [("English name", "Noach"), ("Chapters", "1-2")])
+  librarian.click("Save")
+  ask(tab, "Rashi Noach", by_enter: true)
+  expect guesses(tab) == ["Rashi on Genesis 6–11 (Noach)", "Rashi on Exodus 1–2 (Noach)"]
+
+  ask(tab, "Rashi Exodus Noach", by_enter: true)
+  expect tab.texts(css("h1")) == ["Rashi on Exodus 1–2 (Noach)"]
 }

@@ -5,8 +5,8 @@ import ./spans { Span }
 import ./wording { Words, as_title, unit_named }
 import ./works { Unit, Work }
 
-// One way to divide a request into a title and a range.
-pub data Split { title: Words, numbers: Numbers? }
+// One way to divide a request into a title and a range. `units` is what the range calls itself.
+pub data Split { title: Words, numbers: Numbers?, units: List<Unit> = [] }
 
 // A range as it was written, before it's known what its numbers count.
 pub data Written { span: Span, has_verse: Bool = false, has_side: Bool = false }
@@ -84,12 +84,12 @@ fn unrecorded(chapter: Number, book: Work) -> Reading {
 pub fn is_number(word: Str) -> Bool { read_place(word, []) is not none }
 
 // The shortest title comes first.
-pub fn splits(words: Words) -> List<Split> {
+pub fn splits(words: [Text]) -> List<Split> {
   var found = List<Split>()
   for size in 1..=words.size {
     (title, range) = (words[..size], words[size..])
     if read_numbers(range) is some(numbers) {
-      found.push(Split { title: as_title(title), numbers })
+      found.push(Split { title: as_title(title), numbers, units: range.filter_map(word => unit_named(word)) })
     } else if range.all(word => unit_named(word) is not none) {
       found.push(Split { title: as_title(title), numbers: none })
     }

@@ -1,7 +1,7 @@
 // Understanding a request such as "Rashi on Genesis 12-15", in either language.
 import ./catalog { Catalog }
 import ./citations
-import ./named_parts { Part }
+import ./mentions { Glossary, Mention, Phrase }
 import ./numerals
 import ./ranges { Reading, Split, is_number, splits }
 import ./requests { Request }
@@ -11,24 +11,32 @@ import ./wording {
 }
 import ./works { Passage, Source, Unit, Work, WorkId }
 
+pub const most_offers = 8
+
 // A work's titles, and those of them that a request may have given whole.
 data Titles { all: List<Words> = [], whole: List<Words> = [] }
 
-// It's exact if the request gives whole titles.
-data Match { source: Source, reading: Reading, is_exact: Bool }
+// It's exact if the request gives whole titles, and the whole name of any part.
+data Match { source: Source, reading: Reading, is_exact: Bool, by: Way = :titles }
+
+// What names the range: numbers after the titles, or a part's name.
+type Way = titles | name_after_titles | name | short_name
+
+// A request's words, and the titles that they're compared with.
+data Query { words: Words, commentary_words: Words, titles: Map<WorkId, Titles> }
 
 // A catalog's works, with no parts.
 data Index { works: Map<WorkId, Work>, sources: List<Source> }
 
 // What requests are looked up in. It's made once for a catalog, and not for each key that's typed.
-pub type Finder { index: Index, parts: Map<WorkId, List<Part>> }
+pub type Finder { index: Index, parts: Map<WorkId, Glossary> }
 
 pub fn Finder.new(library: Catalog) -> Finder {
   works = library.works.values()
   divided = works.filter(work => not work.parts.is_empty())
   Finder {
     index: Index.of(works.map(work => work.without_parts())),
-    parts: Map.of(divided, book => (book.id, book.parts)),
+    parts: Map.of(divided, book => (book.id, Glossary(book.parts))),
   }
 }
 
@@ -65,7 +73,14 @@ pub fn Finder.opens(self, typed: Str) -> Request? {
 pub fn Finder.complaint(self, typed: Str) -> Text? {
   found = matches(@index, @parts, typed)
   refused = found.filter(it => it.reading.is_refusal())
-  if why_refused(refused.filter(it => it.is_exact)) is some(reason) { return reason }
+
+  // "Bereshit 51" is about the book, and "בראשית נח, כ" is about the part, though נח is also 58.
+  is_titled = naming(found).any(it => it.by == :titles)
+  exact = refused.filter(it => it.is_exact and (it.by == :titles or not is_titled))
+  for by in [Way.name_after_titles, :titles, :name] {
+    if why_refused(exact.filter(it => it.by == by)) is some(reason) { return reason }
+  }
+
   if refused.size < found.size { return none }
 
   why_refused(refused)
@@ -93,10 +108,23 @@ fn why_refused(refused: [Match]) -> Text? {
   first.reading.reason()
 }
 
-fn matches(index: Index, parts: Map<WorkId, List<Part>>, typed: Str) -> List<Match> {
+fn matches(index: Index, parts: Map<WorkId, Glossary>, typed: Str) -> List<Match> {
   commentary_words = commentary_words_in(typed)
   titles = Map.of(index.works.values(), work => (work.id, titles_of(work, commentary_words)))
-  words = words_of(with_verse_colons(typed, index, titles))
+  query = Query {
+    words: words_of(with_verse_colons(typed, index, titles)),
+    commentary_words,
+    titles,
+  }
+
+  found = by_titles(query, index, parts) + by_names(query, index, parts)
+  found.sorted_by(
+    it => (not it.is_exact, Int(it.by), it.source.is_commentary(), citations.order_of(it.source))
+  )
+}
+
+fn by_titles(query: Query, index: Index, parts: Map<WorkId, Glossary>) -> List<Match> {
+  Query { words, commentary_words, titles } = query
   (ways, plain_words) = (splits(words), as_title(words))
   has_numbers = plain_words.any(is_number)
   var found = List<Match>()
@@ -120,13 +148,79 @@ fn matches(index: Index, parts: Map<WorkId, List<Part>>, typed: Str) -> List<Mat
 
     for way in fitting {
       called = if has_numbers { units_called(plain_words, of_either) } else { [] }
-      for reading in ranges.readings(way.numbers, called, book, parts.get(book.id) else []) {
+      for reading in ranges.readings(way.numbers, called, book, parts.get(book.id)?.parts else []) {
         found.push(Match { source, reading, is_exact: named is not none })
       }
     }
   }
 
-  found.sorted_by(it => (not it.is_exact, it.source.is_commentary(), citations.order_of(it.source)))
+  found
+}
+
+// A part's name comes after the titles, if there are any.
+fn by_names(query: Query, index: Index, parts: Map<WorkId, Glossary>) -> List<Match> {
+  words = wording.with_dashes_apart(query.words)
+  var sources = index.sources.filter(source => parts.has(source.book)), found = List<Match>()
+  for start, word in words {
+    title = as_title(words[..start])
+    sources.retain(source => {
+      title.all(
+        it => begins_a_word(it, query.titles[source.work].all)
+          or begins_a_word(it, query.titles[source.book].all)
+      )
+    })
+
+    if sources.is_empty() { break }
+    if word == "-" { continue }
+    phrase = Phrase(words[start..], query.commentary_words)
+    for id, glossary in parts {
+      asked = sources.filter(it => it.book == id and query.asks_for(it, title))
+      if asked.is_empty() { continue }
+      for mention in glossary.mentions(phrase, index.works[id], most_offers) {
+        found.extend(asked.filter_map(source => query.match_for(mention, source, title, index)))
+      }
+    }
+  }
+
+  found
+}
+
+// Guessing each commentary on each part would crowd out the other parts.
+fn Query.asks_for(self, source: Source, title: Words) -> Bool {
+  not source.is_commentary()
+    or not @commentary_words.is_empty()
+    or title.any(word => begins_a_word(word, @titles[source.work].all))
+}
+
+fn Query.match_for(self, mention: Mention, source: Source, title: Words, index: Index) -> Match? {
+  is_accounted_for = source.is_commentary() or @commentary_words.all(word => {
+    mention.commentary_words.has(word) or book_uses(index.works[source.book], word)
+  })
+
+  if not is_accounted_for { return none }
+  has_titles = is_named(title, source, index, @titles)
+
+  // The part's name stands in for its book's title.
+  has_work = if source.is_commentary() {
+    @titles[source.work].whole.has(title)
+  } else {
+    title.is_empty()
+  }
+
+  by: Way = if not mention.is_whole {
+    :short_name
+  } else if has_titles {
+    :name_after_titles
+  } else {
+    :name
+  }
+
+  Match {
+    source,
+    reading: mention.reading,
+    is_exact: mention.is_whole and (has_titles or has_work),
+    by,
+  }
 }
 
 // A comma between two numerals in Hebrew letters is the colon before a verse, as in "בראשית יב, ג",

@@ -2,6 +2,7 @@ import sim
 import ./fixtures { part, span }
 import ./sample
 import ./works { Kind }
+import ./named_parts { Part }
 
 const library = sample.library()
 
@@ -389,25 +390,41 @@ fn whole_names(shelf: Catalog, source: Source) -> List<Text> {
   names
 }
 
-// A title as it stands, or one of its words, or its beginning.
-fn drawn_part_of(work: Work) -> Text {
-  title = sim.one_of(work.titles())
+// The same for a part of it, which needs no book's title.
+fn whole_part_names(shelf: Catalog, source: Source, named: Part) -> List<Text> {
+  short: List<Text> = if source.is_commentary() { shelf.works[source.work].titles() } else { [""] }
+  (whole_names(shelf, source) + short).flat_map(title => named.names().map(name => Text("{title} {name}".trim())))
+}
+
+// A title or a name as it stands, or one of its words, or its beginning.
+fn drawn_piece_of(titles: [Text]) -> Text {
+  title = sim.one_of(titles)
   word = Text(sim.one_of(title.words().list()))
   sim.one_of([title, title, word, Text(title.first_bytes(4).trim())])
 }
 
-test "a request opens just when its whole titles name one passage, and opens that" (_: Int) {
+test "a request opens just when its whole titles and names give one passage, and opens that" (_: Int) {
   for _ in 0..10 {
     source = sim.one_of(lookalikes.sources())
     (work, book, other) = (source.work, source.book, sim.one_of(lookalikes.works.keys()))
     ids = sim.one_of<List<WorkId>>([[work], [work, book], [book, work], [work, other]])
-    name = ids.map(id => drawn_part_of(lookalikes.works[id])).join(" ")
-    chapters = span(3, sim.one_of([3, 30, 60]))
-    named = lookalikes.sources().filter(it => {
+    var pieces = ids.map(id => drawn_piece_of(lookalikes.works[id].titles()))
+    if sim.one_of([false, true]) {
+      pieces.push(drawn_piece_of(["Bereshit", "בראשית", "Toldot", "Me'eimatai", "Ein Omdin", "Hilchot Shabbat"]))
+    }
+
+    name = pieces.join(" ")
+    chapters = sim.one_of([span(3, 3), span(3, 30), span(3, 60), span(26, 27), span(30, 31)])
+    by_titles = lookalikes.sources().filter(it => {
       whole_names(lookalikes, it).has(name)
         and lookalikes.works[it.book].chapters()?.includes(chapters) == true
     })
 
+    by_parts = lookalikes.sources().filter(it => {
+      lookalikes.works[it.book].parts.any(one => one.chapters.includes(chapters) and whole_part_names(lookalikes, it, one).has(name))
+    })
+
+    named = if by_titles.is_empty() { by_parts } else { by_titles }
     expected: Passage? = if named is [only] { Passage { source: only, chapters } } else { none }
     typed = "{name} {chapters.write()}"
     expect (typed, named_passage(lookalikes, typed)) == (typed, expected)

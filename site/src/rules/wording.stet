@@ -23,6 +23,10 @@ pub fn as_title(words: [Text]) -> Words {
   unicode.words(spaced).map(word => Text(word))
 }
 
+pub fn with_dashes_apart(words: [Text]) -> Words {
+  unicode.words(words.join(" ").replace("-", " - ")).map(word => Text(word))
+}
+
 pub fn begins_a_word(typed: Str, titles: [Words]) -> Bool {
   titles.any(title => title.any(word => word.starts_with(typed)))
 }

@@ -253,3 +253,18 @@ test "a backup brings back every part, and is refused whole if one is outside it
   parts = saved_catalog(tab).works.values().flat_map(work => work.parts)
   expect parts.size == 24 and parts[5].other_names == ["Toldot"] and parts[20].number == 9
 }
+
+test "a backup from before there were parts restores with none" {
+  var older = json.encode(state.sample_library)
+  for _, work in state.sample_library.works {
+    older = older.replace(",\"parts\":{json.encode(work.parts)}", "")
+  }
+
+  expect not older.contains("parts")
+
+  tab = open_tab("/backup")
+  choose_file(tab, older.bytes)
+  tab.click("Replace")
+  look_up(tab, "Rashi Lech Lecha")
+  expect tab.has_text(role(:alert), "Nothing in the catalog matches that.")
+}
