@@ -92,6 +92,7 @@ test "a part is answered just as its range is" {
   (request, by_range, expected) = each<(Text, Text, List<Text>)>(
     ("Rashi Lech Lecha", "Rashi Genesis 12-17", ["12–17: B 1"]),
     ("Ibn Ezra Lech Lecha", "Ibn Ezra Genesis 12-17", ["12–14: Not held", "15–17: A 1"]),
+    ("Ramban Lech Lecha to Vayeshev", "Ramban Genesis 12-40", ["12–39: C 1", "40: A 1"]),
     ("Radak Noach", "Radak Genesis 6-11", ["6–11: Not held"]),
     ("משנה ברורה הלכות שבת", "Mishnah Berurah 242-344", ["242–344: M 3"]),
     ("Mishnah Berurah Hilchot Rosh Chodesh", "Mishnah Berurah 417-428", ["417–428: Not held"]),

@@ -1,7 +1,7 @@
 // Reading a part's name where a request's range would be.
 import ./named_parts { Part, Stretch }
 import ./ranges { Range, Reading, Split, is_number }
-import ./wording { Words, all_words_of, as_title, commentary_words_in, unit_named, without_fillers }
+import ./wording { Words, all_words_of, as_title, unit_named, without_fillers }
 import ./works { Work }
 
 // One name of the part that's at some place in its book's order.
@@ -32,39 +32,93 @@ pub fn Glossary.new(unordered: [Part]) -> Glossary {
 // A comma after a name such as נח has been read as a colon, since that's a numeral too.
 fn as_name(words: [Text]) -> Words { as_title(words.map(word => word.replace(":", " "))) }
 
-// The end of a request, in each way that it can be divided into a name and numbers.
-pub type Phrase { ways: List<Split>, commentary_words: Words }
+// The end of a request, read as one part, and as two that are joined at each dash or "to".
+pub type Phrase { single: End, pairs: List<(End, End)> }
+
+// Some words, in each way that they can be divided into a name and numbers.
+data End { ways: List<Split>, commentary_words: Words }
 
 pub fn Phrase.new(words: [Text], commentary_words: Words) -> Phrase {
-  ways = ranges.splits(words).map(way => Split { ..way, title: as_name(way.title) })
-  Phrase { ways: ways.filter(way => not way.title.is_empty()), commentary_words }
+  var pairs = List<(End, End)>()
+  for at, word in words {
+    if word is not "-" | "to" { continue }
+    pairs.push((End.of(words[..at], commentary_words), End.of(words[at + 1..], commentary_words)))
+  }
+
+  Phrase { single: End.of(words, commentary_words), pairs }
 }
 
-// It has every whole name, and the first `most` passages that shortened ones give.
-pub fn Glossary.mentions(self, phrase: Phrase, book: Work, most: Int) -> List<Mention> {
-  var found = List<Mention>()
-  for way in phrase.ways {
-    spellings = with_and_without_prefix(way.title)
-    shortenings = spellings.filter(words => may_be_shortened(words))
-    var guesses = 0, last_guessed = -1
-    for name in @names {
-      is_whole = spellings.has(name.words)
-        and name.commentary_words.all(it => phrase.commentary_words.has(it))
-      if not is_whole
-          and (guesses >= most
-            or name.at == last_guessed
-            or not shortenings.any(words => shortens(words, name.words))) {
-        continue
-      }
+fn End.of(words: [Text], commentary_words: Words) -> End {
+  ways = ranges.splits(words).map(way => Split { ..way, title: as_name(way.title) })
+  End { ways: ways.filter(way => not way.title.is_empty()), commentary_words }
+}
 
-      for reading in narrowed(@parts[name.at], way, book, @parts) {
-        found.push(Mention { reading, is_whole, commentary_words: name.commentary_words })
-        if not reading.is_refusal() { (guesses, last_guessed) = (guesses + 1, name.at) }
+// It has all that whole names give, and at least the first `most` that shortened ones do.
+pub fn Glossary.mentions(self, phrase: Phrase, book: Work, most: Int) -> List<Mention> {
+  var found = @named_by(phrase.single, book, most).map(it => it.1)
+  for (start, end) in phrase.pairs {
+    for (at, first) in @named_by(start, book, most) {
+      for (other, last) in @named_by(end, book, most, from: at) {
+        found.push(Mention {
+          reading: joined(@parts[at], first.reading, @parts[other], last.reading),
+          is_whole: first.is_whole and last.is_whole,
+          commentary_words: first.commentary_words + last.commentary_words,
+        })
       }
     }
   }
 
   found
+}
+
+// Each comes with its part's place in the book. No part before `from` is guessed.
+fn Glossary.named_by(self, end: End, book: Work, most: Int, from: Int = 0) -> List<(Int, Mention)> {
+  var found = List<(Int, Mention)>()
+  for way in end.ways {
+    spellings = with_and_without_prefix(way.title)
+    shortenings = spellings.filter(words => may_be_shortened(words))
+    var guesses = 0, next = from, has_reason = false
+    for name in @names {
+      is_whole =
+        spellings.has(name.words) and name.commentary_words.all(it => end.commentary_words.has(it))
+      is_guess = not is_whole
+        and guesses < most
+        and name.at >= next
+        and shortenings.any(words => shortens(words, name.words))
+      if not is_whole and not is_guess { continue }
+      next = max(next, name.at + 1)
+      for reading in narrowed(@parts[name.at], way, book, @parts) {
+        // Of the guesses that are refused, only the first could give the reason.
+        if is_guess and reading.is_refusal() and has_reason { continue }
+        if reading.is_refusal() { has_reason = true } else { guesses += 1 }
+        found.push(
+          (name.at, Mention { reading, is_whole, commentary_words: name.commentary_words })
+        )
+      }
+    }
+  }
+
+  found
+}
+
+// Either part may have been narrowed.
+fn joined(first: Part, from: Reading, last: Part, to: Reading) -> Reading {
+  :range(start) = from else return from
+  :range(end) = to else return to
+  parts = Stretch.between(first, last)
+  if parts is none or end.chapters.first < start.chapters.first {
+    (earlier, later) = (
+      "{last.name(:english)} ({end.chapters.write()})",
+      "{first.name(:english)} ({start.chapters.write()})",
+    )
+    return :outside("{earlier} comes before {later}. Give them in that order.")
+  }
+
+  :range(Range {
+    chapters: start.chapters.joined_to(end.chapters),
+    parts,
+    is_doubtful: start.is_doubtful or end.is_doubtful,
+  })
 }
 
 // A name may begin with such a word itself.

@@ -162,3 +162,64 @@ test "no more shortened names are read than can be offered, but a whole one alwa
   expect offered("Song", within: shelf).size == 9
   expect offered("Son 30", within: shelf).size == 1
 }
+
+test "two parts of one book ask for both and all between" {
+  (typed, expected) = each(
+    ("Ramban Lech Lecha to Vayeshev", "Ramban on Genesis 12–40 (Lech Lecha – Vayeshev)"),
+    ("רשי נח-וירא", "Rashi on Genesis 6–22 (Noach – Vayera)"),
+    ("Parashat Lech-Lecha – Parashat Chayei-Sarah", "Genesis 12–25 (Lech Lecha – Chayei Sarah)"),
+    ("Rashi Bereshit-Noach", "Rashi on Genesis 1–11 (Bereshit – Noach)"),
+    ("בראשית - נח", "Genesis 1–11 (Bereshit – Noach)"),
+    ("Genesis - Noach", "Genesis 6–11 (Noach)"),
+    ("Noach to Noach", "Genesis 6–11 (Noach)"),
+    ("Lech Lecha 14 to Vayera 19:3", "Genesis 14–19 (in Lech Lecha – Vayera)"),
+    ("Noach to Vayera 19", "Genesis 6–19 (in Noach – Vayera)"),
+    ("Noach Vayera", "nothing"),
+    ("Noach to HaRoeh", "nothing"),
+    ("Noach to Vayesh", "nothing"),
+  )
+
+  expect opened(typed) == expected
+  expect offered("Rashi Vayet to Vayi") == [
+    "Rashi on Genesis 28–36 (Vayetze – Vayishlach)",
+    "Rashi on Genesis 28–47 (Vayetze – Vayigash)",
+  ]
+}
+
+test "parts in the wrong order are refused, even if they share a chapter" {
+  (typed, reason) = each(
+    ("Vayera to Noach", "Noach (6–11) comes before Vayera (18–22). Give them in that order."),
+    ("Noach-Bereshit", "Bereshit (1–6) comes before Noach (6–11). Give them in that order."),
+    ("Noach 9 to Noach 7", "Noach (7) comes before Noach (9). Give them in that order."),
+    ("Noach to Vayera 30", "Vayera has only chapters 18–22."),
+  )
+
+  expect offered(typed).is_empty() and finder.complaint(typed) == reason
+}
+
+type Psalm = Int where 1 <= it <= 6
+
+test "however two parts overlap, joining them leaves out none of either, and adds only what's between" (
+  ends: [Psalm; 4],
+) {
+  one = part("Alpha", min(ends[0], ends[1]), max(ends[0], ends[1]))
+  other = part("Beta", min(ends[2], ends[3]), max(ends[2], ends[3]))
+  asked = Finder(with_parts("Psalms", [other, one])).opens("Radak Alpha to Beta")?.passage.chapters
+  is_in_order =
+    (one.chapters.first, one.chapters.last) <= (other.chapters.first, other.chapters.last)
+  expect (asked is not none) == is_in_order
+  if asked is some(chapters) {
+    expect chapters.first == ends.min() and chapters.last == ends.max()
+  }
+}
+
+test "a name that has a dash or “to” in it is still one name" {
+  parts = [
+    part("Vayakhel", 35, 38), part("Pekudei", 38, 40), part("Vayakhel-Pekudei", 35, 40),
+    part("Road to Sinai", 15, 18),
+  ]
+  shelf = with_parts("Exodus", parts)
+  expect opened("Vayakhel-Pekudei", within: shelf) == "Exodus 35–40 (Vayakhel-Pekudei)"
+  expect opened("Road to Sinai to Vayakhel", within: shelf)
+    == "Exodus 15–38 (Road to Sinai – Vayakhel)"
+}

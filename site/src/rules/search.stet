@@ -171,7 +171,10 @@ fn by_names(query: Query, index: Index, parts: Map<WorkId, Glossary>) -> List<Ma
     })
 
     if sources.is_empty() { break }
-    if word == "-" { continue }
+
+    // In "Bereshit-Noach", the dash joins two parts, and doesn't follow the book's title.
+    follows_a_part = start > 0 and words[start - 1] == "-" and found.any(it => it.is_exact)
+    if word == "-" or follows_a_part { continue }
     phrase = Phrase(words[start..], query.commentary_words)
     for id, glossary in parts {
       asked = sources.filter(it => it.book == id and query.asks_for(it, title))
