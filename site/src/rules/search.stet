@@ -17,10 +17,11 @@ pub const most_offers = 8
 data Titles { all: List<Words> = [], whole: List<Words> = [] }
 
 // It's exact if the request gives whole titles, and the whole name of any part.
-data Match { source: Source, reading: Reading, is_exact: Bool, by: Way = :titles }
+data Match { source: Source, reading: Reading, is_exact: Bool, by: Basis = :titles }
 
-// What names the range: numbers after the titles, or a part's name.
-type Way = titles | name_after_titles | name | short_name
+// What a match rests on, in the order that they're offered. A part's name may come after titles
+// that name the source by themselves, or after less.
+type Basis = titles | name_after_titles | name | short_name
 
 // A request's words, and the titles that they're compared with.
 data Query { words: Words, commentary_words: Words, titles: Map<WorkId, Titles> }
@@ -55,8 +56,8 @@ pub fn Finder.offers(self, typed: Str) -> List<Request> {
   requests_in(matches(@index, @parts, typed))
 }
 
-// The passage to open without asking, if whole titles name just one. Words that name a passage
-// without any part keep that meaning.
+// The passage to open without asking, if whole titles and names give just one. Words that name a
+// passage without any part keep that meaning.
 pub fn Finder.opens(self, typed: Str) -> Request? {
   without_parts = naming(matches(@index, Map(), typed))
   named = if without_parts.is_empty() {
@@ -77,7 +78,7 @@ pub fn Finder.complaint(self, typed: Str) -> Text? {
   // "Bereshit 51" is about the book, and "בראשית נח, כ" is about the part, though נח is also 58.
   is_titled = naming(found).any(it => it.by == :titles)
   exact = refused.filter(it => it.is_exact and (it.by == :titles or not is_titled))
-  for by in [Way.name_after_titles, :titles, :name] {
+  for by in [Basis.name_after_titles, :titles, :name] {
     if why_refused(exact.filter(it => it.by == by)) is some(reason) { return reason }
   }
 
@@ -111,13 +112,15 @@ fn why_refused(refused: [Match]) -> Text? {
 fn matches(index: Index, parts: Map<WorkId, Glossary>, typed: Str) -> List<Match> {
   commentary_words = commentary_words_in(typed)
   titles = Map.of(index.works.values(), work => (work.id, titles_of(work, commentary_words)))
-  query = Query {
-    words: words_of(with_verse_colons(typed, index, titles)),
-    commentary_words,
-    titles,
+  query = Query { words: words_of(with_verse_colons(typed, index, titles)), commentary_words, titles }
+  var found = by_titles(query, index, parts) + by_names(query, index, parts)
+
+  // In "אורח חיים מב, ג", the word before the comma is both the Mishnah Berurah and siman 42.
+  as_numerals = words_of(with_verse_colons(typed, index, titles, prefers_numerals: true))
+  if as_numerals != query.words {
+    found.extend(naming(by_titles(Query { ..query, words: as_numerals }, index, parts)))
   }
 
-  found = by_titles(query, index, parts) + by_names(query, index, parts)
   found.sorted_by(
     it => (not it.is_exact, Int(it.by), it.source.is_commentary(), citations.order_of(it.source))
   )
@@ -135,10 +138,9 @@ fn by_titles(query: Query, index: Index, parts: Map<WorkId, Glossary>) -> List<M
       continue
     }
 
-    // A whole title may end in a numeral, as the books of Samuel do. Otherwise that's a chapter.
-    named: read Split? = ways.last_where(way => is_named(way.title, source, index, titles))
-    fitting: List<Split> = if named is some(way) {
-      [way]
+    named = named_ways(ways, plain_words, source, index, titles)
+    fitting = if not named.is_empty() {
+      copy named
     } else {
       ways.filter(way => {
         is_abbreviated(way.title, of_either)
@@ -149,13 +151,25 @@ fn by_titles(query: Query, index: Index, parts: Map<WorkId, Glossary>) -> List<M
     for way in fitting {
       called = if has_numbers { units_called(plain_words, of_either) } else { [] }
       for reading in ranges.readings(way.numbers, called, book, parts.get(book.id)?.parts else []) {
-        found.push(Match { source, reading, is_exact: named is not none })
+        found.push(Match { source, reading, is_exact: not named.is_empty() })
       }
     }
   }
 
   found
 }
+
+// A whole title may end in a numeral, as the books of Samuel do, so the longest counts. But a word
+// that's a title by itself is read as a number too.
+fn named_ways(ways: [Split], words: Words, source: Source, index: Index, titles: Map<WorkId, Titles>) -> List<Split> {
+  named = ways.filter(way => is_named(way.title, source, index, titles))
+  longest = named.last()?.title.size else return []
+  named.filter(way => {
+    way.title.size == longest or is_a_title(words[way.title.size], titles)
+  })
+}
+
+fn is_a_title(word: Text, titles: Map<WorkId, Titles>) -> Bool { titles.any((_, it) => it.whole.has([word])) }
 
 // A part's name comes after the titles, if there are any.
 fn by_names(query: Query, index: Index, parts: Map<WorkId, Glossary>) -> List<Match> {
@@ -210,7 +224,7 @@ fn Query.match_for(self, mention: Mention, source: Source, title: Words, index: 
     title.is_empty()
   }
 
-  by: Way = if not mention.is_whole {
+  by: Basis = if not mention.is_whole {
     :short_name
   } else if has_titles {
     :name_after_titles
@@ -227,14 +241,15 @@ fn Query.match_for(self, mention: Mention, source: Source, title: Words, index: 
 }
 
 // A comma between two numerals in Hebrew letters is the colon before a verse, as in "בראשית יב, ג",
-// unless the first of them ends a title.
-fn with_verse_colons(typed: Str, index: Index, titles: Map<WorkId, Titles>) -> Text {
+// unless the first of them ends a title. With `prefers_numerals`, it isn't a title by itself.
+fn with_verse_colons(typed: Str, index: Index, titles: Map<WorkId, Titles>, prefers_numerals: Bool = false) -> Text {
   pieces = typed.split(',').list()
   var text = Text(pieces[0])
   for at in 1..pieces.size {
-    is_colon = is_hebrew_numeral(as_title(all_words_of(pieces[at - 1])).last() else "")
+    before = as_title(all_words_of(pieces[at - 1])).last() else ""
+    is_colon = is_hebrew_numeral(before)
       and is_hebrew_numeral(as_title(all_words_of(pieces[at])).first() else "")
-      and not ends_a_title(as_title(words_of(text)), index, titles)
+      and ((prefers_numerals and is_a_title(before, titles)) or not ends_a_title(as_title(words_of(text)), index, titles))
 
     text.add("{if is_colon { ":" } else { "," }} {pieces[at]}")
   }

@@ -489,7 +489,6 @@ test "a comma after a whole title, or inside one, doesn't" {
     ("שמואל ד, ג", "שמואל 4"),
     ("מלכים א, ב ה, ג", "מלכים א, ב 5"),
     (`מ"ב, ג`, "Mishnah Berurah on Orach Chayim 3"),
-    ("אורח חיים מב, ג", "Mishnah Berurah on Orach Chayim 3"),
   )
 
   expect opened(typed, within: shelf) == expected
@@ -601,4 +600,21 @@ test "a side in Hebrew does just what one in English does" (_: Int) {
       ("{title} {range.replace("_", " {hebrew}")}", "{title} {range.replace("_", english)}")
     expect offered(one) == offered(other) and opened(one) == opened(other)
   }
+}
+
+test "a word that's both a numeral and a title offers both passages, if each is one" {
+  var shelf = library
+  yad = shelf.save_work(Work { ..fixtures.book("Yad", 20), hebrew: "יד" })
+  _ = shelf.save_work(Work { ..fixtures.book("Kesef", 1), kind: :commentary([yad]) })
+  (typed, expected) = each<(Text, List<Text>)>(
+    ("אורח חיים מב, ג", ["Orach Chayim 42", "Mishnah Berurah on Orach Chayim 3"]),
+    ("Kesef יד", ["Kesef on Yad 14", "Kesef on Yad 1–20"]),
+    ("Kesef יד, ג", ["Kesef on Yad 3", "Kesef on Yad 14"]),
+  )
+
+  expect opened(typed, within: shelf) == "nothing" and offered(typed, within: shelf) == expected
+  expect complaint(shelf, typed) is none
+
+  // The Mishnah Berurah has no siman 700.
+  expect opened("אורח חיים מב, תש") == "Orach Chayim 42"
 }
