@@ -113,8 +113,9 @@ fn read_numbers(words: [Text]) -> Numbers? {
 // A comma after digits isn't read as a colon, but in "Berakhot 2, א" it can only be one.
 fn with_side_colons(words: [Text]) -> Text {
   var text = ""
-  for word in words {
-    is_side = doubtful_sides.has(word.cut('-').0) and text.bytes.last()?.is_digit() == true
+  for at, word in words {
+    follows_digits = at > 0 and words[at - 1].bytes.last()?.is_digit() == true
+    is_side = follows_digits and doubtful_sides.has(word.cut('-').0)
     text.add("{if is_side { ":" } else { " " }}{word}")
   }
 
