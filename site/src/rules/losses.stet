@@ -55,15 +55,60 @@ pub fn broken_parts(
   lost: [Passage],
   volumes: [Volume],
 ) -> List<Part> {
-  touched = parts.filter(part => {
-    lost.any(it => it.source == source and it.chapters.overlaps(part.chapters))
-  })
+  claim every part: Part {
+    result.has(part)
+      == (parts.has(part)
+        and is_all_held(part, source, volumes)
+        and (any chapter in part.chapters.first..=part.chapters.last {
+          lost.any(it => it.has(source, chapter))
+        }))
+  }
 
+  touched = parts.filter(part => loses_any(part, source, lost))
   carriers = volumes.filter(volume => volume.carries(source))
   named_parts.in_order(touched.filter(part => is_held(part, source, carriers)))
 }
 
+fn loses_any(part: Part, source: Source, lost: [Passage]) -> Bool {
+  claim result == (any chapter in part.chapters.first..=part.chapters.last {
+    lost.any(it => it.has(source, chapter))
+  })
+
+  for chapter in part.chapters.first..=part.chapters.last {
+    if lost.any(it => it.has(source, chapter)) { return true }
+  }
+
+  false
+}
+
+pub spec fn is_all_held(part: Part, source: Source, volumes: [Volume]) -> Bool {
+  every chapter in part.chapters.first..=part.chapters.last {
+    any volume in volumes { volume.holds(source, chapter) }
+  }
+}
+
+// So with the list for a change, they're just the parts that stop being whole.
+pub proof fn names_what_breaks(
+  part: Part,
+  source: Source,
+  before: Volume,
+  after: Volume,
+  volumes: [Volume],
+) {
+  require volumes.has(before)
+    and (every other in volumes { other.id != before.id or other == before })
+
+  claim broken_parts([part], source, by_change(before, after, volumes).whole, volumes).has(part)
+    == (is_all_held(part, source, volumes)
+      and (any chapter in part.chapters.first..=part.chapters.last {
+        not after.holds(source, chapter)
+          and (every other in volumes { other.id == before.id or not other.holds(source, chapter) })
+      }))
+}
+
 fn is_held(part: Part, source: Source, volumes: [Volume]) -> Bool {
+  claim result == is_all_held(part, source, volumes)
+
   for chapter in part.chapters.first..=part.chapters.last {
     if not volumes.any(volume => volume.holds(source, chapter)) { return false }
   }

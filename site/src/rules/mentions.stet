@@ -103,6 +103,19 @@ fn Glossary.named_by(self, end: End, book: Work, most: Int, from: Int = 0) -> Li
 
 // Either part may have been narrowed.
 fn joined(first: Part, from: Reading, last: Part, to: Reading) -> Reading {
+  claim if from is :range(start)
+      and to is :range(end)
+      and start.chapters == first.chapters
+      and end.chapters == last.chapters {
+    if result is :range(range) {
+      first.position() <= last.position()
+        and range.chapters.first == first.chapters.first
+        and range.chapters.last == max(first.chapters.last, last.chapters.last)
+    } else {
+      last.position() < first.position()
+    }
+  }
+
   :range(start) = from else return from
   :range(end) = to else return to
   parts = Stretch.between(first, last)
@@ -148,6 +161,16 @@ fn shortens(words: [Text], name: [Text]) -> Bool {
 
 // The numbers after a name are the book's own.
 fn narrowed(part: Part, way: Split, book: Work, parts: [Part]) -> List<Reading> {
+  claim if way.numbers is none {
+    result is [:range(range)] and range.chapters == part.chapters and not range.is_doubtful
+  }
+
+  claim every reading in result {
+    if reading is :range(range) {
+      part.chapters.includes(range.chapters) and range.parts == Stretch { first: part, last: part }
+    }
+  }
+
   if way.numbers is none {
     return [:range(Range { chapters: part.chapters, parts: Stretch.single(part) })]
   }

@@ -1,5 +1,4 @@
 import sim
-import ./catalog { Catalog }
 import ./fixtures { part }
 import ./sample
 import ./search { Finder, offered, opened, with_parts, without_parts }

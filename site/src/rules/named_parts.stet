@@ -40,12 +40,21 @@ pub spec fn Part.is_called(self, name: Text) -> Bool {
 }
 
 // What a link calls it. No other part of its book has the same.
-pub fn Part.key(self) -> Text { @plain_names().first() else "" }
+pub fn Part.key(self) -> Text {
+  claim if plainly(@english) != "" or plainly(@hebrew) != "" { @is_called(result) }
+
+  @plain_names().first() else ""
+}
 
 // A book's parts are in this order. Two of a tractate's chapters may be on the very same daf.
 pub fn Part.position(self) -> (Int, Int, Int) { (@chapters.first, @chapters.last, @number else 0) }
 
-pub fn in_order(parts: [Part]) -> List<Part> { parts.sorted_by(part => part.position()) }
+pub fn in_order(parts: [Part]) -> List<Part> {
+  claim is_permutation(result, parts)
+  claim every i in 1..result.size { result[i - 1].chapters.first <= result[i].chapters.first }
+
+  parts.sorted_by(part => part.position())
+}
 
 // Two parts of a book and all that's between them. They may be the same one.
 pub data Stretch { first: Part, last: Part }
@@ -57,13 +66,33 @@ pub fn Stretch.between(first: Part, last: Part) -> Stretch? {
   if first.position() <= last.position() { Stretch { first, last } } else { none }
 }
 
-pub fn Stretch.chapters(self) -> Span { @first.chapters.joined_to(@last.chapters) }
+pub fn Stretch.chapters(self) -> Span {
+  claim result.first == min(@first.chapters.first, @last.chapters.first)
+  claim result.last == max(@first.chapters.last, @last.chapters.last)
+
+  @first.chapters.joined_to(@last.chapters)
+}
 
 pub fn Stretch.name(self, script: Script) -> Text {
   if @first == @last { @first.name(script) } else { "{@first.name(script)} – {@last.name(script)}" }
 }
 
 pub fn find(parts: [Part], first_key: Text, last_key: Text) -> Stretch? {
+  claim if result is some(found) {
+    parts.has(found.first)
+      and found.first.is_called(first_key)
+      and parts.has(found.last)
+      and found.last.is_called(last_key)
+  }
+
+  claim every first in parts {
+    every last in parts {
+      if have_own_names(parts) and first.is_called(first_key) and last.is_called(last_key) {
+        result == Stretch.between(first, last)
+      }
+    }
+  }
+
   if first_key.is_empty() { return none }
   first = try parts.first_where(part => part.plain_names().has(first_key))
   last = try parts.first_where(part => part.plain_names().has(last_key))
@@ -136,6 +165,13 @@ fn shared_name(parts: [Part]) -> Text? {
 
   var owners = Map<Text, Int>()
   for at, part in parts {
+    invariant every name: Text {
+      owners.has(name) == (any i in 0..at { parts[i].is_called(name) })
+    }
+
+    invariant every _, owner in owners { 0 <= owner < at }
+    invariant have_own_names(parts[..at])
+
     names = part.plain_names()
     if names.first_where(name => owners.has(name)) is some(taken) {
       return "{part.called()} shares a name with “{parts[owners[taken]].name(:english)}”."

@@ -15,7 +15,8 @@ pub data Written { span: Span, has_verse: Bool = false, has_side: Bool = false }
 // mishnah, so it's read both ways.
 pub data Numbers { elsewhere: Written?, by_side: Written?, by_mishnah: Written? }
 
-// Some of a book, and the parts that it was asked for by. A doubtful one is offered, and never opened.
+// Some of a book, and the parts that it was asked for by. A doubtful one is offered, and never
+// opened.
 pub data Range { chapters: Span, parts: Stretch? = none, is_doubtful: Bool = false }
 
 // A range is misnumbered if the request calls its numbers something that the book doesn't have.
@@ -43,7 +44,10 @@ pub fn readings(numbers: Numbers?, called: [Unit], book: Work, parts: [Part]) ->
     return [if suits { :range(Range { chapters: all }) } else { :misnumbered(book.numbering()) }]
   }
 
-  if book.unit() != :daf { return [elsewhere].filter_map(it => reading(try it, called, book, parts)) }
+  if book.unit() != :daf {
+    return [elsewhere].filter_map(it => reading(try it, called, book, parts))
+  }
+
   both = [by_side, by_mishnah].filter_map(it => reading(try it, called, book, parts))
   if by_side == by_mishnah { return [both[0]] }
 
@@ -71,8 +75,22 @@ fn reading(written: Written, called: [Unit], book: Work, parts: [Part]) -> Readi
 
 // The dapim of a tractate's chapters.
 fn numbered(chapters: Span, book: Work, parts: [Part]) -> Reading {
-  first = parts.first_where(it => it.number == chapters.first) else return unrecorded(chapters.first, book)
-  last = parts.first_where(it => it.number == chapters.last) else return unrecorded(chapters.last, book)
+  claim (result is :range(_))
+    == (parts.any(it => it.number == chapters.first)
+      and parts.any(it => it.number == chapters.last))
+  claim if result is :range(range) {
+    range.parts is some(ends)
+      and parts.has(ends.first)
+      and parts.has(ends.last)
+      and ends.first.number == chapters.first
+      and ends.last.number == chapters.last
+      and range.chapters == ends.chapters()
+  }
+
+  first = parts.first_where(it => it.number == chapters.first)
+    else return unrecorded(chapters.first, book)
+  last =
+    parts.first_where(it => it.number == chapters.last) else return unrecorded(chapters.last, book)
   stretch = Stretch { first, last }
   :range(Range { chapters: stretch.chapters(), parts: stretch })
 }
@@ -89,7 +107,11 @@ pub fn splits(words: [Text]) -> List<Split> {
   for size in 1..=words.size {
     (title, range) = (words[..size], words[size..])
     if read_numbers(range) is some(numbers) {
-      found.push(Split { title: as_title(title), numbers, units: range.filter_map(word => unit_named(word)) })
+      found.push(Split {
+        title: as_title(title),
+        numbers,
+        units: range.filter_map(word => unit_named(word)),
+      })
     } else if range.all(word => unit_named(word) is not none) {
       found.push(Split { title: as_title(title), numbers: none })
     }
@@ -107,7 +129,11 @@ fn read_numbers(words: [Text]) -> Numbers? {
     by_mishnah: read_range(in_a_tractate, plain_sides),
   }
 
-  if numbers.by_side is none and numbers.by_mishnah is none and numbers.elsewhere is none { none } else { numbers }
+  if numbers.by_side is none and numbers.by_mishnah is none and numbers.elsewhere is none {
+    none
+  } else {
+    numbers
+  }
 }
 
 // A comma after digits isn't read as a colon, but in "Berakhot 2, א" it can only be one.
@@ -131,7 +157,12 @@ fn read_range(text: Str, sides: [Text]) -> Written? {
 
   // `לא ע"א-ע"ב` is both sides of one daf, and doesn't run on to daf 72.
   is_both_sides = first.side?.ends_with("א") == true and end?.trim() is some("ב" | "עב" | "עמוד ב")
-  last = if is_both_sides { copy first } else { try read_place(without_units(end else start), sides) }
+  last = if is_both_sides {
+    copy first
+  } else {
+    try read_place(without_units(end else start), sides)
+  }
+
   names_its_end = (end else "").words().list().any(word => unit_named(word) is not none)
   var last_chapter = last.chapter
   if first.verse is some(verse) and last.verse is none and last.side is none and not names_its_end {

@@ -60,14 +60,45 @@ pub fn Finder.offers(self, typed: Str) -> List<Request> {
 // passage without any part keep that meaning.
 pub fn Finder.opens(self, typed: Str) -> Request? {
   without_parts = naming(matches(@index, Map(), typed))
-  named = if without_parts.is_empty() {
-    naming(matches(@index, @parts, typed))
-  } else {
-    without_parts
-  }
+  only(
+    if without_parts.is_empty() { naming(matches(@index, @parts, typed)) } else { without_parts }
+  )
+}
+
+fn only(named: [Match]) -> Request? {
+  claim if named.is_empty() { result is none }
 
   if named.any(it => it.reading is :range(range) and range.is_doubtful) { return none }
-  if requests_in(named) is [only] { only } else { none }
+  if requests_in(named) is [request] { request } else { none }
+}
+
+// A request that opens a passage in a catalog with no parts opens the same one, whatever parts are
+// added.
+pub proof fn parts_change_no_answer(bare: Catalog, divided: Catalog, typed: Str) {
+  require bare.works.values() == divided.works.values().map(work => Work { ..work, parts: [] })
+
+  claim if Finder(bare) returns before
+      and Finder(divided) returns after
+      and before.opens(typed) is some(request) {
+    after.opens(typed) == request
+  }
+
+  proof maps_go_by_entries()
+  prove identical(
+    bare.works.values().map(it => it.without_parts()),
+    divided.works.values().map(it => it.without_parts()),
+  )
+  prove bare.works.values().filter(work => not work.parts.is_empty()).is_empty()
+  prove identical(Finder(bare).index, Finder(divided).index)
+  prove identical(Finder(bare).parts, Map<WorkId, Glossary>())
+
+  same_index_same_answer(Finder(bare), Finder(divided), typed)
+}
+
+proof fn same_index_same_answer(bare: Finder, divided: Finder, typed: Str) {
+  require identical(bare.index, divided.index) and identical(bare.parts, Map<WorkId, Glossary>())
+
+  claim if bare.opens(typed) is some(request) { divided.opens(typed) == request }
 }
 
 // Says why the whole titles in a request give no passage, or else why there isn't even a guess.
@@ -112,7 +143,12 @@ fn why_refused(refused: [Match]) -> Text? {
 fn matches(index: Index, parts: Map<WorkId, Glossary>, typed: Str) -> List<Match> {
   commentary_words = commentary_words_in(typed)
   titles = Map.of(index.works.values(), work => (work.id, titles_of(work, commentary_words)))
-  query = Query { words: words_of(with_verse_colons(typed, index, titles)), commentary_words, titles }
+  query = Query {
+    words: words_of(with_verse_colons(typed, index, titles)),
+    commentary_words,
+    titles,
+  }
+
   var found = by_titles(query, index, parts) + by_names(query, index, parts)
 
   // In "אורח חיים מב, ג", the word before the comma is both the Mishnah Berurah and siman 42.
@@ -161,7 +197,13 @@ fn by_titles(query: Query, index: Index, parts: Map<WorkId, Glossary>) -> List<M
 
 // A whole title may end in a numeral, as the books of Samuel do, so the longest counts. But a word
 // that's a title by itself is read as a number too.
-fn named_ways(ways: [Split], words: Words, source: Source, index: Index, titles: Map<WorkId, Titles>) -> List<Split> {
+fn named_ways(
+  ways: [Split],
+  words: Words,
+  source: Source,
+  index: Index,
+  titles: Map<WorkId, Titles>,
+) -> List<Split> {
   named = ways.filter(way => is_named(way.title, source, index, titles))
   longest = named.last()?.title.size else return []
   named.filter(way => {
@@ -169,7 +211,9 @@ fn named_ways(ways: [Split], words: Words, source: Source, index: Index, titles:
   })
 }
 
-fn is_a_title(word: Text, titles: Map<WorkId, Titles>) -> Bool { titles.any((_, it) => it.whole.has([word])) }
+fn is_a_title(word: Text, titles: Map<WorkId, Titles>) -> Bool {
+  titles.any((_, it) => it.whole.has([word]))
+}
 
 // A part's name comes after the titles, if there are any.
 fn by_names(query: Query, index: Index, parts: Map<WorkId, Glossary>) -> List<Match> {
@@ -242,14 +286,20 @@ fn Query.match_for(self, mention: Mention, source: Source, title: Words, index: 
 
 // A comma between two numerals in Hebrew letters is the colon before a verse, as in "בראשית יב, ג",
 // unless the first of them ends a title. With `prefers_numerals`, it isn't a title by itself.
-fn with_verse_colons(typed: Str, index: Index, titles: Map<WorkId, Titles>, prefers_numerals: Bool = false) -> Text {
+fn with_verse_colons(
+  typed: Str,
+  index: Index,
+  titles: Map<WorkId, Titles>,
+  prefers_numerals: Bool = false,
+) -> Text {
   pieces = typed.split(',').list()
   var text = Text(pieces[0])
   for at in 1..pieces.size {
     before = as_title(all_words_of(pieces[at - 1])).last() else ""
     is_colon = is_hebrew_numeral(before)
       and is_hebrew_numeral(as_title(all_words_of(pieces[at])).first() else "")
-      and ((prefers_numerals and is_a_title(before, titles)) or not ends_a_title(as_title(words_of(text)), index, titles))
+      and ((prefers_numerals and is_a_title(before, titles))
+        or not ends_a_title(as_title(words_of(text)), index, titles))
 
     text.add("{if is_colon { ":" } else { "," }} {pieces[at]}")
   }

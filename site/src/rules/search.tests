@@ -393,7 +393,9 @@ fn whole_names(shelf: Catalog, source: Source) -> List<Text> {
 // The same for a part of it, which needs no book's title.
 fn whole_part_names(shelf: Catalog, source: Source, named: Part) -> List<Text> {
   short: List<Text> = if source.is_commentary() { shelf.works[source.work].titles() } else { [""] }
-  (whole_names(shelf, source) + short).flat_map(title => named.names().map(name => Text("{title} {name}".trim())))
+  (whole_names(shelf, source) + short).flat_map(
+    title => named.names().map(name => Text("{title} {name}".trim()))
+  )
 }
 
 // A title or a name as it stands, or one of its words, or its beginning.
@@ -403,14 +405,18 @@ fn drawn_piece_of(titles: [Text]) -> Text {
   sim.one_of([title, title, word, Text(title.first_bytes(4).trim())])
 }
 
-test "a request opens just when its whole titles and names give one passage, and opens that" (_: Int) {
+test "a request opens just when its whole titles and names give one passage, and opens that" (
+  _: Int,
+) {
   for _ in 0..10 {
     source = sim.one_of(lookalikes.sources())
     (work, book, other) = (source.work, source.book, sim.one_of(lookalikes.works.keys()))
     ids = sim.one_of<List<WorkId>>([[work], [work, book], [book, work], [work, other]])
     var pieces = ids.map(id => drawn_piece_of(lookalikes.works[id].titles()))
     if sim.one_of([false, true]) {
-      pieces.push(drawn_piece_of(["Bereshit", "בראשית", "Toldot", "Me'eimatai", "Ein Omdin", "Hilchot Shabbat"]))
+      pieces.push(drawn_piece_of([
+        "Bereshit", "בראשית", "Toldot", "Me'eimatai", "Ein Omdin", "Hilchot Shabbat",
+      ]))
     }
 
     name = pieces.join(" ")
@@ -421,7 +427,9 @@ test "a request opens just when its whole titles and names give one passage, and
     })
 
     by_parts = lookalikes.sources().filter(it => {
-      lookalikes.works[it.book].parts.any(one => one.chapters.includes(chapters) and whole_part_names(lookalikes, it, one).has(name))
+      lookalikes.works[it.book].parts.any(
+        one => one.chapters.includes(chapters) and whole_part_names(lookalikes, it, one).has(name)
+      )
     })
 
     named = if by_titles.is_empty() { by_parts } else { by_titles }

@@ -41,7 +41,7 @@ pub fn commentary_words_in(text: Str) -> Words {
 // These are spelled as `all_words_of` leaves them, with no final letters.
 pub table unit_named(word: Str) -> Unit? {
   "chapter" or "chapters" or "perek" or "perakim" or "פרק" or "פרקימ" => :chapter
-  "daf" or "dapim" or "דפ" or "דפימ"          => :daf
-  "siman" or "simanim" or "סימנ" or "סימנימ"  => :siman
-  else                                        => none
+  "daf" or "dapim" or "דפ" or "דפימ"         => :daf
+  "siman" or "simanim" or "סימנ" or "סימנימ" => :siman
+  else                                       => none
 }
