@@ -53,7 +53,7 @@ fn End.of(words: [Text], commentary_words: Words) -> End {
   End { ways: ways.filter(way => not way.title.is_empty()), commentary_words }
 }
 
-// It has all that whole names give, and at least the first `most` that shortened ones do.
+// It has all that whole names give. Shortened ones are only tried until there are `most` ranges.
 pub fn Glossary.mentions(self, phrase: Phrase, book: Work, most: Int) -> List<Mention> {
   var found = @named_by(phrase.single, book, most).map(it => it.1)
   for (start, end) in phrase.pairs {

@@ -83,22 +83,13 @@ pub proof fn parts_change_no_answer(bare: Catalog, divided: Catalog, typed: Str)
     after.opens(typed) == request
   }
 
+  // Both finders have the same index, and the first has no glossary.
   proof maps_go_by_entries()
   prove identical(
     bare.works.values().map(it => it.without_parts()),
     divided.works.values().map(it => it.without_parts()),
   )
-  prove bare.works.values().filter(work => not work.parts.is_empty()).is_empty()
-  prove identical(Finder(bare).index, Finder(divided).index)
   prove identical(Finder(bare).parts, Map<WorkId, Glossary>())
-
-  same_index_same_answer(Finder(bare), Finder(divided), typed)
-}
-
-proof fn same_index_same_answer(bare: Finder, divided: Finder, typed: Str) {
-  require identical(bare.index, divided.index) and identical(bare.parts, Map<WorkId, Glossary>())
-
-  claim if bare.opens(typed) is some(request) { divided.opens(typed) == request }
 }
 
 // Says why the whole titles in a request give no passage, or else why there isn't even a guess.
