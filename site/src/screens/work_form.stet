@@ -43,6 +43,9 @@ view WorkForm(heading: Str, initial: WorkDraft, back: Href) {
       router.replace("/works/{Int(id)}")
     } catch refusal {
       @problem = refusal.reason
+
+      // Enter saves from any field, and a book's parts can put the reason far below that.
+      Window.scroll_into_view("work-buttons")
     }
   }
 
@@ -85,7 +88,7 @@ view WorkForm(heading: Str, initial: WorkDraft, back: Href) {
 
     <Namesakes namesakes={@namesakes} different={edit @different}/>
     <Problem reason={@problem}/>
-    <footer>
+    <footer id="work-buttons">
       if not @is_new {
         <button type="button" class="ghost delete" on.click={delete()}>"Delete this work"</button>
       }

@@ -1,4 +1,4 @@
-import test_tabs { BrowserTab, css, in_row, open_tab, role }
+import test_tabs { BrowserTab, css, in_row, open_tab, role, wait }
 import ../rules/fixtures { part }
 import ../rules/named_parts { Part }
 import ../steps { add_part, guesses, legs, look_up, pick, saved_catalog }
@@ -261,4 +261,14 @@ test "a form that was opened before another tab added a part doesn't take it awa
   tab.click("Save")
   expect tab.has_text(role(:alert), "changed in another tab")
   expect saved_catalog(other).works[shabbat].parts.size == 1
+}
+
+test "a refusal is brought into sight, past all of a book's parts" {
+  tab = open_tab("/works/1/edit")
+  tab.resize(each(360, 1280), 700)
+  tab.type("Numbered", "1-49")
+  tab.press_in("Numbered", "enter")
+  wait(1s)
+  reason = tab.bounding_box(role(:alert))
+  expect reason.y > 0.0 and reason.y + reason.height < 640.0
 }
