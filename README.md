@@ -90,8 +90,21 @@ in site/src/drafts. No proof says what a screen draws, or which values it passes
   volume's missing pages. Neither touches another record, nor changes anything if it's refused.
 - **No work takes another's title unawares.** Short of replacing the whole catalog, a work gains a
   title that another has, main or other, only if it was agreed that they're different works. The
-  list for that has just those works, and agreeing to it is enough for a new work while there's an
-  id left. Which spellings count as one title is only tested.
+  list for that has just those works, and agreeing to it is enough for a new work with sound parts
+  while there's an id left. Which spellings count as one title is only tested.
+- **No part lies outside its book,** whatever is edited or restored. Each has a name, no two in a
+  book share a name or a number, and a tractate's chapters rise with their dapim. The check of a
+  work's parts finds a fault just when there is one. That it names the right part is only tested.
+- **Parts change no answer.** A request that opens a passage in a catalog with no parts opens the
+  same one, whatever parts are added.
+- **A part is answered for all of its range, and no more.** Once its name has been found, it gives
+  just that range, and numbers after it give nothing outside it. Two whole parts give both and all
+  between, and are refused just when they're in the wrong order. Chapter numbers give the dapim of
+  the parts that have them, just when both ends are recorded. The link to those parts leads back to
+  that range in the same work, and no link names a part beside chapters outside it, or outside its
+  pair's range. Finding the name and the work in what's typed is only tested.
+- **The parts that are named before a withdrawal or an edit are exact.** They're those for which the
+  library holds all of that work now, and then wouldn't.
 - **Chapters sort by value.** A numeral that's accepted is worth what its digits say, or what its
   Hebrew letters add up to. Every number and range reads back as it's written, in either script.
   Only the value is kept, and by it rise the ranges of an answer, a bar or a line, the sections of
@@ -122,7 +135,8 @@ These are only tested.
   the tick, and passes on the lists that were ticked. For what's lost by withdrawals and edits in
   generated libraries, the text on the page and what's then saved are compared with a plain model.
 - **A guess is never opened unless it's chosen.** What opens is compared with a plain list of whole
-  names, on generated requests in a library whose titles begin, contain and repeat each other.
+  titles and names, on generated requests in a library whose titles begin, contain and repeat each
+  other. Every name of the sample's parts is tried with every work on its book.
 - **A chapter is never answered as a daf, nor a daf as a chapter,** nor a verse as a chapter, nor a
   request that says "commentary" or "on" with the book's own text. Those are tried on generated
   requests in both languages. The rest of understanding a request, and of reading the forms, is
@@ -134,7 +148,8 @@ These are only tested.
   chapter damaged or absent, and all else that the page draws.
 - Writing a catalog as text and reading it back, including one in the first release's format.
 - Downloading and restoring a backup of 2,000 volumes, the question on leaving a form, and a storage
-  that's really full. Scripts try them in the built site, in Chromium.
+  that's really full. Scripts try them in the built site, in Chromium, and time typing a request
+  with 1,000 parts.
 - Two tabs at work at once, and that neither's form undoes the other's correction.
 - **A change that isn't stored never passes for stored:** the notice, its backup and the question on
   a reload, for changes to each kind of record and for replacing the catalog.
@@ -143,6 +158,8 @@ These are only tested.
 With 2,000 volumes, a tenth of them damaged, the slowest screen took about a second to draw,
 measured by hand. It took five seconds when every one of some 95 copies of each book was damaged.
 With 9,999 volumes and 468 works, Find took three seconds, and a refused backup half a second.
+A key in a request took about 10 ms, with 1,000 parts or with none. With all 1,000 in one book, that
+book's form took a second or two to open, and 150 ms for a key.
 
 ## What was decided where the brief is silent
 
@@ -151,14 +168,16 @@ With 9,999 volumes and 468 works, Find took three seconds, and a refused backup 
 - A comma between two numerals in Hebrew letters is read as a colon, unless the first ends a whole
   title, as in `שמואל ב, ג`. `Genesis 12, 15`, in digits, is refused. Where a word is both a numeral
   and a title, and each reading gives a passage, both are offered. So `תהלים מב, ג` is Psalms 42,
-  but `אורח חיים מב, ג` offers siman 42, and the Mishnah Berurah on siman 3.
+  but `אורח חיים מב, ג` offers siman 42, and the Mishnah Berurah on siman 3. A numeral that only ends
+  a longer title isn't one itself, so `שמואל ב, ג` opens even beside a book called שמואל.
 - **A request opens at once only if it gives whole titles,** main or other, that name just one
-  passage. A commentary needs its book's title too, unless it has only one book. "The" and "of" may
-  be left out. Where two works share a title, a range that only one of them has settles it.
+  passage. A commentary needs its book's title too, or a part's name, unless it has only one book.
+  "The" and "of" may be left out. Where two works share a title, a range that only one of them has
+  settles it.
 - Any other match, such as the beginnings of a title's words, is a guess, and opens only when it's
   chosen. If whole titles have a range that isn't in the book, its limits come above the guesses.
 - A request with the word "commentary", "on", "al", פירוש or על gets only commentaries, unless the
-  book's own title has that word.
+  book's own title or the part's name has that word.
 - **A chapter is never taken for a daf.** In a tractate, numbers that are called chapters (perek,
   פרק), or that have a mishnah as in `9:5`, mean its numbered parts. If either end isn't recorded,
   the page says so. Numbers that are called simanim (סימן) never match a tractate, and those that
