@@ -101,8 +101,8 @@ in site/src/drafts. No proof says what a screen draws, or which values it passes
   just that range, and numbers after it give nothing outside it. Two whole parts give both and all
   between, and are refused just when they're in the wrong order. Chapter numbers give the dapim of
   the parts that have them, just when both ends are recorded. The link to those parts leads back to
-  that range in the same work, and no link names a part beside chapters outside it, or outside its
-  pair's range. Finding the name and the work in what's typed is only tested.
+  that range in the same work, and no link gives their names beside chapters outside it. Finding the
+  name and the work in what's typed is only tested.
 - **The parts that are named before a withdrawal or an edit are exact.** They're those for which the
   library holds all of that work now, and then wouldn't.
 - **Chapters sort by value.** A numeral that's accepted is worth what its digits say, or what its
