@@ -187,8 +187,9 @@ book's form took a second or two to open, and 150 ms for a key.
   colon after a number says nothing. A word in the work's own title doesn't count, though just
   before the number it's taken for the title's only if the whole title is given.
 - After a number, a, b, ע״א, ע״ב, עמוד א and עמוד ב are sides, and `לא ע״א-ע״ב` is both sides of one
-  daf. In a tractate, א or ב after a comma or a colon may be a side or a mishnah, so it never opens
-  at once. The daf is offered and then the chapter, or just the one that דף or פרק calls for.
+  daf. In a tractate, א or ב after a comma or a colon may be a side or a mishnah. If the request
+  calls its numbers dapim or chapters, as `שבת דף לא, א` does, that settles it, and it opens at
+  once. Otherwise it never does, and the daf is offered and then the chapter.
 - Missing pages take everything that's printed on them, margins included. If the chapters on either
   side aren't given, the whole section stops counting. In a volume whose parts each start again at
   page 1, a missing page counts against every part that has a page of that number.
@@ -242,6 +243,23 @@ book's form took a second or two to open, and 150 ms for a key.
 - Before a withdrawal or an edit, each line of whole passages also names the parts for which the
   library holds all of that work now, and then wouldn't. The tick is for the passages, so it stands
   if only those names change.
+
+## Withdrawing the spares
+
+- Volumes are chosen on the shelf list, one at a time or a page at once. The choice lasts through
+  sorting and paging, until the librarian leaves the list. A volume that the search or the filter
+  hides doesn't count as chosen, but counts again once it shows. Confirming clears those too.
+- "Withdraw the spares…" asks one question, with no tick. It lists the chosen volumes that will go,
+  and then those that will stay, with their reasons, both in order of shelf mark. One that's already
+  withdrawn is in neither list. If none would go, it can't be confirmed.
+- A volume that has chapters only there, whole or damaged, stays, with the shelf list's count.
+- **Volumes that are each spare may not be spare together.** T 1 and T 1b both show "None", but the
+  library has no third Berakhot. The ticket has every spare go, but an only copy is never lost
+  without a tick, so one of them stays. Its reason counts the chapters that will then be only there.
+  Those with missing pages are the first to go, then worn ones, and then later shelf marks. No more
+  stay than are needed beside each other, though another choice might let more go.
+- An open question follows another tab's changes. If this tab hadn't heard of one, and a volume that
+  was listed as going has changed or is no longer spare, none is withdrawn, and the lists are redrawn.
 
 ## The code
 
