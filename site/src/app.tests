@@ -1,7 +1,7 @@
 import test_tabs { css, open_tab, role }
 import ./rules/fixtures { genesis }
 import ./rules/works { Work }
-import ./steps { bar, legs, look_up, open_with }
+import ./steps { bar, guesses, legs, look_up, open_with }
 
 with test_tabs
 
@@ -63,6 +63,7 @@ test "a chapter isn't looked up as a daf, nor a daf as a chapter" {
   (request, reason) = each(
     ("Rashi on Berakhot chapter 10", "Chapter 10 isn't recorded. Berakhot goes by dapim, 2–64."),
     ("שבת פרק ז", "Chapter 7 isn't recorded. Shabbat goes by dapim, 2–157."),
+    ("שבת פרק ז, א", "Chapter 7 isn't recorded. Shabbat goes by dapim, 2–157."),
     ("Genesis daf 12", "Genesis goes by chapters, 1–50."),
     ("Genesis 2b", "Genesis goes by chapters, 1–50."),
   )
@@ -71,6 +72,22 @@ test "a chapter isn't looked up as a daf, nor a daf as a chapter" {
   look_up(tab, request)
   expect legs(tab).is_empty()
   expect tab.texts(role(:alert)) == [reason]
+}
+
+test "a side or a mishnah opens only if the request says whether it's of a daf or a chapter" {
+  tab = open_tab("/")
+  second = "Berakhot 13–17 (Hayah Korei)"
+  for (request, heading) in [
+    ("שבת דף לא, א", "Shabbat 31"),
+    ("ברכות דף ב, א", "Berakhot 2"),
+    ("ברכות פרק ב, א", second),
+  ] {
+    look_up(tab, request)
+    expect tab.texts(css("h1")) == [heading]
+  }
+
+  look_up(tab, "ברכות ב, א")
+  expect legs(tab).is_empty() and guesses(tab)[..2] == ["Berakhot 2", second]
 }
 
 test "a bad link gets a sentence" {

@@ -51,8 +51,11 @@ pub fn readings(numbers: Numbers?, called: [Unit], book: Work, parts: [Part]) ->
   both = [by_side, by_mishnah].filter_map(it => reading(try it, called, book, parts))
   if by_side == by_mishnah { return [both[0]] }
 
-  existing = both.filter_map(it => it.doubted())
-  if existing.is_empty() { both.reversed() } else { existing }
+  existing = both.filter(it => not it.is_refusal())
+  if existing.is_empty() { return both.reversed() }
+
+  // A request that calls its numbers dapim or chapters has said which it means.
+  if called.is_empty() { existing.filter_map(it => it.doubted()) } else { existing }
 }
 
 fn Reading.doubted(self) -> Reading? {

@@ -294,12 +294,16 @@ test "however a verse is cited, its chapters are offered or nothing is" (_: Int)
       cited = Passage { source, chapters: span(chapter, last) }
       is_answerable = book.unit() != :daf and book.chapters()?.has(last) == true
       found = passages(library, "{title} {place}")
-      if book.unit() == :daf and script == :hebrew and verse <= 2 and separator != " " {
+      looks_like_a_side = book.unit() == :daf and script == :hebrew and verse <= 2 and separator != " "
+      if looks_like_a_side and not place.contains("chapter") {
         // It may be a side, which the tests below try.
         expect named_passage(library, "{title} {place}") is none
       } else if book.english == "Berakhot" and last <= 9 {
         dapim = span(book.parts[chapter - 1].chapters.first, book.parts[last - 1].chapters.last)
         expect found.all(it => it.chapters == dapim)
+        if looks_like_a_side {
+          expect named_passage(library, "{title} {place}") == Passage { source, chapters: dapim }
+        }
       } else {
         expect found.all(it => is_answerable and it.chapters == cited.chapters)
       }
@@ -564,14 +568,46 @@ test "in a tractate, א or ב opens nothing, and offers the daf and then the cha
     ("ברכות ב, א-ה", ["Berakhot 2–5", second]),
     ("ברכות ב, ה - ג, א", [second_and_third]),
     ("ברכות א, א", ["Berakhot 2–13 (Me'eimatai)"]),
-    ("ברכות דף ב, א", ["Berakhot 2"]),
-    ("ברכות פרק ב, א", [second]),
     ("שבת לא, א", ["Shabbat 31"]),
   )
 
   expect opened(typed) == "nothing" and complaint(library, typed) is none
   expect offered(typed)[..expected.size] == expected
   expect offered(typed)[expected.size..].all(it => it.contains(" on "))
+}
+
+test "with a word for a daf or a chapter, א or ב opens at once" {
+  second = "Berakhot 13–17 (Hayah Korei)"
+  (typed, expected) = each(
+    ("שבת דף לא, א", "Shabbat 31"),
+    ("ברכות דף ב, א", "Berakhot 2"),
+    ("ברכות פרק ב, א", second),
+    ("Berakhot daf 2, ב", "Berakhot 2"),
+    ("Berakhot chapter 2:ב", second),
+    ("ברכות דפים ב, א - ג, ב", "Berakhot 2–3"),
+    ("ברכות פרקים ב, א - ג, ב", "Berakhot 13–26 (Hayah Korei – Mi Shemeto)"),
+    ("תוספות הרואה דף נה, א", "Tosafot on Berakhot 55 (in HaRoeh)"),
+  )
+
+  expect opened(typed) == expected and complaint(library, typed) is none
+  expect offered(typed)[0] == expected and offered(typed)[1..].all(it => it.contains(" on "))
+}
+
+test "that word never opens the other meaning, and says nothing in a title or before a name" {
+  var shelf = library
+  _ = shelf.save_work(Work { ..fixtures.book("Perek HaShalom", 1), kind: :book(:daf, span(2, 9)) })
+  expect opened("Perek HaShalom 3", within: shelf) == "Perek HaShalom 3"
+
+  typed = each(
+    "שבת פרק ז, א",
+    "ברכות דף א, א",
+    "ברכות סימן ב, א",
+    "ברכות פרק ב, א - דף ג, א",
+    "ברכות פרק הרואה נה, א",
+    "Perek HaShalom 3, א",
+  )
+
+  expect opened(typed, within: shelf) == "nothing"
 }
 
 test "if neither the daf nor the chapter exists, the reason is given" {
