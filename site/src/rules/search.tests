@@ -616,6 +616,14 @@ test "if neither the daf nor the chapter exists, the reason is given" {
     == "Chapter 7 isn't recorded. Shabbat goes by dapim, 2–157."
 }
 
+test "what would be rising verses in another book is a falling range of dapim in a tractate" {
+  expect opened("תהלים קיט, עא-פ") == "Psalms 119"
+
+  typed = each("שבת קיט, עא-פ", "שבת דף קיט, עב-פ")
+  expect offered(typed).is_empty() and opened(typed) == "nothing"
+  expect complaint(library, typed) == "Give a range from low to high. Shabbat goes by dapim, 2–157."
+}
+
 test "a side in Hebrew is one after a number, and nowhere else" {
   (typed, expected) = each(
     ("שבת לא ע\u{05f4}ב", "Shabbat 31"),
