@@ -558,6 +558,25 @@ pub fn Catalog.withdraw(edit self, id: VolumeId, agreed: Losses) {
   @change_volume(Volume { ..@stored(id), is_withdrawn: true }, agreed)
 }
 
+// `listed` has the volumes as the librarian was shown them. No loss has been agreed to, so if any
+// of them has changed, or they aren't spare together, none is withdrawn.
+pub fn Catalog.withdraw_spares(edit self, listed: [Volume]) {
+  var cleared = self
+  for volume in listed {
+    if volume.is_withdrawn or cleared.volumes.get(volume.id) != volume {
+      fail Refusal {
+        reason: "{volume.shelf_mark} has been changed in another tab. Nothing was withdrawn.",
+      }
+    }
+
+    cleared.withdraw(volume.id, Losses {}) catch _ {
+      fail Refusal { reason: "{volume.shelf_mark} is no longer spare. Nothing was withdrawn." }
+    }
+  }
+
+  self = cleared
+}
+
 pub fn Catalog.reinstate(edit self, id: VolumeId) {
   claim differ_only_in(id, old self, self)
   claim if (old @volumes).get(id) is some(before) {

@@ -245,3 +245,55 @@ test "any record is added just while there's an id left, and old ones can still 
   expect catalog.save_edition(copy catalog.editions[set]) succeeds
   for volume in catalog.volumes.values() { expect catalog.save_volume(volume) succeeds }
 }
+
+fn with_copies(marks: [Str]) -> Catalog { fixtures.catalog_of(marks.map(it => new_volume(it))) }
+
+test "spares are withdrawn together, and nothing else changes" {
+  before = with_copies(["A", "B", "C"])
+  [a, b, c] = before.volumes.values() else panic("there are three")
+  var catalog = copy before
+  catalog.withdraw_spares([c, a])
+  expect catalog.volumes.values()
+    == [Volume { ..a, is_withdrawn: true }, b, Volume { ..c, is_withdrawn: true }]
+
+  for id in [a.id, c.id] { catalog.reinstate(id) }
+  expect json.encode(catalog) == json.encode(before)
+}
+
+test "volumes that are each spare, but not together, all stay" {
+  var before = with_copies(["A", "B"])
+
+  // A damaged copy is no excuse for the last whole one.
+  if each(false, true) {
+    before.record_missing(before.save_volume(new_volume("C")), lacuna(span(5, 6)))
+  }
+
+  var catalog = copy before
+  expect catalog.withdraw_spares(before.volumes.values()[..2]) fails Refusal {
+    reason: "B is no longer spare. Nothing was withdrawn.",
+  }
+
+  expect catalog == before
+}
+
+type Meanwhile = withdrawn | deleted | marked_again
+
+test "if one of the spares has changed since it was listed, they all stay" {
+  var before = with_copies(["A", "B", "C"])
+  [a, b, _] = before.volumes.values() else panic("there are three")
+  match each(Meanwhile.withdrawn, Meanwhile.deleted, Meanwhile.marked_again) {
+    :withdrawn => before.withdraw(b.id, Losses {})
+    :deleted => {
+      before.withdraw(b.id, Losses {})
+      before.delete_volume(b.id)
+    }
+    :marked_again => _ = before.save_volume(Volume { ..b, shelf_mark: "D" })
+  }
+
+  var catalog = copy before
+  expect catalog.withdraw_spares([a, b]) fails Refusal {
+    reason: "B has been changed in another tab. Nothing was withdrawn.",
+  }
+
+  expect catalog == before
+}
