@@ -50,7 +50,10 @@ pub fn readings(numbers: Numbers?, called: [Unit], book: Work, parts: [Part]) ->
 
   // "עא-פ" after a colon is rising verses elsewhere, but here it runs from a side to daf 80.
   both = [by_side, by_mishnah].filter_map(it => reading(try it, called, book, parts))
-  if both.is_empty() { return [:misnumbered("Give a range from low to high. {book.numbering()}")] }
+  if both.is_empty() {
+    return [:misnumbered("Give a range from low to high. {book.numbering()}")]
+  }
+
   if by_side == by_mishnah { return [both[0]] }
 
   existing = both.filter(it => not it.is_refusal())

@@ -294,7 +294,8 @@ test "however a verse is cited, its chapters are offered or nothing is" (_: Int)
       cited = Passage { source, chapters: span(chapter, last) }
       is_answerable = book.unit() != :daf and book.chapters()?.has(last) == true
       found = passages(library, "{title} {place}")
-      looks_like_a_side = book.unit() == :daf and script == :hebrew and verse <= 2 and separator != " "
+      looks_like_a_side =
+        book.unit() == :daf and script == :hebrew and verse <= 2 and separator != " "
       if looks_like_a_side and not place.contains("chapter") {
         // It may be a side, which the tests below try.
         expect named_passage(library, "{title} {place}") is none
