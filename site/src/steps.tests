@@ -1,6 +1,6 @@
 // Steps that the page tests share.
 import json
-import test_tabs { BrowserTab, css, in_row, open_tab }
+import test_tabs { BrowserTab, css, in_row, open_tab, wait }
 import ./rules/catalog { Catalog }
 
 pub fn open_with(library: Catalog, address: Str) -> BrowserTab {
@@ -63,4 +63,22 @@ pub fn record_missing(tab: BrowserTab, shelf_mark: Str, pages: Str) {
 pub fn add_part(tab: BrowserTab, place: Int, entries: [(Str, Str)]) {
   tab.click("Add a part")
   for (field, text) in entries { tab.type(in_row("Part {place}", field), text) }
+}
+
+// Ticks these volumes on the shelf list, or unticks them.
+pub fn choose(tab: BrowserTab, shelf_marks: [Str]) {
+  for shelf_mark in shelf_marks { tab.click("Choose {shelf_mark}") }
+}
+
+pub fn count_chosen(tab: BrowserTab) -> Text { tab.texts(css(".choice [role=status]"))[0] }
+
+pub fn search_shelf(tab: BrowserTab, words: Str) {
+  tab.type("Search", words)
+  wait(1s)
+}
+
+pub fn filter_shelf(tab: BrowserTab, condition: Str) {
+  tab.click("Filter by Condition")
+  tab.click(condition)
+  tab.press("escape")
 }

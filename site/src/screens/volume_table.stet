@@ -1,7 +1,8 @@
 // The shelf list.
 import fields
 import icons { Icon }
-import extra/data_table { DataTable, FilterOption }
+import extra/data_table
+import extra/data_table/selection
 import ../layout { Layout }
 import ../parts/names { ContentsName, PlaceInSet, ShelfMark }
 import ../rules/losses
@@ -55,6 +56,15 @@ view VolumeTable() at "/volumes" in Layout {
 
   live table = data_table.table(@rows, row => "{row.id}", @columns, default_sort: "shelf_mark")
 
+  // The table's own selection would be cleared by any search, even of the rows that it leaves.
+  var choice = selection.empty<VolumeId>()
+  live chosen = Set.of(@table.matching_rows().filter_map(row => @choice.picked.get("{row.id}")))
+  live chosen_on_page = @table.page.count(row => @choice.picked.has(row.id))
+
+  fn choose(some_rows: [Row], is_chosen: Bool) {
+    @choice.set(some_rows.map(row => ("{row.id}", VolumeId(row.id))), is_chosen)
+  }
+
   <title>"Volumes · Otzar"</title>
   <header>
     <hgroup>
@@ -62,9 +72,39 @@ view VolumeTable() at "/volumes" in Layout {
     </hgroup>
     <a class="button primary" href="/volumes/new"><Icon name={icons.plus}/>"Add a volume"</a>
   </header>
-  <DataTable table={@table} label="Volumes" empty="There are no volumes yet.">
-    view cell(row, field) { <Cell row={row} field={field}/> }
-  </DataTable>
+  <div class="stack">
+    <data_table.Toolbar table={@table}/>
+    <div class="choice row">
+      <label>
+        <input
+          type="checkbox"
+          checked={0 < @chosen_on_page == @table.page.size}
+          indeterminate={0 < @chosen_on_page < @table.page.size}
+          disabled={@table.page.is_empty()}
+          on.change={choose(@table.page.map(row => row.record), checked)}
+        />
+        "Choose this page"
+      </label>
+      <span class="muted" role="status">"{@chosen.size.with_commas()} chosen"</span>
+    </div>
+    <data_table.Table table={@table} label="Volumes" empty="There are no volumes yet.">
+      view cell(row, field) {
+        if field == "shelf_mark" {
+          <label class="choose">
+            <input
+              type="checkbox"
+              aria-label="Choose {row.shelf_mark}"
+              checked={@chosen.has(VolumeId(row.id))}
+              on.change={choose([row], checked)}
+            />
+          </label>
+        }
+
+        <Cell row={row} field={field}/>
+      }
+    </data_table.Table>
+    <data_table.Footer table={@table}/>
+  </div>
 }
 
 view Cell(row: Row, field: Str) {

@@ -1,6 +1,6 @@
-import test_tabs { css, open_tab, wait }
+import test_tabs { css, open_blank_tab, open_tab, wait }
 import ../rules/fixtures { catalog_of, section, span, volume }
-import ../steps { bar, open_volume, open_with }
+import ../steps { bar, choose, count_chosen, filter_shelf, open_volume, open_with, search_shelf }
 
 with test_tabs
 
@@ -53,4 +53,56 @@ test "a volume's page shows what's in it, and what's nowhere else" {
 
   tab.visit("/volumes/999")
   expect tab.is_visible("There's no such volume")
+}
+
+const whole_page = "Choose this page"
+
+test "volumes are chosen singly or by the page, and stay chosen through paging and sorting" {
+  tab = open_tab("/volumes")
+  tab.type("Rows per page", "10")
+  choose(tab, ["A 2", "D 1", "B 1", "A 2"])
+  expect count_chosen(tab) == "2 chosen" and not tab.is_checked(whole_page)
+
+  tab.click("Next page")
+  tab.click(whole_page)
+  expect count_chosen(tab) == "12 chosen" and tab.count(css("tbody :checked")) == 10
+  choose(tab, ["M 3"])
+  expect count_chosen(tab) == "11 chosen" and not tab.is_checked(whole_page)
+  tab.click(whole_page)
+  tab.click(whole_page)
+  expect count_chosen(tab) == "2 chosen"
+
+  tab.type("Rows per page", "25")
+  tab.click("Edition")
+  expect tab.texts(css("tbody tr:has(:checked) .shelf-mark")) == ["B 1", "D 1"]
+}
+
+test "a volume counts as chosen only while the search and the filter show it" {
+  tab = open_tab("/volumes")
+  choose(tab, ["D 1", "T 1", "T 3"])
+  search_shelf(tab, "Vilna Talmud")
+  expect count_chosen(tab) == "2 chosen"
+  filter_shelf(tab, "Worn")
+  expect count_chosen(tab) == "1 chosen" and tab.is_checked("Choose T 1")
+
+  search_shelf(tab, "Zohar")
+  expect count_chosen(tab) == "0 chosen"
+  expect tab.is_disabled(whole_page) and not tab.is_checked(whole_page)
+
+  tab.click("Reset")
+  expect count_chosen(tab) == "3 chosen"
+}
+
+test "on a phone, a finger can choose a volume or a page" {
+  tab = open_blank_tab()
+  tab.add_touch_screen()
+  tab.resize(360, 740)
+  tab.visit("/volumes")
+  target = tab.bounding_box(css("tbody tr:first-child .choose"))
+  expect target.width >= 40.0 and target.height >= 40.0
+
+  tab.tap("Choose A 2")
+  expect count_chosen(tab) == "1 chosen"
+  tab.tap(whole_page)
+  expect count_chosen(tab) == "21 chosen" and not tab.overflows_horizontally(css("html"))
 }
