@@ -1,7 +1,6 @@
 import ./fixtures {
   Sketch, catalog_of, genesis_text, lacuna, rashi, rashi_on_genesis, section, span, volume,
 }
-import ./works { Source }
 
 fn copy_of(shelf_mark: Str, first: Int = 1, last: Int = 50) -> Volume {
   Volume { ..volume(1, [section(span(first, last))]), shelf_mark }

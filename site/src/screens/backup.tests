@@ -129,6 +129,7 @@ const changes = [
   Change { address: "/volumes/20", buttons: ["Edit pp. 115–136", "Save"] },
   Change { address: "/volumes/20", buttons: ["Found pp. 115–136", "They're back"] },
   Change { address: "/volumes/38", buttons: ["Withdraw…", "Withdraw"] },
+  Change { address: "/volumes", buttons: ["Choose T 1", "Withdraw the spares…", "Withdraw"] },
 ]
 
 test "while the saved catalog can't be read, every change is refused with the reason" {

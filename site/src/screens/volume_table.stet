@@ -8,6 +8,7 @@ import ../parts/names { ContentsName, PlaceInSet, ShelfMark }
 import ../rules/losses
 import ../rules/volumes { Volume, VolumeId }
 import ../state
+import ./clearance { WithdrawSparesButton }
 
 data Row {
   id: Int,
@@ -86,6 +87,7 @@ view VolumeTable() at "/volumes" in Layout {
         "Choose this page"
       </label>
       <span class="muted" role="status">"{@chosen.size.with_commas()} chosen"</span>
+      <WithdrawSparesButton chosen={@chosen} on.withdraw={@choice = selection.empty()}/>
     </div>
     <data_table.Table table={@table} label="Volumes" empty="There are no volumes yet.">
       view cell(row, field) {
