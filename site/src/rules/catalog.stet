@@ -561,20 +561,19 @@ pub fn Catalog.withdraw(edit self, id: VolumeId, agreed: Losses) {
 // `listed` has the volumes as the librarian was shown them. No loss has been agreed to, so if any
 // of them has changed, or they aren't spare together, none is withdrawn.
 pub fn Catalog.withdraw_spares(edit self, listed: [Volume]) {
-  var cleared = self
-  for volume in listed {
-    if volume.is_withdrawn or cleared.volumes.get(volume.id) != volume {
-      fail Refusal {
-        reason: "{volume.shelf_mark} has been changed in another tab. Nothing was withdrawn.",
-      }
-    }
-
-    cleared.withdraw(volume.id, Losses {}) catch _ {
-      fail Refusal { reason: "{volume.shelf_mark} is no longer spare. Nothing was withdrawn." }
-    }
+  if listed.any(volume => volume.is_withdrawn or @volumes.get(volume.id) != volume) {
+    fail Refusal { reason: "Nothing was withdrawn, since another tab has changed one of these." }
   }
 
-  self = cleared
+  ids = Set.of(listed.map(volume => volume.id))
+  left = @volumes.values().filter(volume => not ids.has(volume.id))
+  if not listed.all(volume => losses.only_copies(volume, left).is_empty()) {
+    fail Refusal { reason: "Nothing was withdrawn, since these are no longer all spare." }
+  }
+
+  for volume in listed {
+    @volumes[volume.id] = Volume { ..volume, is_withdrawn: true }
+  }
 }
 
 pub fn Catalog.reinstate(edit self, id: VolumeId) {

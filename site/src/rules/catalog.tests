@@ -270,7 +270,7 @@ test "volumes that are each spare, but not together, all stay" {
 
   var catalog = copy before
   expect catalog.withdraw_spares(before.volumes.values()[..2]) fails Refusal {
-    reason: "B is no longer spare. Nothing was withdrawn.",
+    reason: "Nothing was withdrawn, since these are no longer all spare.",
   }
 
   expect catalog == before
@@ -292,7 +292,7 @@ test "if one of the spares has changed since it was listed, they all stay" {
 
   var catalog = copy before
   expect catalog.withdraw_spares([a, b]) fails Refusal {
-    reason: "B has been changed in another tab. Nothing was withdrawn.",
+    reason: "Nothing was withdrawn, since another tab has changed one of these.",
   }
 
   expect catalog == before

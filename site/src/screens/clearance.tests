@@ -169,8 +169,8 @@ test "when two tabs each ask about one twin, the second finds that none would go
 
 test "a tab that missed a withdrawal withdraws none, and is then shown what can still go" {
   (gone, reason, still_going) = each(
-    (2, "B is no longer spare. Nothing was withdrawn.", "B"),
-    (1, "B has been changed in another tab. Nothing was withdrawn.", "A"),
+    (2, "Nothing was withdrawn, since these are no longer all spare.", "B"),
+    (1, "Nothing was withdrawn, since another tab has changed one of these.", "A"),
   )
 
   var library = copies(["A", "B", "C"])
