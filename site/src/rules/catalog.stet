@@ -561,18 +561,71 @@ pub fn Catalog.withdraw(edit self, id: VolumeId, agreed: Losses) {
 // `listed` has the volumes as the librarian was shown them. No loss has been agreed to, so if any
 // of them has changed, or they aren't spare together, none is withdrawn.
 pub fn Catalog.withdraw_spares(edit self, listed: [Volume]) {
+  claim succeeds
+    == ((every volume in listed {
+      not volume.is_withdrawn and (old @volumes).get(volume.id) == volume
+    }) and (old self).can_spare(listed))
+
+  claim if fails { identical(self, old self) }
+
+  // Just those are withdrawn, and nothing else changes.
+  claim identical(self, Catalog { ..old self, volumes: @volumes })
+  claim if succeeds {
+    @volumes.keys() == (old @volumes).keys()
+      and (every id, before in old @volumes {
+        @volumes.get(id)
+          == if listed.has(before) { Volume { ..before, is_withdrawn: true } } else { before }
+      })
+  }
+
   if listed.any(volume => volume.is_withdrawn or @volumes.get(volume.id) != volume) {
     fail Refusal { reason: "Nothing was withdrawn, since another tab has changed one of these." }
   }
 
   ids = Set.of(listed.map(volume => volume.id))
   left = @volumes.values().filter(volume => not ids.has(volume.id))
-  if not listed.all(volume => losses.only_copies(volume, left).is_empty()) {
+  prove every source: Source {
+    every chapter: Int {
+      @holds_without(listed, source, chapter) == left.any(other => other.holds(source, chapter))
+    }
+  }
+
+  prove every volume in listed {
+    every other in left { other.id != volume.id }
+  }
+
+  prove @can_spare(listed) == (every volume in listed { losses.is_covered(volume, left) })
+  if not listed.all(volume => losses.is_spare(volume, left)) {
     fail Refusal { reason: "Nothing was withdrawn, since these are no longer all spare." }
   }
 
-  for volume in listed {
-    @volumes[volume.id] = Volume { ..volume, is_withdrawn: true }
+  for id, edit volume in @volumes {
+    if ids.has(id) { volume.is_withdrawn = true }
+  }
+
+  prove every id, before in old @volumes { ids.has(id) == listed.has(before) }
+  prove every source: Source {
+    every chapter: Int {
+      if (old self).holds_without(listed, source, chapter) { @holds(source, chapter) }
+    }
+  }
+}
+
+// Whether some other volume holds a chapter whole, and would still be here without these.
+pub spec fn Catalog.holds_without(self, going: [Volume], source: Source, chapter: Int) -> Bool {
+  any id, other in @volumes {
+    other.holds(source, chapter) and not going.any(it => it.id == id)
+  }
+}
+
+// Whether a whole copy would remain of each chapter that these may have any page of.
+pub spec fn Catalog.can_spare(self, going: [Volume]) -> Bool {
+  every volume in going {
+    every source: Source {
+      every chapter: Int {
+        if may_have_pages(volume, source, chapter) { @holds_without(going, source, chapter) }
+      }
+    }
   }
 }
 

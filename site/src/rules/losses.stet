@@ -34,6 +34,35 @@ pub fn only_copies(volume: Volume, volumes: [Volume]) -> Losses {
   by_change(volume, Volume { ..volume, is_withdrawn: true }, volumes)
 }
 
+// Whether another of these has a whole copy of all that the volume may have.
+pub spec fn is_covered(volume: Volume, volumes: [Volume]) -> Bool {
+  every source: Source {
+    every chapter: Int {
+      if may_have_pages(volume, source, chapter) {
+        any other in volumes { other.id != volume.id and other.holds(source, chapter) }
+      }
+    }
+  }
+}
+
+pub fn is_spare(volume: Volume, volumes: [Volume]) -> Bool {
+  claim result == is_covered(volume, volumes)
+
+  only = only_copies(volume, volumes)
+
+  // Whatever is listed has a first chapter, and that isn't covered.
+  prove every passage in only.whole + only.damaged {
+    (source, chapter) = (passage.source, Int(passage.chapters.first))
+    passage.has(source, chapter)
+      and may_have_pages(volume, source, chapter)
+      and (every other in volumes { other.id == volume.id or not other.holds(source, chapter) })
+  }
+
+  prove every _ in only.whole { not is_covered(volume, volumes) }
+  prove every _ in only.damaged { not is_covered(volume, volumes) }
+  only.is_empty()
+}
+
 // Each worn volume that's the only copy of something, with those passages.
 pub fn worn_only_copies(volumes: [Volume]) -> List<(Volume, Losses)> {
   worn = volumes.filter(volume => volume.condition == :worn)

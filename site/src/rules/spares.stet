@@ -2,7 +2,8 @@
 import extra/text_order
 import ./catalog { Catalog }
 import ./losses
-import ./volumes { Volume, VolumeId }
+import ./volumes { Volume, VolumeId, may_have_pages }
+import ./works { Source }
 
 // A volume has some chapters only there now, or else will have once those that go have gone.
 pub type Reason = only_copy(chapter_count: Int) | last_copy(chapter_count: Int)
@@ -13,30 +14,101 @@ pub data Staying { volume: Volume, reason: Reason }
 pub data Plan { going: List<Volume>, staying: List<Staying> }
 
 pub fn plan(library: Catalog, chosen: Set<VolumeId>) -> Plan {
+  // Each chosen volume that's on the shelf is in just one list, and no other is in either.
+  claim every volume: Volume {
+    spec is_offered =
+      library.volumes.get(volume.id) == volume and chosen.has(volume.id) and not volume.is_withdrawn
+    spec stays = result.staying.any(it => it.volume == volume)
+    if is_offered {
+      result.going.has(volume) != stays
+    } else {
+      not result.going.has(volume) and not stays
+    }
+  }
+
+  // Those that go lose nothing between them, so `withdraw_spares` takes them. None that stays could
+  // go with them.
+  claim library.can_spare(result.going)
+  claim every it in result.staying { not is_covered_beside(result.going, it.volume, library) }
+
   all = library.volumes.values()
   shelved = all
     .filter(volume => chosen.has(volume.id) and not volume.is_withdrawn)
     .sorted_by(volume => text_order.sort_key(volume.shelf_mark))
   gone = spare_together(worst_first(shelved), all)
   left = all.filter(volume => not gone.has(volume.id))
+  going = shelved.filter(volume => gone.has(volume.id))
+  prove every id, other in library.volumes { all.has(other) and going.has(other) == gone.has(id) }
+  prove every volume in shelved {
+    if is_covered_beside(going, volume, library) { is_covered_without(gone, volume, all) }
+  }
+
   Plan {
-    going: shelved.filter(volume => gone.has(volume.id)),
+    going,
     staying: shelved
       .filter(volume => not gone.has(volume.id))
       .map(volume => Staying { volume, reason: reason_for(volume, all, left) }),
   }
 }
 
+// Whether the library would have all that a volume may have, without it and those that go.
+spec fn is_covered_beside(going: [Volume], volume: Volume, library: Catalog) -> Bool {
+  every source: Source {
+    every chapter: Int {
+      if may_have_pages(volume, source, chapter) {
+        any id, other in library.volumes {
+          id != volume.id and not going.has(other) and other.holds(source, chapter)
+        }
+      }
+    }
+  }
+}
+
 // Where one of several copies has to stay, it should be the best, and then the first on the shelf.
 fn worst_first(in_order: [Volume]) -> List<Volume> {
+  claim every volume: Volume { result.has(volume) == in_order.has(volume) }
+
   in_order.reversed().sorted_by(volume => (volume.missing.is_empty(), volume.condition == :good))
+}
+
+// Whether a volume that isn't among those gone has a whole copy of all that this one may have.
+spec fn is_covered_without(gone: Set<VolumeId>, volume: Volume, all: [Volume]) -> Bool {
+  every source: Source {
+    every chapter: Int {
+      if may_have_pages(volume, source, chapter) {
+        any other in all {
+          other.id != volume.id and not gone.has(other.id) and other.holds(source, chapter)
+        }
+      }
+    }
+  }
 }
 
 // Twins are each spare only because of the other, so each is judged without those that have gone.
 fn spare_together(candidates: [Volume], all: [Volume]) -> Set<VolumeId> {
+  proved require every volume in candidates { all.has(volume) }
+  proved require every one in all {
+    every other in all { one.id != other.id or one == other }
+  }
+
+  claim every id in result { candidates.any(it => it.id == id) }
+  claim every volume in candidates {
+    result.has(volume.id) == is_covered_without(result, volume, all)
+  }
+
   var gone = Set<VolumeId>(), left = all.map(it => it)
-  for volume in candidates {
-    if losses.only_copies(volume, left).is_empty() {
+  for done, volume in candidates {
+    invariant every other: Volume {
+      left.has(other) == (all.has(other) and not gone.has(other.id))
+    }
+
+    invariant every id in gone { candidates[..done].any(it => it.id == id) }
+    invariant every earlier in candidates[..done] {
+      gone.has(earlier.id) == is_covered_without(gone, earlier, all)
+    }
+
+    prove losses.is_covered(volume, left) == is_covered_without(gone, volume, all)
+    if losses.is_spare(volume, left) {
       gone.add(volume.id)
       left.retain(other => other.id != volume.id)
     }
