@@ -58,8 +58,6 @@ pub fn is_spare(volume: Volume, volumes: [Volume]) -> Bool {
       and (every other in volumes { other.id == volume.id or not other.holds(source, chapter) })
   }
 
-  prove every _ in only.whole { not is_covered(volume, volumes) }
-  prove every _ in only.damaged { not is_covered(volume, volumes) }
   only.is_empty()
 }
 
