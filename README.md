@@ -33,8 +33,9 @@ A host has to serve index.html for the page's other addresses, such as /volumes/
   that doesn't name one passage by whole titles and names gets up to eight guesses to choose from.
   The switch at the top cites passages in English or in Hebrew.
 - **Sets** shows each edition on its shelf, with the volumes and passages that it lacks.
-- **Volumes** is the shelf list. A volume's page shows what's only there, and is where you record
-  missing pages, add another copy, or withdraw it. A withdrawn volume can be put back.
+- **Volumes** is the shelf list. Choose volumes there to withdraw the spares among them in one go. A
+  volume's page shows what's only there, and is where you record missing pages, add another copy, or
+  withdraw it. A withdrawn volume can be put back.
 - **Works** has the books and commentaries, with their Hebrew, English and other titles. A book's
   parts, such as its parashot, chapters or headings, are entered on its form and listed on its page.
 - **Backup** downloads and restores the catalog, which is otherwise kept only in this browser. The
@@ -88,6 +89,12 @@ in site/src/drafts. No proof says what a screen draws, or which values it passes
 - **Agreeing to the exact lists is enough,** for a withdrawal, and for an edit that fits its works
   and its edition and has a free shelf mark. An edit saves just what was described, and keeps the
   volume's missing pages. Neither touches another record, nor changes anything if it's refused.
+- **Withdrawing the spares takes just those listed, all of them or none,** and changes nothing else.
+  It succeeds just when each is on the shelf as it was listed, and a whole copy would remain of
+  every chapter that any of them may have a page of.
+- **The spares that are listed lose nothing between them.** Each chosen volume on the shelf is listed
+  as going or as staying, but not both, and no other is listed. None that stays could go with the
+  others. Which of several copies stays, the lists' order and the reasons' counts are only tested.
 - **No work takes another's title unawares.** Short of replacing the whole catalog, a work gains a
   title that another has, main or other, only if it was agreed that they're different works. The
   list for that has just those works, and agreeing to it is enough for a new work with sound parts
@@ -134,6 +141,10 @@ These are only tested.
 - **The last step to the lines that the librarian ticks:** that the page draws each line, waits for
   the tick, and passes on the lists that were ticked. For what's lost by withdrawals and edits in
   generated libraries, the text on the page and what's then saved are compared with a plain model.
+- **Choosing volumes, and the question about the spares:** which count as chosen, and that the page
+  draws both lists and passes on the one that it drew, also on a phone and beside another tab. The
+  lists and their counts are compared with a plain model in generated libraries. A script chooses
+  all of 9,999 volumes in the built site.
 - **A guess is never opened unless it's chosen.** What opens is compared with a plain list of whole
   titles and names, on generated requests in a library whose titles begin, contain and repeat each
   other. Every name of the sample's parts is tried with every work on its book.
@@ -159,7 +170,9 @@ With 2,000 volumes, a tenth of them damaged, the slowest screen took about a sec
 measured by hand. It took five seconds when every one of some 95 copies of each book was damaged.
 With 9,999 volumes and 468 works, Find took three seconds, and a refused backup half a second.
 A key in a request took about 10 ms, with 1,000 parts or with none. With all 1,000 in one book, that
-book's form took a second or two to open, and 150 ms for a key.
+book's form took a second or two to open, and 150 ms for a key. With 9,999 volumes that were all
+copies of the sample's, the shelf list took 11 seconds to draw. With all of them chosen, the question
+about the spares took 9 seconds, and confirming it 15.
 
 ## What was decided where the brief is silent
 
@@ -252,14 +265,15 @@ book's form took a second or two to open, and 150 ms for a key.
 - "Withdraw the spares…" asks one question, with no tick. It lists the chosen volumes that will go,
   and then those that will stay, with their reasons, both in order of shelf mark. One that's already
   withdrawn is in neither list. If none would go, it can't be confirmed.
-- A volume that has chapters only there, whole or damaged, stays, with the shelf list's count.
+- A volume that has chapters only there, whole or damaged, stays, with the shelf list's count. So two
+  copies that are damaged in the same chapter both stay, unless a third has it whole.
 - **Volumes that are each spare may not be spare together.** T 1 and T 1b both show "None", but the
   library has no third Berakhot. The ticket has every spare go, but an only copy is never lost
   without a tick, so one of them stays. Its reason counts the chapters that will then be only there.
-  Those with missing pages are the first to go, then worn ones, and then later shelf marks. No more
-  stay than are needed beside each other, though another choice might let more go.
+  Those with missing pages are the first to go, then worn ones, and then later shelf marks. Each that
+  stays is needed, though keeping other copies might have let more go.
 - An open question follows another tab's changes. If this tab hadn't heard of one, and a volume that
-  was listed as going has changed or is no longer spare, none is withdrawn, and the lists are redrawn.
+  was listed as going has changed or is no longer spare, none goes, and the lists are drawn again.
 
 ## The code
 
@@ -270,4 +284,5 @@ screens, and parts/ has the views that they share.
 It uses Stet's look, data table, combobox, dialogs, toasts, tooltips, file button and icons. It
 leaves out extra/undo, since an Undo could take away an only copy without listing it, and
 extra/tree_view, since a commentary belongs under many books. It leaves out the range slider, since
-ranges are typed, often in Hebrew letters.
+ranges are typed, often in Hebrew letters. The shelf list keeps its choice in the data table's
+`Selection`, but draws its own checkboxes, since any search or filter clears the table's.
