@@ -246,7 +246,8 @@ about the spares took 9 seconds, and confirming it 15.
   and `Parashat Bereshit` is the part. Otherwise whole names that give just one passage open it.
 - Several such passages, or shortened names, are guesses, with whole names first. A shortened name
   is the beginnings of some of its words, in order, and more than a numeral. A commentary is guessed
-  for a part only if the request begins its title, or asks for a commentary.
+  for a part only if the request begins its title, or asks for a commentary. No part is guessed after
+  more words than all the titles of its work and its book have between them.
 - Two parts of one book, joined by a dash or "to", ask for both and all between. They have to be in
   the order of the book's page, which goes by where they begin, and then by where they end.
 - Numbers after a name narrow that part, and are refused with its limits if they go outside it. The

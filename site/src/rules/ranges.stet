@@ -109,10 +109,15 @@ fn unrecorded(chapter: Number, book: Work) -> Reading {
 
 pub fn is_number(word: Str) -> Bool { read_place(word, []) is not none }
 
+// Apart from words such as "daf", the longest is like "ב עמוד א: ג - ד עמוד ב: ה".
+const most_words_in_a_range = 9
+
 // The shortest title comes first.
 pub fn splits(words: [Text]) -> List<Split> {
-  var found = List<Split>()
+  var found = List<Split>(), words_left = words.count(word => unit_named(word) is none)
   for size in 1..=words.size {
+    if unit_named(words[size - 1]) is none { words_left -= 1 }
+    if words_left > most_words_in_a_range { continue }
     (title, range) = (words[..size], words[size..])
     if read_numbers(range) is some(numbers) {
       found.push(Split {

@@ -213,10 +213,11 @@ fn by_names(query: Query, index: Index, parts: Map<WorkId, Glossary>) -> List<Ma
   for start, word in words {
     title = as_title(words[..start])
     sources.retain(source => {
-      title.all(
-        it => begins_a_word(it, query.titles[source.work].all)
-          or begins_a_word(it, query.titles[source.book].all)
-      )
+      (of_work, of_book) = (query.titles[source.work].all, query.titles[source.book].all)
+
+      // Without the count, a title that's pasted many times would be read again from each one.
+      title.size <= of_work.sum(it => it.size) + of_book.sum(it => it.size)
+        and title.all(it => begins_a_word(it, of_work) or begins_a_word(it, of_book))
     })
 
     if sources.is_empty() { break }

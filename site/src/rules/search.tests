@@ -250,6 +250,14 @@ test "nothing that's typed causes a panic" (typed: Text) {
   _ = complaint(library, typed)
 }
 
+test "a word that's pasted hundreds of times is answered in good time" {
+  expect opened(each("Genesis ", "Genesis-", "ב ", "Noach to ").repeat(750)) == "nothing"
+}
+
+test "the longest way to write a range is still read" {
+  expect opened("ברכות דף ב עמוד א: ג - דף ד עמוד ב: ה") == "Berakhot 2–4"
+}
+
 test "a verse isn't taken for the chapter, nor a range of chapters for verses" {
   typed = each(
     // Each of these chapters is also the first letter of a title.
