@@ -52,73 +52,92 @@ save over that, so its notice stays until it restores a backup or is reloaded.
 
 ## The rules, and how each is checked
 
-These are proved for every input, of calls that return. The claims are in site/src/rules, and a few
-in site/src/drafts. No proof says what a screen draws, or which values it passes to a rule.
+The rules in this first list are proved for every input. The claims are in site/src/rules, and a few
+in site/src/drafts. They share these limits.
+
+- No proof says what a screen draws, which values it passes to a rule, or that Find understands what
+  was typed. Nor does one say that the page won't crash or hang.
+- Restoring a backup and starting over replace the whole catalog, and no rule about changes applies
+  to them.
+- **Each section of a volume is believed to have the whole of every chapter that it lists.** So if a
+  chapter runs from one section or volume into the next, each half passes for a whole copy. It then
+  counts as held while either half is there and undamaged, and no warning protects the other half.
+  REVIEWS.md has the cases.
+
+What counts as held:
 
 - **A commentary is never held because its base text is.** A volume holds a chapter of a work only
-  if one of its sections names that work and has that chapter. An undamaged section that names it
-  does count, as its main text or in its margins. A withdrawn volume holds nothing, and stays
+  if one of its sections names that work and has that chapter. An undamaged section does count,
+  whether the work is its main text or in its margins. A withdrawn volume holds nothing, and stays
   withdrawn until it's put back. The volume form gives just the works and ranges that were entered.
-- **Missing pages never count as held.** A chapter is held only in a section where none of the
-  missing pages could have had any of it. That relies on each section's pages including those that
-  are missing from it, and on the chapters that the librarian read from the pages on either side,
-  where those are in the same section. Missing pages inside a section always cost it at least one
-  chapter, and a section with no pages left holds nothing, whatever she read.
-- **Recording missing pages changes just that run of pages,** and so does saying that they're back.
-  Every other volume, and this one's sections and other runs, stay as they were. Recording is never
-  refused by the catalog for a volume that's in it, and saying that they're back succeeds just when
-  the volume still has that very run. The library loses nothing outside the sections that the pages
-  were in. No other change alters a volume's missing pages, short of deleting its record.
-- **A volume's damaged chapter isn't made whole unawares.** Apart from correcting or finding a run
-  of missing pages, and replacing the whole catalog, only an edit can do that, by moving a section's
-  pages off the missing ones. It has to be agreed to, and its list has just those chapters. That
-  goes for a withdrawn volume too. Each change is judged by itself, so a section that's removed in
-  one edit and entered with other pages in the next is taken as new.
-- **An answer is complete and true.** It accounts for each chapter of the request once, in order.
+- **Missing pages never count as held.** This is proved of each section, and not of the volume as a
+  whole: a section doesn't count for any chapter that its missing pages could have had. They always
+  cost it at least one chapter, and a section with no pages left holds nothing. The proof relies on
+  the librarian for two things: that a section's page range includes its missing pages, and that she
+  reads the chapters on either side of them correctly.
+- **An answer is complete and true.** It accounts for each chapter of the passage once, in order.
   Each volume that's offered holds its whole range, and no volume holds any chapter of a gap. The
   count behind "all of this" is full just when there's no gap. The bars have each chapter once, and
   mark it as an only copy or as one of several just when it is.
-- **The lists before a withdrawal or an edit are exact.** One has every chapter that the library
-  would no longer hold, and the other every chapter of which a damaged only copy would go, as
-  defined below. They have no others. Gathering a list into lines, one for each work on each book,
-  neither drops a chapter nor adds one.
-- **An only copy isn't lost unawares, whole or damaged.** A withdrawal or an edit leaves a volume
-  with nothing of a chapter only if a whole copy remains, or that was agreed to. Nor does the
-  library stop holding a chapter unless that was agreed to. No other change to the catalog loses a
-  passage, except for recording missing pages, restoring a backup and starting over.
-- **Agreeing to the exact lists is enough,** for a withdrawal, and for an edit that fits its works
-  and its edition and has a free shelf mark. An edit saves just what was described, and keeps the
-  volume's missing pages. Neither touches another record, nor changes anything if it's refused.
+- **A set's gaps are exact,** both its absent volumes and its absent passages. A set should have what
+  its edition lists, and whatever its volumes on the shelf were printed with. One that's called
+  complete lacks none of that.
+- **Chapters sort by value.** The ranges of an answer, a bar or a list rise by value, and so do a
+  book's sections in a volume, and the volumes of a set. A numeral that's accepted is worth what its
+  digits say, or what its Hebrew letters add up to. Any number or range that the page writes, in
+  either script, reads back the same in a form. How Find reads a range is only tested.
+
+Changing a volume:
+
+- **An only copy isn't lost unawares, whole or damaged.** A withdrawal or an edit can take away all
+  that a volume has of a chapter only if a whole copy remains, or the librarian has agreed. Nor can
+  it make the library stop holding a chapter, unless she has agreed. The only other change that can
+  lose a passage is recording missing pages.
+- **The two lists before a withdrawal or an edit are exact.** One has just the chapters that the
+  library would no longer hold. The other has just those of which a damaged only copy would go, as
+  defined below. Gathering them into lines neither drops a chapter nor adds one.
+- **Agreeing to those lists is enough** for a withdrawal. With any list of damaged chapters that
+  would count as held again, it's enough for an edit too, if that fits its works and its edition and
+  has a free shelf mark. An edit saves just what was described, and keeps the volume's missing pages.
+  Neither touches another record, nor changes anything if it's refused.
 - **Withdrawing the spares takes just those listed, all of them or none,** and changes nothing else.
-  It succeeds just when each is on the shelf as it was listed, and a whole copy would remain of
-  every chapter that any of them may have a page of.
+  It succeeds just when each is still on the shelf as it was listed, and a whole copy would remain of
+  every chapter that they may have a page of.
 - **The spares that are listed lose nothing between them.** Each chosen volume on the shelf is listed
   as going or as staying, but not both, and no other is listed. None that stays could go with the
   others. Which of several copies stays, the lists' order and the reasons' counts are only tested.
-- **No work takes another's title unawares.** Short of replacing the whole catalog, a work gains a
-  title that another has, main or other, only if it was agreed that they're different works. The
-  list for that has just those works, and agreeing to it is enough for a new work with sound parts
-  while there's an id left. Which spellings count as one title is only tested.
+- **Recording missing pages changes just that run of pages,** and so does saying that they're back.
+  The library loses nothing outside the sections that the pages were in. The catalog takes any run
+  for any of its volumes, and takes one off just when the volume still has that very run. Nothing
+  else alters a volume's missing pages, short of deleting its record.
+- **An edit doesn't make a damaged chapter whole unawares,** as by moving a section's pages off the
+  missing ones. The librarian has to agree to a list of just those chapters, even for a withdrawn
+  volume. Each edit is judged by itself, so a section that's removed in one and entered with other
+  pages in the next is taken as new. The only other ways to make such a chapter whole are to say
+  that its pages are back, and to correct their run, which asks nothing.
+
+Works and their parts:
+
+- **No work takes another's title unawares.** A work gains a title that another has, main or other,
+  only if the librarian has agreed that they're different works. She's shown just those works.
+  Agreeing is enough for the catalog to take a new work that's otherwise sound, but the form still
+  refuses one whose English or Hebrew title is another's. That refusal is only tested, as is which
+  spellings count as one title.
 - **No part lies outside its book,** whatever is edited or restored. Each has a name, no two in a
   book share a name or a number, and a tractate's chapters rise with their dapim. The check of a
   work's parts finds a fault just when there is one. That it names the right part is only tested.
-- **Parts change no answer.** A request that opens a passage in a catalog with no parts opens the
-  same one, whatever parts are added.
-- **A part is answered for all of its range, and no more.** Once its name has been found, it gives
-  just that range, and numbers after it give nothing outside it. Two whole parts give both and all
-  between, and are refused just when they're in the wrong order. Chapter numbers give the dapim of
-  the parts that have them, just when both ends are recorded. The link to those parts leads back to
-  that range in the same work, and no link gives their names beside chapters outside it. Finding the
-  name and the work in what's typed is only tested.
+- **A request that opens without any part keeps its meaning,** whatever parts are added. One that
+  names a part may stop opening at once, if another book gains a part of that name.
+- **A part is answered for all of its range, and no more.** Numbers after its name give nothing
+  outside it. Two whole parts give both and all between, and are refused just when they're in the
+  wrong order. Chapter numbers in a tractate give those chapters' dapim, just when both ends are
+  recorded. A link to whole parts leads back to their range in the same work, and no link names a
+  part beside chapters outside it. Writing a link as a web address is only tested.
 - **The parts that are named before a withdrawal or an edit are exact.** They're those for which the
   library holds all of that work now, and then wouldn't.
-- **Chapters sort by value.** A numeral that's accepted is worth what its digits say, or what its
-  Hebrew letters add up to. Every number and range reads back as it's written, in either script.
-  Only the value is kept, and by it rise the ranges of an answer, a bar or a line, the sections of
-  each book in a volume, and the volumes of a set.
-- **A set's gaps are exact,** both its absent volumes and its absent passages, and so are the lines
-  that they're gathered into. A set should have what its edition lists, and whatever its volumes on
-  the shelf were printed with. One that's called complete lacks none of that.
+
+The catalog as a whole:
+
 - **The records agree.** Every range is within its book, every work that's listed for it is that
   book or a commentary on it, and every volume has a place in an edition. No two volumes on the
   shelf have the same mark, in upper or lower case. A backup or a saved catalog is checked for all
@@ -133,8 +152,8 @@ page.
   after a yes to a question. That it's the right question is only tested.
 - Nothing is saved except by the three functions in state.stet that change the catalog, replace it
   and choose the script.
-- A passing message is a warning or an error, unless the page has found the catalog to be stored.
-  That it looks after the change, and not before, is only tested.
+- A pop-up message that isn't a warning or an error comes only after the page has found the catalog
+  to be stored. That it checks after the change, and not before, is only tested.
 
 These are only tested.
 
@@ -152,7 +171,7 @@ These are only tested.
   request that says "commentary" or "on" with the book's own text. Those are tried on generated
   requests in both languages. The rest of understanding a request, and of reading the forms, is
   tested too, as is which spellings count as numerals.
-- That a set with no gaps is called complete.
+- That a set with no gaps is called complete. REVIEWS.md has a case where it isn't.
 - That an answer has the fewest changes of volume, and that damage costs no more chapters than it
   has to. Both are compared with plain models on generated inputs.
 - The order of the shelf list, which volumes are under "Handle with care", whether a bar calls a
