@@ -80,3 +80,89 @@ Each of these was seen. README.md allows them, but they could hurt someone.
   - Misspelling `missing` in the browser's storage, by hand.
 - **A tractate that has volumes can be changed from dapim to chapters, with no question.** Then
   `Shabbat chapter 7` is answered with daf 7.
+
+## 2027-01-09, a second review, at 91ffd50
+
+The code is the same as above, so those four bugs are still open, and aren't repeated here.
+
+### What was tried
+
+The built site was driven in Chromium, where the first review hadn't looked.
+
+- The forms' pickers, lists of spellings and selects, with real keys. Jumping through the history
+  from one form to another, and withdrawing by keyboard alone.
+- Ten screens and two dialogs on a phone 360 pixels wide. None ran off its side.
+- Killing the browser just after a save, going Back to a cached page after a change, and a storage
+  that's blocked. Nothing that was saved was lost, and the blocked save got its notice.
+- Some 180 requests, many in a library with real titles and parts that resemble numerals or
+  keywords, such as ט״ז, ש״ך, צו and אף על פי. Links to parts whose names have `&`, `#` or `%`.
+- The shelf list's order and search, and withdrawing a filtered list's last page.
+- Backups edited to repeat margins or titles, or to leave a volume no sections. None caused a panic.
+- Typing, with 2,402 volumes, 768 works and 2,000 parts. A key took under 100 ms in Find, and up to
+  270 ms on the form of a volume with 40 sections.
+
+I found no new way to lose an only copy, or to have a passage wrongly count as held.
+
+### Bugs, worst first
+
+Each starts from the sample.
+
+**5. An other title that has a comma is saved as two titles,** and a request then opens the wrong book.
+
+- *Input.* Add a book, Yoreh Deah, of 403 simanim. Type or paste `Shulchan Arukh, Yoreh Deah` in
+  "Other titles", and press Save. Look up that title with `89` after it, and then `Shulchan Arukh 242`.
+- *Right.* One other title, as it was typed, since the field says "Press Enter after each". The first
+  request opens, and the second offers Orach Chayim and Yoreh Deah. Both do so if the same title
+  comes from a backup.
+- *Seen.* The book is "also known as Shulchan Arukh or Yoreh Deah". The first request gets only a
+  guess. The second opens Yoreh Deah 242 at once, and Orach Chayim isn't offered.
+
+**6. Find doesn't match a title's word if it's in parentheses.**
+
+- *Input.* Add a book of 24 chapters, `Shabbat (Mishnah)` and `שבת (משנה)`. It needs some such title,
+  since the form refuses a second Shabbat. Look up `Shabbat Mishnah 7`, `Mishnah Shabbat 7` and
+  `משנה שבת ז`.
+- *Right.* Its chapter 7, at least as a guess. README.md says that "the beginnings of a title's words"
+  are a guess, and these are all of its words. Retitled `Shabbat, Mishnah`, both English ones find it.
+- *Seen.* The first gets "Nothing in the catalog matches that". The others get "Hilchot Shabbat has
+  only simanim 242–344". None offers the book. A commentary, `Maharsha (Aggadot)`, and a part,
+  `Yom Tov (Festivals)`, are missed in the same way.
+
+**7. Both sides of one daf are refused in English.**
+
+- *Input.* Look up `Shabbat 31a-b`, or `Rashi on Berakhot 2a-b`.
+- *Right.* Shabbat 31, and Rashi on Berakhot 2. That's the usual way to cite them. README.md says that
+  a and b are sides, and takes the same range in Hebrew, `לא ע״א-ע״ב`. `Shabbat 31a-31b` opens.
+- *Seen.* "Nothing in the catalog matches that", with no guess.
+
+**8. A long form for a volume is refused out of sight.**
+
+- *Input.* On D 1's page, press "Add another copy". Type `D 1` as the shelf mark, and press Enter.
+- *Right.* The librarian sees why it wasn't saved, as she does on a long form for a book.
+- *Seen.* The refusal is drawn 1,774 pixels down, in a window 813 high, and the page doesn't scroll
+  to it. So Enter seems to do nothing.
+
+**9. Back or a reload drops a title that's being typed, without asking.**
+
+- *Input.* Edit Leviticus, and type `Lev` in "Other titles". With the cursor still there, go Back, or
+  reload.
+- *Right.* A question. README.md says "A link, Back or a reload asks before it leaves a changed form",
+  and Save would have kept that title.
+- *Seen.* No question, and the title is gone.
+
+### For the owner to decide
+
+Each of these was seen. README.md allows them, but they could hurt someone.
+
+- **The spares take no account of sets.** Add G 1, another edition's copy of what's in T 3, and choose
+  both. G 1 stays for its earlier shelf mark, and T 3 goes under "Nothing would be lost". The Vilna
+  Talmud was complete, and now lacks vol. 3.
+- **A good copy goes as a spare even if only a worn one is left.** Choose T 1b alone of the two. The
+  question says "Nothing would be lost", and the worn T 1 is then the only Berakhot.
+- **Shelf marks with Hebrew numerals sort by spelling.** The shelf list and the question about the
+  spares both give `תנך ט`, `תנך טו`, `תנך טז`, `תנך י`, `תנך יא`, while marks in digits sort by value.
+- **Some common ways to cite get "Nothing in the catalog matches that",** with no guess:
+  `אורח חיים סימן רמב סעיף א`, `או"ח סי' רמב`, `בראשית פרק יב פסוק ג`, `בראשית יב עד טו`,
+  `מסכת ברכות ב`, `(בראשית יב, ג)` and `Rashi on Genesis: Vayera`.
+- **A dash after בראשית is read as a range of parashot.** `רש"י בראשית - פרשת וירא` opens chapters
+  1–22 at once, though `Rashi on Genesis - Vayera` opens 18–22.
