@@ -1,5 +1,10 @@
-import test_tabs { BrowserTab, css, open_tab, role }
-import ../steps { legs, look_up, open_volume }
+import test_tabs { BrowserTab, css, in_row, open_tab, role }
+import ../rules/fixtures { genesis, span }
+import ../rules/sample
+import ../rules/spans { Span }
+import ../rules/volumes { Section }
+import ../rules/works { WorkId }
+import ../steps { bar, choose, legs, look_up, open_volume, open_with, record_missing }
 
 with test_tabs
 
@@ -93,4 +98,108 @@ test "Back asks before what was typed about missing pages is lost" {
   tab.click("Save")
   tab.back()
   expect tab.address() == "/volumes" and tab.browser_messages().size == 1
+}
+
+const sforno = WorkId(15)
+const radak = WorkId(16)
+
+fn on_genesis(work: WorkId, chapters: Span, pages: Span) -> Section {
+  Section { contents: Contents { book: genesis, chapters, main: work }, pages }
+}
+
+// The parashot divide in the middle of chapter 6.
+const by_parashah: List<Section> = [
+  on_genesis(radak, span(1, 6), span(1, 55)),
+  on_genesis(radak, span(6, 11), span(56, 110)),
+]
+
+// The sample, with R 1, R 2 and so on in the set "Torah and Psalms".
+fn with_volumes(bindings: [List<Section>]) -> BrowserTab {
+  var library = sample.library()
+  edition = library.editions.values().first_where(it => it.title == "Torah and Psalms")?.id
+    else panic("no such edition")
+  for i, sections in bindings {
+    volume = Volume { ..fixtures.volume(0, sections), shelf_mark: "R {i + 1}", edition }
+    _ = library.save_volume(volume)
+  }
+
+  open_with(library, "/")
+}
+
+fn tear_chapter_six(tab: BrowserTab) {
+  open_volume(tab, "R 1")
+  tab.click("Record missing pages")
+  tab.type("Pages", "53-54")
+  for page in [52, 55] { tab.type("Genesis: chapter on p. {page}", "6") }
+  expect tab.texts(css("dialog .damage")) == ["Radak on Genesis 6"]
+  tab.click("Save")
+}
+
+test "a torn chapter isn't held, though it runs on into the next section" {
+  set_time_limit(120s)
+  tab = with_volumes([by_parashah])
+  tear_chapter_six(tab)
+  look_up(tab, "Radak on Parashat Bereshit")
+  expect legs(tab) == ["1–5: R 1", "6: Not held"]
+  look_up(tab, "Radak on Noach")
+  expect legs(tab) == ["6: Not held", "7–11: R 1"]
+  tab.click("Sets")
+  expect tab.texts(in_row("Torah and Psalms", css("li"))) == ["Radak on Genesis 6"]
+
+  tab.click("Volumes")
+  expect tab.texts(in_row("R 1", css("td:last-child"))) == ["11"]
+  tab.click("R 1")
+  expect bar(tab, "article:nth-of-type(2)", 1) == "Pages missing: 6; Only copy: 7–11"
+  tab.click("Withdraw…")
+  expect tab.texts(css("dialog li")) == ["Radak on Genesis 1–5, 7–11", "Radak on Genesis 6"]
+  expect tab.texts(css("dialog .damaged li")) == ["Radak on Genesis 6"]
+
+  for step in ["Keep it", "Found pp. 53–54", "They're back"] { tab.click(step) }
+  look_up(tab, "Radak on Genesis 1-11")
+  expect legs(tab) == ["1–11: R 1"]
+}
+
+test "the whole copy of such a chapter isn't a spare, and the torn one is" {
+  set_time_limit(120s)
+  tab = with_volumes([by_parashah, [on_genesis(radak, span(1, 11), span(1, 110))]])
+  tear_chapter_six(tab)
+  open_volume(tab, "R 2")
+  tab.click("Withdraw…")
+  expect tab.texts(css("dialog li > bdi")) == ["Radak on Genesis 6"] and tab.is_disabled("Withdraw")
+
+  tab.visit("/volumes")
+  choose(tab, ["R 2"])
+  tab.click("Withdraw the spares…")
+  expect tab.texts(css(".staying small")) == ["It has 1 chapter only there."]
+  expect tab.is_disabled("Withdraw")
+
+  tab.click("Cancel")
+  choose(tab, ["R 1"])
+  tab.click("Withdraw the spares…")
+  expect tab.texts(css(".going .shelf-mark")) == ["R 1"]
+  expect tab.texts(css(".staying .shelf-mark")) == ["R 2"]
+}
+
+test "a section that's gone costs its work the chapter that it shared, and costs no other work" {
+  set_time_limit(120s)
+  tab = with_volumes([by_parashah + [on_genesis(sforno, span(1, 14), span(111, 200))]])
+  record_missing(tab, "R 1", "1-55")
+  tab.click("Withdraw…")
+  expect tab.texts(css("dialog .damaged li")) == ["Radak on Genesis 6"]
+
+  look_up(tab, "Radak on Genesis 1-11")
+  expect legs(tab) == ["1–6: Not held", "7–11: R 1"]
+  look_up(tab, "Sforno on Genesis 1-14")
+  expect legs(tab) == ["1–14: R 1"]
+}
+
+test "removing the torn section doesn't make such a chapter whole without a tick" {
+  tab = with_volumes([by_parashah])
+  tear_chapter_six(tab)
+  for step in ["Edit", "Remove section 1", "I accept the loss of these passages"] {
+    tab.click(step)
+  }
+
+  expect tab.texts(css(".loss li")) == ["Radak on Genesis 1–5"]
+  expect tab.texts(css(".mended li")) == ["Radak on Genesis 6"] and tab.is_disabled("Save")
 }
