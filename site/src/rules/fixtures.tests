@@ -76,9 +76,13 @@ pub fn catalog_of(volumes: [Volume]) -> Catalog {
 type Chapter = Int where 1 <= it <= 8
 type Printing = text_alone | rashi_alone | both
 
+// If the tear is in both sections, they have the same pages. Otherwise each has its own.
+pub type Tear = in_both | in_first | in_second
+
 pub data Sketch {
   sections: [(Chapter, Chapter, Printing); 2],
   torn_chapter: Chapter?,
+  tear: Tear,
   is_withdrawn: Bool,
 }
 
@@ -87,7 +91,7 @@ pub fn sketched_volumes(sketches: [Sketch]) -> List<Volume> {
 }
 
 fn Sketch.build(self, id: Int) -> Volume {
-  sections = @sections.map(((from, to, printing)) => {
+  var sections = @sections.map(((from, to, printing)) => {
     chapters = span(min(from, to), max(from, to))
     match printing {
       :text_alone => section(chapters)
@@ -96,9 +100,14 @@ fn Sketch.build(self, id: Int) -> Volume {
     }
   })
 
+  if @tear != :in_both {
+    sections[1].pages = span(sections[1].pages.first + 100, sections[1].pages.last + 100)
+  }
+
   var book = Volume { ..volume(id, sections), is_withdrawn: @is_withdrawn }
   if @torn_chapter is some(torn) {
-    book.missing.push(lacuna(Span.single(torn * 10 - 5), before: torn, after: torn))
+    page = torn * 10 - 5 + (if @tear == :in_second { 100 } else { 0 })
+    book.missing.push(lacuna(Span.single(page), before: torn, after: torn))
   }
 
   book
@@ -106,7 +115,13 @@ fn Sketch.build(self, id: Int) -> Volume {
 
 // A plain model of what the sketched volume holds, which knows nothing of pages.
 pub fn Sketch.has(self, source: Source, chapter: Int) -> Bool {
-  @has_part(source, chapter) and @torn_chapter != chapter
+  torn = match @tear {
+    :in_both => self
+    :in_first => Sketch { ..self, sections: [@sections[0]; 2] }
+    :in_second => Sketch { ..self, sections: [@sections[1]; 2] }
+  }
+
+  @has_part(source, chapter) and not (@torn_chapter == chapter and torn.has_part(source, chapter))
 }
 
 // A torn chapter has lost only one of its ten pages.

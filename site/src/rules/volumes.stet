@@ -312,7 +312,8 @@ spec fn could_have_had(lacuna: Lacuna, section: Section, chapter: Int) -> Bool {
       or (every seen in lacuna.after { seen.book != book or chapter <= seen.chapter }))
 }
 
-// A chapter is held only in a section where none of the missing pages could have had any of it.
+// A chapter is held only if, in every section that lists it, none of the missing pages could have
+// had any of it, and some page is left.
 pub proof fn missing_pages_never_count(volume: Volume, source: Source, chapter: Int) {
   claim if volume.holds(source, chapter) {
     volume.section_with(source, chapter) is some(section)
@@ -320,12 +321,17 @@ pub proof fn missing_pages_never_count(volume: Volume, source: Source, chapter: 
       and section.prints(source, chapter)
   }
 
-  claim if volume.section_with(source, chapter) is some(section) {
-    every lacuna in volume.missing {
-      every page in section.pages.first..=section.pages.last {
-        not (lacuna.pages.first <= page <= lacuna.pages.last
-          and could_have_had(lacuna, section, chapter))
-      }
+  claim every section in volume.sections {
+    if volume.holds(source, chapter) and section.prints(source, chapter) {
+      (every lacuna in volume.missing {
+        every page in section.pages.first..=section.pages.last {
+          not (lacuna.pages.first <= page <= lacuna.pages.last
+            and could_have_had(lacuna, section, chapter))
+        }
+      })
+        and (any page in section.pages.first..=section.pages.last {
+          every lacuna in volume.missing { not lacuna.pages.has(page) }
+        })
     }
   }
 }

@@ -88,3 +88,25 @@ test "in a real book, no chapter with a missing page is held" (
     if chapter < before or chapter > after { expect book.holds(genesis_text, chapter) }
   }
 }
+
+// Here a chapter begins in the middle of its page, so the sections on either side both list it.
+test "however a real book is divided into sections, no chapter with a missing page is held" (
+  turns: [Bool; 30],
+  divisions: [Page; 3],
+  from: Page,
+  to: Page,
+) {
+  torn = span(min(from, to), max(from, to))
+  chapter_after = List.filled_by(31, page => 1 + turns[..page].count(turn => turn))
+  ends = lists.without_repeats((divisions[..] + [30]).sorted())
+  sections = List.filled_by(ends.size, i => {
+    pages = span(if i == 0 { 1 } else { ends[i - 1] + 1 }, ends[i])
+    Section { ..section(span(chapter_after[pages.first - 1], chapter_after[pages.last])), pages }
+  })
+
+  (before, after) = (chapter_after[torn.first - 1], chapter_after[torn.last])
+  book = volume(1, sections, missing: [lacuna(torn, before: before, after: after)])
+  for chapter in 1..=chapter_after[30] {
+    expect book.holds(genesis_text, chapter) == (chapter < before or chapter > after)
+  }
+}

@@ -233,8 +233,14 @@ test "in any library, the lines before a withdrawal or an edit are just what the
   before = catalog_of(fixtures.sketched_volumes([first, other]))
   id = before.volumes.keys()[0]
 
-  // The edit removes the second section.
-  kept = Sketch { ..first, sections: [first.sections[0]; 2], is_withdrawn: not is_edit }
+  // The edit removes the second section, with any tear that's only there.
+  kept = Sketch {
+    ..first,
+    sections: [first.sections[0]; 2],
+    torn_chapter: if first.tear == :in_second { none } else { first.torn_chapter },
+    is_withdrawn: not is_edit,
+  }
+
   whole = lines_for(is_hebrew, (source, at) => {
     first.has(source, at) and not kept.has(source, at) and not other.has(source, at)
   })
@@ -244,16 +250,19 @@ test "in any library, the lines before a withdrawal or an edit are just what the
     is_damaged and not kept.has_part(source, at) and not other.has(source, at)
   })
 
+  mended = lines_for(is_hebrew, (source, at) => kept.has(source, at) and not first.has(source, at))
   tab = open_with(before, "/volumes/{Int(id)}{if is_edit { "/edit" } else { "" }}")
   if is_hebrew { tab.click("Cite in Hebrew") }
   tab.click(if is_edit { "Remove section 2" } else { "Withdraw…" })
-  expect tab.texts(css("form .passages li")) == whole + damaged
+  expect tab.texts(css("form .passages li")) == whole + damaged + mended
   expect tab.texts(css("form .damaged li")) == damaged
+  expect tab.texts(css("form .mended li")) == mended
 
   button = if is_edit { "Save" } else { "Withdraw" }
   needs_tick = not (whole + damaged).is_empty()
-  expect tab.is_disabled(button) == needs_tick
+  expect tab.is_disabled(button) == (needs_tick or not mended.is_empty())
   if needs_tick { tab.click(tick) }
+  if not mended.is_empty() { tab.click("Count these as held again") }
   tab.click(button)
 
   var expected = before.volumes
