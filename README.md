@@ -59,21 +59,22 @@ in site/src/drafts. They share these limits.
   was typed. Nor does one say that the page won't crash or hang.
 - Restoring a backup and starting over replace the whole catalog, and no rule about changes applies
   to them.
-- **Each section of a volume is believed to have the whole of every chapter that it lists.** So if a
-  chapter runs from one section or volume into the next, each half passes for a whole copy. It then
-  counts as held while either half is there and undamaged, and no warning protects the other half.
-  REVIEWS.md has the cases.
+- **A volume is believed to have been printed with the whole of every chapter that it lists.** So if
+  a chapter runs from one volume into the next, each half passes for a whole copy. It then counts as
+  held while either half is there and undamaged, and no warning protects the other half. Nor does an
+  edit warn of a chapter when it removes one of two undamaged sections that list it.
 
 What counts as held:
 
 - **A commentary is never held because its base text is.** A volume holds a chapter of a work only
-  if one of its sections names that work and has that chapter. An undamaged section does count,
-  whether the work is its main text or in its margins. A withdrawn volume holds nothing, and stays
-  withdrawn until it's put back. The volume form gives just the works and ranges that were entered.
-- **Missing pages never count as held.** This is proved of each section, and not of the volume as a
-  whole: a section doesn't count for any chapter that its missing pages could have had. They always
-  cost it at least one chapter, and a section with no pages left holds nothing. The proof relies on
-  the librarian for two things: that a section's page range includes its missing pages, and that she
+  if one of its sections names that work and has that chapter. It does count if all such sections
+  are undamaged, whether the work is their main text or in their margins. A withdrawn volume holds
+  nothing, and stays withdrawn until it's put back. The volume form gives just the works and ranges
+  that were entered.
+- **Missing pages never count as held.** A volume doesn't hold a chapter of a work that its missing
+  pages could have had in any section, even if another section lists it too. They always cost a
+  section at least one chapter, and all of them if it has no page left. The proof relies on the
+  librarian for two things: that a section's page range includes its missing pages, and that she
   reads the chapters on either side of them correctly.
 - **An answer is complete and true.** It accounts for each chapter of the passage once, in order.
   Each volume that's offered holds its whole range, and no volume holds any chapter of a gap. The
@@ -225,6 +226,9 @@ about the spares took 9 seconds, and confirming it 15.
 - Missing pages take everything that's printed on them, margins included. If the chapters on either
   side aren't given, the whole section stops counting. In a volume whose parts each start again at
   page 1, a missing page counts against every part that has a page of that number.
+- The records can't say whether two sections split a chapter or repeat it, so the worst is assumed.
+  A chapter of a work that missing pages cost any section isn't held in that volume. Other works
+  there are unaffected.
 - A volume on the shelf is a *damaged only copy* of a chapter if no volume holds that chapter, and
   one of its sections names the work, has the chapter, and has a page that isn't recorded as
   missing. Two damaged copies are both only copies. **The records can't say how much of such a

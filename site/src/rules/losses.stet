@@ -93,6 +93,10 @@ pub fn broken_parts(
 
   touched = parts.filter(part => loses_any(part, source, lost))
   carriers = volumes.filter(volume => volume.carries(source))
+  prove every part: Part {
+    is_all_held(part, source, carriers) == is_all_held(part, source, volumes)
+  }
+
   named_parts.in_order(touched.filter(part => is_held(part, source, carriers)))
 }
 

@@ -194,13 +194,19 @@ pub fn Volume.extent(self, source: Source) -> Span? {
   extent
 }
 
-// The section in which a reader can find the whole of a chapter.
+// The section in which a reader begins a chapter, if the volume has the whole of it.
 pub fn Volume.section_with(self, source: Source, chapter: Int) -> read Section? {
-  if @is_withdrawn { return none }
-  @sections.first_where(section => {
+  if @is_withdrawn or @is_torn_in(source, chapter) { return none }
+  @sections.first_where(section => section.prints(source, chapter))
+}
+
+// Two sections that list a chapter may each have only some of it, so neither makes up for the
+// other.
+fn Volume.is_torn_in(self, source: Source, chapter: Int) -> Bool {
+  not @missing.is_empty() and @sections.any(section => {
     section.prints(source, chapter)
-      and not @missing.any(lacuna => lacuna.damages(section, chapter))
-      and @has_any_page(section.pages)
+      and (@missing.any(lacuna => lacuna.damages(section, chapter))
+        or not @has_any_page(section.pages))
   })
 }
 
@@ -220,11 +226,15 @@ pub fn Volume.holds(self, source: Source, chapter: Int) -> Bool {
     }
   }
 
-  // An undamaged section does count, whether the work is its main text or is in its margins.
-  claim every section in @sections {
-    spec is_whole = every lacuna in @missing { not lacuna.pages.overlaps(section.pages) }
-    if is_whole and section.prints(source, chapter) and not @is_withdrawn { result }
+  // A chapter does count if the sections that list it for this work are undamaged, whether the work
+  // is their main text or is in their margins.
+  spec is_whole = every section in @sections {
+    every lacuna in @missing {
+      not (section.prints(source, chapter) and lacuna.pages.overlaps(section.pages))
+    }
   }
+
+  claim if is_whole and @prints(source, chapter) and not @is_withdrawn { result }
 
   @section_with(source, chapter) is not none
 }
