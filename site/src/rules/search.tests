@@ -679,3 +679,31 @@ test "a word that's both a numeral and a title offers both passages, if each is 
   // The Mishnah Berurah has no siman 700.
   expect opened("אורח חיים מב, תש") == "Orach Chayim 42"
 }
+
+test "a citation opens with the stop that ended its footnote" {
+  (typed, expected) = each(
+    (`שבת לא ע"א-ע"ב.`, "Shabbat 31"),
+    (`שבת לא ע"א-ע"ב:`, "Shabbat 31"),
+    ("שבת דף לא, א.", "Shabbat 31"),
+    (`ברכות ב ע"א-ע"ב.`, "Berakhot 2"),
+    ("Genesis 12:3.", "Genesis 12"),
+    ("בראשית יב, ג.", "Genesis 12"),
+    (`שבת ע"ב.`, "Shabbat 72"),
+    ("ברכות ב, א.", "nothing"),
+  )
+
+  expect opened(typed) == expected
+  expect offered("ברכות ב, א.")[..2] == ["Berakhot 2", "Berakhot 13–17 (Hayah Korei)"]
+}
+
+test "a range ends at daf 71 or 72 only if that can't be a side" {
+  (typed, expected) = each(
+    (`שבת לא ע"ב-ע"א`, "nothing"),
+    (`שבת לא ע"א-ע"א`, "Shabbat 31"),
+    (`שבת ע-ע"ב`, "Shabbat 70–72"),
+    (`שבת לא ע"א-ע"ב ע"א`, "Shabbat 31–72"),
+    (`שבת לא ע"ב-דף ע"א`, "Shabbat 31–71"),
+  )
+
+  expect opened(typed) == expected
+}
