@@ -707,3 +707,61 @@ test "a range ends at daf 71 or 72 only if that can't be a side" {
 
   expect opened(typed) == expected
 }
+
+const some_endings: List<Text> = [
+  "",
+  "12:3",
+  "12:3-9",
+  "ב, א",
+  "דף ב, א",
+  "2, ב",
+  `ב ע"א-ע"ב`,
+  `ב, ע"ב`,
+  "2a",
+  "2a:5",
+  "ב.-ה",
+  "12-",
+  "chapter",
+  "commentary",
+  "Noach",
+  "נח-וירא",
+  "הרואה נה, א",
+  "200",
+]
+
+// A stop may be pasted along with a space, a direction mark or a closing quotation mark.
+test "a stop or a colon at the end of any request changes nothing" (_: Int) {
+  finder = Finder(library)
+  typed = "{drawn_title()} {sim.one_of(some_endings + some_ranges)}"
+  for stop in [".", ":", " . ", ".:", ".\u{200f}", `."`] {
+    stopped = "{typed}{stop}"
+    expect (stopped, finder.opens(stopped)) == (stopped, finder.opens(typed))
+    expect finder.offers(stopped) == finder.offers(typed)
+    expect finder.complaint(stopped) == finder.complaint(typed)
+  }
+}
+
+// Each way to write a daf's first side, with its second.
+const sides: List<(Text, Text)> = [
+  (` ע"א`, ` ע"ב`),
+  (`, ע"א`, `, ע"ב`),
+  (" עמוד א", " עמוד ב"),
+  (", א", ", ב"),
+  ("a", "b"),
+]
+
+test "from any side of a daf, a range to just a side is that daf, unless it runs backward" (
+  _: Int,
+) {
+  (daf, script) = (sim.one_of([2, 31, 70, 71, 72, 73, 157]), sim.one_of(numerals.Script.all))
+  (title, dash) = (sim.one_of(["Shabbat", "Rashi on Shabbat"]), sim.one_of(["-", " – ", " to "]))
+  start = "{title} דף {numerals.write(daf, script)}"
+  for (first, second) in sides {
+    for range in [first + dash + `ע"א`, first + dash + `ע"ב`, second + dash + `ע"ב`] {
+      expect (range, opened("{start}{range}")) == (range, "{title} {daf}")
+    }
+
+    backward = "{start}{second}{dash}ע\"א"
+    expect offered(backward).is_empty() and complaint(library, backward) is not none
+  }
+}
