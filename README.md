@@ -172,6 +172,8 @@ These are only tested.
   request that says "commentary" or "on" with the book's own text. Those are tried on generated
   requests in both languages. The rest of understanding a request, and of reading the forms, is
   tested too, as is which spellings count as numerals.
+- That a final stop changes nothing, and that a side isn't taken for daf 71 or 72, on generated
+  requests.
 - That a set with no gaps is called complete. REVIEWS.md has a case where it isn't.
 - That an answer has the fewest changes of volume, and that damage costs no more chapters than it
   has to. Both are compared with plain models on generated inputs.
@@ -217,12 +219,15 @@ about the spares took 9 seconds, and confirming it 15.
   are called dapim (דף) or have a side match no other book. If that leaves nothing, the page says
   how the book is numbered. Outside a tractate, chapter and siman stand for each other. Only those
   words and their plurals count, so `Berakhot 9` is daf 9, and so is `Berakhot 9a:5`. A dot or a
-  colon after a number says nothing. A word in the work's own title doesn't count, though just
+  colon after a number isn't a side. A word in the work's own title doesn't count, though just
   before the number it's taken for the title's only if the whole title is given.
-- After a number, a, b, ע״א, ע״ב, עמוד א and עמוד ב are sides, and `לא ע״א-ע״ב` is both sides of one
-  daf. In a tractate, א or ב after a comma or a colon may be a side or a mishnah. If the request
-  calls its numbers dapim or chapters, as `שבת דף לא, א` does, that settles it, and it opens at
-  once. Otherwise it never does, and the daf is offered and then the chapter.
+- A full stop or a colon at the end of a request never changes what it opens, offers or refuses.
+- After a number, a, b, ע״א, ע״ב, עמוד א and עמוד ב are sides. After a daf with its side, a range
+  that ends in just ע״א or ע״ב ends on that side of the same daf, and is refused if it runs backward.
+  So `לא ע״א-ע״ב` is daf 31, and `לא ע״א-דף ע״ב` runs on to daf 72.
+- In a tractate, א or ב after a comma or a colon may be a side or a mishnah. If the request calls
+  its numbers dapim or chapters, as `שבת דף לא, א` does, that settles it, and it opens at once.
+  Otherwise it never does, and the daf is offered and then the chapter.
 - Missing pages take everything that's printed on them, margins included. If the chapters on either
   side aren't given, the whole section stops counting. In a volume whose parts each start again at
   page 1, a missing page counts against every part that has a page of that number.

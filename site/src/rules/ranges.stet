@@ -168,9 +168,15 @@ fn read_range(text: Str, sides: [Text]) -> Written? {
   (start, end) = dashed.cut('-')
   first = try read_place(without_units(start), sides)
 
-  // `לא ע"א-ע"ב` is both sides of one daf, and doesn't run on to daf 72.
-  is_both_sides = first.side?.ends_with("א") == true and end?.trim() is some("ב" | "עב" | "עמוד ב")
-  last = if is_both_sides {
+  // After a side, ע"א and ע"ב are sides of the same daf, and never dapim 71 and 72.
+  is_one_daf = match (first.side else "", end?.trim() else "") {
+    ("b" | "ב" | "עב" | "עמוד ב", "עא") => return none
+    ("א" | "עא" | "עמוד א", "ב" | "עמוד ב") => true
+    (_, "עא" | "עב") => first.side is not none
+    else => false
+  }
+
+  last = if is_one_daf {
     copy first
   } else {
     try read_place(without_units(end else start), sides)

@@ -131,7 +131,8 @@ fn why_refused(refused: [Match]) -> Text? {
   first.reading.reason()
 }
 
-fn matches(index: Index, parts: Map<WorkId, Glossary>, typed: Str) -> List<Match> {
+fn matches(index: Index, parts: Map<WorkId, Glossary>, request: Str) -> List<Match> {
+  typed = wording.without_final_stops(request)
   commentary_words = commentary_words_in(typed)
   titles = Map.of(index.works.values(), work => (work.id, titles_of(work, commentary_words)))
   query = Query {

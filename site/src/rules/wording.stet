@@ -18,6 +18,16 @@ pub fn all_words_of(text: Str) -> Words {
   unicode.words(plain).map(word => Text(word))
 }
 
+// A citation may be pasted with the stop or the colon that ended its sentence.
+pub fn without_final_stops(text: Str) -> Str {
+  var rest = text
+  loop {
+    at = rest.bytes.find_last_where(byte => byte is '.' | ':') else return rest
+    if not all_words_of(rest[at + 1..]).is_empty() { return rest }
+    rest = rest[..at]
+  }
+}
+
 pub fn as_title(words: [Text]) -> Words {
   spaced = words.join(" ").replace("-", " ").replace(".", " ")
   unicode.words(spaced).map(word => Text(word))
