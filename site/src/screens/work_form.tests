@@ -272,3 +272,33 @@ test "a refusal is brought into sight, past all of a book's parts" {
   reason = tab.bounding_box(role(:alert))
   expect reason.y > 0.0 and reason.y + reason.height < 640.0
 }
+
+test "an other title keeps its comma, with or without Enter" {
+  set_time_limit(120s)
+  title = "Shulchan Arukh, Yoreh Deah"
+  tab = open_tab("/works/new")
+  tab.type("English title", "Yoreh Deah")
+  tab.type("Divided into", "Simanim")
+  tab.type("Numbered", "403")
+  tab.type("Other titles", title)
+  if each(true, false) { tab.press("enter") }
+  tab.click("Save")
+  expect saved_catalog(tab).works.values().last()?.other_titles == [title]
+
+  look_up(tab, "{title} 89")
+  expect tab.texts(css("h1")) == ["Yoreh Deah 89"]
+  look_up(tab, "Shulchan Arukh 242")
+  expect legs(tab).is_empty()
+  expect guesses(tab).has("Orach Chayim 242") and guesses(tab).has("Yoreh Deah 242")
+}
+
+test "a part's other spelling keeps its comma" {
+  tab = begin_editing("Psalms")
+  add_part(tab, 1, [
+    ("English name", "Book One"),
+    ("Chapters", "1-41"),
+    ("Other spellings", "Sefer Rishon, David"),
+  ])
+  tab.click("Save")
+  expect saved_catalog(tab).works[WorkId(6)].parts[0].other_names == ["Sefer Rishon, David"]
+}
