@@ -1,6 +1,5 @@
 // Pieces that several forms share.
 import router
-import widgets/combobox { Option }
 import widgets/dialog
 import ../rules/citations
 import ../rules/losses { Losses }
@@ -53,22 +52,6 @@ view WholeLosses(passages: [Passage]) {
       </li>
     }
   </ul>
-}
-
-pub view Spellings(label: Str, edit spellings: List<Text>) {
-  <div class="field">
-    <span aria-hidden="true">{label}</span>
-    <combobox.MultiSelect
-      aria-label={label}
-      allows_custom={true}
-      options={[]}
-      chosen={@spellings.map(spelling => Option { value: spelling, label: spelling })}
-      on.change={@spellings = value.map(option => option.value)}
-    />
-    <small class="muted">
-      "Spellings and abbreviations that a reader may type, in either language. Press Enter after each."
-    </small>
-  </div>
 }
 
 pub view Problem(reason: Str) {

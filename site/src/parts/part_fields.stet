@@ -2,7 +2,7 @@
 import icons { Icon }
 import ../drafts/part_draft { PartDraft }
 import ../rules/works { Unit }
-import ./forms { Spellings }
+import ./spellings { Spellings }
 
 pub view PartFields(edit rows: List<PartDraft>, unit: Unit) {
   <hgroup>

@@ -2,10 +2,11 @@
 import router
 import ../drafts/work_draft { WorkDraft }
 import ../layout { Layout }
-import ../parts/forms { LeavingGuard, Problem, Spellings }
+import ../parts/forms { LeavingGuard, Problem }
 import ../parts/names { WorkNames }
 import ../parts/no_record { NoRecord }
 import ../parts/part_fields { PartFields }
+import ../parts/spellings { Spellings }
 import ../parts/work_picker { WorkPicker }
 import ../rules/catalog { new_id }
 import ../rules/works { Unit, WorkId }
