@@ -252,6 +252,8 @@ about the spares took 9 seconds, and confirming it 15.
   Any other title may be shared, since one abbreviation can name two works. The form then names each
   such work, and waits for a tick that this is a different one, which has to be given again if the
   list changes. A title that the work already had asks nothing, and nor does restoring a backup.
+- An other title, or a part's other spelling, keeps its commas, typed or pasted. Enter, a semicolon, a
+  tab, a line break or leaving the field ends it.
 - A backup or a saved catalog that breaks a rule is refused whole, and isn't mended by guesswork.
   That includes one that was edited by hand to repeat a shelf mark or an id, and a backup with a
   misspelled field. The page gives the first fault that it finds: the rule, with the record's shelf
@@ -314,4 +316,6 @@ It uses Stet's look, data table, combobox, dialogs, toasts, tooltips, file butto
 leaves out extra/undo, since an Undo could take away an only copy without listing it, and
 extra/tree_view, since a commentary belongs under many books. It leaves out the range slider, since
 ranges are typed, often in Hebrew letters. The shelf list keeps its choice in the data table's
-`Selection`, but draws its own checkboxes, since any search or filter clears the table's.
+`Selection`, but draws its own checkboxes, since any search or filter clears the table's. Other
+titles and spellings have a field of their own, since the combobox's `MultiSelect` ends an entry at
+each comma.

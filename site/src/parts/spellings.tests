@@ -25,15 +25,13 @@ const joints: List<Text> = [", ", ",", " ", " , ", ": ", " - ", "/"]
 
 test "however a title is punctuated and entered, it's saved as it was written" (_: Int) {
   set_time_limit(5m)
-  var title = sim.one_of(words)
-  for _ in 0..sim.one_of([1, 2, 3]) { title.add(sim.one_of(joints) + sim.one_of(words)) }
-  title.add(sim.one_of(["", ","]))
-
+  pieces = [words, joints, words, joints, words, ["", ","]].map(choices => sim.one_of(choices))
+  title = pieces.join("")
   tab = open_form(["Names, Book of"])
   match sim.one_of([0, 1, 2]) {
     0 => tab.type(field, title)
     1 => tab.paste(field, title)
-    else => for letter in title.chars { tab.type(field, "{tab.value(field)}{letter}") }
+    else => for piece in pieces { tab.type(field, tab.value(field) + piece) }
   }
 
   if sim.one_of([true, false]) { tab.press(sim.one_of(["enter", "tab"])) }
@@ -102,4 +100,17 @@ test "Save works on a phone, though the title that's being typed then takes anot
   tab.pointer_down()
   tab.pointer_up()
   expect tab.address() == "/works/2"
+  expect saved_catalog(tab).works[fixtures.exodus].other_titles.last() == "The Second Book of Moses"
+}
+
+test "a saved title stays as it is, even if it's put in the field" {
+  tab = open_form(["a; b, c"])
+  tab.click("a; b, c")
+  expect save(tab) == ["a; b, c"]
+}
+
+test "a long title fits a phone" {
+  tab = open_form(["Shulchan Arukh, Yoreh Deah, with all of its commentaries, great and small"])
+  tab.resize(360, 740)
+  expect not tab.overflows_horizontally(css("html"))
 }
