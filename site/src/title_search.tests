@@ -1,6 +1,11 @@
 // Each place outside Find where a title is searched for or picked.
-import test_tabs { BrowserTab, css, in_row, open_tab, role, wait }
-import ./steps { open_volume, pick, search_shelf }
+import test_tabs { BrowserTab, css, in_row, open_tab }
+import ./rules/catalog { Catalog }
+import ./rules/fixtures { genesis, section, span }
+import ./rules/search { Finder }
+import ./rules/volumes { Volume }
+import ./rules/works { Work }
+import ./steps { open_volume, open_with, pick, search_shelf }
 
 with test_tabs
 
@@ -40,4 +45,51 @@ test "so are an other title, an edition's title, and one that was saved with the
   for words in ["מלבי\u{05f4}ם", "מלבים"] { expect works_found(tab, words) == [`מלבי"ם`] }
   expect works_found(tab, `או"ח`) == ["Orach Chayim"]
   expect volumes_found(tab, `ש"ס`) == ["T 1", "T 1b", "T 2", "T 3"]
+}
+
+const marks: List<Text> = ["", `"`, "\u{05f4}", "'", "''", "׳", "“", "”", "‘", "’"]
+
+// For each mark, a commentary that has it in an other title, in a volume of its own.
+fn with_each_mark() -> Catalog {
+  var library = fixtures.catalog_of([fixtures.volume(99, [section(span(1, 50))])])
+  for i, mark in marks {
+    work = Work {
+      ..fixtures.book("Work {i}", 1),
+      other_titles: ["חידושי הריטב{mark}א"],
+      kind: :commentary([genesis]),
+    }
+
+    id = library.save_work(work, different: library.works.keys())
+    volume = fixtures.volume(0, [section(span(1, 50), margins: [id])])
+    _ = library.save_volume(Volume { ..volume, shelf_mark: "V {i}", edition: fixtures.set })
+  }
+
+  library
+}
+
+test "however a title's mark was saved and is typed, each search finds the works that Find does" {
+  set_time_limit(5m)
+  (library, typed) = (with_each_mark(), "חידושי הריטב{marks[each(0..marks.size)]}א")
+  works = Finder(library).offers(typed).map(it => library.works[it.passage.source.work].english)
+  expect works.size == marks.size
+
+  tab = open_with(library, "/")
+  expect works_found(tab, typed) == works
+  expect volumes_found(tab, typed) == works.map(it => it.replace("Work", "V"))
+  open_volume(tab, "V 99")
+  tab.click("Edit")
+  tab.type("In the margins", typed)
+  expect tab.texts(css(".floating-panel [role=option]")) == works
+}
+
+test "a mark finds nothing that the rest of the search doesn't, and hides nothing either" {
+  set_time_limit(120s)
+  tab = open_tab("/")
+  expect works_found(tab, `רש"ם`).is_empty() and works_found(tab, `רש"י book`).is_empty()
+  expect works_found(tab, "ב\u{05f4}ן commentary") == ["Ramban"]
+  expect volumes_found(tab, `ש"ס 1b`) == ["T 1b"]
+
+  // A shelf mark is no title, and is searched as it's written.
+  marked = Volume { ..fixtures.volume(1, [section(span(1, 50))]), shelf_mark: `תנ"ך 1` }
+  expect volumes_found(open_with(fixtures.catalog_of([marked]), "/"), `תנ"ך`) == [`תנ"ך 1`]
 }
