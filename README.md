@@ -174,6 +174,8 @@ These are only tested.
   tested too, as is which spellings count as numerals.
 - That a final stop changes nothing, and that a side isn't taken for daf 71 or 72, on generated
   requests.
+- That the lists and the pickers find a title whatever its quotation marks, and that the form saves
+  an other title as it was typed.
 - That a set with no gaps is called complete. REVIEWS.md has a case where it isn't.
 - That an answer has the fewest changes of volume, and that damage costs no more chapters than it
   has to. Both are compared with plain models on generated inputs.
@@ -252,6 +254,8 @@ about the spares took 9 seconds, and confirming it 15.
   Any other title may be shared, since one abbreviation can name two works. The form then names each
   such work, and waits for a tick that this is a different one, which has to be given again if the
   list changes. A title that the work already had asks nothing, and nor does restoring a backup.
+- In the searches on Works and Volumes, and in the fields that pick works, a title's quotation marks
+  count as they do in Find: typed either way, or left out.
 - An other title, or a part's other spelling, keeps its commas, typed or pasted. Enter, a semicolon, a
   tab, a line break or leaving the field ends it.
 - A backup or a saved catalog that breaks a rule is refused whole, and isn't mended by guesswork.

@@ -86,7 +86,7 @@ test "a mark finds nothing that the rest of the search doesn't, and hides nothin
   set_time_limit(120s)
   tab = open_tab("/")
   expect works_found(tab, `רש"ם`).is_empty() and works_found(tab, `רש"י book`).is_empty()
-  expect works_found(tab, "ב\u{05f4}ן commentary") == ["Ramban"]
+  expect works_found(tab, "מב\u{05f4}ן commentary") == ["Ramban"]
   expect volumes_found(tab, `ש"ס 1b`) == ["T 1b"]
 
   // A shelf mark is no title, and is searched as it's written.

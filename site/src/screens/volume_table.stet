@@ -1,11 +1,12 @@
 // The shelf list.
 import fields
 import icons { Icon }
-import extra/data_table
+import extra/data_table { Query }
 import extra/data_table/selection
 import ../layout { Layout }
 import ../parts/names { ContentsName, PlaceInSet, ShelfMark }
 import ../rules/losses
+import ../rules/spelling
 import ../rules/volumes { Volume, VolumeId }
 import ../state
 import ./clearance { WithdrawSparesButton }
@@ -18,6 +19,9 @@ data Row {
   order: Text,
   // Every title of everything in the volume, for the search to find.
   titles: Text,
+  // The same without quotation marks, and the words of the search that are in them.
+  unmarked_titles: Text,
+  found: Text = "",
   status: Text,
   only_copies: Int,
 }
@@ -27,13 +31,15 @@ Row is fields.Fields
 fn row_for(volume: Volume) -> Row {
   edition = state.library.editions[volume.edition]
   works = volume.sources().flat_map(source => [source.work, source.book])
-  titles = works.flat_map(id => state.library.works[id].titles())
+  of_works = works.flat_map(id => state.library.works[id].titles())
+  titles = "{edition.title} {edition.hebrew_title} {of_works.join(" ")}"
   Row {
     id: Int(volume.id),
     shelf_mark: volume.shelf_mark,
     place: "{edition.title} {volume.numbers.first.zero_pad(4)}",
     order: order_of(volume),
-    titles: "{edition.title} {edition.hebrew_title} {titles.join(" ")}",
+    titles,
+    unmarked_titles: spelling.for_search(titles),
     status: if volume.is_withdrawn { "Withdrawn" } else { volume.condition.label },
     only_copies: losses.only_copies(volume, state.volumes).chapter_count(),
   }
@@ -46,16 +52,27 @@ fn order_of(volume: Volume) -> Text {
 }
 
 view VolumeTable() at "/volumes" in Layout {
-  live rows = state.volumes.map(volume => row_for(volume))
+  live listed = state.volumes.map(volume => row_for(volume))
+  var query = Query {}
+  live words = @query.search_words()
+  live rows =
+    @listed.map(row => Row { ..row, found: spelling.words_found(@words, row.unmarked_titles) })
   live columns = [
-    data_table.column("shelf_mark", "Shelf mark", also_shows: ["titles"]),
+    data_table.column("shelf_mark", "Shelf mark", also_shows: ["titles", "found"]),
     data_table.column("place", "Edition", searchable: false),
     data_table.column("order", "Contents", cell_class: "wrap", searchable: false),
     data_table.column("status", "Condition", filter: true),
     data_table.column("only_copies", "Chapters only here", searchable: false),
   ]
 
-  live table = data_table.table(@rows, row => "{row.id}", @columns, default_sort: "shelf_mark")
+  live table = data_table.table(
+    @rows,
+    row => "{row.id}",
+    @columns,
+    query: @query,
+    default_sort: "shelf_mark",
+    on.query: @query = value,
+  )
 
   // The table's own selection would be cleared by any search, even of the rows that it leaves.
   var choice = selection.empty<VolumeId>()

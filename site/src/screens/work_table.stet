@@ -1,9 +1,10 @@
 // The list of works.
 import fields
 import icons { Icon }
-import extra/data_table { DataTable }
+import extra/data_table { DataTable, Query }
 import ../layout { Layout }
 import ../rules/coverage
+import ../rules/spelling
 import ../rules/works { Passage, Work }
 import ../state
 
@@ -12,6 +13,9 @@ data Row {
   english: Text,
   hebrew: Text,
   other_titles: Text,
+  // Every title without its quotation marks, and the words of the search that are in them.
+  unmarked_titles: Text,
+  found: Text = "",
   kind: Text,
   held: Int,
   total: Int,
@@ -26,6 +30,7 @@ fn row_for(work: Work, everything: [Passage]) -> Row {
     english: work.title(:english),
     hebrew: work.hebrew,
     other_titles: work.other_titles.join(" · "),
+    unmarked_titles: spelling.for_search(work.titles().join(" ")),
     kind: if work.is_book() { "Book" } else { "Commentary" },
     held: passages.sum(it => coverage.chapters_held(coverage.of_library(it, state.volumes))),
     total: passages.sum(it => it.chapters.count()),
@@ -34,16 +39,19 @@ fn row_for(work: Work, everything: [Passage]) -> Row {
 
 view WorkTable() at "/works" in Layout {
   live everything = state.library.whole_passages()
-  live rows = state.library.works.values().map(work => row_for(work, @everything))
+  live listed = state.library.works.values().map(work => row_for(work, @everything))
+  var query = Query {}
+  live words = @query.search_words()
+  live rows = @listed.map(row => Row { ..row, found: spelling.words_found(@words, row.unmarked_titles) })
   live columns = [
-    data_table.column("english", "Title"),
+    data_table.column("english", "Title", also_shows: ["found"]),
     data_table.column("hebrew", "Hebrew title"),
     data_table.column("other_titles", "Also known as", sortable: false, cell_class: "wrap"),
     data_table.column("kind", "Kind", filter: true),
     data_table.column("held", "Chapters held", searchable: false),
   ]
 
-  live table = data_table.table(@rows, row => "{row.id}", @columns)
+  live table = data_table.table(@rows, row => "{row.id}", @columns, query: @query, on.query: @query = value)
 
   <title>"Works · Otzar"</title>
   <header>
