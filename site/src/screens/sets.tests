@@ -56,3 +56,26 @@ test "a set isn't complete while pages are missing from a part that its edition 
   expect tab.texts(in_row("Vilna Talmud", css(".status"))) == ["Has every volume, but lacks pages"]
   expect tab.texts(in_row("Vilna Talmud", css("li"))) == ["Shabbat 2–157 (Shabbat, Rashi, Tosafot)"]
 }
+
+test "a set whose edition lists no contents is complete until it lacks a passage" {
+  set_time_limit(120s)
+  tab = open_tab("/sets")
+  for step in ["Edit Vilna Talmud", "Remove section 3", "Remove section 2", "Remove section 1"] {
+    tab.click(step)
+  }
+
+  tab.click("Save")
+  record_missing(tab, "T 1", "3-4")
+  tab.click("Sets")
+  expect tab.texts(in_row("Vilna Talmud", css(".status"))) == ["Complete"]
+  expect tab.is_visible("7 editions, 3 with gaps.")
+  tab.click("Only those with gaps")
+  expect tab.texts(css("h2")) == ["Mikraot Gedolot", "Ramban on the Torah", "Mishnah Berurah"]
+
+  record_missing(tab, "T 1b", "3-4")
+  tab.click("Sets")
+  expect tab.texts(in_row("Vilna Talmud", css(".status"))) == ["Has every volume, but lacks pages"]
+  expect tab.texts(in_row("Vilna Talmud", css("li")))
+    == ["Berakhot 2–64 (Berakhot, Rashi, Tosafot)"]
+  expect tab.is_visible("7 editions, 4 with gaps.")
+}
