@@ -1,5 +1,6 @@
 // Editions, and the gaps in the library's set of each.
 import json { Json }
+import ./citations
 import ./lists
 import ./numerals { Number }
 import ./spans { Span }
@@ -141,6 +142,13 @@ pub fn Edition.has_gaps(self, volumes: [Volume]) -> Bool {
 
   // If nobody has said what the set should have, any missing page may be a gap.
   (@contents.is_empty() and is_damaged) or not @absent_passages(volumes).is_empty()
+}
+
+// A set has gaps just when there's a volume or a line of passages for its card to name.
+pub proof fn gaps_are_named(edition: Edition, volumes: [Volume]) {
+  claim edition.has_gaps(volumes)
+    == (edition.absent_numbers(volumes).size > 0
+      or citations.bundled(edition.absent_passages(volumes)).size > 0)
 }
 
 // A place on a set's shelf. With no volume, it's a gap.

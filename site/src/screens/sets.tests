@@ -1,5 +1,6 @@
 import test_tabs { css, in_row, open_tab }
-import ../steps { record_missing, withdraw_spare }
+import ../rules/fixtures { Sketch, genesis_text, rashi_on_genesis }
+import ../steps { open_with, record_missing, withdraw_spare }
 
 with test_tabs
 
@@ -78,4 +79,28 @@ test "a set whose edition lists no contents is complete until it lacks a passage
   expect tab.texts(in_row("Vilna Talmud", css("li")))
     == ["Berakhot 2–64 (Berakhot, Rashi, Tosafot)"]
   expect tab.is_visible("7 editions, 4 with gaps.")
+}
+
+test "in any library, a set is said to have gaps just when it lacks something, which is named" (
+  sketches: [Sketch; 2],
+) {
+  set_time_limit(5m)
+  var library = fixtures.catalog_of(fixtures.sketched_volumes(sketches))
+  _ = library.save_edition(Edition { ..library.editions[fixtures.set], volume_count: 1 })
+  lacks_a_volume = sketches.all(it => it.is_withdrawn)
+  lacks_a_passage = [genesis_text, rashi_on_genesis].any(source => {
+    sketches.any(torn => {
+      at = torn.torn_chapter else return false
+      torn.has_part(source, at) and not sketches.any(it => it.has(source, at))
+    })
+  })
+
+  tab = open_with(library, "/sets")
+  has_gaps = lacks_a_volume or lacks_a_passage
+  expect tab.is_visible("Complete") == not has_gaps
+  expect tab.is_visible("Lacks vol. 1") == lacks_a_volume
+  expect (tab.count(css("article li")) > 0) == lacks_a_passage
+  expect tab.is_visible("1 edition, {if has_gaps { 1 } else { 0 }} with gaps.")
+  tab.click("Only those with gaps")
+  expect tab.is_visible("Every set is complete.") == not has_gaps
 }
