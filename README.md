@@ -81,8 +81,8 @@ What counts as held:
   count behind "all of this" is full just when there's no gap. The bars have each chapter once, and
   mark it as an only copy or as one of several just when it is.
 - **A set's gaps are exact,** both its absent volumes and its absent passages. A set should have what
-  its edition lists, and whatever its volumes on the shelf were printed with. One that's called
-  complete lacks none of that.
+  its edition lists, and whatever its volumes on the shelf were printed with. It counts as having
+  gaps just when there's such a volume or passage to name, and is otherwise complete.
 - **Chapters sort by value.** The ranges of an answer, a bar or a list rise by value, and so do a
   book's sections in a volume, and the volumes of a set. A numeral that's accepted is worth what its
   digits say, or what its Hebrew letters add up to. Any number or range that the page writes, in
@@ -176,7 +176,7 @@ These are only tested.
   requests.
 - That the lists and the pickers find a title whatever its quotation marks, and that the form saves
   an other title as it was typed.
-- That a set with no gaps is called complete. REVIEWS.md has a case where it isn't.
+- That a set's card, the count of sets with gaps and their filter agree, in generated libraries.
 - That an answer has the fewest changes of volume, and that damage costs no more chapters than it
   has to. Both are compared with plain models on generated inputs.
 - The order of the shelf list, which volumes are under "Handle with care", whether a bar calls a

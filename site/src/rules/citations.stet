@@ -55,8 +55,10 @@ pub fn bundled(passages: [Passage]) -> List<Bundle> {
   }
 
   claim every bundle in result { are_rising(bundle.runs) }
+  claim result.is_empty() == passages.is_empty()
 
   groups = grouped(passages)
+  prove every it in passages { it.has(it.source, it.chapters.first) }
   var bundles = List<Bundle>()
   for done, group in groups {
     invariant every bundle in bundles {

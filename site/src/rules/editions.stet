@@ -137,11 +137,7 @@ pub fn Edition.has_gaps(self, volumes: [Volume]) -> Bool {
     }
   }
 
-  is_damaged = @shelved(volumes).any(volume => not volume.missing.is_empty())
-  if not @absent_numbers(volumes).is_empty() { return true }
-
-  // If nobody has said what the set should have, any missing page may be a gap.
-  (@contents.is_empty() and is_damaged) or not @absent_passages(volumes).is_empty()
+  not @absent_numbers(volumes).is_empty() or not @absent_passages(volumes).is_empty()
 }
 
 // A set has gaps just when there's a volume or a line of passages for its card to name.

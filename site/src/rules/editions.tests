@@ -40,7 +40,7 @@ test "a set that has every volume may still lack pages" {
   expect edition.absent_passages([torn]).map(it => it.chapters) == [span(2, 2), span(2, 2)]
 }
 
-test "if a set's contents aren't known, any missing page is a gap" {
+test "if a set's contents aren't known, what its volumes have lost is still a gap" {
   unlisted = Edition { ..edition, contents: [] }
   whole = part(1, span(1, 5))
   expect not unlisted.has_gaps([whole])
