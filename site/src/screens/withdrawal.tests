@@ -304,3 +304,18 @@ test "an edit names just the parts that it would break, in the chosen script" {
   expect tab.texts(css(".broken-parts bdi")) == ["הלכות פסח", "הלכות פסח"]
   expect not tab.is_disabled("Save")
 }
+
+const none_left = "No page of its contents is left."
+
+test "a volume that has lost every page says so, and not that it's all in other volumes" {
+  tab = open_tab("/")
+  record_missing(tab, "T 3", "1-208")
+  expect tab.texts(css(".only-copies p")) == [none_left]
+  tab.click("Withdraw…")
+  expect tab.texts(css("dialog p")) == ["Nothing would be lost. {none_left}"]
+  expect not tab.is_visible(tick) and not tab.is_disabled("Withdraw")
+
+  open_volume(tab, "D 1")
+  tab.click("Withdraw…")
+  expect tab.is_visible("Nothing would be lost. All that it holds is in other volumes.")
+}
