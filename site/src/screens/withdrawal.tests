@@ -1,7 +1,7 @@
 import json
 import test_tabs { css, open_tab }
 import ../rules/fixtures {
-  Sketch, catalog_of, genesis_text, rashi_on_genesis, section, span, volume,
+  Sketch, catalog_of, genesis_text, lacuna, rashi_on_genesis, section, span, volume,
 }
 import ../rules/works { Source }
 import ../steps {
@@ -318,4 +318,28 @@ test "a volume that has lost every page says so, and not that it's all in other 
   open_volume(tab, "D 1")
   tab.click("Withdraw…")
   expect tab.is_visible("Nothing would be lost. All that it holds is in other volumes.")
+}
+
+// Each of the six places is five pages, and each section has two. The last two are in neither.
+test "a volume is said to be in other volumes only if some of it is left, and they have it" (
+  is_missing: [Bool; 6],
+  has_twin: Bool,
+) {
+  set_time_limit(5m)
+  sections: List<volumes.Section> = [section(span(1, 1)), section(span(2, 2))]
+  runs = List.filled_by(6, i => i).filter(i => is_missing[i]).map(i => span(i * 5 + 1, i * 5 + 5))
+  torn = volume(1, sections, missing: runs.map(pages => lacuna(pages)))
+  library = catalog_of([torn, Volume { ..volume(2, sections), is_withdrawn: not has_twin }])
+  is_empty = is_missing[..4].all(it => it)
+
+  tab = open_with(library, "/volumes/{Int(library.volumes.keys()[0])}")
+  tab.click("Withdraw…")
+  for place in [".only-copies", "dialog"] {
+    said = tab.texts(css(place)).join("")
+    expect said.contains(none_left) == is_empty
+    expect (said.contains("in another volume") or said.contains("in other volumes"))
+      == (has_twin and not is_empty)
+  }
+
+  expect tab.is_disabled("Withdraw") == not (is_empty or has_twin)
 }
