@@ -161,6 +161,7 @@ These are only tested.
 - **The last step to the lines that the librarian ticks:** that the page draws each line, waits for
   the tick, and passes on the lists that were ticked. For what's lost by withdrawals and edits in
   generated libraries, the text on the page and what's then saved are compared with a plain model.
+  So is what's said of a volume that would lose nothing.
 - **Choosing volumes, and the question about the spares:** which count as chosen, and that the page
   draws both lists and passes on the one that it drew, also on a phone and beside another tab. The
   lists and their counts are compared with a plain model in generated libraries. A script chooses
@@ -244,6 +245,8 @@ about the spares took 9 seconds, and confirming it 15.
 - The only copy can be withdrawn or edited away, once the librarian has ticked what will be lost.
   One tick covers the whole passages and the damaged ones, and has to be given again if either list
   changes.
+- If a volume on the shelf has no page left of any section, its page and its withdrawal say so, and
+  it needs no tick.
 - Where two volumes go equally far, the answer keeps to one that it already uses, and then spares a
   worn one.
 - A commentary follows the numbering of its books. File a commentary on a commentary under those

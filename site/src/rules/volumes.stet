@@ -247,6 +247,16 @@ pub fn Volume.may_have(self, source: Source, chapter: Int) -> Bool {
   @sections.any(section => section.prints(source, chapter) and @has_any_page(section.pages))
 }
 
+pub fn Volume.has_no_page_left(self) -> Bool {
+  claim result == (every section in @sections {
+    every page in section.pages.first..=section.pages.last {
+      any lacuna in @missing { lacuna.pages.has(page) }
+    }
+  })
+
+  not @sections.any(section => @has_any_page(section.pages))
+}
+
 // It may take several runs of missing pages to account for them all.
 fn Volume.has_any_page(self, pages: Span) -> Bool {
   claim result == (any page in pages.first..=pages.last {

@@ -86,7 +86,9 @@ view OnlyCopies(volume: Volume) {
 
   <section class="only-copies stack">
     <h2>"Only here"</h2>
-    if @only.is_empty() {
+    if volume.has_no_page_left() {
+      <p class="status warning">"No page of its contents is left."</p>
+    } else if @only.is_empty() {
       <p class="status success">"Everything that it holds is also in another volume."</p>
     } else if not @only.whole.is_empty() {
       <p class="muted">"The library has no other copy of these."</p>

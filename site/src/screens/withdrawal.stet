@@ -37,7 +37,9 @@ view Question(volume: Volume, on.close) {
   <dialog.AlertDialog aria-label="Withdraw this volume?" on.close={on.close()}>
     <form on.submit={withdraw()}>
       <h2>"Withdraw " <bdi>{volume.shelf_mark}</bdi> "?"</h2>
-      if @lost.is_empty() {
+      if volume.has_no_page_left() {
+        <p class="status warning">"Nothing would be lost. No page of its contents is left."</p>
+      } else if @lost.is_empty() {
         <p class="status success">
           "Nothing would be lost. All that it holds is in other volumes."
         </p>
