@@ -18,11 +18,47 @@ A host has to serve index.html for the page's other addresses, such as /volumes/
   milliseconds, one may be lost.
 - It's for under 10,000 volumes. The catalog is one value in that storage, which holds about 5 MB.
 - A deleted record's id isn't used again. With no id left, adding a record is refused.
-- The page ranges that the librarian enters are believed, and each edit is judged by itself.
-- Cancel, and Escape in the dialog for missing pages, drop what was typed without asking.
-- In a tractate, פ״ז is daf 87, and never chapter 7. Ask for that as `פרק ז`.
+
+What counts as held, and what's withdrawn:
+
+- **A chapter that's split between two volumes counts as whole in each.** With Radak on Genesis 1–6
+  in one and 6–11 in another, withdrawing the second lists only 7–11, though the rest of 6 goes too.
+  Chapter 6 also counts as held while either half is undamaged. Nor does an edit list such a chapter
+  when it removes one of two undamaged sections of a volume that share it.
+- **A slip in correcting missing pages can make them count as held, with no tick.** The page ranges
+  that the librarian enters are believed. If a run is corrected to pages that the volume doesn't
+  have, the dialog says only "None of the listed contents". Each edit is judged by itself, so the
+  same happens if a section is changed to another book, and then back with other pages.
 - Only a backup is checked for misspelled fields. In a saved catalog that's been edited by hand in
   the browser's storage, a misspelled optional field is skipped, even a volume's missing pages.
+- **The spares take no account of sets, or of wear in copies that weren't chosen.** "Nothing would be
+  lost" means only that a whole copy of each chapter remains, there and in a single withdrawal. A
+  complete set may lose a volume, and a good copy may go and leave only a worn one.
+- A tractate that has volumes can be changed from dapim to chapters with no question. Its numbers
+  stay, so `Shabbat chapter 7` is then answered with what was daf 7.
+
+Finding a passage:
+
+- **A request can open another passage than was meant,** and only the answer's heading shows it.
+  - In a tractate, פ״ז is daf 87, and never chapter 7. Ask for that as `פרק ז`.
+  - `אורח חיים סימן רמב, מ"ב` opens the base text of siman 242, since מ"ב is read as a verse.
+  - `בראשית פרקים יב, טו` opens just chapter 12.
+  - `רש"י בראשית - פרשת וירא` is read as a range of parashot, and opens chapters 1–22.
+  - If Psalms has parts called Book 1 and Book 2, `Psalms Book 1-2` opens Psalm 2.
+- **"Nothing in the catalog matches that" doesn't mean that the library lacks it.** Find doesn't read
+  `Shabbat 31a-b`, `Rashi on Genesis: Vayera`, a citation in parentheses, or words such as מסכת, סי׳,
+  סעיף, פסוק and עד.
+- A word that's in parentheses in a title or a part's name is matched only with them, so
+  `Mishnah Shabbat 7` doesn't even offer a book called Shabbat (Mishnah).
+
+The lists and the forms:
+
+- Shelf marks with Hebrew numerals sort by spelling, so `תנך טו` comes before `תנך י`.
+- Cancel, and Escape in the dialog for missing pages, drop what was typed without asking. So does
+  Back or a reload, if the only change is an other title or spelling that's still being typed.
+- On a long form for a volume, a refusal is drawn beside Save, and may be out of sight after Enter.
+- Typing in a drop-down list, such as "Main text", is left to the browser, which matches quotation
+  marks only as they're shown.
 
 ## Using it
 
@@ -41,9 +77,10 @@ A host has to serve index.html for the page's other addresses, such as /volumes/
 - **Backup** downloads and restores the catalog, which is otherwise kept only in this browser. The
   first visit shows a sample library with made-up holdings. Start an empty one here.
 
-A link, Back or a reload asks before it leaves a changed form, or the dialog for missing pages. Save
-is refused if another tab has changed that record since the form opened, or if a work's name has
-been typed in a list's field but not picked.
+A link, Back or a reload asks before it leaves a changed form, or the dialog for missing pages. An
+other title or spelling counts as a change only once it's been entered. Save is refused if another
+tab has changed that record since the form opened, or if a work's name has been typed in a list's
+field but not picked.
 
 While the page has a change that the browser hasn't stored, every screen says so and offers a backup
 that includes it, and the browser asks before a reload or closing. That ends with the next save that
@@ -59,10 +96,8 @@ in site/src/drafts. They share these limits.
   was typed. Nor does one say that the page won't crash or hang.
 - Restoring a backup and starting over replace the whole catalog, and no rule about changes applies
   to them.
-- **A volume is believed to have been printed with the whole of every chapter that it lists.** So if
-  a chapter runs from one volume into the next, each half passes for a whole copy. It then counts as
-  held while either half is there and undamaged, and no warning protects the other half. Nor does an
-  edit warn of a chapter when it removes one of two undamaged sections that list it.
+- They believe the records. A volume is taken to have been printed with the whole of each chapter
+  that it lists, and to lack just the pages that are recorded. Limits, above, says what that allows.
 
 What counts as held:
 
@@ -74,8 +109,8 @@ What counts as held:
 - **Missing pages never count as held.** A volume doesn't hold a chapter of a work that its missing
   pages could have had in any section, even if another section lists it too. They always cost a
   section at least one chapter, and all of them if it has no page left. The proof relies on the
-  librarian for two things: that a section's page range includes its missing pages, and that she
-  reads the chapters on either side of them correctly.
+  librarian for three things: that she enters the right pages, that a section's page range includes
+  its missing ones, and that she reads the chapters on either side of them correctly.
 - **An answer is complete and true.** It accounts for each chapter of the passage once, in order.
   Each volume that's offered holds its whole range, and no volume holds any chapter of a gap. The
   count behind "all of this" is full just when there's no gap. The bars have each chapter once, and
@@ -104,13 +139,13 @@ Changing a volume:
 - **Withdrawing the spares takes just those listed, all of them or none,** and changes nothing else.
   It succeeds just when each is still on the shelf as it was listed, and a whole copy would remain of
   every chapter that they may have a page of.
-- **The spares that are listed lose nothing between them.** Each chosen volume on the shelf is listed
-  as going or as staying, but not both, and no other is listed. None that stays could go with the
-  others. Which of several copies stays, the lists' order and the reasons' counts are only tested.
+- **The spares that are listed lose no chapter between them.** Each chosen volume on the shelf is
+  listed as going or as staying, but not both, and no other is listed. None that stays could go with
+  the others. Which of several copies stays, the lists' order and the reasons' counts are only tested.
 - **Recording missing pages changes just that run of pages,** and so does saying that they're back.
-  The library loses nothing outside the sections that the pages were in. The catalog takes any run
-  for any of its volumes, and takes one off just when the volume still has that very run. Nothing
-  else alters a volume's missing pages, short of deleting its record.
+  The library loses only chapters that are listed by the sections that the pages were in. The catalog
+  takes any run for any of its volumes, and takes one off just when the volume still has that very
+  run. Nothing else alters a volume's missing pages, short of deleting its record.
 - **An edit doesn't make a damaged chapter whole unawares,** as by moving a section's pages off the
   missing ones. The librarian has to agree to a list of just those chapters, even for a withdrawn
   volume. Each edit is judged by itself, so a section that's removed in one and entered with other
@@ -213,7 +248,8 @@ about the spares took 9 seconds, and confirming it 15.
   "The" and "of" may be left out. Where two works share a title, a range that only one of them has
   settles it.
 - Any other match, such as the beginnings of a title's words, is a guess, and opens only when it's
-  chosen. If whole titles have a range that isn't in the book, its limits come above the guesses.
+  chosen. A parenthesis counts as part of its word. If whole titles have a range that isn't in the
+  book, its limits come above the guesses.
 - A request with the word "commentary", "on", "al", פירוש or על gets only commentaries, unless the
   book's own title or the part's name has that word.
 - **A chapter is never taken for a daf.** In a tractate, numbers that are called chapters (perek,
@@ -227,7 +263,8 @@ about the spares took 9 seconds, and confirming it 15.
 - A full stop or a colon at the end of a request never changes what it opens, offers or refuses.
 - After a number, a, b, ע״א, ע״ב, עמוד א and עמוד ב are sides. After a daf with its side, a range
   that ends in just ע״א or ע״ב ends on that side of the same daf, and is refused if it runs backward.
-  So `לא ע״א-ע״ב` is daf 31, and `לא ע״א-דף ע״ב` runs on to daf 72.
+  So `לא ע״א-ע״ב` is daf 31, and `לא ע״א-דף ע״ב` runs on to daf 72. In English, both ends need the
+  number, as in `31a-31b`.
 - In a tractate, א or ב after a comma or a colon may be a side or a mishnah. If the request calls
   its numbers dapim or chapters, as `שבת דף לא, א` does, that settles it, and it opens at once.
   Otherwise it never does, and the daf is offered and then the chapter.
@@ -308,8 +345,8 @@ about the spares took 9 seconds, and confirming it 15.
 - **Volumes that are each spare may not be spare together.** T 1 and T 1b both show "None", but the
   library has no third Berakhot. The ticket has every spare go, but an only copy is never lost
   without a tick, so one of them stays. Its reason counts the chapters that will then be only there.
-  Those with missing pages are the first to go, then worn ones, and then later shelf marks. Each that
-  stays is needed, though keeping other copies might have let more go.
+  Of those chosen, the ones with missing pages are the first to go, then worn ones, and then later
+  shelf marks. Each that stays is needed, though keeping other copies might have let more go.
 - An open question follows another tab's changes. If this tab hadn't heard of one, and a volume that
   was listed as going has changed or is no longer spare, none goes, and the lists are drawn again.
 

@@ -1,5 +1,8 @@
 # Reviews
 
+Each says what was seen at its commit. Bugs 1 to 5 have since been mended. The other findings stand,
+and README.md gives them as limits.
+
 ## 2027-01-09, at 26af2cd
 
 ### What was tried
