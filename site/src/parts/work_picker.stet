@@ -7,7 +7,8 @@ import ../state
 // `typed` is what's in the field and hasn't been picked, which a form mustn't save without.
 pub view WorkPicker(label: Str, offered: [Work], edit chosen: List<WorkId>, edit typed: Text) {
   live wanted = spelling.for_search(@typed)
-  live matching = offered.filter(work => work.titles().any(it => spelling.for_search(it).contains(@wanted)))
+  live matching =
+    offered.filter(work => work.titles().any(it => spelling.for_search(it).contains(@wanted)))
   live picked = @chosen.filter_map(id => state.library.works.get(id).map(work => option_for(work)))
 
   // The field is empty whenever it appears.

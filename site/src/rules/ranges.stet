@@ -176,11 +176,7 @@ fn read_range(text: Str, sides: [Text]) -> Written? {
     else => false
   }
 
-  last = if is_one_daf {
-    copy first
-  } else {
-    try read_place(without_units(end else start), sides)
-  }
+  last = if is_one_daf { copy first } else { try read_place(without_units(end else start), sides) }
 
   names_its_end = (end else "").words().list().any(word => unit_named(word) is not none)
   var last_chapter = last.chapter

@@ -33,7 +33,8 @@ pub fn for_search(text: Str) -> Text {
 }
 
 // Those of a search's words that are in some titles, which have been through `for_search`. A data
-// table matches quotation marks only as they're typed, so its rows repeat these words for it to find.
+// table matches quotation marks only as they're typed, so its rows repeat these words for it to
+// find.
 pub fn words_found(words: [Text], titles: Str) -> Text {
   words.filter(word => titles.contains(for_search(word))).join(" ")
 }

@@ -42,7 +42,8 @@ view WorkTable() at "/works" in Layout {
   live listed = state.library.works.values().map(work => row_for(work, @everything))
   var query = Query {}
   live words = @query.search_words()
-  live rows = @listed.map(row => Row { ..row, found: spelling.words_found(@words, row.unmarked_titles) })
+  live rows =
+    @listed.map(row => Row { ..row, found: spelling.words_found(@words, row.unmarked_titles) })
   live columns = [
     data_table.column("english", "Title", also_shows: ["found"]),
     data_table.column("hebrew", "Hebrew title"),
@@ -51,7 +52,8 @@ view WorkTable() at "/works" in Layout {
     data_table.column("held", "Chapters held", searchable: false),
   ]
 
-  live table = data_table.table(@rows, row => "{row.id}", @columns, query: @query, on.query: @query = value)
+  live table =
+    data_table.table(@rows, row => "{row.id}", @columns, query: @query, on.query: @query = value)
 
   <title>"Works · Otzar"</title>
   <header>
