@@ -93,3 +93,18 @@ test "a mark finds nothing that the rest of the search doesn't, and hides nothin
   marked = Volume { ..fixtures.volume(1, [section(span(1, 50))]), shelf_mark: `תנ"ך 1` }
   expect volumes_found(open_with(fixtures.catalog_of([marked]), "/"), `תנ"ך`) == [`תנ"ך 1`]
 }
+
+test "a title is found whatever its vowels, its case or the order of its words" {
+  set_time_limit(120s)
+  tab = open_tab("/")
+  expect works_found(tab, "בְּרֵאשִׁית") == ["Genesis"]
+  expect works_found(tab, "NACHMANIDES") == ["Ramban"]
+  expect works_found(tab, "ezra ibn") == ["Ibn Ezra"]
+  expect volumes_found(tab, `רַמְבַּ"ן`) == ["A 1", "A 2", "A 3", "A 5", "C 1", "C 2"]
+  expect volumes_found(tab, "Gedolot Nachmanides") == ["A 1", "A 2", "A 3", "A 5"]
+
+  tab.visit("/works/new")
+  tab.click("It's a commentary or a translation")
+  tab.type("Books that it comments on", "בְּרֵאשִׁית")
+  expect tab.texts(css(".floating-panel [role=option]")) == ["Genesis"]
+}

@@ -132,3 +132,24 @@ test "a name that another book's part has is saved without a tick, and the reade
   ask(tab, "Rashi Exodus Noach", by_enter: true)
   expect tab.texts(css("h1")) == ["Rashi on Exodus 1–2 (Noach)"]
 }
+
+test "a request for any commentary on some of a part offers each, in the catalog's order" {
+  tab = open_tab("/")
+  look_up(tab, "commentary on Lech Lecha 14")
+  commentaries = ["Onkelos", "Rashi", "Ibn Ezra", "Ramban", "Sforno", "Radak"]
+  expect legs(tab).is_empty()
+  expect guesses(tab) == commentaries.map(it => "{it} on Genesis 14 (in Lech Lecha)")
+}
+
+test "a title that's also a numeral takes a part or a number, and a part keeps its limits" {
+  tab = open_tab("/")
+  look_up(tab, `מ"ב הלכות שבת ש`)
+  expect tab.texts(css("h1")) == ["Mishnah Berurah on Orach Chayim 300 (in Hilchot Shabbat)"]
+  expect legs(tab) == ["300: M 3"]
+
+  look_up(tab, `מ"ב מב`)
+  expect tab.texts(css("h1")) == ["Mishnah Berurah on Orach Chayim 42"] and legs(tab) == ["42: M 1"]
+
+  look_up(tab, "Ramban on Genesis Noach 51")
+  expect tab.texts(role(:alert)) == ["Noach has only chapters 6–11."]
+}

@@ -765,3 +765,18 @@ test "from any side of a daf, a range to just a side is that daf, unless it runs
     expect offered(backward).is_empty() and complaint(library, backward) is not none
   }
 }
+
+test "a range of sides stays on one daf or runs on to the next, and never runs backward" {
+  expect opened(each("שבת לא עמוד א-עמוד ב", `שבת לא ע"א-ב`)) == "Shabbat 31"
+  for typed in [`שבת לא ע"ב-לב ע"א`, "שבת דף לא עמוד ב - דף לב עמוד א", "Shabbat 31b-32a"] {
+    expect opened(typed) == "Shabbat 31–32"
+  }
+
+  for typed in ["שבת לא עמוד ב-עמוד א", "שבת לא, ב-א"] {
+    expect opened(typed) == "nothing" and offered(typed).is_empty()
+  }
+}
+
+test "a side in English isn't followed by a lone b, ב or עמוד ב" {
+  expect offered(each("Shabbat 31a-b", "Shabbat 31a-ב", "Shabbat 31a-עמוד ב")).is_empty()
+}

@@ -236,6 +236,20 @@ test "a refused backup says which mark is repeated, and so does the same text wh
   expect tab.has_text(role(:alert), "Two volumes on the shelf have the mark “A 3”.")
 }
 
+test "a withdrawn volume may repeat a mark, and of those that may not, the first is named" {
+  tab = open_tab("/")
+  withdraw_spare(tab, "T 1b")
+  for step in ["Backup", "Download a backup"] { tab.click(step) }
+  repeated = tab.downloads()[0].text().replace(`"T 1b"`, `"T 1"`)
+  choose_file(tab, repeated.bytes)
+  for step in ["Replace", "Volumes"] { tab.click(step) }
+  expect tab.texts(css("tbody .shelf-mark")).count(it => it == "T 1") == 2
+
+  tab.click("Backup")
+  choose_file(tab, repeated.replace(`"M 2"`, `"m 1"`).replace(`"M 6"`, `"m 5"`).bytes)
+  expect tab.has_text(role(:alert), "Two volumes on the shelf have the mark “m 1”.")
+}
+
 test "a backup brings back every part, and is refused whole if one is outside its book" {
   tab = open_tab("/backup")
   tab.click("Download a backup")

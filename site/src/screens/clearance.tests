@@ -208,3 +208,40 @@ test "on a phone, a long question opens at the volumes that go" {
   tab.click("Withdraw")
   expect has_withdrawn(tab, ["D 1", "T 1"])
 }
+
+test "a whole book stays in place of two that overlap, until it's worn" {
+  set_time_limit(120s)
+  tab = open_tab("/")
+  for (shelf_mark, chapters) in [("R 1", "1-50"), ("R 2", "1-30"), ("R 3", "20-50")] {
+    tab.visit("/volumes/new")
+    for (field, text) in [
+      ("Shelf mark", shelf_mark),
+      ("Edition", "Torah and Psalms (Jerusalem, 1962)"),
+      ("Book", "Genesis"),
+      ("Main text", "Radak"),
+      ("Chapters", chapters),
+      ("Pages", "1-100"),
+    ] {
+      tab.type(field, text)
+    }
+
+    tab.click("Save")
+  }
+
+  then = "chapters only there, once the others have gone."
+  tab.visit("/volumes")
+  choose(tab, ["R 1", "R 2", "R 3"])
+  tab.click(ask)
+  expect going(tab) == ["R 2", "R 3"] and staying(tab) == ["R 1: It will have 50 {then}"]
+
+  for step in ["Cancel", "Choose R 3", ask] { tab.click(step) }
+  expect going(tab) == ["R 2"] and staying(tab) == ["R 1: It will have 19 {then}"]
+
+  for step in ["Cancel", "R 1", "Edit"] { tab.click(step) }
+  tab.type("Condition", "Worn")
+  for step in ["Save", "Volumes"] { tab.click(step) }
+  choose(tab, ["R 1", "R 2", "R 3"])
+  tab.click(ask)
+  expect going(tab) == ["R 1"]
+  expect staying(tab) == ["R 2: It will have 19 {then}", "R 3: It will have 20 {then}"]
+}

@@ -139,6 +139,20 @@ test "removing a section leaves the others as they were typed" {
   expect tab.texts(css("h3"))[..3] == ["Genesis 1–50", "Leviticus 1–9", "Numbers 1–36"]
 }
 
+test "a volume's only section can't be removed, and one that's added is blank" {
+  tab = open_tab("/volumes/new")
+  expect tab.count(css(".remove")) == 0
+
+  tab.click("Add a section")
+  tab.type(in_row("Section 2", "Book"), "Exodus")
+  tab.click("Remove section 1")
+  expect tab.texts(css("legend")) == ["Section 1"] and tab.count(css(".remove")) == 0
+  expect tab.value("Book") == "2" and tab.value("Chapters") == "1–40"
+
+  tab.click("Add a section")
+  for field in ["Book", "Chapters", "Pages"] { expect tab.value(in_row("Section 2", field)) == "" }
+}
+
 test "a form that was opened earlier doesn't undo pages that another tab recorded as missing" {
   (first, second) = (open_tab("/"), open_tab("/"))
   open_volume(first, "E 1")
@@ -170,11 +184,16 @@ test "a work that becomes the main text leaves the margins, and another book cle
 const mending = "Count these as held again"
 
 // C 1's Genesis has lost its last pages, so it's easy to take it for one that ends on p. 394.
-test "an edit that would make damaged chapters count as held has to be agreed to" {
+fn begin_shortened_ramban() -> BrowserTab {
   tab = open_tab("/")
   open_volume(tab, "C 1")
   tab.click("Edit")
   tab.type(in_row("Section 1", "Pages"), "1-394")
+  tab
+}
+
+test "an edit that would make damaged chapters count as held has to be agreed to" {
+  tab = begin_shortened_ramban()
   expect tab.is_disabled("Save")
   expect tab.texts(css(".mended li")) == ["Ramban on Genesis 40–50"]
 
@@ -186,6 +205,33 @@ test "an edit that would make damaged chapters count as held has to be agreed to
   tab.click("Save")
   look_up(tab, "Ramban on Genesis 40-45")
   expect legs(tab) == ["40–45: C 1"]
+}
+
+test "an edit that loses some chapters and mends others waits for both ticks" {
+  tab = begin_shortened_ramban()
+  tab.type(in_row("Section 1", "Chapters"), "14-50")
+  expect tab.texts(css(".loss li > bdi")) == ["Ramban on Genesis 12–13"]
+  expect tab.texts(css(".mended li")) == ["Ramban on Genesis 40–50"]
+
+  losing = "I accept the loss of these passages"
+  for tick in each([losing, mending], [mending, losing]) {
+    expect tab.is_disabled("Save")
+    tab.click(tick)
+  }
+
+  tab.click("Save")
+  look_up(tab, "Ramban on Genesis 11-50")
+  expect legs(tab) == ["11: A 1", "12–13: Not held", "14–50: C 1"]
+}
+
+test "the tick for mended chapters is on again if their list changes back" {
+  tab = begin_shortened_ramban()
+  tab.click(mending)
+  tab.type(in_row("Section 1", "Chapters"), "1-45")
+  expect not tab.is_checked(mending) and tab.is_disabled("Save")
+
+  tab.type(in_row("Section 1", "Chapters"), "1-50")
+  expect tab.is_checked(mending) and not tab.is_disabled("Save")
 }
 
 test "a form that was opened earlier doesn't undo a correction from another tab" {

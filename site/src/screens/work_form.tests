@@ -211,6 +211,18 @@ test "a part is saved with its names, its range and its number, and can be remov
   expect saved_catalog(tab).works[shabbat].parts == [eighth]
 }
 
+test "a part that's added in place of a removed one is blank" {
+  tab = begin_editing("Berakhot")
+  for step in ["Remove part 9", "Add a part"] { tab.click(step) }
+  for field in ["English name", "Hebrew name", "Dapim", "Chapter number"] {
+    expect tab.value(in_row("Part 9", field)) == ""
+  }
+
+  tab.click("Save")
+  expect tab.texts(role(:alert))
+    == ["Give the dapim of part 9 as a number, or as a range from low to high, such as 12-15."]
+}
+
 test "a part that breaks a rule is refused by name, and the form keeps what was typed" {
   set_time_limit(120s)
   (name, dapim, number, reason) = each(

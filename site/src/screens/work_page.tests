@@ -1,5 +1,5 @@
 import test_tabs { css, in_row, open_tab, role }
-import ../steps { add_part, bar, legs }
+import ../steps { add_part, bar, legs, look_up }
 
 with test_tabs
 
@@ -75,4 +75,23 @@ test "an open answer follows its part when another tab corrects it, whatever is 
 
   for step in ["Edit", "Remove part 1", "Save"] { librarian.click(step) }
   expect reader.is_visible("That link is to a passage that isn't in this catalog.")
+}
+
+test "a part that has a name in only one language goes by it in both" {
+  set_time_limit(120s)
+  tab = open_tab("/works")
+  for step in ["Psalms", "Edit"] { tab.click(step) }
+  add_part(tab, 1, [("Hebrew name", "שירי המעלות"), ("Chapters", "120-134")])
+  add_part(tab, 2, [("English name", "Hallel"), ("Chapters", "113-118")])
+  tab.click("Save")
+  expect tab.texts(css(".parts li")) == ["Hallel 113–118", "שירי המעלות 120–134"]
+
+  look_up(tab, "Radak שירי המעלות")
+  expect tab.texts(css("h1")) == ["Radak on Psalms 120–134 (שירי המעלות)"]
+  expect legs(tab) == ["120–134: E 3"]
+
+  tab.click("Cite in Hebrew")
+  look_up(tab, "רדק Hallel")
+  expect tab.texts(css("h1")) == ["רד\u{05f4}ק על תהלים קיג–קיח (Hallel)"]
+  expect legs(tab) == ["קיג–קיח: E 3"]
 }
