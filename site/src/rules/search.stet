@@ -1,11 +1,11 @@
 // Understanding a request such as "Rashi on Genesis 12-15", in either language.
 import ./catalog { Catalog }
 import ./citations
-import ./mentions { Glossary, Mention, Phrase }
+import ./search/mentions { Glossary, Mention, Phrase }
 import ./numerals
-import ./ranges { Reading, Split, is_number, splits }
+import ./search/ranges { Reading, Split, is_number, splits }
 import ./requests { Request }
-import ./wording {
+import ./search/wording {
   Words, all_words_of, as_title, begins_a_word, commentary_words_in, marks_a_commentary, unit_named,
   without_fillers, words_of,
 }

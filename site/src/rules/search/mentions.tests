@@ -1,7 +1,7 @@
 import sim
-import ./fixtures { part }
-import ./sample
-import ./search { Finder, offered, opened, with_parts, without_parts }
+import ../fixtures { part }
+import ../sample
+import ../search { Finder, offered, opened, with_parts, without_parts }
 
 const library = sample.library()
 const finder = Finder(library)

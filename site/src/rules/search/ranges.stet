@@ -1,9 +1,9 @@
 // Reading the numbers at the end of a request.
-import ./named_parts { Part, Stretch }
-import ./numerals { Number }
-import ./spans { Span }
+import ../named_parts { Part, Stretch }
+import ../numerals { Number }
+import ../spans { Span }
 import ./wording { Words, as_title, unit_named }
-import ./works { Unit, Work }
+import ../works { Unit, Work }
 
 // One way to divide a request into a title and a range. `units` is what the range calls itself.
 pub data Split { title: Words, numbers: Numbers?, units: List<Unit> = [] }

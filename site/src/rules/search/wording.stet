@@ -1,9 +1,9 @@
 // The words of a request or a title, as they're compared.
 import text_search
 import unicode
-import ./numerals
-import ./spans
-import ./works { Unit }
+import ../numerals
+import ../spans
+import ../works { Unit }
 
 pub type Words = List<Text>
 
