@@ -2,6 +2,7 @@
 import ../named_parts { Part, Stretch }
 import ../numerals { Number }
 import ../spans { Span }
+import ./sides { AfterColon, WrittenSide }
 import ./wording { Words, as_title, unit_named }
 import ../works { Unit, Work }
 
@@ -29,11 +30,7 @@ pub fn Reading.reason(self) -> Text? {
 }
 
 // One end of a range, such as "12", "12:3" or "2b".
-data Place { chapter: Number, verse: Number? = none, side: Text? = none }
-
-// These are spelled as `all_words_of` leaves them, with no marks.
-const plain_sides: List<Text> = ["עא", "עב", "עמוד א", "עמוד ב"]
-const doubtful_sides: List<Text> = ["א", "ב"]
+data Endpoint { chapter: Number, verse: Number? = none, side: WrittenSide? = none }
 
 // What some numbers may mean in a book that has these parts. With none, they mean all of it.
 // `called` is what the request calls them.
@@ -107,7 +104,7 @@ fn unrecorded(chapter: Number, book: Work) -> Reading {
   :misnumbered("Chapter {chapter} isn't recorded. {book.numbering()}")
 }
 
-pub fn is_number(word: Str) -> Bool { read_place(word, []) is not none }
+pub fn is_number(word: Str) -> Bool { read_endpoint(word, :no_side) is not none }
 
 // Apart from words such as "daf", the longest is like "ב עמוד א: ג - ד עמוד ב: ה".
 const most_words_in_a_range = 9
@@ -137,9 +134,9 @@ fn read_numbers(words: [Text]) -> Numbers? {
   text = words.join(" ")
   in_a_tractate = with_side_colons(words)
   numbers = Numbers {
-    elsewhere: read_range(text, []),
-    by_side: read_range(in_a_tractate, plain_sides + doubtful_sides),
-    by_mishnah: read_range(in_a_tractate, plain_sides),
+    elsewhere: read_range(text, :no_side),
+    by_side: read_range(in_a_tractate, :side_or_letter),
+    by_mishnah: read_range(in_a_tractate, :side_in_words),
   }
 
   if numbers.by_side is none and numbers.by_mishnah is none and numbers.elsewhere is none {
@@ -154,29 +151,19 @@ fn with_side_colons(words: [Text]) -> Text {
   var text = ""
   for at, word in words {
     follows_digits = at > 0 and words[at - 1].bytes.last()?.is_digit() == true
-    is_side = follows_digits and doubtful_sides.has(word.cut('-').0)
+    is_side = follows_digits and sides.is_letter(word.cut('-').0)
     text.add("{if is_side { ":" } else { " " }}{word}")
   }
 
   text
 }
 
-// Holdings go by whole chapters, so "12:3-9" is chapter 12, and "2b-5a" is dapim 2 to 5. `sides`
-// has what's taken for a side after a colon.
-fn read_range(text: Str, sides: [Text]) -> Written? {
+// Holdings go by whole chapters, so "12:3-9" is chapter 12, and "2b-5a" is dapim 2 to 5.
+fn read_range(text: Str, after_colon: AfterColon) -> Written? {
   dashed = text.replace(" to ", "-").replace(".", ":")
   (start, end) = dashed.cut('-')
-  first = try read_place(without_units(start), sides)
-
-  // After a side, ע"א and ע"ב are sides of the same daf, and never dapim 71 and 72.
-  is_one_daf = match (first.side else "", end?.trim() else "") {
-    ("b" | "ב" | "עב" | "עמוד ב", "עא") => return none
-    ("א" | "עא" | "עמוד א", "ב" | "עמוד ב") => true
-    (_, "עא" | "עב") => first.side is not none
-    else => false
-  }
-
-  last = if is_one_daf { copy first } else { try read_place(without_units(end else start), sides) }
+  first = try read_endpoint(without_units(start), after_colon)
+  last = if end is some(written) { try first.read_last(written, after_colon) } else { copy first }
 
   names_its_end = (end else "").words().list().any(word => unit_named(word) is not none)
   var last_chapter = last.chapter
@@ -194,24 +181,28 @@ fn read_range(text: Str, sides: [Text]) -> Written? {
   }
 }
 
+// The end of a range that starts here. It may be just a side of the same daf, but not an earlier
+// one.
+fn Endpoint.read_last(self, text: Str, after_colon: AfterColon) -> Endpoint? {
+  if @side is some(opening) and opening.closed_by(text.trim()) is some(closing) {
+    return if closing.comes_before(opening.side) { none } else { self }
+  }
+
+  read_endpoint(without_units(text), after_colon)
+}
+
 fn without_units(text: Str) -> Text {
   text.words().list().filter(word => unit_named(word) is none).join(" ")
 }
 
-fn read_place(text: Str, sides: [Text]) -> Place? {
-  (before_colon, after_colon) = text.trim().cut(':')
-  (number, side) = without_side(before_colon)
-  (chapter, written_verse) = (try numerals.read(number), (after_colon else "").trim())
-  if written_verse.is_empty() { return Place { chapter, side } }
-  if side is none and sides.has(written_verse) { return Place { chapter, side: written_verse } }
-  Place { chapter, verse: try numerals.read(written_verse), side }
-}
-
-fn without_side(text: Str) -> (Str, Text?) {
-  if text.cut(' ') is (number, some(side)) and plain_sides.has(side) { return (number, side) }
-  for side in ["a", "b"] {
-    if text.strip_suffix(side) is some(number) { return (number, side) }
+fn read_endpoint(text: Str, after_colon: AfterColon) -> Endpoint? {
+  (start, rest) = text.trim().cut(':')
+  (number, side) = sides.split_off(start)
+  (chapter, written_verse) = (try numerals.read(number), (rest else "").trim())
+  if written_verse.is_empty() { return Endpoint { chapter, side } }
+  if side is none and after_colon.side(written_verse) is some(written) {
+    return Endpoint { chapter, side: written }
   }
 
-  (text, none)
+  Endpoint { chapter, verse: try numerals.read(written_verse), side }
 }
