@@ -117,13 +117,11 @@ pub fn Catalog.holds(self, source: Source, chapter: Int) -> Bool {
 
 pub fn Catalog.books(self) -> List<Work> { @works.values().filter(work => work.is_book()) }
 
-// A book's own text, and then each commentary on it.
 pub fn Catalog.sources_on(self, book: WorkId) -> List<Source> {
-  following = @works.values().filter(work => work.follows(book))
-  following.map(work => Source { work: work.id, book }).sorted_by(source => source.is_commentary())
+  works.sources_on(book, @works.values())
 }
 
-pub fn Catalog.sources(self) -> List<Source> { @books().flat_map(book => @sources_on(book.id)) }
+pub fn Catalog.sources(self) -> List<Source> { works.sources_among(@works.values()) }
 
 // The whole of each source.
 pub fn Catalog.whole_passages(self) -> List<Passage> {

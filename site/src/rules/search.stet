@@ -1,6 +1,7 @@
 // Understanding a request such as "Rashi on Genesis 12-15", in either language.
 import ./catalog { Catalog }
 import ./citations
+import ./search/lexicon { Index, Lexicon }
 import ./search/mentions { Glossary, Mention, Phrase }
 import ./numerals
 import ./search/ranges { Reading, Split, is_number, splits }
@@ -13,21 +14,12 @@ import ./works { Passage, Source, Unit, Work, WorkId }
 
 pub const most_offers = 8
 
-// A work's titles, and those of them that a request may have given whole.
-data Titles { all: List<Words> = [], whole: List<Words> = [] }
-
 // It's exact if the request gives whole titles, and the whole name of any part.
 data Match { source: Source, reading: Reading, is_exact: Bool, by: Basis = :titles }
 
 // What a match rests on, in the order that they're offered. A part's name may come after titles
 // that name the source by themselves, or after less.
 type Basis = titles | name_after_titles | name | short_name
-
-// A request's words, and the titles that they're compared with.
-data Query { words: Words, commentary_words: Words, titles: Map<WorkId, Titles> }
-
-// A catalog's works, with no parts.
-data Index { works: Map<WorkId, Work>, sources: List<Source> }
 
 // What requests are looked up in. It's made once for a catalog, and not for each key that's typed.
 pub type Finder { index: Index, parts: Map<WorkId, Glossary> }
@@ -39,14 +31,6 @@ pub fn Finder.new(library: Catalog) -> Finder {
     index: Index.of(works.map(work => work.without_parts())),
     parts: Map.of(divided, book => (book.id, Glossary(book.parts))),
   }
-}
-
-fn Index.of(works: [Work]) -> Index {
-  sources = works.filter(work => work.is_book()).flat_map(book => {
-    works.filter(work => work.follows(book.id)).map(work => Source { work: work.id, book: book.id })
-  })
-
-  Index { works: Map.of(works, work => (work.id, work)), sources }
 }
 
 // The passages that a request may mean, with the likeliest first. Every word has to be accounted
@@ -133,40 +117,27 @@ fn why_refused(refused: [Match]) -> Text? {
 
 fn matches(index: Index, parts: Map<WorkId, Glossary>, request: Str) -> List<Match> {
   typed = wording.without_final_stops(request)
-  commentary_words = commentary_words_in(typed)
-  titles = Map.of(index.works.values(), work => (work.id, titles_of(work, commentary_words)))
-  query = Query {
-    words: words_of(with_verse_colons(typed, index, titles)),
-    commentary_words,
-    titles,
-  }
-
-  var found = by_titles(query, index, parts) + by_names(query, index, parts)
+  lexicon = Lexicon(index, typed)
+  words = words_of(with_verse_colons(typed, lexicon))
+  var found = by_titles(words, lexicon, parts) + by_names(words, lexicon, parts)
 
   // In "אורח חיים מב, ג", the word before the comma is both the Mishnah Berurah and siman 42.
-  as_numerals = words_of(with_verse_colons(typed, index, titles, prefers_numerals: true))
-  if as_numerals != query.words {
-    found.extend(naming(by_titles(Query { ..query, words: as_numerals }, index, parts)))
-  }
+  as_numerals = words_of(with_verse_colons(typed, lexicon, prefers_numerals: true))
+  if as_numerals != words { found.extend(naming(by_titles(as_numerals, lexicon, parts))) }
 
   found.sorted_by(
     it => (not it.is_exact, Int(it.by), it.source.is_commentary(), citations.order_of(it.source))
   )
 }
 
-fn by_titles(query: Query, index: Index, parts: Map<WorkId, Glossary>) -> List<Match> {
-  Query { words, commentary_words, titles } = query
+fn by_titles(words: Words, lexicon: Lexicon, parts: Map<WorkId, Glossary>) -> List<Match> {
   (ways, plain_words) = (splits(words), as_title(words))
   has_numbers = plain_words.any(is_number)
   var found = List<Match>()
-  for source in index.sources {
-    (of_either, book) =
-      (titles[source.work].all + titles[source.book].all, index.works[source.book])
-    if not source.is_commentary() and not commentary_words.all(word => book_uses(book, word)) {
-      continue
-    }
-
-    named = named_ways(ways, plain_words, source, index, titles)
+  for source in lexicon.index.sources {
+    if not lexicon.accounts_for_commentary_words(source) { continue }
+    (of_either, book) = (lexicon.titles_for(source), lexicon.index.works[source.book])
+    named = named_ways(ways, plain_words, source, lexicon)
     fitting = if not named.is_empty() {
       copy named
     } else {
@@ -189,49 +160,31 @@ fn by_titles(query: Query, index: Index, parts: Map<WorkId, Glossary>) -> List<M
 
 // A whole title may end in a numeral, as the books of Samuel do, so the longest counts. But a word
 // that's a title by itself is read as a number too.
-fn named_ways(
-  ways: [Split],
-  words: Words,
-  source: Source,
-  index: Index,
-  titles: Map<WorkId, Titles>,
-) -> List<Split> {
-  named = ways.filter(way => is_named(way.title, source, index, titles))
+fn named_ways(ways: [Split], words: Words, source: Source, lexicon: Lexicon) -> List<Split> {
+  named = ways.filter(way => lexicon.names(way.title, source))
   longest = named.last()?.title.size else return []
-  named.filter(way => {
-    way.title.size == longest or is_a_title(words[way.title.size], titles)
-  })
-}
-
-fn is_a_title(word: Text, titles: Map<WorkId, Titles>) -> Bool {
-  titles.any((_, it) => it.whole.has([word]))
+  named.filter(way => way.title.size == longest or lexicon.is_a_title(words[way.title.size]))
 }
 
 // A part's name comes after the titles, if there are any.
-fn by_names(query: Query, index: Index, parts: Map<WorkId, Glossary>) -> List<Match> {
-  words = wording.with_dashes_apart(query.words)
-  var sources = index.sources.filter(source => parts.has(source.book)), found = List<Match>()
+fn by_names(request: Words, lexicon: Lexicon, parts: Map<WorkId, Glossary>) -> List<Match> {
+  words = wording.with_dashes_apart(request)
+  var sources = lexicon.index.sources.filter(source => parts.has(source.book))
+  var found = List<Match>()
   for start, word in words {
     title = as_title(words[..start])
-    sources.retain(source => {
-      (of_work, of_book) = (query.titles[source.work].all, query.titles[source.book].all)
-
-      // Without the count, a title that's pasted many times would be read again from each one.
-      title.size <= of_work.sum(it => it.size) + of_book.sum(it => it.size)
-        and title.all(it => begins_a_word(it, of_work) or begins_a_word(it, of_book))
-    })
-
+    sources.retain(source => lexicon.may_shorten(title, source))
     if sources.is_empty() { break }
 
     // In "Bereshit-Noach", the dash joins two parts, and doesn't follow the book's title.
     follows_a_part = start > 0 and words[start - 1] == "-" and found.any(it => it.is_exact)
     if word == "-" or follows_a_part { continue }
-    phrase = Phrase(words[start..], query.commentary_words)
+    phrase = Phrase(words[start..], lexicon.commentary_words)
     for id, glossary in parts {
-      asked = sources.filter(it => it.book == id and query.asks_for(it, title))
+      asked = sources.filter(it => it.book == id and lexicon.asks_for(title, it))
       if asked.is_empty() { continue }
-      for mention in glossary.mentions(phrase, index.works[id], most_offers) {
-        found.extend(asked.filter_map(source => query.match_for(mention, source, title, index)))
+      for mention in glossary.mentions(phrase, lexicon.index.works[id], most_offers) {
+        found.extend(asked.filter_map(source => match_for(mention, source, title, lexicon)))
       }
     }
   }
@@ -239,24 +192,16 @@ fn by_names(query: Query, index: Index, parts: Map<WorkId, Glossary>) -> List<Ma
   found
 }
 
-// Guessing each commentary on each part would crowd out the other parts.
-fn Query.asks_for(self, source: Source, title: Words) -> Bool {
-  not source.is_commentary()
-    or not @commentary_words.is_empty()
-    or title.any(word => begins_a_word(word, @titles[source.work].all))
-}
+fn match_for(mention: Mention, source: Source, title: Words, lexicon: Lexicon) -> Match? {
+  if not lexicon.accounts_for_commentary_words(source, in_name: mention.commentary_words) {
+    return none
+  }
 
-fn Query.match_for(self, mention: Mention, source: Source, title: Words, index: Index) -> Match? {
-  is_accounted_for = source.is_commentary() or @commentary_words.all(word => {
-    mention.commentary_words.has(word) or book_uses(index.works[source.book], word)
-  })
-
-  if not is_accounted_for { return none }
-  has_titles = is_named(title, source, index, @titles)
+  has_titles = lexicon.names(title, source)
 
   // The part's name stands in for its book's title.
   has_work = if source.is_commentary() {
-    @titles[source.work].whole.has(title)
+    lexicon.is_title_of(title, source.work)
   } else {
     title.is_empty()
   }
@@ -279,20 +224,15 @@ fn Query.match_for(self, mention: Mention, source: Source, title: Words, index: 
 
 // A comma between two numerals in Hebrew letters is the colon before a verse, as in "בראשית יב, ג",
 // unless the first of them ends a title. With `prefers_numerals`, it isn't a title by itself.
-fn with_verse_colons(
-  typed: Str,
-  index: Index,
-  titles: Map<WorkId, Titles>,
-  prefers_numerals: Bool = false,
-) -> Text {
+fn with_verse_colons(typed: Str, lexicon: Lexicon, prefers_numerals: Bool = false) -> Text {
   pieces = typed.split(',').list()
   var text = Text(pieces[0])
   for at in 1..pieces.size {
     before = as_title(all_words_of(pieces[at - 1])).last() else ""
     is_colon = is_hebrew_numeral(before)
       and is_hebrew_numeral(as_title(all_words_of(pieces[at])).first() else "")
-      and ((prefers_numerals and is_a_title(before, titles))
-        or not ends_a_title(as_title(words_of(text)), index, titles))
+      and ((prefers_numerals and lexicon.is_a_title(before))
+        or not lexicon.ends_a_title(as_title(words_of(text))))
 
     text.add("{if is_colon { ":" } else { "," }} {pieces[at]}")
   }
@@ -302,27 +242,6 @@ fn with_verse_colons(
 
 fn is_hebrew_numeral(word: Str) -> Bool {
   numerals.read(word) is not none and word.to_int() is none
-}
-
-// A title of one word may be no more than a numeral, so it has to fit what comes before it. In
-// "תהלים מב", that's a psalm, and not the Mishnah Berurah.
-fn ends_a_title(words: Words, index: Index, titles: Map<WorkId, Titles>) -> Bool {
-  titles.any(
-    (_, it) => it.whole.any(title => words == title or (title.size > 1 and words.ends_with(title)))
-  ) or index.sources.any(source => is_named(words, source, index, titles))
-}
-
-fn is_named(words: Words, source: Source, index: Index, titles: Map<WorkId, Titles>) -> Bool {
-  (of_work, of_book) = (titles[source.work].whole, titles[source.book].whole)
-  if not source.is_commentary() { return of_book.has(words) }
-  if of_work.has(words) and index.works[source.work].kind is :commentary([_]) { return true }
-  of_work.any(work => of_book.any(book => is_pair(words, work, book) or is_pair(words, book, work)))
-}
-
-fn is_pair(words: [Text], first: [Text], second: [Text]) -> Bool {
-  words.size == first.size + second.size
-    and words[..first.size] == first
-    and words[first.size..] == second
 }
 
 fn is_abbreviated(words: Words, titles: [Words]) -> Bool {
@@ -372,27 +291,4 @@ fn start_of(title: Words, words: Words) -> Int? {
   }
 
   none
-}
-
-// "Genesis" isn't the whole of "Commentary on Genesis", though they come to the same words.
-fn titles_of(work: Work, commentary_words: Words) -> Titles {
-  var titles = Titles {}
-
-  // A request's commas may be read as colons, even where it's quoting a title.
-  with_colons = work.titles().filter(it => it.has(',')).map(it => it.replace(",", ": "))
-  for title in work.titles() + with_colons {
-    all_words = all_words_of(title)
-    words = as_title(without_fillers(all_words))
-    if words.is_empty() { continue }
-    titles.all.push(words)
-    if all_words.all(word => not marks_a_commentary(word) or commentary_words.has(word)) {
-      titles.whole.push(words)
-    }
-  }
-
-  titles
-}
-
-fn book_uses(book: Work, word: Str) -> Bool {
-  book.titles().any(title => all_words_of(title).has(word))
 }

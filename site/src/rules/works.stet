@@ -83,6 +83,16 @@ pub fn Work.follows(self, book: WorkId) -> Bool {
   }
 }
 
+// A book's own text, and then each commentary on it.
+pub fn sources_on(book: WorkId, works: [Work]) -> List<Source> {
+  following = works.filter(work => work.follows(book))
+  following.map(work => Source { work: work.id, book }).sorted_by(source => source.is_commentary())
+}
+
+pub fn sources_among(works: [Work]) -> List<Source> {
+  works.filter(work => work.is_book()).flat_map(book => sources_on(book.id, works))
+}
+
 pub fn Unit.counted(self, count: Int) -> Text { count.with_noun(@one, @many) }
 
 // A chapter and a siman are much the same, but neither is a daf.
