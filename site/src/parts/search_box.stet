@@ -4,6 +4,7 @@ import router
 import widgets/combobox
 import ../rules/requests { Request }
 import ../rules/search { Finder }
+import ../rules/search/matches { most_offers }
 import ../state
 import ./names { RequestName }
 
@@ -13,7 +14,7 @@ pub view SearchBox() {
   var typed = ""
   var is_asked = false
   live found = @finder.offers(@typed)
-  live suggestions = @found[..min(@found.size, search.most_offers)].map(it => it)
+  live suggestions = @found[..min(@found.size, most_offers)].map(it => it)
 
   fn clear() { (@typed, @is_asked) = ("", false) }
 

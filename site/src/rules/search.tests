@@ -1,8 +1,10 @@
 import sim
 import ./fixtures { part, span }
-import ./sample
-import ./works { Kind }
+import ./citations
 import ./named_parts { Part }
+import ./numerals
+import ./sample
+import ./works { Kind, Source, Work }
 
 const library = sample.library()
 
