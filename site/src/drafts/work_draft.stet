@@ -4,6 +4,7 @@ import ../rules/catalog { Catalog, Refusal, new_id }
 import ../rules/named_parts { Part }
 import ../rules/numerals
 import ../rules/spelling { plainly }
+import ../rules/titles
 import ../rules/works { Kind, Unit, Work, WorkId }
 import ./part_draft { PartDraft }
 import ./stale
@@ -66,14 +67,14 @@ pub fn WorkDraft.finish(self, library: Catalog) -> Work {
 // titles, so none is asked for then.
 pub fn WorkDraft.namesakes(self, library: Catalog) -> List<WorkId> {
   if @with_same_main_title(library) is not none { return [] }
-  library.namesakes(@id, [@english, @hebrew] + @other_titles)
+  library.namesakes(@id, titles.plain(@english, @hebrew, @other_titles))
 }
 
 // A second record of one work would hide its copies from each other.
 fn WorkDraft.with_same_main_title(self, library: Catalog) -> Work? {
-  titles = [@english, @hebrew].map(title => plainly(title)).filter(title => not title.is_empty())
+  own = titles.plain(@english, @hebrew)
   library.works.values().first_where(other => {
-    other.id != @id and (titles.has(plainly(other.english)) or titles.has(plainly(other.hebrew)))
+    other.id != @id and (own.has(plainly(other.english)) or own.has(plainly(other.hebrew)))
   })
 }
 

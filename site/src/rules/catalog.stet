@@ -300,50 +300,36 @@ fn Catalog.next_id(self) -> Size {
 
 spec fn Catalog.has_an_id_left(self) -> Bool { @last_id < 1 << 56 }
 
-// The other works that have a title which the work with this id would gain by having these.
-pub fn Catalog.namesakes(self, id: WorkId, titles: [Text]) -> List<WorkId> {
+// The other works that have a title which the work with this id would gain by having these, which
+// come from `titles.plain`.
+pub fn Catalog.namesakes(self, id: WorkId, plain: [Text]) -> List<WorkId> {
   claim every other_id: WorkId {
     result.has(other_id)
       == (other_id != id
         and @works.get(other_id) is some(other)
-        and @titles_gained(id, titles).any(title => is_called(other, title)))
+        and @titles_gained(id, plain).any(title => is_called(other, title)))
   }
 
-  gained = @titles_gained(id, titles)
+  gained = @titles_gained(id, plain)
   if gained.is_empty() { return [] }
   @works.keys().filter(other => other != id and has_any_of(@works[other], gained))
 }
 
-fn Catalog.titles_gained(self, id: WorkId, titles: [Text]) -> List<Text> {
+fn Catalog.titles_gained(self, id: WorkId, plain: [Text]) -> List<Text> {
   claim every title: Text {
     result.has(title)
-      == (plain_titles(titles).has(title)
-        and not (@works.get(id) is some(before) and is_called(before, title)))
+      == (plain.has(title) and not (@works.get(id) is some(before) and is_called(before, title)))
   }
 
-  had = if @works.get(id) is some(before) { names_of(before) } else { [] }
-  plain_titles(titles).filter(title => not had.has(title))
+  had = if @works.get(id) is some(before) { before.plain_titles() } else { [] }
+  plain.filter(title => not had.has(title))
 }
 
-fn has_any_of(work: Work, titles: [Text]) -> Bool {
-  claim result == titles.any(title => is_called(work, title))
+fn has_any_of(work: Work, wanted: [Text]) -> Bool {
+  claim result == wanted.any(title => is_called(work, title))
 
-  names = names_of(work)
-  titles.any(title => names.has(title))
-}
-
-fn names_of(work: Work) -> List<Text> {
-  claim every title: Text { result.has(title) == is_called(work, title) }
-
-  plain_titles([work.english, work.hebrew] + work.other_titles)
-}
-
-fn plain_titles(titles: [Text]) -> List<Text> {
-  claim every title: Text {
-    result.has(title) == (title != "" and titles.any(it => title == spelling.plainly(it)))
-  }
-
-  titles.map(title => spelling.plainly(title)).filter(title => not title.is_empty())
+  own = work.plain_titles()
+  wanted.any(title => own.has(title))
 }
 
 // `different` has the namesakes that the librarian has said are other works than this.
@@ -357,13 +343,12 @@ pub fn Catalog.save_work(edit self, take work: Work, different: [WorkId] = []) -
 
   // Agreeing to the exact list is enough for a new work whose parts are sound.
   claim if Int(work.id) == new_id and (old self).has_an_id_left() and named_parts.are_sound(work) {
-    listed = (old self).namesakes(work.id, [work.english, work.hebrew] + work.other_titles)
+    listed = (old self).namesakes(work.id, work.plain_titles())
     if listed.all(id => different.has(id)) { succeeds }
   }
 
   if named_parts.fault_in(work) is some(reason) { fail Refusal { reason } }
-  titles = [work.english, work.hebrew] + work.other_titles
-  if @namesakes(work.id, titles).first_where(id => not different.has(id)) is some(id) {
+  if @namesakes(work.id, work.plain_titles()).first_where(id => not different.has(id)) is some(id) {
     fail Refusal {
       reason: "{@works[id].title(:english)} has one of these titles too. Tick that this is a different work.",
     }

@@ -3,6 +3,7 @@ import json { Json }
 import ./numerals { Number, Script }
 import ./spans { Span }
 import ./spelling { plainly }
+import ./titles
 import ./works { Work }
 
 pub data Part {
@@ -17,19 +18,15 @@ pub data Part {
 
 pub Part is Json
 
-// A part that has a name in only one language goes by that in both.
-pub fn Part.name(self, script: Script) -> Text {
-  wants_hebrew = script == :hebrew and not @hebrew.is_empty()
-  if wants_hebrew or @english.is_empty() { @hebrew } else { @english }
-}
+pub fn Part.name(self, script: Script) -> Text { titles.shown(@english, @hebrew, script) }
 
-pub fn Part.names(self) -> List<Text> { [@english, @hebrew] + @other_names }
+pub fn Part.names(self) -> List<Text> { titles.listed(@english, @hebrew, @other_names) }
 
 // Its names, as they're compared.
 pub fn Part.plain_names(self) -> List<Text> {
   claim every name: Text { result.has(name) == @is_called(name) }
 
-  @names().map(name => plainly(name)).filter(name => not name.is_empty())
+  titles.plain(@english, @hebrew, @other_names)
 }
 
 pub spec fn Part.is_called(self, name: Text) -> Bool {

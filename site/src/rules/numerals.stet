@@ -83,7 +83,9 @@ fn is_other_spelling(letters: Str) -> Bool {
   ["ער", "ערב", "עדר", "ערה", "רחצ", "דש", "שדמ", "יה", "יו"].has(letters)
 }
 
-// Drops the marks that set a numeral off from a word, and replaces the final forms of letters.
+// Drops quotation marks, which set a numeral or an abbreviation off from a word, and replaces the
+// final forms of letters. Titles get their list of marks from here too, so one that's added is also
+// ignored in each of the comparisons in spelling.stet.
 pub fn bare_letters(text: Str) -> Text {
   claim total_worth(result) == total_worth(text)
   claim if is_all_bare(text) { result == text }

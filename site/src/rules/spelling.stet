@@ -1,4 +1,15 @@
 // Text as a person reads it, whichever characters it was typed with.
+//
+// There are three ways to strip a title for comparing. Each ignores case and vowels, and the
+// quotation marks that `numerals.bare_letters` drops. They differ in what they do with the rest.
+//
+// - `plainly` says whether two titles are the same, for the forms, the catalog's checks and links
+//   to parts. A dash counts as a space. Spacing, unseen characters and the final forms of letters
+//   don't count.
+// - `for_search` is for the lists and the pickers, which look for what's typed anywhere in a title.
+//   Dashes, spaces and final forms all count.
+// - `all_words_of` is for Find, which goes word by word. It ignores final forms and divides at
+//   commas too, but keeps each dash as "-", since that may be in a range.
 import text_search
 import unicode
 import ./numerals
@@ -15,13 +26,12 @@ pub fn as_seen(text: Str) -> Text {
   unicode.words(visible).join(" ")
 }
 
-// What's left of a title without its case, vowels, hyphens and spacing.
+// A saved catalog is checked by this, so ignoring more here could make an old one unreadable.
 pub fn plainly(title: Str) -> Text {
   spaced = spans.with_plain_dashes(title).replace("-", " ")
   as_seen(numerals.bare_letters(text_search.fold(spaced)))
 }
 
-// What a list compares in a title and in a search for it: all but case, vowels and quotation marks.
 pub fn for_search(text: Str) -> Text {
   var unmarked = ""
   for letter in text_search.fold(text).chars {
@@ -30,6 +40,11 @@ pub fn for_search(text: Str) -> Text {
   }
 
   unmarked
+}
+
+pub fn all_words_of(text: Str) -> List<Text> {
+  plain = numerals.bare_letters(text_search.fold(spans.with_plain_dashes(text))).replace(",", " ")
+  unicode.words(plain).map(word => Text(word))
 }
 
 // Those of a search's words that are in some titles, which have been through `for_search`. A data

@@ -3,6 +3,7 @@ import json { Json }
 import ./named_parts { Part }
 import ./numerals { Script }
 import ./spans { Span }
+import ./titles
 
 pub type WorkId = distinct Int
 
@@ -41,17 +42,11 @@ pub fn Passage.has(self, source: Source, chapter: Int) -> Bool {
   @source == source and @chapters.has(chapter)
 }
 
-// A work that has a title in only one language goes by that in both.
-pub fn Work.title(self, script: Script) -> Text {
-  wants_hebrew = script == :hebrew and not @hebrew.is_empty()
-  if wants_hebrew or @english.is_empty() { @hebrew } else { @english }
-}
+pub fn Work.title(self, script: Script) -> Text { titles.shown(@english, @hebrew, script) }
 
-pub fn Work.titles(self) -> List<Text> {
-  var all: List<Text> = [@english, @hebrew]
-  all.extend(@other_titles)
-  all.filter(title => not title.is_empty())
-}
+pub fn Work.titles(self) -> List<Text> { titles.listed(@english, @hebrew, @other_titles) }
+
+pub fn Work.plain_titles(self) -> List<Text> { titles.plain(@english, @hebrew, @other_titles) }
 
 pub fn Work.without_parts(self) -> Work { Work { ..self, parts: [] } }
 

@@ -1,7 +1,8 @@
 // Settling which of a request's commas stand for colons.
 import ../numerals
+import ../spelling { all_words_of }
 import ./lexicon { Lexicon }
-import ./wording { all_words_of, as_title, words_of }
+import ./wording { as_title, words_of }
 
 // A comma between two numerals in Hebrew letters is the colon before a verse, as in "בראשית יב, ג",
 // unless the first of them ends a title. With `prefers_numerals`, it isn't a title by itself.

@@ -1,8 +1,7 @@
 // The catalog's titles, as one request may give them.
+import ../spelling { all_words_of }
 import ../works { Source, Work, WorkId }
-import ./wording {
-  Words, all_words_of, as_title, begins_a_word, marks_a_commentary, without_fillers,
-}
+import ./wording { Words, as_title, begins_a_word, marks_a_commentary, without_fillers }
 
 // A catalog's works, with no parts.
 pub data Index { works: Map<WorkId, Work>, sources: List<Source> }

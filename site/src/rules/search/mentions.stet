@@ -1,8 +1,9 @@
 // Reading a part's name where a request's range would be.
 import ../named_parts { Part, Stretch }
-import ./ranges { Range, Reading, Split, is_number }
-import ./wording { Words, all_words_of, as_title, unit_named, without_fillers }
+import ../spelling { all_words_of }
 import ../works { Work }
+import ./ranges { Range, Reading, Split, is_number }
+import ./wording { Words, as_title, unit_named, without_fillers }
 
 // One name of the part that's at some place in its book's order.
 data Name { at: Int, words: Words, commentary_words: Words }

@@ -1,8 +1,6 @@
 // The words of a request or a title, as they're compared.
-import text_search
 import unicode
-import ../numerals
-import ../spans
+import ../spelling { all_words_of }
 import ../works { Unit }
 
 pub type Words = List<Text>
@@ -11,11 +9,6 @@ pub fn words_of(text: Str) -> Words { without_fillers(all_words_of(text)) }
 
 pub fn without_fillers(words: Words) -> Words {
   words.filter(word => not marks_a_commentary(word) and word is not "the" | "of")
-}
-
-pub fn all_words_of(text: Str) -> Words {
-  plain = numerals.bare_letters(text_search.fold(spans.with_plain_dashes(text))).replace(",", " ")
-  unicode.words(plain).map(word => Text(word))
 }
 
 // A citation may be pasted with the stop or the colon that ended its sentence.
