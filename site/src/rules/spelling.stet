@@ -46,10 +46,3 @@ pub fn all_words_of(text: Str) -> List<Text> {
   plain = numerals.bare_letters(text_search.fold(spans.with_plain_dashes(text))).replace(",", " ")
   unicode.words(plain).map(word => Text(word))
 }
-
-// Those of a search's words that are in some titles, which have been through `for_search`. A data
-// table matches quotation marks only as they're typed, so its rows repeat these words for it to
-// find.
-pub fn words_found(words: [Text], titles: Str) -> Text {
-  words.filter(word => titles.contains(for_search(word))).join(" ")
-}

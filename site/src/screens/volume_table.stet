@@ -1,12 +1,12 @@
 // The shelf list.
 import fields
 import icons { Icon }
-import extra/data_table { Query }
+import extra/data_table
 import extra/data_table/selection
 import ../layout { Layout }
 import ../parts/names { ContentsName, PlaceInSet, ShelfMark }
+import ../parts/title_search { title_search }
 import ../rules/losses
-import ../rules/spelling
 import ../rules/volumes { Volume, VolumeId }
 import ../state
 import ./clearance { WithdrawSparesButton }
@@ -19,8 +19,6 @@ data Row {
   order: Text,
   // Every title of everything in the volume, for the search to find.
   titles: Text,
-  // The same without quotation marks, and the words of the search that are in them.
-  unmarked_titles: Text,
   found: Text = "",
   status: Text,
   only_copies: Int,
@@ -39,7 +37,6 @@ fn row_for(volume: Volume) -> Row {
     place: "{edition.title} {volume.numbers.first.zero_pad(4)}",
     order: order_of(volume),
     titles,
-    unmarked_titles: spelling.for_search(titles),
     status: if volume.is_withdrawn { "Withdrawn" } else { volume.condition.label },
     only_copies: losses.only_copies(volume, state.volumes).chapter_count(),
   }
@@ -53,10 +50,7 @@ fn order_of(volume: Volume) -> Text {
 
 view VolumeTable() at "/volumes" in Layout {
   live listed = state.volumes.map(volume => row_for(volume))
-  var query = Query {}
-  live words = @query.search_words()
-  live rows =
-    @listed.map(row => Row { ..row, found: spelling.words_found(@words, row.unmarked_titles) })
+  live search = title_search(@listed, row => row.titles, (row, found) => Row { ..row, found })
   live columns = [
     data_table.column("shelf_mark", "Shelf mark", also_shows: ["titles", "found"]),
     data_table.column("place", "Edition", searchable: false),
@@ -66,12 +60,12 @@ view VolumeTable() at "/volumes" in Layout {
   ]
 
   live table = data_table.table(
-    @rows,
+    @search.rows,
     row => "{row.id}",
     @columns,
-    query: @query,
+    query: @search.query,
     default_sort: "shelf_mark",
-    on.query: @query = value,
+    on.query: @search.ask(value),
   )
 
   // The table's own selection would be cleared by any search, even of the rows that it leaves.

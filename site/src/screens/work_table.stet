@@ -1,10 +1,10 @@
 // The list of works.
 import fields
 import icons { Icon }
-import extra/data_table { DataTable, Query }
+import extra/data_table { DataTable }
 import ../layout { Layout }
+import ../parts/title_search { title_search }
 import ../rules/coverage
-import ../rules/spelling
 import ../rules/works { Passage, Work }
 import ../state
 
@@ -13,8 +13,8 @@ data Row {
   english: Text,
   hebrew: Text,
   other_titles: Text,
-  // Every title without its quotation marks, and the words of the search that are in them.
-  unmarked_titles: Text,
+  // Every title, for the search to find.
+  titles: Text,
   found: Text = "",
   kind: Text,
   held: Int,
@@ -30,7 +30,7 @@ fn row_for(work: Work, everything: [Passage]) -> Row {
     english: work.title(:english),
     hebrew: work.hebrew,
     other_titles: work.other_titles.join(" · "),
-    unmarked_titles: spelling.for_search(work.titles().join(" ")),
+    titles: work.titles().join(" "),
     kind: if work.is_book() { "Book" } else { "Commentary" },
     held: passages.sum(it => coverage.chapters_held(coverage.of_library(it, state.volumes))),
     total: passages.sum(it => it.chapters.count()),
@@ -40,10 +40,7 @@ fn row_for(work: Work, everything: [Passage]) -> Row {
 view WorkTable() at "/works" in Layout {
   live everything = state.library.whole_passages()
   live listed = state.library.works.values().map(work => row_for(work, @everything))
-  var query = Query {}
-  live words = @query.search_words()
-  live rows =
-    @listed.map(row => Row { ..row, found: spelling.words_found(@words, row.unmarked_titles) })
+  live search = title_search(@listed, row => row.titles, (row, found) => Row { ..row, found })
   live columns = [
     data_table.column("english", "Title", also_shows: ["found"]),
     data_table.column("hebrew", "Hebrew title"),
@@ -53,7 +50,7 @@ view WorkTable() at "/works" in Layout {
   ]
 
   live table =
-    data_table.table(@rows, row => "{row.id}", @columns, query: @query, on.query: @query = value)
+    data_table.table(@search.rows, row => "{row.id}", @columns, query: @search.query, on.query: @search.ask(value))
 
   <title>"Works · Otzar"</title>
   <header>

@@ -1,11 +1,11 @@
 // Each place outside Find where a title is searched for or picked.
 import test_tabs { BrowserTab, css, in_row, open_tab }
-import ./rules/catalog { Catalog }
-import ./rules/fixtures { genesis, section, span }
-import ./rules/search { Finder }
-import ./rules/volumes { Volume }
-import ./rules/works { Work }
-import ./steps { open_volume, open_with, pick, search_shelf }
+import ../rules/catalog { Catalog }
+import ../rules/fixtures { genesis, section, span }
+import ../rules/search { Finder }
+import ../rules/volumes { Volume }
+import ../rules/works { Work }
+import ../steps { open_volume, open_with, pick, search_shelf }
 
 with test_tabs
 
