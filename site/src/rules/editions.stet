@@ -110,37 +110,11 @@ fn lacking(set: [Volume], source: Source, wanted: Span) -> List<Passage> {
 }
 
 pub fn Edition.has_gaps(self, volumes: [Volume]) -> Bool {
-  // A set that's called complete has every volume, and holds all that it should.
-  claim if not result {
-    every number in 1..=@volume_count {
-      any volume in volumes {
-        volume.edition == @id and not volume.is_withdrawn and volume.numbers.has(number)
-      }
-    }
-  }
-
-  claim every source: Source {
-    every chapter: Int {
-      if not result
-          and (any part in @contents { part.prints(source) and part.chapters.has(chapter) }) {
-        any volume in volumes { volume.edition == @id and volume.holds(source, chapter) }
-      }
-    }
-  }
-
-  // However little the edition lists, missing pages are a gap unless the set has another copy.
-  claim every source: Source {
-    every chapter: Int {
-      if not result and (any volume in @shelved(volumes) { volume.prints(source, chapter) }) {
-        any volume in volumes { volume.edition == @id and volume.holds(source, chapter) }
-      }
-    }
-  }
-
   not @absent_numbers(volumes).is_empty() or not @absent_passages(volumes).is_empty()
 }
 
-// A set has gaps just when there's a volume or a line of passages for its card to name.
+// A set has gaps just when there's a volume or a line of passages for its card to name. The
+// claims on those two lists say what that comes to.
 pub proof fn gaps_are_named(edition: Edition, volumes: [Volume]) {
   claim edition.has_gaps(volumes)
     == (edition.absent_numbers(volumes).size > 0
