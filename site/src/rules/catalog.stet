@@ -544,10 +544,11 @@ pub fn Catalog.withdraw(edit self, id: VolumeId, agreed: Losses) {
 // `listed` has the volumes as the librarian was shown them. No loss has been agreed to, so if any
 // of them has changed, or they aren't spare together, none is withdrawn.
 pub fn Catalog.withdraw_spares(edit self, listed: [Volume]) {
-  claim succeeds
-    == ((every volume in listed {
-      not volume.is_withdrawn and (old @volumes).get(volume.id) == volume
-    }) and (old self).can_spare(listed))
+  claim succeeds == (every volume in listed {
+    not volume.is_withdrawn
+      and (old @volumes).get(volume.id) == volume
+      and losses.is_covered(volume, (old self).left_without(listed))
+  })
 
   claim if fails { identical(self, old self) }
 
@@ -567,17 +568,7 @@ pub fn Catalog.withdraw_spares(edit self, listed: [Volume]) {
 
   ids = Set.of(listed.map(volume => volume.id))
   left = @volumes.values().filter(volume => not ids.has(volume.id))
-  prove every source: Source {
-    every chapter: Int {
-      @holds_without(listed, source, chapter) == left.any(other => other.holds(source, chapter))
-    }
-  }
-
-  prove every volume in listed {
-    every other in left { other.id != volume.id }
-  }
-
-  prove @can_spare(listed) == (every volume in listed { losses.is_covered(volume, left) })
+  proof losses.same_volumes_cover_alike(left, @left_without(listed))
   if not listed.all(volume => losses.is_spare(volume, left)) {
     fail Refusal { reason: "Nothing was withdrawn, since these are no longer all spare." }
   }
@@ -587,29 +578,21 @@ pub fn Catalog.withdraw_spares(edit self, listed: [Volume]) {
   }
 
   prove every id, before in old @volumes { ids.has(id) == listed.has(before) }
+  prove every other in left { @volumes.get(other.id) == other }
   prove every source: Source {
     every chapter: Int {
-      if (old self).holds_without(listed, source, chapter) { @holds(source, chapter) }
+      if left.any(other => other.holds(source, chapter)) { @holds(source, chapter) }
     }
   }
 }
 
-// Whether some other volume holds a chapter whole, and would still be here without these.
-pub spec fn Catalog.holds_without(self, going: [Volume], source: Source, chapter: Int) -> Bool {
-  any id, other in @volumes {
-    other.holds(source, chapter) and not going.any(it => it.id == id)
+pub spec fn Catalog.left_without(self, going: [Volume]) -> [Volume] {
+  claim every other: Volume {
+    result.has(other)
+      == (@volumes.get(other.id) == other and not going.any(it => it.id == other.id))
   }
-}
 
-// Whether a whole copy would remain of each chapter that these may have any page of.
-pub spec fn Catalog.can_spare(self, going: [Volume]) -> Bool {
-  every volume in going {
-    every source: Source {
-      every chapter: Int {
-        if may_have_pages(volume, source, chapter) { @holds_without(going, source, chapter) }
-      }
-    }
-  }
+  @volumes.values().filter(other => not going.any(it => it.id == other.id))
 }
 
 pub fn Catalog.reinstate(edit self, id: VolumeId) {

@@ -34,7 +34,8 @@ pub fn only_copies(volume: Volume, volumes: [Volume]) -> Losses {
   by_change(volume, Volume { ..volume, is_withdrawn: true }, volumes)
 }
 
-// Whether another of these has a whole copy of all that the volume may have.
+// Whether another of these has a whole copy of all that the volume may have. Every claim about
+// spares is in these terms, and only says which volumes to look among.
 pub spec fn is_covered(volume: Volume, volumes: [Volume]) -> Bool {
   every source: Source {
     every chapter: Int {
@@ -43,6 +44,11 @@ pub spec fn is_covered(volume: Volume, volumes: [Volume]) -> Bool {
       }
     }
   }
+}
+
+pub proof fn same_volumes_cover_alike(one: [Volume], other: [Volume]) {
+  require every it: Volume { one.has(it) == other.has(it) }
+  claim every volume: Volume { is_covered(volume, one) == is_covered(volume, other) }
 }
 
 pub fn is_spare(volume: Volume, volumes: [Volume]) -> Bool {

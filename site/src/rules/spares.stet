@@ -1,9 +1,8 @@
 // Which of some chosen volumes can be withdrawn together, with nothing lost.
 import extra/text_order
 import ./catalog { Catalog }
-import ./losses
-import ./volumes { Volume, VolumeId, may_have_pages }
-import ./works { Source }
+import ./losses { is_covered }
+import ./volumes { Volume, VolumeId }
 
 // A volume has some chapters only there now, or else will have once those that go have gone.
 pub type Reason = only_copy(chapter_count: Int) | last_copy(chapter_count: Int)
@@ -28,39 +27,24 @@ pub fn plan(library: Catalog, chosen: Set<VolumeId>) -> Plan {
 
   // Those that go lose nothing between them, so `withdraw_spares` takes them. None that stays could
   // go with them.
-  claim library.can_spare(result.going)
-  claim every it in result.staying { not is_covered_beside(result.going, it.volume, library) }
+  claim every volume in result.going { is_covered(volume, library.left_without(result.going)) }
+  claim every it in result.staying {
+    not is_covered(it.volume, library.left_without(result.going))
+  }
 
   all = library.volumes.values()
   shelved = all
     .filter(volume => chosen.has(volume.id) and not volume.is_withdrawn)
     .sorted_by(volume => text_order.sort_key(volume.shelf_mark))
-  gone = spare_together(worst_first(shelved), all)
-  left = all.filter(volume => not gone.has(volume.id))
+  (gone, left) = spare_together(worst_first(shelved), all)
   going = shelved.filter(volume => gone.has(volume.id))
   prove every id, other in library.volumes { all.has(other) and going.has(other) == gone.has(id) }
-  prove every volume in shelved {
-    if is_covered_beside(going, volume, library) { is_covered_without(gone, volume, all) }
-  }
-
+  proof losses.same_volumes_cover_alike(left, library.left_without(going))
   Plan {
     going,
     staying: shelved
       .filter(volume => not gone.has(volume.id))
       .map(volume => Staying { volume, reason: reason_for(volume, all, left) }),
-  }
-}
-
-// Whether the library would have all that a volume may have, without it and those that go.
-spec fn is_covered_beside(going: [Volume], volume: Volume, library: Catalog) -> Bool {
-  every source: Source {
-    every chapter: Int {
-      if may_have_pages(volume, source, chapter) {
-        any id, other in library.volumes {
-          id != volume.id and not going.has(other) and other.holds(source, chapter)
-        }
-      }
-    }
   }
 }
 
@@ -71,30 +55,20 @@ fn worst_first(in_order: [Volume]) -> List<Volume> {
   in_order.reversed().sorted_by(volume => (volume.missing.is_empty(), volume.condition == :good))
 }
 
-// Whether a volume that isn't among those gone has a whole copy of all that this one may have.
-spec fn is_covered_without(gone: Set<VolumeId>, volume: Volume, all: [Volume]) -> Bool {
-  every source: Source {
-    every chapter: Int {
-      if may_have_pages(volume, source, chapter) {
-        any other in all {
-          other.id != volume.id and not gone.has(other.id) and other.holds(source, chapter)
-        }
-      }
-    }
-  }
-}
-
 // Twins are each spare only because of the other, so each is judged without those that have gone.
-fn spare_together(candidates: [Volume], all: [Volume]) -> Set<VolumeId> {
+// It gives those that go, and all that are left.
+fn spare_together(candidates: [Volume], all: [Volume]) -> (Set<VolumeId>, List<Volume>) {
   proved require every volume in candidates { all.has(volume) }
   proved require every one in all {
     every other in all { one.id != other.id or one == other }
   }
 
-  claim every id in result { candidates.any(it => it.id == id) }
-  claim every volume in candidates {
-    result.has(volume.id) == is_covered_without(result, volume, all)
+  claim every id in result.0 { candidates.any(it => it.id == id) }
+  claim every other: Volume {
+    result.1.has(other) == (all.has(other) and not result.0.has(other.id))
   }
+
+  claim every volume in candidates { result.0.has(volume.id) == is_covered(volume, result.1) }
 
   var gone = Set<VolumeId>(), left = all.map(it => it)
   for done, volume in candidates {
@@ -104,17 +78,16 @@ fn spare_together(candidates: [Volume], all: [Volume]) -> Set<VolumeId> {
 
     invariant every id in gone { candidates[..done].any(it => it.id == id) }
     invariant every earlier in candidates[..done] {
-      gone.has(earlier.id) == is_covered_without(gone, earlier, all)
+      gone.has(earlier.id) == is_covered(earlier, left)
     }
 
-    prove losses.is_covered(volume, left) == is_covered_without(gone, volume, all)
     if losses.is_spare(volume, left) {
       gone.add(volume.id)
       left.retain(other => other.id != volume.id)
     }
   }
 
-  gone
+  (gone, left)
 }
 
 fn reason_for(volume: Volume, all: [Volume], left: [Volume]) -> Reason {

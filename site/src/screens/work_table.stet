@@ -49,8 +49,13 @@ view WorkTable() at "/works" in Layout {
     data_table.column("held", "Chapters held", searchable: false),
   ]
 
-  live table =
-    data_table.table(@search.rows, row => "{row.id}", @columns, query: @search.query, on.query: @search.ask(value))
+  live table = data_table.table(
+    @search.rows,
+    row => "{row.id}",
+    @columns,
+    query: @search.query,
+    on.query: @search.ask(value),
+  )
 
   <title>"Works · Otzar"</title>
   <header>
