@@ -1,7 +1,6 @@
 // Saying why a backup or a saved catalog was refused, so that someone can mend it by hand.
 import json
 import scan
-import unicode
 import ./catalog { Catalog, Records, contents_fit, edition_fits, has_place, new_id, volume_fits }
 import ./editions { Edition }
 import ./named_parts
@@ -61,8 +60,8 @@ fn first_broken_rule(records: Records) -> Text? {
     }
   }
 
-  if not catalog.repeats_a_mark(records.volumes) { return none }
-  "Two volumes on the shelf have the mark “{repeated_mark(records.volumes)}”."
+  mark = try catalog.repeated_mark(records.volumes)
+  "Two volumes on the shelf have the mark “{mark}”."
 }
 
 // These give the rest of a sentence that begins with a record's name.
@@ -76,7 +75,8 @@ fn id_fault(id: Int, listed_under: Int, records: Records) -> Text? {
 }
 
 fn edition_fault(edition: Edition, listed_under: EditionId, records: Records) -> Text? {
-  id_fault(Int(edition.id), Int(listed_under), records) else misfit(edition.contents, records.works)
+  id_fault(Int(edition.id), Int(listed_under), records)
+    else contents_fault(edition.contents, records.works)
 }
 
 fn volume_fault(volume: Volume, listed_under: VolumeId, records: Records) -> Text? {
@@ -89,10 +89,10 @@ fn volume_fault(volume: Volume, listed_under: VolumeId, records: Records) -> Tex
   }
 
   if not volume.has_distinct_lacunae() { return "has two runs of missing pages with one id." }
-  misfit(volume.sections.map(section => section.contents), records.works)
+  contents_fault(volume.sections.map(section => section.contents), records.works)
 }
 
-fn misfit(listed: [Contents], works: Map<WorkId, Work>) -> Text? {
+fn contents_fault(listed: [Contents], works: Map<WorkId, Work>) -> Text? {
   claim (result is none) == listed.all(contents => contents_fit(contents, works))
 
   for contents in listed {
@@ -113,17 +113,6 @@ fn misfit(listed: [Contents], works: Map<WorkId, Work>) -> Text? {
   }
 
   none
-}
-
-fn repeated_mark(volumes: Map<VolumeId, Volume>) -> Text {
-  var marks = Set<Text>()
-  for _, volume in volumes {
-    if not volume.is_withdrawn and not marks.add(unicode.fold_simple(volume.shelf_mark)) {
-      return volume.shelf_mark
-    }
-  }
-
-  panic("no mark is repeated")
 }
 
 // For text that doesn't have a catalog's shape. A path looks like "volumes[3][1].numbers.last".

@@ -141,7 +141,7 @@ pub fn fault_in(work: Work) -> Text? {
       return "Part {at + 1} needs a name in English or in Hebrew."
     }
 
-    if misfit(part, work) is some(fault) { return "{part.called()} {fault}" }
+    if placement_fault(part, work) is some(fault) { return "{part.called()} {fault}" }
   }
 
   shared_name(work.parts) else misnumbering(work.parts)
@@ -149,7 +149,7 @@ pub fn fault_in(work: Work) -> Text? {
 
 fn Part.called(self) -> Text { "The part “{@name(:english)}”" }
 
-fn misfit(part: Part, work: Work) -> Text? {
+fn placement_fault(part: Part, work: Work) -> Text? {
   all = work.chapters() else return "is in a commentary, which follows its books' parts."
   if not all.includes(part.chapters) { return "is on {part.chapters.write()}, but {work.limits()}" }
 

@@ -27,7 +27,7 @@ pub Catalog is StandIn {
       and editions.all((_, edition) => edition_fits(edition, works))
       and volumes.all((_, volume) => volume_fits(volume, works) and has_place(volume, editions))
       and volumes.all((_, volume) => volume.has_distinct_lacunae())
-      and not repeats_a_mark(volumes)
+      and repeated_mark(volumes) is none
 
     if is_sound { Catalog { works, editions, volumes, last_id } } else { none }
   }
@@ -70,8 +70,9 @@ spec fn are_told_apart(one: Volume, other: Volume) -> Bool {
     or unicode.folded(one.shelf_mark) != unicode.folded(other.shelf_mark)
 }
 
-pub fn repeats_a_mark(volumes: Map<VolumeId, Volume>) -> Bool {
-  claim result == not has_unique_marks(volumes)
+// The first mark that an earlier volume on the shelf has too.
+pub fn repeated_mark(volumes: Map<VolumeId, Volume>) -> Text? {
+  claim (result is none) == has_unique_marks(volumes)
 
   var marks = Set<Text>()
   for _, volume in volumes {
@@ -88,11 +89,11 @@ pub fn repeats_a_mark(volumes: Map<VolumeId, Volume>) -> Bool {
     }
 
     if not volume.is_withdrawn and not marks.add(unicode.fold_simple(volume.shelf_mark)) {
-      return true
+      return volume.shelf_mark
     }
   }
 
-  false
+  none
 }
 
 // What the claims on a catalog come to, without the helpers that its methods also use.
