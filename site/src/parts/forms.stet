@@ -6,16 +6,14 @@ import ../rules/losses { Losses }
 import ../rules/works { Passage }
 import ../state
 import ./names { Citation, DamagedPassages }
+import ./ticks { ForgetOnChange, TickBox, tick_for }
 
 // One tick covers both lists, and has to be given again if either changes. `children` introduces
 // the whole passages.
-pub view Agreement(lost: Losses, edit agreed: Losses, children: view()) {
-  task forget_tick {
-    restart on lost
+pub view Agreement(tick: tick_for<Losses>, children: view()) {
+  lost = tick.shown
 
-    @agreed = Losses {}
-  }
-
+  <ForgetOnChange tick={tick}/>
   if not lost.whole.is_empty() {
     children()
     <WholeLosses passages={lost.whole}/>
@@ -26,14 +24,7 @@ pub view Agreement(lost: Losses, edit agreed: Losses, children: view()) {
     <p>"Whatever this volume has left of them would be lost."</p>
   }
 
-  <label>
-    <input
-      type="checkbox"
-      checked={@agreed == lost}
-      on.change={@agreed = if checked { lost } else { Losses {} }}
-    />
-    "I accept the loss of these passages"
-  </label>
+  <TickBox tick={tick}>"I accept the loss of these passages"</TickBox>
 }
 
 view WholeLosses(passages: [Passage]) {

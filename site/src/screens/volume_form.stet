@@ -6,6 +6,7 @@ import ../parts/contents_fields { ContentsFields }
 import ../parts/forms { Agreement, LeavingGuard, Problem }
 import ../parts/names { PassageList }
 import ../parts/no_record { NoRecord }
+import ../parts/ticks { TickBox, tick_for }
 import ../rules/losses { Losses }
 import ../rules/volumes { Condition, VolumeId }
 import ../rules/works { Passage }
@@ -33,18 +34,16 @@ view EditVolume(id: Int) at "/volumes/{id}/edit" in Layout {
 view VolumeForm(heading: Str, initial: VolumeDraft, back: Href) {
   var opened = initial  // Unlike `initial`, this doesn't follow another tab's changes.
   var draft = initial
-  var agreed = Losses {}
-  var agreed_whole: List<Passage> = []
   var problem = ""
   live lost = state.library.lost_by_saving(@draft.finish(state.library)) catch _ { Losses {} }
   live mended = state.library.mended_by_saving(@draft.finish(state.library)) catch _ { [] }
-  live awaits_a_tick = (not @lost.is_empty() and @agreed != @lost)
-    or (not @mended.is_empty() and @agreed_whole != @mended)
+  live loss_tick = tick_for(@lost, Losses {})
+  live mending_tick = tick_for(@mended, [])
 
   fn save() {
     {
-      (volume, listed, whole) = (@draft.finish(state.library), copy @agreed, copy @agreed_whole)
-      seen = copy @opened
+      (volume, seen) = (@draft.finish(state.library), copy @opened)
+      (listed, whole) = (copy @loss_tick.agreed, copy @mending_tick.agreed)
       id = state.change(library => {
         seen.check_current(library)
         library.save_volume(volume, agreed: listed, mended: whole)
@@ -70,34 +69,32 @@ view VolumeForm(heading: Str, initial: VolumeDraft, back: Href) {
     <ContentsFields rows={edit @draft.rows} has_pages={true}/>
     if not @lost.is_empty() {
       <div class="loss stack">
-        <Agreement lost={@lost} agreed={edit @agreed}>
+        <Agreement tick={@loss_tick}>
           <strong>"After this change, the library would no longer hold:"</strong>
         </Agreement>
       </div>
     }
 
-    if not @mended.is_empty() { <Mending mended={@mended} agreed={edit @agreed_whole}/> }
+    if not @mended.is_empty() { <Mending tick={@mending_tick}/> }
     <Problem reason={@problem}/>
     <footer>
       <button type="button" on.click={router.return_to(back)}>"Cancel"</button>
-      <button class="primary" disabled={@awaits_a_tick}>"Save"</button>
+      <button class="primary" disabled={@loss_tick.is_awaited or @mending_tick.is_awaited}>
+        "Save"
+      </button>
     </footer>
   </form>
 }
 
-view Mending(mended: List<Passage>, edit agreed: List<Passage>) {
+// A loss or a shared title has to be ticked again after any change to its list. There's no such
+// rule for this one, which is on again if its list changes back, so it has no ForgetOnChange.
+// That's safe, since a tick never covers any list but the one that was ticked.
+view Mending(tick: tick_for<List<Passage>>) {
   <div class="mended stack">
     <strong>"These have pages missing, but after this change they would count as held:"</strong>
-    <PassageList passages={mended} is_linked={false}/>
+    <PassageList passages={tick.shown} is_linked={false}/>
     <p>"A section's pages have to include those that are missing from it."</p>
-    <label>
-      <input
-        type="checkbox"
-        checked={@agreed == mended}
-        on.change={@agreed = if checked { mended } else { [] }}
-      />
-      "Count these as held again"
-    </label>
+    <TickBox tick={tick}>"Count these as held again"</TickBox>
   </div>
 }
 

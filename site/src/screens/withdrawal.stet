@@ -5,6 +5,7 @@ import widgets/dialog
 import widgets/toasts
 import ../parts/forms { Agreement, Problem }
 import ../parts/storing
+import ../parts/ticks { tick_for }
 import ../rules/losses { Losses }
 import ../rules/volumes { Volume, VolumeId }
 import ../state
@@ -20,11 +21,11 @@ pub view WithdrawButton(volume: Volume) {
 
 view Question(volume: Volume, on.close) {
   live lost = losses.only_copies(volume, state.volumes)
+  live tick = tick_for(@lost, Losses {})
   var problem = ""
-  var agreed = Losses {}
 
   fn withdraw() {
-    (id, shelf_mark, listed) = (volume.id, copy volume.shelf_mark, copy @agreed)
+    (id, shelf_mark, listed) = (volume.id, copy volume.shelf_mark, copy @tick.agreed)
     state.change(library => library.withdraw(id, listed)) catch refusal {
       @problem = refusal.reason
       return
@@ -44,7 +45,7 @@ view Question(volume: Volume, on.close) {
           "Nothing would be lost. All that it holds is in other volumes."
         </p>
       } else {
-        <Agreement lost={@lost} agreed={edit @agreed}>
+        <Agreement tick={@tick}>
           <p>"This is the only copy of these passages. The library would no longer hold:"</p>
         </Agreement>
       }
@@ -52,9 +53,7 @@ view Question(volume: Volume, on.close) {
       <Problem reason={@problem}/>
       <footer>
         <button type="button" autofocus on.click={on.close()}>"Keep it"</button>
-        <button class="danger" disabled={not @lost.is_empty() and @agreed != @lost}>
-          "Withdraw"
-        </button>
+        <button class="danger" disabled={@tick.is_awaited}>"Withdraw"</button>
       </footer>
     </form>
   </dialog.AlertDialog>

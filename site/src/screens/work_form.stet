@@ -7,6 +7,7 @@ import ../parts/names { WorkNames }
 import ../parts/no_record { NoRecord }
 import ../parts/part_fields { PartFields }
 import ../parts/spellings { Spellings }
+import ../parts/ticks { ForgetOnChange, TickBox, tick_for }
 import ../parts/work_picker { WorkPicker }
 import ../rules/catalog { new_id }
 import ../rules/works { Unit, WorkId }
@@ -27,15 +28,14 @@ view EditWork(id: Int) at "/works/{id}/edit" in Layout {
 view WorkForm(heading: Str, initial: WorkDraft, back: Href) {
   var opened = initial  // Unlike `initial`, this doesn't follow another tab's changes.
   var draft = initial
-  var different: List<WorkId> = []
   var problem = ""
   live namesakes = @draft.namesakes(state.library)
-  live awaits_a_tick = not @namesakes.is_empty() and @different != @namesakes
+  live tick = tick_for(@namesakes, [])
   live is_new = Int(initial.id) == new_id
 
   fn save() {
     {
-      (work, seen, ticked) = (@draft.finish(state.library), copy @opened, copy @different)
+      (work, seen, ticked) = (@draft.finish(state.library), copy @opened, copy @tick.agreed)
       id = state.change(library => {
         seen.check_current(library)
         library.save_work(work, different: ticked)
@@ -87,42 +87,30 @@ view WorkForm(heading: Str, initial: WorkDraft, back: Href) {
       <PartFields rows={edit @draft.parts} unit={@draft.unit}/>
     }
 
-    <Namesakes namesakes={@namesakes} different={edit @different}/>
+    <Namesakes tick={@tick}/>
     <Problem reason={@problem}/>
     <footer id="work-buttons">
       if not @is_new {
         <button type="button" class="ghost delete" on.click={delete()}>"Delete this work"</button>
       }
       <button type="button" on.click={router.return_to(back)}>"Cancel"</button>
-      <button class="primary" disabled={@awaits_a_tick}>"Save"</button>
+      <button class="primary" disabled={@tick.is_awaited}>"Save"</button>
     </footer>
   </form>
 }
 
-view Namesakes(namesakes: List<WorkId>, edit different: List<WorkId>) {
-  task forget_tick {
-    restart on namesakes
-
-    @different = []
-  }
-
-  if namesakes.is_empty() { return }
+view Namesakes(tick: tick_for<List<WorkId>>) {
+  <ForgetOnChange tick={tick}/>
+  if tick.shown.is_empty() { return }
   <div class="namesakes stack">
     <strong>"This work would share a title with:"</strong>
     <ul class="passages">
-      for id in namesakes { <li><WorkNames ids={[id]}/></li> }
+      for id in tick.shown { <li><WorkNames ids={[id]}/></li> }
     </ul>
     <p>
       "If it's the same work, use the record that's there, or each will miss the other's volumes."
     </p>
-    <label>
-      <input
-        type="checkbox"
-        checked={@different == namesakes}
-        on.change={@different = if checked { namesakes } else { [] }}
-      />
-      "This is a different work"
-    </label>
+    <TickBox tick={tick}>"This is a different work"</TickBox>
   </div>
 }
 
