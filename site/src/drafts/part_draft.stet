@@ -21,10 +21,6 @@ pub fn PartDraft.from(id: Int, part: Part) -> PartDraft {
   PartDraft { id, english, hebrew, other_names, chapters: chapters.write(), number: written }
 }
 
-pub fn add_to(edit rows: List<PartDraft>) {
-  rows.push(PartDraft { id: (rows.map(row => row.id).max() else 0) + 1 })
-}
-
 // `place` is its place in the form, which names it until it has a name.
 pub fn PartDraft.finish(self, place: Int, unit: Unit) -> Part {
   (english, hebrew) = (unicode.trim(@english), unicode.trim(@hebrew))

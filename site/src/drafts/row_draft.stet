@@ -20,10 +20,6 @@ pub fn RowDraft.from(id: Int, contents: Contents, pages: Str = "") -> RowDraft {
   RowDraft { id, book, chapters: chapters.write(), pages, main, margins }
 }
 
-pub fn add_to(edit rows: List<RowDraft>) {
-  rows.push(RowDraft { id: (rows.map(row => row.id).max() else 0) + 1 })
-}
-
 // Starts the row over with the whole of a book, and nothing in its margins.
 pub fn RowDraft.choose_book(edit self, book: WorkId?, library: Catalog) {
   whole = if book is some(id) { library.works.get(id)?.chapters() } else { none }

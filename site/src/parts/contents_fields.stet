@@ -1,34 +1,21 @@
 // The rows in which the contents of a volume or an edition are entered.
-import icons { Icon }
 import ../drafts/row_draft { RowDraft }
 import ../rules/works { Work, WorkId }
 import ../state
+import ./removable_rows { RemovableRows }
 import ./work_picker { WorkPicker }
 
 // A volume's rows have pages, and it has at least one. An edition's don't, and it needn't.
 pub view ContentsFields(edit rows: List<RowDraft>, has_pages: Bool) {
-  for i, row in @rows {
-    <fieldset class="card form-row">
-      <legend>"Section {i + 1}"</legend>
-      <RowFields row={edit @rows[i]} has_pages={has_pages}/>
-      if @rows.size > 1 or not has_pages {
-        <button
-          type="button"
-          class="ghost icon remove"
-          aria-label="Remove section {i + 1}"
-          on.click={@rows.retain(other => other.id != row.id)}
-        >
-          <Icon name={icons.x}/>
-        </button>
-      }
-    </fieldset>
-  }
-
-  <div>
-    <button type="button" on.click={row_draft.add_to(edit @rows)}>
-      <Icon name={icons.plus}/>"Add a section"
-    </button>
-  </div>
+  <RemovableRows
+    rows={edit @rows}
+    noun="Section"
+    id_of={row => row.id}
+    blank={id => RowDraft { id }}
+    fewest={if has_pages { 1 } else { 0 }}
+  >
+    view fields(i) { <RowFields row={edit @rows[i]} has_pages={has_pages}/> }
+  </RemovableRows>
 }
 
 view RowFields(edit row: RowDraft, has_pages: Bool) {

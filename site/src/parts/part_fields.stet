@@ -1,7 +1,7 @@
 // The rows in which a book's named parts are entered.
-import icons { Icon }
 import ../drafts/part_draft { PartDraft }
 import ../rules/works { Unit }
+import ./removable_rows { RemovableRows }
 import ./spellings { Spellings }
 
 pub view PartFields(edit rows: List<PartDraft>, unit: Unit) {
@@ -11,26 +11,9 @@ pub view PartFields(edit rows: List<PartDraft>, unit: Unit) {
       "Parashot, chapters or headings that a reader may ask for. Each takes whole {unit.many}, so they may overlap."
     </p>
   </hgroup>
-  for i, row in @rows {
-    <fieldset class="card form-row">
-      <legend>"Part {i + 1}"</legend>
-      <RowFields row={edit @rows[i]} unit={unit}/>
-      <button
-        type="button"
-        class="ghost icon remove"
-        aria-label="Remove part {i + 1}"
-        on.click={@rows.retain(other => other.id != row.id)}
-      >
-        <Icon name={icons.x}/>
-      </button>
-    </fieldset>
-  }
-
-  <div>
-    <button type="button" on.click={part_draft.add_to(edit @rows)}>
-      <Icon name={icons.plus}/>"Add a part"
-    </button>
-  </div>
+  <RemovableRows rows={edit @rows} noun="Part" id_of={row => row.id} blank={id => PartDraft { id }}>
+    view fields(i) { <RowFields row={edit @rows[i]} unit={unit}/> }
+  </RemovableRows>
 }
 
 view RowFields(edit row: PartDraft, unit: Unit) {

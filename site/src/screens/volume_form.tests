@@ -139,6 +139,21 @@ test "removing a section leaves the others as they were typed" {
   expect tab.texts(css("h3"))[..3] == ["Genesis 1–50", "Leviticus 1–9", "Numbers 1–36"]
 }
 
+test "a name that's being typed stays with its section when another is removed" {
+  set_time_limit(120s)
+  tab = open_tab("/")
+  open_volume(tab, "B 2")
+  tab.click("Edit")
+  tab.type(in_row("Section 3", "In the margins"), "Malbim")
+  tab.click("Remove section 1")
+  expect [1, 2].map(at => tab.value(in_row("Section {at}", "In the margins"))) == ["", "Malbim"]
+
+  tab.type(in_row("Section 2", "Chapters"), "1-9")
+  expect tab.value(in_row("Section 1", "Chapters")) == "1–36"
+  tab.click("Remove section 2")
+  expect tab.texts(css("legend")) == ["Section 1"] and tab.value("Chapters") == "1–36"
+}
+
 test "a volume's only section can't be removed, and one that's added is blank" {
   tab = open_tab("/volumes/new")
   expect tab.count(css(".remove")) == 0
