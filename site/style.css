@@ -48,7 +48,7 @@ main.flow { max-width: 68rem }
 h3 > .shelf-mark, .carriers .shelf-mark { margin-inline-end: 0.3rem }
 a.shelf-mark:hover { background: color-mix(in srgb, var(--gold) 20%, var(--card)) }
 
-/* A list of the lanes in parts/lanes.stet, whose labels share a column. */
+/* A list of the lanes in views/lanes.stet, whose labels share a column. */
 .lanes {
   display: grid;
   grid-template-columns: fit-content(40%) 1fr;

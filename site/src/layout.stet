@@ -6,9 +6,9 @@ import storage
 import widgets/dialog
 import widgets/toasts
 import widgets/tooltips
-import ./parts/storing { UnstoredNotice }
 import ./rules/faults
 import ./state
+import ./views/storing { UnstoredNotice }
 
 pub view Layout(children: view()) {
   <div class="shell">

@@ -72,7 +72,7 @@ pub fn choose(tab: BrowserTab, shelf_marks: [Str]) {
 
 pub fn count_chosen(tab: BrowserTab) -> Text { tab.texts(css(".choice [role=status]"))[0] }
 
-pub fn search_shelf(tab: BrowserTab, words: Str) {
+pub fn search_list(tab: BrowserTab, words: Str) {
   tab.type("Search", words)
   wait(1s)
 }

@@ -122,20 +122,20 @@ pub proof fn gaps_are_named(edition: Edition, volumes: [Volume]) {
 }
 
 // A place on a set's shelf. With no volume, it's a gap.
-pub data Place { numbers: Span, volume: Volume? }
+pub data ShelfSlot { numbers: Span, volume: Volume? }
 
-pub fn Edition.shelf(self, volumes: [Volume]) -> List<Place> {
+pub fn Edition.shelf(self, volumes: [Volume]) -> List<ShelfSlot> {
   claim every i in 1..result.size { result[i - 1].numbers.first <= result[i].numbers.first }
-  claim every place: Place {
-    result.has(place)
-      == (if place.volume is some(volume) {
-        @shelved(volumes).has(volume) and place.numbers == volume.numbers
+  claim every slot: ShelfSlot {
+    result.has(slot)
+      == (if slot.volume is some(volume) {
+        @shelved(volumes).has(volume) and slot.numbers == volume.numbers
       } else {
-        @absent_numbers(volumes).has(place.numbers)
+        @absent_numbers(volumes).has(slot.numbers)
       })
   }
 
-  present = @shelved(volumes).map(volume => Place { numbers: volume.numbers, volume })
-  absent = @absent_numbers(volumes).map(numbers => Place { numbers, volume: none })
-  (present + absent).sorted_by(place => place.numbers.first)
+  present = @shelved(volumes).map(volume => ShelfSlot { numbers: volume.numbers, volume })
+  absent = @absent_numbers(volumes).map(numbers => ShelfSlot { numbers, volume: none })
+  (present + absent).sorted_by(slot => slot.numbers.first)
 }

@@ -1,6 +1,6 @@
 import sim
-import ./fixtures { part, span }
 import ./citations
+import ./fixtures { part, span }
 import ./named_parts { Part }
 import ./numerals
 import ./sample

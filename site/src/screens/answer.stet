@@ -1,7 +1,5 @@
 // The answer to a request: which volumes to fetch, and what can't be had.
 import icons { Icon }
-import ../parts/lanes { Lane, Legend }
-import ../parts/names { Chapters, PlaceInSet, RequestName, ShelfMark }
 import ../rules/coverage
 import ../rules/numerals { Script }
 import ../rules/requests { Request }
@@ -10,6 +8,8 @@ import ../rules/spans { Span }
 import ../rules/volumes { Section, Volume }
 import ../rules/works { Passage, Source }
 import ../state
+import ../views/lanes { Lane, Legend }
+import ../views/names { Chapters, PlaceInSet, RequestName, ShelfMark }
 
 pub view Answer(request: Request) {
   live passage = request.passage

@@ -5,11 +5,11 @@ import json
 import uploads
 import widgets/dialog
 import ../layout { Layout }
-import ../parts/forms { Problem }
-import ../parts/storing
 import ../rules/catalog { Catalog }
 import ../rules/faults
 import ../state
+import ../views/forms { Problem }
+import ../views/storing
 
 view Backup() at "/backup" in Layout {
   var problem = ""

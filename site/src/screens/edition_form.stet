@@ -2,12 +2,12 @@
 import router
 import ../drafts/edition_draft { EditionDraft }
 import ../layout { Layout }
-import ../parts/contents_fields { ContentsFields }
-import ../parts/forms { LeavingGuard, Problem }
-import ../parts/no_record { NoRecord }
 import ../rules/catalog { new_id }
 import ../rules/volumes { EditionId }
 import ../state
+import ../views/contents_fields { ContentsFields }
+import ../views/forms { LeavingGuard, Problem }
+import ../views/no_record { NoRecord }
 
 view NewEdition() at "/sets/new" in Layout {
   <EditionForm heading="Add an edition" initial={EditionDraft {}}/>

@@ -1,9 +1,9 @@
 // The reader's screen.
 import ../layout { Layout }
-import ../parts/search_box { SearchBox }
 import ../rules/requests { Link }
 import ../rules/works { Source, WorkId }
 import ../state
+import ../views/search_box { SearchBox }
 import ./answer { Answer }
 import ./overview { Overview }
 

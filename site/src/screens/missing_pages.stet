@@ -3,11 +3,11 @@ import icons { Icon }
 import widgets/dialog
 import widgets/toasts
 import ../drafts/lacuna_draft { LacunaDraft, Question }
-import ../parts/forms { LeavingGuard, Problem }
-import ../parts/names { ContentsName, PassageList }
 import ../rules/losses
 import ../rules/volumes { Contents, Lacuna, Volume, VolumeId }
 import ../state
+import ../views/forms { LeavingGuard, Problem }
+import ../views/names { ContentsName, PassageList }
 
 pub view MissingPages(volume: Volume) {
   var opened: LacunaDraft? = none

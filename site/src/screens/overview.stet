@@ -1,9 +1,9 @@
 // What the first screen shows before anything has been asked for.
-import ../parts/names { DamagedPassages, PassageList, PlaceInSet, ShelfMark }
-import ../parts/search_box
-import ../parts/shelf { Shelf }
 import ../rules/losses
 import ../state
+import ../views/names { DamagedPassages, PassageList, PlaceInSet, ShelfMark }
+import ../views/search_box
+import ../views/shelf { Shelf }
 
 const examples = [
   "Ramban on Genesis",

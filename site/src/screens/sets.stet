@@ -1,12 +1,12 @@
 // Each edition's set, and its gaps.
 import icons { Icon }
 import ../layout { Layout }
-import ../parts/names { Citation, WorkNames }
-import ../parts/shelf { Shelf }
 import ../rules/citations
 import ../rules/editions { Edition }
 import ../rules/works { Source }
 import ../state
+import ../views/names { Citation, WorkNames }
+import ../views/shelf { Shelf }
 
 view Sets(edit gaps_only: Bool = false) at "/sets" in Layout {
   live all = state.library.editions.values()

@@ -2,15 +2,15 @@
 import router
 import ../drafts/volume_draft { VolumeDraft }
 import ../layout { Layout }
-import ../parts/contents_fields { ContentsFields }
-import ../parts/forms { Agreement, LeavingGuard, Problem }
-import ../parts/names { PassageList }
-import ../parts/no_record { NoRecord }
-import ../parts/ticks { TickBox, tick_for }
 import ../rules/losses { Losses }
 import ../rules/volumes { Condition, VolumeId }
 import ../rules/works { Passage }
 import ../state
+import ../views/contents_fields { ContentsFields }
+import ../views/forms { Agreement, LeavingGuard, Problem }
+import ../views/names { PassageList }
+import ../views/no_record { NoRecord }
+import ../views/ticks { TickBox, tick_for }
 
 // `like` is a volume that this is another copy of.
 view NewVolume(like: Int = 0, edition: Int? = none, number: Int = 1) at "/volumes/new" in Layout {

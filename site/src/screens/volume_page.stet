@@ -1,14 +1,14 @@
 // One volume: what's in it, and what depends on it.
 import icons { Icon }
 import ../layout { Layout }
-import ../parts/lanes { Lane, Legend }
-import ../parts/names { Badges, ContentsName, DamagedPassages, PassageList, PlaceInSet, WorkNames }
-import ../parts/no_record { NoRecord }
 import ../rules/coverage
 import ../rules/losses
 import ../rules/volumes { Section, Volume, VolumeId }
 import ../rules/works { Passage }
 import ../state
+import ../views/lanes { Lane, Legend }
+import ../views/names { Badges, ContentsName, DamagedPassages, PassageList, PlaceInSet, WorkNames }
+import ../views/no_record { NoRecord }
 import ./missing_pages { MissingPages }
 import ./withdrawal { WithdrawButton, WithdrawnNotice }
 

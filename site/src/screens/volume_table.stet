@@ -4,12 +4,12 @@ import icons { Icon }
 import extra/data_table
 import extra/data_table/selection
 import ../layout { Layout }
-import ../parts/names { ContentsName, PlaceInSet, ShelfMark }
-import ../parts/title_search { title_search }
 import ../rules/losses
 import ../rules/volumes { Volume, VolumeId }
 import ../state
-import ./clearance { WithdrawSparesButton }
+import ../views/names { ContentsName, PlaceInSet, ShelfMark }
+import ../views/title_search { title_search }
+import ./spares_withdrawal { WithdrawSparesButton }
 
 data Row {
   id: Int,

@@ -1,6 +1,6 @@
 import test_tabs { css, open_blank_tab, open_tab, wait }
 import ../rules/fixtures { catalog_of, section, span, volume }
-import ../steps { bar, choose, count_chosen, filter_shelf, open_volume, open_with, search_shelf }
+import ../steps { bar, choose, count_chosen, filter_shelf, open_volume, open_with, search_list }
 
 with test_tabs
 
@@ -80,12 +80,12 @@ test "volumes are chosen singly or by the page, and stay chosen through paging a
 test "a volume counts as chosen only while the search and the filter show it" {
   tab = open_tab("/volumes")
   choose(tab, ["D 1", "T 1", "T 3"])
-  search_shelf(tab, "Vilna Talmud")
+  search_list(tab, "Vilna Talmud")
   expect count_chosen(tab) == "2 chosen"
   filter_shelf(tab, "Worn")
   expect count_chosen(tab) == "1 chosen" and tab.is_checked("Choose T 1")
 
-  search_shelf(tab, "Zohar")
+  search_list(tab, "Zohar")
   expect count_chosen(tab) == "0 chosen"
   expect tab.is_disabled(whole_page) and not tab.is_checked(whole_page)
 

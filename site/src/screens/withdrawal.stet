@@ -3,12 +3,12 @@ import icons { Icon }
 import router
 import widgets/dialog
 import widgets/toasts
-import ../parts/forms { Agreement, Problem }
-import ../parts/storing
-import ../parts/ticks { tick_for }
 import ../rules/losses { Losses }
 import ../rules/volumes { Volume, VolumeId }
 import ../state
+import ../views/forms { Agreement, Problem }
+import ../views/storing
+import ../views/ticks { tick_for }
 
 pub view WithdrawButton(volume: Volume) {
   var is_asking = false

@@ -2,16 +2,16 @@
 import router
 import ../drafts/work_draft { WorkDraft }
 import ../layout { Layout }
-import ../parts/forms { LeavingGuard, Problem }
-import ../parts/names { WorkNames }
-import ../parts/no_record { NoRecord }
-import ../parts/part_fields { PartFields }
-import ../parts/spellings { Spellings }
-import ../parts/ticks { ForgetOnChange, TickBox, tick_for }
-import ../parts/work_picker { WorkPicker }
 import ../rules/catalog { new_id }
 import ../rules/works { Unit, WorkId }
 import ../state
+import ../views/forms { LeavingGuard, Problem }
+import ../views/names { WorkNames }
+import ../views/no_record { NoRecord }
+import ../views/other_names_field { OtherNamesField }
+import ../views/part_fields { PartFields }
+import ../views/ticks { ForgetOnChange, TickBox, tick_for }
+import ../views/work_picker { WorkPicker }
 
 view NewWork() at "/works/new" in Layout {
   <WorkForm heading="Add a work" initial={WorkDraft {}} back="/works"/>
@@ -120,7 +120,7 @@ view Titles(edit draft: WorkDraft) {
     <label>"Hebrew title" <input dir="rtl" lang="he" value={edit @draft.hebrew}/></label>
     <label>"Author" <input dir="auto" value={edit @draft.author}/></label>
   </div>
-  <Spellings label="Other titles" spellings={edit @draft.other_titles}/>
+  <OtherNamesField label="Other titles" spellings={edit @draft.other_titles}/>
 }
 
 view Numbering(edit draft: WorkDraft) {

@@ -1,15 +1,15 @@
 // One work: its titles, and how much of it the library holds.
 import icons { Icon }
 import ../layout { Layout }
-import ../parts/lanes { Lane, Legend }
-import ../parts/names { Chapters, PlaceInSet, ShelfMark, WorkNames }
-import ../parts/no_record { NoRecord }
 import ../rules/coverage
 import ../rules/named_parts { Stretch }
 import ../rules/requests { Request }
 import ../rules/spans { Span }
 import ../rules/works { Passage, Source, Work, WorkId }
 import ../state
+import ../views/lanes { Lane, Legend }
+import ../views/names { Chapters, PlaceInSet, ShelfMark, WorkNames }
+import ../views/no_record { NoRecord }
 
 view WorkPage(id: Int) at "/works/{id}" in Layout {
   if state.library.works.get(WorkId(id)) is some(work) {

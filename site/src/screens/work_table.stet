@@ -3,10 +3,10 @@ import fields
 import icons { Icon }
 import extra/data_table { DataTable }
 import ../layout { Layout }
-import ../parts/title_search { title_search }
 import ../rules/coverage
 import ../rules/works { Passage, Work }
 import ../state
+import ../views/title_search { title_search }
 
 data Row {
   id: Int,

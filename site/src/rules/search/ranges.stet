@@ -2,9 +2,9 @@
 import ../named_parts { Part, Stretch }
 import ../numerals { Number }
 import ../spans { Span }
+import ../works { Unit, Work }
 import ./sides { AfterColon, WrittenSide }
 import ./wording { Words, as_title, unit_named }
-import ../works { Unit, Work }
 
 // One way to divide a request into a title and a range. `units` is what the range calls itself.
 pub data Split { title: Words, numbers: Numbers?, units: List<Unit> = [] }

@@ -1,12 +1,12 @@
 // Withdrawing the spares among the volumes that are chosen on the shelf list.
 import icons { Icon }
 import widgets/dialog
-import ../parts/forms { Problem }
-import ../parts/names { PlaceInSet }
-import ../parts/storing
 import ../rules/spares { Plan, Reason }
 import ../rules/volumes { Volume, VolumeId }
 import ../state
+import ../views/forms { Problem }
+import ../views/names { PlaceInSet }
+import ../views/storing
 
 pub view WithdrawSparesButton(chosen: Set<VolumeId>, on.withdraw) {
   var is_asking = false

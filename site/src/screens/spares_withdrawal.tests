@@ -5,7 +5,7 @@ import ../rules/fixtures { catalog_of, section, span, volume }
 import ../rules/losses { Losses }
 import ../steps {
   choose, count_chosen, filter_shelf, legs, look_up, open_volume, open_with, saved_catalog,
-  search_shelf, withdraw_spare,
+  search_list, withdraw_spare,
 }
 
 with test_tabs
@@ -99,13 +99,13 @@ test "declining keeps the choice, and a search leaves out what it hides" {
   expect tab.count(css("dialog")) == 0 and tab.stored(:unsent, "catalog") is none
   expect tab.is_checked("Choose D 1") and tab.is_checked("Choose T 1")
 
-  search_shelf(tab, "Vilna Talmud")
+  search_list(tab, "Vilna Talmud")
   tab.click(ask)
   expect going(tab) == ["T 1"] and staying(tab).is_empty()
   tab.click("Withdraw")
   expect has_withdrawn(tab, ["T 1"])
 
-  search_shelf(tab, "")
+  search_list(tab, "")
   expect count_chosen(tab) == "0 chosen"
 }
 

@@ -1,7 +1,7 @@
 import test_tabs { css, open_tab, role }
-import ./rules/fixtures { genesis }
-import ./rules/works { Work }
-import ./steps { bar, guesses, legs, look_up, open_with }
+import ../rules/fixtures { genesis }
+import ../rules/works { Work }
+import ../steps { bar, guesses, legs, look_up, open_with }
 
 with test_tabs
 

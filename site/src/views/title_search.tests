@@ -5,19 +5,19 @@ import ../rules/fixtures { genesis, section, span }
 import ../rules/search { Finder }
 import ../rules/volumes { Volume }
 import ../rules/works { Work }
-import ../steps { open_volume, open_with, pick, search_shelf }
+import ../steps { open_volume, open_with, pick, search_list }
 
 with test_tabs
 
 fn works_found(tab: BrowserTab, words: Str) -> List<Text> {
   tab.visit("/works")
-  search_shelf(tab, words)
+  search_list(tab, words)
   tab.texts(css(".row-link"))
 }
 
 fn volumes_found(tab: BrowserTab, words: Str) -> List<Text> {
   tab.visit("/volumes")
-  search_shelf(tab, words)
+  search_list(tab, words)
   tab.texts(css("tbody .shelf-mark"))
 }
 

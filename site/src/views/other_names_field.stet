@@ -14,7 +14,7 @@ fn spellings_in(text: Str) -> List<Text> {
   lists.without_repeats(trimmed.filter(it => not it.is_empty()))
 }
 
-pub view Spellings(label: Str, edit spellings: List<Text>) {
+pub view OtherNamesField(label: Str, edit spellings: List<Text>) {
   var id = page.uuid()
   var typed = ""
   var announcement = ""

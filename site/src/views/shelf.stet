@@ -11,11 +11,11 @@ pub view Shelf(edition: Edition) {
   position = state.library.editions.keys().find(edition.id) else 0
 
   <div class="set binding-{position % binding_colors}">
-    for i, place in edition.shelf(state.volumes) key i {
-      if place.volume is some(volume) {
+    for i, slot in edition.shelf(state.volumes) key i {
+      if slot.volume is some(volume) {
         <Spine edition={edition} volume={volume}/>
       } else {
-        <Space edition={edition} numbers={place.numbers}/>
+        <Space edition={edition} numbers={slot.numbers}/>
       }
     }
   </div>

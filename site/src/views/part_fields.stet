@@ -1,8 +1,8 @@
 // The rows in which a book's named parts are entered.
 import ../drafts/part_draft { PartDraft }
 import ../rules/works { Unit }
+import ./other_names_field { OtherNamesField }
 import ./removable_rows { RemovableRows }
-import ./spellings { Spellings }
 
 pub view PartFields(edit rows: List<PartDraft>, unit: Unit) {
   <hgroup>
@@ -28,5 +28,5 @@ view RowFields(edit row: PartDraft, unit: Unit) {
       <label>"Chapter number" <input dir="auto" value={edit @row.number}/></label>
     }
   </div>
-  <Spellings label="Other spellings" spellings={edit @row.other_names}/>
+  <OtherNamesField label="Other spellings" spellings={edit @row.other_names}/>
 }
