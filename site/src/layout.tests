@@ -2,24 +2,27 @@ import json
 import test_tabs { css, open_tab, wait }
 import ./rules/catalog { Catalog }
 import ./rules/fixtures { span }
-import ./rules/volumes { Volume }
-import ./steps { legs, look_up, record_missing, saved_catalog, withdraw_spare }
+import ./rules/sample { volume_marked }
+import ./steps {
+  form_of_edition, form_of_volume, form_of_work, legs, link_to, look_up, page_of_volume,
+  page_of_work, record_missing, saved_catalog, withdraw_spare,
+}
 
 with test_tabs
 
-const screens: [Str] = [
+const screens: List<Text> = [
   "/",
-  "/?work=14&book=1&range=1-50",
+  link_to("Ramban", "Genesis", "1-50"),
   "/sets",
-  "/sets/19/edit",
+  form_of_edition("Mikraot Gedolot"),
   "/volumes",
-  "/volumes/20",
-  "/volumes/20/edit",
+  page_of_volume("A 1"),
+  form_of_volume("A 1"),
   "/works",
-  "/works/7",
-  "/works/7/edit",
-  "/works/12",
-  "/works/12/edit",
+  page_of_work("Berakhot"),
+  form_of_work("Berakhot"),
+  page_of_work("Rashi"),
+  form_of_work("Rashi"),
   "/backup",
 ]
 
@@ -56,10 +59,6 @@ test "a change that the browser can't keep is reported, in sight and with no way
   expect tab.texts(css(".unstored button")) == ["Back up these changes"]
 }
 
-fn marked(library: Catalog, shelf_mark: Str) -> Volume {
-  library.volumes.values().first_where(it => it.shelf_mark == shelf_mark) else panic("no such mark")
-}
-
 const nav: [Str] = ["Find", "Sets", "Volumes", "Works", "Backup"]
 
 test "missing pages that weren't stored are flagged on every screen, until a later change stores them" {
@@ -74,7 +73,7 @@ test "missing pages that weren't stored are flagged on every screen, until a lat
 
   tab.click("Back up these changes")
   backup = json.decode<Catalog>(tab.downloads()[0].body)
-  expect marked(backup, "T 2").missing.map(it => it.pages) == [span(101, 102)]
+  expect volume_marked("T 2", within: backup).missing.map(it => it.pages) == [span(101, 102)]
 
   tab.set_storage_full(false)
   for step in ["Volumes", "E 1", "Edit"] { tab.click(step) }
@@ -83,7 +82,8 @@ test "missing pages that weren't stored are flagged on every screen, until a lat
   expect tab.count(css(".unstored")) == 0
 
   tab.reload()
-  expect tab.browser_messages().is_empty() and marked(saved_catalog(tab), "E 1").condition == :worn
+  expect tab.browser_messages().is_empty()
+    and volume_marked("E 1", within: saved_catalog(tab)).condition == :worn
   look_up(tab, "Shabbat 50")
   expect legs(tab) == ["50: Not held"]
 }

@@ -2,6 +2,22 @@
 import json
 import test_tabs { BrowserTab, css, in_row, open_tab, wait }
 import ./rules/catalog { Catalog }
+import ./rules/sample { edition_id, volume_marked, work_id }
+
+// These are addresses in the sample.
+pub fn page_of_work(title: Str) -> Text { "/works/{Int(work_id(title))}" }
+
+pub fn form_of_work(title: Str) -> Text { "{page_of_work(title)}/edit" }
+
+pub fn page_of_volume(shelf_mark: Str) -> Text { "/volumes/{Int(volume_marked(shelf_mark).id)}" }
+
+pub fn form_of_volume(shelf_mark: Str) -> Text { "{page_of_volume(shelf_mark)}/edit" }
+
+pub fn form_of_edition(title: Str) -> Text { "/sets/{Int(edition_id(title))}/edit" }
+
+pub fn link_to(work: Str, book: Str, range: Str) -> Text {
+  "/?work={Int(work_id(work))}&book={Int(work_id(book))}&range={range}"
+}
 
 pub fn open_with(library: Catalog, address: Str) -> BrowserTab {
   tab = open_tab("/backup")

@@ -1,6 +1,5 @@
 import ./fixtures { span }
-import ./sample
-import ./works { WorkId }
+import ./sample { work_id }
 
 pub fn cite(library: Catalog, source: Source, runs: [Span], script: Script) -> Text {
   "{name(library, source, script)} {spans.write_all(runs, script: script)}"
@@ -11,7 +10,7 @@ fn cite_all(library: Catalog, passages: [Passage], script: Script) -> List<Text>
 }
 
 test "passages are cited by book, and then by the value of their chapters" {
-  (genesis, psalms, radak) = (WorkId(1), WorkId(6), WorkId(16))
+  (genesis, psalms, radak) = (work_id("Genesis"), work_id("Psalms"), work_id("Radak"))
   on_psalms = Source { work: radak, book: psalms }
   passages = [
     Passage { source: on_psalms, chapters: span(100, 119) },

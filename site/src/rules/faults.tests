@@ -1,7 +1,7 @@
 import json
 import sim
 import ./catalog { Catalog }
-import ./sample
+import ./sample { volume_marked, work_id }
 
 const library = sample.library()
 const sound = json.encode(library)
@@ -15,6 +15,15 @@ fn records() -> List<(Text, Text)> {
 
 const all_records = records()
 
+// The ids of the records that the slips below are in, or lead to.
+const genesis = Int(work_id("Genesis"))
+const onkelos = Int(work_id("Onkelos"))
+const rashi = Int(work_id("Rashi"))
+const tosafot = Int(work_id("Tosafot"))
+const a1 = Int(volume_marked("A 1").id)
+const a2 = Int(volume_marked("A 2").id)
+const m6 = Int(volume_marked("M 6").id)
+
 // The sample's text, with one place in one record changed. It's unchanged if there's no such place.
 fn with_slip(record: Str, right: Str, wrong: Str) -> Text {
   (before, after) = record.cut_text(right)
@@ -25,10 +34,14 @@ test "each kind of slip, in any record, is refused with its rule and that record
   set_time_limit(120s)
   (right, wrong, rule) = each(
     (`"id":`, `"id":7`, "but is listed under"),
-    (`"book":1,`, `"book":999,`, "a book with the id 999, and there's no such book"),
-    (`"book":1,`, `"book":12,`, "a book with the id 12, and there's no such book"),
+    ("\"book\":{genesis},", `"book":999,`, "a book with the id 999, and there's no such book"),
+    (
+      "\"book\":{genesis},",
+      "\"book\":{rashi},",
+      "a book with the id {rashi}, and there's no such book",
+    ),
     (`"last":50},"main"`, `"last":51},"main"`, "lists 1–51, but Genesis has only chapters 1–50"),
-    (`"margins":[11,`, `"margins":[17,`, "Tosafot for"),
+    ("\"margins\":[{onkelos},", "\"margins\":[{tosafot},", "Tosafot for"),
     (`"main":`, `"main":99`, "which isn't that book or a commentary on it"),
     (`"edition":`, `"edition":9`, "and there's no such edition"),
     (`},"condition"`, `9},"condition"`, "which has only"),
@@ -72,16 +85,20 @@ test "whatever digit is changed, there's a reason just when the catalog is refus
 test "a fault that isn't inside one record is given too, and so is a record that has no name" {
   (right, wrong, fault) = each(
     (`"A 2"`, `"a 1"`, "Two volumes on the shelf have the mark “a 1”."),
-    (`[21,{"id":21`, `[20,{"id":20`, "The volume “A 2” has the same id as an earlier one."),
     (
-      `"last_id":46`,
-      `"last_id":45`,
-      "The volume “M 6” has the id 46, but ids run from 1 to last_id, which is 45.",
+      "[{a2},\{\"id\":{a2}",
+      "[{a1},\{\"id\":{a1}",
+      "The volume “A 2” has the same id as an earlier one.",
+    ),
+    (
+      "\"last_id\":{m6}",
+      "\"last_id\":{m6 - 1}",
+      "The volume “M 6” has the id {m6}, but ids run from 1 to last_id, which is {m6 - 1}.",
     ),
     (`"last_id"`, `"lastid"`, "“lastid” isn't a field that a catalog has."),
-    (`,"last_id":46`, "", "“last_id” is needed."),
-    (`"shelf_mark":"A 2",`, "", "In the volume with the id 21, “shelf_mark” is needed."),
-    (`[21,{`, `[{`, "The volume at position 2 isn't written as an id and then its record."),
+    (",\"last_id\":{m6}", "", "“last_id” is needed."),
+    (`"shelf_mark":"A 2",`, "", "In the volume with the id {a2}, “shelf_mark” is needed."),
+    ("[{a2},\{", `[{`, "The volume at position 2 isn't written as an id and then its record."),
     (
       `{"works":[`,
       "\{\n  \"works\" [",

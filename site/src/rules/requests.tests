@@ -1,9 +1,8 @@
 import ./fixtures { span }
-import ./sample
-import ./works { WorkId }
+import ./sample { work_id }
 
 const library = sample.library()
-const rashi_on_genesis = Source { work: WorkId(12), book: WorkId(1) }
+const rashi_on_genesis = Source { work: work_id("Rashi"), book: work_id("Genesis") }
 
 test "a link to any stretch of parts, whole or narrowed, reads back as it was" {
   for source in library.sources() {

@@ -3,7 +3,7 @@ import ./citations
 import ./fixtures { part, span }
 import ./named_parts { Part }
 import ./numerals
-import ./sample
+import ./sample { work_id }
 import ./works { Kind, Source, Work }
 
 const library = sample.library()
@@ -135,7 +135,7 @@ test "a word that doesn't suit the book is refused, with how the book is numbere
 
 test "a word in a work's own title doesn't say how it's numbered" {
   var shelf = library
-  (genesis, berakhot) = (WorkId(1), WorkId(7))
+  (genesis, berakhot) = (work_id("Genesis"), work_id("Berakhot"))
   for (english, hebrew, kind) in [
     ("The Last Chapter", "פרק חלק", Kind.book(:daf, span(2, 113))),
     ("Daf Notes", "", Kind.commentary([genesis])),
@@ -208,7 +208,7 @@ test "in a tractate, a chapter is only ever answered with the dapim of the part 
   _: Int,
 ) {
   (title, first, last) = (drawn_title(), drawn_number(), drawn_number())
-  berakhot = library.works[WorkId(7)]
+  berakhot = library.works[work_id("Berakhot")]
   for word in words_for_chapters + ["perek"] {
     for typed in ["{title} {word} {first}-{last}", "{word} {title} {first}:3-{last}:4"] {
       for it in passages(library, typed) {
@@ -374,7 +374,7 @@ test "a book whose own title has such a word is still found by it" {
 // The sample, with titles that begin others, are inside others, or belong to two works.
 fn with_lookalikes() -> Catalog {
   var shelf = library
-  (genesis, psalms) = (WorkId(1), WorkId(6))
+  (genesis, psalms) = (work_id("Genesis"), work_id("Psalms"))
   for work in [
     fixtures.book("Genesis Rabbah", 100),
     Work { ..fixtures.book("First Book", 5), other_titles: ["Bereshit"] },
@@ -468,7 +468,7 @@ test "a title isn't whole without its word for a commentary" {
   _ = shelf.save_work(fixtures.book("Commentary on the Mishnah", 63))
   _ = shelf.save_work(Work {
     ..fixtures.book("Commentary on Exodus", 1),
-    kind: :commentary([WorkId(2)]),
+    kind: :commentary([work_id("Exodus")]),
   })
 
   expect opened("Mishnah 3", within: shelf) == "nothing"

@@ -1,6 +1,10 @@
 import test_tabs { BrowserTab, css, open_tab, role }
 import ../rules/fixtures { catalog_of, rashi, section, span, volume }
-import ../steps { legs, look_up, saved_catalog, withdraw_spare }
+import ../rules/sample { volume_marked }
+import ../steps {
+  form_of_edition, form_of_volume, form_of_work, legs, look_up, page_of_volume, saved_catalog,
+  withdraw_spare,
+}
 
 with test_tabs
 
@@ -117,18 +121,21 @@ test "a change to the sample doesn't take the place of a catalog that can't be r
 }
 
 // Each thing that the sample's screens can save, as what to type and then what to press.
-data Change { address: Str, entries: List<(Text, Text)> = [], buttons: List<Text> = ["Save"] }
+data Change { address: Text, entries: List<(Text, Text)> = [], buttons: List<Text> = ["Save"] }
 
 const changes = [
   Change { address: "/works/new", entries: [("English title", "Ruth"), ("Numbered", "4")] },
-  Change { address: "/works/12/edit", entries: [("Author", "S")] },
+  Change { address: form_of_work("Rashi"), entries: [("Author", "S")] },
   Change { address: "/sets/new", entries: [("Title", "Megillot")] },
-  Change { address: "/sets/19/edit", entries: [("Title", "G")] },
-  Change { address: "/volumes/new?like=20", entries: [("Shelf mark", "A 9")] },
-  Change { address: "/volumes/20/edit", entries: [("Shelf mark", "A 9")] },
-  Change { address: "/volumes/20", buttons: ["Edit pp. 115–136", "Save"] },
-  Change { address: "/volumes/20", buttons: ["Found pp. 115–136", "They're back"] },
-  Change { address: "/volumes/38", buttons: ["Withdraw…", "Withdraw"] },
+  Change { address: form_of_edition("Mikraot Gedolot"), entries: [("Title", "G")] },
+  Change {
+    address: "/volumes/new?like={Int(volume_marked("A 1").id)}",
+    entries: [("Shelf mark", "A 9")],
+  },
+  Change { address: form_of_volume("A 1"), entries: [("Shelf mark", "A 9")] },
+  Change { address: page_of_volume("A 1"), buttons: ["Edit pp. 115–136", "Save"] },
+  Change { address: page_of_volume("A 1"), buttons: ["Found pp. 115–136", "They're back"] },
+  Change { address: page_of_volume("T 1b"), buttons: ["Withdraw…", "Withdraw"] },
   Change { address: "/volumes", buttons: ["Choose T 1", "Withdraw the spares…", "Withdraw"] },
 ]
 
@@ -145,7 +152,7 @@ test "while the saved catalog can't be read, every change is refused with the re
 // Changes that can't be tried while the saved catalog is unreadable, or that are allowed then.
 const removals = [
   Change {
-    address: "/volumes/38",
+    address: page_of_volume("T 1b"),
     buttons: ["Withdraw…", "Withdraw", "Delete its record", "Delete"],
   },
   Change { address: "/backup", buttons: ["Start an empty catalog", "Replace"] },

@@ -1,7 +1,8 @@
 import test_tabs { css, open_tab, role }
 import ../rules/fixtures { genesis }
+import ../rules/sample { work_id }
 import ../rules/works { Work }
-import ../steps { bar, guesses, legs, look_up, open_with }
+import ../steps { bar, guesses, legs, link_to, look_up, open_with }
 
 with test_tabs
 
@@ -90,9 +91,22 @@ test "a side or a mishnah opens only if the request says whether it's of a daf o
   expect legs(tab).is_empty() and guesses(tab)[..2] == ["Berakhot 2", second]
 }
 
+test "a link that a reader has kept still opens" {
+  (link, heading) = each(
+    ("/?work=14&book=1&range=1-50", "Ramban on Genesis 1–50"),
+    ("/?work=12&book=1&part=lech%20lecha", "Rashi on Genesis 12–17 (Lech Lecha)"),
+  )
+
+  expect open_tab(link).texts(css("h1")) == [heading]
+}
+
 test "a bad link gets a sentence" {
   tab = open_tab(
-    each("/?work=99&book=1&range=1", "/?work=17&book=1&range=1", "/?work=1&book=1&range=51")
+    each(
+      "/?work=99&book={Int(work_id("Genesis"))}&range=1",
+      link_to("Tosafot", "Genesis", "1"),
+      link_to("Genesis", "Genesis", "51"),
+    )
   )
   expect tab.is_visible("That link is to a passage that isn't in this catalog.")
 }
@@ -132,7 +146,7 @@ test "the first screen warns of worn volumes, but not of one that has a twin" {
 test "a range ends its citation, even if a title is only in the other script" {
   var library = fixtures.small_catalog()
   _ = library.save_work(Work { ..library.works[genesis], english: "", hebrew: "בראשית" })
-  tab = open_with(library, "/?work=3&book=1&range=12-34")
+  tab = open_with(library, "/?work={Int(fixtures.rashi)}&book={Int(genesis)}&range=12-34")
   (whole, range) = (tab.bounding_box(css("h1 > bdi")), tab.bounding_box(css("h1 .unbroken")))
   expect (whole.x + whole.width - range.x - range.width).abs() < 1.0
 

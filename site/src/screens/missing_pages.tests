@@ -1,10 +1,12 @@
 import test_tabs { BrowserTab, css, in_row, open_tab, role }
-import ../rules/fixtures { genesis, span }
-import ../rules/sample
+import ../rules/fixtures { span }
+import ../rules/sample { edition_id, work_id }
 import ../rules/spans { Span }
 import ../rules/volumes { Section }
 import ../rules/works { WorkId }
-import ../steps { bar, choose, legs, look_up, open_volume, open_with, record_missing }
+import ../steps {
+  bar, choose, legs, look_up, open_volume, open_with, page_of_volume, record_missing,
+}
 
 with test_tabs
 
@@ -80,7 +82,7 @@ test "mistakes are explained, and nothing is saved" {
 }
 
 test "saying that pages are back doesn't bring back others that were added to their run meanwhile" {
-  (first, second) = (open_tab("/volumes/20"), open_tab("/volumes/20"))
+  (first, second) = (open_tab(page_of_volume("A 1")), open_tab(page_of_volume("A 1")))
   first.click("Found pp. 115–136")
   second.click("Edit pp. 115–136")
   second.type("Pages", "115-300")
@@ -100,11 +102,11 @@ test "Back asks before what was typed about missing pages is lost" {
   expect tab.address() == "/volumes" and tab.browser_messages().size == 1
 }
 
-const sforno = WorkId(15)
-const radak = WorkId(16)
+const sforno = work_id("Sforno")
+const radak = work_id("Radak")
 
 fn on_genesis(work: WorkId, chapters: Span, pages: Span) -> Section {
-  Section { contents: Contents { book: genesis, chapters, main: work }, pages }
+  Section { contents: Contents { book: work_id("Genesis"), chapters, main: work }, pages }
 }
 
 // The parashot divide in the middle of chapter 6.
@@ -116,8 +118,7 @@ const by_parashah: List<Section> = [
 // The sample, with R 1, R 2 and so on in the set "Torah and Psalms".
 fn with_volumes(bindings: [List<Section>]) -> BrowserTab {
   var library = sample.library()
-  edition = library.editions.values().first_where(it => it.title == "Torah and Psalms")?.id
-    else panic("no such edition")
+  edition = edition_id("Torah and Psalms")
   for i, sections in bindings {
     volume = Volume { ..fixtures.volume(0, sections), shelf_mark: "R {i + 1}", edition }
     _ = library.save_volume(volume)

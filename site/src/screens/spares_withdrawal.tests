@@ -3,6 +3,7 @@ import test_tabs { BrowserTab, css, open_tab, role }
 import ../rules/catalog { Catalog }
 import ../rules/fixtures { catalog_of, section, span, volume }
 import ../rules/losses { Losses }
+import ../rules/sample { volume_marked }
 import ../steps {
   choose, count_chosen, filter_shelf, legs, look_up, open_volume, open_with, saved_catalog,
   search_list, withdraw_spare,
@@ -190,7 +191,7 @@ test "a tab that missed a withdrawal withdraws none, and is then shown what can 
 test "a volume that was listed as staying stays, though it has become spare unheard" {
   tab = ask_about(["D 1", "T 3"])
   var library = copy state.sample_library
-  eruvin = library.volumes.values().first_where(it => it.shelf_mark == "T 3") else panic("no T 3")
+  eruvin = volume_marked("T 3")
   _ = library.save_volume(Volume { ..eruvin, id: VolumeId(catalog.new_id), shelf_mark: "T 3b" })
   tab.store(:unsent, "catalog", json.encode(library), is_heard: false)
   tab.click("Withdraw")

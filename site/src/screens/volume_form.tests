@@ -1,4 +1,5 @@
 import test_tabs { BrowserTab, css, in_row, open_tab, role }
+import ../rules/sample { work_id }
 import ../steps { legs, look_up, open_volume, pick, record_missing }
 
 with test_tabs
@@ -162,7 +163,7 @@ test "a volume's only section can't be removed, and one that's added is blank" {
   tab.type(in_row("Section 2", "Book"), "Exodus")
   tab.click("Remove section 1")
   expect tab.texts(css("legend")) == ["Section 1"] and tab.count(css(".remove")) == 0
-  expect tab.value("Book") == "2" and tab.value("Chapters") == "1–40"
+  expect tab.value("Book") == "{Int(work_id("Exodus"))}" and tab.value("Chapters") == "1–40"
 
   tab.click("Add a section")
   for field in ["Book", "Chapters", "Pages"] { expect tab.value(in_row("Section 2", field)) == "" }

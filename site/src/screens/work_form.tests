@@ -1,7 +1,8 @@
 import test_tabs { BrowserTab, css, in_row, open_tab, role, wait }
 import ../rules/fixtures { part }
 import ../rules/named_parts { Part }
-import ../steps { add_part, guesses, legs, look_up, pick, saved_catalog }
+import ../rules/sample { work_id }
+import ../steps { add_part, form_of_work, guesses, legs, look_up, pick, saved_catalog }
 
 with test_tabs
 
@@ -137,12 +138,12 @@ test "a shared title is asked about once, and then a reader is asked which work 
   tab.click(tick)
   tab.click("Save")
 
-  for id in [13, 16] {
-    tab.visit("/works/{id}/edit")
+  for title in ["Ibn Ezra", "Radak"] {
+    tab.visit(form_of_work(title))
     tab.type("Author", "Someone")
     expect namesakes(tab).is_empty()
     tab.click("Save")
-    expect saved_catalog(tab).works[WorkId(id)].author == "Someone"
+    expect saved_catalog(tab).works[work_id(title)].author == "Someone"
   }
 
   look_up(tab, "Kimhi Psalms 1")
@@ -182,10 +183,10 @@ test "the very last id can be used" {
   expect tab.address() == "/works/72057594037927936" and tab.texts(css("h1")) == ["Ruth"]
 }
 
-const shabbat = WorkId(8)
+const shabbat = work_id("Shabbat")
 
 fn with_klal_gadol() -> BrowserTab {
-  tab = open_tab("/works/8/edit")
+  tab = open_tab(form_of_work("Shabbat"))
   add_part(tab, 1, [("English name", "Klal Gadol"), ("Dapim", "סז-עו"), ("Chapter number", "7")])
   tab.click("Save")
   tab.click("Edit")
@@ -267,7 +268,7 @@ test "a chapter number isn't dropped unseen when a book stops going by dapim" {
 }
 
 test "a form that was opened before another tab added a part doesn't take it away" {
-  tab = open_tab("/works/8/edit")
+  tab = open_tab(form_of_work("Shabbat"))
   other = with_klal_gadol()
   tab.type("Numbered", "2-157 ")
   tab.click("Save")
@@ -276,7 +277,7 @@ test "a form that was opened before another tab added a part doesn't take it awa
 }
 
 test "a refusal is brought into sight, past all of a book's parts" {
-  tab = open_tab("/works/1/edit")
+  tab = open_tab(form_of_work("Genesis"))
   tab.resize(each(360, 1280), 700)
   tab.type("Numbered", "1-49")
   tab.press_in("Numbered", "enter")
@@ -312,5 +313,5 @@ test "a part's other spelling keeps its comma" {
     ("Other spellings", "Sefer Rishon, David"),
   ])
   tab.click("Save")
-  expect saved_catalog(tab).works[WorkId(6)].parts[0].other_names == ["Sefer Rishon, David"]
+  expect saved_catalog(tab).works[work_id("Psalms")].parts[0].other_names == ["Sefer Rishon, David"]
 }

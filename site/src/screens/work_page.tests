@@ -1,5 +1,5 @@
 import test_tabs { css, in_row, open_tab, role }
-import ../steps { add_part, bar, legs, look_up }
+import ../steps { add_part, bar, form_of_work, legs, look_up, page_of_work }
 
 with test_tabs
 
@@ -45,7 +45,7 @@ test "a book's parts are listed by their ranges, and it can't shrink from under 
 }
 
 test "a part's link gives its range under its name, for the book and then for a commentary" {
-  tab = open_tab("/works/7")
+  tab = open_tab(page_of_work("Berakhot"))
   expect tab.texts(css(".parts li"))[8] == "HaRoeh 54–64, chapter 9"
   tab.click("HaRoeh")
   expect tab.texts(css("h1")) == ["Berakhot 54–64 (HaRoeh)"]
@@ -61,10 +61,10 @@ test "a part's link gives its range under its name, for the book and then for a 
 }
 
 test "an open answer follows its part when another tab corrects it, whatever is in its name" {
-  (librarian, name) = (open_tab("/works/2/edit"), "Q&A #1 = 50% + more?")
+  (librarian, name) = (open_tab(form_of_work("Exodus")), "Q&A #1 = 50% + more?")
   add_part(librarian, 1, [("English name", name), ("Chapters", "1-2")])
   librarian.click("Save")
-  reader = open_tab("/works/2")
+  reader = open_tab(page_of_work("Exodus"))
   reader.click(name)
   expect reader.texts(css("h1")) == ["Exodus 1–2 ({name})"]
 

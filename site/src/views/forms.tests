@@ -1,20 +1,37 @@
 import test_tabs { BrowserTab, open_tab, role }
-import ../steps { saved_catalog }
+import ../steps {
+  form_of_edition, form_of_volume, form_of_work, page_of_volume, page_of_work, saved_catalog,
+}
 
 with test_tabs
 
 const question = "Leave without saving?"
 
 // Each form, with a field of it and the screen that leads to it.
-data Form { list: Str, link: Str, address: Str, field: Str }
+data Form { list: Text, link: Str, address: Text, field: Str }
 
 const forms = [
   Form { list: "/works", link: "Add a work", address: "/works/new", field: "English title" },
-  Form { list: "/works/12", link: "Edit", address: "/works/12/edit", field: "Author" },
+  Form {
+    list: page_of_work("Rashi"),
+    link: "Edit",
+    address: form_of_work("Rashi"),
+    field: "Author",
+  },
   Form { list: "/sets", link: "Add an edition", address: "/sets/new", field: "Title" },
-  Form { list: "/sets", link: "Edit Mikraot Gedolot", address: "/sets/19/edit", field: "Title" },
+  Form {
+    list: "/sets",
+    link: "Edit Mikraot Gedolot",
+    address: form_of_edition("Mikraot Gedolot"),
+    field: "Title",
+  },
   Form { list: "/volumes", link: "Add a volume", address: "/volumes/new", field: "Pages" },
-  Form { list: "/volumes/20", link: "Edit", address: "/volumes/20/edit", field: "Shelf mark" },
+  Form {
+    list: page_of_volume("A 1"),
+    link: "Edit",
+    address: form_of_volume("A 1"),
+    field: "Shelf mark",
+  },
 ]
 
 fn Form.open(self) -> BrowserTab {
@@ -75,7 +92,7 @@ test "Save and Cancel don't ask, and nor does the screen that they lead to" {
 }
 
 test "a form whose Save was refused still asks" {
-  tab = open_tab("/volumes/20/edit")
+  tab = open_tab(form_of_volume("A 1"))
   tab.type("Shelf mark", "A 2")
   tab.click("Save")
   tab.click("Backup")
@@ -83,11 +100,11 @@ test "a form whose Save was refused still asks" {
 }
 
 // Each way to correct a record, with two of its fields and something to type in each.
-data Editor { address: Str, opener: Str, entries: [(Str, Str); 2] }
+data Editor { address: Text, opener: Str, entries: [(Str, Str); 2] }
 
 const editors = [
   Editor {
-    address: "/works/12",
+    address: page_of_work("Rashi"),
     opener: "Edit",
     entries: [("Author", "S"), ("English title", "R")],
   },
@@ -97,12 +114,12 @@ const editors = [
     entries: [("Title", "G"), ("Place and year", "Vilna")],
   },
   Editor {
-    address: "/volumes/20",
+    address: page_of_volume("A 1"),
     opener: "Edit",
     entries: [("Shelf mark", "A 9"), ("Number in the set", "4")],
   },
   Editor {
-    address: "/volumes/20",
+    address: page_of_volume("A 1"),
     opener: "Edit pp. 115–136",
     entries: [("Note", "Torn"), ("Pages", "115-300")],
   },
@@ -127,9 +144,9 @@ test "of two tabs that correct one record, the later is told, and keeps what it 
 
 // Each form's field for picking works.
 const pickers: List<(Text, Text)> = [
-  ("/volumes/20/edit", "In the margins"),
-  ("/sets/32/edit", "In the margins"),
-  ("/works/14/edit", "Books that it comments on"),
+  (form_of_volume("A 1"), "In the margins"),
+  (form_of_edition("Psalms with Commentaries"), "In the margins"),
+  (form_of_work("Ramban"), "Books that it comments on"),
 ]
 
 test "a name that's left in a picker counts as typing, and holds up Save until it's cleared" {

@@ -7,12 +7,13 @@ import ../steps { open_with, saved_catalog }
 with test_tabs
 
 const field = "Other titles"
+const book_page = "/works/{Int(fixtures.exodus)}"
 
 // The form of a book that has these other titles.
 fn open_form(other_titles: List<Text>) -> BrowserTab {
   var library = fixtures.small_catalog()
   _ = library.save_work(Work { ..library.works[fixtures.exodus], other_titles })
-  open_with(library, "/works/2/edit")
+  open_with(library, "{book_page}/edit")
 }
 
 fn save(tab: BrowserTab) -> List<Text> {
@@ -99,7 +100,7 @@ test "Save works on a phone, though the title that's being typed then takes anot
   tab.point_at("Save", 20.0, 4.0)
   tab.pointer_down()
   tab.pointer_up()
-  expect tab.address() == "/works/2"
+  expect tab.address() == book_page
   expect saved_catalog(tab).works[fixtures.exodus].other_titles.last() == "The Second Book of Moses"
 }
 

@@ -1,7 +1,7 @@
 import test_tabs { BrowserTab, css, open_tab, role, wait }
 import ../rules/fixtures
 import ../rules/works { Work }
-import ../steps { add_part, guesses, legs, look_up, open_with }
+import ../steps { add_part, form_of_work, guesses, legs, look_up, open_with }
 
 with test_tabs
 
@@ -123,7 +123,7 @@ test "a suggestion and its answer name the part in the chosen script, also after
 }
 
 test "a name that another book's part has is saved without a tick, and the reader chooses" {
-  (tab, librarian) = (open_tab("/"), open_tab("/works/2/edit"))
+  (tab, librarian) = (open_tab("/"), open_tab(form_of_work("Exodus")))
   add_part(librarian, 1, [("English name", "Noach"), ("Chapters", "1-2")])
   librarian.click("Save")
   ask(tab, "Rashi Noach", by_enter: true)
