@@ -4,71 +4,39 @@ import ./fixtures { part, span }
 import ./named_parts { Part }
 import ./numerals
 import ./sample { work_id }
+import ./search/asking {
+  complaint, drawn_number, drawn_title, finder, library, offered, opened, some_ranges,
+  undivided_finder, with_parts,
+}
 import ./works { Kind, Source, Work }
 
-const library = sample.library()
-
-pub fn without_parts(shelf: Catalog) -> Catalog {
-  var bare = shelf
-  for _, work in shelf.works { _ = bare.save_work(Work { ..work, parts: [] }) }
-  bare
-}
-
-const undivided = without_parts(library)
-
-fn passages(shelf: Catalog, typed: Str) -> List<Passage> {
-  Finder(shelf).offers(typed).map(it => it.passage)
-}
-
-fn named_passage(shelf: Catalog, typed: Str) -> Passage? { Finder(shelf).opens(typed)?.passage }
-
-fn complaint(shelf: Catalog, typed: Str) -> Text? { Finder(shelf).complaint(typed) }
-
-fn described(request: Request, shelf: Catalog) -> Text {
-  cited = citations.cite(shelf, request.passage.source, [request.passage.chapters], :english)
-  if request.part_names(:english) is some(names) { "{cited} ({names})" } else { cited }
-}
-
-pub fn offered(typed: Str, within: Catalog = library) -> List<Text> {
-  Finder(within).offers(typed).map(it => described(it, within))
-}
-
-// What a request opens at once.
-pub fn opened(typed: Str, within: Catalog = library) -> Text {
-  described(Finder(within).opens(typed) else return "nothing", within)
-}
-
-fn best(typed: Str, within: Catalog = library) -> Text {
-  offered(typed, within: within).first() else "nothing"
-}
-
 test "a request may use any title, in either language" {
-  expect best("Rashi on Genesis 12-15") == "Rashi on Genesis 12–15"
-  expect best("bereishis, RASHI, chapters 12 to 15") == "Rashi on Genesis 12–15"
-  expect best(`רש"י על בראשית פרקים יב-טו`) == "Rashi on Genesis 12–15"
-  expect best("רשי בְּרֵאשִׁית יב־טו") == "Rashi on Genesis 12–15"
-  expect best("Nachmanides שמות כ") == "Ramban on Exodus 20"
-  expect best(`מ"ב סימן שדמ`) == "Mishnah Berurah on Orach Chayim 344"
-  expect best("ibn-ezra tehillim 119") == "Ibn Ezra on Psalms 119"
+  expect offered("Rashi on Genesis 12-15")[0] == "Rashi on Genesis 12–15"
+  expect offered("bereishis, RASHI, chapters 12 to 15")[0] == "Rashi on Genesis 12–15"
+  expect offered(`רש"י על בראשית פרקים יב-טו`)[0] == "Rashi on Genesis 12–15"
+  expect offered("רשי בְּרֵאשִׁית יב־טו")[0] == "Rashi on Genesis 12–15"
+  expect offered("Nachmanides שמות כ")[0] == "Ramban on Exodus 20"
+  expect offered(`מ"ב סימן שדמ`)[0] == "Mishnah Berurah on Orach Chayim 344"
+  expect offered("ibn-ezra tehillim 119")[0] == "Ibn Ezra on Psalms 119"
 }
 
 test "without a range, the whole book is meant" {
-  expect best("שמות") == "Exodus 1–40"
-  expect best("Tosafot on Berakhot") == "Tosafot on Berakhot 2–64"
+  expect offered("שמות")[0] == "Exodus 1–40"
+  expect offered("Tosafot on Berakhot")[0] == "Tosafot on Berakhot 2–64"
 }
 
 test "verses and the sides of a daf widen to whole chapters" {
-  expect best("Genesis 12:3") == "Genesis 12"
-  expect best("Genesis 12:3-19") == "Genesis 12"
-  expect best("Genesis 12:30-14:2") == "Genesis 12–14"
-  expect best("Shabbat 2b-5a") == "Shabbat 2–5"
-  expect best("שבת דף ב:-ה.") == "Shabbat 2–5"
+  expect offered("Genesis 12:3")[0] == "Genesis 12"
+  expect offered("Genesis 12:3-19")[0] == "Genesis 12"
+  expect offered("Genesis 12:30-14:2")[0] == "Genesis 12–14"
+  expect offered("Shabbat 2b-5a")[0] == "Shabbat 2–5"
+  expect offered("שבת דף ב:-ה.")[0] == "Shabbat 2–5"
 }
 
 test "the beginnings of words are enough, and a book comes before its commentaries" {
   expect offered("ra ps 23") == ["Rashi on Psalms 23", "Radak on Psalms 23"]
   expect offered("ps 23")[..2] == ["Psalms 23", "Rashi on Psalms 23"]
-  expect best("רשי שמ") == "Rashi on Exodus 1–40"
+  expect offered("רשי שמ")[0] == "Rashi on Exodus 1–40"
 }
 
 test "a commentary that isn't there never becomes its base text" {
@@ -79,8 +47,8 @@ test "a commentary that isn't there never becomes its base text" {
 
 test "a range that's impossible is refused, with the reason" {
   expect offered("Genesis 49-51").is_empty() and offered("Genesis 15-12").is_empty()
-  expect complaint(library, "Rashi on Genesis 49-51") == "Genesis has only chapters 1–50."
-  expect complaint(library, "Berakhot 1") == "Berakhot has only dapim 2–64."
+  expect complaint("Rashi on Genesis 49-51") == "Genesis has only chapters 1–50."
+  expect complaint("Berakhot 1") == "Berakhot has only dapim 2–64."
 }
 
 test "a title may end in a numeral" {
@@ -94,17 +62,18 @@ test "a title may end in a numeral" {
     })
   }
 
-  expect best("שמואל ב", within: prophets) == "Samuel 2 1–24"
-  expect best("שמואל ב ג", within: prophets) == "Samuel 2 3"
-  expect best("samuel 1 2", within: prophets) == "Samuel 1 2"
+  expect offered("שמואל ב", within: prophets)[0] == "Samuel 2 1–24"
+  expect offered("שמואל ב ג", within: prophets)[0] == "Samuel 2 3"
+  expect offered("samuel 1 2", within: prophets)[0] == "Samuel 1 2"
 }
 
 test "a word that suits the book changes nothing, and chapter and siman stand for each other" {
-  expect best("Berakhot 9") == "Berakhot 9" and best("Berakhot daf 9") == "Berakhot 9"
-  expect best("Berakhot dapim 54-64") == "Berakhot 54–64"
-  expect best("בראשית פרק יב") == "Genesis 12" and best("Genesis siman 12") == "Genesis 12"
-  expect best("Orach Chayim chapter 42") == "Orach Chayim 42"
-  expect best("chapters of Genesis 3-4") == "Genesis 3–4"
+  expect offered("Berakhot 9")[0] == "Berakhot 9" and offered("Berakhot daf 9")[0] == "Berakhot 9"
+  expect offered("Berakhot dapim 54-64")[0] == "Berakhot 54–64"
+  expect offered("בראשית פרק יב")[0] == "Genesis 12"
+    and offered("Genesis siman 12")[0] == "Genesis 12"
+  expect offered("Orach Chayim chapter 42")[0] == "Orach Chayim 42"
+  expect offered("chapters of Genesis 3-4")[0] == "Genesis 3–4"
   expect offered("Rashi chapter 9")
     == ["Genesis", "Exodus", "Leviticus", "Numbers", "Deuteronomy", "Psalms"].map(
       book => "Rashi on {book} 9"
@@ -112,7 +81,7 @@ test "a word that suits the book changes nothing, and chapter and siman stand fo
 }
 
 test "without a number, such a word says nothing" {
-  expect best("Berakhot chapter") == "Berakhot 2–64"
+  expect offered("Berakhot chapter")[0] == "Berakhot 2–64"
   expect offered("chapter").is_empty() and offered("daf 9").is_empty()
 }
 
@@ -130,7 +99,7 @@ test "a word that doesn't suit the book is refused, with how the book is numbere
     ("Rashi daf 200", "Berakhot has only dapim 2–64."),
   )
 
-  expect offered(typed).is_empty() and complaint(library, typed) == reason
+  expect offered(typed).is_empty() and complaint(typed) == reason
 }
 
 test "a word in a work's own title doesn't say how it's numbered" {
@@ -162,7 +131,7 @@ test "a word in a work's own title doesn't say how it's numbered" {
     ("שבת פרק ז", "nothing"),
   )
 
-  expect best(typed, within: shelf) == expected
+  expect (offered(typed, within: shelf).first() else "nothing") == expected
 }
 
 const words_for_dapim: List<Text> = ["daf", "Dapim", "דף", "דַּף", "דפים"]
@@ -171,34 +140,21 @@ const words_for_chapters: List<Text> = [
   "chapter", "Chapters", "siman", "simanim", "פרק", "פרקים", "סימן", "סימנים",
 ]
 
-// Some source by any of its titles, which may be cut short.
-fn drawn_title() -> Text {
-  source = sim.one_of(library.sources())
-  ids = sim.one_of<List<WorkId>>([[source.work], [source.work, source.book], [source.book]])
-  titles = ids.map(id => sim.one_of(library.works[id].titles()))
-  titles.map(title => title.first_bytes(sim.one_of([4, 99]))).join(" ")
-}
-
-// A Hebrew numeral can also be taken for the beginning of a title.
-const some_ranges: List<Text> = [
-  "9", "2-5", "3 to 4", "12:3", "2b", "100", "ב", "ר", "ת", "ב-ה", "ז.",
-]
-
 test "with no parts, a word for the numbers leaves just the books that are numbered that way" (
   _: Int,
 ) {
   (title, range) = (drawn_title(), sim.one_of(some_ranges))
   for word in words_for_dapim + words_for_chapters {
-    suited = passages(undivided, "{title} {range}").filter(it => {
-      (library.works[it.source.book].unit() == :daf) == words_for_dapim.has(word)
+    suited = undivided_finder.offers("{title} {range}").filter(it => {
+      (library.works[it.passage.source.book].unit() == :daf) == words_for_dapim.has(word)
     })
 
-    expect passages(undivided, "{title} {word} {range}") == suited
+    expect undivided_finder.offers("{title} {word} {range}") == suited
 
     // However oddly it's put, nothing else is offered.
     for typed in ["{word} {title} {range}", "{title} {range} {word}", "{title}-{word}. {range}"] {
-      expect passages(undivided, typed).all(it => {
-        (library.works[it.source.book].unit() == :daf) == words_for_dapim.has(word)
+      expect undivided_finder.offers(typed).all(it => {
+        (library.works[it.passage.source.book].unit() == :daf) == words_for_dapim.has(word)
       })
     }
   }
@@ -211,7 +167,7 @@ test "in a tractate, a chapter is only ever answered with the dapim of the part 
   berakhot = library.works[work_id("Berakhot")]
   for word in words_for_chapters + ["perek"] {
     for typed in ["{title} {word} {first}-{last}", "{word} {title} {first}:3-{last}:4"] {
-      for it in passages(library, typed) {
+      for it in finder.offers(typed).map(request => request.passage) {
         if library.works[it.source.book].unit() != :daf { continue }
         expect it.source.book == berakhot.id
           and not word.starts_with("siman")
@@ -228,13 +184,13 @@ test "a side at either end of a range does just what the word daf does" (_: Int)
   for range in ["2{side}", "60{side}", "2{side}-5", "2-5{side}", "3{side} to 4b", "200{side}"] {
     (by_side, by_word) =
       ("{title} {range}", "{title} daf {range.replace("a", "").replace("b", "")}")
-    expect passages(library, by_side) == passages(library, by_word)
-    expect complaint(library, by_side) == complaint(library, by_word)
+    expect offered(by_side) == offered(by_word)
+    expect complaint(by_side) == complaint(by_word)
   }
 
   for range in ["9{side}:5", "9{side}:5-7", "2:3-5{side}"] {
-    found = passages(library, "{title} {range}")
-    expect found.all(it => library.works[it.source.book].unit() == :daf)
+    found = finder.offers("{title} {range}")
+    expect found.all(it => library.works[it.passage.source.book].unit() == :daf)
   }
 }
 
@@ -243,13 +199,13 @@ test "every citation finds its own passage" {
   for source in library.sources() {
     chapters = span(15, 27)
     cited = citations.cite(library, source, [chapters], script)
-    expect passages(library, cited).first() == Passage { source, chapters }
+    expect finder.offers(cited).first()?.passage == Passage { source, chapters }
   }
 }
 
 test "nothing that's typed causes a panic" (typed: Text) {
-  _ = passages(library, "Genesis {typed}")
-  _ = complaint(library, typed)
+  _ = finder.offers("Genesis {typed}")
+  _ = complaint(typed)
 }
 
 test "a word that's pasted hundreds of times is answered in good time" {
@@ -277,12 +233,9 @@ test "a verse isn't taken for the chapter, nor a range of chapters for verses" {
     "Shabbat 9:5",
   )
 
-  expect best(typed) == "nothing"
-  expect best("Genesis 12:3 to chapter 15") == "Genesis 12–15"
+  expect offered(typed).is_empty()
+  expect offered("Genesis 12:3 to chapter 15")[0] == "Genesis 12–15"
 }
-
-// Low numbers are single letters, which begin titles. None of these is a whole title, as 42 is.
-fn drawn_number(from: Int = 1) -> numerals.Number { from + sim.one_of([0, 1, 2, 3, 4, 5, 11, 19]) }
 
 test "however a verse is cited, its chapters are offered or nothing is" (_: Int) {
   (source, script) = (sim.one_of(library.sources()), sim.one_of(numerals.Script.all))
@@ -303,17 +256,17 @@ test "however a verse is cited, its chapters are offered or nothing is" (_: Int)
       book = library.works[source.book]
       cited = Passage { source, chapters: span(chapter, last) }
       is_answerable = book.unit() != :daf and book.chapters()?.has(last) == true
-      found = passages(library, "{title} {place}")
+      found = finder.offers("{title} {place}").map(it => it.passage)
       looks_like_a_side =
         book.unit() == :daf and script == :hebrew and verse <= 2 and separator != " "
       if looks_like_a_side and not place.contains("chapter") {
         // It may be a side, which the tests below try.
-        expect named_passage(library, "{title} {place}") is none
+        expect finder.opens("{title} {place}") is none
       } else if book.english == "Berakhot" and last <= 9 {
         dapim = span(book.parts[chapter - 1].chapters.first, book.parts[last - 1].chapters.last)
         expect found.all(it => it.chapters == dapim)
         if looks_like_a_side {
-          expect named_passage(library, "{title} {place}") == Passage { source, chapters: dapim }
+          expect finder.opens("{title} {place}")?.passage == Passage { source, chapters: dapim }
         }
       } else {
         expect found.all(it => is_answerable and it.chapters == cited.chapters)
@@ -321,45 +274,47 @@ test "however a verse is cited, its chapters are offered or nothing is" (_: Int)
 
       marks_a_verse = separator == ":" or (separator == ", " and script == :hebrew)
       if is_answerable and marks_a_verse {
-        expect named_passage(library, "{title} {place}") == cited
+        expect finder.opens("{title} {place}")?.passage == cited
       }
     }
   }
 }
 
 test "a title that's cut short may still look like a numeral, or have one of its own" {
-  expect best("רשי שמ ג") == "Rashi on Exodus 3" and best("תה כג") == "Psalms 23"
-  expect best("ברא ב") == "Genesis 2" and best(`או"ח מ"ב ה`) == "Mishnah Berurah on Orach Chayim 5"
+  expect offered("רשי שמ ג")[0] == "Rashi on Exodus 3" and offered("תה כג")[0] == "Psalms 23"
+  expect offered("ברא ב")[0] == "Genesis 2"
+    and offered(`או"ח מ"ב ה`)[0] == "Mishnah Berurah on Orach Chayim 5"
 
   var prophets = Catalog()
   for (english, hebrew) in [("Samuel 1", "שמואל א"), ("Samuel 2", "שמואל ב")] {
     _ = prophets.save_work(Work { ..fixtures.book(english, 24), hebrew })
   }
 
-  expect best(each("sam 2 3", "שמו ב ג"), within: prophets) == "Samuel 2 3"
-  expect best("שמואל ב ב ג", within: prophets) == "nothing"
+  expect offered(each("sam 2 3", "שמו ב ג"), within: prophets)[0] == "Samuel 2 3"
+  expect offered("שמואל ב ב ג", within: prophets).is_empty()
 }
 
 test "a line on one side of a daf is that daf, and a mishnah is its chapter" {
-  expect best("Berakhot 9a:5-7") == "Berakhot 9" and best("Berakhot 9a:5-11b") == "Berakhot 9–11"
+  expect offered("Berakhot 9a:5-7")[0] == "Berakhot 9"
+    and offered("Berakhot 9a:5-11b")[0] == "Berakhot 9–11"
   expect opened("Rashi on Berakhot 9:5") == "Rashi on Berakhot 54–64 (HaRoeh)"
-  expect complaint(library, "Rashi on Shabbat 9:5")
+  expect complaint("Rashi on Shabbat 9:5")
     == "Chapter 9 isn't recorded. Shabbat goes by dapim, 2–157."
 }
 
 test "a request for a commentary isn't answered with the base text" {
-  expect best("commentary on Genesis 12") == "Onkelos on Genesis 12"
-  expect best("פירוש על בראשית יב") == "Onkelos on Genesis 12"
+  expect offered("commentary on Genesis 12")[0] == "Onkelos on Genesis 12"
+  expect offered("פירוש על בראשית יב")[0] == "Onkelos on Genesis 12"
 
   // Bereshit Rabbah isn't in the catalog, and its initials begin the book's own title.
-  expect best(`ב"ר על בראשית יב`) != "Genesis 12"
+  expect offered(`ב"ר על בראשית יב`).first() != "Genesis 12"
 }
 
 test "whatever is said to be on a book, or a commentary, is never a book's own text" (_: Int) {
   (name, title, range) = (drawn_title(), drawn_title(), sim.one_of(some_ranges))
   for word in ["on", "al", "על", "Commentary on", "commentary", "פירוש", "פֵּרוּשׁ", "פירוש על"] {
     for typed in ["{word} {title} {range}", "{name} {word} {title} {range}", "{title} {word}"] {
-      expect passages(library, typed).all(it => it.source.is_commentary())
+      expect finder.offers(typed).all(it => it.passage.source.is_commentary())
     }
   }
 }
@@ -450,7 +405,7 @@ test "a request opens just when its whole titles and names give one passage, and
     named = if by_titles.is_empty() { by_parts } else { by_titles }
     expected: Passage? = if named is [only] { Passage { source: only, chapters } } else { none }
     typed = "{name} {chapters.write()}"
-    expect (typed, named_passage(lookalikes, typed)) == (typed, expected)
+    expect (typed, Finder(lookalikes).opens(typed)?.passage) == (typed, expected)
   }
 }
 
@@ -478,7 +433,7 @@ test "a title isn't whole without its word for a commentary" {
 }
 
 test "a guess's limits aren't given above other guesses" {
-  expect offered("Rashi 58").size == 4 and complaint(library, "Rashi 58") is none
+  expect offered("Rashi 58").size == 4 and complaint("Rashi 58") is none
 }
 
 test "a comma between Hebrew numerals comes before a verse" {
@@ -525,8 +480,8 @@ test "after any title, such a comma does just what a colon does" (_: Int) {
 
   for place in ["{chapter}:{verse}", "{last}:{verse}", "{chapter}:{verse}-{last}:{verse}"] {
     (by_colon, by_comma) = ("{title} {place}", "{title} {place.replace(":", ", ")}")
-    expect passages(library, by_comma) == passages(library, by_colon)
-    expect complaint(library, by_comma) == complaint(library, by_colon)
+    expect offered(by_comma) == offered(by_colon)
+    expect complaint(by_comma) == complaint(by_colon)
   }
 }
 
@@ -548,14 +503,6 @@ test "a tractate's chapters are its numbered parts, and a bare number is still a
   expect opened(typed) == expected
 }
 
-// The sample, with other parts in one of its books.
-pub fn with_parts(title: Str, parts: List<Part>, shelf: Catalog = library) -> Catalog {
-  var changed = shelf
-  book = shelf.works.values().first_where(it => it.english == title) else panic("no such book")
-  _ = changed.save_work(Work { ..book, parts })
-  changed
-}
-
 test "both ends of a range of chapters have to be recorded, but not those between" {
   shelf =
     with_parts("Shabbat", [part("Amar", 82, 90, number: 9), part("Klal Gadol", 67, 76, number: 7)])
@@ -563,7 +510,7 @@ test "both ends of a range of chapters have to be recorded, but not those betwee
   expect opened("Shabbat chapters 7-9", within: shelf) == "Shabbat 67–90 (Klal Gadol – Amar)"
   expect opened("שבת פ\u{05f4}ז", within: shelf) == "Shabbat 87"
   expect offered("Shabbat chapters 6-7", within: shelf).is_empty()
-  expect complaint(shelf, "Shabbat chapters 6-7")
+  expect complaint("Shabbat chapters 6-7", within: shelf)
     == "Chapter 6 isn't recorded. Shabbat goes by dapim, 2–157."
 }
 
@@ -582,7 +529,7 @@ test "in a tractate, א or ב opens nothing, and offers the daf and then the cha
     ("שבת לא, א", ["Shabbat 31"]),
   )
 
-  expect opened(typed) == "nothing" and complaint(library, typed) is none
+  expect opened(typed) == "nothing" and complaint(typed) is none
   expect offered(typed)[..expected.size] == expected
   expect offered(typed)[expected.size..].all(it => it.contains(" on "))
 }
@@ -600,7 +547,7 @@ test "with a word for a daf or a chapter, א or ב opens at once" {
     ("תוספות הרואה דף נה, א", "Tosafot on Berakhot 55 (in HaRoeh)"),
   )
 
-  expect opened(typed) == expected and complaint(library, typed) is none
+  expect opened(typed) == expected and complaint(typed) is none
   expect offered(typed)[0] == expected and offered(typed)[1..].all(it => it.contains(" on "))
 }
 
@@ -622,9 +569,8 @@ test "that word never opens the other meaning, and says nothing in a title or be
 }
 
 test "if neither the daf nor the chapter exists, the reason is given" {
-  expect complaint(library, "שבת ר, א") == "Shabbat has only dapim 2–157."
-  expect complaint(library, "שבת פרק ז, א")
-    == "Chapter 7 isn't recorded. Shabbat goes by dapim, 2–157."
+  expect complaint("שבת ר, א") == "Shabbat has only dapim 2–157."
+  expect complaint("שבת פרק ז, א") == "Chapter 7 isn't recorded. Shabbat goes by dapim, 2–157."
 }
 
 test "what would be rising verses in another book is a falling range of dapim in a tractate" {
@@ -632,7 +578,7 @@ test "what would be rising verses in another book is a falling range of dapim in
 
   typed = each("שבת קיט, עא-פ", "שבת דף קיט, עב-פ")
   expect offered(typed).is_empty() and opened(typed) == "nothing"
-  expect complaint(library, typed) == "Give a range from low to high. Shabbat goes by dapim, 2–157."
+  expect complaint(typed) == "Give a range from low to high. Shabbat goes by dapim, 2–157."
 }
 
 test "a side in Hebrew is one after a number, and nowhere else" {
@@ -676,7 +622,7 @@ test "a word that's both a numeral and a title offers both passages, if each is 
   )
 
   expect opened(typed, within: shelf) == "nothing" and offered(typed, within: shelf) == expected
-  expect complaint(shelf, typed) is none
+  expect complaint(typed, within: shelf) is none
 
   // The Mishnah Berurah has no siman 700.
   expect opened("אורח חיים מב, תש") == "Orach Chayim 42"
@@ -733,7 +679,6 @@ const some_endings: List<Text> = [
 
 // A stop may be pasted along with a space, a direction mark or a closing quotation mark.
 test "a stop or a colon at the end of any request changes nothing" (_: Int) {
-  finder = Finder(library)
   typed = "{drawn_title()} {sim.one_of(some_endings + some_ranges)}"
   for stop in [".", ":", " . ", ".:", ".\u{200f}", `."`] {
     stopped = "{typed}{stop}"
@@ -764,7 +709,7 @@ test "from any side of a daf, a range to just a side is that daf, unless it runs
     }
 
     backward = "{start}{second}{dash}ע\"א"
-    expect offered(backward).is_empty() and complaint(library, backward) is not none
+    expect offered(backward).is_empty() and complaint(backward) is not none
   }
 }
 

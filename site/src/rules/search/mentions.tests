@@ -1,10 +1,9 @@
 import sim
 import ../fixtures { part }
-import ../sample
-import ../search { Finder, offered, opened, with_parts, without_parts }
-
-const library = sample.library()
-const finder = Finder(library)
+import ../search { Finder }
+import ./asking {
+  complaint, finder, library, offered, opened, undivided, undivided_finder, with_parts,
+}
 
 const lech_lecha = "Rashi on Genesis 12–17 (Lech Lecha)"
 
@@ -44,7 +43,7 @@ test "words that name a passage without any part keep that meaning" {
   expect opened("Rashi Bereshit") == "Rashi on Genesis 1–50"
   expect opened("Rashi Parashat Bereshit") == "Rashi on Genesis 1–6 (Bereshit)"
   expect opened("Bereshit 3") == "Genesis 3" and opened("תהלים נח") == "Psalms 58"
-  expect finder.complaint("Bereshit 51") == "Genesis has only chapters 1–50."
+  expect complaint("Bereshit 51") == "Genesis has only chapters 1–50."
 }
 
 test "a shortened name or title is only a guess" {
@@ -91,7 +90,7 @@ test "numbers outside a part are refused with its limits" {
     ("Noach daf 7", "Genesis goes by chapters, 1–50."),
   )
 
-  expect offered(typed).is_empty() and finder.complaint(typed) == reason
+  expect offered(typed).is_empty() and complaint(typed) == reason
 }
 
 test "a name may have a number, a prefix or a word such as “on” of its own" {
@@ -119,9 +118,6 @@ test "each name of each part opens all of its range, in just the work that was a
     }
   }
 }
-
-const undivided = without_parts(library)
-const undivided_finder = Finder(undivided)
 
 test "what opens with no parts opens the same with parts that are named after its own words" (
   _: Int,
@@ -193,7 +189,7 @@ test "parts in the wrong order are refused, even if they share a chapter" {
     ("Noach to Vayera 30", "Vayera has only chapters 18–22."),
   )
 
-  expect offered(typed).is_empty() and finder.complaint(typed) == reason
+  expect offered(typed).is_empty() and complaint(typed) == reason
 }
 
 type Psalm = Int where 1 <= it <= 6
