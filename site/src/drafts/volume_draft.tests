@@ -12,7 +12,7 @@ test "a volume that's opened for editing and saved at once is as it was" (sketch
 }
 
 test "whatever spaces and unseen characters a mark is typed with, it's saved as it looks" (_: Int) {
-  library = catalog_of([fixtures.volume(1, [fixtures.section(fixtures.span(1, 50))])])
+  library = fixtures.catalog_of_copies(["V 1"])
   [first, second, third] = List.filled_by(3, _ => {
     sim.one_of<Text>(["", " ", "\t", "\u{a0}", "\u{200e}", "\u{200f}", "\u{202b}", "\u{feff}"])
   }) else panic("there are three")

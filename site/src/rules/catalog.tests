@@ -1,6 +1,6 @@
 import ./fixtures {
-  book, exodus, genesis, genesis_text, lacuna, rashi, rashi_on_genesis, section, set, small_catalog,
-  span,
+  book, catalog_of_copies, exodus, genesis, genesis_text, lacuna, new_volume, rashi,
+  rashi_on_genesis, section, set, small_catalog, span,
 }
 
 test "saving a work again replaces it, unless it has been deleted" {
@@ -41,11 +41,6 @@ test "an edition can't list chapters that its book doesn't have" {
   var catalog = small_catalog()
   too_long = Edition { ..catalog.editions[set], contents: [section(span(1, 51)).contents] }
   expect catalog.save_edition(too_long) fails Refusal { .. }
-}
-
-fn new_volume(shelf_mark: Str, margins: List<WorkId> = []) -> Volume {
-  sections = [section(span(1, 50), margins: margins)]
-  Volume { ..fixtures.volume(new_id, sections), shelf_mark, edition: set }
 }
 
 const all_of_rashi = Losses { whole: [Passage { source: rashi_on_genesis, chapters: span(1, 50) }] }
@@ -246,10 +241,8 @@ test "any record is added just while there's an id left, and old ones can still 
   for volume in catalog.volumes.values() { expect catalog.save_volume(volume) succeeds }
 }
 
-fn with_copies(marks: [Str]) -> Catalog { fixtures.catalog_of(marks.map(it => new_volume(it))) }
-
 test "spares are withdrawn together, and nothing else changes" {
-  before = with_copies(["A", "B", "C"])
+  before = catalog_of_copies(["A", "B", "C"])
   [a, b, c] = before.volumes.values() else panic("there are three")
   var catalog = copy before
   catalog.withdraw_spares([c, a])
@@ -261,7 +254,7 @@ test "spares are withdrawn together, and nothing else changes" {
 }
 
 test "volumes that are each spare, but not together, all stay" {
-  var before = with_copies(["A", "B"])
+  var before = catalog_of_copies(["A", "B"])
 
   // A damaged copy is no excuse for the last whole one.
   if each(false, true) {
@@ -279,7 +272,7 @@ test "volumes that are each spare, but not together, all stay" {
 type Meanwhile = withdrawn | deleted | marked_again
 
 test "if one of the spares has changed since it was listed, they all stay" {
-  var before = with_copies(["A", "B", "C"])
+  var before = catalog_of_copies(["A", "B", "C"])
   [a, b, _] = before.volumes.values() else panic("there are three")
   match each(Meanwhile.withdrawn, Meanwhile.deleted, Meanwhile.marked_again) {
     :withdrawn => before.withdraw(b.id, Losses {})

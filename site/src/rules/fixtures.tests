@@ -72,6 +72,21 @@ pub fn catalog_of(volumes: [Volume]) -> Catalog {
   catalog
 }
 
+// A copy of Genesis, or of some of it, that's ready to be saved in the small catalog.
+pub fn new_volume(
+  shelf_mark: Str,
+  first: Number = 1,
+  last: Number = 50,
+  margins: List<WorkId> = [],
+) -> Volume {
+  sections = [section(span(first, last), margins: margins)]
+  Volume { ..volume(new_id, sections), shelf_mark, edition: set }
+}
+
+pub fn catalog_of_copies(shelf_marks: [Str]) -> Catalog {
+  catalog_of(shelf_marks.map(it => new_volume(it)))
+}
+
 // Generated libraries have few chapters, so that their volumes often overlap.
 type Chapter = Int where 1 <= it <= 8
 type Printing = text_alone | rashi_alone | both

@@ -1,9 +1,6 @@
 import ./fixtures {
-  Sketch, catalog_of, genesis_text, lacuna, rashi, rashi_on_genesis, section, span, volume,
-}
-
-fn copy_of(shelf_mark: Str, first: Int = 1, last: Int = 50) -> Volume {
-  Volume { ..volume(1, [section(span(first, last))]), shelf_mark }
+  Sketch, catalog_of, genesis_text, lacuna, new_volume, rashi, rashi_on_genesis, section, span,
+  volume,
 }
 
 // The plan for a library of these volumes, all of which are chosen but the last few.
@@ -19,19 +16,20 @@ fn described(volumes: [Volume], unchosen: Int = 0) -> Text {
 }
 
 test "both lists go by shelf mark, with numbers by value and in either case" {
-  spares = ["B 1", "A 10", "a 9b", "A 9"].map(mark => copy_of(mark, last: 10))
-  only = [copy_of("C 10", first: 11, last: 20), copy_of("c 2", first: 21)]
-  expect described(only[..] + spares + [copy_of("Z", last: 10)], unchosen: 1)
+  spares = ["B 1", "A 10", "a 9b", "A 9"].map(mark => new_volume(mark, last: 10))
+  only = [new_volume("C 10", first: 11, last: 20), new_volume("c 2", first: 21)]
+  expect described(only[..] + spares + [new_volume("Z", last: 10)], unchosen: 1)
     == "A 9, a 9b, A 10, B 1 | c 2 has 30, C 10 has 10"
 }
 
 test "a withdrawn volume is in neither list, and doesn't make another spare" {
-  expect described([Volume { ..copy_of("A"), is_withdrawn: true }, copy_of("B")]) == " | B has 50"
+  expect described([Volume { ..new_volume("A"), is_withdrawn: true }, new_volume("B")])
+    == " | B has 50"
   expect described([]) == " | "
 }
 
 test "of copies that are all chosen, the best stays, and then the first on the shelf" {
-  (a, b, c) = (copy_of("A"), copy_of("B"), copy_of("C"))
+  (a, b, c) = (new_volume("A"), new_volume("B"), new_volume("C"))
   expect described([b, a, c]) == "B, C | A will have 50"
   expect described([Volume { ..a, condition: :worn }, b, c]) == "A, C | B will have 50"
 
@@ -41,15 +39,15 @@ test "of copies that are all chosen, the best stays, and then the first on the s
 }
 
 test "a damaged copy goes only if a whole one stays" {
-  torn = Volume { ..copy_of("A"), missing: [lacuna(span(95, 115), before: 10, after: 12)] }
-  expect described([torn, copy_of("B"), copy_of("C")]) == "A, C | B will have 50"
+  torn = Volume { ..new_volume("A"), missing: [lacuna(span(95, 115), before: 10, after: 12)] }
+  expect described([torn, new_volume("B"), new_volume("C")]) == "A, C | B will have 50"
   expect described([torn, Volume { ..torn, shelf_mark: "B" }]) == " | A has 3, B has 3"
-  expect described([copy_of("B"), copy_of("C"), torn], unchosen: 1) == "C | B will have 3"
+  expect described([new_volume("B"), new_volume("C"), torn], unchosen: 1) == "C | B will have 3"
 }
 
 test "a copy of the text doesn't make a commentary spare, and its count is the shelf list's" {
   annotated = volume(1, [section(span(1, 50), margins: [rashi])])
-  expect described([annotated, copy_of("A")]) == "A | V 1 has 50"
+  expect described([annotated, new_volume("A")]) == "A | V 1 has 50"
 }
 
 // A plain model: how many chapters one of the sketches has any of, and none of these others holds.

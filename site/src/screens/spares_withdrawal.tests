@@ -1,7 +1,7 @@
 import json
 import test_tabs { BrowserTab, css, open_tab, role }
 import ../rules/catalog { Catalog }
-import ../rules/fixtures { catalog_of, section, span, volume }
+import ../rules/fixtures { catalog_of_copies }
 import ../rules/losses { Losses }
 import ../rules/sample { volume_marked }
 import ../steps {
@@ -143,13 +143,9 @@ test "of twins that are both chosen, one stays, and says why" {
   expect has_withdrawn(tab, ["T 1"]) and legs(tab) == ["2–64: T 1b"]
 }
 
-fn copies(shelf_marks: [Str]) -> Catalog {
-  catalog_of(shelf_marks.map(it => Volume { ..volume(1, [section(span(1, 50))]), shelf_mark: it }))
-}
-
 test "the question has the shelf list's order of marks, however the list is sorted or paged" {
   marks = ["Z", "ב 2", "A 10", "b 1", "A 9b", "א 10", "A 9", "C-2", "א 2", "C 3", "É 1", "F 1"]
-  tab = open_with(copies(marks), "/volumes")
+  tab = open_with(catalog_of_copies(marks), "/volumes")
   in_order = tab.texts(css("tbody .shelf-mark"))
   tab.click("Choose this page")
   choose(tab, ["Z"])
@@ -174,7 +170,7 @@ test "a tab that missed a withdrawal withdraws none, and is then shown what can 
     (1, "Nothing was withdrawn, since another tab has changed one of these.", "A"),
   )
 
-  var library = copies(["A", "B", "C"])
+  var library = catalog_of_copies(["A", "B", "C"])
   tab = open_with(library, "/volumes")
   choose(tab, ["A", "B"])
   tab.click(ask)

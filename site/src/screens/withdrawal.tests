@@ -271,7 +271,7 @@ test "in any library, the lines before a withdrawal or an edit are just what the
 }
 
 test "a tab that missed the twin's withdrawal is refused, and is then shown what would be lost" {
-  twins = catalog_of([1, 2].map(id => volume(id, [section(span(1, 50))])))
+  twins = fixtures.catalog_of_copies(["V 1", "V 2"])
   var alone = copy twins
   alone.withdraw(twins.volumes.keys()[1], Losses {})
 

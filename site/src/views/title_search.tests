@@ -1,9 +1,8 @@
 // Each place outside Find where a title is searched for or picked.
 import test_tabs { BrowserTab, css, in_row, open_tab }
 import ../rules/catalog { Catalog }
-import ../rules/fixtures { genesis, section, span }
+import ../rules/fixtures { genesis }
 import ../rules/search { Finder }
-import ../rules/volumes { Volume }
 import ../rules/works { Work }
 import ../steps { open_volume, open_with, pick, search_list }
 
@@ -51,7 +50,7 @@ const marks: List<Text> = ["", `"`, "\u{05f4}", "'", "''", "׳", "“", "”", "
 
 // For each mark, a commentary that has it in an other title, in a volume of its own.
 fn with_each_mark() -> Catalog {
-  var library = fixtures.catalog_of([fixtures.volume(99, [section(span(1, 50))])])
+  var library = fixtures.catalog_of_copies(["V 99"])
   for i, mark in marks {
     work = Work {
       ..fixtures.book("Work {i}", 1),
@@ -60,8 +59,7 @@ fn with_each_mark() -> Catalog {
     }
 
     id = library.save_work(work, different: library.works.keys())
-    volume = fixtures.volume(0, [section(span(1, 50), margins: [id])])
-    _ = library.save_volume(Volume { ..volume, shelf_mark: "V {i}", edition: fixtures.set })
+    _ = library.save_volume(fixtures.new_volume("V {i}", margins: [id]))
   }
 
   library
@@ -90,8 +88,8 @@ test "a mark finds nothing that the rest of the search doesn't, and hides nothin
   expect volumes_found(tab, `ש"ס 1b`) == ["T 1b"]
 
   // A shelf mark is no title, and is searched as it's written.
-  marked = Volume { ..fixtures.volume(1, [section(span(1, 50))]), shelf_mark: `תנ"ך 1` }
-  expect volumes_found(open_with(fixtures.catalog_of([marked]), "/"), `תנ"ך`) == [`תנ"ך 1`]
+  marked = open_with(fixtures.catalog_of_copies([`תנ"ך 1`]), "/")
+  expect volumes_found(marked, `תנ"ך`) == [`תנ"ך 1`]
 }
 
 test "a title is found whatever its vowels, its case or the order of its words" {
