@@ -1,8 +1,7 @@
 #!/usr/bin/env node
 // Gives one book 1,000 parts in the built site, and checks that typing stays about as quick.
 import assert from "node:assert/strict";
-import { writeFileSync } from "node:fs";
-import { join } from "node:path";
+import { downloadBackup, restoreBackup, workTitled } from "./support/backups.mjs";
 import { inBrowser } from "./support/browser.mjs";
 
 // Nearly every part's name begins like these, so they're the slowest to type.
@@ -19,7 +18,7 @@ function part(_, index) {
   };
 }
 
-await inBrowser(async (tab, folder) => {
+await inBrowser(async (tab) => {
   // The middle time, in milliseconds, so that a busy machine's pauses don't count.
   async function timePerKey() {
     const times = [];
@@ -39,14 +38,10 @@ await inBrowser(async (tab, folder) => {
 
   const before = await timePerKey();
   await tab.visit("/backup");
-  const catalog = JSON.parse(await tab.download("Download a backup"));
-  const [id, book] = catalog.works.find(([, work]) => work.english === "Orach Chayim");
+  const catalog = await downloadBackup(tab);
+  const book = workTitled(catalog, "Orach Chayim");
   book.parts = Array.from({ length: 1000 }, part);
-  const file = join(folder, "backup.json");
-  writeFileSync(file, JSON.stringify(catalog));
-  await tab.chooseFile("Restore one", file);
-  await tab.click("Replace");
-  await tab.waitFor("The catalog has been replaced.");
+  await restoreBackup(tab, catalog);
 
   const after = await timePerKey();
   assert.ok(after < 3 * before + 20, `a key took ${after} ms, and ${before} ms with the sample`);
@@ -57,9 +52,9 @@ await inBrowser(async (tab, folder) => {
   await tab.click("Look up");
   await tab.waitFor("Mishnah Berurah on Orach Chayim 310–315 (Hilchot papapa)");
 
-  await tab.visit(`/works/${id}/edit`);
+  await tab.visit(`/works/${book.id}/edit`);
   await tab.click("Save");
   await tab.waitFor("Printed in");
   await tab.click("Backup");
-  assert.deepEqual(JSON.parse(await tab.download("Download a backup")), catalog);
+  assert.deepEqual(await downloadBackup(tab), catalog);
 });

@@ -1,8 +1,7 @@
 #!/usr/bin/env node
 // Chooses every page of the largest shelf list in the built site, and withdraws the spares.
 import assert from "node:assert/strict";
-import { writeFileSync } from "node:fs";
-import { join } from "node:path";
+import { downloadBackup, restoreBackup, withCopies } from "./support/backups.mjs";
 import { inBrowser } from "./support/browser.mjs";
 
 const size = 9999;
@@ -13,22 +12,13 @@ async function timed(what, steps) {
   console.log(`${what}: ${Math.round(performance.now() - start)} ms`);
 }
 
-await inBrowser(async (tab, folder) => {
-  const download = async () => JSON.parse(await tab.download("Download a backup"));
-
+await inBrowser(async (tab) => {
   // Nearly every volume is a later copy of one of the sample's.
   await tab.visit("/backup");
-  const catalog = await download();
-  const originals = catalog.volumes.map(([, volume]) => volume);
-  while (catalog.volumes.length < size) {
-    const [original, id] = [originals[catalog.volumes.length % originals.length], ++catalog.last_id];
-    catalog.volumes.push([id, { ...original, id, shelf_mark: `Z ${id}` }]);
-  }
-
-  const file = join(folder, "backup.json");
-  writeFileSync(file, JSON.stringify(catalog));
-  await tab.chooseFile("Restore one", file);
-  await tab.click("Replace");
+  const sample = await downloadBackup(tab);
+  const originals = sample.volumes.map(([, volume]) => volume);
+  const catalog = withCopies(sample, size, (id) => ({ shelf_mark: `Z ${id}` }));
+  await restoreBackup(tab, catalog);
   await tab.waitFor("9,999 volumes.");
 
   await timed("the shelf list", () => tab.visit("/volumes"));
@@ -65,5 +55,5 @@ await inBrowser(async (tab, folder) => {
   }
 
   await tab.visit("/backup");
-  assert.deepEqual(await download(), catalog);
+  assert.deepEqual(await downloadBackup(tab), catalog);
 });

@@ -1,7 +1,9 @@
 // Serves the built site on the loopback address, and drives it in Chromium over its debugging pipe.
 import { spawn } from "node:child_process";
 import { once } from "node:events";
-import { existsSync, mkdirSync, mkdtempSync, readFileSync, rmSync, statSync } from "node:fs";
+import {
+  existsSync, mkdirSync, mkdtempSync, readFileSync, rmSync, statSync, writeFileSync,
+} from "node:fs";
 import { createServer } from "node:http";
 import { tmpdir } from "node:os";
 import { extname, join } from "node:path";
@@ -83,8 +85,8 @@ class Tab {
   #chooser;
   #downloaded;
 
-  constructor(send, origin, downloadPath) {
-    Object.assign(this, { send, origin, downloadPath });
+  constructor(send, origin, folder) {
+    Object.assign(this, { send, origin, folder });
   }
 
   hear(method, params) {
@@ -150,10 +152,12 @@ class Tab {
     this.#downloaded = undefined;
     await this.click(label);
     const name = await until("the download", () => this.#downloaded);
-    return readFileSync(join(this.downloadPath, name), "utf8");
+    return readFileSync(join(this.folder, name), "utf8");
   }
 
-  async chooseFile(label, file) {
+  async upload(label, name, text) {
+    const file = join(this.folder, name);
+    writeFileSync(file, text);
     this.#chooser = undefined;
     await this.click(label);
     const backendNodeId = await until("the file chooser", () => this.#chooser);
@@ -161,7 +165,7 @@ class Tab {
   }
 }
 
-// Gives `steps` a tab in a new profile, and a folder for its own files.
+// Gives `steps` a tab in a new profile.
 export async function inBrowser(steps) {
   const folder = mkdtempSync(join(tmpdir(), "otzar-"));
   const downloadPath = join(folder, "downloads");
@@ -179,7 +183,7 @@ export async function inBrowser(steps) {
     await send("Page.enable");
     await send("Runtime.enable");
     await send("Page.setInterceptFileChooserDialog", { enabled: true });
-    await steps(tab, folder);
+    await steps(tab);
     if (tab.errors.length > 0) throw new Error(`the page threw ${JSON.stringify(tab.errors)}`);
   } finally {
     browser.send("Browser.close").catch(() => {});
