@@ -3,7 +3,7 @@
 Otzar is a catalog for a study library. It tells a reader which volumes to take down for a passage,
 even if it's printed in another work's margins. It shows the librarian the gaps in each set, and
 warns her before she gives up the only copy of anything. It's a web page with no server, written in
-Stet, and it keeps the catalog in the browser.
+Stet.
 
 ## Getting started
 
@@ -34,7 +34,8 @@ The page has five screens, and a switch at the top that cites passages in Englis
 - **Works** has the books and commentaries, with their Hebrew, English and other titles. A book's
   *parts*, such as its parashot, chapters or headings, are entered on its form and listed on its
   page.
-- **Backup** downloads and restores the catalog, and starts an empty one for your own library.
+- **Backup** downloads and restores the catalog, which is otherwise kept only in this browser. Start
+  an empty one there for your own library.
 
 ## What is proved, and what is only tested
 
@@ -74,9 +75,10 @@ list, waits for its tick and passes on what was ticked. The tests go furthest in
 - **Proved: missing pages never count as held.** A volume doesn't hold a chapter of a work that they
   could have had in any section, even if another section lists it too, since the two may split it.
   They always cost a section at least one chapter, and all of them if it has no page left.
-- Missing pages take all that's printed on them, margins included, and cost other works nothing. If
-  the chapters on either side aren't given, the whole section stops counting. Where the page numbers
-  start again within a volume, a missing page counts against every section that has its number.
+- Missing pages take all that's printed on them, margins included, and leave the volume's other
+  works alone. If the chapters on either side aren't given, the whole section stops counting. Where
+  the page numbers start again within a volume, a missing page counts against every section that has
+  its number.
 - A volume on the shelf is a *damaged only copy* of a chapter if no volume holds it, and a section
   that lists it for that work has a page left. Two damaged copies are both only copies. The records
   can't say how much survives, so it's listed even if nothing does. It's marked as damaged in "Only
@@ -213,7 +215,7 @@ list, waits for its tick and passes on what was ticked. The tests go furthest in
   enough for the catalog to take a new work that's otherwise sound, though the form still keeps the
   rule above. Which spellings count as one title is only tested.
 - That tick has to be given again if its list changes. A title that the work already had asks
-  nothing.
+  nothing, and nor does restoring a backup.
 - The searches on Works and Volumes, and the fields that pick works, find a title as Find does, with
   its quotation marks typed either way or left out.
 - An other title, or a part's other spelling, keeps its commas, typed or pasted. Enter, a semicolon,
