@@ -31,6 +31,20 @@ pub fn Catalog.save_work(edit self, take work: Work, different: [WorkId] = []) -
   }
 
   works[saved.id] = saved
+
+  // The other works are as they were, and any that has a title new to this one was agreed to.
+  prove every id, other in works {
+    every title: Text {
+      if id != saved.id and is_called(saved, title) and is_called(other, title) {
+        different.has(id) or (@works.get(saved.id) is some(earlier) and is_called(earlier, title))
+      }
+    }
+  }
+
+  prove every id, other in works {
+    if id == saved.id { other == saved } else { @works.get(id) == other }
+  }
+
   @replace_works(works, max(@last_id, Int(saved.id)))
   saved.id
 }
